@@ -1,0 +1,66 @@
+// One piece of bone from the crate, and the evidence that can set two pieces apart.
+import ./anatomy { Bone, Maturity, Portion, Side }
+import ./proportions { Allowance, Dimension, Lengths, Millimeters }
+
+pub type Measurement = not_yet | impossible | taken(Millimeters)
+
+pub data Piece {
+  key number: Int,
+  bone: Bone,
+  side: Side,
+  portion: Portion,
+  maturity: Maturity = :unknown,
+  measurement: Measurement = :not_yet,
+  note: Text = "",
+} where bone.can_be(side)
+
+pub fn Piece.dimension(self) -> Dimension { proportions.dimension_for(@portion) }
+
+// How long an animal with this piece could have been, or none if the piece hasn't been measured.
+pub fn Piece.body_lengths(self, allowance: Allowance) -> Lengths? {
+  :taken(measured) = @measurement else return none
+  reference = proportions.reference(@bone, @dimension())
+  proportions.body_lengths(measured, reference, allowance.percent(@dimension()))
+}
+
+// Why two pieces can't have come from one animal.
+pub type Clash = duplicate | maturity | size
+
+pub fn clash(a: Piece, b: Piece, allowance: Allowance) -> Clash? {
+  if are_duplicates(a, b) { return :duplicate }
+  if differ_in_maturity(a, b) { return :maturity }
+  if differ_in_size(a, b, allowance) { return :size }
+  none
+}
+
+pub fn are_incompatible(a: Piece, b: Piece, allowance: Allowance) -> Bool {
+  clash(a, b, allowance) is not none
+}
+
+// A piece of unknown side duplicates nothing, since it may be from the other side.
+fn are_duplicates(a: Piece, b: Piece) -> Bool {
+  a.bone == b.bone and a.side == b.side and a.side != :unknown and a.portion.overlaps(b.portion)
+}
+
+// The bones of one animal mature at different rates, so neighboring stages can go together.
+fn differ_in_maturity(a: Piece, b: Piece) -> Bool {
+  a.maturity.stage is some(one) and b.maturity.stage is some(other) and (one - other).abs() > 1
+}
+
+fn differ_in_size(a: Piece, b: Piece, allowance: Allowance) -> Bool {
+  a.body_lengths(allowance) is some(one)
+    and b.body_lengths(allowance) is some(other)
+    and not one.meets(other)
+}
+
+// Whether the two could be parts of the very same bone.
+pub fn could_join(a: Piece, b: Piece, allowance: Allowance) -> Bool {
+  a.bone == b.bone
+    and (a.side == b.side or a.side == :unknown or b.side == :unknown)
+    and not a.portion.overlaps(b.portion)
+    and not are_incompatible(a, b, allowance)
+}
+
+pub proof fn clashes_go_both_ways(a: Piece, b: Piece, allowance: Allowance) {
+  claim clash(a, b, allowance) == clash(b, a, allowance)
+}

@@ -1,0 +1,58 @@
+// A model of what really lay in the quarry, which the page never knows. It's here to prove that the
+// rules don't accuse an innocent pair of bones. It mustn't call the rules that it checks.
+import ./anatomy { Maturity, Side, Zone }
+import ./piece { Piece, are_incompatible }
+import ./proportions { Allowance }
+
+// Each of an animal's bones is at its `stage` of maturity, or at the next one.
+pub data Carcass { millimeters_long: Int, stage: Int }
+
+// The piece, truthfully described, came from this side of this animal.
+pub spec fn came_from(piece: Piece, carcass: Carcass, side: Side, allowance: Allowance) -> Bool {
+  side != :unknown
+    and (piece.side == side or piece.side == :unknown)
+    and has_grown_with(piece.maturity, carcass)
+    and is_in_proportion(piece, carcass, allowance)
+}
+
+spec fn has_grown_with(maturity: Maturity, carcass: Carcass) -> Bool {
+  if maturity.stage is some(stage) {
+    stage == carcass.stage or stage == carcass.stage + 1
+  } else {
+    true
+  }
+}
+
+// The animal's length is within the allowance of what the table gives for this measurement.
+spec fn is_in_proportion(piece: Piece, carcass: Carcass, allowance: Allowance) -> Bool {
+  :taken(measured) = piece.measurement else return true
+  percent = allowance.percent(piece.dimension())
+  scaled = measured * proportions.reference_decimeters
+  actual = carcass.millimeters_long * proportions.reference(piece.bone, piece.dimension())
+  scaled * (100 - percent) <= actual <= scaled * (100 + percent)
+}
+
+pub spec fn share_a_zone(a: Piece, b: Piece) -> Bool {
+  any zone: Zone { a.portion.has(zone) and b.portion.has(zone) }
+}
+
+// Two pieces of one animal are never called incompatible. That covers the two ends of one bone,
+// whichever of their sides, maturities and measurements are known.
+pub proof fn one_animal_never_clashes(
+  a: Piece,
+  a_side: Side,
+  b: Piece,
+  b_side: Side,
+  carcass: Carcass,
+  allowance: Allowance,
+) {
+  require came_from(a, carcass, a_side, allowance) and came_from(b, carcass, b_side, allowance)
+  require a.bone != b.bone or a_side != b_side or not share_a_zone(a, b)
+  claim not are_incompatible(a, b, allowance)
+}
+
+// Two pieces that have the same zone of the same bone, from the same known side, always clash.
+pub proof fn duplicates_always_clash(a: Piece, b: Piece, allowance: Allowance) {
+  require a.bone == b.bone and a.side == b.side and a.side != :unknown and share_a_zone(a, b)
+  claim are_incompatible(a, b, allowance)
+}
