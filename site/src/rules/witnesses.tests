@@ -1,0 +1,43 @@
+import ./anatomy { Bone }
+import ./quarry { jumble, piece }
+
+fn numbers(pieces: [Piece]) -> List<Int> {
+  Witnesses.find(pieces, :usual).pieces.map(witness => witness.number)
+}
+
+expect numbers([]) == []
+expect numbers([piece(1, :femur, :left, :head), piece(2, :femur, :left, :tail)]).size == 1
+
+test "a whole femur and two ends are two animals, and not three" {
+  pieces = [piece(1, :femur, :left, :head), piece(2, :femur, :left), piece(3, :femur, :left, :tail)]
+  expect numbers(pieces).size == 2 and numbers(pieces).has(2)
+}
+
+test "different kinds of evidence add up" {
+  pieces = [
+    Piece { ..piece(1, :femur, :left), maturity: :adult },
+    piece(2, :tibia, :left),
+    Piece { ..piece(3, :femur, :left), maturity: :adult },
+    Piece { ..piece(4, :ulna, :right), maturity: :juvenile },
+  ]
+
+  expect numbers(pieces) == [1, 3, 4]
+}
+
+// Tries every subset.
+fn plain_minimum(pieces: [Piece], allowance: Allowance) -> Int {
+  [first, ..] = pieces else return 0
+  clashing = pieces[1..].filter(other => are_incompatible(first, other, allowance))
+  max(1 + plain_minimum(clashing, allowance), plain_minimum(pieces[1..], allowance))
+}
+
+test "no larger set of incompatible pieces exists" (seed: u64, allowance: Allowance) {
+  pieces = jumble(seed, Size(seed % 25))
+  expect Witnesses.find(pieces, allowance).minimum() == plain_minimum(pieces, allowance)
+}
+
+test "forty-six left femurs in a full crate are found" {
+  femurs = List.filled_by(46, index => piece(1000 + index, :femur, :left))
+  others = jumble(7, 150, Bone.all.filter(bone => bone != :femur))
+  expect numbers(others + femurs).size == 46
+}
