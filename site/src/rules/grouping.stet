@@ -1,0 +1,87 @@
+// Ways to share all of a crate's pieces among animals.
+import ./animal { Animal, Placed }
+import ./clashes { Clashes }
+import ./piece { Piece }
+import ./proportions { Allowance }
+import ./seating { Seat }
+
+pub const max_groupings = 6
+
+const variations_tried = 16
+
+pub data Grouping { animals: List<Animal> }
+
+// Each piece is in the grouping exactly as often as it's in the crate, and nothing else is.
+pub spec fn Grouping.holds_just(self, pieces: [Piece], allowance: Allowance) -> Bool {
+  (every animal in @animals { animal.allowance == allowance }) and every piece: Piece {
+    @animals.sum(animal => animal.parts.count(part => part.piece == piece))
+      == pieces.count(other => other == piece)
+  }
+}
+
+pub fn Grouping.animal_of(self, number: Int) -> Size? {
+  @animals.find_where(animal => animal.has(number))
+}
+
+// Follows the seats where the animal accepts the piece, and otherwise begins another animal.
+fn assemble(pieces: [Piece], seats: [Seat], allowance: Allowance) -> Grouping {
+  require seats.size == pieces.size
+  claim result.holds_just(pieces, allowance)
+
+  var animals = List<Animal>()
+  for at, piece in pieces {
+    invariant Grouping { animals }.holds_just(pieces[..at], allowance)
+
+    seat = seats[at]
+    placed = Placed(piece, seat.side)
+    is_placed = seat.animal < animals.size and animals[seat.animal].add(placed)
+    if not is_placed { animals.push(Animal(placed, allowance)) }
+  }
+
+  Grouping { animals }
+}
+
+// A few different groupings, all with the fewest animals that the search could manage. `minimum`
+// only tells it where to start.
+pub fn groupings(pieces: [Piece], allowance: Allowance, minimum: Size) -> List<Grouping> {
+  claim result.size > 0
+  claim every grouping in result { grouping.holds_just(pieces, allowance) }
+
+  var found = List<Grouping>()
+  for seats in seatings(pieces, allowance, minimum) {
+    found.push(assemble(pieces, seats, allowance))
+  }
+
+  found
+}
+
+fn seatings(pieces: [Piece], allowance: Allowance, minimum: Size) -> List<List<Seat>> {
+  claim result.size > 0
+
+  clashes = Clashes(pieces, allowance)
+  (animals, first) = tightest_seating(pieces, clashes, minimum)
+  var found: List<List<Seat>> = [first]
+  for variation in 1..=variations_tried {
+    if found.size == max_groupings { break }
+    seats = seating.seat_all(pieces, clashes, animals, u64(variation)) else break
+
+    // A variation can get by with fewer animals, where the first search had given up on that.
+    if count_animals(seats) < count_animals(found[0]) { found.clear() }
+    is_as_tight = found.all(other => count_animals(other) == count_animals(seats))
+    if is_as_tight and not found.any(other => owners(other) == owners(seats)) { found.push(seats) }
+  }
+
+  found
+}
+
+fn tightest_seating(pieces: [Piece], clashes: Clashes, minimum: Size) -> (Size, List<Seat>) {
+  for animals in minimum..=pieces.size {
+    if seating.seat_all(pieces, clashes, animals) is some(seats) { return (animals, seats) }
+  }
+
+  panic("there's always room with an animal for each piece")
+}
+
+fn owners(seats: [Seat]) -> List<Size> { seats.map(seat => seat.animal) }
+
+fn count_animals(seats: [Seat]) -> Size { Set.of(owners(seats)).size }

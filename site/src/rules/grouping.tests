@@ -1,0 +1,72 @@
+import ./anatomy { Bone }
+import ./quarry { jumble, piece }
+import ./witnesses { Witnesses }
+
+fn found(pieces: [Piece], allowance: Allowance = :usual) -> List<Grouping> {
+  groupings(pieces, allowance, Witnesses.find(pieces, allowance).minimum())
+}
+
+fn numbers(grouping: Grouping) -> List<List<Int>> {
+  grouping.animals.map(animal => animal.parts.map(part => part.piece.number))
+}
+
+expect found([]).map(numbers) == [[]]
+
+test "the parts of one bone go in one animal" {
+  pieces = [
+    piece(1, :femur, :unknown, :head),
+    piece(2, :femur, :right, :tail),
+    piece(3, :femur, :unknown, :middle),
+    piece(4, :femur, :left),
+  ]
+
+  expect found(pieces).map(numbers) == [[[1, 2, 3, 4]]]
+  expect found(pieces)[0].animals[0].parts.map(part => part.side) == [:right, :right, :right, :left]
+}
+
+test "a piece that suits either animal is shown in each" {
+  pieces = [piece(1, :femur, :left), piece(2, :femur, :left), piece(3, :ulna, :left)]
+  expect found(pieces).map(numbers) == [[[1, 3], [2]], [[1], [2, 3]]]
+}
+
+test "three femurs of unknown side take two animals, though no two of them clash" {
+  pieces = List.filled_by(3, number => piece(number, :femur, :unknown))
+  expect Witnesses.find(pieces, :usual).minimum() == 1
+  expect found(pieces).all(grouping => grouping.animals.size == 2)
+}
+
+// Tries each piece in each animal on each side, and in an animal of its own.
+fn can_fit(pieces: [Piece], animals: [Animal], most: Int, allowance: Allowance) -> Bool {
+  [first, ..] = pieces else return true
+  for placed in [Placed(first, :left), Placed(first, :right)] {
+    for index in 0..animals.size {
+      var tried = animals.map(animal => animal)
+      if tried[index].add(placed) and can_fit(pieces[1..], tried, most, allowance) { return true }
+    }
+
+    if animals.size < most
+        and can_fit(pieces[1..], animals + [Animal(placed, allowance)], most, allowance) {
+      return true
+    }
+
+    if first.side != :unknown { break }
+  }
+
+  false
+}
+
+test "no grouping has fewer animals" (seed: u64, allowance: Allowance) {
+  pieces = jumble(seed, Size(1 + seed % 10))
+  all = found(pieces, allowance)
+  count = all[0].animals.size
+  expect not can_fit(pieces, [], count - 1, allowance)
+  expect all.all(grouping => grouping.animals.size == count)
+    and Set.of(all.map(numbers)).size == all.size
+  expect count >= Witnesses.find(pieces, allowance).minimum()
+}
+
+test "a large crate is grouped with no piece lost" {
+  seed = each(1..4)
+  grouping = found(jumble(u64(seed), 150, Bone.all))[0]
+  expect numbers(grouping).flat_map(animal => animal).sorted() == List.filled_by(150, at => at + 1)
+}
