@@ -1,0 +1,86 @@
+// Made-up crates to learn on. Each has readings in store for the bones that aren't measured yet.
+import ./anatomy { Bone, Maturity, Portion, Side }
+import ./crate { Crate }
+import ./piece { Measurement, Piece }
+import ./proportions { Millimeters }
+
+pub table Practice | title: Str {
+  bonebed          | "Hollow Creek bonebed"
+  broken_leg       | "The broken leg"
+  worn_shins       | "Three worn shins"
+}
+
+type Reading = known(Millimeters) | in_store(Millimeters) | crushed
+type Row = (Bone, Side, Portion, Maturity, Reading)
+
+// It looks like an adult and a juvenile, until the calipers find a second, smaller adult.
+const bonebed: List<Row> = [
+  (:femur, :left, :whole, :adult, :known(860)),
+  (:tibia, :left, :whole, :adult, :known(731)),
+  (:femur, :right, :head_and_middle, :adult, :known(204)),
+  (:femur, :right, :tail, :unknown, :in_store(183)),
+  (:sacrum, :midline, :whole, :adult, :known(605)),
+  (:scapula, :left, :whole, :adult, :known(735)),
+  (:dentary, :left, :whole, :unknown, :known(476)),
+  (:humerus, :left, :whole, :adult, :known(366)),
+  (:pubis, :left, :whole, :adult, :known(712)),
+  (:femur, :left, :middle_and_tail, :juvenile, :known(96)),
+  (:tibia, :right, :whole, :juvenile, :known(375)),
+  (:braincase, :midline, :whole, :juvenile, :known(101)),
+  (:ischium, :right, :whole, :juvenile, :known(318)),
+  (:humerus, :unknown, :whole, :juvenile, :in_store(188)),
+  (:tibia, :right, :whole, :adult, :in_store(540)),
+  (:ulna, :right, :whole, :adult, :in_store(204)),
+  (:metatarsal, :right, :whole, :unknown, :in_store(270)),
+  (:fibula, :unknown, :head_and_middle, :unknown, :crushed),
+]
+
+const broken_leg: List<Row> = [
+  (:femur, :left, :head, :subadult, :in_store(171)),
+  (:femur, :left, :tail, :adult, :in_store(155)),
+  (:femur, :unknown, :middle, :unknown, :in_store(86)),
+  (:tibia, :left, :head_and_middle, :adult, :known(184)),
+  (:tibia, :left, :tail, :unknown, :in_store(163)),
+  (:fibula, :left, :whole, :adult, :known(566)),
+  (:metatarsal, :left, :whole, :adult, :known(308)),
+]
+
+// Any two of the shins could be a left and a right, but all three can't be.
+const worn_shins: List<Row> = [
+  (:tibia, :unknown, :whole, :adult, :in_store(702)),
+  (:tibia, :unknown, :middle_and_tail, :unknown, :in_store(181)),
+  (:tibia, :unknown, :head_and_middle, :unknown, :in_store(219)),
+  (:sacrum, :midline, :whole, :adult, :known(590)),
+]
+
+fn Practice.rows(self) -> [Row] {
+  match self {
+    :bonebed => bonebed
+    :broken_leg => broken_leg
+    :worn_shins => worn_shins
+  }
+}
+
+pub fn Practice.crate(self) -> Crate {
+  var crate = Crate(@title, is_practice: true)
+  for (bone, side, portion, maturity, reading) in @rows() {
+    measurement: Measurement = match reading {
+      :known(millimeters) => :taken(millimeters)
+      :in_store(_) => :not_yet
+      :crushed => :impossible
+    }
+
+    _ = crate.add(Piece { number: 0, bone, side, portion, maturity, measurement })
+  }
+
+  crate
+}
+
+// What the calipers would read, if this is one of a practice crate's own pieces.
+pub fn reading(crate: Crate, piece: Piece) -> Millimeters? {
+  if not crate.is_practice or piece.number < 1 { return none }
+  practice = try Practice.all.first_where(it => it.title == crate.name)
+  (bone, _, portion, _, :in_store(millimeters)) =
+    try practice.rows().get(piece.number - 1) else return none
+  if bone == piece.bone and portion == piece.portion { millimeters } else { none }
+}
