@@ -24,6 +24,17 @@ test "the parts of one bone go in one animal" {
   expect found(pieces)[0].animals[0].parts.map(part => part.side) == [:right, :right, :right, :left]
 }
 
+test "a loose end goes with the bone that it could complete" {
+  pieces = [
+    Piece { ..piece(1, :ulna, :left), maturity: :juvenile },
+    Piece { ..piece(2, :femur, :right, :head), maturity: :adult },
+    piece(3, :femur, :unknown, :tail),
+  ]
+
+  expect numbers(found(pieces)[0]) == [[1], [2, 3]]
+  expect found(pieces)[0].animals[1].parts[1].side == :right
+}
+
 test "a piece that suits either animal is shown in each" {
   pieces = [piece(1, :femur, :left), piece(2, :femur, :left), piece(3, :ulna, :left)]
   expect found(pieces).map(numbers) == [[[1, 3], [2]], [[1], [2, 3]]]

@@ -52,7 +52,7 @@ fn all_seats(piece: Piece, animals: Size) -> List<Seat> {
 
 fn Search.seat_the_rest(edit self, animals_begun: Size) -> Bool {
   position = @hardest_piece() else return true
-  for seat in copy @open[position] {
+  for seat in @seats_to_try(position) {
     // Empty animals are all alike, so only the first of them is tried.
     if seat.animal > animals_begun { continue }
 
@@ -67,6 +67,19 @@ fn Search.seat_the_rest(edit self, animals_begun: Size) -> Bool {
   }
 
   false
+}
+
+// Seats beside another part of the same bone come first, since that's the likeliest place.
+fn Search.seats_to_try(self, position: Size) -> List<Seat> {
+  piece = @pieces[position]
+  var begun = List<(Size, Side)>()
+  for other, taken in @seats {
+    if taken is some(seat) and @pieces[other].bone == piece.bone {
+      begun.push((seat.animal, Placed(@pieces[other], seat.side).side))
+    }
+  }
+
+  @open[position].sorted_by(seat => not begun.has((seat.animal, Placed(piece, seat.side).side)))
 }
 
 // The unseated piece with the fewest seats left, since a dead end is cheapest if it's met early.
