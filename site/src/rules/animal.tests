@@ -1,19 +1,19 @@
-import ./quarry { piece }
+import ./quarry { fossil }
 
 test "two femurs of unknown side fit one animal, but a third doesn't" {
-  var animal = Animal(Placed(piece(1, :femur, :unknown), :left), :usual)
-  expect not animal.add(Placed(piece(2, :femur, :unknown), :left))
-  expect animal.add(Placed(piece(2, :femur, :unknown), :right))
-  expect not animal.has_room_for(piece(3, :femur, :unknown, :tail))
-  expect animal.has_room_for(piece(3, :tibia, :unknown))
+  var animal = Animal(Placed(fossil(1, :femur, :unknown), :left), :usual)
+  expect not animal.add(Placed(fossil(2, :femur, :unknown), :left))
+  expect animal.add(Placed(fossil(2, :femur, :unknown), :right))
+  expect not animal.has_room_for(fossil(3, :femur, :unknown, :tail))
+  expect animal.has_room_for(fossil(3, :tibia, :unknown))
 }
 
 test "an animal's length is what all of its measured pieces allow" {
-  var animal = Animal(Placed(piece(1, :ulna, :left), :left), :usual)
+  var animal = Animal(Placed(fossil(1, :ulna, :left), :left), :usual)
   expect animal.body_lengths() is none
 
   // These give 7.8 to 9.2 m, and 7.1 to 8.5 m.
-  expect animal.add(Placed(Piece { ..piece(2, :femur, :left), measurement: :taken(850) }, :left))
-  expect animal.add(Placed(Piece { ..piece(3, :tibia, :left), measurement: :taken(660) }, :left))
+  expect animal.add(Placed(Piece { ..fossil(2, :femur, :left), measurement: :taken(850) }, :left))
+  expect animal.add(Placed(Piece { ..fossil(3, :tibia, :left), measurement: :taken(660) }, :left))
   expect animal.body_lengths() == Lengths { low: 78, high: 85 }
 }

@@ -1,15 +1,15 @@
-import ./quarry { piece }
+import ./quarry { fossil }
 
 fn two_femurs() -> Crate {
   var crate = Crate("Test")
-  for _ in 0..2 { _ = crate.add(piece(0, :femur, :left)) }
+  for _ in 0..2 { _ = crate.add(fossil(0, :femur, :left)) }
   crate
 }
 
 test "a piece keeps its number when an earlier one is removed" {
   var crate = two_femurs()
   crate.remove(1)
-  expect crate.add(piece(0, :ulna, :left)) == 3
+  expect crate.add(fossil(0, :ulna, :left)) == 3
   crate.measure(2, :taken(800))
   crate.measure(1, :taken(500))
   expect crate.pieces.map(it => (it.number, it.measurement)) == [(2, :taken(800)), (3, :not_yet)]
@@ -17,8 +17,8 @@ test "a piece keeps its number when an earlier one is removed" {
 
 test "a full crate takes no more" {
   var crate = Crate()
-  for number in 1..=200 { expect crate.add(piece(0, :femur, :left)) == number }
-  expect crate.add(piece(0, :femur, :left)) is none
+  for number in 1..=200 { expect crate.add(fossil(0, :femur, :left)) == number }
+  expect crate.add(fossil(0, :femur, :left)) is none
 }
 
 test "a saved crate reads back, unless it breaks a rule" {

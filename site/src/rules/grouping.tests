@@ -1,5 +1,5 @@
 import ./anatomy { Bone }
-import ./quarry { jumble, piece }
+import ./quarry { fossil, jumble }
 import ./witnesses { Witnesses }
 
 fn found(pieces: [Piece], allowance: Allowance = :usual) -> List<Grouping> {
@@ -14,10 +14,10 @@ expect found([]).map(numbers) == [[]]
 
 test "the parts of one bone go in one animal" {
   pieces = [
-    piece(1, :femur, :unknown, :head),
-    piece(2, :femur, :right, :tail),
-    piece(3, :femur, :unknown, :middle),
-    piece(4, :femur, :left),
+    fossil(1, :femur, :unknown, :head),
+    fossil(2, :femur, :right, :tail),
+    fossil(3, :femur, :unknown, :middle),
+    fossil(4, :femur, :left),
   ]
 
   expect found(pieces).map(numbers) == [[[1, 2, 3, 4]]]
@@ -26,9 +26,9 @@ test "the parts of one bone go in one animal" {
 
 test "a loose end goes with the bone that it could complete" {
   pieces = [
-    Piece { ..piece(1, :ulna, :left), maturity: :juvenile },
-    Piece { ..piece(2, :femur, :right, :head), maturity: :adult },
-    piece(3, :femur, :unknown, :tail),
+    Piece { ..fossil(1, :ulna, :left), maturity: :juvenile },
+    Piece { ..fossil(2, :femur, :right, :head), maturity: :adult },
+    fossil(3, :femur, :unknown, :tail),
   ]
 
   expect numbers(found(pieces)[0]) == [[1], [2, 3]]
@@ -36,12 +36,12 @@ test "a loose end goes with the bone that it could complete" {
 }
 
 test "a piece that suits either animal is shown in each" {
-  pieces = [piece(1, :femur, :left), piece(2, :femur, :left), piece(3, :ulna, :left)]
+  pieces = [fossil(1, :femur, :left), fossil(2, :femur, :left), fossil(3, :ulna, :left)]
   expect found(pieces).map(numbers) == [[[1, 3], [2]], [[1], [2, 3]]]
 }
 
 test "three femurs of unknown side take two animals, though no two of them clash" {
-  pieces = List.filled_by(3, number => piece(number, :femur, :unknown))
+  pieces = List.filled_by(3, number => fossil(number, :femur, :unknown))
   expect Witnesses.find(pieces, :usual).minimum() == 1
   expect found(pieces).all(grouping => grouping.animals.size == 2)
 }

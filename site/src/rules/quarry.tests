@@ -4,7 +4,7 @@ import ./anatomy { Bone, Maturity, Portion, Side }
 import ./piece { Piece }
 import ./proportions { Millimeters }
 
-pub fn piece(number: Int, bone: Bone, side: Side, portion: Portion = :whole) -> Piece {
+pub fn fossil(number: Int, bone: Bone, side: Side, portion: Portion = :whole) -> Piece {
   Piece { number, bone, side, portion }
 }
 
@@ -18,7 +18,7 @@ pub fn jumble(
   for number in 1..=count {
     bone = bones[rng.below(bones.size)]
     side = if bone.is_paired { [Side.left, :right, :unknown][rng.below(3)] } else { Side.midline }
-    var made = piece(number, bone, side, Portion.all[rng.below(Portion.all.size)])
+    var made = fossil(number, bone, side, Portion.all[rng.below(Portion.all.size)])
     if rng.below(2) == 0 { made.maturity = Maturity.all[rng.below(Maturity.all.size)] }
     if rng.below(2) == 0 {
       usual = proportions.reference(bone, made.dimension())

@@ -1,24 +1,26 @@
 import ./anatomy { Bone }
-import ./quarry { jumble, piece }
+import ./quarry { fossil, jumble }
 
 fn numbers(pieces: [Piece]) -> List<Int> {
   Witnesses.find(pieces, :usual).pieces.map(witness => witness.number)
 }
 
 expect numbers([]) == []
-expect numbers([piece(1, :femur, :left, :head), piece(2, :femur, :left, :tail)]).size == 1
+expect numbers([fossil(1, :femur, :left, :head), fossil(2, :femur, :left, :tail)]).size == 1
 
 test "a whole femur and two ends are two animals, and not three" {
-  pieces = [piece(1, :femur, :left, :head), piece(2, :femur, :left), piece(3, :femur, :left, :tail)]
+  pieces = [
+    fossil(1, :femur, :left, :head), fossil(2, :femur, :left), fossil(3, :femur, :left, :tail),
+  ]
   expect numbers(pieces).size == 2 and numbers(pieces).has(2)
 }
 
 test "different kinds of evidence add up" {
   pieces = [
-    Piece { ..piece(1, :femur, :left), maturity: :adult },
-    piece(2, :tibia, :left),
-    Piece { ..piece(3, :femur, :left), maturity: :adult },
-    Piece { ..piece(4, :ulna, :right), maturity: :juvenile },
+    Piece { ..fossil(1, :femur, :left), maturity: :adult },
+    fossil(2, :tibia, :left),
+    Piece { ..fossil(3, :femur, :left), maturity: :adult },
+    Piece { ..fossil(4, :ulna, :right), maturity: :juvenile },
   ]
 
   expect numbers(pieces) == [1, 3, 4]
@@ -37,7 +39,7 @@ test "no larger set of incompatible pieces exists" (seed: u64, allowance: Allowa
 }
 
 test "forty-six left femurs in a full crate are found" {
-  femurs = List.filled_by(46, index => piece(1000 + index, :femur, :left))
+  femurs = List.filled_by(46, index => fossil(1000 + index, :femur, :left))
   others = jumble(7, 150, Bone.all.filter(bone => bone != :femur))
   expect numbers(others + femurs).size == 46
 }

@@ -1,0 +1,20 @@
+// What the page tests share.
+import json
+import test_tabs { BrowserTab, css, open_blank_tab }
+import ./rules/crate { Crate }
+import ./rules/piece { Piece }
+
+// Opens the page with these pieces saved, numbered from 1.
+pub fn open_with(pieces: [Piece]) -> BrowserTab {
+  var crate = Crate("Test crate")
+  for piece in pieces { _ = crate.add(piece) }
+  tab = open_blank_tab()
+  tab.store(:local, "crate", json.encode(crate))
+  tab.visit("/")
+  tab
+}
+
+// The pieces that are listed under each skeleton.
+pub fn listed_under(tab: BrowserTab, animal: Int) -> List<Text> {
+  tab.texts(css(".animal-{animal} .pieces li"))
+}

@@ -1,0 +1,52 @@
+import test_tabs { BrowserTab, css, open_tab }
+import ../helpers { listed_under, open_with }
+import ../rules/piece { Piece }
+import ../rules/quarry { fossil }
+
+with test_tabs
+
+// The portion of a piece that's drawn in this place on this animal's skeleton.
+fn drawn(tab: BrowserTab, animal: Int, bone: Str, side: Str, number: Int) -> Text? {
+  place = ".animal-{animal} [data-bone={bone}][data-side={side}]"
+  tab.attribute(css("{place} [data-number='{number}']"), "clip-path")
+}
+
+test "each piece is drawn once, in its place, and cut to its portion" {
+  tab = open_with([
+    fossil(0, :femur, :left),
+    fossil(0, :femur, :left, :tail),
+    fossil(0, :femur, :unknown, :head_and_middle),
+    fossil(0, :sacrum, :midline, :middle),
+  ])
+
+  expect tab.count(css(".animal .found")) == 4
+  expect drawn(tab, 0, "femur", "left", 1) == "url(#portion-whole)"
+  expect drawn(tab, 1, "femur", "left", 2) == "url(#portion-tail)"
+  expect drawn(tab, 1, "femur", "left", 3) == "url(#portion-head_and_middle)"
+  expect drawn(tab, 0, "sacrum", "midline", 4) == "url(#portion-middle)"
+  expect tab.attribute(css(".animal .guess"), "data-number") == "3"
+  expect listed_under(tab, 1)
+    == ["2 left femur, knee end", "3 femur of unknown side, hip end and shaft"]
+}
+
+test "an animal's heading gives its pieces, maturity and length" {
+  tab = open_with([
+    Piece { ..fossil(0, :femur, :left), maturity: :adult, measurement: :taken(850) },
+    Piece { ..fossil(0, :tibia, :left), maturity: :subadult, measurement: :taken(660) },
+    Piece { ..fossil(0, :ulna, :left), maturity: :old_adult, measurement: :taken(100) },
+  ])
+
+  expect tab.texts(css(".summary"))
+    == ["2 pieces, subadult to adult, 7.8–8.5 m long", "1 piece, old adult, 2.8–3.4 m long"]
+  expect not tab.is_visible("Another grouping")
+}
+
+test "the other groupings come round in turn" {
+  tab = open_with([fossil(0, :femur, :left), fossil(0, :femur, :left), fossil(0, :ulna, :right)])
+  expect listed_under(tab, 1) == ["2 left femur"]
+  tab.click("Another grouping")
+  expect listed_under(tab, 1) == ["2 left femur", "3 right ulna"]
+  expect tab.has_text(css("#which-grouping"), "grouping 2 of 2")
+  tab.click("Another grouping")
+  expect listed_under(tab, 1) == ["2 left femur"]
+}

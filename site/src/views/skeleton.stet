@@ -1,0 +1,67 @@
+// Draws bones, alone or in their places on a skeleton.
+import ../art/body
+import ../art/pose
+import ../art/shapes
+import ../rules/anatomy { Bone, Portion }
+import ../rules/animal { Placed }
+
+// The page draws this once, and every fragment is cut to shape by it.
+pub view PortionClips() {
+  <svg class="clips" aria-hidden="true">
+    for portion in Portion.all {
+      <clipPath id="portion-{portion.name}"><path d={shapes.region(portion)}/></clipPath>
+    }
+  </svg>
+}
+
+// An address in a style has to be written out in full.
+table clip(portion: Portion) -> Literal {
+  :whole           => "url(#portion-whole)"
+  :head_and_middle => "url(#portion-head_and_middle)"
+  :middle_and_tail => "url(#portion-middle_and_tail)"
+  :head            => "url(#portion-head)"
+  :middle          => "url(#portion-middle)"
+  :tail            => "url(#portion-tail)"
+}
+
+view Fragment(bone: Bone, portion: Portion, ...path) {
+  <path class="found" d={shapes.outline(bone)} clip-path={clip(portion)} .../>
+}
+
+pub view BonePicture(bone: Bone, portion: Portion = :whole) {
+  <svg class="bone-picture" viewBox="-6 -38 112 76" aria-hidden="true">
+    <path class="missing" d={shapes.outline(bone)}/>
+    <Fragment bone={bone} portion={portion}/>
+  </svg>
+}
+
+pub view Skeleton(parts: [Placed], label: Str) {
+  <svg class="skeleton-drawing" viewBox="0 24 900 384" role="img" aria-label={label}>
+    <Backdrop/>
+    for index, slot in pose.slots key index {
+      <g transform={slot.transform()} data-bone={slot.bone.name} data-side={slot.side.name}>
+        <path class="missing" d={shapes.outline(slot.bone)}/>
+        for part in parts key part.piece.number {
+          if part.piece.bone != slot.bone or part.side != slot.side { continue }
+          <Fragment
+            bone={slot.bone}
+            portion={part.piece.portion}
+            data-number={part.piece.number}
+            class.guess={part.is_guess()}
+          />
+        }
+      </g>
+    }
+  </svg>
+}
+
+view Backdrop() {
+  <path class="flesh" d={body.silhouette}/>
+  <path class="ribs" d={body.ribs}/>
+  <path class="digits" d={body.digits}/>
+  <path class="backdrop" d={body.backbone}/>
+  <path class="backdrop" d={body.skull} fill-rule="evenodd"/>
+  <path class="backdrop" d={body.other_bones}/>
+  <text x="350" y="404">"left"</text>
+  <text x="548" y="404">"right"</text>
+}

@@ -1,0 +1,71 @@
+// How the page names pieces and animals, and explains the evidence.
+import ./rules/anatomy { Bone, Maturity, Portion, Zone }
+import ./rules/animal { Animal }
+import ./rules/piece { Clash, Piece }
+import ./rules/proportions { Allowance, Dimension, Lengths }
+
+pub fn capitalized(text: Str) -> Text { text[..1].upper_ascii() + text[1..] }
+
+// Joins names as in "a, b and c".
+pub fn listed(names: [Text]) -> Text {
+  last = names.last() else return ""
+  if names.size == 1 { last } else { "{names[..names.size - 1].join(", ")} and {last}" }
+}
+
+// The letters run from A to Z, and then from AA.
+pub fn animal_letter(index: Int) -> Text {
+  letter = "{Char(u8(65 + index % 26))}"
+  if index < 26 { letter } else { animal_letter(index / 26 - 1) + letter }
+}
+
+pub fn animal_name(index: Int) -> Text { "Animal {animal_letter(index)}" }
+
+pub fn tag(piece: Piece) -> Text { "No. {piece.number}" }
+
+pub fn bone_name(piece: Piece) -> Text {
+  match piece.side {
+    :left | :right => "{piece.side.name} {piece.bone.label}"
+    :unknown => "{piece.bone.label} of unknown side"
+    :midline => piece.bone.label
+  }
+}
+
+pub fn portion_name(bone: Bone, portion: Portion) -> Text {
+  match portion {
+    :whole => "whole"
+    :head | :middle | :tail => bone.zone_name(portion.first)
+    :head_and_middle => "{bone.head} and {bone.middle}"
+    :middle_and_tail => "{bone.middle} and {bone.tail}"
+  }
+}
+
+pub fn piece_name(piece: Piece) -> Text {
+  if piece.portion == :whole { return bone_name(piece) }
+  "{bone_name(piece)}, {portion_name(piece.bone, piece.portion)}"
+}
+
+pub fn meters(decimeters: Int) -> Text { "{decimeters / 10}.{decimeters % 10}" }
+
+pub fn range(lengths: Lengths) -> Text {
+  if lengths.low == lengths.high { return "{meters(lengths.low)} m" }
+  "{meters(lengths.low)}–{meters(lengths.high)} m"
+}
+
+// Such as "adult, 7.9–9.2 m long".
+pub fn animal_summary(animal: Animal) -> Text {
+  stages = Maturity.all
+    .filter(stage => stage != :unknown and animal.parts.any(part => part.piece.maturity == stage))
+    .map(stage => Text(stage.label))
+  maturity = if stages.is_empty() { "maturity unknown" } else { stages.join(" to ") }
+  size = if animal.body_lengths() is some(lengths) {
+    "{range(lengths)} long"
+  } else {
+    "not measured"
+  }
+
+  "{maturity}, {size}"
+}
+
+expect [0, 25, 26, 27, 52].map(animal_letter) == ["A", "Z", "AA", "AB", "BA"]
+expect listed(["a"]) == "a" and listed(["a", "b", "c"]) == "a, b and c"
+expect range(Lengths { low: 9, high: 120 }) == "0.9–12.0 m"
