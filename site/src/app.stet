@@ -1,10 +1,10 @@
-import ./views/groupings { Groupings }
+import ./views/results { Results }
 import ./views/skeleton { PortionClips }
 
 view Page() {
   <main class="flow">
     <PortionClips/>
     <h1>"One Animal or Several"</h1>
-    <Groupings/>
+    <Results/>
   </main>
 }

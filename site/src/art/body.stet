@@ -14,6 +14,18 @@ pub const silhouette = `
   C42,178 36,170 36,162 L24,144 L24,130 L96,116 L28,116 C20,112 16,104 16,96Z
   `
 
+// The silhouette's size, and the transform that puts its snout over the origin and its feet on y
+// = 0.
+pub const full_length = 874.0
+pub const full_height = 354.0
+pub const to_origin = "translate(-16 -388)"
+
+// A person who is 175 units tall, standing on y = 0.
+pub const person = `
+  M30,-175 a11,12 0 1 0 0.1,0Z M14,-147 H46 Q54,-146 55,-136 L58,-84 H50 L46,-126 L44,0 H33 L30,-78
+  L27,0 H16 L14,-126 L10,-84 H2 L5,-136 Q6,-146 14,-147Z
+  `
+
 // The openings are the nostril, the one before the eye, the eye and the one behind it.
 pub const skull = `
   M22,96 C22,80 40,72 64,65 C82,60 94,54 102,41 C110,42 114,50 122,52 C138,50 152,54 158,62 C158,80

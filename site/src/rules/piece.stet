@@ -24,7 +24,11 @@ pub fn Piece.body_lengths(self, allowance: Allowance) -> Lengths? {
 }
 
 // Why two pieces can't have come from one animal.
-pub type Clash = duplicate | maturity | size
+pub table Clash | label: Str {
+  duplicate     | "Duplicate"
+  maturity      | "Maturity"
+  size          | "Size"
+}
 
 pub fn clash(a: Piece, b: Piece, allowance: Allowance) -> Clash? {
   if are_duplicates(a, b) { return :duplicate }

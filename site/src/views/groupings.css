@@ -2,4 +2,3 @@
 header { display: flex; flex-wrap: wrap; align-items: baseline; gap: 0 0.75rem; }
 h3 { color: var(--animal); font-size: 1.35rem; }
 .summary { color: var(--muted-foreground); }
-.pieces { display: flex; flex-wrap: wrap; gap: 0.35rem; margin: 0; padding: 0; list-style: none; }

@@ -3,6 +3,7 @@ import icons { Icon }
 import ../bench
 import ../rules/animal { Animal }
 import ../words
+import ./chip { Chips }
 import ./skeleton { Skeleton }
 
 pub view Groupings() {
@@ -38,11 +39,7 @@ view AnimalCard(index: Size, animal: Animal) {
       </p>
     </header>
     <Skeleton parts={animal.parts} label="The skeleton of {words.animal_name(index)}"/>
-    <ul class="pieces">
-      for part in animal.parts key part.piece.number {
-        <li><b>"{part.piece.number}"</b>" {words.piece_name(part.piece)}"</li>
-      }
-    </ul>
+    <Chips pieces={animal.parts.map(part => part.piece)}/>
     if animal.parts.any(part => part.is_guess()) {
       <small class="muted">
         "A pale, dashed bone is of unknown side, and is drawn where there's room."

@@ -1,0 +1,66 @@
+// The findings in sentences, for the page and for the written report.
+import ./rules/anatomy { Zone }
+import ./rules/findings { Findings }
+import ./rules/piece { Piece, clash }
+import ./rules/proportions { Allowance }
+import ./words { tag }
+
+pub fn headline(findings: Findings) -> Text {
+  match findings.verdict() {
+    :empty => "The crate is empty"
+    :one_animal => "It could be one animal"
+    :awkward_fit => "It won't go together as one"
+    :several => "At least {findings.minimum()} animals"
+  }
+}
+
+pub fn recommendation(findings: Findings) -> Text {
+  match findings.verdict() {
+    :empty => "Describe the first bone, and a skeleton will begin to fill in."
+    :one_animal => "The minimum is 1, and every piece fits one skeleton. That allows cataloging them together, but doesn't prove that they belong."
+    :awkward_fit =>
+      "The minimum is 1, since no two pieces clash. Even so, don't catalog the crate as one animal."
+    :several => "Don't catalog this crate as one animal."
+  }
+}
+
+// Explains why more skeletons are drawn than the minimum, if they are.
+pub fn shortfall(findings: Findings) -> Text? {
+  if findings.animals_drawn() <= findings.minimum() { return none }
+  has_guesses =
+    findings.groupings[0].animals.any(animal => animal.parts.any(part => part.is_guess()))
+  hint = if has_guesses { " Telling the unknown sides apart may close the gap." } else { "" }
+  "The best grouping found takes {findings.animals_drawn()} skeletons. Pieces can fit two at a time and still not all fit together.{hint}"
+}
+
+// Why two pieces can't be from one animal, or none if they can.
+pub fn reason(a: Piece, b: Piece, allowance: Allowance) -> Text? {
+  match try clash(a, b, allowance) {
+    :duplicate => "Both {what_is_shared(a, b)}."
+    :maturity => "{tag(a)} is {a.maturity.label}, and {tag(b)} is {b.maturity.label}."
+    :size => {
+      one = words.range(try a.body_lengths(allowance))
+      other = words.range(try b.body_lengths(allowance))
+      "{tag(a)} suits an animal of {one}, and {tag(b)} one of {other}."
+    }
+  }
+}
+
+fn what_is_shared(a: Piece, b: Piece) -> Text {
+  if a.portion == :whole and b.portion == :whole { return "are a whole {words.bone_name(a)}" }
+  zones = Zone.all.filter(zone => a.portion.has(zone) and b.portion.has(zone))
+  "have the {words.listed(zones.map(zone => Text(a.bone.zone_name(zone))))} of the {words.bone_name(a)}"
+}
+
+// The first pairs that can be made of these pieces, up to a limit.
+pub fn pairs(pieces: [Piece], limit: Int) -> List<(Piece, Piece)> {
+  var found = List<(Piece, Piece)>()
+  for index, one in pieces {
+    for other in pieces[index + 1..] {
+      if found.size == limit { return found }
+      found.push((one, other))
+    }
+  }
+
+  found
+}

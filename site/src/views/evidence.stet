@@ -1,0 +1,53 @@
+// The case for the minimum, pair by pair, so that it can be checked at the bench.
+import ../advice
+import ../bench
+import ../rules/piece { Piece, clash }
+import ../words { tag }
+import ./chip { Chip }
+import ./skeleton { BonePicture }
+
+const pairs_at_a_time = 15
+
+pub view Evidence() {
+  var limit = pairs_at_a_time
+  live witnesses = bench.findings.witnesses.pieces
+  live pair_count = @witnesses.size * (@witnesses.size - 1) / 2
+
+  <section class="card stack">
+    if @witnesses.size < 2 {
+      <h3>"No two pieces clash"</h3>
+      <p class="muted">"A duplicate, or a mismatch in size or maturity, would be set out here."</p>
+    } else {
+      <h3>"{@witnesses.size} bones that can't share an animal"</h3>
+      <ul class="witnesses">
+        for piece in @witnesses {
+          <li class={bench.color_of(piece.number)}>
+            <BonePicture bone={piece.bone} portion={piece.portion}/>
+            <Chip piece={piece}/>
+          </li>
+        }
+      </ul>
+      <ul class="list" id="pairs">
+        for (a, b) in advice.pairs(@witnesses, @limit) key (a.number, b.number) {
+          <Reason a={a} b={b}/>
+        }
+      </ul>
+      if @limit < @pair_count {
+        <button on.click={@limit *= 4}>"Show more of the {@pair_count} pairs"</button>
+      }
+    }
+  </section>
+}
+
+// Draws nothing if the two don't clash.
+pub view Reason(a: Piece, b: Piece) {
+  kind = clash(a, b, bench.crate.allowance) else return
+
+  <li>
+    <div>
+      <strong>"{tag(a)} and {tag(b)}"</strong>
+      <small>{advice.reason(a, b, bench.crate.allowance) else ""}</small>
+    </div>
+    <span class="badge">{kind.label}</span>
+  </li>
+}

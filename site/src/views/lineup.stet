@@ -1,0 +1,46 @@
+// The measured animals to scale, beside a person.
+import ../art/body
+import ../bench
+import ../rules/animal { Animal }
+
+// The drawing's units are centimeters.
+const person_width = 90.0
+const person_height = 175.0
+
+data Figure { index: Size, length: F64 }
+
+// The longest comes first, so that the others stand in front of it.
+live figures = figures_of(bench.grouping.animals)
+
+fn figures_of(animals: [Animal]) -> List<Figure> {
+  var found = List<Figure>()
+  for index, animal in animals {
+    lengths = animal.body_lengths() else continue
+    found.push(Figure { index, length: F64(lengths.low + lengths.high) * 5.0 })
+  }
+
+  found.sorted_by(figure => -figure.length)
+}
+
+pub view Lineup() {
+  longest = (@figures.first() else return).length
+  height = max(longest * body.full_height / body.full_length, person_height) + 10.0
+
+  <figure>
+    <svg
+      viewBox="0 {-height} {person_width + max(longest, 600.0)} {height}"
+      role="img"
+      aria-label="The animals to scale"
+    >
+      for figure in @figures key figure.index {
+        <path
+          class="figure {bench.color(figure.index)}"
+          d={body.silhouette}
+          transform="translate({person_width} 0) scale({(figure.length / body.full_length).to_fixed(3)}) {body.to_origin}"
+        />
+      }
+      <path class="person" d={body.person}/>
+    </svg>
+    <figcaption>"Measured animals to scale, with a person"</figcaption>
+  </figure>
+}

@@ -1,0 +1,62 @@
+import test_tabs { css }
+import ../helpers { open_with }
+import ../rules/piece { Piece }
+import ../rules/quarry { fossil }
+
+with test_tabs
+
+test "the minimum comes with that many bones, and a reason for every pair" {
+  tab = open_with([
+    Piece { ..fossil(0, :femur, :left), maturity: :adult, measurement: :taken(850) },
+    fossil(0, :ulna, :left),
+    Piece { ..fossil(0, :femur, :left, :middle_and_tail), maturity: :juvenile },
+    Piece { ..fossil(0, :tibia, :right), maturity: :adult, measurement: :taken(540) },
+  ])
+
+  expect tab.texts(css("#headline")) == ["At least 3 animals"]
+  expect tab.texts(css("#witnesses li"))
+    == ["1 left femur", "3 left femur, shaft and knee end", "4 right tibia"]
+  expect tab.count(css("#shortfall")) == 0
+  tab.click("Evidence")
+  expect tab.texts(css("#pairs .badge")) == ["Duplicate", "Size", "Maturity"]
+  expect tab.texts(css("#pairs small")) == [
+    "Both have the shaft and knee end of the left femur.",
+    "No. 1 suits an animal of 7.8–9.2 m, and No. 4 one of 5.8–6.9 m.",
+    "No. 3 is juvenile, and No. 4 is adult.",
+  ]
+}
+
+test "two ends of one bone are one animal" {
+  tab = open_with([fossil(0, :femur, :left, :head), fossil(0, :femur, :left, :middle_and_tail)])
+  expect tab.texts(css("#headline")) == ["It could be one animal"]
+  expect tab.count(css("#witnesses li")) == 1 and tab.count(css(".animal")) == 1
+  tab.click("Evidence")
+  expect tab.is_visible("No two pieces clash")
+}
+
+test "pieces that only fit in pairs aren't called one animal" {
+  tab = open_with(List.filled(3, fossil(0, :tibia, :unknown)))
+  expect tab.texts(css("#headline")) == ["It won't go together as one"]
+  expect tab.has_text(css("#shortfall"), "takes 2 skeletons") and tab.count(css(".animal")) == 2
+}
+
+test "every pair of a long list can be reached" {
+  tab = open_with(List.filled(7, fossil(0, :sacrum, :midline)))
+  tab.click("Evidence")
+  expect tab.count(css("#pairs li")) == 15
+  tab.click("Show more of the 21 pairs")
+  expect tab.texts(css("#pairs small")) == List.filled(21, "Both are a whole sacrum.")
+}
+
+test "the lineup has the measured animals, to scale" {
+  tab = open_with([
+    Piece { ..fossil(0, :femur, :left), measurement: :taken(425) },
+    fossil(0, :femur, :left),
+    Piece { ..fossil(0, :femur, :left), measurement: :taken(850) },
+  ])
+
+  // The silhouette is 874 units long, and the animals are 425 and 850 cm.
+  expect tab.count(css(".figure")) == 2
+  expect (tab.attribute(css(".figure.animal-0"), "transform") else "").contains("scale(0.486)")
+  expect (tab.attribute(css(".figure.animal-2"), "transform") else "").contains("scale(0.973)")
+}

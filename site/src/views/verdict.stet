@@ -1,0 +1,30 @@
+// The advice, with the bones that prove it.
+import ../advice
+import ../bench
+import ./chip { Chips }
+import ./lineup { Lineup }
+
+pub view Verdict() {
+  live findings = bench.findings
+
+  <section class="card verdict" aria-label="Verdict">
+    <div class="stack">
+      <h2 id="headline" aria-live="polite">{advice.headline(@findings)}</h2>
+      <p id="recommendation">{advice.recommendation(@findings)}</p>
+      if advice.shortfall(@findings) is some(text) { <p id="shortfall">{text}</p> }
+    </div>
+    <Lineup/>
+    if @findings.minimum() > 0 {
+      <div class="proof">
+        <small class="muted">
+          if @findings.minimum() == 1 {
+            "Any one bone proves one:"
+          } else {
+            "No two of these can share an animal:"
+          }
+        </small>
+        <Chips id="witnesses" pieces={@findings.witnesses.pieces}/>
+      </div>
+    }
+  </section>
+}
