@@ -2,7 +2,7 @@
 import ./piece { Piece, are_incompatible }
 import ./proportions { Allowance }
 
-pub type Clashes { pub readonly size: Size, cells: List<Bool> }
+pub type Clashes { pub readonly size: Size, cells: List<Bool>, counts: List<Int> }
 
 pub fn Clashes.new(pieces: [Piece], allowance: Allowance) -> Clashes {
   size = pieces.size
@@ -16,11 +16,10 @@ pub fn Clashes.new(pieces: [Piece], allowance: Allowance) -> Clashes {
     }
   }
 
-  Clashes { size, cells }
+  counts = List.filled_by(size, row => cells[row * size..(row + 1) * size].count(cell => cell))
+  Clashes { size, cells, counts }
 }
 
 pub fn Clashes.between(self, a: Size, b: Size) -> Bool { @cells[a * @size + b] }
 
-pub fn Clashes.count_for(self, position: Size) -> Size {
-  @cells[position * @size..(position + 1) * @size].count(clashes => clashes)
-}
+pub fn Clashes.count_for(self, position: Size) -> Int { @counts[position] }

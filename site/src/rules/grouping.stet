@@ -42,7 +42,7 @@ fn assemble(pieces: [Piece], seats: [Seat], allowance: Allowance) -> Grouping {
 }
 
 // A few different groupings, all with the fewest animals that the search could manage. `minimum`
-// only tells it where to start.
+// only tells it when to stop.
 pub fn groupings(pieces: [Piece], allowance: Allowance, minimum: Size) -> List<Grouping> {
   claim result.size > 0
   claim every grouping in result { grouping.holds_just(pieces, allowance) }
@@ -59,7 +59,8 @@ fn seatings(pieces: [Piece], allowance: Allowance, minimum: Size) -> List<List<S
   claim result.size > 0
 
   clashes = Clashes(pieces, allowance)
-  (animals, first) = tightest_seating(pieces, clashes, minimum)
+  first = tightest_seating(pieces, clashes, minimum)
+  animals = count_animals(first)
   var found: List<List<Seat>> = [first]
   for variation in 1..=variations_tried {
     if found.size == max_groupings { break }
@@ -74,12 +75,15 @@ fn seatings(pieces: [Piece], allowance: Allowance, minimum: Size) -> List<List<S
   found
 }
 
-fn tightest_seating(pieces: [Piece], clashes: Clashes, minimum: Size) -> (Size, List<Seat>) {
-  for animals in minimum..=pieces.size {
-    if seating.seat_all(pieces, clashes, animals) is some(seats) { return (animals, seats) }
+// Starts with room for everything, and takes an animal away until the pieces no longer fit.
+fn tightest_seating(pieces: [Piece], clashes: Clashes, minimum: Size) -> List<Seat> {
+  var best = seating.seat_all(pieces, clashes, pieces.size)
+    else panic("each piece could have its own animal")
+  while count_animals(best) > minimum {
+    best = seating.seat_all(pieces, clashes, count_animals(best) - 1) else break
   }
 
-  panic("there's always room with an animal for each piece")
+  best
 }
 
 fn owners(seats: [Seat]) -> List<Size> { seats.map(seat => seat.animal) }

@@ -81,3 +81,8 @@ test "a large crate is grouped with no piece lost" {
   grouping = found(jumble(u64(seed), 150, Bone.all))[0]
   expect numbers(grouping).flat_map(animal => animal).sorted() == List.filled_by(150, at => at + 1)
 }
+
+test "a full crate of unknown sides is grouped in time" {
+  pieces = List.filled_by(200, number => fossil(number, :femur, :unknown, :head))
+  expect found(pieces)[0].animals.size == 100
+}
