@@ -19,3 +19,26 @@
 .animal-3 { --animal: light-dark(#5f7d1f, #a5c45c); }
 .animal-4 { --animal: light-dark(#b03d74, #ea86b4); }
 .animal-5 { --animal: light-dark(#2d68b4, #7fb0f0); }
+
+h1, h2, h3, p { margin: 0; }
+h2, h3 { font-family: var(--font-heading); }
+
+.page { max-width: 88rem; margin: 0 auto; padding: 1.25rem clamp(0.75rem, 2.5vw, 2rem) 3rem; }
+.masthead { display: flex; flex-wrap: wrap; align-items: center; justify-content: space-between; gap: 0.75rem 2rem; margin-bottom: 1.25rem; }
+.masthead h1 { font-size: 1.8rem; }
+
+.bench { display: grid; grid-template-columns: minmax(0, 1fr); align-items: start; gap: 1.25rem; }
+.results { min-width: 0; }
+
+@media screen and (min-width: 60rem) {
+  .bench { grid-template-columns: 25rem minmax(0, 1fr); }
+  .interview { position: sticky; top: 1rem; max-height: calc(100dvh - 2rem); overflow-y: auto; }
+}
+
+/* The interview's questions. */
+.prompt { display: grid; gap: 0.2rem; }
+.prompt .row { min-height: 1.9rem; flex-wrap: nowrap; }
+.prompt h2 { font-size: 1.5rem; outline: none; }
+.prompt p { font-size: 0.875rem; }
+.eyebrow { color: var(--primary-text); font-size: 0.75rem; font-weight: 600; letter-spacing: 0.06em; text-transform: uppercase; }
+#outcome:empty { position: absolute; }

@@ -2,6 +2,7 @@
 import storage
 import ./rules/crate { Crate }
 import ./rules/findings { examine }
+import ./rules/piece { Piece }
 import ./rules/practice { Practice }
 
 live store = storage.slot("crate", Practice.bonebed.crate())
@@ -21,3 +22,6 @@ pub fn show_next_grouping() { @turns = @grouping_index + 1 }
 pub fn color_of(number: Int) -> HtmlName { color(@grouping.animal_of(number) else 0) }
 
 pub fn color(animal_index: Int) -> HtmlName { "animal-{animal_index % 6}" }
+
+// Returns the piece's number, or none if the crate is full.
+pub fn add(piece: Piece) -> Int? { @store.change(it => it.add(piece)) }

@@ -18,3 +18,10 @@ pub fn open_with(pieces: [Piece]) -> BrowserTab {
 pub fn listed_under(tab: BrowserTab, animal: Int) -> List<Text> {
   tab.texts(css(".animal-{animal} .pieces li"))
 }
+
+// Gives these answers in the interview, one after another.
+pub fn answer(tab: BrowserTab, answers: [Str]) {
+  for label in answers { tab.click(label) }
+}
+
+pub fn text_of(tab: BrowserTab, selector: Str) -> Text { tab.texts(css(selector)).join(" | ") }
