@@ -21,11 +21,13 @@ type Search {
   objections: List<Int>,
   // For each piece, how many seats have no objection.
   open_counts: List<Int>,
+  // For each animal, how many pieces are seated in it.
+  piece_counts: List<Int>,
   wrong_turns: Int = 0,
 }
 
-// Gives each piece a seat, or returns none if no way was found. With variation 0 the first animals
-// are filled first, and each other number tries them in a different order.
+// Gives each piece a seat, or returns none if no way was found. With variation 0 the fullest
+// animals are tried first, and each other number tries them in a different order.
 pub fn seat_all(
   pieces: [Piece],
   clashes: Clashes,
@@ -40,6 +42,7 @@ pub fn seat_all(
     seats: List.filled(pieces.size, none),
     objections: List.filled(pieces.size * animals * 2, 0),
     open_counts: pieces.map(piece => Int(animals * possible_sides(piece).size)),
+    piece_counts: List.filled(animals, 0),
   }
 
   if not search.seat_the_rest(0) { return none }
@@ -65,10 +68,12 @@ fn Search.seat_the_rest(edit self, animals_begun: Size) -> Bool {
   position = @hardest_piece() else return true
   for seat in @seats_to_try(position, animals_begun) {
     @seats[position] = seat
+    @piece_counts[seat.animal] += 1
     @count_objections(position, seat, 1)
     if @seat_the_rest(max(animals_begun, seat.animal + 1)) { return true }
 
     @count_objections(position, seat, -1)
+    @piece_counts[seat.animal] -= 1
     @seats[position] = none
     @wrong_turns += 1
     if @wrong_turns > max_wrong_turns { return false }
@@ -100,7 +105,12 @@ fn Search.seats_to_try(edit self, position: Size, animals_begun: Size) -> List<S
     }
   }
 
-  if edit @shuffler is some(rng) { rng.shuffle(edit open) }
+  if edit @shuffler is some(rng) {
+    rng.shuffle(edit open)
+  } else {
+    open.sort_by(seat => -@piece_counts[seat.animal])
+  }
+
   beside_same_bone = @seats_holding(@pieces[position].bone)
   open.sorted_by(seat => (seat.animal == animals_begun, not beside_same_bone.has(seat)))
 }
