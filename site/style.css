@@ -22,6 +22,7 @@
 
 h1, h2, h3, p { margin: 0; }
 h2, h3 { font-family: var(--font-heading); }
+h3 { font-size: 1.25rem; }
 
 .page { max-width: 88rem; margin: 0 auto; padding: 1.25rem clamp(0.75rem, 2.5vw, 2rem) 3rem; }
 .masthead { display: flex; flex-wrap: wrap; align-items: center; justify-content: space-between; gap: 0.75rem 2rem; margin-bottom: 1.25rem; }
@@ -42,3 +43,4 @@ h2, h3 { font-family: var(--font-heading); }
 .prompt p { font-size: 0.875rem; }
 .eyebrow { color: var(--primary-text); font-size: 0.75rem; font-weight: 600; letter-spacing: 0.06em; text-transform: uppercase; }
 #outcome:empty { position: absolute; }
+.interview [role=tabpanel] { padding: 0; }

@@ -2,7 +2,7 @@
 import ./rules/anatomy { Zone }
 import ./rules/findings { Findings }
 import ./rules/piece { Piece, clash }
-import ./rules/proportions { Allowance }
+import ./rules/proportions { Allowance, Lengths }
 import ./words { tag }
 
 pub fn headline(findings: Findings) -> Text {
@@ -50,6 +50,17 @@ fn what_is_shared(a: Piece, b: Piece) -> Text {
   if a.portion == :whole and b.portion == :whole { return "are a whole {words.bone_name(a)}" }
   zones = Zone.all.filter(zone => a.portion.has(zone) and b.portion.has(zone))
   "have the {words.listed(zones.map(zone => Text(a.bone.zone_name(zone))))} of the {words.bone_name(a)}"
+}
+
+// What came of measuring a doubtful pair.
+pub fn comparison(a: Piece, b: Piece, allowance: Allowance) -> Text {
+  if reason(a, b, allowance) is some(why) { return "They don't match. {why}" }
+  if a.body_lengths(allowance) is some(one) and b.body_lengths(allowance) is some(other) {
+    shared = Lengths { low: max(one.low, other.low), high: min(one.high, other.high) }
+    return "{tag(a)} and {tag(b)} agree. Both suit an animal of {words.range(shared)}."
+  }
+
+  "{tag(a)} and {tag(b)} can't be compared without both sizes, so they may still go together."
 }
 
 // The first pairs that can be made of these pieces, up to a limit.

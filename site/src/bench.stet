@@ -1,6 +1,7 @@
 // The crate that's on the bench, and what it shows. It's saved in the browser at every change.
 import storage
 import ./rules/crate { Crate }
+import ./rules/doubts
 import ./rules/findings { examine }
 import ./rules/piece { Piece }
 import ./rules/practice { Practice }
@@ -9,6 +10,8 @@ live store = storage.slot("crate", Practice.bonebed.crate())
 
 pub live crate = @store.value
 pub live findings = examine(@crate)
+pub live doubt = doubts.next_doubt(@crate.pieces, @crate.allowance, @findings.groupings[0])
+pub live waiting = doubts.count_waiting(@crate.pieces, @crate.allowance)
 
 var turns = 0
 
@@ -25,3 +28,7 @@ pub fn color(animal_index: Int) -> HtmlName { "animal-{animal_index % 6}" }
 
 // Returns the piece's number, or none if the crate is full.
 pub fn add(piece: Piece) -> Int? { @store.change(it => it.add(piece)) }
+
+pub fn record_measurements(pieces: [Piece]) {
+  @store.change(it => for piece in pieces { it.measure(piece.number, piece.measurement) })
+}

@@ -44,6 +44,13 @@ pub fn piece_name(piece: Piece) -> Text {
   "{bone_name(piece)}, {portion_name(piece.bone, piece.portion)}"
 }
 
+pub fn dimension_name(piece: Piece) -> Text {
+  match piece.dimension() {
+    :length => "full length"
+    :width(zone) => "width of the {piece.bone.zone_name(zone)}"
+  }
+}
+
 pub fn meters(decimeters: Int) -> Text { "{decimeters / 10}.{decimeters % 10}" }
 
 pub fn range(lengths: Lengths) -> Text {

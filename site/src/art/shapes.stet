@@ -1,11 +1,13 @@
 // The outline of each bone, lying on its side with its head at x = 0 and its tail at x = 100.
 import ../rules/anatomy { Bone, Portion, Zone }
+import ../rules/proportions { Dimension }
 
 pub table outline(bone: Bone) -> Str {
   :braincase  => `
-    M0,-14 C10,-26 30,-24 44,-30 C54,-38 70,-38 74,-28 L92,-20 C96,-14 90,-10 84,-8 C96,-8 102,0
-    99,8 C96,15 86,14 80,12 C80,22 76,32 68,32 C62,32 60,24 54,24 C48,26 46,34 40,32 C36,26 38,16
-    30,12 L4,8 C2,4 14,2 22,-2 C14,-6 4,-8 0,-14Z
+    M0,-20 C18,-26 40,-24 56,-28 C66,-34 76,-32 80,-24 L94,-16 C94,-10 88,-9 84,-6 C96,-8 102,0 99,7
+    C96,13 87,12 82,11 C82,20 80,28 73,29 C66,28 62,22 56,22 C52,26 50,31 44,30 C40,24 40,17 32,15
+    L2,11 C6,6 20,5 30,2 C32,-6 22,-12 2,-13Z M46,-4 a5,4 0 1 0 10,0 a5,4 0 1 0 -10,0Z
+    M64,3 a3,3 0 1 0 6,0 a3,3 0 1 0 -6,0Z
     `
   :dentary    => `
     M1,-6 L6,-6 L10,-15 L13,-6 L18,-6 L23,-17 L26,-6 L31,-6 L36,-17 L39,-6 L44,-6 L49,-16 L52,-6
@@ -72,9 +74,10 @@ fn broken_edge(x: Int) -> List<Text> {
   List.filled_by(21, step => "{x + [0, 2, -2, 1, -1][step % 5]},{step * 4 - 40}")
 }
 
-// Where a zone is measured.
-pub table caliper_position(zone: Zone) -> Int {
-  :head   => 9
-  :middle => 50
-  :tail   => 93
+// The marks that show where to put the calipers.
+pub table caliper_marks(dimension: Dimension) -> Str {
+  :length         => "M0,26 V36 M0,31 H100 M100,26 V36"
+  :width(:head)   => "M4,-26 H14 M9,-26 V26 M4,26 H14"
+  :width(:middle) => "M45,-26 H55 M50,-26 V26 M45,26 H55"
+  :width(:tail)   => "M88,-26 H98 M93,-26 V26 M88,26 H98"
 }

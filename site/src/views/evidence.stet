@@ -13,7 +13,7 @@ pub view Evidence() {
   live witnesses = bench.findings.witnesses.pieces
   live pair_count = @witnesses.size * (@witnesses.size - 1) / 2
 
-  <section class="card stack">
+  <article class="card stack">
     if @witnesses.size < 2 {
       <h3>"No two pieces clash"</h3>
       <p class="muted">"A duplicate, or a mismatch in size or maturity, would be set out here."</p>
@@ -36,7 +36,7 @@ pub view Evidence() {
         <button on.click={@limit *= 4}>"Show more of the {@pair_count} pairs"</button>
       }
     }
-  </section>
+  </article>
 }
 
 // Draws nothing if the two don't clash.

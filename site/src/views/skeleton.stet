@@ -4,6 +4,7 @@ import ../art/pose
 import ../art/shapes
 import ../rules/anatomy { Bone, Portion }
 import ../rules/animal { Placed }
+import ../rules/proportions { Dimension }
 
 // The page draws this once, and every fragment is cut to shape by it.
 pub view PortionClips() {
@@ -28,10 +29,11 @@ view Fragment(bone: Bone, portion: Portion, ...path) {
   <path class="found" d={shapes.outline(bone)} clip-path={clip(portion)} .../>
 }
 
-pub view BonePicture(bone: Bone, portion: Portion = :whole) {
+pub view BonePicture(bone: Bone, portion: Portion = :whole, calipers: Dimension? = none) {
   <svg class="bone-picture" viewBox="-6 -38 112 76" aria-hidden="true">
     <path class="missing" d={shapes.outline(bone)}/>
     <Fragment bone={bone} portion={portion}/>
+    if calipers is some(dimension) { <path class="marks" d={shapes.caliper_marks(dimension)}/> }
   </svg>
 }
 

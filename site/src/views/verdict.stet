@@ -2,6 +2,7 @@
 import ../advice
 import ../bench
 import ./chip { Chips }
+import ./interview
 import ./lineup { Lineup }
 
 pub view Verdict() {
@@ -12,6 +13,14 @@ pub view Verdict() {
       <h2 id="headline" aria-live="polite">{advice.headline(@findings)}</h2>
       <p id="recommendation">{advice.recommendation(@findings)}</p>
       if advice.shortfall(@findings) is some(text) { <p id="shortfall">{text}</p> }
+      if bench.waiting > 0 {
+        <p id="waiting" class="muted">
+          "The count could rise. "
+          <button class="link" on.click={interview.go_to(:measure)}>
+            "Measure {bench.waiting.with_noun("doubtful piece", "doubtful pieces")}"
+          </button>
+        </p>
+      }
     </div>
     <Lineup/>
     if @findings.minimum() > 0 {

@@ -1,0 +1,69 @@
+import test_tabs { BrowserTab, css, open_tab }
+import ../helpers { listed_under, open_with, text_of }
+import ../rules/quarry { fossil }
+
+with test_tabs
+
+const hip = "Width of the hip end, No. 1"
+const knee = "Width of the knee end, No. 2"
+
+fn open_two_ends() -> BrowserTab {
+  tab = open_with([fossil(0, :femur, :left, :head), fossil(0, :femur, :left, :tail)])
+  tab.click("Measure 2 doubtful pieces")
+  tab
+}
+
+test "ends that agree stay one animal" {
+  tab = open_two_ends()
+  expect text_of(tab, "#question") == "Parts of one bone?" and tab.is_disabled("Compare")
+  tab.type(hip, "200")
+  tab.type(knee, "170")
+  expect text_of(tab, ".implied") == "Suits an animal of 7.3–9.7 m. | Suits an animal of 6.7–9.0 m."
+  tab.click("Compare")
+  expect text_of(tab, "#outcome") == "No. 1 and No. 2 agree. Both suit an animal of 7.3–9.0 m."
+  expect text_of(tab, "#question") == "Nothing to measure" and tab.count(css("#waiting")) == 0
+  expect text_of(tab, "#headline") == "It could be one animal"
+}
+
+test "ends that are too different to be one bone make two animals" {
+  tab = open_two_ends()
+  tab.type(hip, "200")
+  tab.type(knee, "100")
+  tab.press_in(knee, "enter")
+  expect text_of(tab, "#outcome")
+    == "They don't match. No. 1 suits an animal of 7.3–9.7 m, and No. 2 one of 3.9–5.3 m. The minimum rises to 2."
+}
+
+test "a half-filled form keeps its one measurement, and asks for the other" {
+  tab = open_two_ends()
+  tab.type(hip, "200")
+  tab.click("Compare")
+  expect text_of(tab, ".known") == "Width of the hip end: 200 mm. Suits an animal of 7.3–9.7 m."
+  expect tab.is_disabled("Compare") and tab.is_visible("Measure 1 doubtful piece")
+  tab.click("No. 2 can't be measured")
+  tab.click("Compare")
+  expect text_of(tab, "#question") == "Nothing to measure" and tab.count(css(".animal")) == 1
+}
+
+test "a bad number is refused, and an unlikely one is questioned" {
+  tab = open_two_ends()
+  tab.type(hip, "200")
+  tab.type(knee, "17 cm")
+  expect tab.is_visible("Enter whole millimeters, from 1 to 3000.") and tab.is_disabled("Compare")
+  tab.type(knee, "17")
+  expect tab.is_visible("That's unlikely. Is it in millimeters?") and not tab.is_disabled("Compare")
+}
+
+test "the practice crate's calipers find a third animal" {
+  tab = open_tab("/")
+  tab.click("Measure 5 doubtful pieces")
+  for _ in 0..5 {
+    expect tab.is_disabled("Compare")
+    tab.click(css("button", text: "Read the calipers"))
+    tab.click("Compare")
+  }
+
+  expect text_of(tab, "#question") == "Nothing to measure"
+  expect text_of(tab, "#headline") == "At least 3 animals"
+  expect listed_under(tab, 2) == ["15 right tibia", "16 right ulna", "17 right metatarsal III"]
+}
