@@ -44,3 +44,4 @@ h3 { font-size: 1.25rem; }
 .eyebrow { color: var(--primary-text); font-size: 0.75rem; font-weight: 600; letter-spacing: 0.06em; text-transform: uppercase; }
 #outcome:empty { position: absolute; }
 .interview [role=tabpanel] { padding: 0; }
+.page > .alert { margin-bottom: 1rem; }

@@ -1,9 +1,31 @@
+import widgets/dialog
+import widgets/shortcuts { Command }
+import widgets/tooltips
+import ./bench
 import ./views/interview { Interview }
 import ./views/results { Results }
 import ./views/skeleton { PortionClips }
+import ./views/toolbar { Toolbar }
+
+type Shortcut = undo | redo
+
+const commands: List<Command<Shortcut>> = [
+  Command { id: :undo, label: "Undo", keys: "mod+z" },
+  Command { id: :redo, label: "Redo", keys: "mod+shift+z" },
+]
 
 view Page() {
-  <div class="page">
+  var listener = shortcuts.Listener()
+
+  fn hear(key: KeyEvent) {
+    shortcut = @listener.press(key, commands) else return
+    match shortcut {
+      :undo => bench.undo()
+      :redo => bench.redo()
+    }
+  }
+
+  <div class="page" on.keydown={hear(event)}>
     <header class="masthead">
       <hgroup>
         <h1>"One Animal or Several"</h1>
@@ -13,11 +35,19 @@ view Page() {
           " bones, and learn how many skeletons it must hold."
         </p>
       </hgroup>
+      <Toolbar/>
     </header>
+    if bench.is_unreadable {
+      <p class="alert danger" role="alert">
+        "The saved crate couldn't be read, so this is the practice one."
+      </p>
+    }
     <main class="bench">
       <Interview/>
       <Results/>
     </main>
     <PortionClips/>
+    <dialog.ConfirmDialog/>
+    <tooltips.Tooltips/>
   </div>
 }

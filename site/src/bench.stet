@@ -1,17 +1,25 @@
 // The crate that's on the bench, and what it shows. It's saved in the browser at every change.
 import storage
+import extra/undo { History }
 import ./rules/crate { Crate }
 import ./rules/doubts
 import ./rules/findings { examine }
 import ./rules/piece { Piece }
 import ./rules/practice { Practice }
 
-live store = storage.slot("crate", Practice.bonebed.crate())
+var history = History<Crate>.new(max_steps: 100)
+
+// Undo would otherwise erase what another tab has done.
+live store = storage.slot("crate", Practice.bonebed.crate(), on.outside_change: @history.clear())
 
 pub live crate = @store.value
+pub live is_unreadable = @store.is_unreadable
 pub live findings = examine(@crate)
 pub live doubt = doubts.next_doubt(@crate.pieces, @crate.allowance, @findings.groupings[0])
 pub live waiting = doubts.count_waiting(@crate.pieces, @crate.allowance)
+
+pub live can_undo = @history.can_undo()
+pub live can_redo = @history.can_redo()
 
 var turns = 0
 
@@ -26,9 +34,40 @@ pub fn color_of(number: Int) -> HtmlName { color(@grouping.animal_of(number) els
 
 pub fn color(animal_index: Int) -> HtmlName { "animal-{animal_index % 6}" }
 
+// Saves a change as one step that can be undone.
+fn change(make_change: pure fn(edit Crate)) {
+  before = @store.change(it => {
+    was = copy it
+    make_change(edit it)
+    was
+  })
+
+  if before == @crate { return }
+  @history.record(before)
+  @turns = 0
+}
+
 // Returns the piece's number, or none if the crate is full.
-pub fn add(piece: Piece) -> Int? { @store.change(it => it.add(piece)) }
+pub fn add(piece: Piece) -> Int? {
+  count = @crate.pieces.size
+  change(it => _ = it.add(piece))
+  if @crate.pieces.size > count { @crate.pieces.last()?.number } else { none }
+}
 
 pub fn record_measurements(pieces: [Piece]) {
-  @store.change(it => for piece in pieces { it.measure(piece.number, piece.measurement) })
+  change(it => for piece in pieces { it.measure(piece.number, piece.measurement) })
+}
+
+pub fn rename(name: Str) { change(it => it.name = name) }
+
+pub fn open(other: Crate) { change(it => it = copy other) }
+
+pub fn undo() {
+  var current = copy @crate
+  if @history.undo(edit current) { @store.set(current) }
+}
+
+pub fn redo() {
+  var current = copy @crate
+  if @history.redo(edit current) { @store.set(current) }
 }

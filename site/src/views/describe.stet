@@ -17,6 +17,8 @@ type Question =
 
 var question = Question.which_bone
 
+pub fn start_over() { @question = :which_bone }
+
 fn ask(next: Question) {
   @question = next
   Window.focus("question")

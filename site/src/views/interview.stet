@@ -13,6 +13,11 @@ pub fn go_to(next: Stage) {
   Window.focus("question")
 }
 
+pub fn start_over() {
+  @stage = :describe
+  describe.start_over()
+}
+
 pub view Interview() {
   <section class="card stack interview" aria-label="Interview">
     <tabs.Tabs

@@ -1,0 +1,55 @@
+import test_tabs { css, open_blank_tab, open_tab }
+import ../helpers { answer, listed_under, open_with, text_of }
+import ../rules/quarry { fossil }
+
+with test_tabs
+
+test "a new crate is empty, can be named, and drops a half-described bone" {
+  tab = open_tab("/")
+  answer(tab, ["Femur", "Left", "New crate"])
+  expect text_of(tab, "#headline") == "The crate is empty"
+  expect text_of(tab, "#question") == "What bone is it?"
+  tab.type("Crate name", " Jacket 12 ")
+  tab.press("enter")
+  tab.reload()
+  expect tab.value("Crate name") == "Jacket 12"
+}
+
+test "one's own crate isn't replaced without asking, and can be brought back" {
+  tab = open_with([fossil(0, :ulna, :left)])
+  answer(tab, ["New crate", "Cancel"])
+  expect listed_under(tab, 0) == ["1 left ulna"]
+  answer(tab, ["Practice crates", "Three worn shins", "Replace"])
+  expect text_of(tab, "#headline") == "It won't go together as one"
+  tab.click("Undo")
+  expect listed_under(tab, 0) == ["1 left ulna"] and tab.is_disabled("Undo")
+}
+
+test "undo takes back an answer and its news, and redo restores it" {
+  tab = open_with([fossil(0, :ulna, :left)])
+  answer(tab, ["Ulna", "Left", "Whole", "Adult"])
+  expect tab.has_text(css("#outcome"), "rises to 2")
+  tab.press("ctrl+z")
+  expect text_of(tab, "#outcome") == "" and text_of(tab, "#headline") == "It could be one animal"
+  tab.click("Redo")
+  tab.reload()
+  expect text_of(tab, "#headline") == "At least 2 animals"
+}
+
+test "two tabs describe bones at once, and neither can undo the other's" {
+  one = open_with([])
+  other = open_tab("/")
+  answer(one, ["Ulna", "Left", "Whole"])
+  answer(other, ["Tibia", "Right", "Whole", "Adult"])
+  one.click("Adult")
+  expect listed_under(other, 0) == ["1 right tibia", "2 left ulna"] and other.is_disabled("Undo")
+  one.click("Undo")
+  expect listed_under(other, 0) == ["1 right tibia"]
+}
+
+test "a damaged save is reported" {
+  tab = open_blank_tab()
+  tab.store(:local, "crate", "[")
+  tab.visit("/")
+  expect tab.is_visible("The saved crate couldn't be read, so this is the practice one.")
+}
