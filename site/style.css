@@ -45,3 +45,4 @@ h3 { font-size: 1.25rem; }
 #outcome:empty { position: absolute; }
 .interview [role=tabpanel] { padding: 0; }
 .page > .alert { margin-bottom: 1rem; }
+dialog.piece-sheet { width: min(28rem, 100vw); }

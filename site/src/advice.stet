@@ -1,6 +1,7 @@
 // The findings in sentences, for the page and for the written report.
 import ./rules/anatomy { Zone }
 import ./rules/findings { Findings }
+import ./rules/grouping { Grouping }
 import ./rules/piece { Piece, clash }
 import ./rules/proportions { Allowance, Lengths }
 import ./words { tag }
@@ -61,6 +62,23 @@ pub fn comparison(a: Piece, b: Piece, allowance: Allowance) -> Text {
   }
 
   "{tag(a)} and {tag(b)} can't be compared without both sizes, so they may still go together."
+}
+
+// Which animal a piece is drawn in, and which others could take it as they stand.
+pub fn homes(piece: Piece, grouping: Grouping) -> Text {
+  home = grouping.animal_of(piece.number) else panic("every piece is in an animal")
+  var others = List<Text>()
+  for index, animal in grouping.animals {
+    if index != home and animal.has_room_for(piece) { others.push(words.animal_name(index)) }
+  }
+
+  elsewhere = if others.is_empty() {
+    "no other animal in this grouping"
+  } else {
+    words.listed(others)
+  }
+
+  "It's drawn in {words.animal_name(home)}. There's room for it in {elsewhere}."
 }
 
 // The first pairs that can be made of these pieces, up to a limit.

@@ -1,8 +1,10 @@
 import widgets/dialog
 import widgets/shortcuts { Command }
+import widgets/toasts
 import widgets/tooltips
 import ./bench
 import ./views/interview { Interview }
+import ./views/piece_sheet { PieceSheet }
 import ./views/results { Results }
 import ./views/skeleton { PortionClips }
 import ./views/toolbar { Toolbar }
@@ -47,6 +49,8 @@ view Page() {
       <Results/>
     </main>
     <PortionClips/>
+    <PieceSheet/>
+    <toasts.ToastList/>
     <dialog.ConfirmDialog/>
     <tooltips.Tooltips/>
   </div>

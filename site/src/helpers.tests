@@ -25,3 +25,6 @@ pub fn answer(tab: BrowserTab, answers: [Str]) {
 }
 
 pub fn text_of(tab: BrowserTab, selector: Str) -> Text { tab.texts(css(selector)).join(" | ") }
+
+// Opens a piece's sheet from the list under its skeleton.
+pub fn open_sheet(tab: BrowserTab, chip: Str) { tab.click(css(".animal button", text: chip)) }

@@ -58,6 +58,14 @@ pub fn range(lengths: Lengths) -> Text {
   "{meters(lengths.low)}–{meters(lengths.high)} m"
 }
 
+pub fn size_summary(piece: Piece, allowance: Allowance) -> Text {
+  if piece.measurement is :taken(millimeters) and piece.body_lengths(allowance) is some(lengths) {
+    return "{capitalized(dimension_name(piece))}: {millimeters} mm. Suits an animal of {range(lengths)}."
+  }
+
+  if piece.measurement == :impossible { "It can't be measured." } else { "Not measured yet." }
+}
+
 // Such as "adult, 7.9–9.2 m long".
 pub fn animal_summary(animal: Animal) -> Text {
   stages = Maturity.all

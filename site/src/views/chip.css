@@ -26,3 +26,5 @@ b {
   line-height: 1.45rem;
   text-align: center;
 }
+
+.pointed { border-color: var(--animal); }

@@ -1,4 +1,6 @@
-// A piece's number and name, in the color of the animal that it's drawn in.
+// A piece's number and name, in the color of the animal that it's drawn in. It opens the piece's
+// sheet.
+import ../attention
 import ../bench
 import ../rules/piece { Piece }
 import ../words
@@ -10,7 +12,14 @@ pub view Chips(pieces: [Piece], ...ul) {
 }
 
 pub view Chip(piece: Piece) {
-  <span class="plain piece {bench.color_of(piece.number)}">
+  <button
+    type="button"
+    class="plain piece {bench.color_of(piece.number)}"
+    class.pointed={attention.pointed == piece.number}
+    on.click={attention.open(piece.number)}
+    on.pointerenter={attention.point_at(piece.number)}
+    on.pointerleave={attention.point_at(none)}
+  >
     <b>"{piece.number}"</b>" {words.piece_name(piece)}"
-  </span>
+  </button>
 }

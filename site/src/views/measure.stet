@@ -4,7 +4,7 @@ import ../bench
 import ../entry { Entry }
 import ../rules/doubts { Doubt, Kinship }
 import ../rules/piece { Piece }
-import ../words { capitalized }
+import ../words
 import ./calipers { Calipers }
 import ./chip { Chip }
 import ./outcome
@@ -65,11 +65,8 @@ view Specimen(piece: Piece, edit reading: Entry) {
       <BonePicture bone={piece.bone} portion={piece.portion} calipers={piece.dimension()}/>
       <div><Chip piece={piece}/></div>
     </div>
-    if piece.measurement is :taken(millimeters)
-        and piece.body_lengths(bench.crate.allowance) is some(lengths) {
-      <p class="known">
-        "{capitalized(words.dimension_name(piece))}: {millimeters} mm. Suits an animal of {words.range(lengths)}."
-      </p>
+    if piece.measurement is :taken(_) {
+      <p class="known">{words.size_summary(piece, bench.crate.allowance)}</p>
     } else {
       <Calipers piece={piece} reading={edit @reading}/>
     }

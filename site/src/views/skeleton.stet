@@ -2,9 +2,11 @@
 import ../art/body
 import ../art/pose
 import ../art/shapes
+import ../attention
 import ../rules/anatomy { Bone, Portion }
 import ../rules/animal { Placed }
 import ../rules/proportions { Dimension }
+import ../words
 
 // The page draws this once, and every fragment is cut to shape by it.
 pub view PortionClips() {
@@ -45,16 +47,28 @@ pub view Skeleton(parts: [Placed], label: Str) {
         <path class="missing" d={shapes.outline(slot.bone)}/>
         for part in parts key part.piece.number {
           if part.piece.bone != slot.bone or part.side != slot.side { continue }
-          <Fragment
-            bone={slot.bone}
-            portion={part.piece.portion}
-            data-number={part.piece.number}
-            class.guess={part.is_guess()}
-          />
+          <PlacedFragment part={part}/>
         }
       </g>
     }
   </svg>
+}
+
+// The keyboard reaches the same sheet by the piece's chip, under the drawing.
+view PlacedFragment(part: Placed) {
+  number = part.piece.number
+
+  <Fragment
+    bone={part.piece.bone}
+    portion={part.piece.portion}
+    data-number={number}
+    data-tip="No. {number}: {words.piece_name(part.piece)}"
+    class.guess={part.is_guess()}
+    class.pointed={attention.pointed == number}
+    on.click={attention.open(number)}
+    on.pointerenter={attention.point_at(number)}
+    on.pointerleave={attention.point_at(none)}
+  />
 }
 
 view Backdrop() {

@@ -1,0 +1,79 @@
+// All that's known about one piece, and how it gets on with the others.
+import icons { Icon }
+import widgets/dialog
+import widgets/toasts
+import ../attention
+import ../bench
+import ../rules/piece { Piece, are_incompatible, could_join }
+import ../words { capitalized, tag }
+import ./chip { Chips }
+import ./evidence { Reason }
+import ./skeleton { BonePicture }
+import ../advice
+
+pub view PieceSheet() {
+  piece = attention.opened else return
+
+  <dialog.Sheet
+    side={:right}
+    class="piece-sheet"
+    aria-label={tag(piece)}
+    on.close={attention.close()}
+  >
+    <div class="stack {bench.color_of(piece.number)}">
+      <div class="prompt">
+        <div class="row">
+          <span class="eyebrow">{tag(piece)}</span>
+          <button class="ghost icon end" aria-label="Close" on.click={attention.close()}>
+            <Icon name={icons.x}/>
+          </button>
+        </div>
+        <h2>{capitalized(words.piece_name(piece))}</h2>
+        if not piece.note.is_empty() { <p class="note">{piece.note}</p> }
+      </div>
+      <Details key={piece} piece={piece}/>
+    </div>
+  </dialog.Sheet>
+}
+
+view Details(piece: Piece) {
+  fn remove() {
+    toasts.show("Removed {tag(piece)}. Undo brings it back.")
+    bench.remove(piece.number)
+  }
+
+  <div class="picture">
+    <BonePicture bone={piece.bone} portion={piece.portion} calipers={piece.dimension()}/>
+  </div>
+  <p id="facts">
+    "{capitalized(piece.maturity.label)}. {words.size_summary(piece, bench.crate.allowance)}"
+  </p>
+  <div class="row">
+    <button class="ghost danger" on.click={remove()}><Icon name={icons.trash_2}/>"Remove"</button>
+  </div>
+  <Relations piece={piece}/>
+}
+
+view Relations(piece: Piece) {
+  allowance = bench.crate.allowance
+  others = bench.crate.pieces.filter(other => other.number != piece.number)
+  joins = others.filter(other => could_join(piece, other, allowance))
+  rivals = others.filter(other => are_incompatible(piece, other, allowance))
+
+  <h3>"Where it could go"</h3>
+  <p id="homes">{advice.homes(piece, bench.grouping)}</p>
+  if not joins.is_empty() {
+    <h3>"It could be one bone with"</h3>
+    <Chips id="joins" pieces={joins}/>
+  }
+  <h3>
+    if rivals.is_empty() {
+      "It clashes with nothing"
+    } else {
+      "It clashes with {rivals.size.with_noun("piece", "pieces")}"
+    }
+  </h3>
+  <ul class="list" id="rivals">
+    for rival in rivals { <Reason a={piece} b={rival}/> }
+  </ul>
+}

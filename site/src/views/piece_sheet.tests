@@ -1,0 +1,46 @@
+import test_tabs { BrowserTab, css }
+import ../helpers { listed_under, open_sheet, open_with, text_of }
+import ../rules/piece { Piece }
+import ../rules/quarry { fossil }
+
+with test_tabs
+
+fn open_femurs() -> BrowserTab {
+  open_with([
+    Piece { ..fossil(0, :femur, :left, :head), maturity: :adult, measurement: :taken(200) },
+    fossil(0, :femur, :left, :tail),
+    fossil(0, :femur, :left),
+    fossil(0, :ulna, :right),
+  ])
+}
+
+test "a piece's sheet says what it could join, and what it clashes with" {
+  tab = open_femurs()
+  open_sheet(tab, "1 left femur, hip end")
+  expect text_of(tab, "#facts")
+    == "Adult. Width of the hip end: 200 mm. Suits an animal of 7.3–9.7 m."
+  expect text_of(tab, "#joins li") == "2 left femur, knee end"
+  expect text_of(tab, "#rivals strong") == "No. 1 and No. 3"
+  expect text_of(tab, "#homes")
+    == "It's drawn in Animal A. There's room for it in no other animal in this grouping."
+
+  tab.click("Close")
+  open_sheet(tab, "4 right ulna")
+  expect text_of(tab, "#homes") == "It's drawn in Animal A. There's room for it in Animal B."
+  expect tab.is_visible("It clashes with nothing")
+}
+
+test "pointing at a chip lights up its bone" {
+  tab = open_femurs()
+  tab.hover(css(".animal button", text: "4 right ulna"))
+  expect tab.attribute(css(".found.pointed"), "data-number") == "4"
+}
+
+test "removing a piece lowers the minimum, and undo restores it without opening its sheet" {
+  tab = open_femurs()
+  open_sheet(tab, "3 left femur")
+  tab.click("Remove")
+  expect text_of(tab, "#headline") == "It could be one animal"
+  tab.click("Undo")
+  expect listed_under(tab, 1) == ["3 left femur"] and tab.count(css("dialog")) == 0
+}
