@@ -58,6 +58,8 @@ pub fn record_measurements(pieces: [Piece]) {
   change(it => for piece in pieces { it.measure(piece.number, piece.measurement) })
 }
 
+pub fn correct(piece: Piece) { change(it => it.correct(piece)) }
+
 pub fn remove(number: Int) { change(it => it.remove(number)) }
 
 pub fn rename(name: Str) { change(it => it.name = name) }

@@ -7,6 +7,7 @@ import ../bench
 import ../rules/piece { Piece, are_incompatible, could_join }
 import ../words { capitalized, tag }
 import ./chip { Chips }
+import ./correction { Correction }
 import ./evidence { Reason }
 import ./skeleton { BonePicture }
 import ../advice
@@ -37,9 +38,16 @@ pub view PieceSheet() {
 }
 
 view Details(piece: Piece) {
+  var is_correcting = false
+
   fn remove() {
     toasts.show("Removed {tag(piece)}. Undo brings it back.")
     bench.remove(piece.number)
+  }
+
+  if @is_correcting {
+    <Correction piece={piece} on.done={@is_correcting = false}/>
+    return
   }
 
   <div class="picture">
@@ -49,6 +57,9 @@ view Details(piece: Piece) {
     "{capitalized(piece.maturity.label)}. {words.size_summary(piece, bench.crate.allowance)}"
   </p>
   <div class="row">
+    <button on.click={@is_correcting = true}>
+      <Icon name={icons.pencil}/>"Correct or measure"
+    </button>
     <button class="ghost danger" on.click={remove()}><Icon name={icons.trash_2}/>"Remove"</button>
   </div>
   <Relations piece={piece}/>

@@ -1,0 +1,60 @@
+import test_tabs { BrowserTab, css }
+import ../helpers { listed_under, open_sheet, open_with, text_of }
+import ../rules/piece { Piece }
+import ../rules/quarry { fossil }
+
+with test_tabs
+
+fn open_correction() -> BrowserTab {
+  tab = open_with([
+    fossil(0, :femur, :left),
+    Piece { ..fossil(0, :femur, :left, :head), measurement: :taken(200) },
+  ])
+
+  open_sheet(tab, "2 left femur, hip end")
+  tab.click("Correct or measure")
+  tab
+}
+
+test "correcting the side removes a duplicate, and keeps the measurement" {
+  tab = open_correction()
+  tab.type("Side", "Right")
+  tab.type("Portion", "Hip end and shaft")
+  tab.type("Maturity", "Adult")
+  tab.type("Field number or note", "HC-204")
+  tab.click("Save")
+  expect text_of(tab, "#facts")
+    == "Adult. Width of the hip end: 200 mm. Suits an animal of 7.3–9.7 m."
+  expect text_of(tab, ".note") == "HC-204"
+  tab.click("Close")
+  expect listed_under(tab, 0) == ["1 left femur", "2 right femur, hip end and shaft"]
+}
+
+test "a width is never taken for a length, or for another bone's" {
+  (field, choice) = each(("Portion", "Whole"), ("Bone", "Sacrum"))
+  tab = open_correction()
+  tab.type(field, choice)
+  expect tab.is_visible("The old measurement doesn't apply, and will be dropped.")
+  tab.click("Save")
+  expect text_of(tab, "#facts") == "Maturity unknown. Not measured yet."
+}
+
+test "changing the portion and back loses nothing" {
+  tab = open_correction()
+  tab.type("Portion", "Whole")
+  tab.type("Full length, No. 2", "800")
+  tab.type("Portion", "Knee end")
+  expect tab.value("Width of the knee end, No. 2") == ""
+  tab.type("Portion", "Hip end")
+  expect tab.value("Width of the hip end, No. 2") == "200"
+}
+
+test "a correction that's abandoned changes nothing" {
+  tab = open_correction()
+  tab.type("Side", "Right")
+  tab.type("Width of the hip end, No. 2", "wide")
+  expect tab.is_disabled("Save")
+  tab.press("escape")
+  expect listed_under(tab, 1) == ["2 left femur, hip end"] and tab.is_disabled("Undo")
+  expect tab.count(css("dialog")) == 0
+}
