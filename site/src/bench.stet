@@ -6,6 +6,7 @@ import ./rules/doubts
 import ./rules/findings { examine }
 import ./rules/piece { Piece }
 import ./rules/practice { Practice }
+import ./rules/proportions { Allowance }
 
 var history = History<Crate>.new(max_steps: 100)
 
@@ -61,6 +62,8 @@ pub fn record_measurements(pieces: [Piece]) {
 pub fn correct(piece: Piece) { change(it => it.correct(piece)) }
 
 pub fn remove(number: Int) { change(it => it.remove(number)) }
+
+pub fn allow(allowance: Allowance) { change(it => it.allowance = allowance) }
 
 pub fn rename(name: Str) { change(it => it.name = name) }
 

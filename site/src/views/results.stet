@@ -2,11 +2,13 @@
 import widgets/tabs
 import ./evidence { Evidence }
 import ./groupings { Groupings }
+import ./sizes { Sizes }
 import ./verdict { Verdict }
 
 table Sheet | label: Str {
   skeletons | "Skeletons"
   evidence  | "Evidence"
+  sizes     | "Sizes"
 }
 
 pub view Results() {
@@ -27,6 +29,7 @@ pub view Results() {
       match @sheet {
         :skeletons => <Groupings/>
         :evidence => <Evidence/>
+        :sizes => <Sizes/>
       }
     </tabs.Panel>
   </div>
