@@ -2,6 +2,7 @@
 import widgets/tabs
 import ./evidence { Evidence }
 import ./groupings { Groupings }
+import ./inventory { Inventory }
 import ./sizes { Sizes }
 import ./verdict { Verdict }
 
@@ -9,6 +10,7 @@ table Sheet | label: Str {
   skeletons | "Skeletons"
   evidence  | "Evidence"
   sizes     | "Sizes"
+  inventory | "Inventory"
 }
 
 pub view Results() {
@@ -30,6 +32,7 @@ pub view Results() {
         :skeletons => <Groupings/>
         :evidence => <Evidence/>
         :sizes => <Sizes/>
+        :inventory => <Inventory/>
       }
     </tabs.Panel>
   </div>

@@ -61,6 +61,7 @@ view PlacedFragment(part: Placed) {
   <Fragment
     bone={part.piece.bone}
     portion={part.piece.portion}
+    role="presentation"
     data-number={number}
     data-tip="No. {number}: {words.piece_name(part.piece)}"
     class.guess={part.is_guess()}

@@ -1,0 +1,2 @@
+small { display: block; color: var(--muted-foreground); }
+.letter { color: var(--animal); }

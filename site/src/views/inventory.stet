@@ -1,0 +1,59 @@
+// Every piece in the crate, in a table to search and sort.
+import browser
+import icons { Icon }
+import extra/data_table { column }
+import ../attention
+import ../bench
+import ../catalog
+
+pub view Inventory() {
+  live lines = catalog.lines(bench.crate, bench.grouping)
+  live columns = [
+    column("number", "No."),
+    column("bone", "Bone", also_shows: ["note"]),
+    column("side", "Side"),
+    column("portion", "Portion"),
+    column("maturity", "Maturity"),
+    column("millimeters", "Measured", also_shows: ["dimension"]),
+    column("animal", "Animal"),
+  ]
+  live table = data_table.table(@lines, line => "{line.number}", @columns, default_sort: "number")
+
+  <article class="card stack" id="inventory">
+    <div class="row">
+      <data_table.Search table={@table} label="Search the pieces"/>
+      <button
+        class="small end"
+        disabled={@lines.is_empty()}
+        on.click={Files.download(File([catalog.as_csv(@lines)], "catalog.csv"))}
+      >
+        <Icon name={icons.download}/>"Download as CSV"
+      </button>
+    </div>
+    <data_table.Table
+      table={@table}
+      label="Pieces"
+      empty="No piece has been described yet."
+      class="in-pane"
+    >
+      view cell(line, field) {
+        match field {
+          "number" => <button
+            class="link"
+            aria-label="Open No. {line.number}"
+            on.click={attention.open(line.number)}
+          >
+            "No. {line.number}"
+          </button>
+          "bone" => <div>{line.bone} <small>{line.note}</small></div>
+          "millimeters" => <div>
+            if line.millimeters is some(number) { "{number} mm " } <small>{line.dimension}</small>
+          </div>
+          "animal" => <strong class="letter {bench.color_of(line.number)}">{line.animal}</strong>
+          else => "{@table.cell_text(line, field)}"
+        }
+      }
+    </data_table.Table>
+    <data_table.Footer table={@table}/>
+  </article>
+}

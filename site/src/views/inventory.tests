@@ -1,0 +1,36 @@
+import csv
+import test_tabs { BrowserTab, css }
+import ../helpers { open_with, text_of }
+import ../rules/piece { Piece }
+import ../rules/quarry { fossil }
+
+with test_tabs
+
+fn open_inventory() -> BrowserTab {
+  tab = open_with([
+    Piece { ..fossil(0, :femur, :left, :tail), maturity: :adult, measurement: :taken(185) },
+    Piece { ..fossil(0, :femur, :left), measurement: :impossible, note: "=HC, 7" },
+  ])
+
+  tab.click("Inventory")
+  tab
+}
+
+test "the inventory lists each piece with its animal, and opens its sheet" {
+  tab = open_inventory()
+  expect text_of(tab, "#inventory tbody tr:first-child td")
+    == "No. 1 | Femur | left | knee end | adult | 185 mm width of the knee end | A"
+  tab.type("Search the pieces", "HC")
+  expect text_of(tab, "#inventory .letter") == "B"
+  tab.click("Open No. 2")
+  expect text_of(tab, "#facts") == "Maturity unknown. It can't be measured."
+}
+
+test "the CSV has every piece, and a note can't run as a formula" {
+  tab = open_inventory()
+  tab.click("Download as CSV")
+  expect csv.rows(tab.downloads()[0].text(), ',')[1..] == [
+    ["1", "Femur", "left", "knee end", "adult", "width of the knee end", "185", "A", ""],
+    ["2", "Femur", "left", "whole", "unknown", "not possible", "", "B", "'=HC, 7"],
+  ]
+}
