@@ -66,6 +66,10 @@ pub fn size_summary(piece: Piece, allowance: Allowance) -> Text {
   if piece.measurement == :impossible { "It can't be measured." } else { "Not measured yet." }
 }
 
+pub fn allowance_summary(allowance: Allowance) -> Text {
+  "Allows ±{allowance.for_length}% from a length, and ±{allowance.for_width}% from a width."
+}
+
 // Such as "adult, 7.9–9.2 m long".
 pub fn animal_summary(animal: Animal) -> Text {
   stages = Maturity.all

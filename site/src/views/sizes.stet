@@ -70,8 +70,6 @@ view AllowanceChoice() {
         </button>
       }
     </div>
-    <small class="muted" id="allowance">
-      "Allows ±{allowance.for_length}% from a length, and ±{allowance.for_width}% from a width."
-    </small>
+    <small class="muted" id="allowance">{words.allowance_summary(allowance)}</small>
   </div>
 }

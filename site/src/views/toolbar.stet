@@ -1,29 +1,11 @@
 // The crate's name, and what can be done to the crate as a whole.
 import icons { Icon }
-import widgets/dialog
+import uploads
 import widgets/menus { Menu, MenuItem }
 import ../bench
 import ../rules/crate { Crate }
 import ../rules/practice { Practice }
-import ./interview
-
-// Undo doesn't outlast a reload, so someone's own work isn't put aside without asking.
-action switch_to(other: Crate) {
-  skip if running
-
-  if not bench.crate.is_practice and not bench.crate.pieces.is_empty() {
-    is_sure = await dialog.confirm(
-      "Replace this crate?",
-      detail: "This browser keeps one crate at a time.",
-      accept: "Replace",
-      is_destructive: true,
-    )
-    if not is_sure { return }
-  }
-
-  bench.open(other)
-  interview.start_over()
-}
+import ./crate_files
 
 pub view Toolbar() {
   <div class="row toolbar">
@@ -59,9 +41,22 @@ pub view Toolbar() {
     <Menu class="ghost">
       view label() { "Practice crates" <Icon name={icons.chevron_down}/> }
       for practice in Practice.all {
-        <MenuItem on.click={switch_to(practice.crate())}>{practice.title}</MenuItem>
+        <MenuItem on.click={crate_files.switch_to(practice.crate())}>{practice.title}</MenuItem>
       }
     </Menu>
-    <button on.click={switch_to(Crate())}><Icon name={icons.plus}/>"New crate"</button>
+    <uploads.FileButton
+      class="ghost"
+      accept=".json"
+      multiple={false}
+      on.files={for file in value { crate_files.open(file) }}
+    >
+      "Open"
+    </uploads.FileButton>
+    <Menu class="ghost" disabled={bench.crate.pieces.is_empty()}>
+      view label() { "Download" <Icon name={icons.chevron_down}/> }
+      <MenuItem on.click={crate_files.download_report()}>"The report, as text"</MenuItem>
+      <MenuItem on.click={crate_files.download_crate()}>"The crate, to open later"</MenuItem>
+    </Menu>
+    <button on.click={crate_files.switch_to(Crate())}><Icon name={icons.plus}/>"New crate"</button>
   </div>
 }

@@ -1,0 +1,53 @@
+// The advice as plain text, to file with the crate.
+import ./advice
+import ./rules/crate { Crate }
+import ./rules/doubts
+import ./rules/findings { Findings }
+import ./rules/grouping { Grouping }
+import ./rules/piece { Piece }
+import ./words { tag }
+
+pub fn title(crate: Crate) -> Str {
+  if crate.name.is_blank() { "Unnamed crate" } else { crate.name }
+}
+
+pub fn write(crate: Crate, findings: Findings, grouping: Grouping) -> Text {
+  var paragraphs: List<Text> = [
+    title(crate),
+    "{advice.headline(findings)}. {advice.recommendation(findings)}",
+  ]
+  if advice.shortfall(findings) is some(text) { paragraphs.push(text) }
+  paragraphs.push(evidence(findings))
+  for index, animal in grouping.animals {
+    heading = "{words.animal_name(index)}, in one possible grouping: {words.animal_summary(animal)}"
+    paragraphs.push(section(heading, animal.parts.map(part => describe(part.piece))))
+  }
+
+  paragraphs.push(caveats(crate))
+  paragraphs.join("\n\n") + "\n"
+}
+
+fn evidence(findings: Findings) -> Text {
+  witnesses = findings.witnesses
+  reasons = advice.pairs(witnesses.pieces, Int.max_value()).map(
+    ((
+      a,
+      b,
+    )) => "{tag(a)} and {tag(b)}: {advice.reason(a, b, witnesses.allowance) else panic("witnesses clash")}"
+  )
+  section("The minimum of {findings.minimum()} rests on:", witnesses.pieces.map(describe) + reasons)
+}
+
+fn caveats(crate: Crate) -> Text {
+  waiting = doubts.count_waiting(crate.pieces, crate.allowance)
+  "Sizes come from a sample table of proportions. {words.allowance_summary(crate.allowance)} Doubtful pieces still to measure: {waiting}."
+}
+
+fn describe(piece: Piece) -> Text {
+  note = if piece.note.is_empty() { "" } else { " ({piece.note})" }
+  "{tag(piece)}, {words.piece_name(piece)}{note}"
+}
+
+fn section(heading: Str, lines: [Text]) -> Text {
+  heading + lines.map(line => "\n  {line}").join("")
+}
