@@ -26,6 +26,7 @@ h3 { font-size: 1.25rem; }
 
 .page { max-width: 88rem; margin: 0 auto; padding: 1.25rem clamp(0.75rem, 2.5vw, 2rem) 3rem; }
 .masthead { display: flex; flex-wrap: wrap; align-items: center; justify-content: space-between; gap: 0.75rem 2rem; margin-bottom: 1.25rem; }
+.masthead hgroup { flex: 1 1 20rem; }
 .masthead h1 { font-size: 1.8rem; }
 
 .bench { display: grid; grid-template-columns: minmax(0, 1fr); align-items: start; gap: 1.25rem; }
@@ -46,3 +47,14 @@ h3 { font-size: 1.25rem; }
 .interview [role=tabpanel] { padding: 0; }
 .page > .alert { margin-bottom: 1rem; }
 dialog.piece-sheet { width: min(28rem, 100vw); }
+
+.interview { padding-top: 0.5rem; }
+.method { max-width: 52rem; margin: 2rem auto 0; color: var(--muted-foreground); font-size: 0.85rem; text-align: center; }
+
+@media print {
+  .interview, .toolbar, [role=tablist] { display: none; }
+}
+
+@media (prefers-reduced-motion: reduce) {
+  * { transition: none !important; }
+}

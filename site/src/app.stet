@@ -31,11 +31,7 @@ view Page() {
     <header class="masthead">
       <hgroup>
         <h1>"One Animal or Several"</h1>
-        <p>
-          "Describe a crate of "
-          <i>"Allosaurus"</i>
-          " bones, and learn how many skeletons it must hold."
-        </p>
+        <p>"How many skeletons does a crate of " <i>"Allosaurus"</i> " bones hold?"</p>
       </hgroup>
       <Toolbar/>
     </header>
@@ -48,6 +44,9 @@ view Page() {
       <Interview/>
       <Results/>
     </main>
+    <footer class="method">
+      "Two pieces can't share an animal if they repeat a part of one bone, are two stages apart in maturity, or suit different body lengths. The proportions are a sample, so treat a mismatch in size as a lead to check. Your crate stays in this browser."
+    </footer>
     <PortionClips/>
     <PieceSheet/>
     <toasts.ToastList/>

@@ -9,13 +9,23 @@ import ./skeleton { Skeleton }
 pub view Groupings() {
   live count = bench.findings.groupings.size
 
+  if bench.crate.pieces.is_empty() {
+    <article class="card blank">
+      <Skeleton parts={[]} label="An empty skeleton"/>
+      <p class="muted">
+        "The outlined bones are the ones that count, since an animal has each only once."
+      </p>
+    </article>
+    return
+  }
+
   <div class="stack">
     <div class="row">
       <p class="muted" id="which-grouping">
         if @count == 1 {
           "A possible grouping"
         } else {
-          "Possible grouping {bench.grouping_index + 1} of {@count} on show. There may be others."
+          "Possible grouping {bench.grouping_index + 1} of the {@count} found"
         }
       </p>
       if @count > 1 {
@@ -42,7 +52,7 @@ view AnimalCard(index: Size, animal: Animal) {
     <Chips pieces={animal.parts.map(part => part.piece)}/>
     if animal.parts.any(part => part.is_guess()) {
       <small class="muted">
-        "A pale, dashed bone is of unknown side, and is drawn where there's room."
+        "A dashed bone is of unknown side, and is drawn where there's room."
       </small>
     }
   </article>

@@ -46,7 +46,7 @@ test "the other groupings come round in turn" {
   expect listed_under(tab, 1) == ["2 left femur"]
   tab.click("Another grouping")
   expect listed_under(tab, 1) == ["2 left femur", "3 right ulna"]
-  expect tab.has_text(css("#which-grouping"), "grouping 2 of 2")
+  expect tab.has_text(css("#which-grouping"), "grouping 2 of the 2 found")
   tab.click("Another grouping")
   expect listed_under(tab, 1) == ["2 left femur"]
 }

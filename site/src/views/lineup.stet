@@ -26,17 +26,23 @@ pub view Lineup() {
   longest = (@figures.first() else return).length
   height = max(longest * body.full_height / body.full_length, person_height) + 10.0
 
+  // Each stands a little ahead of the last, or animals of one size would hide each other.
+  stride = longest * min(0.25, 0.75 / F64(@figures.size))
+  width = person_width + max(longest + stride * F64(@figures.size - 1), 600.0)
+
   <figure>
     <svg
-      viewBox="0 {-height} {person_width + max(longest, 600.0)} {height}"
+      viewBox="0 {-height} {width} {height}"
+      preserveAspectRatio="xMidYMax"
       role="img"
       aria-label="The animals to scale"
     >
-      for figure in @figures key figure.index {
+      for rank, figure in @figures key figure.index {
+        left = person_width + stride * F64(@figures.size - 1 - rank)
         <path
           class="figure {bench.color(figure.index)}"
           d={body.silhouette}
-          transform="translate({person_width} 0) scale({(figure.length / body.full_length).to_fixed(3)}) {body.to_origin}"
+          transform="translate({left} 0) scale({(figure.length / body.full_length).to_fixed(3)}) {body.to_origin}"
         />
       }
       <path class="person" d={body.person}/>

@@ -23,16 +23,16 @@ pub view ReferenceTable() {
   live columns = [
     column("bone", "Bone"),
     column("length", "Length", numeric: true),
-    column("head", "Near end's width", numeric: true),
-    column("middle", "Middle's width", numeric: true),
-    column("tail", "Far end's width", numeric: true),
+    column("head", "Near end", numeric: true),
+    column("middle", "Middle", numeric: true),
+    column("tail", "Far end", numeric: true),
   ]
   live table = data_table.table(Bone.all.map(row_for), row => row.bone, @columns)
 
   <article class="card stack" id="reference">
     <h3>"The sample table of proportions"</h3>
     <p class="muted">
-      "Millimeters, for an animal {words.meters(reference_decimeters)} m long. Other sizes are scaled in proportion. The near end is the one toward the body, or toward the snout. These are round figures for illustration, and not published data."
+      "Each bone's length and three widths, in millimeters, for an animal {words.meters(reference_decimeters)} m long. Other sizes are scaled in proportion. The near end is the one toward the body, or toward the snout. These are round figures for illustration, and not published data."
     </p>
     <data_table.Table table={@table} label="Proportions" cards={false}/>
   </article>

@@ -15,3 +15,7 @@ text { fill: var(--muted-foreground); font: italic 14px var(--font-heading); tex
 .marks { fill: none; stroke: var(--foreground); stroke-width: 1.2; }
 .skeleton-drawing .found { cursor: pointer; transition: fill 0.12s; }
 .pointed { fill: var(--foreground); }
+
+@media (max-width: 40rem) {
+  text { font-size: 24px; }
+}

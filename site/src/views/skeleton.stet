@@ -40,7 +40,7 @@ pub view BonePicture(bone: Bone, portion: Portion = :whole, calipers: Dimension?
 }
 
 pub view Skeleton(parts: [Placed], label: Str) {
-  <svg class="skeleton-drawing" viewBox="0 24 900 384" role="img" aria-label={label}>
+  <svg class="skeleton-drawing" viewBox="0 24 900 390" role="img" aria-label={label}>
     <Backdrop/>
     for index, slot in pose.slots key index {
       <g transform={slot.transform()} data-bone={slot.bone.name} data-side={slot.side.name}>
@@ -79,6 +79,6 @@ view Backdrop() {
   <path class="backdrop" d={body.backbone}/>
   <path class="backdrop" d={body.skull} fill-rule="evenodd"/>
   <path class="backdrop" d={body.other_bones}/>
-  <text x="350" y="404">"left"</text>
-  <text x="548" y="404">"right"</text>
+  <text x="350" y="407">"left"</text>
+  <text x="548" y="407">"right"</text>
 }
