@@ -76,11 +76,22 @@ pub fn Practice.crate(self) -> Crate {
   crate
 }
 
-// What the calipers would read, if this is one of a practice crate's own pieces.
+// The rows that a crate began with. There are none unless it's for practice.
+fn given_rows(crate: Crate) -> [Row] {
+  found = Practice.all.first_where(it => crate.is_practice and it.title == crate.name)
+  if found is some(practice) { practice.rows() } else { [] }
+}
+
+// Someone may describe their own bones in a practice crate, since a first visit opens on one.
+pub fn has_own_pieces(crate: Crate) -> Bool {
+  given = given_rows(crate).size
+  crate.pieces.any(piece => not 1 <= piece.number <= given)
+}
+
+// What the calipers would read, if this is one of the pieces that a practice crate began with.
 pub fn reading(crate: Crate, piece: Piece) -> Millimeters? {
-  if not crate.is_practice or piece.number < 1 { return none }
-  practice = try Practice.all.first_where(it => it.title == crate.name)
-  (bone, _, portion, _, :in_store(millimeters)) =
-    try practice.rows().get(piece.number - 1) else return none
+  rows = given_rows(crate)
+  if not 1 <= piece.number <= rows.size { return none }
+  (bone, _, portion, _, :in_store(millimeters)) = rows[piece.number - 1] else return none
   if bone == piece.bone and portion == piece.portion { millimeters } else { none }
 }

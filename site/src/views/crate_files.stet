@@ -6,13 +6,14 @@ import widgets/toasts
 import ../bench
 import ../report
 import ../rules/crate { Crate }
+import ../rules/practice
 import ./interview
 
 // Undo doesn't outlast a reload, so someone's own work isn't put aside without asking.
 pub action switch_to(other: Crate) {
   skip if running
 
-  if not bench.crate.is_practice and not bench.crate.pieces.is_empty() {
+  if practice.has_own_pieces(bench.crate) {
     is_sure = await dialog.confirm(
       "Replace this crate?",
       detail: "This browser keeps one crate at a time. To keep this one, download it first.",

@@ -25,6 +25,12 @@ test "one's own crate isn't replaced without asking, and can be brought back" {
   expect listed_under(tab, 0) == ["1 left ulna"] and tab.is_disabled("Undo")
 }
 
+test "bones of one's own in a practice crate aren't replaced without asking either" {
+  tab = open_tab("/")
+  answer(tab, ["Ulna", "Left", "Whole", "Adult", "New crate"])
+  expect tab.is_visible("Replace this crate?")
+}
+
 test "undo takes back an answer and its news, and redo restores it" {
   tab = open_with([fossil(0, :ulna, :left)])
   answer(tab, ["Ulna", "Left", "Whole", "Adult"])
