@@ -1,8 +1,11 @@
 // A model of what really lay in the quarry, which the page never knows. It's here to prove that the
-// rules don't accuse an innocent pair of bones. It mustn't call the rules that it checks.
+// rules don't accuse an innocent pair of bones. The model mustn't call those rules.
 import ./anatomy { Maturity, Side, Zone }
+import ./crate { Crate }
+import ./findings { examine }
 import ./piece { Piece, are_incompatible }
 import ./proportions { Allowance }
+import ./witnesses { fewer_animals_cannot_do }
 
 // Each of an animal's bones is at its `stage` of maturity, or at the next one.
 pub data Carcass { millimeters_long: Int, stage: Int }
@@ -55,4 +58,70 @@ pub proof fn one_animal_never_clashes(
 pub proof fn duplicates_always_clash(a: Piece, b: Piece, allowance: Allowance) {
   require a.bone == b.bone and a.side == b.side and a.side != :unknown and share_a_zone(a, b)
   claim are_incompatible(a, b, allowance)
+}
+
+// If a crate was truthfully described, the minimum is never more than the number of animals that
+// really went into it, however their bones broke.
+pub proof fn minimum_never_overcounts(
+  crate: Crate,
+  carcasses: [Carcass],
+  owner: fn(Piece) -> Int,
+  side: fn(Piece) -> Side,
+) {
+  require every piece in crate.pieces {
+    0 <= owner(piece) < carcasses.size
+      and came_from(piece, carcasses[owner(piece)], side(piece), crate.allowance)
+  }
+
+  // One zone of one real bone can't be in two pieces.
+  require every a in crate.pieces {
+    every b in crate.pieces {
+      a.number == b.number
+        or owner(a) != owner(b)
+        or a.bone != b.bone
+        or side(a) != side(b)
+        or not share_a_zone(a, b)
+    }
+  }
+
+  claim if examine(crate) returns findings { findings.minimum() <= carcasses.size }
+
+  if examine(crate) returns findings {
+    prove every a in crate.pieces {
+      every b in crate.pieces {
+        a.number == b.number or owner(a) != owner(b) or not are_incompatible(a, b, crate.allowance)
+      }
+    } by {
+      if a.number != b.number and owner(a) == owner(b) {
+        one_animal_never_clashes(a, side(a), b, side(b), carcasses[owner(a)], crate.allowance)
+      }
+    }
+
+    fewer_animals_cannot_do(findings.witnesses, owner, carcasses.size)
+  }
+}
+
+// The model isn't so strict that nothing meets it. These are the two ends of one real femur.
+pub proof fn a_broken_femur_is_truthful() {
+  spec carcass = Carcass { millimeters_long: 8200, stage: 1 }
+  spec hip = Piece {
+    number: 1,
+    bone: :femur,
+    side: :left,
+    portion: :head,
+    maturity: :adult,
+    measurement: :taken(200),
+  }
+
+  spec knee = Piece {
+    number: 2,
+    bone: :femur,
+    side: :unknown,
+    portion: :tail,
+    maturity: :subadult,
+    measurement: :taken(170),
+  }
+
+  claim came_from(hip, carcass, :left, :usual) and came_from(knee, carcass, :left, :usual)
+  claim not share_a_zone(hip, knee)
 }
