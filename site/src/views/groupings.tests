@@ -1,5 +1,5 @@
-import test_tabs { BrowserTab, css, open_tab }
-import ../helpers { listed_under, open_with }
+import test_tabs { BrowserTab, css }
+import ../helpers { answer, listed_under, open_with, text_of }
 import ../rules/piece { Piece }
 import ../rules/quarry { fossil }
 
@@ -49,4 +49,13 @@ test "the other groupings come round in turn" {
   expect tab.has_text(css("#which-grouping"), "grouping 2 of the 2 found")
   tab.click("Another grouping")
   expect listed_under(tab, 1) == ["2 left femur"]
+}
+
+test "the colors, the inventory and the report follow the grouping that's drawn" {
+  tab = open_with([fossil(0, :femur, :left), fossil(0, :femur, :left), fossil(0, :ulna, :right)])
+  tab.click("Another grouping")
+  expect text_of(tab, ".animal .piece.animal-1") == "2 left femur | 3 right ulna"
+  answer(tab, ["Inventory", "Download", "The report, as text"])
+  expect text_of(tab, "#inventory .letter") == "A | B | B"
+  expect tab.downloads()[0].text().contains("No. 2, left femur\n  No. 3, right ulna")
 }

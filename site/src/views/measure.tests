@@ -25,6 +25,15 @@ test "ends that agree stay one animal" {
   expect text_of(tab, "#headline") == "It could be one animal"
 }
 
+test "the calipers are drawn across the end that survives" {
+  tab = open_two_ends()
+  marks = (
+    tab.attribute(css(".specimen:nth-of-type(2) .marks"), "d"),
+    tab.attribute(css(".specimen:nth-of-type(3) .marks"), "d"),
+  )
+  expect (marks.0 else "").contains("M9,-26 V26") and (marks.1 else "").contains("M93,-26 V26")
+}
+
 test "ends that are too different to be one bone make two animals" {
   tab = open_two_ends()
   tab.type(hip, "200")

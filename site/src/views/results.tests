@@ -18,6 +18,8 @@ test "the minimum comes with that many bones, and a reason for every pair" {
     == ["1 left femur", "3 left femur, shaft and knee end", "4 right tibia"]
   expect tab.count(css("#shortfall")) == 0
   tab.click("Evidence")
+  expect tab.attribute(css(".witnesses li:nth-child(2) .found"), "clip-path")
+    == "url(#portion-middle_and_tail)"
   expect tab.texts(css("#pairs .badge")) == ["Duplicate", "Size", "Maturity"]
   expect tab.texts(css("#pairs small")) == [
     "Both have the shaft and knee end of the left femur.",
