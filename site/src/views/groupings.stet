@@ -1,5 +1,6 @@
 // One possible grouping of the crate, with a skeleton for each animal.
 import icons { Icon }
+import extra/zoomable { Zoomable }
 import ../bench
 import ../rules/animal { Animal }
 import ../words
@@ -48,7 +49,9 @@ view AnimalCard(index: Size, animal: Animal) {
         "{animal.parts.size.with_noun("piece", "pieces")}, {words.animal_summary(animal)}"
       </p>
     </header>
-    <Skeleton parts={animal.parts} label="The skeleton of {words.animal_name(index)}"/>
+    <Zoomable label="{words.animal_name(index)}, to zoom in on">
+      <Skeleton parts={animal.parts} label="The skeleton of {words.animal_name(index)}"/>
+    </Zoomable>
     <Chips pieces={animal.parts.map(part => part.piece)}/>
     if animal.parts.any(part => part.is_guess()) {
       <small class="muted">
