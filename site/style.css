@@ -25,7 +25,16 @@ h2, h3 { font-family: var(--font-heading); }
 h3 { font-size: 1.25rem; }
 
 .page { max-width: 88rem; margin: 0 auto; padding: 1.25rem clamp(0.75rem, 2.5vw, 2rem) 3rem; }
-.masthead { display: flex; flex-wrap: wrap; align-items: center; justify-content: space-between; gap: 0.75rem 2rem; margin-bottom: 1.25rem; }
+
+.masthead {
+  display: flex;
+  flex-wrap: wrap;
+  align-items: center;
+  justify-content: space-between;
+  gap: 0.75rem 2rem;
+  margin-bottom: 1.25rem;
+}
+
 .masthead hgroup { flex: 1 1 20rem; }
 .masthead h1 { font-size: 1.8rem; }
 
@@ -42,14 +51,29 @@ h3 { font-size: 1.25rem; }
 .prompt .row { min-height: 1.9rem; flex-wrap: nowrap; }
 .prompt h2 { font-size: 1.5rem; outline: none; }
 .prompt p { font-size: 0.875rem; }
-.eyebrow { color: var(--primary-text); font-size: 0.75rem; font-weight: 600; letter-spacing: 0.06em; text-transform: uppercase; }
+
+.eyebrow {
+  color: var(--primary-text);
+  font-size: 0.75rem;
+  font-weight: 600;
+  letter-spacing: 0.06em;
+  text-transform: uppercase;
+}
+
 #outcome:empty { position: absolute; }
 .interview [role=tabpanel] { padding: 0; }
 .page > .alert { margin-bottom: 1rem; }
 dialog.piece-sheet { width: min(28rem, 100vw); }
 
 .interview { padding-top: 0.5rem; }
-.method { max-width: 52rem; margin: 2rem auto 0; color: var(--muted-foreground); font-size: 0.85rem; text-align: center; }
+
+.method {
+  max-width: 52rem;
+  margin: 2rem auto 0;
+  color: var(--muted-foreground);
+  font-size: 0.85rem;
+  text-align: center;
+}
 
 @media print {
   .interview, .toolbar, [role=tablist] { display: none; }

@@ -14,9 +14,19 @@
   transition: border-color 0.12s, background-color 0.12s;
 }
 
-.answer:hover { border-color: var(--primary); background: color-mix(in oklab, var(--primary) 6%, var(--card)); }
+.answer:hover {
+  border-color: var(--primary);
+  background: color-mix(in oklab, var(--primary) 6%, var(--card));
+}
+
 .answer small { color: var(--muted-foreground); }
-.bones .answer, .portions .answer { padding: 0.25rem 0.25rem 0.5rem; justify-items: center; text-align: center; }
+
+.bones .answer, .portions .answer {
+  padding: 0.25rem 0.25rem 0.5rem;
+  justify-items: center;
+  text-align: center;
+}
+
 .bones .answer { font-size: 0.875rem; }
 .bones small { font-size: 0.72rem; }
 .bones :global(svg) { height: 3rem; }

@@ -11,7 +11,13 @@ text { fill: var(--muted-foreground); font: italic 14px var(--font-heading); tex
 .missing, .found { stroke-width: 1; vector-effect: non-scaling-stroke; }
 .missing { fill: var(--card); stroke: var(--outline); }
 .found { fill: var(--animal); stroke: color-mix(in oklab, var(--animal) 55%, var(--foreground)); }
-.guess { fill: color-mix(in oklab, var(--animal) 45%, var(--card)); stroke-dasharray: 3 3; stroke-width: 1.5; }
+
+.guess {
+  fill: color-mix(in oklab, var(--animal) 45%, var(--card));
+  stroke-dasharray: 3 3;
+  stroke-width: 1.5;
+}
+
 .marks { fill: none; stroke: var(--foreground); stroke-width: 1.2; }
 .skeleton-drawing .found { cursor: pointer; transition: fill 0.12s; }
 .pointed { fill: var(--foreground); }
