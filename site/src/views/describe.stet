@@ -41,6 +41,8 @@ fn finish(piece: Piece) {
   minimum = bench.findings.minimum()
   if bench.add(piece) is some(number) {
     outcome.tell("Added No. {number}: {words.piece_name(piece)}.", minimum)
+  } else {
+    outcome.tell("That piece wasn't added, since the crate has no room for it.", minimum)
   }
 
   ask(:which_bone)

@@ -49,3 +49,11 @@ test "a full crate says so" {
   answer(tab, ["Ulna", "Left", "Whole", "Adult"])
   expect tab.is_visible("The crate is full, at 200 pieces. Remove one to add another.")
 }
+
+test "a hand-edited crate that has run out of numbers says that the piece wasn't added" {
+  tab = open_with([fossil(0, :femur, :left)])
+  saved = tab.stored(:local, "crate") else panic("the crate was saved")
+  tab.store(:local, "crate", saved.replace(`"number":1`, `"number":9223372036854775807`))
+  answer(tab, ["Ulna", "Left", "Whole", "Adult"])
+  expect text_of(tab, "#outcome") == "That piece wasn't added, since the crate has no room for it."
+}
