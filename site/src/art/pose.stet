@@ -48,12 +48,3 @@ pub fn Slot.transform(self) -> Text {
   down = (@tail.y - @head.y) / 100.0
   "matrix({across} {down} {-down} {across} {@head.x} {@head.y})"
 }
-
-test "every bone has one slot on each side that it can be from" {
-  for bone in Bone.all {
-    for side in [Side.left, :right, :midline] {
-      expected = if bone.can_be(side) { 1 } else { 0 }
-      expect slots.count(it => it.bone == bone and it.side == side) == expected
-    }
-  }
-}

@@ -1,4 +1,5 @@
 import test_tabs { BrowserTab, css }
+import ../art/pose
 import ../helpers { open_with, text_of }
 import ../rules/quarry { fossil }
 
@@ -31,6 +32,25 @@ test "the left femur runs from the hip to the knee of the forward leg" {
   // The outline's head goes to the hip at (436, 142), and its tail to the knee at (402, 246).
   expect tab.attribute(css(".animal [data-bone=femur][data-side=left]"), "transform")
     == "matrix(-0.34 1.04 -1.04 -0.34 436 142)"
+}
+
+test "every bone of a whole skeleton is drawn in the place for its own side" {
+  tab = open_with(pose.slots.map(slot => fossil(0, slot.bone, slot.side)))
+  for index, slot in pose.slots {
+    piece = "[data-number='{index + 1}']"
+    expect tab.count(css(".animal {piece}")) == 1
+    expect tab.attribute(css(".animal g[transform='{slot.transform()}'] {piece}"), "d")
+      == shapes.outline(slot.bone)
+  }
+}
+
+test "the words left and right stand under the feet of those sides" {
+  tab = open_with([fossil(0, :metatarsal, :left), fossil(0, :metatarsal, :right)])
+  for (word, number) in [("left", 1), ("right", 2)] {
+    label = tab.bounding_box(css(".animal text", text: word))
+    foot = tab.bounding_box(css(".animal [data-number='{number}']"))
+    expect (label.x - foot.x).abs() < foot.height * 1.5 and label.y > foot.y
+  }
 }
 
 test "a click on a drawn bone opens its sheet" {
