@@ -36,6 +36,8 @@ pub fn shortfall(findings: Findings) -> Text? {
 
 // Why two pieces can't be from one animal, or none if they can.
 pub fn reason(a: Piece, b: Piece, allowance: Allowance) -> Text? {
+  claim (result is none) == (clash(a, b, allowance) is none)
+
   match try clash(a, b, allowance) {
     :duplicate => "Both {what_is_shared(a, b)}."
     :maturity => "{tag(a)} is {a.maturity.label}, and {tag(b)} is {b.maturity.label}."

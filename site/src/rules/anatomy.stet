@@ -39,7 +39,16 @@ pub table Portion | first: Zone | last: Zone {
   tail            | :tail       | :tail
 }
 
-pub fn Portion.has(self, zone: Zone) -> Bool { Int(@first) <= Int(zone) <= Int(@last) }
+pub fn Portion.has(self, zone: Zone) -> Bool {
+  // The claims about portions all rest on this one.
+  claim result == match zone {
+    :head => self is :whole | :head_and_middle | :head
+    :middle => self is :whole | :head_and_middle | :middle_and_tail | :middle
+    :tail => self is :whole | :middle_and_tail | :tail
+  }
+
+  Int(@first) <= Int(zone) <= Int(@last)
+}
 
 pub fn Portion.overlaps(self, other: Portion) -> Bool {
   claim result == any zone: Zone { @has(zone) and other.has(zone) }

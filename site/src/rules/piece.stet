@@ -1,5 +1,6 @@
 // One piece of bone from the crate, and the evidence that can set two pieces apart.
 import ./anatomy { Bone, Maturity, Portion, Side }
+import ./meaning { are_known_repeats, are_parts_of_a_bone, are_stages_apart, is_measured }
 import ./proportions { Allowance, Dimension, Lengths, Millimeters }
 
 pub type Measurement = not_yet | impossible | taken(Millimeters)
@@ -31,6 +32,12 @@ pub table Clash | label: Str {
 }
 
 pub fn clash(a: Piece, b: Piece, allowance: Allowance) -> Clash? {
+  // The kind that's named is true of the pair, and no duplicate or gap in maturity is missed.
+  // truth.stet says which sizes clash.
+  claim (result == :duplicate) == are_known_repeats(a, b)
+  claim (result == :maturity) == (are_stages_apart(a, b) and not are_known_repeats(a, b))
+  claim if result == :size { is_measured(a) and is_measured(b) }
+
   if are_duplicates(a, b) { return :duplicate }
   if differ_in_maturity(a, b) { return :maturity }
   if differ_in_size(a, b, allowance) { return :size }
@@ -59,6 +66,8 @@ fn differ_in_size(a: Piece, b: Piece, allowance: Allowance) -> Bool {
 
 // Whether the two could be parts of the very same bone.
 pub fn could_join(a: Piece, b: Piece, allowance: Allowance) -> Bool {
+  claim result == (are_parts_of_a_bone(a, b) and not are_incompatible(a, b, allowance))
+
   a.bone == b.bone
     and (a.side == b.side or a.side == :unknown or b.side == :unknown)
     and not a.portion.overlaps(b.portion)

@@ -22,6 +22,11 @@ test "the two ends of a bone could join, unless both have its middle" {
   expect not could_join(hip, Piece { ..knee, portion: :middle_and_tail }, :usual)
 }
 
+test "ends of different bones couldn't be one bone" {
+  hip = Piece { ..left_femur, portion: :head }
+  expect not could_join(hip, Piece { ..hip, bone: :tibia, portion: :tail }, :usual)
+}
+
 test "ends of very different sizes couldn't be one bone" {
   hip = Piece { ..left_femur, portion: :head, measurement: :taken(200) }
   knee = Piece { ..left_femur, portion: :tail, measurement: :taken(90) }

@@ -70,6 +70,11 @@ pub table Allowance | label: Str | for_length: Percent | for_width: Percent {
   wide              | "Crushed"  | 15                  | 25
 }
 
+// A width is always allowed more than a length, and worse preservation more than better.
+claim every allowance: Allowance { allowance.for_length < allowance.for_width }
+claim Allowance.tight.for_length < Allowance.usual.for_length < Allowance.wide.for_length
+claim Allowance.tight.for_width < Allowance.usual.for_width < Allowance.wide.for_width
+
 pub fn Allowance.percent(self, dimension: Dimension) -> Percent {
   if dimension == :length { @for_length } else { @for_width }
 }

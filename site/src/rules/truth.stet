@@ -1,8 +1,9 @@
 // A model of what really lay in the quarry, which the page never knows. It's here to prove that the
 // rules don't accuse an innocent pair of bones. The model mustn't call those rules.
-import ./anatomy { Maturity, Side, Zone }
+import ./anatomy { Maturity, Side }
 import ./crate { Crate }
 import ./findings { examine }
+import ./meaning { share_a_zone }
 import ./piece { Piece, are_incompatible }
 import ./proportions { Allowance }
 import ./witnesses { fewer_animals_cannot_do }
@@ -35,10 +36,6 @@ spec fn is_in_proportion(piece: Piece, carcass: Carcass, allowance: Allowance) -
   scaled * (100 - percent) <= actual <= scaled * (100 + percent)
 }
 
-pub spec fn share_a_zone(a: Piece, b: Piece) -> Bool {
-  any zone: Zone { a.portion.has(zone) and b.portion.has(zone) }
-}
-
 // Two pieces of one animal are never called incompatible. That covers the two ends of one bone,
 // whichever of their sides, maturities and measurements are known.
 pub proof fn one_animal_never_clashes(
@@ -58,6 +55,31 @@ pub proof fn one_animal_never_clashes(
 pub proof fn duplicates_always_clash(a: Piece, b: Piece, allowance: Allowance) {
   require a.bone == b.bone and a.side == b.side and a.side != :unknown and share_a_zone(a, b)
   claim are_incompatible(a, b, allowance)
+}
+
+// A mismatch in size is noticed whenever some length is too long for one piece and too short for
+// the other, with the 100 mm to spare that each range may gain by rounding.
+pub proof fn a_real_mismatch_is_noticed(
+  small: Piece,
+  large: Piece,
+  allowance: Allowance,
+  between: Int,
+) {
+  require suits_only_shorter(small, between - 100, allowance)
+  require suits_only_longer(large, between + 100, allowance)
+  claim are_incompatible(small, large, allowance)
+}
+
+spec fn suits_only_shorter(piece: Piece, millimeters_long: Int, allowance: Allowance) -> Bool {
+  :taken(measured) = piece.measurement else return false
+  measured * proportions.reference_decimeters * (100 + allowance.percent(piece.dimension()))
+    <= millimeters_long * proportions.reference(piece.bone, piece.dimension())
+}
+
+spec fn suits_only_longer(piece: Piece, millimeters_long: Int, allowance: Allowance) -> Bool {
+  :taken(measured) = piece.measurement else return false
+  measured * proportions.reference_decimeters * (100 - allowance.percent(piece.dimension()))
+    >= millimeters_long * proportions.reference(piece.bone, piece.dimension())
 }
 
 // If a crate was truthfully described, the minimum is never more than the number of animals that

@@ -30,6 +30,18 @@ test "a piece's sheet says what it could join, and what it clashes with" {
   expect tab.is_visible("It clashes with nothing")
 }
 
+test "the end of another bone, or of the other side's, isn't offered as a join" {
+  tab = open_with([
+    fossil(0, :femur, :left, :head),
+    fossil(0, :tibia, :left, :tail),
+    fossil(0, :femur, :right, :tail),
+    fossil(0, :femur, :unknown, :middle),
+  ])
+
+  open_sheet(tab, "1 left femur, hip end")
+  expect text_of(tab, "#joins li") == "4 femur of unknown side, shaft"
+}
+
 test "pointing at a chip lights up its bone" {
   tab = open_femurs()
   tab.hover(css(".animal button", text: "4 right ulna"))

@@ -1,0 +1,34 @@
+// What the README's words mean, for the claims to use. Nothing here calls the code that it judges,
+// so a slip in that code can't change a claim too.
+import ./anatomy { Maturity, Side, Zone }
+import ./piece { Piece }
+
+pub spec fn share_a_zone(a: Piece, b: Piece) -> Bool {
+  any zone: Zone { a.portion.has(zone) and b.portion.has(zone) }
+}
+
+pub spec fn could_be_from(piece: Piece, side: Side) -> Bool {
+  if piece.side == :unknown { side == :left or side == :right } else { side == piece.side }
+}
+
+// Both are known to have the same third of the same bone, from the same side.
+pub spec fn are_known_repeats(a: Piece, b: Piece) -> Bool {
+  a.bone == b.bone and a.side == b.side and a.side != :unknown and share_a_zone(a, b)
+}
+
+// By their shapes alone, the two could have broken from one bone.
+pub spec fn are_parts_of_a_bone(a: Piece, b: Piece) -> Bool {
+  a.bone == b.bone
+    and not share_a_zone(a, b)
+    and any side: Side { could_be_from(a, side) and could_be_from(b, side) }
+}
+
+pub spec fn are_stages_apart(a: Piece, b: Piece) -> Bool {
+  is_much_younger(a.maturity, b.maturity) or is_much_younger(b.maturity, a.maturity)
+}
+
+spec fn is_much_younger(one: Maturity, other: Maturity) -> Bool {
+  (one, other) is (:juvenile, :adult) | (:juvenile, :old_adult) | (:subadult, :old_adult)
+}
+
+pub spec fn is_measured(piece: Piece) -> Bool { piece.measurement is :taken(_) }
