@@ -1,5 +1,6 @@
 // One proposed animal. No code can make one that has the same portion of a bone twice.
-import ./anatomy { Side, Zone }
+import ./anatomy { Side }
+import ./meaning { could_be_from, is_measured, share_a_zone }
 import ./piece { Piece, are_incompatible }
 import ./proportions { Allowance, Lengths }
 
@@ -12,7 +13,8 @@ pub data Placed { piece: Piece, side: Side }
 
 // `if_unknown` is used only if the piece's own side isn't known.
 pub fn Placed.new(piece: Piece, if_unknown: Side) -> Placed {
-  claim result.piece == piece
+  claim result.piece == piece and could_be_from(piece, result.side)
+  claim if could_be_from(piece, if_unknown) { result.side == if_unknown }
 
   if piece.side != :unknown { return Placed { piece, side: piece.side } }
   Placed { piece, side: if if_unknown == :right { :right } else { :left } }
@@ -27,9 +29,7 @@ pub fn Placed.collides_with(self, other: Placed) -> Bool {
 }
 
 spec fn repeat_a_portion(a: Placed, b: Placed) -> Bool {
-  a.piece.bone == b.piece.bone
-    and a.side == b.side
-    and any zone: Zone { a.piece.portion.has(zone) and b.piece.portion.has(zone) }
+  a.piece.bone == b.piece.bone and a.side == b.side and share_a_zone(a.piece, b.piece)
 }
 
 pub type Animal { pub readonly parts: List<Placed>, pub readonly allowance: Allowance }
@@ -44,7 +44,17 @@ pub type Animal { pub readonly parts: List<Placed>, pub readonly allowance: Allo
   }
 
 pub fn Animal.new(first: Placed, allowance: Allowance) -> Animal {
+  claim result.parts == [first] and result.allowance == allowance
+
   Animal { parts: [first], allowance }
+}
+
+// The piece's place is free, and it clashes with nothing that's there.
+pub spec fn Animal.would_fit(self, placed: Placed) -> Bool {
+  every part in @parts {
+    not repeat_a_portion(part, placed)
+      and not are_incompatible(part.piece, placed.piece, @allowance)
+  }
 }
 
 fn Animal.accepts(self, placed: Placed) -> Bool {
@@ -56,6 +66,7 @@ fn Animal.accepts(self, placed: Placed) -> Bool {
 
 // Returns false, and changes nothing, if the piece doesn't belong.
 pub fn Animal.add(edit self, placed: Placed) -> Bool {
+  claim result == (old self).would_fit(placed)
   claim @parts == if result { old @parts + [placed] } else { old @parts }
   claim @allowance == old @allowance
 
@@ -65,6 +76,8 @@ pub fn Animal.add(edit self, placed: Placed) -> Bool {
 }
 
 pub fn Animal.has_room_for(self, piece: Piece) -> Bool {
+  claim result == any placed: Placed { placed.piece == piece and @would_fit(placed) }
+
   @accepts(Placed(piece, :left)) or @accepts(Placed(piece, :right))
 }
 
@@ -72,7 +85,32 @@ pub fn Animal.has(self, number: Int) -> Bool { @parts.any(part => part.piece.num
 
 // The body lengths that suit every measured piece, or none if no piece has been measured.
 pub fn Animal.body_lengths(self) -> Lengths? {
+  claim (result is none) == every part in @parts { not is_measured(part.piece) }
+  claim if result is some(shared) {
+    every part in @parts {
+      if part.piece.body_lengths(@allowance) is some(own) {
+        own.low <= shared.low and shared.high <= own.high
+      }
+    }
+  }
+
+  // Pieces that agree two at a time always leave a length that suits them all.
+  claim if result is some(shared) { shared.low <= shared.high }
+
+  prove every a in @parts {
+    every b in @parts {
+      if a.piece.body_lengths(@allowance) is some(one)
+          and b.piece.body_lengths(@allowance) is some(other) {
+        one.low <= other.high
+      }
+    }
+  }
+
   ranges = @parts.filter_map(part => part.piece.body_lengths(@allowance))
+  prove every one in ranges {
+    every other in ranges { one.low <= other.high }
+  }
+
   Lengths {
     low: try ranges.map(range => range.low).max(),
     high: try ranges.map(range => range.high).min(),

@@ -8,6 +8,15 @@ test "two femurs of unknown side fit one animal, but a third doesn't" {
   expect animal.has_room_for(fossil(3, :tibia, :unknown))
 }
 
+test "an animal takes the other end of a bone, but not a piece that clashes" {
+  hip = Piece { ..fossil(1, :femur, :left, :head), maturity: :adult }
+  knee = fossil(2, :femur, :left, :tail)
+  var animal = Animal(Placed(hip, :left), :usual)
+  expect not animal.add(Placed(Piece { ..knee, maturity: :juvenile }, :left))
+  expect animal.add(Placed(knee, :left))
+  expect animal.parts.map(part => part.piece) == [hip, knee]
+}
+
 test "an animal's length is what all of its measured pieces allow" {
   var animal = Animal(Placed(fossil(1, :ulna, :left), :left), :usual)
   expect animal.body_lengths() is none

@@ -90,6 +90,7 @@ pub fn body_lengths(measured: Millimeters, reference: Millimeters, percent: Perc
   spec most = measured * reference_decimeters * (100 + percent)
   claim result.low * reference * 100 <= least < (result.low + 1) * reference * 100
   claim (result.high - 1) * reference * 100 < most <= result.high * reference * 100
+  claim result.low <= result.high
 
   scaled: Int = measured * reference_decimeters
   Lengths {
