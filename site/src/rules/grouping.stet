@@ -1,6 +1,8 @@
 // Ways to share all of a crate's pieces among animals.
+import ./anatomy { Side }
 import ./animal { Animal, Placed }
 import ./clashes { Clashes }
+import ./one_skeleton { fit_one_skeleton }
 import ./piece { Piece }
 import ./proportions { Allowance }
 import ./seating { Seat }
@@ -26,11 +28,21 @@ pub fn Grouping.animal_of(self, number: Int) -> Size? {
 // Follows the seats where the animal accepts the piece, and otherwise begins another animal.
 fn assemble(pieces: [Piece], seats: [Seat], allowance: Allowance) -> Grouping {
   require seats.size == pieces.size
+  spec is_one_skeleton = (every seat in seats { seat.animal == 0 })
+    and fit_one_skeleton(pieces, seats.map(seat => seat.side), allowance)
   claim result.holds_just(pieces, allowance)
+  claim if is_one_skeleton { result.animals.size <= 1 }
 
   var animals = List<Animal>()
   for at, piece in pieces {
     invariant Grouping { animals }.holds_just(pieces[..at], allowance)
+    invariant if is_one_skeleton {
+      animals.size == min(at, 1) and every animal in animals {
+        animal.parts.size == at and every index, part in animal.parts {
+          part.piece == pieces[index] and part.side == seats[index].side
+        }
+      }
+    }
 
     seat = seats[at]
     placed = Placed(piece, seat.side)
@@ -41,17 +53,33 @@ fn assemble(pieces: [Piece], seats: [Seat], allowance: Allowance) -> Grouping {
   Grouping { animals }
 }
 
+// All the pieces in one animal, or none if that can't be done.
+fn as_one_animal(pieces: [Piece], allowance: Allowance) -> Grouping? {
+  claim match result {
+    some(grouping) => grouping.holds_just(pieces, allowance) and grouping.animals.size <= 1
+    none => every sides: List<Side> { not fit_one_skeleton(pieces, sides, allowance) }
+  }
+
+  sides = try one_skeleton.find_sides(pieces, allowance)
+  assemble(pieces, sides.map(side => Seat { animal: 0, side }), allowance)
+}
+
 // A few different groupings, all with the fewest animals that the search could manage. `minimum`
 // only tells it when to stop.
 pub fn groupings(pieces: [Piece], allowance: Allowance, minimum: Size) -> List<Grouping> {
   claim result.size > 0
   claim every grouping in result { grouping.holds_just(pieces, allowance) }
+  claim every sides: List<Side> {
+    if fit_one_skeleton(pieces, sides, allowance) { result[0].animals.size <= 1 }
+  }
 
   var found = List<Grouping>()
   for seats in seatings(pieces, allowance, minimum) {
     found.push(assemble(pieces, seats, allowance))
   }
 
+  // The search may give up, so it isn't trusted to say that one skeleton won't do.
+  if found[0].animals.size > 1 and as_one_animal(pieces, allowance) is some(one) { return [one] }
   found
 }
 

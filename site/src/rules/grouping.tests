@@ -76,6 +76,18 @@ test "no grouping has fewer animals" (seed: u64, allowance: Allowance) {
   expect count >= Witnesses.find(pieces, allowance).minimum()
 }
 
+test "the proved check finds one skeleton just when trying every way does" (
+  seed: u64,
+  allowance: Allowance,
+) {
+  pieces = jumble(seed, Size(1 + seed % 6))
+  one = as_one_animal(pieces, allowance)
+  expect (one is not none) == can_fit(pieces, [], 1, allowance)
+  if one is some(grouping) {
+    expect numbers(grouping) == [pieces.map(piece => piece.number)]
+  }
+}
+
 test "a large crate is grouped with no piece lost" {
   seed = each(1..4)
   grouping = found(jumble(u64(seed), 150, Bone.all))[0]

@@ -3,8 +3,9 @@
 import ./anatomy { Maturity, Side }
 import ./crate { Crate }
 import ./findings { examine }
-import ./meaning { share_a_zone }
-import ./piece { Piece, are_incompatible }
+import ./meaning { are_parts_of_a_bone, could_be_from, share_a_zone }
+import ./one_skeleton { fit_one_skeleton }
+import ./piece { Piece, are_incompatible, clash }
 import ./proportions { Allowance }
 import ./witnesses { fewer_animals_cannot_do }
 
@@ -120,6 +121,47 @@ pub proof fn minimum_never_overcounts(
     }
 
     fewer_animals_cannot_do(findings.witnesses, owner, carcasses.size)
+  }
+}
+
+// If a crate really holds one animal, and was truthfully described, then one animal is advised.
+pub proof fn one_animal_is_advised(crate: Crate, carcass: Carcass, sides: List<Side>) {
+  spec pieces = crate.pieces
+
+  require sides.size == pieces.size > 0
+  require every at, piece in pieces {
+    could_be_from(piece, sides[at]) and came_from(piece, carcass, sides[at], crate.allowance)
+  }
+
+  // One zone of one real bone can't be in two pieces.
+  require every j, b in pieces {
+    every i in 0..j {
+      pieces[i].bone != b.bone or sides[i] != sides[j] or not share_a_zone(pieces[i], b)
+    }
+  }
+
+  claim if examine(crate) returns findings { findings.verdict() == :one_animal }
+
+  prove every j, b in pieces {
+    every i in 0..j { not are_incompatible(pieces[i], b, crate.allowance) }
+  } by {
+    one_animal_never_clashes(pieces[i], sides[i], b, sides[j], carcass, crate.allowance)
+  }
+
+  prove fit_one_skeleton(pieces, sides, crate.allowance)
+}
+
+// Being two ends of one bone is never held against two fragments, even if they aren't from one.
+// Unless their sizes or maturities clash, they're advised as one animal.
+pub proof fn two_ends_are_one_animal(crate: Crate, a: Piece, b: Piece) {
+  require crate.pieces == [a, b] and are_parts_of_a_bone(a, b)
+  require clash(a, b, crate.allowance) is not some(:size | :maturity)
+  claim if examine(crate) returns findings { findings.verdict() == :one_animal }
+
+  prove every side: Side {
+    if could_be_from(a, side) and could_be_from(b, side) {
+      fit_one_skeleton(crate.pieces, [side, side], crate.allowance)
+    }
   }
 }
 
