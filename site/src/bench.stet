@@ -16,8 +16,8 @@ live store = storage.slot("crate", Practice.bonebed.crate(), on.outside_change: 
 pub live crate = @store.value
 pub live is_unreadable = @store.is_unreadable
 pub live findings = examine(@crate)
-pub live doubt = doubts.next_doubt(@crate.pieces, @crate.allowance, @findings.groupings[0])
-pub live waiting = doubts.count_waiting(@crate.pieces, @crate.allowance)
+pub live doubt = doubts.next_doubt(@crate, @findings.groupings[0])
+pub live waiting = doubts.count_waiting(@crate)
 
 pub live can_undo = @history.can_undo()
 pub live can_redo = @history.can_redo()

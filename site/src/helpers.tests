@@ -1,15 +1,13 @@
 // What the page tests share.
 import json
 import test_tabs { BrowserTab, css, open_blank_tab }
-import ./rules/crate { Crate }
 import ./rules/piece { Piece }
+import ./rules/quarry { crate_of }
 
 // Opens the page with these pieces saved, numbered from 1.
 pub fn open_with(pieces: [Piece]) -> BrowserTab {
-  var crate = Crate("Test crate")
-  for piece in pieces { _ = crate.add(piece) }
   tab = open_blank_tab()
-  tab.store(:local, "crate", json.encode(crate))
+  tab.store(:local, "crate", json.encode(crate_of(pieces)))
   tab.visit("/")
   tab
 }

@@ -39,7 +39,7 @@ fn evidence(findings: Findings) -> Text {
 }
 
 fn caveats(crate: Crate) -> Text {
-  waiting = doubts.count_waiting(crate.pieces, crate.allowance)
+  waiting = doubts.count_waiting(crate)
   "Sizes come from a sample table of proportions. {words.allowance_summary(crate.allowance)} Doubtful pieces still to measure: {waiting}."
 }
 

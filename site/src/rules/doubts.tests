@@ -1,8 +1,8 @@
 import ./grouping { groupings }
-import ./quarry { fossil, jumble }
+import ./quarry { crate_of, fossil, jumble }
 
 fn asked(pieces: [Piece]) -> (Int, Int, Kinship)? {
-  doubt = try next_doubt(pieces, :usual, groupings(pieces, :usual, 1)[0])
+  doubt = try next_doubt(crate_of(pieces), groupings(pieces, :usual, 1)[0])
   (doubt.first.number, doubt.second.number, doubt.kinship)
 }
 
@@ -26,7 +26,14 @@ test "nobody is asked to measure a pair that's settled, or that can't be" {
   expect asked([femur, Piece { ..fossil(2, :ulna, :left), measurement: :impossible }]) is none
 }
 
+test "of pairs that are alike, one that needs a single length is asked about first" {
+  femur = Piece { ..fossil(3, :femur, :left), measurement: :taken(850) }
+  expect asked([fossil(1, :ulna, :left), fossil(2, :tibia, :left), femur]) == (1, 3, :one_skeleton)
+  expect asked([fossil(1, :ulna, :left, :head), fossil(2, :tibia, :left), femur])
+    == (2, 3, :one_skeleton)
+}
+
 test "there's a question whenever a piece is counted as waiting" (seed: u64) {
   pieces = jumble(seed, Size(seed % 6))
-  expect (asked(pieces) is none) == (count_waiting(pieces, :usual) == 0)
+  expect (asked(pieces) is none) == (count_waiting(crate_of(pieces)) == 0)
 }

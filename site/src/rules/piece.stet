@@ -15,7 +15,13 @@ pub data Piece {
   note: Text = "",
 } where bone.can_be(side)
 
-pub fn Piece.dimension(self) -> Dimension { proportions.dimension_for(@portion) }
+pub fn Piece.dimension(self) -> Dimension {
+  // Nobody is asked to measure a part that's missing, or a width where the full length is there.
+  claim (result == :length) == (@portion == :whole)
+  claim if result is :width(zone) { @portion.has(zone) }
+
+  proportions.dimension_for(@portion)
+}
 
 // How long an animal with this piece could have been, or none if the piece hasn't been measured.
 pub fn Piece.body_lengths(self, allowance: Allowance) -> Lengths? {

@@ -1,11 +1,19 @@
 // Makes up crates for the tests of the rules.
 import random
 import ./anatomy { Bone, Maturity, Portion, Side }
+import ./crate { Crate }
 import ./piece { Piece }
 import ./proportions { Millimeters }
 
 pub fn fossil(number: Int, bone: Bone, side: Side, portion: Portion = :whole) -> Piece {
   Piece { number, bone, side, portion }
+}
+
+// Numbers the pieces from 1.
+pub fn crate_of(pieces: [Piece]) -> Crate {
+  var crate = Crate("Test crate")
+  for piece in pieces { _ = crate.add(piece) }
+  crate
 }
 
 // With few kinds of bone, the pieces often overlap.
