@@ -22,6 +22,10 @@ pub fn Crate.new(name: Str = "", is_practice: Bool = false) -> Crate {
   Crate { name, allowance: :usual, is_practice, pieces: [] }
 }
 
+spec fn Crate.has_settings_of(self, other: Crate) -> Bool {
+  @name == other.name and @allowance == other.allowance and @is_practice == other.is_practice
+}
+
 pub fn Crate.get(self, number: Int) -> Piece? {
   @pieces.first_where(piece => piece.number == number)
 }
@@ -39,6 +43,11 @@ pub fn Crate.add(edit self, piece: Piece) -> Int? {
     none => identical(self, old self)
   }
 
+  // Only a hand-edited crate can run out of numbers.
+  claim (result is none)
+    == (old @pieces.size == 200 or any other in old @pieces { other.number == Int.max_value() })
+  claim @has_settings_of(old self)
+
   if @is_full() { return none }
   number = try @next_number()
   @pieces.push(Piece { ..piece, number })
@@ -47,16 +56,32 @@ pub fn Crate.add(edit self, piece: Piece) -> Int? {
 
 // Replaces the piece that has this one's number, if it's still there.
 pub fn Crate.correct(edit self, piece: Piece) {
+  claim @pieces.size == old @pieces.size and @has_settings_of(old self)
+  claim every at, was in old @pieces {
+    @pieces[at] == if was.number == piece.number { piece } else { was }
+  }
+
   position = @pieces.find_where(other => other.number == piece.number) else return
   @pieces[position] = piece
 }
 
 pub fn Crate.measure(edit self, number: Int, measurement: Measurement) {
+  claim @pieces.size == old @pieces.size and @has_settings_of(old self)
+  claim every at, was in old @pieces {
+    @pieces[at] == if was.number == number { Piece { ..was, measurement } } else { was }
+  }
+
   piece = @get(number) else return
   @correct(Piece { ..piece, measurement })
 }
 
 pub fn Crate.remove(edit self, number: Int) {
+  claim every piece: Piece {
+    @pieces.has(piece) == (old @pieces.has(piece) and piece.number != number)
+  }
+
+  claim @has_settings_of(old self)
+
   position = @pieces.find_where(piece => piece.number == number) else return
   _ = @pieces.remove(position)
 }
