@@ -84,8 +84,15 @@ fn given_rows(crate: Crate) -> [Row] {
 
 // Someone may describe their own bones in a practice crate, since a first visit opens on one.
 pub fn has_own_pieces(crate: Crate) -> Bool {
-  given = given_rows(crate).size
-  crate.pieces.any(piece => not 1 <= piece.number <= given)
+  rows = given_rows(crate)
+  crate.pieces.any(piece => not is_as_given(piece, rows))
+}
+
+// Its number alone doesn't tell, since a removed piece's number can be used again.
+fn is_as_given(piece: Piece, rows: [Row]) -> Bool {
+  if not 1 <= piece.number <= rows.size { return false }
+  (bone, side, portion, maturity, _) = rows[piece.number - 1]
+  (piece.bone, piece.side, piece.portion, piece.maturity) == (bone, side, portion, maturity)
 }
 
 // What the calipers would read, if this is one of the pieces that a practice crate began with.

@@ -1,5 +1,5 @@
 import test_tabs { css, open_blank_tab, open_tab }
-import ../helpers { answer, listed_under, open_with, text_of }
+import ../helpers { answer, listed_under, open_sheet, open_with, text_of }
 import ../rules/quarry { fossil }
 
 with test_tabs
@@ -58,4 +58,13 @@ test "a damaged save is reported" {
   tab.store(:local, "crate", "[")
   tab.visit("/")
   expect tab.is_visible("The saved crate couldn't be read, so this is the practice one.")
+}
+
+test "a bone of one's own that takes a removed practice bone's number isn't replaced unasked" {
+  tab = open_tab("/")
+  open_sheet(tab, "18 fibula of unknown side, knee end and shaft")
+  answer(tab, ["Remove", "Ulna", "Left", "Whole", "Adult"])
+  expect text_of(tab, "#outcome") == "Added No. 18: left ulna."
+  tab.click("New crate")
+  expect tab.is_visible("Replace this crate?")
 }
