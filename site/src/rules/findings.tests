@@ -1,4 +1,6 @@
 import ./practice { Practice, reading }
+import ./proportions { Allowance }
+import ./quarry { crate_of, dig }
 
 fn measured(crate: Crate) -> Crate {
   var result = copy crate
@@ -22,3 +24,18 @@ expect summary(measured(Practice.bonebed.crate())) == (:several, 3, 3)
 expect summary(Practice.broken_leg.crate()) == (:one_animal, 1, 1)
 expect summary(measured(Practice.broken_leg.crate())) == (:one_animal, 1, 1)
 expect summary(measured(Practice.worn_shins.crate())) == (:awkward_fit, 1, 2)
+
+test "any part of one real skeleton is advised as one animal" (seed: u64, allowance: Allowance) {
+  var crate = crate_of(dig(seed, 1, Size(1 + seed % 66)))
+  crate.allowance = allowance
+  expect summary(crate) == (:one_animal, 1, 1)
+}
+
+// The seeds are fixed, because the search for groupings may give up on a rare crate.
+test "sixty pieces of a few real animals are drawn as no more than that many" {
+  animals = each(2..5)
+  for seed in 0..40 {
+    (_, minimum, drawn) = summary(crate_of(dig(u64(seed), Size(animals), 60)))
+    expect 2 <= minimum <= drawn <= animals
+  }
+}

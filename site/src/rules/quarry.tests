@@ -38,3 +38,38 @@ pub fn jumble(
 
   pieces
 }
+
+const ways_to_break: List<List<Portion>> = [
+  [:whole], [:whole], [:head, :middle_and_tail], [:head_and_middle, :tail], [:head, :middle, :tail],
+]
+
+// Up to `count` pieces from this many real animals, truthfully described, with some facts unknown.
+pub fn dig(seed: u64, animals: Size, count: Size) -> List<Piece> {
+  var rng = random.new(seed), pieces = List<Piece>()
+  for _ in 0..animals { pieces.append(broken_skeleton(edit rng)) }
+  rng.shuffle(edit pieces)
+  List.filled_by(min(count, pieces.size), at => Piece { ..pieces[at], number: at + 1 })
+}
+
+fn broken_skeleton(edit rng: random.Rng) -> List<Piece> {
+  percent_of_table = 45 + rng.below(70)
+  stage = rng.below(3)
+  var pieces = List<Piece>()
+  for bone in Bone.all {
+    for side in [Side.left, :right, :midline].filter(it => bone.can_be(it)) {
+      for portion in ways_to_break[rng.below(ways_to_break.size)] {
+        var made = fossil(0, bone, side, portion)
+        if bone.is_paired and rng.below(4) == 0 { made.side = :unknown }
+        if rng.below(3) > 0 { made.maturity = Maturity.all[stage + rng.below(2)] }
+        if rng.below(3) > 0 {
+          usual = proportions.reference(bone, made.dimension())
+          made.measurement = :taken(Millimeters((usual * percent_of_table + 50) / 100))
+        }
+
+        pieces.push(made)
+      }
+    }
+  }
+
+  pieces
+}

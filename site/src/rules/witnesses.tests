@@ -1,5 +1,6 @@
 import ./anatomy { Bone }
-import ./quarry { fossil, jumble }
+import ./grouping
+import ./quarry { dig, fossil, jumble }
 
 fn numbers(pieces: [Piece]) -> List<Int> {
   Witnesses.find(pieces, :usual).pieces.map(witness => witness.number)
@@ -36,6 +37,22 @@ fn plain_minimum(pieces: [Piece], allowance: Allowance) -> Int {
 test "no larger set of incompatible pieces exists" (seed: u64, allowance: Allowance) {
   pieces = jumble(seed, Size(seed % 25))
   expect Witnesses.find(pieces, allowance).minimum() == plain_minimum(pieces, allowance)
+}
+
+// These were picked from many thousands, because the search meets their best sets late: at steps
+// 91, 185 and 3602. So they fail if its limit is cut, or if it gets worse at pruning.
+test "a hard crate of ordinary size gets its highest minimum" {
+  pieces = each(jumble(18819, 50, Bone.all), jumble(333, 60, Bone.all))
+  expect plain_minimum(pieces, :tight) == 6
+  expect Witnesses.find(pieces, :tight).minimum() == 6
+}
+
+test "a hard full crate gets its highest minimum" {
+  pieces = dig(7333, 40, 200)
+  expect Witnesses.find(pieces, :tight).minimum() == 12
+
+  // There's no higher one, since twelve animals can hold it all.
+  expect grouping.groupings(pieces, :tight, 12)[0].animals.size == 12
 }
 
 test "forty-six left femurs in a full crate are found" {
