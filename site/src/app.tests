@@ -1,10 +1,63 @@
 import test_tabs { css, open_tab }
+import ./helpers { open_with, text_of }
+import ./rules/anatomy { Bone }
+import ./rules/quarry { jumble }
+import ./words
 
 with test_tabs
 
 test "a first visit opens on the practice crate" {
   tab = open_tab("/")
   expect tab.texts(css(".animal h3")) == ["Animal A", "Animal B"]
+}
+
+// The thirds of a bone that each clip shows.
+const clips: List<(Text, Text)> = [
+  ("whole", "123"), ("head_and_middle", "12"), ("middle_and_tail", "23"), ("head", "1"),
+  ("middle", "2"), ("tail", "3"),
+]
+
+test "no skeleton on the page has a third of a bone twice, and every piece is drawn" (seed: u64) {
+  set_time_limit(2m)
+  pieces = jumble(seed, Size(seed % 13), [Bone.femur, :sacrum])
+  tab = open_with(pieces)
+  expect tab.count(css(".animal .found")) == pieces.size
+  for piece in pieces {
+    expect tab.attribute(
+      css(".animal [data-bone={piece.bone.name}] [data-number='{piece.number}']"),
+      "clip-path",
+    ) == "url(#portion-{piece.portion.name})"
+  }
+
+  for animal in 0..tab.count(css(".animal")) {
+    for (bone, side) in [("femur", "left"), ("femur", "right"), ("sacrum", "midline")] {
+      place = "[aria-label='The skeleton of {words.animal_name(animal)}'] [data-bone={bone}][data-side={side}]"
+      var drawn = ""
+      for (clip, thirds) in clips {
+        drawn.add(thirds.repeat(tab.count(css("{place} [clip-path='url(#portion-{clip})']"))))
+      }
+
+      expect Set.of(drawn.bytes).size == drawn.size
+      expect drawn.is_empty() == (tab.count(css("{place} .found")) == 0)
+    }
+  }
+}
+
+test "the page's minimum comes with that many bones, and a reason for each pair of them" (
+  seed: u64,
+) {
+  set_time_limit(2m)
+  tab = open_with(jumble(seed, Size(1 + seed % 12)))
+  tab.click("Evidence")
+  bones = tab.count(css("#witnesses li"))
+  headline = text_of(tab, "#headline")
+  expect if bones == 1 {
+    not headline.starts_with("At least")
+  } else {
+    headline == "At least {bones} animals"
+  }
+
+  expect tab.count(css("#pairs .badge")) == min(bones * (bones - 1) / 2, 15)
 }
 
 test "every sheet fits a phone" {

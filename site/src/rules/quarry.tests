@@ -40,7 +40,11 @@ pub fn jumble(
 }
 
 const ways_to_break: List<List<Portion>> = [
-  [:whole], [:whole], [:head, :middle_and_tail], [:head_and_middle, :tail], [:head, :middle, :tail],
+  [:whole],
+  [:whole],
+  [:head, :middle_and_tail],
+  [:head_and_middle, :tail],
+  [:head, :middle, :tail],
 ]
 
 // Up to `count` pieces from this many real animals, truthfully described, with some facts unknown.

@@ -1,5 +1,5 @@
 import test_tabs { css }
-import ../helpers { open_with }
+import ../helpers { answer, open_with, text_of }
 import ../rules/piece { Piece }
 import ../rules/quarry { fossil }
 
@@ -42,12 +42,50 @@ test "pieces that only fit in pairs aren't called one animal" {
   expect tab.has_text(css("#shortfall"), "takes 2 skeletons") and tab.count(css(".animal")) == 2
 }
 
+test "each verdict comes with its own advice" {
+  (shins, advice) = each(
+    (0, "Describe the first bone, and a skeleton will begin to fill in."),
+    (
+      2,
+      "The minimum is 1, and every piece fits one skeleton. That allows cataloging them together, but doesn't prove that they belong.",
+    ),
+    (
+      3,
+      "The minimum is 1, since no two pieces clash. Even so, don't catalog the crate as one animal.",
+    ),
+  )
+
+  tab = open_with(List.filled(Size(shins), fossil(0, :tibia, :unknown)))
+  expect text_of(tab, "#recommendation") == advice
+  expect text_of(tab, ".proof small") == if shins == 0 { "" } else { "Any one bone proves one:" }
+}
+
+test "the stated minimum is the number of its bones, even when more skeletons are drawn" {
+  sacra = [fossil(0, :sacrum, :midline, :head), fossil(0, :sacrum, :midline)]
+  tab = open_with(sacra + List.filled(5, fossil(0, :tibia, :unknown)))
+  shortfall = "The best grouping found takes 3 skeletons. Pieces can fit two at a time and still not all fit together. Telling the unknown sides apart may close the gap."
+  expect text_of(tab, "#headline") == "At least 2 animals" and tab.count(css(".animal")) == 3
+  expect text_of(tab, "#recommendation") == "Don't catalog this crate as one animal."
+  expect text_of(tab, "#shortfall") == shortfall
+  expect text_of(tab, ".proof small") == "No two of these can share an animal:"
+  expect text_of(tab, "#witnesses li") == "1 sacrum, front end | 2 sacrum"
+
+  answer(tab, ["Evidence", "Download", "The report, as text"])
+  expect tab.is_visible("2 bones that can't share an animal")
+  expect text_of(tab, "#pairs small") == "Both have the front end of the sacrum."
+  report = tab.downloads()[0].text()
+  expect report.contains("At least 2 animals.") and report.contains("The minimum of 2 rests on:")
+  expect report.contains(shortfall) and report.contains("Doubtful pieces still to measure: 7.")
+}
+
 test "every pair of a long list can be reached" {
   tab = open_with(List.filled(7, fossil(0, :sacrum, :midline)))
   tab.click("Evidence")
   expect tab.count(css("#pairs li")) == 15
   tab.click("Show more of the 21 pairs")
   expect tab.texts(css("#pairs small")) == List.filled(21, "Both are a whole sacrum.")
+  answer(tab, ["Download", "The report, as text"])
+  expect tab.downloads()[0].text().lines().count(line => line.ends_with("a whole sacrum.")) == 21
 }
 
 test "the lineup has the measured animals, to scale" {
