@@ -1,5 +1,5 @@
 import ./anatomy { Bone }
-import ./quarry { fossil, jumble }
+import ./quarry { dig, fossil, jumble }
 import ./witnesses { Witnesses }
 
 fn found(pieces: [Piece], allowance: Allowance = :usual) -> List<Grouping> {
@@ -86,6 +86,19 @@ test "the proved check finds one skeleton just when trying every way does" (
   if one is some(grouping) {
     expect numbers(grouping) == [pieces.map(piece => piece.number)]
   }
+}
+
+// The first three take hundreds of wrong turns. On the others the first search gives up, and a
+// variation finds the way.
+test "a hard crate of three real animals is drawn as three, in every grouping" {
+  seed = each(900, 3171, 1273, 442, 483, 973)
+  expect found(dig(u64(seed), 3, 60)).all(grouping => grouping.animals.size == 3)
+}
+
+test "six groupings are offered when there are plenty" {
+  pieces = List.filled_by(3, number => fossil(number, :sacrum, :midline))
+    + List.filled_by(4, index => fossil(3 + index, Bone.all[3 + index], :left))
+  expect found(pieces).size == 6
 }
 
 test "a large crate is grouped with no piece lost" {
