@@ -1,6 +1,7 @@
 // What the page tests share.
 import json
 import test_tabs { BrowserTab, css, open_blank_tab }
+import ./rules/crate { Crate }
 import ./rules/piece { Piece }
 import ./rules/quarry { crate_of }
 
@@ -10,6 +11,11 @@ pub fn open_with(pieces: [Piece]) -> BrowserTab {
   tab.store(:local, "crate", json.encode(crate_of(pieces)))
   tab.visit("/")
   tab
+}
+
+pub fn saved_pieces(tab: BrowserTab) -> List<Piece> {
+  crate = json.try_decode<Crate>(tab.stored(:local, "crate") else "") else panic("no crate is saved")
+  crate.pieces
 }
 
 // The pieces that are listed under each skeleton.

@@ -1,5 +1,6 @@
 import test_tabs { BrowserTab, css }
-import ../helpers { listed_under, open_sheet, open_with, text_of }
+import ../helpers { listed_under, open_sheet, open_with, saved_pieces, text_of }
+import ../rules/anatomy { Side }
 import ../rules/piece { Piece }
 import ../rules/quarry { fossil }
 
@@ -28,6 +29,41 @@ test "correcting the side removes a duplicate, and keeps the measurement" {
   expect text_of(tab, ".note") == "HC-204"
   tab.click("Close")
   expect listed_under(tab, 0) == ["1 left femur", "2 right femur, hip end and shaft"]
+}
+
+test "a correction that touches nothing saves the piece as it was" {
+  (side, chip) = each(
+    (Side.left, "1 left ulna, shaft"),
+    (:right, "1 right ulna, shaft"),
+    (:unknown, "1 ulna of unknown side, shaft"),
+  )
+
+  piece = Piece {
+    ..fossil(1, :ulna, side, :middle),
+    maturity: :subadult,
+    measurement: :taken(30),
+    note: "HC-7",
+  }
+
+  tab = open_with([piece])
+  open_sheet(tab, chip)
+  tab.click("Correct or measure")
+  tab.click("Save")
+  expect saved_pieces(tab) == [piece]
+}
+
+test "a measurement that's typed for another bone is saved for that bone alone" {
+  tab = open_correction()
+  tab.type("Bone", "Pubis")
+  tab.type("Width of the hip end, No. 2", "210")
+  tab.type("Bone", "Ischium")
+  expect tab.value("Width of the hip end, No. 2") == ""
+  tab.type("Width of the hip end, No. 2", "190")
+  tab.click("Save")
+  expect saved_pieces(tab) == [
+    fossil(1, :femur, :left),
+    Piece { ..fossil(2, :ischium, :left, :head), measurement: :taken(190) },
+  ]
 }
 
 test "a width is never taken for a length, or for another bone's" {

@@ -1,5 +1,7 @@
 import test_tabs { css }
-import ../helpers { answer, listed_under, open_with, text_of }
+import ../helpers { answer, listed_under, open_with, saved_pieces, text_of }
+import ../rules/anatomy { Maturity, Portion, Side }
+import ../rules/piece { Piece }
 import ../rules/quarry { fossil }
 
 with test_tabs
@@ -19,6 +21,57 @@ test "two ends make one animal, and a third end makes two" {
   expect listed_under(tab, 0) == ["1 left femur, hip end", "2 left femur, knee end"]
   expect text_of(tab, ".summary")
     == "2 pieces, adult, not measured | 1 piece, juvenile, not measured"
+}
+
+test "every side, portion and maturity is saved as it was answered" {
+  (answers, side, portion, maturity) = each(
+    (["Left", "Whole", "Juvenile"], Side.left, Portion.whole, Maturity.juvenile),
+    (["Right", "Hip end and shaft", "Subadult"], :right, :head_and_middle, :subadult),
+    (["Can't tell", "Shaft and knee end", "Adult"], :unknown, :middle_and_tail, :adult),
+    (["Left", "Hip end", "Old adult"], :left, :head, :old_adult),
+    (["Right", "Shaft", "Can't tell"], :right, :middle, :unknown),
+    (["Can't tell", "Knee end", "Adult"], :unknown, :tail, :adult),
+  )
+
+  tab = open_with([])
+  tab.click("Femur")
+  for label in answers { tab.click(label) }
+  expect saved_pieces(tab) == [Piece { ..fossil(1, :femur, side, portion), maturity }]
+}
+
+test "the hints for a side and a maturity are beside their own answers" {
+  tab = open_with([])
+  tab.click("Femur")
+  expect tab.has_text("Left", "own left") and tab.has_text("Right", "own right")
+  answer(tab, ["Left", "Whole"])
+  for (label, sutures) in [
+    ("Juvenile", "open"), ("Subadult", "closing"), ("Adult", "fused"), ("Old adult", "gone"),
+  ] {
+    expect tab.has_text(label, "Sutures {sutures}.")
+  }
+}
+
+test "each bone's portions are named from its near end to its far end" {
+  tab = open_with([])
+  for (bone, is_paired, zones) in [
+    ("Braincase", false, ["Front end", "Middle", "Neck end"]),
+    ("Dentary", true, ["Chin end", "Middle", "Back end"]),
+    ("Sacrum", false, ["Front end", "Middle", "Tail end"]),
+    ("Scapula", true, ["Shoulder end", "Blade", "Top end"]),
+    ("Humerus", true, ["Shoulder end", "Shaft", "Elbow end"]),
+    ("Ulna", true, ["Elbow end", "Shaft", "Wrist end"]),
+    ("Pubis", true, ["Hip end", "Shaft", "Boot"]),
+    ("Ischium", true, ["Hip end", "Shaft", "Lower end"]),
+    ("Femur", true, ["Hip end", "Shaft", "Knee end"]),
+    ("Tibia", true, ["Knee end", "Shaft", "Ankle end"]),
+    ("Fibula", true, ["Knee end", "Shaft", "Ankle end"]),
+    ("Metatarsal III", true, ["Ankle end", "Shaft", "Toe end"]),
+  ] {
+    tab.click(bone)
+    if is_paired { tab.click("Left") }
+    expect tab.texts(css(".portions strong"))[3..].join(", ") == zones.join(", ")
+    tab.reload()
+  }
 }
 
 test "a midline bone isn't asked for its side, going forward or back" {

@@ -1,5 +1,6 @@
 import test_tabs { BrowserTab, css, open_tab }
 import ../helpers { listed_under, open_with, text_of }
+import ../rules/anatomy { Bone }
 import ../rules/quarry { fossil }
 
 with test_tabs
@@ -25,6 +26,25 @@ test "ends that agree stay one animal" {
   expect text_of(tab, "#headline") == "It could be one animal"
 }
 
+test "the question says how the two might be related" {
+  (bone, question) = each((Bone.femur, "A left and a right?"), (:tibia, "From one skeleton?"))
+  tab = open_with([fossil(0, :femur, :left, :head), fossil(0, bone, :right, :tail)])
+  tab.click("Measure 2 doubtful pieces")
+  expect text_of(tab, "#question") == question
+}
+
+test "a shaft is measured across its middle, and a whole bone along its length" {
+  tab = open_with([fossil(0, :femur, :left, :middle), fossil(0, :tibia, :left)])
+  tab.click("Measure 2 doubtful pieces")
+  expect (tab.attribute(css(".specimen:nth-of-type(2) .marks"), "d") else "").contains(
+    "M50,-26 V26"
+  )
+  expect (tab.attribute(css(".specimen:nth-of-type(3) .marks"), "d") else "").contains("M0,31 H100")
+  tab.type("Width of the shaft, No. 1", "100")
+  tab.type("Full length, No. 2", "720")
+  expect text_of(tab, ".implied") == "Suits an animal of 7.3–9.7 m. | Suits an animal of 7.8–9.2 m."
+}
+
 test "the calipers are drawn across the end that survives" {
   tab = open_two_ends()
   marks = (
@@ -47,6 +67,8 @@ test "a half-filled form keeps its one measurement, and asks for the other" {
   tab = open_two_ends()
   tab.type(hip, "200")
   tab.click("Compare")
+  expect text_of(tab, "#outcome")
+    == "No. 1 and No. 2 can't be compared without both sizes, so they may still go together."
   expect text_of(tab, ".known") == "Width of the hip end: 200 mm. Suits an animal of 7.3–9.7 m."
   expect tab.is_disabled("Compare") and tab.is_visible("Measure 1 doubtful piece")
   tab.click("No. 2 can't be measured")
@@ -61,6 +83,8 @@ test "a bad number is refused, and an unlikely one is questioned" {
   expect tab.is_visible("Enter whole millimeters, from 1 to 3000.") and tab.is_disabled("Compare")
   tab.type(knee, "17")
   expect tab.is_visible("That's unlikely. Is it in millimeters?") and not tab.is_disabled("Compare")
+  tab.type(knee, "1700")
+  expect tab.is_visible("That's unlikely. Is it in millimeters?")
 }
 
 test "the practice crate's calipers find a third animal" {
