@@ -14,7 +14,8 @@ pub fn open_with(pieces: [Piece]) -> BrowserTab {
 }
 
 pub fn saved_pieces(tab: BrowserTab) -> List<Piece> {
-  crate = json.try_decode<Crate>(tab.stored(:local, "crate") else "") else panic("no crate is saved")
+  crate =
+    json.try_decode<Crate>(tab.stored(:local, "crate") else "") else panic("no crate is saved")
   crate.pieces
 }
 

@@ -31,6 +31,9 @@ test "each limb is joined up from bones of one side, each the right way round" {
   }
 
   expect touch(slot_of(:fibula, side).tail, slot_of(:tibia, side).tail)
+
+  // The fibula lies behind the tibia.
+  expect slot_of(:tibia, side).head.x < slot_of(:fibula, side).head.x
 }
 
 test "the left leg strides forward, and the other left bones are nearer, so they reach lower" {

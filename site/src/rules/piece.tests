@@ -49,6 +49,25 @@ test "maturities clash when they're two or more stages apart" {
   }
 }
 
+test "any piece that has the table's own figure suits an animal of 8.5 m" {
+  bone = each(Bone.all)
+  row = proportions.proportions(bone)
+  cases: List<(Portion, Millimeters, Int, Int)> = [
+    (:whole, row.length, 78, 92),
+    (Portion.head_and_middle, row.head, 73, 97),
+    (Portion.middle_and_tail, row.tail, 73, 97),
+    (:head, row.head, 73, 97),
+    (:middle, row.middle, 73, 97),
+    (:tail, row.tail, 73, 97),
+  ]
+
+  for (portion, millimeters, low, high) in cases {
+    side: Side = if bone.is_paired { :left } else { :midline }
+    piece = Piece { number: 1, bone, side, portion, measurement: :taken(millimeters) }
+    expect piece.body_lengths(:usual) == Lengths { low, high }
+  }
+}
+
 test "sizes clash once the ranges no longer meet" {
   // The femur gives 7.8 to 9.2 m. A tibia of 604 mm gives up to 7.701 m, and one of 603 mm 7.688 m.
   femur = Piece { ..left_femur, measurement: :taken(850) }

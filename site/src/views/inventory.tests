@@ -1,6 +1,6 @@
 import csv
 import test_tabs { BrowserTab, css }
-import ../helpers { open_with, text_of }
+import ../helpers { answer, open_with, text_of }
 import ../rules/piece { Piece }
 import ../rules/quarry { fossil }
 
@@ -33,4 +33,14 @@ test "the CSV has every piece, and a note can't run as a formula" {
     ["1", "Femur", "left", "knee end", "adult", "width of the knee end", "185", "A", ""],
     ["2", "Femur", "left", "whole", "unknown", "not possible", "", "B", "'=HC, 7"],
   ]
+}
+
+test "the CSV's columns are named, and each side is given as it was described" {
+  tab = open_with([
+    fossil(0, :ulna, :right), fossil(0, :ulna, :unknown), fossil(0, :sacrum, :midline),
+  ])
+  answer(tab, ["Inventory", "Download as CSV"])
+  text = tab.downloads()[0].text()
+  expect text.contains("No.,Bone,Side,Portion,Maturity,Measured,mm,Proposed animal,Note")
+  expect csv.rows(text, ',')[1..].map(row => row[2]) == ["right", "unknown", "midline"]
 }

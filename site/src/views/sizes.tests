@@ -41,3 +41,23 @@ test "the table shows the figures that are used, even with nothing measured" {
     .chunks(5)
     .any(row => row == ["Femur", "850", "200", "100", "185"])
 }
+
+test "the table has the sample's figures, under the right headings" {
+  tab = open_with([])
+  tab.click("Sizes")
+  expect text_of(tab, "#reference thead th") == "Bone | Length | Near end | Middle | Far end"
+  expect tab.texts(css("#reference tbody td")).chunks(5).map(row => row.join(" ")).sorted() == [
+    "Braincase 190 90 120 170",
+    "Dentary 480 75 70 130",
+    "Femur 850 200 100 185",
+    "Fibula 670 130 35 65",
+    "Humerus 360 150 55 115",
+    "Ischium 620 200 45 110",
+    "Metatarsal III 360 110 50 80",
+    "Pubis 700 220 50 340",
+    "Sacrum 600 150 110 160",
+    "Scapula 720 190 60 150",
+    "Tibia 720 220 85 190",
+    "Ulna 270 90 35 60",
+  ]
+}

@@ -37,6 +37,9 @@ test "undo takes back an answer and its news, and redo restores it" {
   expect tab.has_text(css("#outcome"), "rises to 2")
   tab.press("ctrl+z")
   expect text_of(tab, "#outcome") == "" and text_of(tab, "#headline") == "It could be one animal"
+  tab.press("ctrl+shift+z")
+  expect text_of(tab, "#headline") == "At least 2 animals"
+  tab.click("Undo")
   tab.click("Redo")
   tab.reload()
   expect text_of(tab, "#headline") == "At least 2 animals"
