@@ -51,6 +51,12 @@ pub fn clash(a: Piece, b: Piece, allowance: Allowance) -> Clash? {
 }
 
 pub fn are_incompatible(a: Piece, b: Piece, allowance: Allowance) -> Bool {
+  // Most other claims are stated in this, so it has its own.
+  claim if are_known_repeats(a, b) or are_stages_apart(a, b) { result }
+  claim if result {
+    are_known_repeats(a, b) or are_stages_apart(a, b) or (is_measured(a) and is_measured(b))
+  }
+
   clash(a, b, allowance) is not none
 }
 
