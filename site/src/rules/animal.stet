@@ -97,6 +97,7 @@ pub fn Animal.body_lengths(self) -> Lengths? {
   // Pieces that agree two at a time always leave a length that suits them all.
   claim if result is some(shared) { shared.low <= shared.high }
 
+  // No two parts clash, so no range begins after another has ended.
   prove every a in @parts {
     every b in @parts {
       if a.piece.body_lengths(@allowance) is some(one)
@@ -107,9 +108,6 @@ pub fn Animal.body_lengths(self) -> Lengths? {
   }
 
   ranges = @parts.filter_map(part => part.piece.body_lengths(@allowance))
-  prove every one in ranges {
-    every other in ranges { one.low <= other.high }
-  }
 
   Lengths {
     low: try ranges.map(range => range.low).max(),

@@ -2,7 +2,7 @@
 import ./crate { Crate }
 import ./grouping { Grouping }
 import ./meaning { are_parts_of_a_bone }
-import ./piece { Piece, are_incompatible, could_join }
+import ./piece { Piece, are_incompatible, clashes_go_both_ways, could_join }
 import ./proportions { Allowance, Millimeters, max_millimeters }
 
 // Why a pair is worth asking about, with the best reason first.
@@ -78,8 +78,6 @@ pub fn next_doubt(crate: Crate, grouping: Grouping) -> Doubt? {
   owners = pieces.map(piece => grouping.animal_of(piece.number))
   var best: Doubt? = none, best_rank = (true, 0, true, true)
   for j, second in pieces {
-    invariant if best is none { are_settled(pieces, j, allowance) }
-
     for i in 0..j {
       invariant if best is none {
         are_settled(pieces, j, allowance)
@@ -110,6 +108,18 @@ fn kinship_of(a: Piece, b: Piece, allowance: Allowance) -> Kinship {
 pub fn count_waiting(crate: Crate) -> Size {
   // "The count could rise" is shown just when there's a pair to ask about.
   claim (result == 0) == are_settled(crate.pieces, crate.pieces.size, crate.allowance)
+
+  // A doubt is the same from either side.
+  prove every i, a in crate.pieces {
+    every j, b in crate.pieces {
+      if i != j and are_settled(crate.pieces, crate.pieces.size, crate.allowance) {
+        not is_doubtful(a, b, crate.allowance)
+      }
+    }
+  } by {
+    clashes_go_both_ways(a, b, crate.allowance)
+    cases i < j
+  }
 
   crate.pieces.count(
     piece => piece.measurement == :not_yet

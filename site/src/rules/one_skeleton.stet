@@ -41,7 +41,6 @@ pub fn find_sides(pieces: [Piece], allowance: Allowance) -> List<Side>? {
   // One bone's sides don't affect another's, and a bone has only six places, so this is quick.
   var sides = pieces.map(piece => piece.side)
   for done, bone in Bone.all {
-    invariant sides.size == pieces.size
     invariant every at in 0..pieces.size {
       if Int(pieces[at].bone) < done { has_own_place(pieces, sides, at) }
     }
@@ -74,7 +73,6 @@ fn place_the_rest(pieces: [Piece], bone: Bone, from: Size, edit sides: List<Side
   if piece.bone != bone { return place_the_rest(pieces, bone, from + 1, edit sides) }
   choices: List<Side> = if piece.side == :unknown { [:left, :right] } else { [piece.side] }
   for tried, side in choices {
-    invariant sides.size == pieces.size
     invariant every at in 0..pieces.size {
       if at < from or pieces[at].bone != bone { sides[at] == (old sides)[at] }
     }

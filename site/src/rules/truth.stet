@@ -148,6 +148,7 @@ pub proof fn one_animal_is_advised(crate: Crate, carcass: Carcass, sides: List<S
     one_animal_never_clashes(pieces[i], sides[i], b, sides[j], carcass, crate.allowance)
   }
 
+  // So the real sides are one way to fit them all, and `examine` misses none.
   prove fit_one_skeleton(pieces, sides, crate.allowance)
 }
 
