@@ -21,6 +21,16 @@ test "a full crate takes no more" {
   expect crate.add(fossil(0, :femur, :left)) is none
 }
 
+test "a saved crate with too many pieces is refused" {
+  var crate = Crate()
+  for _ in 0..200 { _ = crate.add(fossil(0, :femur, :left)) }
+  saved = json.encode(crate)
+  extra = `"pieces":[{"number":999,"bone":"ulna","side":"left","portion":"whole"},`
+  expect json.try_decode<Crate>(saved) == crate
+  expect json.try_decode<Crate>(json.encode(two_femurs()).replace(`"pieces":[`, extra)) is not none
+  expect json.try_decode<Crate>(saved.replace(`"pieces":[`, extra)) is none
+}
+
 test "a saved crate reads back, unless it breaks a rule" {
   saved = json.encode(two_femurs())
   expect json.try_decode<Crate>(saved) == two_femurs()

@@ -88,11 +88,11 @@ test "the proved check finds one skeleton just when trying every way does" (
   }
 }
 
-// The first three take hundreds of wrong turns. On the others the first search gives up, and a
-// variation finds the way.
+// The first four get an extra skeleton if the limit on wrong turns is cut. On the last three the
+// first search gives up, and a variation finds the way.
 test "a hard crate of three real animals is drawn as three, in every grouping" {
-  seed = each(900, 3171, 1273, 442, 483, 973)
-  expect found(dig(u64(seed), 3, 60)).all(grouping => grouping.animals.size == 3)
+  (seed, count) = each((85, 60), (157, 90), (1444, 90), (1742, 90), (442, 60), (483, 60), (973, 60))
+  expect found(dig(u64(seed), 3, Size(count))).all(grouping => grouping.animals.size == 3)
 }
 
 test "six groupings are offered when there are plenty" {
