@@ -21,7 +21,8 @@ Choose **New crate** for your own.
 
 Click any piece to see what it clashes with, or to correct or remove it. The browser keeps one crate,
 of up to 200 pieces, and changes can be undone until the page is reloaded. **Download** gives a
-written report, or a file to open later.
+written report, or a file to open later. The page asks before it replaces a crate with bones of your
+own, which includes a practice bone that you've described differently.
 
 ## When two pieces clash
 
@@ -42,29 +43,55 @@ The brief left two things open.
 ## What's proved
 
 The rules are in site/src/rules. These hold for every crate, whenever the code returns an answer.
+meaning.stet and truth.stet give the claims their words, apart from the code that they judge.
 
 - **No proposed animal has the same portion of the same bone twice,** or two pieces that clash. That
-  includes pieces of unknown side, which are each given one (animal.stet). Every grouping holds each
-  of the crate's pieces exactly once (findings.stet).
-- **Fragments that could be two ends of one bone never prove a second animal.** Truthfully described
-  pieces of one animal never clash, and the minimum is never more than the number of animals that
-  really went into the crate (truth.stet). That takes a real animal to be within the chosen allowance
-  of the table, with its bones at two neighboring stages at most.
+  includes pieces of unknown side, which are each given one. An animal takes every piece that it's
+  offered and that keeps this true, and its length suits all its measured pieces (animal.stet). Every
+  grouping holds each of the crate's pieces exactly once (findings.stet).
+- **Fragments that could be two ends of one bone never prove a second animal.** A crate of just two
+  such ends is advised as one animal, unless their sizes or maturities clash. Truthfully described
+  pieces of one animal never clash, and are advised as one animal. The minimum is never more than the
+  number of animals that really went into the crate (truth.stet). That takes a real animal to be within
+  the chosen allowance of the table, with its bones at two neighboring stages at most.
 - **The minimum comes with that many bones, all mutually incompatible.** They're different pieces from
-  the crate, and there's at least one unless it's empty (witnesses.stet).
-- Duplicates always clash. One animal is advised only if one skeleton holds every piece.
-- The interview asks only about doubtful pairs, doesn't stop while there's one left, and never asks
-  for the measurement of a missing part.
+  the crate, and there's at least one unless it's empty (witnesses.stet). Every clash has a sentence
+  that gives a reason (advice.stet).
+- One animal is advised just when the crate has pieces and one skeleton can hold them all, with some
+  choice of the unknown sides (one_skeleton.stet, findings.stet).
+- Duplicates and maturities clash exactly as described above. Sizes clash only between measured pieces,
+  and always do when 0.25 m lies between the lengths that they suit, which leaves room for rounding.
+  Two pieces "could be one bone" just when they're the same bone with no third in common, could be from
+  the same side, and don't clash (piece.stet, truth.stet).
+- The interview asks only about two pieces that don't clash yet, and that some readings would make
+  clash. It ends only when no reading could make a new clash, and just then is no piece counted as
+  waiting. It never asks for the measurement of a missing part (doubts.stet, piece.stet).
+- The crate takes a piece unless it's full, or was edited by hand until it ran out of numbers. Adding,
+  correcting, measuring or removing a piece changes no other (crate.stet).
 
 ## What's only tested
 
-- That the minimum is as high, and the groupings as small, as they can be. The searches aren't proved:
-  they propose, and proved code accepts or refuses each piece. They match a brute-force search on
-  random crates of up to 24 pieces for the minimum, and 10 for the groupings. Each has a limit on its
-  steps, so a hard crate may get a lower minimum or an extra skeleton, but never breaks a rule above.
-- That a real mismatch in size or maturity is noticed, and that the right figure is looked up in the
-  table. The proofs use the same lookup as the code.
-- All that the page shows and saves: its words, drawings, forms, files, undo and two tabs at once.
+- That the minimum is as high as it can be, and that groupings of several animals are as small. Those
+  searches aren't proved: they propose, and proved code accepts or refuses each piece. They match a
+  brute-force search on random crates of up to 24 pieces for the minimum, and 10 for the groupings, and
+  get the best answer on a few hard crates of 50 to 200.
+- That the right figure is looked up in the table, and the figures and percentages themselves. The
+  proofs about size use the same lookup as the code.
+- Which doubtful pair comes first, and that two ends are drawn together when there are several animals.
+- All that the page shows and saves: its words, drawings, forms, files, undo and two tabs at once. That
+  includes passing the chosen preservation to the rules, and drawing each bone on its own side.
+
+Each search has a limit on its steps, so a hard crate may get a lower minimum or an extra skeleton, but
+never breaks a rule above. On simulated crates a lower minimum was very rare, at one in 20,000 full
+ones from 40 animals. An extra skeleton is common when several animals are nearly complete: three were
+drawn as more in 1 of 2,000 crates of 60 pieces, and in 20 of 300 with every piece there. For six
+animals in 200 pieces it was 99 of 300.
+
+## What's checked as it runs
+
+A saved or opened crate is refused if it has over 200 pieces, a number twice, a side that its bone
+can't have, or a measurement outside 1 to 3000 mm. The page isn't proved never to panic: an index or a
+sum that the compiler couldn't prove safe is checked when it's reached.
 
 ## The code
 
