@@ -39,3 +39,7 @@ test "sixty pieces of a few real animals are drawn as no more than that many" {
     expect 2 <= minimum <= drawn <= animals
   }
 }
+
+test "every piece of three whole animals is drawn on three skeletons" {
+  expect summary(crate_of(dig(20, 3, 200))) == (:several, 3, 3)
+}
