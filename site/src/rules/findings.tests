@@ -43,3 +43,17 @@ test "sixty pieces of a few real animals are drawn as no more than that many" {
 test "every piece of three whole animals is drawn on three skeletons" {
   expect summary(crate_of(dig(20, 3, 200))) == (:several, 3, 3)
 }
+
+// The fuller the skeletons, the fewer ways there are to fit the pieces, and the harder the search.
+test "a crate of real animals is drawn as no more than that many, however complete they are" (
+  seed: u64,
+  allowance: Allowance,
+) {
+  set_time_limit(2m)
+  animals = Size(2 + seed % 6)
+  count = Size(200 - seed / 6 % 3 * 50)
+  var crate = crate_of(dig(seed, animals, count))
+  crate.allowance = allowance
+  (_, minimum, drawn) = summary(crate)
+  expect 2 <= minimum <= drawn <= animals
+}
