@@ -74,7 +74,8 @@ meaning.stet and truth.stet give the claims their words, apart from the code tha
 - That the minimum is as high as it can be, and that groupings of several animals are as small. Those
   searches aren't proved: they propose, and proved code accepts or refuses each piece. They match a
   brute-force search on random crates of up to 24 pieces for the minimum, and 10 for the groupings, and
-  get the best answer on a few hard crates of 50 to 200.
+  get the best answer on a few hard crates of 50 to 200. Random crates of 100 to 200 pieces from two to
+  seven real animals are drawn as no more than that many.
 - That the right figure is looked up in the table, and the figures and percentages themselves. The
   proofs about size use the same lookup as the code.
 - Which doubtful pair comes first, and that two ends are drawn together when there are several animals.
@@ -83,9 +84,8 @@ meaning.stet and truth.stet give the claims their words, apart from the code tha
 
 Each search has a limit on its steps, so a hard crate may get a lower minimum or an extra skeleton, but
 never breaks a rule above. On simulated crates a lower minimum was very rare, at one in 20,000 full
-ones from 40 animals. An extra skeleton is common when several animals are nearly complete: three were
-drawn as more in 1 of 2,000 crates of 60 pieces, and in 20 of 300 with every piece there. For six
-animals in 200 pieces it was 99 of 300.
+ones from 40 animals. An extra skeleton was drawn for 2 of 14,000 crates of two to seven animals, most
+of them nearly complete. The worst case found is five animals in 200 pieces, at 6 in 6,000.
 
 ## What's checked as it runs
 

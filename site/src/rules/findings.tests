@@ -45,6 +45,7 @@ test "every piece of three whole animals is drawn on three skeletons" {
 }
 
 // The fuller the skeletons, the fewer ways there are to fit the pieces, and the harder the search.
+// It still gives up on one such crate in several thousand, which a long run with --for can meet.
 test "a crate of real animals is drawn as no more than that many, however complete they are" (
   seed: u64,
   allowance: Allowance,

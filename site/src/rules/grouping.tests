@@ -88,11 +88,16 @@ test "the proved check finds one skeleton just when trying every way does" (
   }
 }
 
-// The first four get an extra skeleton if the limit on wrong turns is cut. On the last three the
-// first search gives up, and a variation finds the way.
+// On each of these the search goes wrong early, and only meets the dead end much later.
 test "a hard crate of three real animals is drawn as three, in every grouping" {
   (seed, count) = each((85, 60), (157, 90), (1444, 90), (1742, 90), (442, 60), (483, 60), (973, 60))
   expect found(dig(u64(seed), 3, Size(count))).all(grouping => grouping.animals.size == 3)
+}
+
+test "when the first search gives up and a variation doesn't, only tight groupings are offered" {
+  pieces = dig(2516, 5, 200)
+  expect count_animals(tightest_seating(pieces, Clashes(pieces, :usual), 5)) == 6
+  expect found(pieces).all(grouping => grouping.animals.size == 5)
 }
 
 test "six groupings are offered when there are plenty" {

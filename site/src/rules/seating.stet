@@ -5,8 +5,12 @@ import ./anatomy { Bone, Side }
 import ./clashes { Clashes }
 import ./piece { Piece }
 
-// A search gives up after this many wrong turns, so that the page can't hang.
-const max_wrong_turns = 1000
+// An early mistake may not show until many other bones are seated, and backing up through them all
+// takes too long. So after this many wrong turns, the search starts again with what it has learned.
+const max_wrong_turns = 20
+
+// It gives up after this many starts, so that the page can't hang.
+const max_starts = 100
 
 // Where one piece goes.
 pub data Seat { animal: Size, side: Side }
@@ -23,6 +27,8 @@ type Search {
   open_counts: List<Int>,
   // For each animal, how many pieces are seated in it.
   piece_counts: List<Int>,
+  // For each piece, how often it has been left with no seat, in this start and the earlier ones.
+  dead_ends: List<Int>,
   wrong_turns: Int = 0,
 }
 
@@ -43,10 +49,18 @@ pub fn seat_all(
     objections: List.filled(pieces.size * animals * 2, 0),
     open_counts: pieces.map(piece => Int(animals * possible_sides(piece).size)),
     piece_counts: List.filled(animals, 0),
+    dead_ends: List.filled(pieces.size, 0),
   }
 
-  if not search.seat_the_rest(0) { return none }
-  renumbered(search.seats.filter_map(seat => seat))
+  for _ in 0..max_starts {
+    search.wrong_turns = 0
+    if search.seat_the_rest(0) { return renumbered(search.seats.filter_map(seat => seat)) }
+
+    // A start that ends within its limit has tried every way.
+    if search.wrong_turns <= max_wrong_turns { break }
+  }
+
+  none
 }
 
 const every_side: List<Side> = [:left, :right, :midline]
@@ -66,6 +80,7 @@ fn Search.cell(self, position: Size, seat: Seat) -> Size {
 
 fn Search.seat_the_rest(edit self, animals_begun: Size) -> Bool {
   position = @hardest_piece() else return true
+  if @open_counts[position] == 0 { @dead_ends[position] += 1 }
   for seat in @seats_to_try(position, animals_begun) {
     @seats[position] = seat
     @piece_counts[seat.animal] += 1
@@ -83,12 +98,14 @@ fn Search.seat_the_rest(edit self, animals_begun: Size) -> Bool {
 }
 
 // The unseated piece with the fewest seats left, since a dead end is cheapest if it's met early.
+// The more dead ends a piece has met, the less its seats count for.
 fn Search.hardest_piece(self) -> Size? {
-  var hardest: Size? = none, least = (Int.max_value(), 0)
+  var hardest: Size? = none, least = (0.0, 0)
   for position, seat in @seats {
     if seat is not none { continue }
-    freedom = (@open_counts[position], -@clashes.count_for(position))
-    if freedom < least { (hardest, least) = (position, freedom) }
+    room = F64(@open_counts[position]) / F64(1 + @dead_ends[position])
+    freedom = (room, -@clashes.count_for(position))
+    if hardest is none or freedom < least { (hardest, least) = (position, freedom) }
   }
 
   hardest
