@@ -71,3 +71,12 @@ test "a bone of one's own that takes a removed practice bone's number isn't repl
   tab.click("New crate")
   expect tab.is_visible("Replace this crate?")
 }
+
+test "a note on a practice bone isn't replaced unasked" {
+  tab = open_tab("/")
+  open_sheet(tab, "1 left femur")
+  tab.click("Correct or measure")
+  tab.type("Field number or note", "HC-1")
+  answer(tab, ["Save", "Close", "New crate"])
+  expect tab.is_visible("Replace this crate?")
+}
