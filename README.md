@@ -21,8 +21,8 @@ Choose **New crate** for your own.
 
 Click any piece to see what it clashes with, or to correct or remove it. The browser keeps one crate,
 of up to 200 pieces, and changes can be undone until the page is reloaded. **Download** gives a
-written report, or a file to open later. The page asks before it replaces a crate with bones of your
-own, which includes a practice bone that you've described differently.
+written report, or a file to open later. The page asks before it replaces anything that you've entered,
+which includes a description, measurement or note of your own on a practice bone.
 
 ## When two pieces clash
 

@@ -61,44 +61,46 @@ fn Practice.rows(self) -> [Row] {
   }
 }
 
-pub fn Practice.crate(self) -> Crate {
-  var crate = Crate(@title, is_practice: true)
-  for (bone, side, portion, maturity, reading) in @rows() {
-    measurement: Measurement = match reading {
-      :known(millimeters) => :taken(millimeters)
-      :in_store(_) => :not_yet
-      :crushed => :impossible
-    }
-
-    _ = crate.add(Piece { number: 0, bone, side, portion, maturity, measurement })
+fn piece_from(row: Row, number: Int) -> Piece {
+  (bone, side, portion, maturity, reading) = row
+  measurement: Measurement = match reading {
+    :known(millimeters) => :taken(millimeters)
+    :in_store(_) => :not_yet
+    :crushed => :impossible
   }
 
+  Piece { number, bone, side, portion, maturity, measurement }
+}
+
+pub fn Practice.crate(self) -> Crate {
+  var crate = Crate(@title, is_practice: true)
+  for index, row in @rows() { _ = crate.add(piece_from(row, index + 1)) }
   crate
 }
 
-// The rows that a crate began with. There are none unless it's for practice.
-fn given_rows(crate: Crate) -> [Row] {
-  found = Practice.all.first_where(it => crate.is_practice and it.title == crate.name)
-  if found is some(practice) { practice.rows() } else { [] }
+// The row that had this number when the crate was opened. There's none unless it's for practice.
+fn given_row(crate: Crate, number: Int) -> Row? {
+  practice = try Practice.all.first_where(it => crate.is_practice and it.title == crate.name)
+  if 1 <= number <= practice.rows().size { practice.rows()[number - 1] } else { none }
 }
 
-// Someone may describe their own bones in a practice crate, since a first visit opens on one.
-pub fn has_own_pieces(crate: Crate) -> Bool {
-  rows = given_rows(crate)
-  crate.pieces.any(piece => not is_as_given(piece, rows))
+// Whether replacing the crate would lose something that a person entered. That may be in a practice
+// crate too, since a first visit opens on one.
+pub fn has_own_work(crate: Crate) -> Bool {
+  has_own_name = not crate.is_practice and not crate.name.is_empty()
+  has_own_name or crate.pieces.any(piece => not is_as_given(crate, piece))
 }
 
 // Its number alone doesn't tell, since a removed piece's number can be used again.
-fn is_as_given(piece: Piece, rows: [Row]) -> Bool {
-  if not 1 <= piece.number <= rows.size { return false }
-  (bone, side, portion, maturity, _) = rows[piece.number - 1]
-  (piece.bone, piece.side, piece.portion, piece.maturity) == (bone, side, portion, maturity)
+fn is_as_given(crate: Crate, piece: Piece) -> Bool {
+  given = piece_from(given_row(crate, piece.number) else return false, piece.number)
+  if piece == given { return true }
+  piece == Piece { ..given, measurement: :taken(reading(crate, given) else return false) }
 }
 
 // What the calipers would read, if this is one of the pieces that a practice crate began with.
 pub fn reading(crate: Crate, piece: Piece) -> Millimeters? {
-  rows = given_rows(crate)
-  if not 1 <= piece.number <= rows.size { return none }
-  (bone, _, portion, _, :in_store(millimeters)) = rows[piece.number - 1] else return none
+  (bone, _, portion, _, :in_store(millimeters)) =
+    try given_row(crate, piece.number) else return none
   if bone == piece.bone and portion == piece.portion { millimeters } else { none }
 }

@@ -1,9 +1,9 @@
 import ./proportions { Allowance }
 
-test "measuring a practice bone doesn't make it one's own, but describing it anew does" {
+test "reading the calipers on a practice bone doesn't make it one's own, but describing it anew does" {
   var crate = Practice.broken_leg.crate()
   crate.measure(1, :taken(171))
-  expect not has_own_pieces(crate)
+  expect not has_own_work(crate)
 
   hip = copy crate.pieces[0]
   crate.correct(
@@ -14,7 +14,7 @@ test "measuring a practice bone doesn't make it one's own, but describing it ane
       Piece { ..hip, maturity: :adult },
     )
   )
-  expect has_own_pieces(crate)
+  expect has_own_work(crate)
 }
 
 test "the calipers have a reading only for the bone and portion that the crate began with" {
@@ -69,15 +69,15 @@ test "a practice crate is one's own just when it holds something that can't be h
   steps: List<Step>,
 ) {
   var crate = practice.crate()
-  expect not has_own_pieces(crate)
+  expect not has_own_work(crate)
   for step in steps {
     take_step(edit crate, step)
-    expect has_own_pieces(crate) == crate.pieces.any(piece => not can_be_had_again(piece, practice))
+    expect has_own_work(crate) == crate.pieces.any(piece => not can_be_had_again(piece, practice))
   }
 }
 
 test "any other crate is one's own unless it's blank" (name: Text, piece: Piece?) {
   var crate = Crate(name)
   if piece is some(it) { _ = crate.add(it) }
-  expect has_own_pieces(crate) == (crate != Crate())
+  expect has_own_work(crate) == (crate != Crate())
 }

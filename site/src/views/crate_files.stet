@@ -13,7 +13,7 @@ import ./interview
 pub action switch_to(other: Crate) {
   skip if running
 
-  if practice.has_own_pieces(bench.crate) {
+  if practice.has_own_work(bench.crate) {
     is_sure = await dialog.confirm(
       "Replace this crate?",
       detail: "This browser keeps one crate at a time. To keep this one, download it first.",
