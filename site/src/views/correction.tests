@@ -1,5 +1,5 @@
-import test_tabs { BrowserTab, css }
-import ../helpers { listed_under, open_sheet, open_with, saved_pieces, text_of }
+import test_tabs { BrowserTab, css, open_tab }
+import ../helpers { answer, listed_under, open_sheet, open_with, saved_pieces, text_of }
 import ../rules/anatomy { Side }
 import ../rules/piece { Piece }
 import ../rules/quarry { fossil }
@@ -93,4 +93,19 @@ test "a correction that's abandoned changes nothing" {
   tab.press("escape")
   expect listed_under(tab, 1) == ["2 left femur, hip end"] and tab.is_disabled("Undo")
   expect tab.count(css("dialog")) == 0
+}
+
+test "a bone of one's own isn't offered a practice bone's made-up reading" {
+  tab = open_tab("/")
+  for chip in ["18 fibula of unknown side, knee end and shaft", "17 right metatarsal III"] {
+    open_sheet(tab, chip)
+    tab.click("Correct or measure")
+    expect tab.is_visible("Read the calipers") == chip.starts_with("17")
+    answer(tab, ["Cancel", "Remove"])
+  }
+
+  answer(tab, ["Metatarsal III", "Left", "Whole", "Adult"])
+  open_sheet(tab, "17 left metatarsal III")
+  tab.click("Correct or measure")
+  expect not tab.is_visible("Read the calipers")
 }
