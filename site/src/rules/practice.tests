@@ -81,3 +81,24 @@ test "any other crate is one's own unless it's blank" (name: Text, piece: Piece?
   if piece is some(it) { _ = crate.add(it) }
   expect has_own_work(crate) == (crate != Crate())
 }
+
+test "the calipers read a piece just when it's described as an unmeasured practice bone was" (
+  practice: Practice,
+  other: Piece,
+) {
+  crate = practice.crate()
+  for given in crate.pieces {
+    side = if given.bone.can_be(other.side) { other.side } else { given.side }
+    bone = if other.bone.can_be(given.side) { other.bone } else { given.bone }
+    for piece in [
+      Piece { ..given, bone },
+      Piece { ..given, side },
+      Piece { ..given, portion: other.portion },
+      Piece { ..given, maturity: other.maturity },
+    ] {
+      annotated = Piece { ..piece, measurement: other.measurement, note: other.note }
+      is_waiting = piece == given and given.measurement == :not_yet
+      expect (reading(crate, annotated) is not none) == is_waiting
+    }
+  }
+}
