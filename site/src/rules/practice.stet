@@ -100,7 +100,8 @@ fn is_as_given(crate: Crate, piece: Piece) -> Bool {
 
 // What the calipers would read, if this is one of the pieces that a practice crate began with.
 pub fn reading(crate: Crate, piece: Piece) -> Millimeters? {
-  (bone, _, portion, _, :in_store(millimeters)) =
-    try given_row(crate, piece.number) else return none
-  if bone == piece.bone and portion == piece.portion { millimeters } else { none }
+  row = try given_row(crate, piece.number)
+  (bone, side, portion, maturity, :in_store(millimeters)) = row else return none
+  described = (piece.bone, piece.side, piece.portion, piece.maturity)
+  if described == (bone, side, portion, maturity) { millimeters } else { none }
 }
