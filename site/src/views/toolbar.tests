@@ -80,3 +80,10 @@ test "a note on a practice bone isn't replaced unasked" {
   answer(tab, ["Save", "Close", "New crate"])
   expect tab.is_visible("Replace this crate?")
 }
+
+test "a name that's typed is saved without leaving its field" {
+  tab = open_with([])
+  tab.type("Crate name", "Jacket 12")
+  tab.reload()
+  expect tab.value("Crate name") == "Jacket 12"
+}
