@@ -87,3 +87,27 @@ test "a name that's typed is saved without leaving its field" {
   tab.reload()
   expect tab.value("Crate name") == "Jacket 12"
 }
+
+type Afterward = nothing | enter | tab_away | hide
+
+test "any name is saved as it shows, whatever comes next, and is one step to undo" (
+  keys: List<u8>,
+  afterward: Afterward,
+) {
+  set_time_limit(2m)
+  name = "J" + keys.map(key => Text(["a", "7", " ", "é"][key % 4]))[..min(keys.size, 8)].join("")
+  tab = open_with([])
+  answer(tab, ["Ulna", "Left", "Whole", "Adult"])
+  tab.type("Crate name", name)
+  match afterward {
+    :nothing => expect tab.value("Crate name") == name
+    :enter => tab.press("enter")
+    :tab_away => tab.press("tab")
+    :hide => tab.hide()
+  }
+
+  expect open_tab("/").value("Crate name").trim() == name.trim()
+  tab.show()
+  tab.click("Undo")
+  expect tab.value("Crate name") == "Test crate" and listed_under(tab, 0) == ["1 left ulna"]
+}
