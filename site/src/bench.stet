@@ -15,9 +15,18 @@ live store = storage.slot("crate", Practice.bonebed.crate(), on.outside_change: 
 
 pub live crate = @store.value
 pub live is_unreadable = @store.is_unreadable
-pub live findings = examine(@crate)
-pub live doubt = doubts.next_doubt(@crate, @findings.groupings[0])
-pub live waiting = doubts.count_waiting(@crate)
+
+// The searches follow this, so that they don't run again at each letter of a name.
+live contents = without_name(@crate)
+
+pub live findings = examine(@contents)
+pub live doubt = doubts.next_doubt(@contents, @findings.groupings[0])
+pub live waiting = doubts.count_waiting(@contents)
+
+fn without_name(take unnamed: Crate) -> Crate {
+  unnamed.name = ""
+  unnamed
+}
 
 pub live can_undo = @history.can_undo()
 pub live can_redo = @history.can_redo()
@@ -35,8 +44,11 @@ pub fn color_of(number: Int) -> HtmlName { color(@grouping.animal_of(number) els
 
 pub fn color(animal_index: Int) -> HtmlName { "animal-{animal_index % 6}" }
 
-// Saves a change as one step that can be undone.
-fn change(make_change: pure fn(edit Crate)) {
+// Whether the latest step was typing the name.
+var is_naming = false
+
+// Saves a change as one step that can be undone. The letters of a name share a step.
+fn change(make_change: pure fn(edit Crate), is_rename: Bool = false) {
   before = @store.change(it => {
     was = copy it
     make_change(edit it)
@@ -44,7 +56,8 @@ fn change(make_change: pure fn(edit Crate)) {
   })
 
   if before == @crate { return }
-  @history.record(before)
+  if not (is_rename and @is_naming and @history.can_undo()) { @history.record(before) }
+  @is_naming = is_rename
   @turns = 0
 }
 
@@ -65,16 +78,18 @@ pub fn remove(number: Int) { change(it => it.remove(number)) }
 
 pub fn allow(allowance: Allowance) { change(it => it.allowance = allowance) }
 
-pub fn rename(name: Str) { change(it => it.name = name) }
+pub fn rename(name: Str) { change(it => it.name = name, is_rename: true) }
 
 pub fn open(other: Crate) { change(it => it = copy other) }
 
 pub fn undo() {
+  @is_naming = false
   var current = copy @crate
   if @history.undo(edit current) { @store.set(current) }
 }
 
 pub fn redo() {
+  @is_naming = false
   var current = copy @crate
   if @history.redo(edit current) { @store.set(current) }
 }

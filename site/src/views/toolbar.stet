@@ -17,6 +17,7 @@ pub view Toolbar() {
         placeholder="Name this crate"
         maxlength="80"
         value={bench.crate.name}
+        on.input={bench.rename(value)}
         on.change={bench.rename(value.trim())}
       />
     }

@@ -1,4 +1,4 @@
-import test_tabs { css, open_blank_tab, open_tab }
+import test_tabs { css, open_blank_tab, open_tab, role }
 import ../helpers { answer, listed_under, open_sheet, open_with, text_of }
 import ../rules/quarry { fossil }
 
@@ -108,6 +108,17 @@ test "any name is saved as it shows, whatever comes next, and is one step to und
 
   expect open_tab("/").value("Crate name").trim() == name.trim()
   tab.show()
+  tab.click(role(:button, "Undo"))
+  expect tab.value("Crate name") == "Test crate" and listed_under(tab, 0) == ["1 left ulna"]
+}
+
+test "a name that's typed after an undo is a step of its own" {
+  tab = open_with([])
+  answer(tab, ["Ulna", "Left", "Whole", "Adult"])
+  tab.type("Crate name", "One")
+  tab.click("Undo")
+  tab.type("Crate name", "Two")
+  expect tab.is_disabled("Redo")
   tab.click("Undo")
   expect tab.value("Crate name") == "Test crate" and listed_under(tab, 0) == ["1 left ulna"]
 }
