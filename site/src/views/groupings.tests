@@ -65,3 +65,11 @@ test "the colors, the inventory and the report follow the grouping that's drawn"
   expect text_of(tab, "#inventory .letter") == "A | B | B"
   expect tab.downloads()[0].text().contains("No. 2, left femur\n  No. 3, right ulna")
 }
+
+test "naming the crate on the way to its report keeps the chosen grouping" {
+  tab = open_with([fossil(0, :femur, :left), fossil(0, :femur, :left), fossil(0, :ulna, :right)])
+  tab.click("Another grouping")
+  tab.type("Crate name", "Jacket 12")
+  answer(tab, ["Download", "The report, as text"])
+  expect tab.downloads()[0].text().contains("No. 2, left femur\n  No. 3, right ulna")
+}
