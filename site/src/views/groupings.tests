@@ -1,5 +1,5 @@
 import test_tabs { BrowserTab, css }
-import ../helpers { answer, listed_under, open_with, text_of }
+import ../helpers { answer, listed_under, open_sheet, open_with, text_of }
 import ../rules/piece { Piece }
 import ../rules/quarry { fossil }
 
@@ -72,4 +72,39 @@ test "naming the crate on the way to its report keeps the chosen grouping" {
   tab.type("Crate name", "Jacket 12")
   answer(tab, ["Download", "The report, as text"])
   expect tab.downloads()[0].text().contains("No. 2, left femur\n  No. 3, right ulna")
+}
+
+// None of these changes which pieces could go together, in the crate below.
+type Aside = rename | write_note | give_maturity | measure | allow_crushing
+
+test "the chosen grouping stays through any changes that leave the same ones to choose from" (
+  asides: (Aside, Aside),
+  turns: u8,
+) {
+  set_time_limit(2m)
+  tab = open_with([
+    fossil(0, :femur, :left), fossil(0, :femur, :left), fossil(0, :ulna, :right),
+    fossil(0, :tibia, :left),
+  ])
+
+  for _ in 0..1 + turns % 3 { tab.click("Another grouping") }
+  chosen = listed_under(tab, 0)
+  for aside in [asides.0, asides.1] {
+    match aside {
+      :rename => tab.type("Crate name", "J")
+      :write_note => correct_the_ulna(tab, "Field number or note", "HC")
+      :give_maturity => correct_the_ulna(tab, "Maturity", "Adult")
+      :measure => correct_the_ulna(tab, "Full length, No. 3", "270")
+      :allow_crushing => answer(tab, ["Sizes", "Crushed", "Skeletons"])
+    }
+
+    expect listed_under(tab, 0) == chosen
+  }
+}
+
+fn correct_the_ulna(tab: BrowserTab, field: Str, text: Str) {
+  open_sheet(tab, "3 right ulna")
+  tab.click("Correct or measure")
+  tab.type(field, text)
+  answer(tab, ["Save", "Close"])
 }
