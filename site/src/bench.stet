@@ -4,6 +4,7 @@ import extra/undo { History }
 import ./rules/crate { Crate }
 import ./rules/doubts
 import ./rules/findings { examine }
+import ./rules/grouping { Grouping }
 import ./rules/piece { Piece }
 import ./rules/practice { Practice }
 import ./rules/proportions { Allowance }
@@ -49,6 +50,7 @@ var is_naming = false
 
 // Saves a change as one step that can be undone. The letters of a name share a step.
 fn change(make_change: pure fn(edit Crate), is_rename: Bool = false) {
+  offered = numbers_in(@findings.groupings)
   before = @store.change(it => {
     was = copy it
     make_change(edit it)
@@ -58,7 +60,11 @@ fn change(make_change: pure fn(edit Crate), is_rename: Bool = false) {
   if before == @crate { return }
   if not (is_rename and @is_naming and @history.can_undo()) { @history.record(before) }
   @is_naming = is_rename
-  @turns = 0
+  if numbers_in(@findings.groupings) != offered { @turns = 0 }
+}
+
+fn numbers_in(groupings: [Grouping]) -> List<List<List<Int>>> {
+  groupings.map(it => it.animals.map(animal => animal.parts.map(part => part.piece.number)))
 }
 
 // Returns the piece's number, or none if the crate is full.

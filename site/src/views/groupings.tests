@@ -51,7 +51,7 @@ test "the other groupings come round in turn" {
   expect listed_under(tab, 1) == ["2 left femur"]
 }
 
-test "a change to the crate goes back to the first grouping" {
+test "a change to the groupings goes back to the first grouping" {
   tab = open_with([fossil(0, :femur, :left), fossil(0, :femur, :left), fossil(0, :ulna, :right)])
   answer(tab, ["Another grouping", "Tibia", "Left", "Whole", "Adult"])
   expect tab.has_text(css("#which-grouping"), "grouping 1 of")
