@@ -1,5 +1,5 @@
 import test_tabs { BrowserTab, css, open_tab }
-import ../helpers { listed_under, open_with, text_of }
+import ../helpers { answer, listed_under, open_sheet, open_with, text_of }
 import ../rules/anatomy { Bone }
 import ../rules/quarry { fossil }
 
@@ -99,4 +99,18 @@ test "the practice crate's calipers find a third animal" {
   expect text_of(tab, "#question") == "Nothing to measure"
   expect text_of(tab, "#headline") == "At least 3 animals"
   expect listed_under(tab, 2) == ["15 right tibia", "16 right ulna", "17 right metatarsal III"]
+}
+
+test "a reading that's typed stays while the other piece is corrected" {
+  tab = open_two_ends()
+  tab.type(hip, "200")
+  correct(tab, "2 left femur, knee end", "Maturity", "Adult")
+  expect tab.value(hip) == "200"
+}
+
+fn correct(tab: BrowserTab, chip: Str, field: Str, text: Str) {
+  open_sheet(tab, chip)
+  tab.click("Correct or measure")
+  tab.type(field, text)
+  answer(tab, ["Save", "Close"])
 }
