@@ -1,5 +1,5 @@
 import test_tabs { BrowserTab, css, open_tab }
-import ../helpers { answer, listed_under, open_sheet, open_with, text_of }
+import ../helpers { answer, listed_under, open_sheet, open_with, saved_pieces, text_of }
 import ../rules/anatomy { Bone }
 import ../rules/quarry { fossil }
 
@@ -113,4 +113,62 @@ fn correct(tab: BrowserTab, chip: Str, field: Str, text: Str) {
   tab.click("Correct or measure")
   tab.type(field, text)
   answer(tab, ["Save", "Close"])
+}
+
+type Detour =
+  | look_at_the_questions
+  | describe_a_bone
+  | write_a_note
+  | change_a_side
+  | allow_crushing
+
+fn take_detour(tab: BrowserTab, detour: Detour) {
+  match detour {
+    :look_at_the_questions => answer(tab, ["1. Describe bones", "2. Measure pairs"])
+    :describe_a_bone =>
+      answer(tab, ["1. Describe bones", "Ulna", "Left", "Whole", "Adult", "2. Measure pairs"])
+    :write_a_note => correct(tab, "1 left femur, hip end", "Field number or note", "HC")
+    :change_a_side => {
+      // The two are still asked about, but no longer as parts of one bone.
+      correct(tab, "2 left femur, knee end", "Side", "Right")
+      tab.press("ctrl+z")
+    }
+    :allow_crushing => answer(tab, ["Sizes", "Crushed", "Skeletons"])
+  }
+}
+
+test "what's been entered for a pair is there after any detours, and is what gets saved" {
+  (one, other) = (each(Detour.all), each(Detour.all))
+  tab = open_two_ends()
+  tab.type(hip, "200")
+  take_detour(tab, one)
+  tab.click("No. 2 can't be measured")
+  take_detour(tab, other)
+  expect tab.value(hip) == "200" and tab.is_checked("No. 2 can't be measured")
+  tab.click("Compare")
+  expect saved_pieces(tab)[..2].map(piece => piece.measurement) == [:taken(200), :impossible]
+}
+
+type Swap = other_bone | other_portion | other_piece | other_crate
+
+test "a typed reading never turns up for something else that has the same number" {
+  tab = open_two_ends()
+  tab.type(knee, "170")
+  match each(Swap.all) {
+    :other_bone => correct(tab, "2 left femur, knee end", "Bone", "Tibia")
+    :other_portion => correct(tab, "2 left femur, knee end", "Portion", "Shaft")
+    :other_piece => {
+      open_sheet(tab, "2 left femur, knee end")
+      answer(tab, ["Remove", "1. Describe bones", "Femur", "Left", "Knee end", "Can't tell"])
+    }
+    :other_crate => {
+      twin = (tab.stored(:local, "crate") else panic("it's saved")).replace("Test crate", "Twin")
+      tab.add_file("twin.json", "application/json", twin.bytes)
+      tab.type(css("input[type=file]"), "twin.json")
+      tab.click("Replace")
+    }
+  }
+
+  tab.click("2. Measure pairs")
+  expect tab.value(css("input[aria-label$='No. 2']")) == "" and tab.is_disabled("Compare")
 }
