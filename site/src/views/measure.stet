@@ -7,6 +7,7 @@ import ../rules/piece { Piece }
 import ../words
 import ./calipers { Calipers }
 import ./chip { Chip }
+import ./drafts
 import ./outcome
 import ./skeleton { BonePicture }
 
@@ -30,11 +31,18 @@ pub view Measure() {
 }
 
 view PairForm(doubt: Doubt) {
-  var first = Entry.of(doubt.first.measurement)
-  var second = Entry.of(doubt.second.measurement)
+  var first = drafts.entry_for(doubt.first)
+  var second = drafts.entry_for(doubt.second)
   live answers = (@first.measurement(), @second.measurement())
   live is_ready = @answers is (some(one), some(other))
     and (one, other) != (doubt.first.measurement, doubt.second.measurement)
+
+  task keep_drafts {
+    restart on @first, @second
+
+    drafts.keep(doubt.first, @first)
+    drafts.keep(doubt.second, @second)
+  }
 
   fn compare() {
     if not @is_ready { return }

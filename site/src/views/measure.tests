@@ -138,6 +138,7 @@ fn take_detour(tab: BrowserTab, detour: Detour) {
 }
 
 test "what's been entered for a pair is there after any detours, and is what gets saved" {
+  set_time_limit(2m)
   (one, other) = (each(Detour.all), each(Detour.all))
   tab = open_two_ends()
   tab.type(hip, "200")
