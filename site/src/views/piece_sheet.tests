@@ -56,3 +56,10 @@ test "removing a piece lowers the minimum, and undo restores it without opening 
   tab.click("Undo")
   expect listed_under(tab, 1) == ["3 left femur"] and tab.count(css("dialog")) == 0
 }
+
+test "tabbing to a chip lights up its bone" {
+  tab = open_femurs()
+  tab.press_in(css(".animal button", text: "2 left femur, knee end"), "tab")
+  expect tab.is_focused(css(".animal button", text: "4 right ulna"))
+  expect tab.count(css(".found.pointed[data-number='4']")) == 1
+}
