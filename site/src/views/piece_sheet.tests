@@ -1,4 +1,4 @@
-import test_tabs { BrowserTab, css }
+import test_tabs { BrowserTab, css, open_tab }
 import ../helpers { listed_under, open_sheet, open_with, text_of }
 import ../rules/piece { Piece }
 import ../rules/quarry { fossil }
@@ -62,4 +62,24 @@ test "tabbing to a chip lights up its bone" {
   tab.press_in(css(".animal button", text: "2 left femur, knee end"), "tab")
   expect tab.is_focused(css(".animal button", text: "4 right ulna"))
   expect tab.count(css(".found.pointed[data-number='4']")) == 1
+}
+
+test "every chip lights up its own bone and no other, by the pointer or by the keyboard" {
+  set_time_limit(2m)
+  uses_keys = each(false, true)
+  tab = open_tab("/")
+  tab.click("2. Measure pairs")
+  for place in [".specimen", "#witnesses", ".animal"] {
+    chips = tab.texts(css("{place} .piece"))
+    expect not chips.is_empty()
+    for chip in chips {
+      target = css("{place} .piece", text: chip)
+      if uses_keys { tab.focus(target) } else { tab.hover(target) }
+      expect tab.count(css(".found.pointed")) == 1
+      expect tab.attribute(css(".found.pointed"), "data-number") == chip.cut(' ').0
+    }
+  }
+
+  if uses_keys { tab.focus("New crate") } else { tab.hover("New crate") }
+  expect tab.count(css(".found.pointed")) == 0
 }
