@@ -19,6 +19,8 @@ pub view Chip(piece: Piece) {
     on.click={attention.open(piece.number)}
     on.pointerenter={attention.point_at(piece.number)}
     on.pointerleave={attention.point_at(none)}
+    on.focus={attention.point_at(piece.number)}
+    on.blur={attention.point_at(none)}
   >
     <b>"{piece.number}"</b>" {words.piece_name(piece)}"
   </button>
