@@ -1,6 +1,7 @@
 import test_tabs { BrowserTab, css, open_tab }
 import ../helpers { answer, listed_under, open_sheet, open_with, saved_pieces, text_of }
 import ../rules/anatomy { Bone }
+import ../rules/piece { Piece }
 import ../rules/quarry { fossil }
 
 with test_tabs
@@ -172,4 +173,17 @@ test "a typed reading never turns up for something else that has the same number
 
   tab.click("2. Measure pairs")
   expect tab.value(css("input[aria-label$='No. 2']")) == "" and tab.is_disabled("Compare")
+}
+
+test "a whole bone's length is asked for only if its tips are there" {
+  femur = Piece { ..fossil(0, :femur, :right), measurement: :taken(850) }
+  tab = open_with([femur, fossil(0, :femur, :left)])
+  tab.click("Measure 1 doubtful piece")
+  asked = text_of(tab, ".calipers")
+
+  // With 15% gone from each tip, the other femur still has more than half of every third.
+  tab.type("Full length, No. 2", "595")
+  tab.click("Compare")
+  expect text_of(tab, "#headline") == "At least 2 animals"
+  expect asked.contains("If a tip is missing, it can't be measured.")
 }
