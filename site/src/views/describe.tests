@@ -110,3 +110,10 @@ test "a hand-edited crate that has run out of numbers says that the piece wasn't
   answer(tab, ["Ulna", "Left", "Whole", "Adult"])
   expect text_of(tab, "#outcome") == "That piece wasn't added, since the crate has no room for it."
 }
+
+// Two scraps of one end would otherwise both be called that end, and count as duplicates.
+test "the question about the portion says what to do when no answer is true" {
+  tab = open_with([])
+  answer(tab, ["Femur", "Left"])
+  expect tab.has_text(css(".prompt"), "Leave out a scrap that has no such part.")
+}

@@ -1,6 +1,6 @@
 import test_tabs { BrowserTab, css, open_tab }
 import ../helpers { answer, listed_under, open_sheet, open_with, saved_pieces, text_of }
-import ../rules/anatomy { Bone }
+import ../rules/anatomy { Bone, Portion }
 import ../rules/piece { Piece }
 import ../rules/quarry { fossil }
 
@@ -186,4 +186,15 @@ test "a whole bone's length is asked for only if its tips are there" {
   tab.click("Compare")
   expect text_of(tab, "#headline") == "At least 2 animals"
   expect asked.contains("If a tip is missing, it can't be measured.")
+}
+
+test "wherever a reading is asked for, the page says what has to be intact" {
+  portion = each(Portion.all)
+  warning = if portion == :whole { "If a tip is missing" } else { "If an edge is missing" }
+  tab = open_with([fossil(0, :femur, :left, portion), fossil(0, :femur, :right, portion)])
+  tab.click("Measure 2 doubtful pieces")
+  expect tab.count(css(".calipers"), showing: warning) == 2
+  tab.click(css(".specimen:nth-of-type(2) .piece"))
+  tab.click("Correct or measure")
+  expect tab.has_text(css("dialog .calipers"), warning)
 }
