@@ -65,7 +65,8 @@ meaning.stet and truth.stet give the claims their words, apart from the code tha
   the same side, and don't clash (piece.stet, truth.stet).
 - The interview asks only about two pieces that don't clash yet, and that some readings would make
   clash. It ends only when no reading could make a new clash, and just then is no piece counted as
-  waiting. It never asks for the measurement of a missing part (doubts.stet, piece.stet).
+  waiting. It never asks for the measurement of a missing third (doubts.stet, piece.stet). A third that
+  survives may still have lost a tip or an edge, which the page only warns about.
 - The crate takes a piece unless it's full, or was edited by hand until it ran out of numbers. Adding,
   correcting, measuring or removing a piece changes no other (crate.stet).
 

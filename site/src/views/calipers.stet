@@ -3,7 +3,14 @@ import ../bench
 import ../entry { Entry }
 import ../rules/piece { Piece }
 import ../rules/practice
+import ../rules/proportions { Dimension }
 import ../words { capitalized, tag }
+
+// A third counts as surviving with nearly half of it gone, and a short reading could prove an animal.
+table instructions(dimension: Dimension) -> Str {
+  :length   => "Tip to tip. If a tip is missing, it can't be measured."
+  :width(_) => "Edge to edge. If an edge is missing, it can't be measured."
+}
 
 pub view Calipers(piece: Piece, edit reading: Entry) {
   live measurement = @reading.measurement()
@@ -14,11 +21,13 @@ pub view Calipers(piece: Piece, edit reading: Entry) {
   <div class="calipers">
     <label>
       {name}
+      <small class="muted">{instructions(piece.dimension())}</small>
       <span class="input">
         <input
           inputmode="numeric"
           autocomplete="off"
           aria-label="{name}, {tag(piece)}"
+          aria-description={instructions(piece.dimension())}
           aria-invalid={@measurement is none}
           disabled={@reading.is_impossible}
           value={edit @reading.typed}

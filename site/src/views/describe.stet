@@ -101,7 +101,7 @@ view WhichPortion(bone: Bone, side: Side) {
   name = words.bone_name(Piece { number: 0, bone, side, portion: :whole })
 
   <Prompt title="Which portion survives?" about={capitalized(name)}>
-    "Count a part only if more than half of it is there. Then two halves of one bone can't both claim the {bone.middle}."
+    "Count a part only if more than half of it is there. Then two halves of one bone can't both claim the {bone.middle}. Leave out a scrap that has no such part."
   </Prompt>
   <div class="tiles portions">
     for portion in Portion.all {
