@@ -1,5 +1,5 @@
 import test_tabs { css, open_tab }
-import ./helpers { open_with, text_of }
+import ./helpers { answer, open_with, text_of }
 import ./rules/anatomy { Bone }
 import ./rules/quarry { jumble }
 import ./words
@@ -58,6 +58,17 @@ test "the page's minimum comes with that many bones, and a reason for each pair 
   }
 
   expect tab.count(css("#pairs .badge")) == min(bones * (bones - 1) / 2, 15)
+}
+
+test "every sheet follows when another tab takes its pieces away, and brings them back" {
+  tab = open_tab("/")
+  answer(tab, [each("Skeletons", "Evidence", "Sizes", "Inventory"), "2. Measure pairs"])
+  tab.click(css("#witnesses button", text: "1 left femur"))
+  other = open_tab("/")
+  other.click("New crate")
+  expect text_of(tab, "#headline") == "The crate is empty" and tab.count(css(".piece")) == 0
+  other.click("Undo")
+  expect text_of(tab, "#headline") == "At least 2 animals" and tab.count(css("dialog")) == 0
 }
 
 test "every sheet fits a phone" {

@@ -41,7 +41,9 @@ pub live grouping = @findings.groupings[@grouping_index]
 pub fn show_next_grouping() { @turns = @grouping_index + 1 }
 
 // The class that gives a piece the color of the animal that it's drawn in.
-pub fn color_of(number: Int) -> HtmlName { color(@grouping.animal_of(number) else 0) }
+pub fn color_of(number: Int) -> HtmlName {
+  color(@grouping.animal_of(number) else panic("every piece is in an animal"))
+}
 
 pub fn color(animal_index: Int) -> HtmlName { "animal-{animal_index % 6}" }
 

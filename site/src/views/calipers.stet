@@ -6,7 +6,8 @@ import ../rules/practice
 import ../rules/proportions { Dimension }
 import ../words { capitalized, tag }
 
-// A third counts as surviving with nearly half of it gone, and a short reading could prove an animal.
+// A third counts as surviving with nearly half of it gone, and a short reading could prove an
+// animal.
 table instructions(dimension: Dimension) -> Str {
   :length   => "Tip to tip. If a tip is missing, it can't be measured."
   :width(_) => "Edge to edge. If an edge is missing, it can't be measured."

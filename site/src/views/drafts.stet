@@ -1,5 +1,5 @@
-// Readings that have been entered for a doubtful pair but not yet compared. They're kept here, since
-// the pair's form goes away whenever the preparator turns to something else.
+// Readings that have been entered for a doubtful pair but not yet compared. They're kept here,
+// since the pair's form goes away whenever the preparator turns to something else.
 import ../bench
 import ../entry { Entry }
 import ../rules/anatomy { Bone }

@@ -42,11 +42,12 @@ pub view Evidence() {
 // Draws nothing if the two don't clash.
 pub view Reason(a: Piece, b: Piece) {
   kind = clash(a, b, bench.crate.allowance) else return
+  why = advice.reason(a, b, bench.crate.allowance) else panic("every clash has a reason")
 
   <li>
     <div>
       <strong>"{tag(a)} and {tag(b)}"</strong>
-      <small>{advice.reason(a, b, bench.crate.allowance) else ""}</small>
+      <small>{why}</small>
     </div>
     <span class="badge">{kind.label}</span>
   </li>
