@@ -77,19 +77,16 @@ test "naming the crate on the way to its report keeps the chosen grouping" {
 // None of these changes which pieces could go together, in the crate below.
 type Aside = rename | write_note | give_maturity | measure | allow_crushing
 
-test "the chosen grouping stays through any changes that leave the same ones to choose from" (
-  asides: (Aside, Aside),
-  turns: u8,
-) {
+test "the chosen grouping stays through any changes that leave the same ones to choose from" {
   set_time_limit(2m)
   tab = open_with([
     fossil(0, :femur, :left), fossil(0, :femur, :left), fossil(0, :ulna, :right),
     fossil(0, :tibia, :left),
   ])
 
-  for _ in 0..1 + turns % 3 { tab.click("Another grouping") }
+  for _ in 0..each(1..=3) { tab.click("Another grouping") }
   chosen = listed_under(tab, 0)
-  for aside in [asides.0, asides.1] {
+  for aside in [each(Aside.all), each(Aside.all)] {
     match aside {
       :rename => tab.type("Crate name", "J")
       :write_note => correct_the_ulna(tab, "Field number or note", "HC")

@@ -90,16 +90,14 @@ test "a name that's typed is saved without leaving its field" {
 
 type Afterward = nothing | enter | tab_away | hide
 
-test "any name is saved as it shows, whatever comes next, and is one step to undo" (
-  keys: List<u8>,
-  afterward: Afterward,
-) {
+test "any name is saved as it shows, whatever comes next, and is one step to undo" {
   set_time_limit(2m)
-  name = "J" + keys.map(key => Text(["a", "7", " ", "é"][key % 4]))[..min(keys.size, 8)].join("")
+  (edge, middle) = (each("", " ", "é"), each("", " ", "  ", "é"))
+  name = "{edge}J{middle}7{edge}"
   tab = open_with([])
   answer(tab, ["Ulna", "Left", "Whole", "Adult"])
   tab.type("Crate name", name)
-  match afterward {
+  match each(Afterward.all) {
     :nothing => expect tab.value("Crate name") == name
     :enter => tab.press("enter")
     :tab_away => tab.press("tab")
