@@ -9,6 +9,20 @@ the pieces might be shared among skeletons. It's written in Stet, whose pages ar
     stet prove          # proves the claims
     stet release        # writes the site to site/dist
 
+## Questions for the owner
+
+- **May two ends prove a second animal by their sizes or maturities?** Today they do, since they then
+  *couldn't* be one bone. Being two ends is never evidence in itself. But a left femur's hip end of
+  200 mm and knee end of 135 mm make two animals on the sample table's word alone. The alternative is
+  to let no such pair clash.
+- **Should the minimum count what only three or more bones prove?** Today it counts only bones that
+  clash in every pair, as the brief asks, so ten whole femurs of unknown side give a minimum of 1. The
+  page then says that they take five skeletons, and doesn't advise cataloging the crate as one.
+- **Should a whole bone with a broken tip be measured by a width?** Today it can't be measured, so its
+  size is never held against it.
+- **Should a half-made correction be kept?** Today Escape, a click outside its sheet, or another tab's
+  change to that piece drops it without asking.
+
 ## Using it
 
 The first visit opens on a practice crate, whose "Read the calipers" button supplies measurements.
@@ -20,9 +34,10 @@ Choose **New crate** for your own.
    the minimum, **Sizes** shows the ranges and the table of proportions, and **Inventory** lists it all.
 
 Click any piece to see what it clashes with, or to correct or remove it. The browser keeps one crate,
-of up to 200 pieces, and changes can be undone until the page is reloaded. **Download** gives a
-written report, or a file to open later. The page asks before it replaces anything that you've entered,
-which includes a description, measurement or note of your own on a practice bone.
+of up to 200 pieces, and the last 100 changes can be undone until the page is reloaded. **Download**
+gives a written report, or a file to open later. The page asks before it replaces anything that you've
+entered, which includes a description, measurement or note of your own on a practice bone. A pair's
+readings are saved by **Compare**, and wait in their fields until then, or until the page is reloaded.
 
 ## When two pieces clash
 
@@ -31,14 +46,6 @@ which includes a description, measurement or note of your own on a practice bone
 - **Maturity.** They're two or more stages apart, out of juvenile, subadult, adult and old adult.
 - **Size.** The body lengths that their measurements suit don't meet. The table's figures are
   illustrative, and it scales every bone alike, though real animals change shape as they grow.
-
-The brief left two things open.
-
-- Two ends whose sizes or maturities clash *couldn't* be one bone, so they do count as two animals.
-  Being two ends is never evidence in itself.
-- The minimum counts only bones that clash in every pair, so a grouping may need more animals than
-  that. Three shins of unknown side are an example. The page then gives both numbers, and doesn't
-  advise cataloging the crate as one.
 
 ## What's proved
 
@@ -55,8 +62,8 @@ meaning.stet and truth.stet give the claims their words, apart from the code tha
   number of animals that really went into the crate (truth.stet). That takes a real animal to be within
   the chosen allowance of the table, with its bones at two neighboring stages at most.
 - **The minimum comes with that many bones, all mutually incompatible.** They're different pieces from
-  the crate, and there's at least one unless it's empty (witnesses.stet). Every clash has a sentence
-  that gives a reason (advice.stet).
+  the crate, and there's at least one unless it's empty (witnesses.stet). Every clash gets a sentence,
+  whose words are only tested (advice.stet).
 - One animal is advised just when the crate has pieces and one skeleton can hold them all, with some
   choice of the unknown sides (one_skeleton.stet, findings.stet).
 - Duplicates and maturities clash exactly as described above. Sizes clash only between measured pieces,
@@ -65,8 +72,8 @@ meaning.stet and truth.stet give the claims their words, apart from the code tha
   the same side, and don't clash (piece.stet, truth.stet).
 - The interview asks only about two pieces that don't clash yet, and that some readings would make
   clash. It ends only when no reading could make a new clash, and just then is no piece counted as
-  waiting. It never asks for the measurement of a missing third (doubts.stet, piece.stet). A third that
-  survives may still have lost a tip or an edge, which the page only warns about.
+  waiting. It never asks for the measurement of a missing third (doubts.stet, piece.stet). A third
+  that survives may still have lost a tip or an edge, which the page only warns about.
 - The crate takes a piece unless it's full, or was edited by hand until it ran out of numbers. Adding,
   correcting, measuring or removing a piece changes no other (crate.stet).
 
@@ -74,19 +81,23 @@ meaning.stet and truth.stet give the claims their words, apart from the code tha
 
 - That the minimum is as high as it can be, and that groupings of several animals are as small. Those
   searches aren't proved: they propose, and proved code accepts or refuses each piece. They match a
-  brute-force search on random crates of up to 24 pieces for the minimum, and 10 for the groupings, and
-  get the best answer on a few hard crates of 50 to 200. Random crates of 100 to 200 pieces from two to
-  seven real animals are drawn as no more than that many.
+  brute-force search on random crates of up to 24 pieces for the minimum, and 10 for the groupings,
+  and get the best answer on a few hard crates of 50 to 200. Random crates of 100 to 200 pieces from
+  two to seven real animals are drawn as no more than that many.
+- That "no two pieces clash" is true whenever the page says so, which it does for a minimum of 1. That
+  rests on the same search. If it missed a clash, one animal still wouldn't be advised.
 - That the right figure is looked up in the table, and the figures and percentages themselves. The
   proofs about size use the same lookup as the code.
-- Which doubtful pair comes first, and that two ends are drawn together when there are several animals.
+- Which doubtful pair comes first, and that a fragment is drawn with a bone that it could complete.
+  With several animals that's only a preference: about one simulated crate of 30 pieces in five has a
+  fragment drawn alone, though another animal has room for it and a piece that it could join.
 - All that the page shows and saves: its words, drawings, forms, files, undo and two tabs at once. That
   includes passing the chosen preservation to the rules, and drawing each bone on its own side.
 
-Each search has a limit on its steps, so a hard crate may get a lower minimum or an extra skeleton, but
-never breaks a rule above. On simulated crates a lower minimum was very rare, at one in 20,000 full
-ones from 40 animals. An extra skeleton was drawn for 2 of 14,000 crates of two to seven animals, most
-of them nearly complete. The worst case found is five animals in 200 pieces, at 6 in 6,000.
+Each search has a limit on its steps, so a hard crate may get a lower minimum or an extra skeleton,
+but never breaks a rule above. On simulated crates a lower minimum was very rare, at one in 20,000
+full ones from 40 animals. An extra skeleton was drawn for 2 of 14,000 crates of two to seven animals,
+most of them nearly complete. The worst case found is five animals in 200 pieces, at 6 in 6,000.
 
 ## What's checked as it runs
 
