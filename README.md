@@ -18,8 +18,8 @@ the pieces might be shared among skeletons. It's written in Stet, whose pages ar
 - **Should the minimum count what only three or more bones prove?** Today it counts only bones that
   clash in every pair, as the brief asks, so ten whole femurs of unknown side give a minimum of 1. The
   page then says that they take five skeletons, and doesn't advise cataloging the crate as one.
-- **Should a whole bone with a broken tip be measured by a width?** Today it can't be measured, so its
-  size is never held against it.
+- **Should a whole bone with a broken tip be measured by a width?** Today the page says to mark it
+  as one that can't be measured, which leaves its size out.
 - **Should a half-made correction be kept?** Today Escape, a click outside its sheet, or another tab's
   change to that piece drops it without asking.
 
