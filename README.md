@@ -9,20 +9,6 @@ the pieces might be shared among skeletons. It's written in Stet, whose pages ar
     stet prove          # proves the claims
     stet release        # writes the site to site/dist
 
-## Questions for the owner
-
-- **May two ends prove a second animal by their sizes or maturities?** Today they do, since they then
-  *couldn't* be one bone. Being two ends is never evidence in itself. But a left femur's hip end of
-  200 mm and knee end of 135 mm make two animals on the sample table's word alone. The alternative is
-  to let no such pair clash.
-- **Should the minimum count what only three or more bones prove?** Today it counts only bones that
-  clash in every pair, as the brief asks, so ten whole femurs of unknown side give a minimum of 1. The
-  page then says that they take five skeletons, and doesn't advise cataloging the crate as one.
-- **Should a whole bone with a broken tip be measured by a width?** Today the page says to mark it
-  as one that can't be measured, which leaves its size out.
-- **Should a half-made correction be kept?** Today Escape, a click outside its sheet, or another tab's
-  change to that piece drops it without asking.
-
 ## Using it
 
 The first visit opens on a practice crate, whose "Read the calipers" button supplies measurements.
@@ -33,19 +19,52 @@ Choose **New crate** for your own.
 3. Read the verdict. **Skeletons** draws possible groupings, **Evidence** explains each pair behind
    the minimum, **Sizes** shows the ranges and the table of proportions, and **Inventory** lists it all.
 
-Click any piece to see what it clashes with, or to correct or remove it. The browser keeps one crate,
-of up to 200 pieces, and the last 100 changes can be undone until the page is reloaded. **Download**
-gives a written report, or a file to open later. The page asks before it replaces anything that you've
-entered, which includes a description, measurement or note of your own on a practice bone. A pair's
-readings are saved by **Compare**, and wait in their fields until then, or until the page is reloaded.
+Click any piece to see what it clashes with, or to link, correct or remove it. The browser keeps one
+crate, of up to 200 pieces, and the last 100 changes can be undone until the page is reloaded.
+**Download** gives a written report, or a file to open later. The page asks before it replaces anything
+that you've entered, which includes a description, measurement, note or link of your own on a practice
+bone. A pair's readings are saved by **Compare**, and wait in their fields until then, or until the page
+is reloaded. A half-made correction may be dropped: Escape, a click outside its sheet, or another tab's
+change to that piece does so without asking.
 
 ## When two pieces clash
 
 - **Duplicate.** They have the same third of the same bone, from the same side. A third counts only
-  if more than half of it survives. A piece of unknown side duplicates nothing.
+  if more than half of it survives. A piece of unknown side duplicates nothing, unless a fit gives it one.
 - **Maturity.** They're two or more stages apart, out of juvenile, subadult, adult and old adult.
 - **Size.** The body lengths that their measurements suit don't meet. The table's figures are
-  illustrative, and it scales every bone alike, though real animals change shape as they grow.
+  illustrative, and it scales every bone alike, though real animals change shape as they grow. A
+  whole bone with a broken tip goes unmeasured.
+
+Being two ends is never evidence in itself, but unlinked ends may clash by size or maturity. The minimum
+counts only clashes in pairs, so ten whole femurs of unknown side give a minimum of 1. The page then says
+that they take five skeletons, and doesn't advise cataloging the crate as one.
+
+## Links
+
+A piece's sheet can link it to another, as **Fits at the break** (one bone) or **Lay articulated** (one
+animal). A pair has one link at most, which either sheet can remove. Pieces that links connect, directly
+or through others, are a *set*, and an unlinked piece is a set of one.
+
+- **Sides.** Pieces connected by fits share a side. If one's is known, the others count as that side,
+  also for duplicates, though they're still described as entered. Articulation says nothing about sides.
+- **Refusals.** Fits connect only pieces of the same bone, with no third in common, and never a left to
+  a right. A set must go on one skeleton without repeating a third, for some choice of its unknown sides.
+  A link or a correction that would break either rule changes nothing, and the page names the pieces in
+  the way.
+- **A link outranks the table.** Size and maturity never cause a refusal. While two pieces of a set
+  disagree in size, all its sizes are left out of every comparison, and of its animal's description. So,
+  separately, are its maturities. The verdict and the report then name a pair to check again.
+- **The count.** Pieces of one set never clash. Pieces of different sets clash if any piece of one clashes
+  with any of the other. The explanation then names the two that really clash, and the links to them.
+- **Groupings** keep each set in one animal, and pieces that fit on one side. An animal has room for a
+  piece only if it has room for the whole set, with its own pieces staying on the sides where they're drawn.
+- **The interview** skips pairs within a set, pairs whose sets clash, and sets whose sizes are left out.
+- **Showing them.** Skeletons shows which pieces form each set. The Inventory, its CSV and the report give
+  each piece's links, and the report says which other animals have room for it.
+- **Keeping them.** Links are saved with the crate and in its file. Making or removing one is a step to
+  undo, and removing a piece removes its links. An older crate opens with none. A file is refused if its
+  links break these rules or name a missing piece.
 
 ## What's proved
 
