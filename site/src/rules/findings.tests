@@ -1,6 +1,10 @@
+import codec
+import sha256
+import ./doubts
+import ./piece { Piece }
 import ./practice { Practice, reading }
 import ./proportions { Allowance }
-import ./quarry { crate_of, dig }
+import ./quarry { crate_of, dig, jumble }
 
 fn measured(crate: Crate) -> Crate {
   var result = copy crate
@@ -57,4 +61,32 @@ test "a crate of real animals is drawn as no more than that many, however comple
   crate.allowance = allowance
   (_, minimum, drawn) = summary(crate)
   expect 2 <= minimum <= drawn <= animals
+}
+
+// All that the rules say about a crate, as text.
+fn outline(pieces: [Piece], allowance: Allowance) -> Text {
+  var crate = crate_of(pieces)
+  crate.allowance = allowance
+  findings = examine(crate)
+  drawn = findings.groupings.map(
+    grouping => grouping.animals
+      .map(animal => animal.parts.map(part => "{part.piece.number}{part.side.name}").join(" "))
+      .join(",")
+  )
+  asked = doubts.next_doubt(crate, findings.groupings[0])
+    .map(it => "{it.first.number} {it.second.number} {it.kinship.name}")
+  witnesses = findings.witnesses.pieces.map(it => "{it.number}").join(" ")
+  "{witnesses}|{drawn.join(";")}|{asked else ""}|{doubts.count_waiting(crate)}"
+}
+
+// The hash is from the release before links.
+test "crates without links keep their witnesses, groupings and questions" {
+  var all = ""
+  for seed in 0..60 {
+    allowance = Allowance.all[seed % 3]
+    all.add(outline(jumble(u64(seed), Size(seed)), allowance))
+    all.add(outline(dig(u64(seed), Size(1 + seed % 5), Size(3 * seed)), allowance))
+  }
+
+  expect codec.hex(sha256.sha256(all))[..16] == "1c758afbc5240cf6"
 }
