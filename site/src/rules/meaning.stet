@@ -1,6 +1,7 @@
 // What the README's words mean, for the claims to use. Nothing here calls the code that it judges,
 // so a slip in that code can't change a claim too.
 import ./anatomy { Maturity, Side, Zone }
+import ./link { Link }
 import ./piece { Piece }
 
 pub spec fn share_a_zone(a: Piece, b: Piece) -> Bool {
@@ -32,3 +33,12 @@ spec fn is_much_younger(one: Maturity, other: Maturity) -> Bool {
 }
 
 pub spec fn is_measured(piece: Piece) -> Bool { piece.measurement is :taken(_) }
+
+// These links lead from one number to the other, directly or through others.
+pub spec fn are_connected(links: [Link], a: Int, b: Int) -> Bool {
+  last = links.last() else return a == b
+  rest = links[..links.size - 1]
+  are_connected(rest, a, b)
+    or (are_connected(rest, a, last.first) and are_connected(rest, last.second, b))
+    or (are_connected(rest, a, last.second) and are_connected(rest, last.first, b))
+}

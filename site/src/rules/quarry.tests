@@ -2,12 +2,17 @@
 import random
 import ./anatomy { Bone, Maturity, Portion, Side }
 import ./crate { Crate }
+import ./link { Link }
 import ./piece { Piece }
 import ./proportions { Millimeters }
 
 pub fn fossil(number: Int, bone: Bone, side: Side, portion: Portion = :whole) -> Piece {
   Piece { number, bone, side, portion }
 }
+
+pub fn fit(first: Int, second: Int) -> Link { Link { first, second, bond: :fit } }
+
+pub fn articulated(first: Int, second: Int) -> Link { Link { first, second, bond: :articulated } }
 
 // Numbers the pieces from 1.
 pub fn crate_of(pieces: [Piece]) -> Crate {

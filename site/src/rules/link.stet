@@ -1,0 +1,48 @@
+// What a preparator knows about two pieces, and the sets that such knowledge makes.
+import ./meaning { are_connected }
+import ./piece { Piece }
+
+pub table Bond | label: Str          | verb: Str {
+  fit          | "Fits at the break" | "fits"
+  articulated  | "Lay articulated"   | "lay articulated with"
+}
+
+// A link knows its pieces by their numbers, and means the same either way round.
+pub data Link { first: Int, second: Int, bond: Bond } where first != second
+
+pub fn Link.has(self, number: Int) -> Bool { @first == number or @second == number }
+
+pub fn Link.pair(self) -> (Int, Int) { (min(@first, @second), max(@first, @second)) }
+
+pub fn fits(links: [Link]) -> List<Link> { links.filter(link => link.bond == :fit) }
+
+// For each piece, the position of the first one that it's connected to, which may be itself.
+pub fn leaders(pieces: [Piece], links: [Link]) -> List<Size> {
+  claim result.size == pieces.size
+  claim every leader in result { leader < pieces.size and result[leader] == leader }
+  claim if pieces.all_distinct(piece => piece.number) {
+    follow_links(result, pieces, links)
+  }
+
+  var found = List.filled_by(pieces.size, at => Size(at))
+  for link in links {
+    one = found[position_of(link.first, pieces)]
+    other = found[position_of(link.second, pieces)]
+    if one != other {
+      found = found.map(leader => if leader == max(one, other) { min(one, other) } else { leader })
+    }
+  }
+
+  found
+}
+
+// Two pieces have the same leader just when they're connected.
+spec fn follow_links(found: [Size], pieces: [Piece], links: [Link]) -> Bool {
+  found.size == pieces.size and every i, a in pieces {
+    every j, b in pieces { (found[i] == found[j]) == are_connected(links, a.number, b.number) }
+  }
+}
+
+fn position_of(number: Int, pieces: [Piece]) -> Size {
+  pieces.find_where(piece => piece.number == number) else panic("a link's pieces are in the crate")
+}
