@@ -2,6 +2,7 @@
 // so a slip in that code can't change a claim too.
 import ./anatomy { Maturity, Side, Zone }
 import ./link { Link }
+import ./member { Member }
 import ./piece { Piece }
 
 pub spec fn share_a_zone(a: Piece, b: Piece) -> Bool {
@@ -41,4 +42,10 @@ pub spec fn are_connected(links: [Link], a: Int, b: Int) -> Bool {
   are_connected(rest, a, b)
     or (are_connected(rest, a, last.first) and are_connected(rest, last.second, b))
     or (are_connected(rest, a, last.second) and are_connected(rest, last.first, b))
+}
+
+// On these sides of one skeleton, the two repeat no third, and aren't parted if they're one bone.
+pub spec fn can_share_a_skeleton(a: Member, a_side: Side, b: Member, b_side: Side) -> Bool {
+  a.piece.bone != b.piece.bone
+    or if a_side == b_side { not share_a_zone(a.piece, b.piece) } else { a.element != b.element }
 }
