@@ -44,6 +44,20 @@ pub fn jumble(
   pieces
 }
 
+// Links that pay no heed to the rules, except that most fits are between pieces of the same bone.
+pub fn random_links(seed: u64, pieces: [Piece], tries: Size) -> List<Link> {
+  var rng = random.new(~seed), links = List<Link>()
+  for _ in 0..tries {
+    a = pieces[rng.below(pieces.size)]
+    b = pieces[rng.below(pieces.size)]
+    if a == b { continue }
+    is_fit = rng.below(8) < if a.bone == b.bone { 6 } else { 1 }
+    links.push(if is_fit { fit(a.number, b.number) } else { articulated(a.number, b.number) })
+  }
+
+  links
+}
+
 const ways_to_break: List<List<Portion>> = [
   [:whole],
   [:whole],
