@@ -1,5 +1,7 @@
 // Everything that has been said about one crate. This is what's saved, in the browser or in a file.
 import json { Json }
+import ./link { Link }
+import ./obstacle { Obstacle }
 import ./piece { Measurement, Piece }
 import ./proportions { Allowance }
 
@@ -11,7 +13,8 @@ pub type Crate {
   pub allowance: Allowance,
   pub readonly is_practice: Bool,
   pub readonly pieces: List<Piece>,
-} where pieces.size <= max_pieces
+  pub readonly links: List<Link> = [],
+} where pieces.size <= max_pieces and (links.is_empty() or obstacle.find(pieces, links) is none)
   claim every later in 0..@pieces.size {
     every earlier in 0..later { @pieces[earlier].number != @pieces[later].number }
   }
@@ -46,7 +49,7 @@ pub fn Crate.add(edit self, piece: Piece) -> Int? {
   // Only a hand-edited crate can run out of numbers.
   claim (result is none)
     == (old @pieces.size == 200 or any other in old @pieces { other.number == Int.max_value() })
-  claim @has_settings_of(old self)
+  claim @has_settings_of(old self) and @links == old @links
 
   if @is_full() { return none }
   number = try @next_number()
@@ -54,25 +57,30 @@ pub fn Crate.add(edit self, piece: Piece) -> Int? {
   number
 }
 
-// Replaces the piece that has this one's number, if it's still there.
-pub fn Crate.correct(edit self, piece: Piece) {
-  claim @pieces.size == old @pieces.size and @has_settings_of(old self)
+// Replaces the piece that has this one's number, if it's still there and the links allow it.
+pub fn Crate.correct(edit self, piece: Piece) -> Obstacle? {
+  claim @pieces.size == old @pieces.size and @has_settings_of(old self) and @links == old @links
   claim every at, was in old @pieces {
-    @pieces[at] == if was.number == piece.number { piece } else { was }
+    @pieces[at] == if was.number == piece.number and result is none { piece } else { was }
   }
 
-  position = @pieces.find_where(other => other.number == piece.number) else return
-  @pieces[position] = piece
+  claim if (old @links).is_empty() { result is none }
+
+  corrected = @pieces.map(was => if was.number == piece.number { piece } else { was })
+  if not @links.is_empty() and obstacle.find(corrected, @links) is some(found) { return found }
+  @pieces = corrected
+  none
 }
 
+// A link outranks the table, so no measurement is refused.
 pub fn Crate.measure(edit self, number: Int, measurement: Measurement) {
-  claim @pieces.size == old @pieces.size and @has_settings_of(old self)
+  claim @pieces.size == old @pieces.size and @has_settings_of(old self) and @links == old @links
   claim every at, was in old @pieces {
     @pieces[at] == if was.number == number { Piece { ..was, measurement } } else { was }
   }
 
-  piece = @get(number) else return
-  @correct(Piece { ..piece, measurement })
+  position = @pieces.find_where(piece => piece.number == number) else return
+  @pieces[position].measurement = measurement
 }
 
 pub fn Crate.remove(edit self, number: Int) {
@@ -80,8 +88,33 @@ pub fn Crate.remove(edit self, number: Int) {
     @pieces.has(piece) == (old @pieces.has(piece) and piece.number != number)
   }
 
+  claim every link: Link {
+    @links.has(link) == (old @links.has(link) and link.first != number and link.second != number)
+  }
+
   claim @has_settings_of(old self)
 
+  @links.retain(link => not link.has(number))
   position = @pieces.find_where(piece => piece.number == number) else return
   _ = @pieces.remove(position)
+}
+
+pub fn Crate.link(edit self, link: Link) -> Obstacle? {
+  claim @links == if result is none { old @links + [link] } else { old @links }
+  claim @pieces == old @pieces and @has_settings_of(old self)
+
+  links = @links + [link]
+  if obstacle.find(@pieces, links) is some(found) { return found }
+  @links = links
+  none
+}
+
+pub fn Crate.unlink(edit self, link: Link) {
+  claim every other: Link {
+    @links.has(other) == (old @links.has(other) and other != link)
+  }
+
+  claim @pieces == old @pieces and @has_settings_of(old self)
+
+  @links.retain(other => other != link)
 }

@@ -1,4 +1,4 @@
-import ./quarry { fossil }
+import ./quarry { articulated, crate_of, fit, fossil }
 
 fn two_femurs() -> Crate {
   var crate = Crate("Test")
@@ -41,4 +41,61 @@ test "a saved crate reads back, unless it breaks a rule" {
   ] {
     expect saved.contains(good) and json.try_decode<Crate>(saved.replace(good, bad)) is none
   }
+}
+
+fn linked_leg() -> Crate {
+  crate_of(
+    [fossil(0, :femur, :left, :head), fossil(0, :femur, :unknown, :tail), fossil(0, :tibia, :left)],
+    [fit(1, 2), articulated(2, 3)],
+  )
+}
+
+test "a link or a correction that's refused changes nothing" {
+  var crate = linked_leg()
+  expect crate.link(each(fit(1, 3), articulated(2, 1), articulated(1, 4))) is not none
+  expect crate.correct(fossil(2, :femur, :right, :tail)) is some(:opposite_sides(_, _))
+  expect crate.correct(fossil(3, :femur, :left)) is some(:crowded(_))
+  expect crate == linked_leg()
+}
+
+test "size and maturity never cause a refusal" {
+  var crate = linked_leg()
+  crate.measure(1, :taken(3000))
+  expect crate.correct(Piece { ..crate.pieces[0], maturity: :juvenile }) is none
+  knee = Piece { ..crate.pieces[1], maturity: :old_adult, measurement: :taken(1) }
+  expect crate.correct(knee) is none and crate.pieces[1] == knee
+  crate.unlink(fit(1, 2))
+  expect crate.link(fit(1, 2)) is none
+}
+
+test "removing a piece removes its links, and the next piece with its number has none" {
+  var crate = linked_leg()
+  crate.remove(3)
+  expect crate.add(fossil(0, :humerus, :left)) == 3
+  expect crate.links == [fit(1, 2)]
+}
+
+test "saved links read back, unless they break a rule or name a missing piece" {
+  saved = json.encode(linked_leg())
+  expect json.try_decode<Crate>(saved) == linked_leg()
+  for (good, bad) in [
+    (`"second":3`, `"second":4`),
+    (`"second":3`, `"second":2`),
+    (`"second":3`, `"second":1`),
+    (`"number":3`, `"number":2`),
+    ("articulated", "fit"),
+    ("articulated", "glued"),
+    (`"side":"unknown"`, `"side":"right"`),
+    (`"tail"`, `"whole"`),
+    ("tibia", "femur"),
+  ] {
+    expect saved.contains(good) and json.try_decode<Crate>(saved.replace(good, bad)) is none
+  }
+}
+
+test "a crate from before links opens with none" {
+  femur = `"bone":"femur","side":"left","portion":"whole","maturity":"unknown","measurement":"not_yet","note":""`
+  saved = `{"name":"Test","allowance":"usual","is_practice":false,"pieces":`
+    + "[\{\"number\":1,{femur}},\{\"number\":2,{femur}}]}"
+  expect json.try_decode<Crate>(saved) == two_femurs()
 }

@@ -15,8 +15,6 @@ pub type Obstacle =
   | crowded(List<Piece>)
 
 pub fn find(pieces: [Piece], links: [Link]) -> Obstacle? {
-  if links.is_empty() { return none }
-
   numbers = Set.of(pieces.map(piece => piece.number))
   if links.any(link => not numbers.has(link.first) or not numbers.has(link.second)) {
     return :missing_piece

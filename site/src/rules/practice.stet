@@ -88,7 +88,9 @@ fn given_row(crate: Crate, number: Int) -> Row? {
 // crate too, since a first visit opens on one.
 pub fn has_own_work(crate: Crate) -> Bool {
   has_own_name = not crate.is_practice and not crate.name.is_empty()
-  has_own_name or crate.pieces.any(piece => not is_as_given(crate, piece))
+  has_own_name
+    or not crate.links.is_empty()
+    or crate.pieces.any(piece => not is_as_given(crate, piece))
 }
 
 // Its number alone doesn't tell, since a removed piece's number can be used again.

@@ -1,4 +1,5 @@
 import ./proportions { Allowance }
+import ./quarry { fit }
 
 test "reading the calipers on a practice bone doesn't make it one's own, but describing it anew does" {
   var crate = Practice.broken_leg.crate()
@@ -6,7 +7,7 @@ test "reading the calipers on a practice bone doesn't make it one's own, but des
   expect not has_own_work(crate)
 
   hip = copy crate.pieces[0]
-  crate.correct(
+  _ = crate.correct(
     each(
       Piece { ..hip, bone: :ulna },
       Piece { ..hip, side: :right },
@@ -15,6 +16,13 @@ test "reading the calipers on a practice bone doesn't make it one's own, but des
     )
   )
   expect has_own_work(crate)
+}
+
+test "a link between practice bones is one's own work, until it's removed" {
+  var crate = Practice.broken_leg.crate()
+  expect crate.link(fit(1, 3)) is none and has_own_work(crate)
+  crate.unlink(fit(1, 3))
+  expect not has_own_work(crate)
 }
 
 test "the calipers have a reading only for the bone and portion that the crate began with" {
@@ -41,13 +49,13 @@ fn take_step(edit crate: Crate, step: Step) {
     :add(piece) => _ = crate.add(piece)
     :remove(at) => crate.remove((picked(crate, at) else return).number)
     :describe(at, piece) =>
-      crate.correct(Piece { ..piece, number: (picked(crate, at) else return).number })
+      _ = crate.correct(Piece { ..piece, number: (picked(crate, at) else return).number })
     :measure(at, measurement) => crate.measure((picked(crate, at) else return).number, measurement)
     :read_calipers(at) => {
       piece = picked(crate, at) else return
       crate.measure(piece.number, :taken(reading(crate, piece) else return))
     }
-    :write_note(at, note) => crate.correct(Piece { ..(picked(crate, at) else return), note })
+    :write_note(at, note) => _ = crate.correct(Piece { ..(picked(crate, at) else return), note })
     :allow(allowance) => crate.allowance = allowance
   }
 }

@@ -15,9 +15,13 @@ pub fn fit(first: Int, second: Int) -> Link { Link { first, second, bond: :fit }
 pub fn articulated(first: Int, second: Int) -> Link { Link { first, second, bond: :articulated } }
 
 // Numbers the pieces from 1.
-pub fn crate_of(pieces: [Piece]) -> Crate {
+pub fn crate_of(pieces: [Piece], links: [Link] = []) -> Crate {
   var crate = Crate("Test crate")
   for piece in pieces { _ = crate.add(piece) }
+  for link in links {
+    if crate.link(link) is not none { panic("a test's link was refused") }
+  }
+
   crate
 }
 
