@@ -3,7 +3,8 @@
 import ./anatomy { Maturity, Side, Zone }
 import ./link { Link }
 import ./member { Member }
-import ./piece { Piece }
+import ./piece { Piece, are_incompatible }
+import ./proportions { Allowance }
 
 pub spec fn share_a_zone(a: Piece, b: Piece) -> Bool {
   any zone: Zone { a.portion.has(zone) and b.portion.has(zone) }
@@ -48,4 +49,18 @@ pub spec fn are_connected(links: [Link], a: Int, b: Int) -> Bool {
 pub spec fn can_share_a_skeleton(a: Member, a_side: Side, b: Member, b_side: Side) -> Bool {
   a.piece.bone != b.piece.bone
     or if a_side == b_side { not share_a_zone(a.piece, b.piece) } else { a.element != b.element }
+}
+
+// The two are in different sets, and some piece of one set clashes with some piece of the other.
+pub spec fn clash_through_sets(
+  a: Member,
+  b: Member,
+  members: [Member],
+  allowance: Allowance,
+) -> Bool {
+  a.set != b.set and any x in members {
+    any y in members {
+      x.set == a.set and y.set == b.set and are_incompatible(x.counted, y.counted, allowance)
+    }
+  }
 }

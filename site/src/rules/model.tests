@@ -1,7 +1,8 @@
 // The rules for links, written slowly and plainly from the ticket's words, to check the code against.
 import ./anatomy { Side, Zone }
+import ./crate { Crate }
 import ./link { Link }
-import ./piece { Piece }
+import ./piece { Piece, are_incompatible }
 
 // All the pieces that these links lead to from this one, which is among them.
 pub fn reached(start: Piece, pieces: [Piece], links: [Link]) -> List<Piece> {
@@ -52,4 +53,33 @@ pub fn allows(pieces: [Piece], links: [Link]) -> Bool {
   }
 
   pieces.all(piece => go_on_one_skeleton(reached(piece, pieces, links), links))
+}
+
+pub fn set_of(piece: Piece, crate: Crate) -> List<Piece> {
+  reached(piece, crate.pieces, crate.links)
+}
+
+pub fn sizes_disagree(set: [Piece], crate: Crate) -> Bool {
+  ranges = set.filter_map(piece => piece.body_lengths(crate.allowance))
+  ranges.any(a => ranges.any(b => a.high < b.low))
+}
+
+pub fn counted(piece: Piece, crate: Crate) -> Piece {
+  var result = copy piece
+  for other in reached(piece, crate.pieces, only_fits(crate.links)) {
+    if other.side != :unknown { result.side = other.side }
+  }
+
+  set = set_of(piece, crate)
+  stages = set.filter_map(other => other.maturity.stage)
+  if stages.any(a => stages.any(b => a - b >= 2)) { result.maturity = :unknown }
+  if sizes_disagree(set, crate) { result.measurement = :impossible }
+  result
+}
+
+pub fn clash(a: Piece, b: Piece, crate: Crate) -> Bool {
+  if set_of(a, crate).has(b) { return false }
+  one = set_of(a, crate).map(piece => counted(piece, crate))
+  other = set_of(b, crate).map(piece => counted(piece, crate))
+  one.any(x => other.any(y => are_incompatible(x, y, crate.allowance)))
 }

@@ -66,11 +66,11 @@ fn are_duplicates(a: Piece, b: Piece) -> Bool {
 }
 
 // The bones of one animal mature at different rates, so neighboring stages can go together.
-fn differ_in_maturity(a: Piece, b: Piece) -> Bool {
+pub fn differ_in_maturity(a: Piece, b: Piece) -> Bool {
   a.maturity.stage is some(one) and b.maturity.stage is some(other) and (one - other).abs() > 1
 }
 
-fn differ_in_size(a: Piece, b: Piece, allowance: Allowance) -> Bool {
+pub fn differ_in_size(a: Piece, b: Piece, allowance: Allowance) -> Bool {
   a.body_lengths(allowance) is some(one)
     and b.body_lengths(allowance) is some(other)
     and not one.meets(other)

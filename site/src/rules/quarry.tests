@@ -4,7 +4,8 @@ import ./anatomy { Bone, Maturity, Portion, Side }
 import ./crate { Crate }
 import ./link { Link }
 import ./piece { Piece }
-import ./proportions { Millimeters }
+import ./proportions { Allowance, Millimeters }
+import ./sets { Sets }
 
 pub fn fossil(number: Int, bone: Bone, side: Side, portion: Portion = :whole) -> Piece {
   Piece { number, bone, side, portion }
@@ -23,6 +24,12 @@ pub fn crate_of(pieces: [Piece], links: [Link] = []) -> Crate {
   }
 
   crate
+}
+
+pub fn sets_of(pieces: [Piece], links: [Link] = [], allowance: Allowance = :usual) -> Sets {
+  var crate = crate_of(pieces, links)
+  crate.allowance = allowance
+  Sets(crate)
 }
 
 // With few kinds of bone, the pieces often overlap.
@@ -60,6 +67,14 @@ pub fn random_links(seed: u64, pieces: [Piece], tries: Size) -> List<Link> {
   }
 
   links
+}
+
+// A jumble with whichever random links it accepts. Half have only femurs, which fit more often.
+pub fn linked_jumble(seed: u64, count: Size, allowance: Allowance) -> Crate {
+  var crate = crate_of(if seed / 16 % 2 == 0 { jumble(seed, count) } else { jumble(seed, count, [:femur]) })
+  crate.allowance = allowance
+  for link in random_links(seed, crate.pieces, Size(seed / 32 % 3) * count / 2 + 1) { _ = crate.link(link) }
+  crate
 }
 
 const ways_to_break: List<List<Portion>> = [
