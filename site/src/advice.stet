@@ -34,12 +34,13 @@ pub fn shortfall(findings: Findings) -> Text? {
   "The best grouping found takes {findings.animals_drawn()} skeletons. Pieces can fit two at a time and still not all fit together.{hint}"
 }
 
-// Why two pieces can't be from one animal, or none if they can.
-pub fn reason(a: Piece, b: Piece, allowance: Allowance) -> Text? {
+// Why two pieces can't be from one animal on their own evidence, or none if they can. `names` is for
+// where "both" wouldn't say which two are meant.
+pub fn reason(a: Piece, b: Piece, allowance: Allowance, names: Str? = none) -> Text? {
   claim (result is none) == (clash(a, b, allowance) is none)
 
   match try clash(a, b, allowance) {
-    :duplicate => "Both {what_is_shared(a, b)}."
+    :duplicate => "{what_is_shared(a, b, names)}."
     :maturity => "{tag(a)} is {a.maturity.label}, and {tag(b)} is {b.maturity.label}."
     :size => {
       one = words.range(try a.body_lengths(allowance))
@@ -49,10 +50,15 @@ pub fn reason(a: Piece, b: Piece, allowance: Allowance) -> Text? {
   }
 }
 
-fn what_is_shared(a: Piece, b: Piece) -> Text {
-  if a.portion == :whole and b.portion == :whole { return "are a whole {words.bone_name(a)}" }
+fn what_is_shared(a: Piece, b: Piece, names: Str?) -> Text {
+  if a.portion == :whole and b.portion == :whole {
+    both_are = names.map(it => "{it} are both") else "Both are"
+    return "{both_are} a whole {words.bone_name(a)}"
+  }
+
   zones = Zone.all.filter(zone => a.portion.has(zone) and b.portion.has(zone))
-  "have the {words.listed(zones.map(zone => Text(a.bone.zone_name(zone))))} of the {words.bone_name(a)}"
+  thirds = words.listed(zones.map(zone => Text(a.bone.zone_name(zone))))
+  "{names.map(it => "{it} both") else "Both"} have the {thirds} of the {words.bone_name(a)}"
 }
 
 // What came of measuring a doubtful pair.

@@ -46,3 +46,27 @@ spec fn follow_links(found: [Size], pieces: [Piece], links: [Link]) -> Bool {
 fn position_of(number: Int, pieces: [Piece]) -> Size {
   pieces.find_where(piece => piece.number == number) else panic("a link's pieces are in the crate")
 }
+
+// The fewest links that lead from one piece to another, each turned to point that way.
+pub fn route(from: Int, to: Int, links: [Link]) -> List<Link> {
+  steps = links + links.map(link => Link { ..link, first: link.second, second: link.first })
+
+  // For each piece that's been reached, the step from it toward the end.
+  var onward = Map<Int, Link>(), latest = Set.of([to])
+  while not latest.has(from) {
+    var next = Set<Int>()
+    for step in steps {
+      if latest.has(step.second) and step.first != to and not onward.has(step.first) {
+        onward[step.first] = step
+        next.add(step.first)
+      }
+    }
+
+    if next.is_empty() { panic("the two pieces are connected") }
+    latest = next
+  }
+
+  var found = List<Link>()
+  while onward.get(found.last()?.second else from) is some(step) { found.push(step) }
+  found
+}

@@ -103,6 +103,24 @@ pub fn Sets.clash(self, a: Member, b: Member) -> Bool {
   @clashing[a.set][b.set]
 }
 
+// The piece of each set that really clashes. Those are the two themselves, if they do.
+pub fn Sets.cause(self, a: Member, b: Member) -> (Member, Member)? {
+  claim if @members.has(a) and @members.has(b) { (result is some(_)) == @clash(a, b) }
+  claim if result is some((x, y)) {
+    x.set == a.set and y.set == b.set and are_incompatible(x.counted, y.counted, @allowance)
+  }
+
+  if not @clash(a, b) { return none }
+  others = [b] + @set_of(b)
+  for x in [a] + @set_of(a) {
+    for y in others {
+      if are_incompatible(x.counted, y.counted, @allowance) { return (x, y) }
+    }
+  }
+
+  none
+}
+
 pub fn Sets.member(self, number: Int) -> Member {
   @members.first_where(it => it.piece.number == number) else panic("the piece is in the crate")
 }
@@ -110,6 +128,12 @@ pub fn Sets.member(self, number: Int) -> Member {
 // The whole of a piece's set, with the piece in it.
 pub fn Sets.set_of(self, member: Member) -> List<Member> {
   @members.filter(other => other.set == member.set)
+}
+
+// The links that hold a piece's set together.
+pub fn Sets.links_in(self, member: Member) -> List<Link> {
+  numbers = Set.of(@set_of(member).map(it => it.piece.number))
+  @links.filter(link => numbers.has(link.first))
 }
 
 pub fn Sets.leaves_out(self, aspect: Aspect, member: Member) -> Bool {

@@ -1,0 +1,53 @@
+// Why two pieces can't be from one animal, in words that can be checked at the bench.
+import ./advice
+import ./rules/link { Link, fits, route }
+import ./rules/member { Member }
+import ./rules/piece { Clash, clash }
+import ./rules/sets { Sets }
+import ./words { tag }
+
+pub data Explanation { kind: Clash, text: Text }
+
+// It's none if the two don't clash.
+pub fn explain(a: Member, b: Member, sets: Sets) -> Explanation? {
+  claim if sets.members.has(a) and sets.members.has(b) { (result is not none) == sets.clash(a, b) }
+
+  (x, y) = try sets.cause(a, b)
+  kind = try clash(x.counted, y.counted, sets.allowance)
+  var sentences = List<Text>()
+  if x == a and y == b {
+    sentences.push(try advice.reason(x.counted, y.counted, sets.allowance))
+  } else {
+    others = [x, y].filter(it => it != a and it != b).map(it => tag(it.piece))
+    sentences.push("{tag(a.piece)} clashes with {tag(b.piece)} through {words.listed(others)}.")
+    both = "{tag(x.piece)} and {tag(y.piece)}"
+    sentences.push(try advice.reason(x.counted, y.counted, sets.allowance, both))
+  }
+
+  for (from, to) in [(a, x), (b, y)] {
+    if from != to {
+      sentences.push("{tag(from.piece)} {way(from, to, sets.links_in(from))}.")
+    }
+
+    if kind == :duplicate and borrowed_side(to, sets) is some(why) { sentences.push(why) }
+  }
+
+  Explanation { kind, text: sentences.join(" ") }
+}
+
+// Where a piece of unknown side gets the one that it counts as, if it has one.
+pub fn borrowed_side(member: Member, sets: Sets) -> Text? {
+  if member.counted.side == member.piece.side { return none }
+  lender = sets.members.first_where(
+    it => it.element == member.element and it.piece.side != :unknown
+  ) else panic("a side comes from a piece that fits")
+  how = way(member, lender, fits(sets.links_in(member)))
+  "{tag(member.piece)} counts as {member.counted.side.name}, since it {how}."
+}
+
+// Such as "fits No. 2, which lay articulated with No. 5".
+fn way(from: Member, to: Member, links: [Link]) -> Text {
+  route(from.piece.number, to.piece.number, links)
+    .map(step => "{step.bond.verb} No. {step.second}")
+    .join(", which ")
+}
