@@ -2,8 +2,10 @@
 import ./rules/anatomy { Zone }
 import ./rules/findings { Findings }
 import ./rules/grouping { Grouping }
+import ./rules/member { Member }
 import ./rules/piece { Piece, clash }
 import ./rules/proportions { Allowance, Lengths }
+import ./rules/sets { Sets }
 import ./words { tag }
 
 pub fn headline(findings: Findings) -> Text {
@@ -72,12 +74,13 @@ pub fn comparison(a: Piece, b: Piece, allowance: Allowance) -> Text {
   "{tag(a)} and {tag(b)} can't be compared without both sizes, so they may still go together."
 }
 
-// Which animal a piece is drawn in, and which others could take it as they stand.
-pub fn homes(piece: Piece, grouping: Grouping) -> Text {
-  home = grouping.animal_of(piece.number) else panic("every piece is in an animal")
+// Which animal a piece is drawn in, and which others could take its set as they stand.
+pub fn homes(member: Member, sets: Sets, grouping: Grouping) -> Text {
+  home = grouping.animal_of(member.piece.number) else panic("every piece is in an animal")
+  set = sets.set_of(member)
   var others = List<Text>()
   for index, animal in grouping.animals {
-    if index != home and animal.has_room_for(piece) { others.push(words.animal_name(index)) }
+    if index != home and animal.has_room_for(set) { others.push(words.animal_name(index)) }
   }
 
   elsewhere = if others.is_empty() {
@@ -86,12 +89,13 @@ pub fn homes(piece: Piece, grouping: Grouping) -> Text {
     words.listed(others)
   }
 
-  "It's drawn in {words.animal_name(home)}. There's room for it in {elsewhere}."
+  what = if set.size == 1 { "it" } else { "its whole set" }
+  "It's drawn in {words.animal_name(home)}. There's room for {what} in {elsewhere}."
 }
 
 // The first pairs that can be made of these pieces, up to a limit.
-pub fn pairs(pieces: [Piece], limit: Int) -> List<(Piece, Piece)> {
-  var found = List<(Piece, Piece)>()
+pub fn pairs(pieces: [Member], limit: Int) -> List<(Member, Member)> {
+  var found = List<(Member, Member)>()
   for index, one in pieces {
     for other in pieces[index + 1..] {
       if found.size == limit { return found }

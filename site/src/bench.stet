@@ -21,6 +21,7 @@ pub live is_unreadable = @store.is_unreadable
 live contents = without_name(@crate)
 
 pub live findings = examine(@contents)
+pub live sets = @findings.sets()
 pub live doubt = doubts.next_doubt(@contents, @findings.groupings[0])
 pub live waiting = doubts.count_waiting(@contents)
 
@@ -66,7 +67,7 @@ fn change(make_change: pure fn(edit Crate), is_rename: Bool = false) {
 }
 
 fn numbers_in(groupings: [Grouping]) -> List<List<List<Int>>> {
-  groupings.map(it => it.animals.map(animal => animal.parts.map(part => part.piece.number)))
+  groupings.map(it => it.animals.map(animal => animal.parts.map(part => part.member.piece.number)))
 }
 
 // Returns the piece's number, or none if the crate is full.

@@ -1,5 +1,6 @@
 // The advice as plain text, to file with the crate.
 import ./advice
+import ./explanation { explain }
 import ./rules/crate { Crate }
 import ./rules/doubts
 import ./rules/findings { Findings }
@@ -20,7 +21,7 @@ pub fn write(crate: Crate, findings: Findings, grouping: Grouping) -> Text {
   paragraphs.push(evidence(findings))
   for index, animal in grouping.animals {
     heading = "{words.animal_name(index)}, in one possible grouping: {words.animal_summary(animal)}"
-    paragraphs.push(section(heading, animal.parts.map(part => describe(part.piece))))
+    paragraphs.push(section(heading, animal.parts.map(part => describe(part.member.piece))))
   }
 
   paragraphs.push(caveats(crate))
@@ -28,14 +29,14 @@ pub fn write(crate: Crate, findings: Findings, grouping: Grouping) -> Text {
 }
 
 fn evidence(findings: Findings) -> Text {
-  witnesses = findings.witnesses
-  reasons = advice.pairs(witnesses.pieces, Int.max_value()).map(
-    ((
-      a,
-      b,
-    )) => "{tag(a)} and {tag(b)}: {advice.reason(a, b, witnesses.allowance) else panic("witnesses clash")}"
-  )
-  section("The minimum of {findings.minimum()} rests on:", witnesses.pieces.map(describe) + reasons)
+  witnesses = findings.witnesses.members
+  var lines = witnesses.map(it => describe(it.piece))
+  for (a, b) in advice.pairs(witnesses, Int.max_value()) {
+    why = explain(a, b, findings.sets()) else panic("witnesses clash")
+    lines.push("{tag(a.piece)} and {tag(b.piece)}: {why.text}")
+  }
+
+  section("The minimum of {findings.minimum()} rests on:", lines)
 }
 
 fn caveats(crate: Crate) -> Text {

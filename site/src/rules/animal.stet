@@ -1,35 +1,39 @@
 // One proposed animal. No code can make one that has the same portion of a bone twice.
 import ./anatomy { Side }
 import ./meaning { could_be_from, is_measured, share_a_zone }
+import ./member { Member }
 import ./piece { Piece, are_incompatible }
 import ./proportions { Allowance, Lengths }
+import ./sides { find_sides, fit_set_by_set }
 
 // A piece in its place on a skeleton. One of unknown side is given a side here, or three of the
 // same femur could share an animal.
-pub data Placed { piece: Piece, side: Side }
+pub data Placed { member: Member, side: Side }
   where side != :unknown
-    and piece.bone.can_be(side)
-    and (piece.side == side or piece.side == :unknown)
+    and member.counted.bone.can_be(side)
+    and (member.counted.side == side or member.counted.side == :unknown)
 
-// `if_unknown` is used only if the piece's own side isn't known.
-pub fn Placed.new(piece: Piece, if_unknown: Side) -> Placed {
-  claim result.piece == piece and could_be_from(piece, result.side)
-  claim if could_be_from(piece, if_unknown) { result.side == if_unknown }
+// `if_unknown` is used only if neither the piece's own side is known, nor that of one that it fits.
+pub fn Placed.new(member: Member, if_unknown: Side) -> Placed {
+  claim result.member == member and could_be_from(member.counted, result.side)
+  claim if could_be_from(member.counted, if_unknown) { result.side == if_unknown }
 
-  if piece.side != :unknown { return Placed { piece, side: piece.side } }
-  Placed { piece, side: if if_unknown == :right { :right } else { :left } }
+  if member.counted.side != :unknown { return Placed { member, side: member.counted.side } }
+  Placed { member, side: if if_unknown == :right { :right } else { :left } }
 }
 
-pub fn Placed.is_guess(self) -> Bool { @piece.side == :unknown }
+pub fn Placed.is_guess(self) -> Bool { @member.counted.side == :unknown }
 
 pub fn Placed.collides_with(self, other: Placed) -> Bool {
-  @piece.bone == other.piece.bone
+  @member.piece.bone == other.member.piece.bone
     and @side == other.side
-    and @piece.portion.overlaps(other.piece.portion)
+    and @member.piece.portion.overlaps(other.member.piece.portion)
 }
 
 spec fn repeat_a_portion(a: Placed, b: Placed) -> Bool {
-  a.piece.bone == b.piece.bone and a.side == b.side and share_a_zone(a.piece, b.piece)
+  a.member.piece.bone == b.member.piece.bone
+    and a.side == b.side
+    and share_a_zone(a.member.piece, b.member.piece)
 }
 
 pub type Animal { pub readonly parts: List<Placed>, pub readonly allowance: Allowance }
@@ -39,7 +43,7 @@ pub type Animal { pub readonly parts: List<Placed>, pub readonly allowance: Allo
   }
   claim every later in 0..@parts.size {
     every earlier in 0..later {
-      not are_incompatible(@parts[earlier].piece, @parts[later].piece, @allowance)
+      not are_incompatible(@parts[earlier].member.counted, @parts[later].member.counted, @allowance)
     }
   }
 
@@ -53,14 +57,14 @@ pub fn Animal.new(first: Placed, allowance: Allowance) -> Animal {
 pub spec fn Animal.would_fit(self, placed: Placed) -> Bool {
   every part in @parts {
     not repeat_a_portion(part, placed)
-      and not are_incompatible(part.piece, placed.piece, @allowance)
+      and not are_incompatible(part.member.counted, placed.member.counted, @allowance)
   }
 }
 
 fn Animal.accepts(self, placed: Placed) -> Bool {
   @parts.all(
     part => not part.collides_with(placed)
-      and not are_incompatible(part.piece, placed.piece, @allowance)
+      and not are_incompatible(part.member.counted, placed.member.counted, @allowance)
   )
 }
 
@@ -75,20 +79,41 @@ pub fn Animal.add(edit self, placed: Placed) -> Bool {
   true
 }
 
-pub fn Animal.has_room_for(self, piece: Piece) -> Bool {
-  claim result == any placed: Placed { placed.piece == piece and @would_fit(placed) }
+// Whether a whole set could be added, with the animal's own pieces staying where they are.
+pub fn Animal.has_room_for(self, set: [Member]) -> Bool {
+  claim result == any sides: List<Side> {
+    fit_set_by_set(set, sides) and every at, member in set { @would_fit(Placed(member, sides[at])) }
+  }
 
-  @accepts(Placed(piece, :left)) or @accepts(Placed(piece, :right))
+  var narrowed = List<Member>()
+  for member in set { narrowed.push(@narrow_side(member) else return false) }
+  find_sides(narrowed) is not none
 }
 
-pub fn Animal.has(self, number: Int) -> Bool { @parts.any(part => part.piece.number == number) }
+// Counts the piece as from the one side that's open to it, unless both are. It's none if neither
+// is.
+fn Animal.narrow_side(self, member: Member) -> Member? {
+  (one, other) = (Placed(member, :left), Placed(member, :right))
+  side = match (@accepts(one), @accepts(other)) {
+    (true, true) => member.counted.side
+    (true, false) => one.side
+    (false, true) => other.side
+    (false, false) => return none
+  }
 
-// The body lengths that suit every measured piece, or none if no piece has been measured.
+  Member { ..member, counted: Piece { ..member.counted, side } }
+}
+
+pub fn Animal.has(self, number: Int) -> Bool {
+  @parts.any(part => part.member.piece.number == number)
+}
+
+// The body lengths that suit every measured piece, or none if no piece's size counts.
 pub fn Animal.body_lengths(self) -> Lengths? {
-  claim (result is none) == every part in @parts { not is_measured(part.piece) }
+  claim (result is none) == every part in @parts { not is_measured(part.member.counted) }
   claim if result is some(shared) {
     every part in @parts {
-      if part.piece.body_lengths(@allowance) is some(own) {
+      if part.member.counted.body_lengths(@allowance) is some(own) {
         own.low <= shared.low and shared.high <= own.high
       }
     }
@@ -100,14 +125,14 @@ pub fn Animal.body_lengths(self) -> Lengths? {
   // No two parts clash, so no range begins after another has ended.
   prove every a in @parts {
     every b in @parts {
-      if a.piece.body_lengths(@allowance) is some(one)
-          and b.piece.body_lengths(@allowance) is some(other) {
+      if a.member.counted.body_lengths(@allowance) is some(one)
+          and b.member.counted.body_lengths(@allowance) is some(other) {
         one.low <= other.high
       }
     }
   }
 
-  ranges = @parts.filter_map(part => part.piece.body_lengths(@allowance))
+  ranges = @parts.filter_map(part => part.member.counted.body_lengths(@allowance))
 
   Lengths {
     low: try ranges.map(range => range.low).max(),

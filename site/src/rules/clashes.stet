@@ -1,19 +1,13 @@
-// Which pieces clash, worked out once for the searches, which know pieces by their positions.
-import ./piece { Piece, are_incompatible }
-import ./proportions { Allowance }
+// Which pieces clash, laid out for the searches, which know pieces by their positions.
+import ./sets { Sets }
 
 pub type Clashes { pub readonly size: Size, cells: List<Bool>, counts: List<Int> }
 
-pub fn Clashes.new(pieces: [Piece], allowance: Allowance) -> Clashes {
-  size = pieces.size
-  var cells = List.filled(size * size, false)
-  for later in 0..size {
-    for earlier in 0..later {
-      if are_incompatible(pieces[earlier], pieces[later], allowance) {
-        cells[earlier * size + later] = true
-        cells[later * size + earlier] = true
-      }
-    }
+pub fn Clashes.new(sets: Sets) -> Clashes {
+  size = sets.members.size
+  var cells = List<Bool>()
+  for a in sets.members {
+    for b in sets.members { cells.push(sets.clash(a, b)) }
   }
 
   counts = List.filled_by(size, row => cells[row * size..(row + 1) * size].count(cell => cell))

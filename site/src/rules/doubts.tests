@@ -1,8 +1,8 @@
 import ./grouping { groupings }
-import ./quarry { crate_of, fossil, jumble }
+import ./quarry { crate_of, fossil, jumble, sets_of }
 
 fn asked(pieces: [Piece]) -> (Int, Int, Kinship)? {
-  doubt = try next_doubt(crate_of(pieces), groupings(pieces, :usual, 1)[0])
+  doubt = try next_doubt(crate_of(pieces), groupings(sets_of(pieces), 1)[0])
   (doubt.first.number, doubt.second.number, doubt.kinship)
 }
 

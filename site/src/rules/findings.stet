@@ -1,29 +1,34 @@
 // What a crate's pieces show. Every figure and skeleton on the page is drawn from this.
 import ./anatomy { Side }
 import ./crate { Crate }
-import ./grouping { Grouping, groupings }
-import ./one_skeleton { fit_one_skeleton }
+import ./grouping { Grouping, fit_one_skeleton, groupings }
+import ./sets { Sets }
 import ./witnesses { Witnesses }
 
 pub type Findings { pub readonly witnesses: Witnesses, pub readonly groupings: List<Grouping> }
   claim @groupings.size > 0
 
 pub fn examine(crate: Crate) -> Findings {
-  claim result.witnesses.allowance == crate.allowance
-  claim every witness in result.witnesses.pieces { crate.pieces.has(witness) }
+  claim result.witnesses.sets.are_of(crate)
   claim (result.witnesses.minimum() == 0) == crate.pieces.is_empty()
-  claim every grouping in result.groupings { grouping.holds_just(crate.pieces, crate.allowance) }
+  claim every grouping in result.groupings {
+    grouping.holds_just(result.witnesses.sets.members, crate.allowance) and grouping.keeps_sets()
+  }
 
   // One animal is advised whenever there's any way to fit all the pieces on one skeleton.
   claim every sides: List<Side> {
-    if fit_one_skeleton(crate.pieces, sides, crate.allowance) and not crate.pieces.is_empty() {
+    if fit_one_skeleton(result.witnesses.sets.members, sides, crate.allowance)
+        and not crate.pieces.is_empty() {
       result.verdict() == :one_animal
     }
   }
 
-  witnesses = Witnesses.find(crate.pieces, crate.allowance)
-  Findings { witnesses, groupings: groupings(crate.pieces, crate.allowance, witnesses.minimum()) }
+  sets = Sets(crate)
+  witnesses = Witnesses.find(sets)
+  Findings { witnesses, groupings: groupings(sets, witnesses.minimum()) }
 }
+
+pub fn Findings.sets(self) -> read Sets { @witnesses.sets }
 
 pub fn Findings.minimum(self) -> Size { @witnesses.minimum() }
 
@@ -36,8 +41,8 @@ pub fn Findings.verdict(self) -> Verdict {
   // One animal is never advised without a skeleton that holds every piece.
   claim if result == :one_animal { @groupings[0].animals.size == 1 }
   claim never panics
-  claim (result == :empty) == @witnesses.pieces.is_empty()
-  claim (result == :several) == (@witnesses.pieces.size > 1)
+  claim (result == :empty) == @witnesses.members.is_empty()
+  claim (result == :several) == (@witnesses.members.size > 1)
 
   match @minimum() {
     0 => :empty

@@ -1,10 +1,11 @@
 import codec
 import sha256
 import ./doubts
+import ./model
 import ./piece { Piece }
 import ./practice { Practice, reading }
 import ./proportions { Allowance }
-import ./quarry { crate_of, dig, jumble }
+import ./quarry { crate_of, dig, jumble, linked_dig, linked_jumble }
 
 fn measured(crate: Crate) -> Crate {
   var result = copy crate
@@ -63,6 +64,38 @@ test "a crate of real animals is drawn as no more than that many, however comple
   expect 2 <= minimum <= drawn <= animals
 }
 
+fn expect_links_kept(crate: Crate, grouping: Grouping) {
+  parts = grouping.animals.flat_map(animal => animal.parts.map(part => part))
+  expect parts.map(part => part.member.piece).sorted_by(piece => piece.number) == crate.pieces
+  sides = Map.of(parts, part => (part.member.piece.number, part.side))
+  for link in crate.links {
+    expect grouping.animal_of(link.first) == grouping.animal_of(link.second)
+    if link.bond == :fit { expect sides.get(link.first) == sides.get(link.second) }
+  }
+}
+
+test "a linked crate gets the model's minimum, and its fewest animals" (
+  seed: u64,
+  allowance: Allowance,
+) {
+  crate = linked_jumble(seed, Size(2 + seed % 7), allowance)
+  findings = examine(crate)
+  expect findings.minimum() == model.minimum(crate.pieces, crate)
+  expect findings.animals_drawn() == model.fewest_animals(crate.pieces, [], crate)
+  for grouping in findings.groupings { expect_links_kept(crate, grouping) }
+}
+
+// The seeds are fixed, because the search for groupings may give up on a rare crate.
+test "true links are accepted and kept, and never make more animals than there were" {
+  (animals, percent) = (each(1..=5), each(20, 60, 100))
+  for seed in 0..6 {
+    crate = linked_dig(u64(seed), Size(animals), Size(200 - 30 * seed), percent)
+    findings = examine(crate)
+    expect findings.minimum() <= findings.animals_drawn() <= animals
+    for grouping in findings.groupings { expect_links_kept(crate, grouping) }
+  }
+}
+
 // All that the rules say about a crate, as text.
 fn outline(pieces: [Piece], allowance: Allowance) -> Text {
   var crate = crate_of(pieces)
@@ -70,12 +103,14 @@ fn outline(pieces: [Piece], allowance: Allowance) -> Text {
   findings = examine(crate)
   drawn = findings.groupings.map(
     grouping => grouping.animals
-      .map(animal => animal.parts.map(part => "{part.piece.number}{part.side.name}").join(" "))
+      .map(
+        animal => animal.parts.map(part => "{part.member.piece.number}{part.side.name}").join(" ")
+      )
       .join(",")
   )
   asked = doubts.next_doubt(crate, findings.groupings[0])
     .map(it => "{it.first.number} {it.second.number} {it.kinship.name}")
-  witnesses = findings.witnesses.pieces.map(it => "{it.number}").join(" ")
+  witnesses = findings.witnesses.members.map(it => "{it.piece.number}").join(" ")
   "{witnesses}|{drawn.join(";")}|{asked else ""}|{doubts.count_waiting(crate)}"
 }
 

@@ -2,10 +2,13 @@
 import ./anatomy { Side }
 import ./animal { Animal, Placed }
 import ./clashes { Clashes }
-import ./one_skeleton { fit_one_skeleton }
-import ./piece { Piece }
+import ./meaning { can_share_a_skeleton, could_be_from }
+import ./member { Member }
+import ./piece { are_incompatible }
 import ./proportions { Allowance }
 import ./seating { Seat }
+import ./sets { Sets }
+import ./sides { as_one_set, find_sides }
 
 pub const max_groupings = 6
 
@@ -14,10 +17,24 @@ const variations_tried = 16
 pub data Grouping { animals: List<Animal> }
 
 // Each piece is in the grouping exactly as often as it's in the crate, and nothing else is.
-pub spec fn Grouping.holds_just(self, pieces: [Piece], allowance: Allowance) -> Bool {
-  (every animal in @animals { animal.allowance == allowance }) and every piece: Piece {
-    @animals.sum(animal => animal.parts.count(part => part.piece == piece))
-      == pieces.count(other => other == piece)
+pub spec fn Grouping.holds_just(self, members: [Member], allowance: Allowance) -> Bool {
+  (every animal in @animals { animal.allowance == allowance }) and every member: Member {
+    @animals.sum(animal => animal.parts.count(part => part.member == member))
+      == members.count(other => other == member)
+  }
+}
+
+// Each set is in one animal, and each bone that fits have mended is on one side.
+pub spec fn Grouping.keeps_sets(self) -> Bool {
+  every i, one in @animals {
+    every j, other in @animals {
+      every a in one.parts {
+        every b in other.parts {
+          (a.member.set != b.member.set or i == j)
+            and (a.member.element != b.member.element or a.side == b.side)
+        }
+      }
+    }
   }
 }
 
@@ -25,74 +42,88 @@ pub fn Grouping.animal_of(self, number: Int) -> Size? {
   @animals.find_where(animal => animal.has(number))
 }
 
-// Follows the seats where the animal accepts the piece, and otherwise begins another animal.
-fn assemble(pieces: [Piece], seats: [Seat], allowance: Allowance) -> Grouping {
-  require seats.size == pieces.size
-  spec is_one_skeleton = (every seat in seats { seat.animal == 0 })
-    and fit_one_skeleton(pieces, seats.map(seat => seat.side), allowance)
-  claim result.holds_just(pieces, allowance)
-  claim if is_one_skeleton { result.animals.size <= 1 }
-
-  var animals = List<Animal>()
-  for at, piece in pieces {
-    invariant Grouping { animals }.holds_just(pieces[..at], allowance)
-    invariant if is_one_skeleton {
-      animals.size == min(at, 1) and every animal in animals {
-        animal.parts.size == at and every index, part in animal.parts {
-          part.piece == pieces[index] and part.side == seats[index].side
-        }
-      }
+// With the pieces on these sides, no place on the skeleton is filled twice, pieces that fit share a
+// side, and nothing clashes.
+pub spec fn fit_one_skeleton(members: [Member], sides: [Side], allowance: Allowance) -> Bool {
+  sides.size == members.size and every later, b in members {
+    could_be_from(b.counted, sides[later]) and every earlier in 0..later {
+      can_share_a_skeleton(members[earlier], sides[earlier], b, sides[later])
+        and not are_incompatible(members[earlier].counted, b.counted, allowance)
     }
+  }
+}
 
-    seat = seats[at]
-    placed = Placed(piece, seat.side)
-    is_placed = seat.animal < animals.size and animals[seat.animal].add(placed)
-    if not is_placed { animals.push(Animal(placed, allowance)) }
+// A piece goes to the animal of the first piece in its set, and to the side of the first that it
+// fits, so no seats can part them. It's none if an animal refuses a piece.
+fn assemble(sets: Sets, seats: [Seat]) -> Grouping? {
+  require seats.size == sets.members.size
+  claim if result is some(grouping) {
+    grouping.holds_just(sets.members, sets.allowance) and grouping.keeps_sets()
   }
 
-  Grouping { animals }
+  var animals = Map<Size, Animal>()
+  for member in sets.members {
+    home = seats[member.set].animal
+    placed = Placed(member, seats[member.element].side)
+    if edit animals.get(home) is some(animal) {
+      if not animal.add(placed) { return none }
+    } else {
+      animals[home] = Animal(placed, sets.allowance)
+    }
+  }
+
+  Grouping { animals: animals.values() }
 }
 
 // All the pieces in one animal, or none if that can't be done.
-fn as_one_animal(pieces: [Piece], allowance: Allowance) -> Grouping? {
+fn as_one_animal(sets: Sets) -> Grouping? {
   claim match result {
-    some(grouping) => grouping.holds_just(pieces, allowance) and grouping.animals.size <= 1
-    none => every sides: List<Side> { not fit_one_skeleton(pieces, sides, allowance) }
+    some(grouping) => grouping.holds_just(sets.members, sets.allowance)
+      and grouping.keeps_sets()
+      and grouping.animals.size <= 1
+    none => every sides: List<Side> { not fit_one_skeleton(sets.members, sides, sets.allowance) }
   }
 
-  sides = try one_skeleton.find_sides(pieces, allowance)
-  assemble(pieces, sides.map(side => Seat { animal: 0, side }), allowance)
+  sides = try find_sides(as_one_set(sets.members))
+  assemble(sets, sides.map(side => Seat { animal: 0, side }))
 }
 
 // A few different groupings, all with the fewest animals that the search could manage. `minimum`
 // only tells it when to stop.
-pub fn groupings(pieces: [Piece], allowance: Allowance, minimum: Size) -> List<Grouping> {
+pub fn groupings(sets: Sets, minimum: Size) -> List<Grouping> {
   claim result.size > 0
-  claim every grouping in result { grouping.holds_just(pieces, allowance) }
-  claim every sides: List<Side> {
-    if fit_one_skeleton(pieces, sides, allowance) { result[0].animals.size <= 1 }
+  claim every grouping in result {
+    grouping.holds_just(sets.members, sets.allowance) and grouping.keeps_sets()
   }
 
-  var found = List<Grouping>()
-  for seats in seatings(pieces, allowance, minimum) {
-    found.push(assemble(pieces, seats, allowance))
+  claim every sides: List<Side> {
+    if fit_one_skeleton(sets.members, sides, sets.allowance) { result[0].animals.size <= 1 }
+  }
+
+  var found = seatings(sets, minimum).filter_map(seats => assemble(sets, seats))
+  if found.is_empty() {
+    found.push(assemble(sets, apart(sets)) else panic("a set alone makes an animal"))
   }
 
   // The search may give up, so it isn't trusted to say that one skeleton won't do.
-  if found[0].animals.size > 1 and as_one_animal(pieces, allowance) is some(one) { return [one] }
+  if found[0].animals.size > 1 and as_one_animal(sets) is some(one) { return [one] }
   found
 }
 
-fn seatings(pieces: [Piece], allowance: Allowance, minimum: Size) -> List<List<Seat>> {
-  claim result.size > 0
+// Each set in an animal of its own, which takes no search.
+fn apart(sets: Sets) -> List<Seat> {
+  sides = find_sides(sets.members) else panic("the crate refuses a set that no skeleton can hold")
+  List.filled_by(sides.size, at => Seat { animal: sets.members[at].set, side: sides[at] })
+}
 
-  clashes = Clashes(pieces, allowance)
-  first = tightest_seating(pieces, clashes, minimum)
+fn seatings(sets: Sets, minimum: Size) -> List<List<Seat>> {
+  clashes = Clashes(sets)
+  first = tightest_seating(sets, clashes, minimum)
   animals = count_animals(first)
   var found: List<List<Seat>> = [first]
   for variation in 1..=variations_tried {
     if found.size == max_groupings { break }
-    seats = seating.seat_all(pieces, clashes, animals, u64(variation)) else break
+    seats = seating.seat_all(sets.members, clashes, animals, u64(variation)) else break
 
     // A variation can get by with fewer animals, where the first search had given up on that.
     if count_animals(seats) < count_animals(found[0]) { found.clear() }
@@ -104,11 +135,11 @@ fn seatings(pieces: [Piece], allowance: Allowance, minimum: Size) -> List<List<S
 }
 
 // Starts with room for everything, and takes an animal away until the pieces no longer fit.
-fn tightest_seating(pieces: [Piece], clashes: Clashes, minimum: Size) -> List<Seat> {
-  var best = seating.seat_all(pieces, clashes, pieces.size)
-    else panic("each piece could have its own animal")
+fn tightest_seating(sets: Sets, clashes: Clashes, minimum: Size) -> List<Seat> {
+  members = sets.members
+  var best = seating.seat_all(members, clashes, members.size) else seating.renumbered(apart(sets))
   while count_animals(best) > minimum {
-    best = seating.seat_all(pieces, clashes, count_animals(best) - 1) else break
+    best = seating.seat_all(members, clashes, count_animals(best) - 1) else break
   }
 
   best

@@ -1,13 +1,16 @@
-import ./anatomy { Bone }
-import ./quarry { dig, fossil, jumble }
+import ./anatomy { Bone, Portion }
+import ./link { Link }
+import ./piece { Piece }
+import ./quarry { alone, articulated, dig, fit, fossil, jumble, linked_jumble, sets_of }
 import ./witnesses { Witnesses }
 
-fn found(pieces: [Piece], allowance: Allowance = :usual) -> List<Grouping> {
-  groupings(pieces, allowance, Witnesses.find(pieces, allowance).minimum())
+fn found(pieces: [Piece], allowance: Allowance = :usual, links: [Link] = []) -> List<Grouping> {
+  sets = sets_of(pieces, links, allowance)
+  groupings(sets, Witnesses.find(sets).minimum())
 }
 
 fn numbers(grouping: Grouping) -> List<List<Int>> {
-  grouping.animals.map(animal => animal.parts.map(part => part.piece.number))
+  grouping.animals.map(animal => animal.parts.map(part => part.member.piece.number))
 }
 
 expect found([]).map(numbers) == [[]]
@@ -42,14 +45,14 @@ test "a piece that suits either animal is shown in each" {
 
 test "three femurs of unknown side take two animals, though no two of them clash" {
   pieces = List.filled_by(3, number => fossil(number, :femur, :unknown))
-  expect Witnesses.find(pieces, :usual).minimum() == 1
+  expect Witnesses.find(sets_of(pieces)).minimum() == 1
   expect found(pieces).all(grouping => grouping.animals.size == 2)
 }
 
 // Tries each piece in each animal on each side, and in an animal of its own.
 fn can_fit(pieces: [Piece], animals: [Animal], most: Int, allowance: Allowance) -> Bool {
   [first, ..] = pieces else return true
-  for placed in [Placed(first, :left), Placed(first, :right)] {
+  for placed in [Placed(alone(first), :left), Placed(alone(first), :right)] {
     for index in 0..animals.size {
       var tried = animals.map(animal => animal)
       if tried[index].add(placed) and can_fit(pieces[1..], tried, most, allowance) { return true }
@@ -73,7 +76,7 @@ test "no grouping has fewer animals" (seed: u64, allowance: Allowance) {
   expect not can_fit(pieces, [], count - 1, allowance)
   expect all.all(grouping => grouping.animals.size == count)
     and Set.of(all.map(numbers)).size == all.size
-  expect count >= Witnesses.find(pieces, allowance).minimum()
+  expect count >= Witnesses.find(sets_of(pieces, [], allowance)).minimum()
 }
 
 test "the proved check finds one skeleton just when trying every way does" (
@@ -81,7 +84,7 @@ test "the proved check finds one skeleton just when trying every way does" (
   allowance: Allowance,
 ) {
   pieces = jumble(seed, Size(1 + seed % 6))
-  one = as_one_animal(pieces, allowance)
+  one = as_one_animal(sets_of(pieces, [], allowance))
   expect (one is not none) == can_fit(pieces, [], 1, allowance)
   if one is some(grouping) {
     expect numbers(grouping) == [pieces.map(piece => piece.number)]
@@ -96,7 +99,8 @@ test "a hard crate of three real animals is drawn as three, in every grouping" {
 
 test "when the first search gives up and a variation doesn't, only tight groupings are offered" {
   pieces = dig(2516, 5, 200)
-  expect count_animals(tightest_seating(pieces, Clashes(pieces, :usual), 5)) == 6
+  sets = sets_of(pieces)
+  expect count_animals(tightest_seating(sets, Clashes(sets), 5)) == 6
   expect found(pieces).all(grouping => grouping.animals.size == 5)
 }
 
@@ -115,4 +119,36 @@ test "a large crate is grouped with no piece lost" {
 test "a full crate of unknown sides is grouped in time" {
   pieces = List.filled_by(200, number => fossil(number, :femur, :unknown, :head))
   expect found(pieces)[0].animals.size == 100
+}
+
+test "pieces that fit need one side for both, which can take another animal" {
+  pieces = [
+    fossil(1, :femur, :unknown, :head),
+    fossil(2, :femur, :unknown, :middle_and_tail),
+    fossil(3, :femur, :left, :head),
+    fossil(4, :femur, :right, :tail),
+  ]
+
+  expect found(pieces).map(numbers) == [[[1, 2, 3, 4]]]
+  expect found(pieces, links: [fit(1, 2)]).map(numbers) == [[[1, 2], [3, 4]]]
+}
+
+test "a set that nearly fits each of many animals gets its own" {
+  var pieces = List<Piece>(), links = List<Link>()
+  for _ in 0..40 {
+    pieces.extend([fossil(0, :femur, :left, :head), fossil(0, :femur, :left, :tail)])
+    links.push(fit(pieces.size - 1, pieces.size))
+  }
+
+  // Each of these two has room on the right of any of those, but they need a side each.
+  pieces.append(
+    [Portion.head_and_middle, :middle_and_tail].map(it => fossil(0, :femur, :unknown, it))
+  )
+  links.push(articulated(81, 82))
+  expect found(pieces, links: links).all(grouping => grouping.animals.size == 41)
+}
+
+test "without the search, each set can still have an animal" (seed: u64, allowance: Allowance) {
+  sets = Sets(linked_jumble(seed, Size(1 + seed % 30), allowance))
+  expect assemble(sets, apart(sets))?.animals.size == Set.of(sets.members.map(it => it.set)).size
 }

@@ -1,4 +1,5 @@
-// The rules for links, written slowly and plainly from the ticket's words, to check the code against.
+// The rules for links, written slowly and plainly from the ticket's words, to check the code
+// against.
 import ./anatomy { Side, Zone }
 import ./crate { Crate }
 import ./link { Link }
@@ -82,4 +83,29 @@ pub fn clash(a: Piece, b: Piece, crate: Crate) -> Bool {
   one = set_of(a, crate).map(piece => counted(piece, crate))
   other = set_of(b, crate).map(piece => counted(piece, crate))
   one.any(x => other.any(y => are_incompatible(x, y, crate.allowance)))
+}
+
+// The most pieces that all clash with each other.
+pub fn minimum(pieces: [Piece], crate: Crate) -> Int {
+  [first, ..] = pieces else return 0
+  clashing = pieces[1..].filter(other => clash(first, other, crate))
+  max(1 + minimum(clashing, crate), minimum(pieces[1..], crate))
+}
+
+// Tries the set of each piece that's left in each of these animals, and in one of its own.
+pub fn fewest_animals(left: [Piece], animals: [List<Piece>], crate: Crate) -> Int {
+  [first, ..] = left else return animals.size
+  set = set_of(first, crate)
+  rest = left.filter(piece => not set.has(piece))
+  var fewest = fewest_animals(rest, animals + [set], crate)
+  for index, animal in animals {
+    if animal.any(piece => clash(piece, first, crate)) { continue }
+    var tried = animals.map(it => it)
+    tried[index].extend(set)
+    if go_on_one_skeleton(tried[index], crate.links) {
+      fewest = min(fewest, fewest_animals(rest, tried, crate))
+    }
+  }
+
+  fewest
 }

@@ -3,12 +3,18 @@ import random
 import ./anatomy { Bone, Maturity, Portion, Side }
 import ./crate { Crate }
 import ./link { Link }
+import ./member { Member }
 import ./piece { Piece }
 import ./proportions { Allowance, Millimeters }
 import ./sets { Sets }
 
 pub fn fossil(number: Int, bone: Bone, side: Side, portion: Portion = :whole) -> Piece {
   Piece { number, bone, side, portion }
+}
+
+// A piece with no links.
+pub fn alone(piece: Piece) -> Member {
+  Member { piece, counted: piece, set: Size(piece.number), element: Size(piece.number) }
 }
 
 pub fn fit(first: Int, second: Int) -> Link { Link { first, second, bond: :fit } }
@@ -71,9 +77,13 @@ pub fn random_links(seed: u64, pieces: [Piece], tries: Size) -> List<Link> {
 
 // A jumble with whichever random links it accepts. Half have only femurs, which fit more often.
 pub fn linked_jumble(seed: u64, count: Size, allowance: Allowance) -> Crate {
-  var crate = crate_of(if seed / 16 % 2 == 0 { jumble(seed, count) } else { jumble(seed, count, [:femur]) })
+  var crate =
+    crate_of(if seed / 16 % 2 == 0 { jumble(seed, count) } else { jumble(seed, count, [:femur]) })
   crate.allowance = allowance
-  for link in random_links(seed, crate.pieces, Size(seed / 32 % 3) * count / 2 + 1) { _ = crate.link(link) }
+  for link in random_links(seed, crate.pieces, Size(seed / 32 % 3) * count / 2 + 1) {
+    _ = crate.link(link)
+  }
+
   crate
 }
 
@@ -87,16 +97,42 @@ const ways_to_break: List<List<Portion>> = [
 
 // Up to `count` pieces from this many real animals, truthfully described, with some facts unknown.
 pub fn dig(seed: u64, animals: Size, count: Size) -> List<Piece> {
-  var rng = random.new(seed), pieces = List<Piece>()
-  for _ in 0..animals { pieces.append(broken_skeleton(edit rng)) }
-  rng.shuffle(edit pieces)
-  List.filled_by(min(count, pieces.size), at => Piece { ..pieces[at], number: at + 1 })
+  excavate(seed, animals, count).map(find => find.piece)
 }
 
-fn broken_skeleton(edit rng: random.Rng) -> List<Piece> {
+// The same as a crate, in which about this percentage of the pieces have been given a true link.
+pub fn linked_dig(seed: u64, animals: Size, count: Size, percent: Int) -> Crate {
+  finds = excavate(seed, animals, count)
+  var rng = random.new(~seed), links = List<Link>()
+  for at, find in finds {
+    kin = finds[..at].filter(other => other.animal == find.animal)
+    if kin.is_empty() or rng.below(100) >= percent { continue }
+    mate = kin.first_where(other => other.piece.bone == find.piece.bone and other.side == find.side)
+    links.push(match mate {
+      some(other) => fit(other.piece.number, find.piece.number)
+      none => articulated(kin[rng.below(kin.size)].piece.number, find.piece.number)
+    })
+  }
+
+  crate_of(finds.map(find => find.piece), links)
+}
+
+// A piece, and where it really came from.
+data Find { piece: Piece, animal: Size, side: Side }
+
+fn excavate(seed: u64, animals: Size, count: Size) -> List<Find> {
+  var rng = random.new(seed), finds = List<Find>()
+  for animal in 0..animals { finds.append(broken_skeleton(animal, edit rng)) }
+  rng.shuffle(edit finds)
+  finds.truncate(count)
+  for at in 0..finds.size { finds[at].piece.number = at + 1 }
+  finds
+}
+
+fn broken_skeleton(animal: Size, edit rng: random.Rng) -> List<Find> {
   percent_of_table = 45 + rng.below(70)
   stage = rng.below(3)
-  var pieces = List<Piece>()
+  var finds = List<Find>()
   for bone in Bone.all {
     for side in [Side.left, :right, :midline].filter(it => bone.can_be(it)) {
       for portion in ways_to_break[rng.below(ways_to_break.size)] {
@@ -108,10 +144,10 @@ fn broken_skeleton(edit rng: random.Rng) -> List<Piece> {
           made.measurement = :taken(Millimeters((usual * percent_of_table + 50) / 100))
         }
 
-        pieces.push(made)
+        finds.push(Find { piece: made, animal, side })
       }
     }
   }
 
-  pieces
+  finds
 }

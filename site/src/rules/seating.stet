@@ -3,7 +3,7 @@
 import random
 import ./anatomy { Bone, Side }
 import ./clashes { Clashes }
-import ./piece { Piece }
+import ./member { Member }
 
 // An early mistake may not show until many other bones are seated, and backing up through them all
 // takes too long. So after this many wrong turns, the search starts again with what it has learned.
@@ -16,7 +16,7 @@ const max_starts = 100
 pub data Seat { animal: Size, side: Side }
 
 type Search {
-  pieces: [Piece],
+  members: [Member],
   clashes: read Clashes,
   animals: Size,
   shuffler: random.Rng?,
@@ -35,21 +35,21 @@ type Search {
 // Gives each piece a seat, or returns none if no way was found. With variation 0 the fullest
 // animals are tried first, and each other number tries them in a different order.
 pub fn seat_all(
-  pieces: [Piece],
+  members: [Member],
   clashes: Clashes,
   animals: Size,
   variation: u64 = 0,
 ) -> List<Seat>? {
   var search = Search {
-    pieces,
+    members,
     clashes,
     animals,
     shuffler: if variation == 0 { none } else { random.new(variation) },
-    seats: List.filled(pieces.size, none),
-    objections: List.filled(pieces.size * animals * 2, 0),
-    open_counts: pieces.map(piece => Int(animals * possible_sides(piece).size)),
+    seats: List.filled(members.size, none),
+    objections: List.filled(members.size * animals * 2, 0),
+    open_counts: members.map(member => Int(animals * possible_sides(member).size)),
     piece_counts: List.filled(animals, 0),
-    dead_ends: List.filled(pieces.size, 0),
+    dead_ends: List.filled(members.size, 0),
   }
 
   for _ in 0..max_starts {
@@ -65,8 +65,8 @@ pub fn seat_all(
 
 const every_side: List<Side> = [:left, :right, :midline]
 
-fn possible_sides(piece: Piece) -> [Side] {
-  match piece.side {
+fn possible_sides(member: Member) -> [Side] {
+  match member.counted.side {
     :left => every_side[..1]
     :right => every_side[1..2]
     :unknown => every_side[..2]
@@ -81,7 +81,8 @@ fn Search.cell(self, position: Size, seat: Seat) -> Size {
 fn Search.seat_the_rest(edit self, animals_begun: Size) -> Bool {
   position = @hardest_piece() else return true
   if @open_counts[position] == 0 { @dead_ends[position] += 1 }
-  for seat in @seats_to_try(position, animals_begun) {
+  seats = @seats_to_try(position, animals_begun)
+  for seat in seats {
     @seats[position] = seat
     @piece_counts[seat.animal] += 1
     @count_objections(position, seat, 1)
@@ -90,11 +91,17 @@ fn Search.seat_the_rest(edit self, animals_begun: Size) -> Bool {
     @count_objections(position, seat, -1)
     @piece_counts[seat.animal] -= 1
     @seats[position] = none
-    @wrong_turns += 1
+
+    // A linked piece with one seat only followed its set, and a large set would use up every turn.
+    if seats.size > 1 or not @is_linked(position) { @wrong_turns += 1 }
     if @wrong_turns > max_wrong_turns { return false }
   }
 
   false
+}
+
+fn Search.is_linked(self, position: Size) -> Bool {
+  @members.count(other => other.set == @members[position].set) > 1
 }
 
 // The unseated piece with the fewest seats left, since a dead end is cheapest if it's met early.
@@ -116,7 +123,7 @@ fn Search.hardest_piece(self) -> Size? {
 fn Search.seats_to_try(edit self, position: Size, animals_begun: Size) -> List<Seat> {
   var open = List<Seat>()
   for animal in 0..min(animals_begun + 1, @animals) {
-    for side in possible_sides(@pieces[position]) {
+    for side in possible_sides(@members[position]) {
       seat = Seat { animal, side }
       if @objections[@cell(position, seat)] == 0 { open.push(seat) }
     }
@@ -128,14 +135,14 @@ fn Search.seats_to_try(edit self, position: Size, animals_begun: Size) -> List<S
     open.sort_by(seat => -@piece_counts[seat.animal])
   }
 
-  beside_same_bone = @seats_holding(@pieces[position].bone)
+  beside_same_bone = @seats_holding(@members[position].piece.bone)
   open.sorted_by(seat => (seat.animal == animals_begun, not beside_same_bone.has(seat)))
 }
 
 fn Search.seats_holding(self, bone: Bone) -> List<Seat> {
   var found = List<Seat>()
   for position, taken in @seats {
-    if taken is some(seat) and @pieces[position].bone == bone { found.push(seat) }
+    if taken is some(seat) and @members[position].piece.bone == bone { found.push(seat) }
   }
 
   found
@@ -143,25 +150,34 @@ fn Search.seats_holding(self, bone: Bone) -> List<Seat> {
 
 // Adds this piece's objections to the unseated pieces' seats, or with -1 takes them back.
 fn Search.count_objections(edit self, position: Size, taken: Seat, change: Int) {
-  piece = @pieces[position]
-  for other, rival in @pieces {
+  member = @members[position]
+  for other, rival in @members {
     if @seats[other] is not none { continue }
-    overlaps = rival.bone == piece.bone and rival.portion.overlaps(piece.portion)
+    overlaps = rival.piece.bone == member.piece.bone
+      and rival.piece.portion.overlaps(member.piece.portion)
     for side in possible_sides(rival) {
-      if not @clashes.between(position, other) and not (overlaps and side == taken.side) {
-        continue
+      is_in_the_way = if side == taken.side { overlaps } else { rival.element == member.element }
+      if is_in_the_way or @clashes.between(position, other) {
+        @object(other, Seat { ..taken, side }, change)
       }
 
-      cell = @cell(other, Seat { ..taken, side })
-      if @objections[cell] == 0 { @open_counts[other] -= 1 }
-      @objections[cell] += change
-      if @objections[cell] == 0 { @open_counts[other] += 1 }
+      if rival.set != member.set { continue }
+      for animal in 0..@animals {
+        if animal != taken.animal { @object(other, Seat { animal, side }, change) }
+      }
     }
   }
 }
 
+fn Search.object(edit self, position: Size, seat: Seat, change: Int) {
+  cell = @cell(position, seat)
+  if @objections[cell] == 0 { @open_counts[position] -= 1 }
+  @objections[cell] += change
+  if @objections[cell] == 0 { @open_counts[position] += 1 }
+}
+
 // Numbers the animals in the order of their first pieces, so that one grouping has one spelling.
-fn renumbered(seats: [Seat]) -> List<Seat> {
+pub fn renumbered(seats: [Seat]) -> List<Seat> {
   var numbers = Map<Size, Size>(), result = List<Seat>()
   for seat in seats {
     next = numbers.size

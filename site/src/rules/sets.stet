@@ -27,7 +27,16 @@ pub type Sets {
   clashing: List<List<Bool>>,
 }
 
+pub spec fn Sets.are_of(self, crate: Crate) -> Bool {
+  @links == crate.links
+    and @allowance == crate.allowance
+    and @members.size == crate.pieces.size
+    and every at, member in @members { member.piece == crate.pieces[at] }
+}
+
 pub fn Sets.new(crate: Crate) -> Sets {
+  claim result.are_of(crate)
+
   allowance = crate.allowance
   entered = as_entered(crate.pieces, crate.links)
   disagreements = find_disagreements(entered, allowance)
@@ -105,7 +114,7 @@ pub fn Sets.clash(self, a: Member, b: Member) -> Bool {
 
 // The piece of each set that really clashes. Those are the two themselves, if they do.
 pub fn Sets.cause(self, a: Member, b: Member) -> (Member, Member)? {
-  claim if @members.has(a) and @members.has(b) { (result is some(_)) == @clash(a, b) }
+  claim if @members.has(a) and @members.has(b) { (result is not none) == @clash(a, b) }
   claim if result is some((x, y)) {
     x.set == a.set and y.set == b.set and are_incompatible(x.counted, y.counted, @allowance)
   }

@@ -4,7 +4,9 @@ import ./anatomy { Maturity, Side }
 import ./crate { Crate }
 import ./findings { examine }
 import ./meaning { are_parts_of_a_bone, could_be_from, share_a_zone }
-import ./one_skeleton { fit_one_skeleton }
+import ./grouping { fit_one_skeleton }
+import ./link { Link }
+import ./member { Member }
 import ./piece { Piece, are_incompatible, clash }
 import ./proportions { Allowance }
 import ./witnesses { fewer_animals_cannot_do }
@@ -83,87 +85,73 @@ spec fn suits_only_longer(piece: Piece, millimeters_long: Int, allowance: Allowa
     >= millimeters_long * proportions.reference(piece.bone, piece.dimension())
 }
 
-// If a crate was truthfully described, the minimum is never more than the number of animals that
-// really went into it, however their bones broke.
-pub proof fn minimum_never_overcounts(
+// Each piece came from the animal and the side that are given for its number.
+spec fn is_truthful(
   crate: Crate,
   carcasses: [Carcass],
-  owner: fn(Piece) -> Int,
-  side: fn(Piece) -> Side,
-) {
-  require every piece in crate.pieces {
-    0 <= owner(piece) < carcasses.size
-      and came_from(piece, carcasses[owner(piece)], side(piece), crate.allowance)
+  owner: fn(Int) -> Int,
+  side: fn(Int) -> Side,
+) -> Bool {
+  are_described = every piece in crate.pieces {
+    0 <= owner(piece.number) < carcasses.size
+      and came_from(piece, carcasses[owner(piece.number)], side(piece.number), crate.allowance)
   }
 
-  // One zone of one real bone can't be in two pieces.
-  require every a in crate.pieces {
-    every b in crate.pieces {
+  are_described and are_real(crate.pieces, owner, side) and are_true(crate.links, owner, side)
+}
+
+// One zone of one real bone can't be in two pieces.
+spec fn are_real(pieces: [Piece], owner: fn(Int) -> Int, side: fn(Int) -> Side) -> Bool {
+  every a in pieces {
+    every b in pieces {
       a.number == b.number
-        or owner(a) != owner(b)
+        or owner(a.number) != owner(b.number)
         or a.bone != b.bone
-        or side(a) != side(b)
+        or side(a.number) != side(b.number)
         or not share_a_zone(a, b)
     }
   }
+}
 
+// Linked pieces really are from one animal, and those that fit from one side of it.
+spec fn are_true(links: [Link], owner: fn(Int) -> Int, side: fn(Int) -> Side) -> Bool {
+  every link in links {
+    owner(link.first) == owner(link.second)
+      and if link.bond == :fit { side(link.first) == side(link.second) }
+  }
+}
+
+// If a crate was truthfully described and linked, the minimum is never more than the number of
+// animals that really went into it, however their bones broke.
+pub proof fn minimum_never_overcounts(
+  crate: Crate,
+  carcasses: [Carcass],
+  owner: fn(Int) -> Int,
+  side: fn(Int) -> Side,
+) {
+  require is_truthful(crate, carcasses, owner, side)
   claim if examine(crate) returns findings { findings.minimum() <= carcasses.size }
 
   if examine(crate) returns findings {
-    prove every a in crate.pieces {
-      every b in crate.pieces {
-        a.number == b.number or owner(a) != owner(b) or not are_incompatible(a, b, crate.allowance)
-      }
-    } by {
-      if a.number != b.number and owner(a) == owner(b) {
-        one_animal_never_clashes(a, side(a), b, side(b), carcasses[owner(a)], crate.allowance)
-      }
-    }
-
     fewer_animals_cannot_do(findings.witnesses, owner, carcasses.size)
   }
 }
 
-// If a crate really holds one animal, and was truthfully described, then one animal is advised.
-pub proof fn one_animal_is_advised(crate: Crate, carcass: Carcass, sides: List<Side>) {
-  spec pieces = crate.pieces
-
-  require sides.size == pieces.size > 0
-  require every at, piece in pieces {
-    could_be_from(piece, sides[at]) and came_from(piece, carcass, sides[at], crate.allowance)
-  }
-
-  // One zone of one real bone can't be in two pieces.
-  require every j, b in pieces {
-    every i in 0..j {
-      pieces[i].bone != b.bone or sides[i] != sides[j] or not share_a_zone(pieces[i], b)
-    }
-  }
-
+// If a crate really holds one animal, and was truthfully described and linked, then one animal is
+// advised.
+pub proof fn one_animal_is_advised(crate: Crate, carcass: Carcass, side: fn(Int) -> Side) {
+  require crate.pieces.size > 0 and is_truthful(crate, [carcass], _ => 0, side)
+  require every piece in crate.pieces { could_be_from(piece, side(piece.number)) }
   claim if examine(crate) returns findings { findings.verdict() == :one_animal }
-
-  prove every j, b in pieces {
-    every i in 0..j { not are_incompatible(pieces[i], b, crate.allowance) }
-  } by {
-    one_animal_never_clashes(pieces[i], sides[i], b, sides[j], carcass, crate.allowance)
-  }
-
-  // So the real sides are one way to fit them all, and `examine` misses none.
-  prove fit_one_skeleton(pieces, sides, crate.allowance)
 }
 
 // Being two ends of one bone is never held against two fragments, even if they aren't from one.
-// Unless their sizes or maturities clash, they're advised as one animal.
+// Unless their sizes or maturities clash, they're advised as one animal, and so they are if they're
+// linked.
 pub proof fn two_ends_are_one_animal(crate: Crate, a: Piece, b: Piece) {
   require crate.pieces == [a, b] and are_parts_of_a_bone(a, b)
-  require clash(a, b, crate.allowance) is not some(:size | :maturity)
+  require clash(a, b, crate.allowance) is not some(:size | :maturity) or not crate.links.is_empty()
   claim if examine(crate) returns findings { findings.verdict() == :one_animal }
-
-  prove every side: Side {
-    if could_be_from(a, side) and could_be_from(b, side) {
-      fit_one_skeleton(crate.pieces, [side, side], crate.allowance)
-    }
-  }
 }
 
 // The model isn't so strict that nothing meets it. These are the two ends of one real femur.

@@ -7,8 +7,7 @@ const max_steps = 5000
 
 type Search { chosen: List<Size> = [], best: List<Size> = [], steps: Int = 0 }
 
-pub fn largest_clashing_set(clashes: Clashes) -> List<Size> {
-  var candidates = List.filled_by(clashes.size, position => Size(position))
+pub fn largest_clashing_set(clashes: Clashes, take candidates: List<Size>) -> List<Size> {
   candidates.sort_by(position => -clashes.count_for(position))
   var search = Search {}
   search.extend(clashes, candidates)

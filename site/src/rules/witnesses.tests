@@ -1,9 +1,12 @@
 import ./anatomy { Bone }
 import ./grouping
-import ./quarry { dig, fossil, jumble }
+import ./link { Link }
+import ./piece { Piece }
+import ./proportions { Allowance }
+import ./quarry { articulated, dig, fit, fossil, jumble, sets_of }
 
-fn numbers(pieces: [Piece]) -> List<Int> {
-  Witnesses.find(pieces, :usual).pieces.map(witness => witness.number)
+fn numbers(pieces: [Piece], links: [Link] = []) -> List<Int> {
+  Witnesses.find(sets_of(pieces, links)).members.map(witness => witness.piece.number)
 }
 
 expect numbers([]) == []
@@ -36,7 +39,8 @@ fn plain_minimum(pieces: [Piece], allowance: Allowance) -> Int {
 
 test "no larger set of incompatible pieces exists" (seed: u64, allowance: Allowance) {
   pieces = jumble(seed, Size(seed % 25))
-  expect Witnesses.find(pieces, allowance).minimum() == plain_minimum(pieces, allowance)
+  expect Witnesses.find(sets_of(pieces, [], allowance)).minimum()
+    == plain_minimum(pieces, allowance)
 }
 
 // These were picked from many thousands, because the search meets their best sets late: at steps
@@ -44,19 +48,30 @@ test "no larger set of incompatible pieces exists" (seed: u64, allowance: Allowa
 test "a hard crate of ordinary size gets its highest minimum" {
   pieces = each(jumble(18819, 50, Bone.all), jumble(333, 60, Bone.all))
   expect plain_minimum(pieces, :tight) == 6
-  expect Witnesses.find(pieces, :tight).minimum() == 6
+  expect Witnesses.find(sets_of(pieces, [], :tight)).minimum() == 6
 }
 
 test "a hard full crate gets its highest minimum" {
   pieces = dig(7333, 40, 200)
-  expect Witnesses.find(pieces, :tight).minimum() == 12
+  expect Witnesses.find(sets_of(pieces, [], :tight)).minimum() == 12
 
   // There's no higher one, since twelve animals can hold it all.
-  expect grouping.groupings(pieces, :tight, 12)[0].animals.size == 12
+  expect grouping.groupings(sets_of(pieces, [], :tight), 12)[0].animals.size == 12
 }
 
 test "forty-six left femurs in a full crate are found" {
   femurs = List.filled_by(46, index => fossil(1000 + index, :femur, :left))
   others = jumble(7, 150, Bone.all.filter(bone => bone != :femur))
   expect numbers(others + femurs).size == 46
+}
+
+test "a set is stood for by the piece that really clashes" {
+  pieces = [
+    fossil(1, :tibia, :left, :head),
+    fossil(2, :tibia, :unknown, :middle_and_tail),
+    fossil(3, :sacrum, :midline),
+    fossil(4, :tibia, :left, :tail),
+  ]
+
+  expect numbers(pieces, [fit(1, 2), articulated(3, 4)]) == [2, 4]
 }

@@ -1,7 +1,8 @@
 // The case for the minimum, pair by pair, so that it can be checked at the bench.
 import ../advice
 import ../bench
-import ../rules/piece { Piece, clash }
+import ../explanation { explain }
+import ../rules/member { Member }
 import ../words { tag }
 import ./chip { Chip }
 import ./skeleton { BonePicture }
@@ -10,7 +11,7 @@ const pairs_at_a_time = 15
 
 pub view Evidence() {
   var limit = pairs_at_a_time
-  live witnesses = bench.findings.witnesses.pieces
+  live witnesses = bench.findings.witnesses.members
   live pair_count = @witnesses.size * (@witnesses.size - 1) / 2
 
   <article class="card stack">
@@ -20,7 +21,7 @@ pub view Evidence() {
     } else {
       <h3>"{@witnesses.size} bones that can't share an animal"</h3>
       <ul class="witnesses">
-        for piece in @witnesses {
+        for piece in @witnesses.map(it => it.piece) {
           <li class={bench.color_of(piece.number)}>
             <BonePicture bone={piece.bone} portion={piece.portion}/>
             <Chip piece={piece}/>
@@ -28,7 +29,7 @@ pub view Evidence() {
         }
       </ul>
       <ul class="list" id="pairs">
-        for (a, b) in advice.pairs(@witnesses, @limit) key (a.number, b.number) {
+        for (a, b) in advice.pairs(@witnesses, @limit) key (a.piece.number, b.piece.number) {
           <Reason a={a} b={b}/>
         }
       </ul>
@@ -40,15 +41,14 @@ pub view Evidence() {
 }
 
 // Draws nothing if the two don't clash.
-pub view Reason(a: Piece, b: Piece) {
-  kind = clash(a, b, bench.crate.allowance) else return
-  why = advice.reason(a, b, bench.crate.allowance) else panic("every clash has a reason")
+pub view Reason(a: Member, b: Member) {
+  why = explain(a, b, bench.sets) else return
 
   <li>
     <div>
-      <strong>"{tag(a)} and {tag(b)}"</strong>
-      <small>{why}</small>
+      <strong>"{tag(a.piece)} and {tag(b.piece)}"</strong>
+      <small>{why.text}</small>
     </div>
-    <span class="badge">{kind.label}</span>
+    <span class="badge">{why.kind.label}</span>
   </li>
 }

@@ -52,7 +52,7 @@ view AnimalCard(index: Size, animal: Animal) {
     <Zoomable label="{words.animal_name(index)}, to zoom in on">
       <Skeleton parts={animal.parts} label="The skeleton of {words.animal_name(index)}"/>
     </Zoomable>
-    <Chips pieces={animal.parts.map(part => part.piece)}/>
+    <Chips pieces={animal.parts.map(part => part.member.piece)}/>
     if animal.parts.any(part => part.is_guess()) {
       <small class="muted">
         "A dashed bone is of unknown side, and is drawn where there's room."

@@ -4,7 +4,7 @@ import widgets/dialog
 import widgets/toasts
 import ../attention
 import ../bench
-import ../rules/piece { Piece, are_incompatible, could_join }
+import ../rules/piece { Piece, could_join }
 import ../words { capitalized, tag }
 import ./chip { Chips }
 import ./correction { Correction }
@@ -69,10 +69,11 @@ view Relations(piece: Piece) {
   allowance = bench.crate.allowance
   others = bench.crate.pieces.filter(other => other.number != piece.number)
   joins = others.filter(other => could_join(piece, other, allowance))
-  rivals = others.filter(other => are_incompatible(piece, other, allowance))
+  member = bench.sets.member(piece.number)
+  rivals = bench.sets.members.filter(other => bench.sets.clash(member, other))
 
   <h3>"Where it could go"</h3>
-  <p id="homes">{advice.homes(piece, bench.grouping)}</p>
+  <p id="homes">{advice.homes(member, bench.sets, bench.grouping)}</p>
   if not joins.is_empty() {
     <h3>"It could be one bone with"</h3>
     <Chips id="joins" pieces={joins}/>
@@ -85,6 +86,6 @@ view Relations(piece: Piece) {
     }
   </h3>
   <ul class="list" id="rivals">
-    for rival in rivals { <Reason a={piece} b={rival}/> }
+    for rival in rivals key rival.piece.number { <Reason a={member} b={rival}/> }
   </ul>
 }

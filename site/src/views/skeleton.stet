@@ -45,8 +45,8 @@ pub view Skeleton(parts: [Placed], label: Str) {
     for index, slot in pose.slots key index {
       <g transform={slot.transform()} data-bone={slot.bone.name} data-side={slot.side.name}>
         <path class="missing" d={shapes.outline(slot.bone)}/>
-        for part in parts key part.piece.number {
-          if part.piece.bone != slot.bone or part.side != slot.side { continue }
+        for part in parts key part.member.piece.number {
+          if part.member.piece.bone != slot.bone or part.side != slot.side { continue }
           <PlacedFragment part={part}/>
         }
       </g>
@@ -56,14 +56,14 @@ pub view Skeleton(parts: [Placed], label: Str) {
 
 // The keyboard reaches the same sheet by the piece's chip, under the drawing.
 view PlacedFragment(part: Placed) {
-  number = part.piece.number
+  number = part.member.piece.number
 
   <Fragment
-    bone={part.piece.bone}
-    portion={part.piece.portion}
+    bone={part.member.piece.bone}
+    portion={part.member.piece.portion}
     role="presentation"
     data-number={number}
-    data-tip="No. {number}: {words.piece_name(part.piece)}"
+    data-tip="No. {number}: {words.piece_name(part.member.piece)}"
     class.guess={part.is_guess()}
     class.pointed={attention.pointed == number}
     on.click={attention.open(number)}

@@ -32,7 +32,7 @@ pub view Verdict() {
             "No two of these can share an animal:"
           }
         </small>
-        <Chips id="witnesses" pieces={@findings.witnesses.pieces}/>
+        <Chips id="witnesses" pieces={@findings.witnesses.members.map(it => it.piece)}/>
       </div>
     }
   </section>
