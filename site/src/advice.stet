@@ -4,8 +4,8 @@ import ./rules/findings { Findings }
 import ./rules/grouping { Grouping }
 import ./rules/member { Member }
 import ./rules/piece { Piece, clash }
-import ./rules/proportions { Allowance, Lengths }
-import ./rules/sets { Sets }
+import ./rules/proportions { Allowance }
+import ./rules/sets { Disagreement, Sets }
 import ./words { tag }
 
 pub fn headline(findings: Findings) -> Text {
@@ -63,15 +63,9 @@ fn what_is_shared(a: Piece, b: Piece, names: Str?) -> Text {
   "{names.map(it => "{it} both") else "Both"} have the {thirds} of the {words.bone_name(a)}"
 }
 
-// What came of measuring a doubtful pair.
-pub fn comparison(a: Piece, b: Piece, allowance: Allowance) -> Text {
-  if reason(a, b, allowance) is some(why) { return "They don't match. {why}" }
-  if a.body_lengths(allowance) is some(one) and b.body_lengths(allowance) is some(other) {
-    shared = Lengths { low: max(one.low, other.low), high: min(one.high, other.high) }
-    return "{tag(a)} and {tag(b)} agree. Both suit an animal of {words.range(shared)}."
-  }
-
-  "{tag(a)} and {tag(b)} can't be compared without both sizes, so they may still go together."
+// What a set's disagreement means for the count, and which pair to look at.
+pub fn warning(it: Disagreement) -> Text {
+  "The {it.aspect.plural} of {tag(it.first)} and {tag(it.second)} disagree, though links put them in one animal. Check them again. Meanwhile all the {it.aspect.plural} in their set are left out."
 }
 
 // Which animal a piece is drawn in, and which others could take its set as they stand.

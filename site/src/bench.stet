@@ -22,8 +22,8 @@ live contents = without_name(@crate)
 
 pub live findings = examine(@contents)
 pub live sets = @findings.sets()
-pub live doubt = doubts.next_doubt(@contents, @findings.groupings[0])
-pub live waiting = doubts.count_waiting(@contents)
+pub live doubt = doubts.next_doubt(@sets, @findings.groupings[0])
+pub live waiting = doubts.count_waiting(@sets)
 
 fn without_name(take unnamed: Crate) -> Crate {
   unnamed.name = ""

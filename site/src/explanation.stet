@@ -3,6 +3,7 @@ import ./advice
 import ./rules/link { Link, fits, route }
 import ./rules/member { Member }
 import ./rules/piece { Clash, clash }
+import ./rules/proportions { Lengths }
 import ./rules/sets { Sets }
 import ./words { tag }
 
@@ -33,6 +34,25 @@ pub fn explain(a: Member, b: Member, sets: Sets) -> Explanation? {
   }
 
   Explanation { kind, text: sentences.join(" ") }
+}
+
+// What came of measuring a doubtful pair.
+pub fn comparison(a: Member, b: Member, sets: Sets) -> Text {
+  if explain(a, b, sets) is some(why) { return "They don't match. {why.text}" }
+
+  both = "{tag(a.piece)} and {tag(b.piece)}"
+  left_out = sets.disagreements.filter(it => it.aspect == :size and [a.set, b.set].has(it.set))
+  if not left_out.is_empty() {
+    return "{both} can't be compared. {left_out.map(advice.warning).join(" ")}"
+  }
+
+  if a.counted.body_lengths(sets.allowance) is some(one)
+      and b.counted.body_lengths(sets.allowance) is some(other) {
+    shared = Lengths { low: max(one.low, other.low), high: min(one.high, other.high) }
+    return "{both} agree. Both suit an animal of {words.range(shared)}."
+  }
+
+  "{both} can't be compared without both sizes, so they may still go together."
 }
 
 // Where a piece of unknown side gets the one that it counts as, if it has one.

@@ -2,13 +2,14 @@
 import json
 import test_tabs { BrowserTab, css, open_blank_tab }
 import ./rules/crate { Crate }
+import ./rules/link { Link }
 import ./rules/piece { Piece }
 import ./rules/quarry { crate_of }
 
 // Opens the page with these pieces saved, numbered from 1.
-pub fn open_with(pieces: [Piece]) -> BrowserTab {
+pub fn open_with(pieces: [Piece], links: [Link] = []) -> BrowserTab {
   tab = open_blank_tab()
-  tab.store(:local, "crate", json.encode(crate_of(pieces)))
+  tab.store(:local, "crate", json.encode(crate_of(pieces, links)))
   tab.visit("/")
   tab
 }

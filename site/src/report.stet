@@ -6,6 +6,7 @@ import ./rules/doubts
 import ./rules/findings { Findings }
 import ./rules/grouping { Grouping }
 import ./rules/piece { Piece }
+import ./rules/sets { Sets }
 import ./words { tag }
 
 pub fn title(crate: Crate) -> Str {
@@ -24,7 +25,7 @@ pub fn write(crate: Crate, findings: Findings, grouping: Grouping) -> Text {
     paragraphs.push(section(heading, animal.parts.map(part => describe(part.member.piece))))
   }
 
-  paragraphs.push(caveats(crate))
+  paragraphs.push(caveats(findings.sets()))
   paragraphs.join("\n\n") + "\n"
 }
 
@@ -39,9 +40,9 @@ fn evidence(findings: Findings) -> Text {
   section("The minimum of {findings.minimum()} rests on:", lines)
 }
 
-fn caveats(crate: Crate) -> Text {
-  waiting = doubts.count_waiting(crate)
-  "Sizes come from a sample table of proportions. {words.allowance_summary(crate.allowance)} Doubtful pieces still to measure: {waiting}."
+fn caveats(sets: Sets) -> Text {
+  waiting = doubts.count_waiting(sets)
+  "Sizes come from a sample table of proportions. {words.allowance_summary(sets.allowance)} Doubtful pieces still to measure: {waiting}."
 }
 
 fn describe(piece: Piece) -> Text {

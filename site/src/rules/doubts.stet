@@ -1,9 +1,10 @@
 // Chooses the pair of pieces that the interview asks to have measured next.
-import ./crate { Crate }
 import ./grouping { Grouping }
 import ./meaning { are_parts_of_a_bone }
-import ./piece { Piece, are_incompatible, clashes_go_both_ways, could_join }
+import ./member { Member }
+import ./piece { Piece, are_incompatible, clashes_go_both_ways }
 import ./proportions { Allowance, Millimeters, max_millimeters }
+import ./sets { Sets }
 
 // Why a pair is worth asking about, with the best reason first.
 pub type Kinship = one_bone | left_and_right | one_skeleton
@@ -51,47 +52,49 @@ pub proof fn doubts_ignore_preservation(a: Piece, b: Piece, one: Allowance, othe
   claim is_doubtful(a, b, one) == is_doubtful(a, b, other)
 }
 
+// The links don't settle the pair, and some readings would. A piece whose set's sizes are left out
+// counts as one that can't be measured.
+spec fn is_open(a: Member, b: Member, sets: Sets) -> Bool {
+  a.set != b.set
+    and not sets.clash(a, b)
+    and could_be_told_apart(a.counted, b.counted, sets.allowance)
+}
+
+fn is_worth_asking(a: Member, b: Member, sets: Sets) -> Bool {
+  a.set != b.set and not sets.clash(a, b) and is_doubtful(a.counted, b.counted, sets.allowance)
+}
+
 // No reading could make a new clash among the first `count` pieces.
-spec fn are_settled(pieces: [Piece], count: Int, allowance: Allowance) -> Bool {
+spec fn are_settled(sets: Sets, count: Int) -> Bool {
   every j in 0..count {
-    every i in 0..j { not could_be_told_apart(pieces[i], pieces[j], allowance) }
+    every i in 0..j { not is_open(sets.members[i], sets.members[j], sets) }
   }
 }
 
 // `grouping` only guides the choice, toward pairs that are drawn in one animal.
-pub fn next_doubt(crate: Crate, grouping: Grouping) -> Doubt? {
-  claim if result is some(doubt) {
-    crate.pieces.has(doubt.first)
-      and crate.pieces.has(doubt.second)
-      and doubt.first.number != doubt.second.number
-      and could_be_told_apart(doubt.first, doubt.second, crate.allowance)
-      and (doubt.kinship == :one_bone) == are_parts_of_a_bone(doubt.first, doubt.second)
-  }
+pub fn next_doubt(sets: Sets, grouping: Grouping) -> Doubt? {
+  claim if result is some(doubt) { is_fair(doubt, sets) }
 
   // The interview doesn't end while any pair is in doubt.
-  claim if result is none {
-    are_settled(crate.pieces, crate.pieces.size, crate.allowance)
-  }
+  claim if result is none { are_settled(sets, sets.members.size) }
 
-  pieces = crate.pieces
-  allowance = crate.allowance
-  owners = pieces.map(piece => grouping.animal_of(piece.number))
+  members = sets.members
+  owners = members.map(member => grouping.animal_of(member.piece.number))
   var best: Doubt? = none, best_rank = (true, 0, true, true)
-  for j, second in pieces {
+  for j, b in members {
     for i in 0..j {
       invariant if best is none {
-        are_settled(pieces, j, allowance)
-          and every k in 0..i { not could_be_told_apart(pieces[k], second, allowance) }
+        are_settled(sets, j) and every k in 0..i { not is_open(members[k], b, sets) }
       }
 
-      first = pieces[i]
-      if not is_doubtful(first, second, allowance) { continue }
-      kinship = kinship_of(first, second, allowance)
-      needs_both = first.measurement == second.measurement
-      has_fragment = first.portion != :whole or second.portion != :whole
+      a = members[i]
+      if not is_worth_asking(a, b, sets) { continue }
+      kinship = kinship_of(a, b, sets)
+      needs_both = a.piece.measurement == b.piece.measurement
+      has_fragment = a.piece.portion != :whole or b.piece.portion != :whole
       rank = (owners[i] != owners[j], Int(kinship), needs_both, has_fragment)
       if best is none or rank < best_rank {
-        (best, best_rank) = (Doubt { first, second, kinship }, rank)
+        (best, best_rank) = (Doubt { first: a.piece, second: b.piece, kinship }, rank)
       }
     }
   }
@@ -99,32 +102,45 @@ pub fn next_doubt(crate: Crate, grouping: Grouping) -> Doubt? {
   best
 }
 
-fn kinship_of(a: Piece, b: Piece, allowance: Allowance) -> Kinship {
-  if could_join(a, b, allowance) { return :one_bone }
-  if a.bone == b.bone { :left_and_right } else { :one_skeleton }
+// The pair is open, and is called parts of one bone only if it could be. Nothing but a link can
+// stop two that look so from being called so.
+spec fn is_fair(doubt: Doubt, sets: Sets) -> Bool {
+  any a in sets.members {
+    any b in sets.members {
+      a.piece == doubt.first
+        and b.piece == doubt.second
+        and is_open(a, b, sets)
+        and if doubt.kinship == :one_bone {
+          are_parts_of_a_bone(a.counted, b.counted)
+        } else {
+          not are_parts_of_a_bone(a.counted, b.counted) or not sets.links.is_empty()
+        }
+    }
+  }
+}
+
+fn kinship_of(a: Member, b: Member, sets: Sets) -> Kinship {
+  if sets.could_join(a, b) { return :one_bone }
+  if a.piece.bone == b.piece.bone { :left_and_right } else { :one_skeleton }
 }
 
 // How many pieces are waiting to be measured because they're in a doubtful pair.
-pub fn count_waiting(crate: Crate) -> Size {
+pub fn count_waiting(sets: Sets) -> Size {
   // "The count could rise" is shown just when there's a pair to ask about.
-  claim (result == 0) == are_settled(crate.pieces, crate.pieces.size, crate.allowance)
+  claim (result == 0) == are_settled(sets, sets.members.size)
 
   // A doubt is the same from either side.
-  prove every i, a in crate.pieces {
-    every j, b in crate.pieces {
-      if i != j and are_settled(crate.pieces, crate.pieces.size, crate.allowance) {
-        not is_doubtful(a, b, crate.allowance)
-      }
+  prove every i, a in sets.members {
+    every j, b in sets.members {
+      if i != j and are_settled(sets, sets.members.size) { not is_worth_asking(a, b, sets) }
     }
   } by {
-    clashes_go_both_ways(a, b, crate.allowance)
+    clashes_go_both_ways(a.counted, b.counted, sets.allowance)
     cases i < j
   }
 
-  crate.pieces.count(
-    piece => piece.measurement == :not_yet
-      and crate.pieces.any(
-        other => other.number != piece.number and is_doubtful(piece, other, crate.allowance)
-      )
+  sets.members.count(
+    member => member.counted.measurement == :not_yet
+      and sets.members.any(other => is_worth_asking(member, other, sets))
   )
 }

@@ -1,8 +1,11 @@
 import ./grouping { groupings }
-import ./quarry { crate_of, fossil, jumble, sets_of }
+import ./link { Link }
+import ./model
+import ./quarry { articulated, fit, fossil, jumble, linked_jumble, sets_of }
 
-fn asked(pieces: [Piece]) -> (Int, Int, Kinship)? {
-  doubt = try next_doubt(crate_of(pieces), groupings(sets_of(pieces), 1)[0])
+fn asked(pieces: [Piece], links: [Link] = []) -> (Int, Int, Kinship)? {
+  sets = sets_of(pieces, links)
+  doubt = try next_doubt(sets, groupings(sets, 1)[0])
   (doubt.first.number, doubt.second.number, doubt.kinship)
 }
 
@@ -35,5 +38,45 @@ test "of pairs that are alike, one that needs a single length is asked about fir
 
 test "there's a question whenever a piece is counted as waiting" (seed: u64) {
   pieces = jumble(seed, Size(seed % 6))
-  expect (asked(pieces) is none) == (count_waiting(crate_of(pieces)) == 0)
+  expect (asked(pieces) is none) == (count_waiting(sets_of(pieces)) == 0)
+}
+
+test "nobody is asked about a pair in one set, or a pair whose sets clash" {
+  pieces = [fossil(1, :femur, :left), fossil(2, :tibia, :left), fossil(3, :femur, :left)]
+  expect asked(pieces) == (1, 2, :one_skeleton)
+  expect asked(pieces, [articulated(1, 2)]) is none
+}
+
+test "nobody is asked about a set whose sizes are left out" {
+  pieces = [
+    Piece { ..fossil(1, :femur, :left), measurement: :taken(850) },
+    Piece { ..fossil(2, :tibia, :left), measurement: :taken(300) },
+    fossil(3, :fibula, :left),
+    fossil(4, :ulna, :left),
+  ]
+
+  expect asked(pieces, [articulated(1, 3)]) == (1, 4, :one_skeleton)
+  expect asked(pieces, [articulated(1, 3), articulated(1, 2)]) is none
+}
+
+test "an end isn't offered as part of a bone that already has that end" {
+  pieces = [
+    fossil(1, :femur, :left, :head), fossil(2, :femur, :left, :tail),
+    fossil(3, :femur, :unknown, :tail),
+  ]
+  expect asked(pieces, [each(fit(1, 2), articulated(1, 2))]) == (1, 3, :left_and_right)
+}
+
+test "the pieces that wait are the model's" (seed: u64, allowance: Allowance) {
+  crate = linked_jumble(seed, Size(2 + seed % 7), allowance)
+  waiting = crate.pieces.count(
+    a => a.measurement == :not_yet and crate.pieces.any(b => model.is_asked(a, b, crate))
+  )
+
+  sets = Sets(crate)
+  expect count_waiting(sets) == waiting
+  match next_doubt(sets, groupings(sets, 1)[0]) {
+    some(doubt) => expect model.is_asked(doubt.first, doubt.second, crate)
+    none => expect waiting == 0
+  }
 }

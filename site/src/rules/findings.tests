@@ -108,10 +108,10 @@ fn outline(pieces: [Piece], allowance: Allowance) -> Text {
       )
       .join(",")
   )
-  asked = doubts.next_doubt(crate, findings.groupings[0])
+  asked = doubts.next_doubt(findings.sets(), findings.groupings[0])
     .map(it => "{it.first.number} {it.second.number} {it.kinship.name}")
   witnesses = findings.witnesses.members.map(it => "{it.piece.number}").join(" ")
-  "{witnesses}|{drawn.join(";")}|{asked else ""}|{doubts.count_waiting(crate)}"
+  "{witnesses}|{drawn.join(";")}|{asked else ""}|{doubts.count_waiting(findings.sets())}"
 }
 
 // The hash is from the release before links.

@@ -109,3 +109,9 @@ pub fn fewest_animals(left: [Piece], animals: [List<Piece>], crate: Crate) -> In
 
   fewest
 }
+
+pub fn is_asked(a: Piece, b: Piece, crate: Crate) -> Bool {
+  if set_of(a, crate).has(b) or clash(a, b, crate) { return false }
+  [a, b].all(it => it.measurement != :impossible and not sizes_disagree(set_of(it, crate), crate))
+    and [a, b].any(it => it.measurement == :not_yet)
+}

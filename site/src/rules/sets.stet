@@ -4,8 +4,9 @@ import ./crate { Crate }
 import ./link { Link }
 import ./meaning { clash_through_sets }
 import ./member { Member, as_entered }
-import ./piece { Piece, are_incompatible, differ_in_maturity, differ_in_size }
+import ./piece { Piece, are_incompatible, could_join, differ_in_maturity, differ_in_size }
 import ./proportions { Allowance }
+import ./sides { as_one_set, find_sides }
 
 // What the table judges, and a link outranks.
 pub table Aspect | plural: Str {
@@ -128,6 +129,21 @@ pub fn Sets.cause(self, a: Member, b: Member) -> (Member, Member)? {
   }
 
   none
+}
+
+// Whether the two could be parts of the very same bone, though no fit says so yet.
+pub fn Sets.could_join(self, a: Member, b: Member) -> Bool {
+  if not could_join(a.counted, b.counted, @allowance) { return false }
+  if @links.is_empty() { return true }
+  if a.element == b.element or @clash(a, b) { return false }
+
+  // Their sets must still go on one skeleton, once the two are joined.
+  var joined = @members.filter(it => it.set == a.set or it.set == b.set)
+  for edit it in joined {
+    if it.element == b.element { it.element = a.element }
+  }
+
+  find_sides(as_one_set(joined)) is not none
 }
 
 pub fn Sets.member(self, number: Int) -> Member {

@@ -44,3 +44,18 @@ test "pieces count and clash as the model says" (seed: u64, allowance: Allowance
     }
   }
 }
+
+test "two pieces could join just when they don't clash, and the model would take their fit" (
+  seed: u64,
+) {
+  crate = linked_jumble(seed, Size(2 + seed % 7), :usual)
+  sets = Sets(crate)
+  for at, a in sets.members {
+    for b in sets.members[..at] {
+      link = fit(a.piece.number, b.piece.number)
+      links = crate.links.filter(other => other.pair() != link.pair()) + [link]
+      is_possible = model.allows(crate.pieces, links) and not sets.clash(a, b)
+      expect sets.could_join(a, b) == (is_possible and a.element != b.element)
+    }
+  }
+}

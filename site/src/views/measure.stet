@@ -1,7 +1,7 @@
 // The second half of the interview: measurements for one doubtful pair at a time.
-import ../advice
 import ../bench
 import ../entry { Entry }
+import ../explanation { comparison }
 import ../rules/doubts { Doubt, Kinship }
 import ../rules/piece { Piece }
 import ../words
@@ -51,7 +51,10 @@ view PairForm(doubt: Doubt) {
     b = Piece { ..doubt.second, measurement: other }
     minimum = bench.findings.minimum()
     bench.record_measurements([a, b])
-    outcome.tell(advice.comparison(a, b, bench.crate.allowance), minimum)
+    outcome.tell(
+      comparison(bench.sets.member(a.number), bench.sets.member(b.number), bench.sets),
+      minimum,
+    )
     Window.focus("question")
   }
 

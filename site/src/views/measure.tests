@@ -2,7 +2,7 @@ import test_tabs { BrowserTab, css, open_tab }
 import ../helpers { answer, listed_under, open_sheet, open_with, saved_pieces, text_of }
 import ../rules/anatomy { Bone, Portion }
 import ../rules/piece { Piece }
-import ../rules/quarry { fossil }
+import ../rules/quarry { articulated, fossil }
 
 with test_tabs
 
@@ -197,4 +197,45 @@ test "wherever a reading is asked for, the page says what has to be intact" {
   tab.click(css(".specimen:nth-of-type(2) .piece"))
   tab.click("Correct or measure")
   expect tab.has_text(css("dialog .calipers"), warning)
+}
+
+test "a reading is judged with the rest of its piece's set" {
+  (millimeters, outcome) = each(
+    (720, "No. 1 and No. 3 agree. Both suit an animal of 7.8–9.2 m."),
+    (
+      300,
+      "No. 1 and No. 3 can't be compared. The sizes of No. 2 and No. 3 disagree, though links put them in one animal. Check them again. Meanwhile all the sizes in their set are left out.",
+    ),
+  )
+
+  tab = open_with(
+    [
+      Piece { ..fossil(0, :femur, :left), measurement: :taken(850) },
+      Piece { ..fossil(0, :ulna, :left), measurement: :taken(270) },
+      fossil(0, :tibia, :left),
+    ],
+    [articulated(2, 3)],
+  )
+
+  tab.click("Measure 1 doubtful piece")
+  tab.type("Full length, No. 3", "{millimeters}")
+  tab.click("Compare")
+  expect text_of(tab, "#outcome") == outcome and tab.is_visible("Nothing to measure")
+}
+
+test "a pair whose own sizes agree doesn't match if one clashes with the other's set" {
+  tab = open_with(
+    [
+      Piece { ..fossil(0, :femur, :left), measurement: :taken(850) },
+      Piece { ..fossil(0, :ulna, :left), measurement: :taken(300) },
+      fossil(0, :tibia, :left),
+    ],
+    [articulated(1, 2)],
+  )
+
+  tab.click("Measure 1 doubtful piece")
+  tab.type("Full length, No. 3", "640")
+  tab.click("Compare")
+  expect text_of(tab, "#outcome")
+    == "They don't match. No. 1 clashes with No. 3 through No. 2. No. 2 suits an animal of 8.6–10.2 m, and No. 3 one of 6.9–8.2 m. No. 1 lay articulated with No. 2. The minimum rises to 2."
 }

@@ -4,7 +4,7 @@ import widgets/dialog
 import widgets/toasts
 import ../attention
 import ../bench
-import ../rules/piece { Piece, could_join }
+import ../rules/piece { Piece }
 import ../words { capitalized, tag }
 import ./chip { Chips }
 import ./correction { Correction }
@@ -66,17 +66,15 @@ view Details(piece: Piece) {
 }
 
 view Relations(piece: Piece) {
-  allowance = bench.crate.allowance
-  others = bench.crate.pieces.filter(other => other.number != piece.number)
-  joins = others.filter(other => could_join(piece, other, allowance))
   member = bench.sets.member(piece.number)
+  joins = bench.sets.members.filter(other => bench.sets.could_join(member, other))
   rivals = bench.sets.members.filter(other => bench.sets.clash(member, other))
 
   <h3>"Where it could go"</h3>
   <p id="homes">{advice.homes(member, bench.sets, bench.grouping)}</p>
   if not joins.is_empty() {
     <h3>"It could be one bone with"</h3>
-    <Chips id="joins" pieces={joins}/>
+    <Chips id="joins" pieces={joins.map(it => it.piece)}/>
   }
   <h3>
     if rivals.is_empty() {
