@@ -3,6 +3,7 @@ import ./rules/anatomy { Zone }
 import ./rules/findings { Findings }
 import ./rules/grouping { Grouping }
 import ./rules/member { Member }
+import ./rules/obstacle { Obstacle }
 import ./rules/piece { Piece, clash }
 import ./rules/proportions { Allowance }
 import ./rules/sets { Disagreement, Sets }
@@ -58,9 +59,30 @@ fn what_is_shared(a: Piece, b: Piece, names: Str?) -> Text {
     return "{both_are} a whole {words.bone_name(a)}"
   }
 
+  both = names.map(it => "{it} both") else "Both"
+  "{both} have the {shared_thirds(a, b)} of the {words.bone_name(a)}"
+}
+
+fn shared_thirds(a: Piece, b: Piece) -> Text {
   zones = Zone.all.filter(zone => a.portion.has(zone) and b.portion.has(zone))
-  thirds = words.listed(zones.map(zone => Text(a.bone.zone_name(zone))))
-  "{names.map(it => "{it} both") else "Both"} have the {thirds} of the {words.bone_name(a)}"
+  words.listed(zones.map(zone => Text(a.bone.zone_name(zone))))
+}
+
+// Why a link or a correction was refused.
+pub fn refusal(obstacle: Obstacle) -> Text {
+  match obstacle {
+    :missing_piece => "One of the two is no longer in the crate."
+    :linked_twice => "The two already have a link."
+    :different_bones(a, b) => misfit(a, b, "they're from the {a.bone.label} and the {b.bone.label}")
+    :shared_third(a, b) => misfit(a, b, "both have the {shared_thirds(a, b)}")
+    :opposite_sides(a, b) => misfit(a, b, "{tag(a)} is {a.side.name} and {tag(b)} is {b.side.name}")
+    :crowded(pieces) =>
+      "Links would put {words.listed(pieces.map(tag))} in one animal, which would then have the same part of one {pieces[0].bone.label} twice."
+  }
+}
+
+fn misfit(a: Piece, b: Piece, trouble: Str) -> Text {
+  "Fits would make one bone of {tag(a)} and {tag(b)}, but {trouble}."
 }
 
 // What a set's disagreement means for the count, and which pair to look at.

@@ -5,6 +5,8 @@ import ./rules/crate { Crate }
 import ./rules/doubts
 import ./rules/findings { examine }
 import ./rules/grouping { Grouping }
+import ./rules/link { Link }
+import ./rules/obstacle { Obstacle }
 import ./rules/piece { Piece }
 import ./rules/practice { Practice }
 import ./rules/proportions { Allowance }
@@ -52,18 +54,18 @@ pub fn color(animal_index: Int) -> HtmlName { "animal-{animal_index % 6}" }
 var is_naming = false
 
 // Saves a change as one step that can be undone. The letters of a name share a step.
-fn change(make_change: pure fn(edit Crate), is_rename: Bool = false) {
+fn change<R: Owned>(make_change: pure fn(edit Crate) -> R, is_rename: Bool = false) -> R {
   offered = numbers_in(@findings.groupings)
-  before = @store.change(it => {
+  (before, answer) = @store.change(it => {
     was = copy it
-    make_change(edit it)
-    was
+    (was, make_change(edit it))
   })
 
-  if before == @crate { return }
+  if before == @crate { return answer }
   if not (is_rename and @is_naming and @history.can_undo()) { @history.record(before) }
   @is_naming = is_rename
   if numbers_in(@findings.groupings) != offered { @turns = 0 }
+  answer
 }
 
 fn numbers_in(groupings: [Grouping]) -> List<List<List<Int>>> {
@@ -84,6 +86,10 @@ pub fn record_measurements(pieces: [Piece]) {
 pub fn correct(piece: Piece) { change(it => _ = it.correct(piece)) }
 
 pub fn remove(number: Int) { change(it => it.remove(number)) }
+
+pub fn link(made: Link) -> Obstacle? { change(it => it.link(made)) }
+
+pub fn unlink(made: Link) { change(it => it.unlink(made)) }
 
 pub fn allow(allowance: Allowance) { change(it => it.allowance = allowance) }
 

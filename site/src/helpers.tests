@@ -2,7 +2,7 @@
 import json
 import test_tabs { BrowserTab, css, open_blank_tab }
 import ./rules/crate { Crate }
-import ./rules/link { Link }
+import ./rules/link { Bond, Link }
 import ./rules/piece { Piece }
 import ./rules/quarry { crate_of }
 
@@ -14,11 +14,13 @@ pub fn open_with(pieces: [Piece], links: [Link] = []) -> BrowserTab {
   tab
 }
 
-pub fn saved_pieces(tab: BrowserTab) -> List<Piece> {
-  crate =
-    json.try_decode<Crate>(tab.stored(:local, "crate") else "") else panic("no crate is saved")
-  crate.pieces
+fn saved_crate(tab: BrowserTab) -> Crate {
+  json.try_decode<Crate>(tab.stored(:local, "crate") else "") else panic("no crate is saved")
 }
+
+pub fn saved_pieces(tab: BrowserTab) -> List<Piece> { saved_crate(tab).pieces }
+
+pub fn saved_links(tab: BrowserTab) -> List<Link> { saved_crate(tab).links }
 
 // The pieces that are listed under each skeleton.
 pub fn listed_under(tab: BrowserTab, animal: Int) -> List<Text> {
@@ -34,3 +36,16 @@ pub fn text_of(tab: BrowserTab, selector: Str) -> Text { tab.texts(css(selector)
 
 // Opens a piece's sheet from the list under its skeleton.
 pub fn open_sheet(tab: BrowserTab, chip: Str) { tab.click(css(".animal button", text: chip)) }
+
+// The same, by the piece's number.
+pub fn open_piece(tab: BrowserTab, number: Int) {
+  chip = tab.texts(css(".animal button.piece")).first_where(it => it.starts_with("{number} "))
+  open_sheet(tab, chip else panic("no skeleton has that piece"))
+}
+
+// Links the piece whose sheet is open to another, or tries to.
+pub fn link_to(tab: BrowserTab, bond: Bond, number: Int) {
+  tab.click("{bond.label}…")
+  tab.type(css("#other-piece"), "{number}")
+  tab.press("enter")
+}

@@ -5,7 +5,6 @@ import ./rules/crate { Crate }
 import ./rules/doubts
 import ./rules/findings { Findings }
 import ./rules/grouping { Grouping }
-import ./rules/piece { Piece }
 import ./rules/sets { Sets }
 import ./words { tag }
 
@@ -22,7 +21,7 @@ pub fn write(crate: Crate, findings: Findings, grouping: Grouping) -> Text {
   paragraphs.push(evidence(findings))
   for index, animal in grouping.animals {
     heading = "{words.animal_name(index)}, in one possible grouping: {words.animal_summary(animal)}"
-    paragraphs.push(section(heading, animal.parts.map(part => describe(part.member.piece))))
+    paragraphs.push(section(heading, animal.parts.map(part => words.piece_in_full(part.member.piece))))
   }
 
   paragraphs.push(caveats(findings.sets()))
@@ -31,7 +30,7 @@ pub fn write(crate: Crate, findings: Findings, grouping: Grouping) -> Text {
 
 fn evidence(findings: Findings) -> Text {
   witnesses = findings.witnesses.members
-  var lines = witnesses.map(it => describe(it.piece))
+  var lines = witnesses.map(it => words.piece_in_full(it.piece))
   for (a, b) in advice.pairs(witnesses, Int.max_value()) {
     why = explain(a, b, findings.sets()) else panic("witnesses clash")
     lines.push("{tag(a.piece)} and {tag(b.piece)}: {why.text}")
@@ -43,11 +42,6 @@ fn evidence(findings: Findings) -> Text {
 fn caveats(sets: Sets) -> Text {
   waiting = doubts.count_waiting(sets)
   "Sizes come from a sample table of proportions. {words.allowance_summary(sets.allowance)} Doubtful pieces still to measure: {waiting}."
-}
-
-fn describe(piece: Piece) -> Text {
-  note = if piece.note.is_empty() { "" } else { " ({piece.note})" }
-  "{tag(piece)}, {words.piece_name(piece)}{note}"
 }
 
 fn section(heading: Str, lines: [Text]) -> Text {

@@ -44,6 +44,12 @@ pub fn piece_name(piece: Piece) -> Text {
   "{bone_name(piece)}, {portion_name(piece.bone, piece.portion)}"
 }
 
+// Such as "No. 4, left femur, hip end (HC-17)".
+pub fn piece_in_full(piece: Piece) -> Text {
+  note = if piece.note.is_empty() { "" } else { " ({piece.note})" }
+  "{tag(piece)}, {piece_name(piece)}{note}"
+}
+
 pub fn dimension_name(piece: Piece) -> Text {
   match piece.dimension() {
     :length => "full length"

@@ -12,6 +12,8 @@ pub data Link { first: Int, second: Int, bond: Bond } where first != second
 
 pub fn Link.has(self, number: Int) -> Bool { @first == number or @second == number }
 
+pub fn Link.other_than(self, number: Int) -> Int { if @first == number { @second } else { @first } }
+
 pub fn Link.pair(self) -> (Int, Int) { (min(@first, @second), max(@first, @second)) }
 
 pub fn fits(links: [Link]) -> List<Link> { links.filter(link => link.bond == :fit) }

@@ -9,6 +9,7 @@ import ../words { capitalized, tag }
 import ./chip { Chips }
 import ./correction { Correction }
 import ./evidence { Reason }
+import ./links { Links }
 import ./skeleton { BonePicture }
 import ../advice
 
@@ -70,6 +71,7 @@ view Relations(piece: Piece) {
   joins = bench.sets.members.filter(other => bench.sets.could_join(member, other))
   rivals = bench.sets.members.filter(other => bench.sets.clash(member, other))
 
+  <Links member={member}/>
   <h3>"Where it could go"</h3>
   <p id="homes">{advice.homes(member, bench.sets, bench.grouping)}</p>
   if not joins.is_empty() {

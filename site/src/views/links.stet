@@ -1,0 +1,130 @@
+// The part of a piece's sheet where its links are made and removed.
+import icons { Icon }
+import text_search
+import widgets/combobox
+import ../advice
+import ../bench
+import ../explanation { borrowed_side }
+import ../rules/link { Bond, Link }
+import ../rules/member { Member }
+import ../rules/piece { Piece }
+import ../words { capitalized, tag }
+import ./chip { Chip }
+
+pub view Links(member: Member) {
+  var making: Bond? = none
+  number = member.piece.number
+  links = bench.sets.links.filter(link => link.has(number))
+
+  fn stop_making() {
+    @making = none
+    Window.focus("links-heading")
+  }
+
+  fn remove(link: Link) {
+    bench.unlink(link)
+    Window.focus("links-heading")
+  }
+
+  <h3 id="links-heading" tabindex="-1">"Known links"</h3>
+  if links.is_empty() {
+    <p class="muted">"None yet. Link it only to a piece that you know it belongs with."</p>
+  } else {
+    <ul class="list" id="links">
+      for link in links key link {
+        other = bench.sets.member(link.other_than(number)).piece
+        <li>
+          <div>"{capitalized(link.bond.verb)} "<Chip piece={other}/></div>
+          <button
+            class="ghost icon"
+            aria-label="Remove the link to {tag(other)}"
+            on.click={remove(link)}
+          >
+            <Icon name={icons.unlink}/>
+          </button>
+        </li>
+      }
+    </ul>
+  }
+  if borrowed_side(member, bench.sets) is some(why) { <p id="borrowed-side">{why}</p> }
+  if @making is some(bond) {
+    <Finder piece={member.piece} bond={bond} on.done={stop_making()}/>
+  } else if bench.crate.pieces.size > 1 {
+    <div class="row">
+      for bond in Bond.all {
+        <button class="small" on.click={@making = bond}>
+          <Icon name={icons.link}/>"{bond.label}…"
+        </button>
+      }
+    </div>
+  }
+}
+
+table prompt(bond: Bond) -> Str {
+  :fit         => "Which piece does it fit at the break?"
+  :articulated => "Which piece did it lie articulated with?"
+}
+
+view Finder(piece: Piece, bond: Bond, on.done) {
+  var query = ""
+  var refusal: Text? = none
+  live options = candidates(piece, bond, @query, bench.crate.pieces, bench.crate.links)
+
+  task forget_refusal {
+    restart on @query, bench.crate
+
+    @refusal = none
+  }
+
+  fn pick(other: Piece) {
+    if bench.link(Link { first: piece.number, second: other.number, bond }) is some(obstacle) {
+      @refusal = "Not linked. {advice.refusal(obstacle)}"
+    } else {
+      on.done()
+    }
+  }
+
+  <div class="stack finder">
+    <div class="row">
+      <label for="other-piece">{prompt(bond)}</label>
+      <button class="ghost small end" on.click={on.done()}>"Cancel"</button>
+    </div>
+    if @refusal is some(text) {
+      <p class="alert danger" id="refusal" role="alert">{text}</p>
+    }
+    <combobox.Combobox
+      id="other-piece"
+      autofocus
+      placeholder="Its number, bone or note"
+      mode={:always_open}
+      popup_label="Pieces to link"
+      popup_class="pieces-to-link"
+      text={@query}
+      options={@options}
+      on.input={@query = value}
+      on.pick={pick(value)}
+    >
+      view row(other) { {words.piece_in_full(other)} }
+    </combobox.Combobox>
+  </div>
+}
+
+// The pieces that have every word that's typed, and no link to this one yet. The one whose number
+// was typed comes first, and for a fit, the other parts of the same bone come next.
+fn candidates(piece: Piece, bond: Bond, query: Str, pieces: [Piece], links: [Link]) -> List<Piece> {
+  plain = query.lower_ascii().replace("no.", " ")
+  typed = plain.words().list()
+  own = links.filter(link => link.has(piece.number))
+  pieces
+    .filter(other => other != piece and not own.any(link => link.has(other.number)))
+    .filter(other => typed.all(word => answers_to(other, word)))
+    .sorted_by(other => {
+      could_fit = other.bone == piece.bone and not other.portion.overlaps(piece.portion)
+      (not typed.has("{other.number}"), bond == :fit and not could_fit)
+    })
+}
+
+// A number has to be typed in full, or Enter could link No. 10 when No. 1 was meant.
+fn answers_to(piece: Piece, word: Str) -> Bool {
+  word == "{piece.number}" or text_search.contains("{words.piece_name(piece)} {piece.note}", word)
+}

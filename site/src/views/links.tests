@@ -1,0 +1,101 @@
+import test_tabs { BrowserTab, css, open_tab }
+import ../helpers { answer, link_to, open_piece, open_with, saved_links, text_of }
+import ../rules/piece { Piece }
+import ../rules/quarry { articulated, fit, fossil }
+
+with test_tabs
+
+const broken_leg = [
+  fossil(0, :femur, :left, :head),
+  Piece { ..fossil(0, :tibia, :left), note: "HC-17" },
+  fossil(0, :femur, :unknown, :tail),
+]
+
+fn offered(tab: BrowserTab) -> List<Text> { tab.texts(css("[role=option]")) }
+
+test "a link shows on both sheets, and either can remove it" {
+  tab = open_with(broken_leg)
+  open_piece(tab, 1)
+  link_to(tab, :fit, 3)
+  link_to(tab, :articulated, 2)
+  expect saved_links(tab) == [fit(1, 3), articulated(1, 2)]
+  expect text_of(tab, "#links li")
+    == "Fits 3 femur of unknown side, knee end | Lay articulated with 2 left tibia"
+  expect text_of(tab, "#joins li") == ""
+
+  tab.click("Remove the link to No. 2")
+  tab.click(css("#links .piece"))
+  expect text_of(tab, "#links li") == "Fits 1 left femur, hip end"
+  expect text_of(tab, "#borrowed-side") == "No. 3 counts as left, since it fits No. 1."
+  tab.click("Remove the link to No. 1")
+  expect saved_links(tab) == [] and text_of(tab, "#borrowed-side") == ""
+}
+
+test "making a link and removing it are each a step to undo, and a refusal isn't" {
+  tab = open_with(broken_leg)
+  open_piece(tab, 1)
+  link_to(tab, :fit, 3)
+  tab.click("Remove the link to No. 3")
+  link_to(tab, :fit, 2)
+  expect text_of(tab, "#refusal")
+    == "Not linked. Fits would make one bone of No. 1 and No. 2, but they're from the femur and the tibia."
+  answer(tab, ["Close", "Undo"])
+  expect saved_links(tab) == [fit(1, 3)]
+  tab.click("Undo")
+  expect saved_links(tab) == [] and tab.is_disabled("Undo")
+}
+
+test "the other piece is found by its number, bone or note, unless it's already linked" {
+  tab = open_with(broken_leg)
+  open_piece(tab, 1)
+  tab.click("Fits at the break…")
+  tibia = "No. 2, left tibia (HC-17)"
+  expect offered(tab) == ["No. 3, femur of unknown side, knee end", tibia]
+  tab.type(css("#other-piece"), each("2", "No.2", "Tibia left", "hc-17"))
+  expect offered(tab) == [tibia]
+
+  tab.click("Cancel")
+  link_to(tab, :fit, 3)
+  tab.click("Lay articulated…")
+  expect offered(tab) == [tibia]
+}
+
+test "in a full crate, a piece's number and Enter link it" {
+  set_time_limit(2m)
+  sacrum = Piece { ..fossil(0, :sacrum, :midline), note: "Box 17" }
+  tab = open_with([sacrum] + List.filled(198, fossil(0, :femur, :left)) + [fossil(0, :ulna, :left)])
+  open_piece(tab, 200)
+  tab.click("Lay articulated…")
+  expect tab.is_focused(css("#other-piece"))
+  tab.type(css("#other-piece"), "17")
+  tab.press("enter")
+  expect saved_links(tab) == [articulated(200, 17)]
+
+  tab.click("Lay articulated…")
+  tab.type(css("#other-piece"), "18")
+  expect offered(tab) == ["No. 18, left femur"]
+}
+
+test "a link on a practice crate isn't replaced without asking" {
+  tab = open_tab("/")
+  open_piece(tab, 1)
+  link_to(tab, :articulated, 2)
+  answer(tab, ["Close", "New crate"])
+  expect tab.is_visible("Replace this crate?")
+}
+
+test "two tabs can link and remove pieces while each has a sheet open" {
+  tab = open_with(broken_leg)
+  other = open_tab("/")
+  open_piece(tab, 1)
+  tab.click("Fits at the break…")
+  open_piece(other, 3)
+  link_to(other, :fit, 1)
+  expect offered(tab) == ["No. 2, left tibia (HC-17)"]
+
+  tab.click("Cancel")
+  link_to(tab, :articulated, 2)
+  other.click("Remove")
+  expect text_of(tab, "#links li") == "Lay articulated with 2 left tibia"
+  expect saved_links(other) == [articulated(1, 2)]
+}
