@@ -83,7 +83,7 @@ pub fn record_measurements(pieces: [Piece]) {
   change(it => for piece in pieces { it.measure(piece.number, piece.measurement) })
 }
 
-pub fn correct(piece: Piece) { change(it => _ = it.correct(piece)) }
+pub fn correct(piece: Piece) -> Obstacle? { change(it => it.correct(piece)) }
 
 pub fn remove(number: Int) { change(it => it.remove(number)) }
 

@@ -1,4 +1,5 @@
 // The form for changing what was said about a piece.
+import ../advice
 import ../bench
 import ../entry { Entry }
 import ../rules/anatomy { Bone, Maturity, Portion, Side }
@@ -50,10 +51,21 @@ pub view Correction(piece: Piece, on.done) {
     @new_reading.measurement()
   }
 
+  var refusal: Text? = none
+
+  task forget_refusal {
+    restart on @draft, bench.crate
+
+    @refusal = none
+  }
+
   fn save() {
     corrected = Piece { ..@draft, measurement: @measurement else return }
-    on.done()
-    bench.correct(corrected)
+    if bench.correct(corrected) is some(obstacle) {
+      @refusal = "Not saved. {advice.refusal(obstacle)} If this is right, remove a link first."
+    } else {
+      on.done()
+    }
   }
 
   <form on.submit={save()}>
@@ -100,6 +112,9 @@ pub view Correction(piece: Piece, on.done) {
       <Calipers piece={@draft} reading={edit @new_reading}/>
     }
     <label>"Field number or note" <input maxlength="120" value={edit @note}/></label>
+    if @refusal is some(text) {
+      <p class="alert danger" id="refusal" role="alert">{text}</p>
+    }
     <footer>
       <button class="primary" disabled={@measurement is none}>"Save"</button>
       <button type="button" on.click={on.done()}>"Cancel"</button>

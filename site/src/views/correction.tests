@@ -2,7 +2,7 @@ import test_tabs { BrowserTab, css, open_tab }
 import ../helpers { answer, listed_under, open_sheet, open_with, saved_pieces, text_of }
 import ../rules/anatomy { Side }
 import ../rules/piece { Piece }
-import ../rules/quarry { fossil }
+import ../rules/quarry { fit, fossil }
 
 with test_tabs
 
@@ -108,4 +108,28 @@ test "a bone of one's own isn't offered a practice bone's made-up reading" {
   open_sheet(tab, "17 left metatarsal III")
   tab.click("Correct or measure")
   expect not tab.is_visible("Read the calipers")
+}
+
+test "a correction that would break a link is refused whole, and can be mended" {
+  (field, was, value, trouble) = each(
+    ("Side", "Unknown", "Right", "No. 1 is left and No. 2 is right"),
+    ("Portion", "Knee end", "Whole", "both have the hip end"),
+    ("Bone", "Femur", "Ulna", "they're from the femur and the ulna"),
+  )
+
+  pieces = [fossil(1, :femur, :left, :head), fossil(2, :femur, :unknown, :tail)]
+  tab = open_with(pieces, [fit(1, 2)])
+  open_sheet(tab, "2 femur of unknown side, knee end")
+  tab.click("Correct or measure")
+  tab.type("Field number or note", "HC-2")
+  tab.type(field, value)
+  tab.click("Save")
+  expect text_of(tab, "#refusal")
+    == "Not saved. Fits would make one bone of No. 1 and No. 2, but {trouble}. If this is right, remove a link first."
+  expect saved_pieces(tab) == pieces
+
+  tab.type(field, was)
+  expect text_of(tab, "#refusal") == ""
+  tab.click("Save")
+  expect saved_pieces(tab) == [pieces[0], Piece { ..pieces[1], note: "HC-2" }]
 }
