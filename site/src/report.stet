@@ -18,6 +18,7 @@ pub fn write(crate: Crate, findings: Findings, grouping: Grouping) -> Text {
     "{advice.headline(findings)}. {advice.recommendation(findings)}",
   ]
   if advice.shortfall(findings) is some(text) { paragraphs.push(text) }
+  paragraphs.append(findings.sets().disagreements.map(advice.warning))
   paragraphs.push(evidence(findings))
   for index, animal in grouping.animals {
     heading = "{words.animal_name(index)}, in one possible grouping: {words.animal_summary(animal)}"

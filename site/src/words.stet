@@ -84,6 +84,8 @@ pub fn animal_summary(animal: Animal) -> Text {
   maturity = if stages.is_empty() { "maturity unknown" } else { stages.join(" to ") }
   size = if animal.body_lengths() is some(lengths) {
     "{range(lengths)} long"
+  } else if animal.parts.any(part => part.member.piece.measurement is :taken(_)) {
+    "sizes left out"
   } else {
     "not measured"
   }

@@ -8,6 +8,7 @@ import ../explanation { borrowed_side }
 import ../rules/link { Bond, Link }
 import ../rules/member { Member }
 import ../rules/piece { Piece }
+import ../rules/sets { Disagreement }
 import ../words { capitalized, tag }
 import ./chip { Chip }
 
@@ -47,6 +48,7 @@ pub view Links(member: Member) {
     </ul>
   }
   if borrowed_side(member, bench.sets) is some(why) { <p id="borrowed-side">{why}</p> }
+  <Warnings disagreements={bench.sets.disagreements.filter(it => it.set == member.set)}/>
   if @making is some(bond) {
     <Finder piece={member.piece} bond={bond} on.done={stop_making()}/>
   } else if bench.crate.pieces.size > 1 {
@@ -57,6 +59,12 @@ pub view Links(member: Member) {
         </button>
       }
     </div>
+  }
+}
+
+pub view Warnings(disagreements: [Disagreement]) {
+  for it in disagreements key (it.set, it.aspect) {
+    <p class="alert warning disagreement">{advice.warning(it)}</p>
   }
 }
 

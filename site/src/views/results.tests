@@ -1,7 +1,7 @@
 import test_tabs { css }
-import ../helpers { answer, open_with, text_of }
+import ../helpers { answer, open_piece, open_with, text_of }
 import ../rules/piece { Piece }
-import ../rules/quarry { fossil }
+import ../rules/quarry { articulated, fossil }
 
 with test_tabs
 
@@ -99,4 +99,33 @@ test "the lineup has the measured animals, to scale" {
   expect tab.count(css(".figure")) == 2
   expect (tab.attribute(css(".figure.animal-0"), "transform") else "").contains("scale(0.486)")
   expect (tab.attribute(css(".figure.animal-2"), "transform") else "").contains("scale(0.973)")
+}
+
+test "a set that disagrees with the table is warned of wherever its sizes and maturities show" {
+  tab = open_with(
+    [
+      Piece { ..fossil(0, :femur, :left), maturity: :juvenile, measurement: :taken(850) },
+      Piece { ..fossil(0, :ulna, :left), maturity: :subadult, measurement: :taken(270) },
+      Piece { ..fossil(0, :tibia, :left), maturity: :adult, measurement: :taken(360) },
+      Piece { ..fossil(0, :sacrum, :midline), maturity: :old_adult, measurement: :taken(400) },
+    ],
+    [articulated(1, 2), articulated(2, 3)],
+  )
+
+  warnings = ["sizes", "maturities"].map(
+    it => "The {it} of No. 1 and No. 3 disagree, though links put them in one animal. Check them again. Meanwhile all the {it} in their set are left out."
+  )
+  expect tab.texts(css(".verdict .disagreement")) == warnings
+  expect text_of(tab, ".summary") == "4 pieces, old adult, 5.2–6.2 m long"
+  open_piece(tab, 2)
+  expect tab.texts(css("dialog .disagreement")) == warnings
+  tab.click("Close")
+  open_piece(tab, 4)
+  expect text_of(tab, "dialog .disagreement") == ""
+
+  answer(tab, ["Close", "Sizes", "Download", "The report, as text"])
+  expect text_of(tab, ".range")
+    == "7.8–9.2 m left out | 7.8–9.2 m left out | 5.2–6.2 m | 3.9–4.6 m left out"
+  expect tab.count(css(".left-out .bar")) == 3 and tab.count(css("#left-out")) == 1
+  expect tab.downloads()[0].text().contains(warnings.join("\n\n"))
 }

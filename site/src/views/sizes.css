@@ -28,6 +28,9 @@
   transition: left 0.25s, width 0.25s;
 }
 
+.left-out .bar { border: 1px dashed var(--animal); background: none; }
+.range em { display: block; line-height: 1; }
+
 .axis {
   grid-column: 2;
   display: flex;

@@ -37,7 +37,8 @@ view Chart() {
 
   <ul class="chart">
     for (piece, lengths) in @rows key piece.number {
-      <li class={bench.color_of(piece.number)}>
+      is_left_out = bench.sets.leaves_out(:size, bench.sets.member(piece.number))
+      <li class={bench.color_of(piece.number)} class.left-out={is_left_out}>
         <div><Chip piece={piece}/></div>
         <div class="track">
           <div
@@ -47,7 +48,10 @@ view Chart() {
             style.width="{F64((lengths.high - lengths.low) * 2) / F64(@step)}%"
           ></div>
         </div>
-        <small class="range">{words.range(lengths)}</small>
+        <small class="range">
+          {words.range(lengths)}
+          if is_left_out { <em>" left out"</em> }
+        </small>
       </li>
     }
     <li aria-hidden="true">
@@ -56,6 +60,11 @@ view Chart() {
       </div>
     </li>
   </ul>
+  if bench.sets.disagreements.any(it => it.aspect == :size) {
+    <small class="muted" id="left-out">
+      "A hollow bar is left out of every comparison, since the sizes in its set disagree."
+    </small>
+  }
 }
 
 view AllowanceChoice() {

@@ -8,6 +8,8 @@
 .stack { --gap: 0.4rem; }
 h2 { font-size: clamp(1.7rem, 3vw, 2.4rem); line-height: 1.1; }
 
+.verdict > :global(.alert) { grid-column: 1 / -1; }
+
 .proof {
   grid-column: 1 / -1;
   display: flex;

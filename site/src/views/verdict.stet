@@ -4,6 +4,7 @@ import ../bench
 import ./chip { Chips }
 import ./interview
 import ./lineup { Lineup }
+import ./links { Warnings }
 
 pub view Verdict() {
   live findings = bench.findings
@@ -23,6 +24,7 @@ pub view Verdict() {
       }
     </div>
     <Lineup/>
+    <Warnings disagreements={bench.sets.disagreements}/>
     if @findings.minimum() > 0 {
       <div class="proof">
         <small class="muted">
