@@ -45,7 +45,7 @@ view Page() {
       <Results/>
     </main>
     <footer class="method">
-      "Two pieces can't share an animal if they repeat a part of one bone, are two stages apart in maturity, or suit different body lengths. The proportions are a sample, so treat a mismatch in size as a lead to check. Your crate stays in this browser."
+      "Two pieces can't share an animal if they repeat a part of one bone, are two stages apart in maturity, or suit different body lengths. Linked pieces always share one. The proportions are a sample, so treat a mismatch in size as a lead to check. Your crate stays in this browser."
     </footer>
     <PortionClips/>
     <PieceSheet/>

@@ -82,7 +82,7 @@ view WhichBone() {
 table side_answer(side: Side) -> (Str, Str) {
   :left  => ("Left", "The animal's own left.")
   :right => ("Right", "The animal's own right.")
-  else   => ("Can't tell", "It will never be counted as a duplicate.")
+  else   => ("Can't tell", "It's no duplicate, unless a fit gives it a side.")
 }
 
 view WhichSide(bone: Bone) {

@@ -3,6 +3,8 @@ import icons { Icon }
 import extra/zoomable { Zoomable }
 import ../bench
 import ../rules/animal { Animal }
+import ../rules/member { Member }
+import ../rules/piece { Piece }
 import ../words
 import ./chip { Chips }
 import ./skeleton { Skeleton }
@@ -52,11 +54,34 @@ view AnimalCard(index: Size, animal: Animal) {
     <Zoomable label="{words.animal_name(index)}, to zoom in on">
       <Skeleton parts={animal.parts} label="The skeleton of {words.animal_name(index)}"/>
     </Zoomable>
-    <Chips pieces={animal.parts.map(part => part.member.piece)}/>
+    <Contents members={animal.parts.map(part => part.member)}/>
     if animal.parts.any(part => part.is_guess()) {
       <small class="muted">
         "A dashed bone is of unknown side, and is drawn where there's room."
       </small>
     }
   </article>
+}
+
+// Each set has a box, so that what's known stands apart from what's only proposed.
+view Contents(members: [Member]) {
+  sets = by_set(members)
+  unlinked = sets.filter(set => set.size == 1).map(set => set[0])
+
+  for set in sets.filter(set => set.size > 1) key set[0].number {
+    <div class="set" role="group" aria-label="The set of {words.tag(set[0])}">
+      <small><Icon name={icons.link}/>"Known to belong together"</small>
+      <Chips pieces={set}/>
+    </div>
+  }
+  if not unlinked.is_empty() { <Chips pieces={unlinked}/> }
+  if sets.size > 1 and unlinked.size < sets.size {
+    <small class="muted">"Only pieces in the same box are linked. The rest is a proposal."</small>
+  }
+}
+
+fn by_set(members: [Member]) -> List<List<Piece>> {
+  var sets = Map<Size, List<Piece>>()
+  for member in members { sets.get_or_insert(member.set, []).push(member.piece) }
+  sets.values()
 }

@@ -1,7 +1,7 @@
 import test_tabs { BrowserTab, css }
 import ../helpers { answer, listed_under, open_sheet, open_with, text_of }
 import ../rules/piece { Piece }
-import ../rules/quarry { fossil }
+import ../rules/quarry { articulated, fit, fossil }
 
 with test_tabs
 
@@ -104,4 +104,26 @@ fn correct_the_ulna(tab: BrowserTab, field: Str, text: Str) {
   tab.click("Correct or measure")
   tab.type(field, text)
   answer(tab, ["Save", "Close"])
+}
+
+test "each set is boxed under its skeleton, and a side that a fit gives isn't drawn as a guess" {
+  tab = open_with(
+    [
+      fossil(0, :femur, :right, :head),
+      fossil(0, :ulna, :left),
+      fossil(0, :sacrum, :midline),
+      fossil(0, :femur, :unknown, :tail),
+      fossil(0, :humerus, :unknown),
+    ],
+    [fit(1, 4), articulated(5, 2)],
+  )
+
+  expect text_of(tab, "[aria-label='The set of No. 1'] li")
+    == "1 right femur, hip end | 4 femur of unknown side, knee end"
+  expect text_of(tab, "[aria-label='The set of No. 2'] li")
+    == "2 left ulna | 5 humerus of unknown side"
+  expect tab.count(css(".set")) == 2 and text_of(tab, ".animal > .pieces li") == "3 sacrum"
+  expect tab.is_visible("Only pieces in the same box are linked. The rest is a proposal.")
+  expect drawn(tab, 0, "femur", "right", 4) == "url(#portion-tail)"
+  expect tab.attribute(css(".animal .guess"), "data-number") == "5"
 }
