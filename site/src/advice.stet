@@ -93,10 +93,16 @@ pub fn warning(it: Disagreement) -> Text {
 // Which animal a piece is drawn in, and which others could take its set as they stand.
 pub fn homes(member: Member, sets: Sets, grouping: Grouping) -> Text {
   home = grouping.animal_of(member.piece.number) else panic("every piece is in an animal")
+  "It's drawn in {words.animal_name(home)}. {room(member, sets, grouping)}"
+}
+
+pub fn room(member: Member, sets: Sets, grouping: Grouping) -> Text {
   set = sets.set_of(member)
   var others = List<Text>()
   for index, animal in grouping.animals {
-    if index != home and animal.has_room_for(set) { others.push(words.animal_name(index)) }
+    if not animal.has(member.piece.number) and animal.has_room_for(set) {
+      others.push(words.animal_name(index))
+    }
   }
 
   elsewhere = if others.is_empty() {
@@ -105,8 +111,7 @@ pub fn homes(member: Member, sets: Sets, grouping: Grouping) -> Text {
     words.listed(others)
   }
 
-  what = if set.size == 1 { "it" } else { "its whole set" }
-  "It's drawn in {words.animal_name(home)}. There's room for {what} in {elsewhere}."
+  "There's room for {if set.size == 1 { "it" } else { "its whole set" }} in {elsewhere}."
 }
 
 // The first pairs that can be made of these pieces, up to a limit.

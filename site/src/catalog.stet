@@ -3,6 +3,7 @@ import csv
 import fields
 import ./rules/crate { Crate }
 import ./rules/grouping { Grouping }
+import ./rules/link { Link }
 import ./rules/piece { Piece }
 import ./words { capitalized }
 
@@ -16,15 +17,16 @@ pub data Line {
   millimeters: Int?,
   animal: Text,
   note: Text,
+  links: Text,
 }
 
 pub Line is fields.Fields
 
 pub fn lines(crate: Crate, grouping: Grouping) -> List<Line> {
-  crate.pieces.map(piece => line(piece, grouping))
+  crate.pieces.map(piece => line(piece, crate.links, grouping))
 }
 
-fn line(piece: Piece, grouping: Grouping) -> Line {
+fn line(piece: Piece, links: [Link], grouping: Grouping) -> Line {
   Line {
     number: piece.number,
     bone: capitalized(piece.bone.label),
@@ -41,6 +43,7 @@ fn line(piece: Piece, grouping: Grouping) -> Line {
       grouping.animal_of(piece.number) else panic("every piece is in an animal")
     ),
     note: piece.note,
+    links: words.links_of(piece, links),
   }
 }
 
@@ -48,7 +51,7 @@ fn line(piece: Piece, grouping: Grouping) -> Line {
 pub fn as_csv(all: [Line]) -> Text {
   var out = csv.Writer.for_people(',')
   out.write_row([
-    "No.", "Bone", "Side", "Portion", "Maturity", "Measured", "mm", "Proposed animal", "Note",
+    "No.", "Bone", "Side", "Portion", "Maturity", "Measured", "mm", "Proposed animal", "Note", "Links",
   ])
   for it in all {
     millimeters = it.millimeters.map(number => "{number}") else ""
@@ -62,6 +65,7 @@ pub fn as_csv(all: [Line]) -> Text {
       millimeters,
       it.animal,
       it.note,
+      it.links,
     ])
   }
 

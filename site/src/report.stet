@@ -1,10 +1,11 @@
 // The advice as plain text, to file with the crate.
 import ./advice
-import ./explanation { explain }
+import ./explanation { borrowed_side, explain }
 import ./rules/crate { Crate }
 import ./rules/doubts
 import ./rules/findings { Findings }
 import ./rules/grouping { Grouping }
+import ./rules/member { Member }
 import ./rules/sets { Sets }
 import ./words { tag }
 
@@ -22,11 +23,23 @@ pub fn write(crate: Crate, findings: Findings, grouping: Grouping) -> Text {
   paragraphs.push(evidence(findings))
   for index, animal in grouping.animals {
     heading = "{words.animal_name(index)}, in one possible grouping: {words.animal_summary(animal)}"
-    paragraphs.push(section(heading, animal.parts.map(part => words.piece_in_full(part.member.piece))))
+    paragraphs.push(section(heading, animal.parts.map(part => entry(part.member, findings.sets(), grouping))))
   }
 
   paragraphs.push(caveats(findings.sets()))
   paragraphs.join("\n\n") + "\n"
+}
+
+// A piece, with what's known of where it belongs, and where else it could go.
+fn entry(member: Member, sets: Sets, grouping: Grouping) -> Text {
+  var remarks = List<Text>()
+  links = words.links_of(member.piece, sets.links)
+  if not links.is_empty() { remarks.push(links) }
+  if borrowed_side(member, sets) is some(why) { remarks.push(why) }
+  if grouping.animals.size > 1 { remarks.push(advice.room(member, sets, grouping)) }
+
+  name = words.piece_in_full(member.piece)
+  if remarks.is_empty() { name } else { "{name}. {remarks.join(" ")}" }
 }
 
 fn evidence(findings: Findings) -> Text {

@@ -1,6 +1,7 @@
 // How the page names pieces and animals, and explains the evidence.
 import ./rules/anatomy { Bone, Maturity, Portion, Zone }
 import ./rules/animal { Animal }
+import ./rules/link { Bond, Link }
 import ./rules/piece { Clash, Piece }
 import ./rules/proportions { Allowance, Dimension, Lengths }
 
@@ -48,6 +49,18 @@ pub fn piece_name(piece: Piece) -> Text {
 pub fn piece_in_full(piece: Piece) -> Text {
   note = if piece.note.is_empty() { "" } else { " ({piece.note})" }
   "{tag(piece)}, {piece_name(piece)}{note}"
+}
+
+// Such as "Fits No. 2 and No. 5. Lay articulated with No. 3.", or nothing if it has no links.
+pub fn links_of(piece: Piece, links: [Link]) -> Text {
+  var sentences = List<Text>()
+  for bond in Bond.all {
+    own = links.filter(link => link.bond == bond and link.has(piece.number))
+    others = own.map(link => link.other_than(piece.number)).sorted().map(number => "No. {number}")
+    if not others.is_empty() { sentences.push("{capitalized(bond.verb)} {listed(others)}.") }
+  }
+
+  sentences.join(" ")
 }
 
 pub fn dimension_name(piece: Piece) -> Text {

@@ -1,7 +1,8 @@
+import json
 import test_tabs { BrowserTab, css }
 import ../helpers { answer, listed_under, open_with, text_of }
 import ../rules/piece { Piece }
-import ../rules/quarry { fossil }
+import ../rules/quarry { articulated, crate_of, fit, fossil }
 
 with test_tabs
 
@@ -47,11 +48,48 @@ test "the report has the verdict, the evidence and the grouping" {
       No. 1 and No. 2: Both have the hip end of the left femur.
 
     Animal A, in one possible grouping: maturity unknown, 7.8–9.2 m long
-      No. 1, left femur (HC-1)
+      No. 1, left femur (HC-1). There's room for it in no other animal in this grouping.
 
     Animal B, in one possible grouping: juvenile, not measured
-      No. 2, left femur, hip end
+      No. 2, left femur, hip end. There's room for it in no other animal in this grouping.
 
     Sizes come from a sample table of proportions. Allows ±8% from a length, and ±14% from a width. Doubtful pieces still to measure: 0.
     """
+}
+
+test "the report gives each piece's links, and the other animals that have room for its set" {
+  tab = open_with(
+    [
+      fossil(0, :sacrum, :midline),
+      fossil(0, :sacrum, :midline),
+      fossil(0, :sacrum, :midline),
+      fossil(0, :ulna, :left, :head),
+      fossil(0, :ulna, :unknown, :tail),
+      fossil(0, :ulna, :left, :tail),
+      fossil(0, :tibia, :left),
+    ],
+    [fit(4, 5), articulated(1, 6)],
+  )
+
+  answer(tab, ["Download", "The report, as text"])
+  lines = tab.downloads()[0].text().lines().filter(line => line.contains("room for"))
+  nowhere = "in no other animal in this grouping."
+  expect lines.map(line => Text(line.trim())) == [
+    "No. 1, sacrum. Lay articulated with No. 6. There's room for its whole set {nowhere}",
+    "No. 6, left ulna, wrist end. Lay articulated with No. 1. There's room for its whole set {nowhere}",
+    "No. 2, sacrum. There's room for it {nowhere}",
+    "No. 4, left ulna, elbow end. Fits No. 5. There's room for its whole set in Animal C.",
+    "No. 5, ulna of unknown side, wrist end. Fits No. 4. No. 5 counts as left, since it fits No. 4. There's room for its whole set in Animal C.",
+    "No. 7, left tibia. There's room for it in Animal A and Animal C.",
+    "No. 3, sacrum. There's room for it {nowhere}",
+  ]
+}
+
+test "a file is refused if its links break a rule or name a missing piece" {
+  tab = open_two_animals()
+  leg = crate_of([fossil(0, :femur, :left), fossil(0, :tibia, :left)], [articulated(1, 2)])
+  (good, bad) = each(("tibia", "femur"), ("articulated", "fit"), (`"second":2`, `"second":3`))
+  choose_file(tab, json.encode(leg).replace(good, bad))
+  expect tab.is_visible("That file isn't a crate from this page.")
+  expect listed_under(tab, 1) == ["2 left femur, hip end"]
 }

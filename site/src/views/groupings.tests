@@ -57,13 +57,16 @@ test "a change to the groupings goes back to the first grouping" {
   expect tab.has_text(css("#which-grouping"), "grouping 1 of")
 }
 
+const ulna_with_second_femur =
+  "No. 2, left femur. There's room for it in no other animal in this grouping.\n  No. 3, right ulna"
+
 test "the colors, the inventory and the report follow the grouping that's drawn" {
   tab = open_with([fossil(0, :femur, :left), fossil(0, :femur, :left), fossil(0, :ulna, :right)])
   tab.click("Another grouping")
   expect text_of(tab, ".animal .piece.animal-1") == "2 left femur | 3 right ulna"
   answer(tab, ["Inventory", "Download", "The report, as text"])
   expect text_of(tab, "#inventory .letter") == "A | B | B"
-  expect tab.downloads()[0].text().contains("No. 2, left femur\n  No. 3, right ulna")
+  expect tab.downloads()[0].text().contains(ulna_with_second_femur)
 }
 
 test "naming the crate on the way to its report keeps the chosen grouping" {
@@ -71,7 +74,7 @@ test "naming the crate on the way to its report keeps the chosen grouping" {
   tab.click("Another grouping")
   tab.type("Crate name", "Jacket 12")
   answer(tab, ["Download", "The report, as text"])
-  expect tab.downloads()[0].text().contains("No. 2, left femur\n  No. 3, right ulna")
+  expect tab.downloads()[0].text().contains(ulna_with_second_femur)
 }
 
 // None of these changes which pieces could go together, in the crate below.

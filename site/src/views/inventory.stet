@@ -16,6 +16,7 @@ pub view Inventory() {
     column("maturity", "Maturity"),
     column("millimeters", "Measured", also_shows: ["dimension"]),
     column("animal", "Animal"),
+    column("links", "Links"),
   ]
   live table = data_table.table(@lines, line => "{line.number}", @columns, default_sort: "number")
 

@@ -2,7 +2,7 @@ import csv
 import test_tabs { BrowserTab, css }
 import ../helpers { answer, open_with, text_of }
 import ../rules/piece { Piece }
-import ../rules/quarry { fossil }
+import ../rules/quarry { articulated, fit, fossil }
 
 with test_tabs
 
@@ -30,8 +30,8 @@ test "the CSV has every piece, and a note can't run as a formula" {
   tab = open_inventory()
   tab.click("Download as CSV")
   expect csv.rows(tab.downloads()[0].text(), ',')[1..] == [
-    ["1", "Femur", "left", "knee end", "adult", "width of the knee end", "185", "A", ""],
-    ["2", "Femur", "left", "whole", "unknown", "not possible", "", "B", "'=HC, 7"],
+    ["1", "Femur", "left", "knee end", "adult", "width of the knee end", "185", "A", "", ""],
+    ["2", "Femur", "left", "whole", "unknown", "not possible", "", "B", "'=HC, 7", ""],
   ]
 }
 
@@ -41,6 +41,34 @@ test "the CSV's columns are named, and each side is given as it was described" {
   ])
   answer(tab, ["Inventory", "Download as CSV"])
   text = tab.downloads()[0].text()
-  expect text.contains("No.,Bone,Side,Portion,Maturity,Measured,mm,Proposed animal,Note")
+  expect text.contains("No.,Bone,Side,Portion,Maturity,Measured,mm,Proposed animal,Note,Links")
   expect csv.rows(text, ',')[1..].map(row => row[2]) == ["right", "unknown", "midline"]
+}
+
+test "the inventory and the CSV's last column give each piece's links" {
+  tab = open_with(
+    [
+      fossil(0, :femur, :left, :head),
+      fossil(0, :femur, :unknown, :middle),
+      fossil(0, :femur, :unknown, :tail),
+      fossil(0, :sacrum, :midline),
+      fossil(0, :ulna, :left),
+    ],
+    [articulated(4, 2), fit(2, 3), fit(1, 2)],
+  )
+
+  links: List<Text> = [
+    "Fits No. 2.",
+    "Fits No. 1 and No. 3. Lay articulated with No. 4.",
+    "Fits No. 2.",
+    "Lay articulated with No. 2.",
+    "",
+  ]
+
+  answer(tab, ["Inventory", "Download as CSV"])
+
+  // The table doesn't show an empty cell.
+  expect tab.texts(css("#inventory tbody td:last-child")) == links[..4]
+  rows = csv.rows(tab.downloads()[0].text(), ',')[1..]
+  expect rows.map(row => row[9]) == links and rows[1][2] == "unknown"
 }
