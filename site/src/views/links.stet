@@ -106,7 +106,6 @@ view Finder(piece: Piece, bond: Bond, on.done) {
       placeholder="Its number, bone or note"
       mode={:always_open}
       popup_label="Pieces to link"
-      popup_class="pieces-to-link"
       text={@query}
       options={@options}
       on.input={@query = value}
