@@ -37,8 +37,8 @@ pub fn shortfall(findings: Findings) -> Text? {
   "The best grouping found takes {findings.animals_drawn()} skeletons. Pieces can fit two at a time and still not all fit together.{hint}"
 }
 
-// Why two pieces can't be from one animal on their own evidence, or none if they can. `names` is for
-// where "both" wouldn't say which two are meant.
+// Why two pieces can't be from one animal on their own evidence, or none if they can. `names` is
+// for where "both" wouldn't say which two are meant.
 pub fn reason(a: Piece, b: Piece, allowance: Allowance, names: Str? = none) -> Text? {
   claim (result is none) == (clash(a, b, allowance) is none)
 
@@ -76,8 +76,7 @@ pub fn refusal(obstacle: Obstacle) -> Text {
     :different_bones(a, b) => misfit(a, b, "they're from the {a.bone.label} and the {b.bone.label}")
     :shared_third(a, b) => misfit(a, b, "both have the {shared_thirds(a, b)}")
     :opposite_sides(a, b) => misfit(a, b, "{tag(a)} is {a.side.name} and {tag(b)} is {b.side.name}")
-    :crowded(pieces) =>
-      "Links would put {words.listed(pieces.map(tag))} in one animal, which would then have the same part of one {pieces[0].bone.label} twice."
+    :crowded(pieces) => "Links would put {words.listed(pieces.map(tag))} in one animal, which would then have the same part of one {pieces[0].bone.label} twice."
   }
 }
 

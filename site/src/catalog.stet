@@ -51,7 +51,8 @@ fn line(piece: Piece, links: [Link], grouping: Grouping) -> Line {
 pub fn as_csv(all: [Line]) -> Text {
   var out = csv.Writer.for_people(',')
   out.write_row([
-    "No.", "Bone", "Side", "Portion", "Maturity", "Measured", "mm", "Proposed animal", "Note", "Links",
+    "No.", "Bone", "Side", "Portion", "Maturity", "Measured", "mm", "Proposed animal", "Note",
+    "Links",
   ])
   for it in all {
     millimeters = it.millimeters.map(number => "{number}") else ""

@@ -23,7 +23,9 @@ pub fn write(crate: Crate, findings: Findings, grouping: Grouping) -> Text {
   paragraphs.push(evidence(findings))
   for index, animal in grouping.animals {
     heading = "{words.animal_name(index)}, in one possible grouping: {words.animal_summary(animal)}"
-    paragraphs.push(section(heading, animal.parts.map(part => entry(part.member, findings.sets(), grouping))))
+    paragraphs.push(
+      section(heading, animal.parts.map(part => entry(part.member, findings.sets(), grouping)))
+    )
   }
 
   paragraphs.push(caveats(findings.sets()))

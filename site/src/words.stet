@@ -92,7 +92,9 @@ pub fn allowance_summary(allowance: Allowance) -> Text {
 // Such as "adult, 7.9–9.2 m long".
 pub fn animal_summary(animal: Animal) -> Text {
   stages = Maturity.all
-    .filter(stage => stage != :unknown and animal.parts.any(part => part.member.counted.maturity == stage))
+    .filter(
+      stage => stage != :unknown and animal.parts.any(part => part.member.counted.maturity == stage)
+    )
     .map(stage => Text(stage.label))
   maturity = if stages.is_empty() { "maturity unknown" } else { stages.join(" to ") }
   size = if animal.body_lengths() is some(lengths) {

@@ -86,13 +86,40 @@ pub fn Animal.has_room_for(self, set: [Member]) -> Bool {
   }
 
   var narrowed = List<Member>()
-  for member in set { narrowed.push(@narrow_side(member) else return false) }
+  for at, member in set {
+    invariant narrowed.size == at and every index, it in narrowed { @is_narrowed(it, set[index]) }
+
+    narrowed.push(@narrow_side(member) else return false)
+  }
+
+  prove every sides: List<Side> {
+    fit_set_by_set(narrowed, sides)
+      == (fit_set_by_set(set, sides)
+        and every at, member in set { @would_fit(Placed(member, sides[at])) })
+  }
+
   find_sides(narrowed) is not none
+}
+
+// It's the same piece, and could be from just the sides that the animal has open for it.
+spec fn Animal.is_narrowed(self, it: Member, member: Member) -> Bool {
+  it.piece == member.piece
+    and it.set == member.set
+    and it.element == member.element
+    and every side: Side {
+      could_be_from(it.counted, side)
+        == (could_be_from(member.counted, side) and @would_fit(Placed(member, side)))
+    }
 }
 
 // Counts the piece as from the one side that's open to it, unless both are. It's none if neither
 // is.
 fn Animal.narrow_side(self, member: Member) -> Member? {
+  claim match result {
+    some(it) => @is_narrowed(it, member)
+    none => every side: Side { not @would_fit(Placed(member, side)) }
+  }
+
   (one, other) = (Placed(member, :left), Placed(member, :right))
   side = match (@accepts(one), @accepts(other)) {
     (true, true) => member.counted.side

@@ -1,6 +1,8 @@
 // Everything that has been said about one crate. This is what's saved, in the browser or in a file.
 import json { Json }
+import ./allowed
 import ./link { Link }
+import ./meaning { are_allowed }
 import ./obstacle { Obstacle }
 import ./piece { Measurement, Piece }
 import ./proportions { Allowance }
@@ -13,16 +15,50 @@ pub type Crate {
   pub allowance: Allowance,
   pub readonly is_practice: Bool,
   pub readonly pieces: List<Piece>,
-  pub readonly links: List<Link> = [],
-} where pieces.size <= max_pieces and (links.is_empty() or obstacle.find(pieces, links) is none)
+  pub readonly links: List<Link>,
+} where pieces.size <= max_pieces
   claim every later in 0..@pieces.size {
     every earlier in 0..later { @pieces[earlier].number != @pieces[later].number }
   }
+  claim are_allowed(@pieces, @links)
+
+// A crate as it's saved, which may have been edited by hand. One from before links has none.
+pub data Saved {
+  name: Text,
+  allowance: Allowance,
+  is_practice: Bool,
+  pieces: List<Piece>,
+  links: List<Link> = [],
+}
 
 pub Crate is Json
 
+pub Crate is StandIn {
+  fn stand_in(self) -> Saved {
+    Saved {
+      name: @name,
+      allowance: @allowance,
+      is_practice: @is_practice,
+      pieces: @pieces,
+      links: @links,
+    }
+  }
+
+  fn from_stand_in(take saved: Saved) -> Crate? {
+    Saved { name, allowance, is_practice, pieces, links } = take saved
+    if pieces.size > max_pieces { return none }
+    for later, piece in pieces {
+      if pieces[..later].any(other => other.number == piece.number) { return none }
+    }
+
+    if obstacle.find(pieces, links) is not none { return none }
+    Crate { name, allowance, is_practice, pieces, links }
+  }
+}
+
 pub fn Crate.new(name: Str = "", is_practice: Bool = false) -> Crate {
-  Crate { name, allowance: :usual, is_practice, pieces: [] }
+  proof allowed.without_links([])
+  Crate { name, allowance: :usual, is_practice, pieces: [], links: [] }
 }
 
 spec fn Crate.has_settings_of(self, other: Crate) -> Bool {
@@ -53,6 +89,7 @@ pub fn Crate.add(edit self, piece: Piece) -> Int? {
 
   if @is_full() { return none }
   number = try @next_number()
+  proof allowed.with_a_new_piece(@pieces, @links, Piece { ..piece, number })
   @pieces.push(Piece { ..piece, number })
   number
 }
@@ -64,12 +101,16 @@ pub fn Crate.correct(edit self, piece: Piece) -> Obstacle? {
     @pieces[at] == if was.number == piece.number and result is none { piece } else { was }
   }
 
-  claim if (old @links).is_empty() { result is none }
+  claim (result is none) == are_allowed(replaced(old @pieces, piece), @links)
 
-  corrected = @pieces.map(was => if was.number == piece.number { piece } else { was })
-  if not @links.is_empty() and obstacle.find(corrected, @links) is some(found) { return found }
+  corrected = replaced(@pieces, piece)
+  if obstacle.find(corrected, @links) is some(found) { return found }
   @pieces = corrected
   none
+}
+
+fn replaced(pieces: [Piece], piece: Piece) -> List<Piece> {
+  pieces.map(was => if was.number == piece.number { piece } else { was })
 }
 
 // A link outranks the table, so no measurement is refused.
@@ -81,6 +122,7 @@ pub fn Crate.measure(edit self, number: Int, measurement: Measurement) {
 
   position = @pieces.find_where(piece => piece.number == number) else return
   @pieces[position].measurement = measurement
+  proof allowed.with_the_same_shapes(old @pieces, @links, @pieces)
 }
 
 pub fn Crate.remove(edit self, number: Int) {
@@ -95,11 +137,14 @@ pub fn Crate.remove(edit self, number: Int) {
   claim @has_settings_of(old self)
 
   @links.retain(link => not link.has(number))
+  proof allowed.with_fewer_links(@pieces, old @links, @links)
   position = @pieces.find_where(piece => piece.number == number) else return
+  proof allowed.without_a_piece(@pieces, @links, position)
   _ = @pieces.remove(position)
 }
 
 pub fn Crate.link(edit self, link: Link) -> Obstacle? {
+  claim (result is none) == are_allowed(@pieces, old @links + [link])
   claim @links == if result is none { old @links + [link] } else { old @links }
   claim @pieces == old @pieces and @has_settings_of(old self)
 
@@ -117,4 +162,5 @@ pub fn Crate.unlink(edit self, link: Link) {
   claim @pieces == old @pieces and @has_settings_of(old self)
 
   @links.retain(other => other != link)
+  proof allowed.with_fewer_links(@pieces, old @links, @links)
 }

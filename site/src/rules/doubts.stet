@@ -2,9 +2,9 @@
 import ./grouping { Grouping }
 import ./meaning { are_parts_of_a_bone }
 import ./member { Member }
-import ./piece { Piece, are_incompatible, clashes_go_both_ways }
+import ./piece { Piece, are_incompatible, clashes_go_both_ways, could_join }
 import ./proportions { Allowance, Millimeters, max_millimeters }
-import ./sets { Sets }
+import ./sets { Sets, sets_clash_both_ways }
 
 // Why a pair is worth asking about, with the best reason first.
 pub type Kinship = one_bone | left_and_right | one_skeleton
@@ -61,6 +61,8 @@ spec fn is_open(a: Member, b: Member, sets: Sets) -> Bool {
 }
 
 fn is_worth_asking(a: Member, b: Member, sets: Sets) -> Bool {
+  claim result == is_open(a, b, sets)
+
   a.set != b.set and not sets.clash(a, b) and is_doubtful(a.counted, b.counted, sets.allowance)
 }
 
@@ -83,6 +85,7 @@ pub fn next_doubt(sets: Sets, grouping: Grouping) -> Doubt? {
   var best: Doubt? = none, best_rank = (true, 0, true, true)
   for j, b in members {
     for i in 0..j {
+      invariant if best is some(doubt) { is_fair(doubt, sets) }
       invariant if best is none {
         are_settled(sets, j) and every k in 0..i { not is_open(members[k], b, sets) }
       }
@@ -120,6 +123,11 @@ spec fn is_fair(doubt: Doubt, sets: Sets) -> Bool {
 }
 
 fn kinship_of(a: Member, b: Member, sets: Sets) -> Kinship {
+  claim if result == :one_bone { are_parts_of_a_bone(a.counted, b.counted) }
+  claim if sets.links.is_empty() {
+    (result == :one_bone) == could_join(a.counted, b.counted, sets.allowance)
+  }
+
   if sets.could_join(a, b) { return :one_bone }
   if a.piece.bone == b.piece.bone { :left_and_right } else { :one_skeleton }
 }
@@ -130,12 +138,18 @@ pub fn count_waiting(sets: Sets) -> Size {
   claim (result == 0) == are_settled(sets, sets.members.size)
 
   // A doubt is the same from either side.
+  prove every a in sets.members {
+    every b in sets.members { is_worth_asking(a, b, sets) == is_worth_asking(b, a, sets) }
+  } by {
+    clashes_go_both_ways(a.counted, b.counted, sets.allowance)
+    sets_clash_both_ways(sets, a, b)
+  }
+
   prove every i, a in sets.members {
     every j, b in sets.members {
       if i != j and are_settled(sets, sets.members.size) { not is_worth_asking(a, b, sets) }
     }
   } by {
-    clashes_go_both_ways(a.counted, b.counted, sets.allowance)
     cases i < j
   }
 

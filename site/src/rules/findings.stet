@@ -2,6 +2,9 @@
 import ./anatomy { Side }
 import ./crate { Crate }
 import ./grouping { Grouping, fit_one_skeleton, groupings }
+import ./link { Link, a_link_connects, fits }
+import ./meaning { clash_through_sets }
+import ./piece { are_incompatible, clashes_go_both_ways }
 import ./sets { Sets }
 import ./witnesses { Witnesses }
 
@@ -25,7 +28,46 @@ pub fn examine(crate: Crate) -> Findings {
 
   sets = Sets(crate)
   witnesses = Witnesses.find(sets)
-  Findings { witnesses, groupings: groupings(sets, witnesses.minimum()) }
+
+  prove every sides: List<Side> {
+    if fit_one_skeleton(sets.members, sides, crate.allowance) { witnesses.minimum() <= 1 }
+  } by {
+    one_skeleton_has_one_witness(witnesses, sides)
+  }
+
+  found = groupings(sets, witnesses.minimum())
+  prove if sets.members.size > 0 { found[0].animals.size > 0 } by {
+    prove sets.members.count(other => other == sets.members[0]) > 0
+  }
+
+  Findings { witnesses, groupings: found }
+}
+
+// No two pieces of one skeleton clash, so their sets don't either.
+proof fn one_skeleton_has_one_witness(witnesses: Witnesses, sides: [Side]) {
+  spec sets = witnesses.sets
+
+  require fit_one_skeleton(sets.members, sides, sets.allowance)
+
+  claim witnesses.minimum() <= 1
+
+  prove every i, a in sets.members {
+    every j, b in sets.members {
+      i == j or not are_incompatible(a.counted, b.counted, sets.allowance)
+    }
+  } by {
+    clashes_go_both_ways(a.counted, b.counted, sets.allowance)
+    cases i < j
+  }
+
+  if witnesses.members.size > 1 {
+    prove clash_through_sets(
+      witnesses.members[0],
+      witnesses.members[1],
+      sets.members,
+      sets.allowance,
+    )
+  }
 }
 
 pub fn Findings.sets(self) -> read Sets { @witnesses.sets }
@@ -50,4 +92,26 @@ pub fn Findings.verdict(self) -> Verdict {
     1 => :awkward_fit
     else => :several
   }
+}
+
+// In every grouping, linked pieces are in one animal, and pieces that fit are on one side.
+pub proof fn links_are_kept(crate: Crate, link: Link) {
+  require crate.links.has(link)
+  claim if examine(crate) returns findings {
+    every grouping in findings.groupings { grouping.keeps(link) }
+  }
+
+  a_link_connects(crate.links, link)
+  if examine(crate) returns findings {
+    prove every grouping in findings.groupings {
+      every animal in grouping.animals {
+        every part in animal.parts { findings.witnesses.sets.members.has(part.member) }
+      }
+    } by {
+      prove animal.parts.count(it => it.member == part.member) > 0
+      prove grouping.animals.sum(other => other.parts.count(it => it.member == part.member)) > 0
+    }
+  }
+
+  if link.bond == :fit { a_link_connects(fits(crate.links), link) }
 }

@@ -2,6 +2,7 @@
 import ./anatomy { Side }
 import ./animal { Animal, Placed }
 import ./clashes { Clashes }
+import ./link { Link }
 import ./meaning { can_share_a_skeleton, could_be_from }
 import ./member { Member }
 import ./piece { are_incompatible }
@@ -38,6 +39,21 @@ pub spec fn Grouping.keeps_sets(self) -> Bool {
   }
 }
 
+// The same for one link, by the numbers of its pieces.
+pub spec fn Grouping.keeps(self, link: Link) -> Bool {
+  every i, one in @animals {
+    every j, other in @animals {
+      every a in one.parts {
+        every b in other.parts {
+          if a.member.piece.number == link.first and b.member.piece.number == link.second {
+            i == j and (link.bond != :fit or a.side == b.side)
+          }
+        }
+      }
+    }
+  }
+}
+
 pub fn Grouping.animal_of(self, number: Int) -> Size? {
   @animals.find_where(animal => animal.has(number))
 }
@@ -57,12 +73,42 @@ pub spec fn fit_one_skeleton(members: [Member], sides: [Side], allowance: Allowa
 // fits, so no seats can part them. It's none if an animal refuses a piece.
 fn assemble(sets: Sets, seats: [Seat]) -> Grouping? {
   require seats.size == sets.members.size
+  spec is_one_animal = every seat in seats { seat.animal == 0 }
+  spec is_one_skeleton =
+    is_one_animal and fit_one_skeleton(sets.members, seats.map(seat => seat.side), sets.allowance)
   claim if result is some(grouping) {
     grouping.holds_just(sets.members, sets.allowance) and grouping.keeps_sets()
   }
 
+  claim if is_one_animal and result is some(grouping) { grouping.animals.size <= 1 }
+  claim if is_one_skeleton { result is not none }
+
+  // With the pieces that fit on one side, the first one's side is each one's own.
+  prove every at, member in sets.members {
+    if is_one_skeleton { seats[member.element].side == seats[at].side }
+  } by {
+    prove sets.members[member.element].piece.bone == member.piece.bone
+    cases member.element < at
+  }
+
   var animals = Map<Size, Animal>()
-  for member in sets.members {
+  for at, member in sets.members {
+    invariant Grouping { animals: animals.values() }.holds_just(sets.members[..at], sets.allowance)
+    invariant every home, animal in animals {
+      every part in animal.parts {
+        sets.members[..at].has(part.member)
+          and home == seats[part.member.set].animal
+          and part == Placed(part.member, seats[part.member.element].side)
+      }
+    }
+
+    invariant if is_one_animal { animals.size == min(at, 1) and animals.has(0) == (at > 0) }
+    invariant if is_one_skeleton and animals.get(0) is some(animal) {
+      animal.parts.size == at and every index, part in animal.parts {
+        part.member == sets.members[index] and part.side == seats[index].side
+      }
+    }
+
     home = seats[member.set].animal
     placed = Placed(member, seats[member.element].side)
     if edit animals.get(home) is some(animal) {

@@ -12,7 +12,9 @@ pub data Link { first: Int, second: Int, bond: Bond } where first != second
 
 pub fn Link.has(self, number: Int) -> Bool { @first == number or @second == number }
 
-pub fn Link.other_than(self, number: Int) -> Int { if @first == number { @second } else { @first } }
+pub fn Link.other_than(self, number: Int) -> Int {
+  if @first == number { @second } else { @first }
+}
 
 pub fn Link.pair(self) -> (Int, Int) { (min(@first, @second), max(@first, @second)) }
 
@@ -22,12 +24,14 @@ pub fn fits(links: [Link]) -> List<Link> { links.filter(link => link.bond == :fi
 pub fn leaders(pieces: [Piece], links: [Link]) -> List<Size> {
   claim result.size == pieces.size
   claim every leader in result { leader < pieces.size and result[leader] == leader }
-  claim if pieces.all_distinct(piece => piece.number) {
-    follow_links(result, pieces, links)
-  }
+  claim if pieces.all_distinct(piece => piece.number) { follow_links(result, pieces, links) }
 
   var found = List.filled_by(pieces.size, at => Size(at))
-  for link in links {
+  for at, link in links {
+    invariant if pieces.all_distinct(piece => piece.number) {
+      follow_links(found, pieces, links[..at])
+    }
+
     one = found[position_of(link.first, pieces)]
     other = found[position_of(link.second, pieces)]
     if one != other {
@@ -41,7 +45,9 @@ pub fn leaders(pieces: [Piece], links: [Link]) -> List<Size> {
 // Two pieces have the same leader just when they're connected.
 spec fn follow_links(found: [Size], pieces: [Piece], links: [Link]) -> Bool {
   found.size == pieces.size and every i, a in pieces {
-    every j, b in pieces { (found[i] == found[j]) == are_connected(links, a.number, b.number) }
+    every j, b in pieces {
+      (found[i] == found[j]) == are_connected(links, a.number, b.number)
+    }
   }
 }
 
@@ -71,4 +77,47 @@ pub fn route(from: Int, to: Int, links: [Link]) -> List<Link> {
   var found = List<Link>()
   while onward.get(found.last()?.second else from) is some(step) { found.push(step) }
   found
+}
+
+// Whatever is the same at both ends of every link is the same for any two connected pieces.
+pub proof fn carries_over<T: Exact>(links: [Link], fact: fn(Int) -> T, a: Int, b: Int) {
+  require every link in links { fact(link.first) == fact(link.second) }
+  claim if are_connected(links, a, b) { fact(a) == fact(b) }
+}
+
+pub proof fn a_link_connects(links: [Link], link: Link) {
+  require links.has(link)
+  claim are_connected(links, link.first, link.second)
+}
+
+proof fn connections_chain(links: [Link]) {
+  claim every a: Int {
+    every b: Int { are_connected(links, a, b) == are_connected(links, b, a) }
+  }
+
+  claim every a: Int {
+    every b: Int {
+      every c: Int {
+        if are_connected(links, a, b) and are_connected(links, b, c) { are_connected(links, a, c) }
+      }
+    }
+  }
+
+  if links.size > 0 { connections_chain(links[..links.size - 1]) }
+}
+
+pub proof fn fewer_links_connect_less(fewer: [Link], links: [Link]) {
+  require every link in fewer { links.has(link) }
+  claim every a: Int {
+    every b: Int {
+      if are_connected(fewer, a, b) { are_connected(links, a, b) }
+    }
+  } by {
+    connections_chain(links)
+    prove every link in links { are_connected(links, link.first, link.second) } by {
+      a_link_connects(links, link)
+    }
+
+    carries_over(fewer, number => are_connected(links, a, number), a, b)
+  }
 }

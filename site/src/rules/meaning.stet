@@ -1,9 +1,9 @@
 // What the README's words mean, for the claims to use. Nothing here calls the code that it judges,
 // so a slip in that code can't change a claim too.
 import ./anatomy { Maturity, Side, Zone }
-import ./link { Link }
+import ./link { Link, fits }
 import ./member { Member }
-import ./piece { Piece, are_incompatible }
+import ./piece { Piece, are_incompatible, differ_in_size }
 import ./proportions { Allowance }
 
 pub spec fn share_a_zone(a: Piece, b: Piece) -> Bool {
@@ -38,6 +38,9 @@ pub spec fn is_measured(piece: Piece) -> Bool { piece.measurement is :taken(_) }
 
 // These links lead from one number to the other, directly or through others.
 pub spec fn are_connected(links: [Link], a: Int, b: Int) -> Bool {
+  claim if a == b { result }
+  claim if links.is_empty() { result == (a == b) }
+
   last = links.last() else return a == b
   rest = links[..links.size - 1]
   are_connected(rest, a, b)
@@ -63,4 +66,83 @@ pub spec fn clash_through_sets(
       x.set == a.set and y.set == b.set and are_incompatible(x.counted, y.counted, allowance)
     }
   }
+}
+
+// Pieces share a set just when links connect them, and an element just when fits do.
+pub spec fn follow_their_links(members: [Member], links: [Link]) -> Bool {
+  every a in members {
+    every b in members {
+      (a.set == b.set) == are_connected(links, a.piece.number, b.piece.number)
+        and (a.element == b.element) == are_connected(fits(links), a.piece.number, b.piece.number)
+    }
+  }
+}
+
+// Each link names two of the pieces, no pair has two, and some choice of sides suits them all.
+pub spec fn are_allowed(pieces: [Piece], links: [Link]) -> Bool {
+  are_named = every link in links {
+    is_among(link.first, pieces) and is_among(link.second, pieces)
+  }
+
+  are_named
+    and have_own_pairs(links)
+    and any sides: List<Side> { suit_the_links(sides, pieces, links) }
+}
+
+pub spec fn is_among(number: Int, pieces: [Piece]) -> Bool {
+  any piece in pieces { piece.number == number }
+}
+
+pub spec fn have_own_pairs(links: [Link]) -> Bool {
+  every later, b in links {
+    every a in links[..later] {
+      (a.first, a.second) != (b.first, b.second) and (a.first, a.second) != (b.second, b.first)
+    }
+  }
+}
+
+// Fits connect only the same bone on the same side, and no set has a third of a bone twice.
+pub spec fn suit_the_links(sides: [Side], pieces: [Piece], links: [Link]) -> Bool {
+  sides.size == pieces.size and every later, b in pieces {
+    could_be_from(b, sides[later]) and every earlier in 0..later {
+      a = pieces[earlier]
+      is_one_bone = a.bone == b.bone and sides[earlier] == sides[later]
+      (if are_connected(fits(links), a.number, b.number) { is_one_bone })
+        and if are_connected(links, a.number, b.number) and is_one_bone { not share_a_zone(a, b) }
+    }
+  }
+}
+
+// Two pieces of this set would clash in size, if they weren't linked.
+pub spec fn sizes_disagree(set: Size, members: [Member], allowance: Allowance) -> Bool {
+  any a in members {
+    any b in members {
+      a.set == set and b.set == set and differ_in_size(a.piece, b.piece, allowance)
+    }
+  }
+}
+
+pub spec fn maturities_disagree(set: Size, members: [Member]) -> Bool {
+  any a in members {
+    any b in members {
+      a.set == set and b.set == set and are_stages_apart(a.piece, b.piece)
+    }
+  }
+}
+
+// The piece has the side of any that it fits, or else its own. It keeps its size and its maturity,
+// each unless its set disagrees about that.
+pub spec fn is_counted_fairly(it: Member, members: [Member], allowance: Allowance) -> Bool {
+  drops_size = sizes_disagree(it.set, members, allowance)
+  drops_maturity = maturities_disagree(it.set, members)
+  it.counted.measurement == (if drops_size { :impossible } else { it.piece.measurement })
+    and it.counted.maturity == (if drops_maturity { :unknown } else { it.piece.maturity })
+    and (any other in members {
+      other.element == it.element and other.piece.side == it.counted.side
+    })
+    and every other in members {
+      if other.element == it.element and other.piece.side != :unknown {
+        it.counted.side == other.piece.side
+      }
+    }
 }

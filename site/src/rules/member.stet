@@ -1,5 +1,6 @@
 // A piece as its links place it among the others.
-import ./link { Link, fits, leaders }
+import ./link { Link, fewer_links_connect_less, fits, leaders }
+import ./meaning { follow_their_links }
 import ./piece { Piece }
 
 pub data Member {
@@ -16,8 +17,33 @@ pub data Member {
     and counted.bone == piece.bone
     and counted.portion == piece.portion
 
+// The positions that name a piece's set and element are of pieces in them.
+pub spec fn have_leaders(members: [Member]) -> Bool {
+  every it in members {
+    it.set < members.size
+      and it.element < members.size
+      and members[it.set].set == it.set
+      and members[it.element].element == it.element
+  }
+}
+
 // Each piece in its set, and counted just as it was entered.
 pub fn as_entered(pieces: [Piece], links: [Link]) -> List<Member> {
+  claim result.size == pieces.size
+  claim every at, member in result { member.piece == pieces[at] and member.counted == pieces[at] }
+  claim have_leaders(result)
+  claim if pieces.all_distinct(piece => piece.number) { follow_their_links(result, links) }
+
+  // A mended bone is never in two sets.
+  claim if pieces.all_distinct(piece => piece.number) {
+    every a in result {
+      every b in result {
+        if a.element == b.element { a.set == b.set }
+      }
+    }
+  }
+
+  proof fewer_links_connect_less(fits(links), links)
   sets = leaders(pieces, links)
   elements = leaders(pieces, fits(links))
   List.filled_by(pieces.size, at => Member {

@@ -1,8 +1,10 @@
 // Why some links can't all be true of the pieces as they're described.
+import ./anatomy { Side }
 import ./link { Link }
+import ./meaning { are_allowed, have_own_pairs, suit_the_links }
 import ./member { Member, as_entered }
 import ./piece { Piece }
-import ./sides { find_sides }
+import ./sides { find_sides, fit_set_by_set }
 
 pub type Obstacle =
   | missing_piece
@@ -15,25 +17,60 @@ pub type Obstacle =
   | crowded(List<Piece>)
 
 pub fn find(pieces: [Piece], links: [Link]) -> Obstacle? {
+  claim if pieces.all_distinct(piece => piece.number) {
+    (result is none) == are_allowed(pieces, links)
+  }
+
   numbers = Set.of(pieces.map(piece => piece.number))
   if links.any(link => not numbers.has(link.first) or not numbers.has(link.second)) {
     return :missing_piece
   }
 
+  if has_a_pair_twice(links) { return :linked_twice }
+
+  members = as_entered(pieces, links)
+  if first_misfit(members) is some(found) { return found }
+
+  prove every sides: List<Side> {
+    if pieces.all_distinct(piece => piece.number) {
+      fit_set_by_set(members, sides) == suit_the_links(sides, pieces, links)
+    }
+  }
+
+  if find_sides(members) is none { :crowded(crowd(members)) } else { none }
+}
+
+fn has_a_pair_twice(links: [Link]) -> Bool {
+  claim result == not have_own_pairs(links)
+
   var pairs = Set<(Int, Int)>()
-  for link in links {
-    if pairs.has(link.pair()) { return :linked_twice }
+  for at, link in links {
+    invariant have_own_pairs(links[..at])
+    invariant every pair: (Int, Int) {
+      pairs.has(pair) == any it in links[..at] { it.pair() == pair }
+    }
+
+    if pairs.has(link.pair()) { return true }
     pairs.add(link.pair())
   }
 
-  members = as_entered(pieces, links)
+  false
+}
+
+fn first_misfit(members: [Member]) -> Obstacle? {
+  claim (result is none) == every later, b in members {
+    every earlier in 0..later {
+      members[earlier].element != b.element or misfit(members[earlier].piece, b.piece) is none
+    }
+  }
+
   for later, b in members {
     for a in members[..later] {
       if a.element == b.element and misfit(a.piece, b.piece) is some(found) { return found }
     }
   }
 
-  if find_sides(members) is none { :crowded(crowd(members)) } else { none }
+  none
 }
 
 fn misfit(a: Piece, b: Piece) -> Obstacle? {

@@ -153,8 +153,8 @@ fn Search.count_objections(edit self, position: Size, taken: Seat, change: Int) 
   member = @members[position]
   for other, rival in @members {
     if @seats[other] is not none { continue }
-    overlaps = rival.piece.bone == member.piece.bone
-      and rival.piece.portion.overlaps(member.piece.portion)
+    overlaps =
+      rival.piece.bone == member.piece.bone and rival.piece.portion.overlaps(member.piece.portion)
     for side in possible_sides(rival) {
       is_in_the_way = if side == taken.side { overlaps } else { rival.element == member.element }
       if is_in_the_way or @clashes.between(position, other) {

@@ -2,9 +2,14 @@
 import ./anatomy { Side }
 import ./crate { Crate }
 import ./link { Link }
-import ./meaning { clash_through_sets }
-import ./member { Member, as_entered }
-import ./piece { Piece, are_incompatible, could_join, differ_in_maturity, differ_in_size }
+import ./meaning {
+  are_allowed, clash_through_sets, follow_their_links, is_counted_fairly, maturities_disagree,
+  sizes_disagree,
+}
+import ./member { Member, as_entered, have_leaders }
+import ./piece {
+  Piece, are_incompatible, clashes_go_both_ways, could_join, differ_in_maturity, differ_in_size,
+}
 import ./proportions { Allowance }
 import ./sides { as_one_set, find_sides }
 
@@ -27,6 +32,52 @@ pub type Sets {
   // For each two sets, whether they clash.
   clashing: List<List<Bool>>,
 }
+  claim @members.all_distinct(it => it.piece.number) and have_leaders(@members)
+  claim follow_their_links(@members, @links)
+  claim every a in @members {
+    every b in @members {
+      if a.element == b.element {
+        a.set == b.set and a.piece.bone == b.piece.bone and a.counted.side == b.counted.side
+      }
+    }
+  }
+  claim every it in @members { is_counted_fairly(it, @members, @allowance) }
+  claim are_all_found(@disagreements, @members, @allowance)
+  claim are_all_marked(@clashing, @members, @allowance)
+
+// Each warning is true, and nothing is left out without one.
+spec fn are_all_found(found: [Disagreement], members: [Member], allowance: Allowance) -> Bool {
+  (every it in found { is_true(it, members, allowance) })
+    and every set in 0..members.size { is_reported(set, found, members, allowance) }
+}
+
+spec fn is_reported(
+  set: Size,
+  found: [Disagreement],
+  members: [Member],
+  allowance: Allowance,
+) -> Bool {
+  is_left_out(:size, set, found) == sizes_disagree(set, members, allowance)
+    and is_left_out(:maturity, set, found) == maturities_disagree(set, members)
+}
+
+spec fn is_true(it: Disagreement, members: [Member], allowance: Allowance) -> Bool {
+  disagree(it.first, it.second, it.aspect, allowance)
+    and (any a in members { a.set == it.set and a.piece == it.first })
+    and any b in members { b.set == it.set and b.piece == it.second }
+}
+
+spec fn are_all_marked(clashing: [List<Bool>], members: [Member], allowance: Allowance) -> Bool {
+  clashing.size == members.size
+    and (every row in clashing { row.size == members.size })
+    and every a in members {
+      every b in members {
+        a.set < members.size
+          and b.set < members.size
+          and clashing[a.set][b.set] == clash_through_sets(a, b, members, allowance)
+      }
+    }
+}
 
 pub spec fn Sets.are_of(self, crate: Crate) -> Bool {
   @links == crate.links
@@ -40,29 +91,72 @@ pub fn Sets.new(crate: Crate) -> Sets {
 
   allowance = crate.allowance
   entered = as_entered(crate.pieces, crate.links)
+  prove every a in entered {
+    every b in entered {
+      if a.element == b.element {
+        a.piece.bone == b.piece.bone
+          and (a.piece.side == b.piece.side or a.piece.side == :unknown or b.piece.side == :unknown)
+      }
+    }
+  }
+
   disagreements = find_disagreements(entered, allowance)
   members =
     entered.map(member => Member { ..member, counted: as_counted(member, entered, disagreements) })
+
+  prove every it in members {
+    sizes_disagree(it.set, members, allowance) == sizes_disagree(it.set, entered, allowance)
+      and maturities_disagree(it.set, members) == maturities_disagree(it.set, entered)
+  }
 
   clashing = find_clashes(members, allowance)
   Sets { members, links: crate.links, allowance, disagreements, clashing }
 }
 
 fn find_disagreements(members: [Member], allowance: Allowance) -> List<Disagreement> {
+  claim are_all_found(result, members, allowance)
+
   var found = List<Disagreement>()
-  for aspect in Aspect.all {
-    for later, b in members {
-      for a in members[..later] {
-        if a.set == b.set
-            and disagree(a.piece, b.piece, aspect, allowance)
-            and not is_left_out(aspect, a.set, found) {
-          found.push(Disagreement { set: a.set, aspect, first: a.piece, second: b.piece })
-        }
+  for set in 0..members.size {
+    invariant every it in found { it.set < set and is_true(it, members, allowance) }
+    invariant every done in 0..set { is_reported(done, found, members, allowance) }
+
+    if disagreement_in(set, :size, members, allowance) is some(it) { found.push(it) }
+    if disagreement_in(set, :maturity, members, allowance) is some(it) { found.push(it) }
+  }
+
+  found
+}
+
+fn disagreement_in(
+  set: Size,
+  aspect: Aspect,
+  members: [Member],
+  allowance: Allowance,
+) -> Disagreement? {
+  claim if result is some(it) {
+    it.set == set and it.aspect == aspect and is_true(it, members, allowance)
+  }
+
+  claim (result is not none) == match aspect {
+    :size => sizes_disagree(set, members, allowance)
+    :maturity => maturities_disagree(set, members)
+  }
+
+  own = members.filter(member => member.set == set)
+  for at, a in own {
+    invariant every x in own[..at] {
+      every y in own { not disagree(x.piece, y.piece, aspect, allowance) }
+    }
+
+    for b in own {
+      if disagree(a.piece, b.piece, aspect, allowance) {
+        return Disagreement { set, aspect, first: a.piece, second: b.piece }
       }
     }
   }
 
-  found
+  none
 }
 
 fn disagree(a: Piece, b: Piece, aspect: Aspect, allowance: Allowance) -> Bool {
@@ -91,17 +185,60 @@ fn shared_side(member: Member, members: [Member]) -> Side {
 }
 
 fn find_clashes(members: [Member], allowance: Allowance) -> List<List<Bool>> {
+  proved require have_leaders(members)
+  claim are_all_marked(result, members, allowance)
+
   var clashing = List.filled(members.size, List.filled(members.size, false))
   for later, b in members {
-    for a in members[..later] {
+    invariant are_marked_so_far(clashing, members, allowance, later, 0)
+
+    for earlier, a in members[..later] {
+      invariant are_marked_so_far(clashing, members, allowance, later, earlier)
+
       if a.set != b.set and are_incompatible(a.counted, b.counted, allowance) {
+        proof clashes_go_both_ways(a.counted, b.counted, allowance)
         clashing[a.set][b.set] = true
         clashing[b.set][a.set] = true
       }
     }
   }
 
+  prove every i, a in members {
+    every j, b in members {
+      if a.set != b.set and are_incompatible(a.counted, b.counted, allowance) {
+        clashing[a.set][b.set]
+      }
+    }
+  } by {
+    clashes_go_both_ways(a.counted, b.counted, allowance)
+    cases i < j
+  }
+
   clashing
+}
+
+// Every mark is true, and none is missing for a pair that comes before `earlier` and `later`.
+spec fn are_marked_so_far(
+  clashing: [List<Bool>],
+  members: [Member],
+  allowance: Allowance,
+  later: Int,
+  earlier: Int,
+) -> Bool {
+  require have_leaders(members)
+
+  clashing.size == members.size
+    and (every row in clashing { row.size == members.size })
+    and every j, b in members {
+      every i, a in members {
+        is_marked = clashing[a.set][b.set]
+        is_done = i < j and (j < later or (j == later and i < earlier))
+        (if is_marked { clash_through_sets(a, b, members, allowance) })
+          and if is_done and a.set != b.set and are_incompatible(a.counted, b.counted, allowance) {
+            is_marked and clashing[b.set][a.set]
+          }
+      }
+    }
 }
 
 // Whether the two can't be from one animal, on their own evidence or that of their sets.
@@ -121,10 +258,21 @@ pub fn Sets.cause(self, a: Member, b: Member) -> (Member, Member)? {
   }
 
   if not @clash(a, b) { return none }
-  others = [b] + @set_of(b)
-  for x in [a] + @set_of(a) {
+  first_clash([a] + @set_of(a), [b] + @set_of(b), @allowance)
+}
+
+fn first_clash(ones: [Member], others: [Member], allowance: Allowance) -> (Member, Member)? {
+  claim match result {
+    some((x, y)) =>
+      ones.has(x) and others.has(y) and are_incompatible(x.counted, y.counted, allowance)
+    none => every x in ones {
+      every y in others { not are_incompatible(x.counted, y.counted, allowance) }
+    }
+  }
+
+  for x in ones {
     for y in others {
-      if are_incompatible(x.counted, y.counted, @allowance) { return (x, y) }
+      if are_incompatible(x.counted, y.counted, allowance) { return (x, y) }
     }
   }
 
@@ -163,4 +311,18 @@ pub fn Sets.links_in(self, member: Member) -> List<Link> {
 
 pub fn Sets.leaves_out(self, aspect: Aspect, member: Member) -> Bool {
   is_left_out(aspect, member.set, @disagreements)
+}
+
+pub proof fn sets_clash_both_ways(sets: Sets, a: Member, b: Member) {
+  require sets.members.has(a) and sets.members.has(b)
+  claim sets.clash(a, b) == sets.clash(b, a)
+
+  prove every x in sets.members {
+    every y in sets.members {
+      are_incompatible(x.counted, y.counted, sets.allowance)
+        == are_incompatible(y.counted, x.counted, sets.allowance)
+    }
+  } by {
+    clashes_go_both_ways(x.counted, y.counted, sets.allowance)
+  }
 }

@@ -1,14 +1,18 @@
 // A model of what really lay in the quarry, which the page never knows. It's here to prove that the
 // rules don't accuse an innocent pair of bones. The model mustn't call those rules.
-import ./anatomy { Maturity, Side }
+import ./anatomy { Bone, Maturity, Side }
 import ./crate { Crate }
 import ./findings { examine }
-import ./meaning { are_parts_of_a_bone, could_be_from, share_a_zone }
+import ./meaning {
+  are_allowed, are_connected, are_parts_of_a_bone, clash_through_sets, have_own_pairs, is_among,
+  is_counted_fairly, sizes_disagree, suit_the_links, could_be_from, share_a_zone,
+}
 import ./grouping { fit_one_skeleton }
-import ./link { Link }
+import ./link { Link, a_link_connects, carries_over, fits }
 import ./member { Member }
 import ./piece { Piece, are_incompatible, clash }
 import ./proportions { Allowance }
+import ./sets { Sets }
 import ./witnesses { fewer_animals_cannot_do }
 
 // Each of an animal's bones is at its `stage` of maturity, or at the next one.
@@ -121,6 +125,77 @@ spec fn are_true(links: [Link], owner: fn(Int) -> Int, side: fn(Int) -> Side) ->
   }
 }
 
+// What true links say of their own two pieces holds for any that they connect.
+proof fn true_links_carry_over(links: [Link], owner: fn(Int) -> Int, side: fn(Int) -> Side) {
+  require are_true(links, owner, side)
+  claim every a: Int {
+    every b: Int {
+      (if are_connected(links, a, b) { owner(a) == owner(b) })
+        and if are_connected(fits(links), a, b) { side(a) == side(b) }
+    }
+  } by {
+    carries_over(links, owner, a, b)
+    carries_over(fits(links), side, a, b)
+  }
+}
+
+// A set is from one animal, and what each piece counts as is as true as its description.
+proof fn counting_stays_true(
+  crate: Crate,
+  sets: Sets,
+  carcasses: [Carcass],
+  owner: fn(Int) -> Int,
+  side: fn(Int) -> Side,
+) {
+  require sets.are_of(crate) and is_truthful(crate, carcasses, owner, side)
+  claim every it in sets.members {
+    number = it.piece.number
+    0 <= owner(number) < carcasses.size
+      and came_from(it.counted, carcasses[owner(number)], side(number), crate.allowance)
+  }
+
+  claim every a in sets.members {
+    every b in sets.members {
+      (if a.set == b.set { owner(a.piece.number) == owner(b.piece.number) })
+        and if a.element == b.element { side(a.piece.number) == side(b.piece.number) }
+    }
+  }
+
+  true_links_carry_over(crate.links, owner, side)
+}
+
+// So two pieces of one animal never clash, whatever they count as.
+proof fn kin_never_clash(
+  crate: Crate,
+  sets: Sets,
+  carcasses: [Carcass],
+  owner: fn(Int) -> Int,
+  side: fn(Int) -> Side,
+) {
+  require sets.are_of(crate) and is_truthful(crate, carcasses, owner, side)
+  claim every a in sets.members {
+    every b in sets.members {
+      if a.piece.number != b.piece.number and owner(a.piece.number) == owner(b.piece.number) {
+        not are_incompatible(a.counted, b.counted, crate.allowance)
+      }
+    }
+  } by {
+    (one, other) = (a.piece.number, b.piece.number)
+    if one != other and owner(one) == owner(other) {
+      one_animal_never_clashes(
+        a.counted,
+        side(one),
+        b.counted,
+        side(other),
+        carcasses[owner(one)],
+        crate.allowance,
+      )
+    }
+  }
+
+  counting_stays_true(crate, sets, carcasses, owner, side)
+}
+
 // If a crate was truthfully described and linked, the minimum is never more than the number of
 // animals that really went into it, however their bones broke.
 pub proof fn minimum_never_overcounts(
@@ -133,6 +208,8 @@ pub proof fn minimum_never_overcounts(
   claim if examine(crate) returns findings { findings.minimum() <= carcasses.size }
 
   if examine(crate) returns findings {
+    counting_stays_true(crate, findings.witnesses.sets, carcasses, owner, side)
+    kin_never_clash(crate, findings.witnesses.sets, carcasses, owner, side)
     fewer_animals_cannot_do(findings.witnesses, owner, carcasses.size)
   }
 }
@@ -143,6 +220,54 @@ pub proof fn one_animal_is_advised(crate: Crate, carcass: Carcass, side: fn(Int)
   require crate.pieces.size > 0 and is_truthful(crate, [carcass], _ => 0, side)
   require every piece in crate.pieces { could_be_from(piece, side(piece.number)) }
   claim if examine(crate) returns findings { findings.verdict() == :one_animal }
+
+  if examine(crate) returns findings {
+    sets = findings.witnesses.sets
+    counting_stays_true(crate, sets, [carcass], _ => 0, side)
+    kin_never_clash(crate, sets, [carcass], _ => 0, side)
+
+    // So the real sides are one way to fit them all, and `examine` misses none.
+    prove fit_one_skeleton(
+      sets.members,
+      sets.members.map(it => side(it.piece.number)),
+      crate.allowance,
+    )
+  }
+}
+
+// A true link is never refused, so long as its pair has no other.
+pub proof fn true_links_are_allowed(
+  crate: Crate,
+  links: [Link],
+  owner: fn(Int) -> Int,
+  side: fn(Int) -> Side,
+  bone: fn(Int) -> Bone,
+) {
+  spec pieces = crate.pieces
+
+  require every it in pieces {
+    could_be_from(it, side(it.number)) and it.bone == bone(it.number)
+  }
+
+  require are_real(pieces, owner, side) and are_true(links, owner, side) and have_own_pairs(links)
+  require every link in links {
+    is_among(link.first, pieces)
+      and is_among(link.second, pieces)
+      and if link.bond == :fit { bone(link.first) == bone(link.second) }
+  }
+
+  claim are_allowed(pieces, links)
+
+  true_links_carry_over(links, owner, side)
+  prove every a in pieces {
+    every b in pieces {
+      if are_connected(fits(links), a.number, b.number) { a.bone == b.bone }
+    }
+  } by {
+    carries_over(fits(links), bone, a.number, b.number)
+  }
+
+  prove suit_the_links(pieces.map(it => side(it.number)), pieces, links)
 }
 
 // Being two ends of one bone is never held against two fragments, even if they aren't from one.
@@ -152,6 +277,27 @@ pub proof fn two_ends_are_one_animal(crate: Crate, a: Piece, b: Piece) {
   require crate.pieces == [a, b] and are_parts_of_a_bone(a, b)
   require clash(a, b, crate.allowance) is not some(:size | :maturity) or not crate.links.is_empty()
   claim if examine(crate) returns findings { findings.verdict() == :one_animal }
+
+  if crate.links.first() is some(link) { a_link_connects(crate.links, link) }
+  if examine(crate) returns findings {
+    members = findings.witnesses.sets.members
+    prove a.number != b.number and members[0].piece == a and members[1].piece == b
+    prove (members[0].set == members[1].set) == are_connected(crate.links, a.number, b.number)
+    prove (members[0].set == members[1].set) == not crate.links.is_empty()
+    prove is_counted_fairly(members[0], members, crate.allowance)
+    prove is_counted_fairly(members[1], members, crate.allowance)
+    prove if crate.links.is_empty() {
+      not sizes_disagree(members[0].set, members, crate.allowance)
+        and not sizes_disagree(members[1].set, members, crate.allowance)
+    }
+
+    prove not are_incompatible(members[0].counted, members[1].counted, crate.allowance)
+    prove every side: Side {
+      if could_be_from(a, side) and could_be_from(b, side) {
+        fit_one_skeleton(members, [side, side], crate.allowance)
+      }
+    }
+  }
 }
 
 // The model isn't so strict that nothing meets it. These are the two ends of one real femur.

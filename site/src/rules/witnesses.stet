@@ -37,6 +37,8 @@ pub fn Witnesses.find(sets: Sets) -> Witnesses {
 // From each of these sets, the piece that clashes with the most of the others by itself, since that
 // evidence is the easiest to check.
 fn plainest(chosen: [Size], sets: Sets) -> List<Member> {
+  claim every member in result { sets.members.has(member) }
+
   var kept = sets.members.filter(member => chosen.has(member.set))
   for set in chosen {
     choices = kept.filter(member => member.set == set)
