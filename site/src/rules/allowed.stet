@@ -9,13 +9,6 @@ spec fn some_side(piece: Piece) -> Side {
   if piece.side == :unknown { :left } else { piece.side }
 }
 
-pub proof fn without_links(pieces: [Piece]) {
-  require pieces.all_distinct(piece => piece.number)
-  claim are_allowed(pieces, [])
-
-  prove suit_the_links(pieces.map(some_side), pieces, [])
-}
-
 pub proof fn with_fewer_links(pieces: [Piece], links: [Link], fewer: [Link]) {
   require are_allowed(pieces, links) and have_own_pairs(fewer)
   require every link in fewer { links.has(link) }
@@ -23,9 +16,6 @@ pub proof fn with_fewer_links(pieces: [Piece], links: [Link], fewer: [Link]) {
 
   fewer_links_connect_less(fewer, links)
   fewer_links_connect_less(fits(fewer), fits(links))
-  prove every sides: List<Side> {
-    if suit_the_links(sides, pieces, links) { suit_the_links(sides, pieces, fewer) }
-  }
 }
 
 pub proof fn with_a_new_piece(pieces: [Piece], links: [Link], piece: Piece) {
@@ -71,8 +61,4 @@ pub proof fn with_the_same_shapes(pieces: [Piece], links: [Link], others: [Piece
   }
 
   claim are_allowed(others, links)
-
-  prove every sides: List<Side> {
-    if suit_the_links(sides, pieces, links) { suit_the_links(sides, others, links) }
-  }
 }

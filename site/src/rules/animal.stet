@@ -92,12 +92,6 @@ pub fn Animal.has_room_for(self, set: [Member]) -> Bool {
     narrowed.push(@narrow_side(member) else return false)
   }
 
-  prove every sides: List<Side> {
-    fit_set_by_set(narrowed, sides)
-      == (fit_set_by_set(set, sides)
-        and every at, member in set { @would_fit(Placed(member, sides[at])) })
-  }
-
   find_sides(narrowed) is not none
 }
 

@@ -57,7 +57,6 @@ pub Crate is StandIn {
 }
 
 pub fn Crate.new(name: Str = "", is_practice: Bool = false) -> Crate {
-  proof allowed.without_links([])
   Crate { name, allowance: :usual, is_practice, pieces: [], links: [] }
 }
 
@@ -122,7 +121,6 @@ pub fn Crate.measure(edit self, number: Int, measurement: Measurement) {
 
   position = @pieces.find_where(piece => piece.number == number) else return
   @pieces[position].measurement = measurement
-  proof allowed.with_the_same_shapes(old @pieces, @links, @pieces)
 }
 
 pub fn Crate.remove(edit self, number: Int) {

@@ -4,7 +4,7 @@ import ./meaning { are_parts_of_a_bone }
 import ./member { Member }
 import ./piece { Piece, are_incompatible, clashes_go_both_ways, could_join }
 import ./proportions { Allowance, Millimeters, max_millimeters }
-import ./sets { Sets, sets_clash_both_ways }
+import ./sets { Sets }
 
 // Why a pair is worth asking about, with the best reason first.
 pub type Kinship = one_bone | left_and_right | one_skeleton
@@ -142,15 +142,12 @@ pub fn count_waiting(sets: Sets) -> Size {
     every b in sets.members { is_worth_asking(a, b, sets) == is_worth_asking(b, a, sets) }
   } by {
     clashes_go_both_ways(a.counted, b.counted, sets.allowance)
-    sets_clash_both_ways(sets, a, b)
   }
 
   prove every i, a in sets.members {
     every j, b in sets.members {
       if i != j and are_settled(sets, sets.members.size) { not is_worth_asking(a, b, sets) }
     }
-  } by {
-    cases i < j
   }
 
   sets.members.count(

@@ -57,7 +57,6 @@ proof fn one_skeleton_has_one_witness(witnesses: Witnesses, sides: [Side]) {
     }
   } by {
     clashes_go_both_ways(a.counted, b.counted, sets.allowance)
-    cases i < j
   }
 
   if witnesses.members.size > 1 {

@@ -86,9 +86,6 @@ fn assemble(sets: Sets, seats: [Seat]) -> Grouping? {
   // With the pieces that fit on one side, the first one's side is each one's own.
   prove every at, member in sets.members {
     if is_one_skeleton { seats[member.element].side == seats[at].side }
-  } by {
-    prove sets.members[member.element].piece.bone == member.piece.bone
-    cases member.element < at
   }
 
   var animals = Map<Size, Animal>()

@@ -45,7 +45,6 @@ fn has_a_pair_twice(links: [Link]) -> Bool {
 
   var pairs = Set<(Int, Int)>()
   for at, link in links {
-    invariant have_own_pairs(links[..at])
     invariant every pair: (Int, Int) {
       pairs.has(pair) == any it in links[..at] { it.pair() == pair }
     }

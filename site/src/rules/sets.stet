@@ -210,7 +210,6 @@ fn find_clashes(members: [Member], allowance: Allowance) -> List<List<Bool>> {
       }
     }
   } by {
-    clashes_go_both_ways(a.counted, b.counted, allowance)
     cases i < j
   }
 
@@ -311,18 +310,4 @@ pub fn Sets.links_in(self, member: Member) -> List<Link> {
 
 pub fn Sets.leaves_out(self, aspect: Aspect, member: Member) -> Bool {
   is_left_out(aspect, member.set, @disagreements)
-}
-
-pub proof fn sets_clash_both_ways(sets: Sets, a: Member, b: Member) {
-  require sets.members.has(a) and sets.members.has(b)
-  claim sets.clash(a, b) == sets.clash(b, a)
-
-  prove every x in sets.members {
-    every y in sets.members {
-      are_incompatible(x.counted, y.counted, sets.allowance)
-        == are_incompatible(y.counted, x.counted, sets.allowance)
-    }
-  } by {
-    clashes_go_both_ways(x.counted, y.counted, sets.allowance)
-  }
 }
