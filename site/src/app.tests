@@ -1,7 +1,8 @@
 import test_tabs { css, open_tab }
-import ./helpers { answer, open_with, text_of }
+import ./helpers { answer, open_piece, open_with, text_of }
 import ./rules/anatomy { Bone }
-import ./rules/quarry { jumble }
+import ./rules/quarry { articulated, fit, jumble, linked_jumble }
+import ./rules/practice { Practice }
 import ./words
 
 with test_tabs
@@ -60,6 +61,16 @@ test "the page's minimum comes with that many bones, and a reason for each pair 
   expect tab.count(css("#pairs .badge")) == min(bones * (bones - 1) / 2, 15)
 }
 
+test "the page draws linked pieces on one skeleton, and those that fit on one side of it" {
+  crate = linked_jumble(u64(each(0..12) * 16 + 64), 10, :usual)
+  tab = open_with(crate.pieces, crate.links)
+  for link in crate.links {
+    (one, other) = ("[data-number='{link.first}']", "[data-number='{link.second}']")
+    shared = if link.bond == :fit { "[data-side]" } else { ".animal" }
+    expect tab.count(css("{shared}:has({one}) {other}")) == 1
+  }
+}
+
 test "every sheet follows when another tab takes its pieces away, and brings them back" {
   tab = open_tab("/")
   answer(tab, [each("Skeletons", "Evidence", "Sizes", "Inventory"), "2. Measure pairs"])
@@ -78,6 +89,25 @@ test "every sheet fits a phone" {
     tab.click(label)
     expect not tab.overflows_horizontally(css("html"))
   }
+}
+
+test "links, their warnings and the list of pieces to link fit a phone" {
+  tab = open_with(Practice.bonebed.crate().pieces, [fit(3, 4), articulated(3, 11)])
+  tab.resize(360, 740)
+  for label in ["Evidence", "Sizes", "Inventory", "Skeletons"] {
+    tab.click(label)
+    expect not tab.overflows_horizontally(css("html"))
+  }
+
+  open_piece(tab, 3)
+  tab.click("Fits at the break…")
+  expect not tab.overflows_horizontally(css("dialog.piece-sheet"))
+}
+
+test "random steps never break a page with links" {
+  set_time_limit(2m)
+  crate = linked_jumble(80, 12, :usual)
+  open_with(crate.pieces, crate.links).run_random_steps(120)
 }
 
 test "random steps never break the page" {

@@ -1,11 +1,13 @@
 import codec
+import json
 import sha256
+import ./anatomy { Bone, Portion }
 import ./doubts
 import ./model
 import ./piece { Piece }
 import ./practice { Practice, reading }
 import ./proportions { Allowance }
-import ./quarry { crate_of, dig, jumble, linked_dig, linked_jumble }
+import ./quarry { articulated, crate_of, dig, fossil, jumble, linked_dig, linked_jumble }
 
 fn measured(crate: Crate) -> Crate {
   var result = copy crate
@@ -94,6 +96,30 @@ test "true links are accepted and kept, and never make more animals than there w
     expect findings.minimum() <= findings.animals_drawn() <= animals
     for grouping in findings.groupings { expect_links_kept(crate, grouping) }
   }
+}
+
+test "a file with nearly the most links that a crate can have is read and grouped" {
+  var pieces = List<Piece>(), links = List<Link>()
+  for _ in 0..3 {
+    first = pieces.size + 1
+    for bone in Bone.all {
+      for portion in [Portion.head, :middle, :tail] {
+        for side in if bone.is_paired { [Side.unknown, :unknown][..] } else { [Side.midline][..] } {
+          number = pieces.size + 1
+          pieces.push(fossil(number, bone, side, portion))
+          for earlier in first..number { links.push(articulated(earlier, number)) }
+        }
+      }
+    }
+  }
+
+  spelled = links.map(
+    link => json.fill(`{"first": ?, "second": ?, "bond": "articulated"}`, link.first, link.second)
+  )
+  crate = json.decode<Crate>(
+    json.encode(crate_of(pieces)).replace(`"links":[`, `"links":[` + spelled.join(","))
+  )
+  expect crate.links.size == 6435 and summary(crate) == (:several, 3, 3)
 }
 
 // All that the rules say about a crate, as text.

@@ -160,6 +160,8 @@ fn apart(sets: Sets) -> List<Seat> {
 }
 
 fn seatings(sets: Sets, minimum: Size) -> List<List<Seat>> {
+  claim result.size > 0
+
   clashes = Clashes(sets)
   first = tightest_seating(sets, clashes, minimum)
   animals = count_animals(first)
