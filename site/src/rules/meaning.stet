@@ -1,5 +1,6 @@
 // What the README's words mean, for the claims to use. Nothing here calls the code that it judges,
-// so a slip in that code can't change a claim too.
+// so a slip in that code can't change a claim too. The words for sets build on how two lone pieces
+// clash, which piece.stet and truth.stet judge.
 import ./anatomy { Maturity, Side, Zone }
 import ./link { Link, fits }
 import ./member { Member }

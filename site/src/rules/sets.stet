@@ -3,8 +3,7 @@ import ./anatomy { Side }
 import ./crate { Crate }
 import ./link { Link }
 import ./meaning {
-  are_allowed, clash_through_sets, follow_their_links, is_counted_fairly, maturities_disagree,
-  sizes_disagree,
+  clash_through_sets, follow_their_links, is_counted_fairly, maturities_disagree, sizes_disagree,
 }
 import ./member { Member, as_entered, have_leaders }
 import ./piece {
@@ -280,6 +279,9 @@ fn first_clash(ones: [Member], others: [Member], allowance: Allowance) -> (Membe
 
 // Whether the two could be parts of the very same bone, though no fit says so yet.
 pub fn Sets.could_join(self, a: Member, b: Member) -> Bool {
+  claim if result { could_join(a.counted, b.counted, @allowance) }
+  claim if @links.is_empty() { result == could_join(a.counted, b.counted, @allowance) }
+
   if not could_join(a.counted, b.counted, @allowance) { return false }
   if @links.is_empty() { return true }
   if a.element == b.element or @clash(a, b) { return false }

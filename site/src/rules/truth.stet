@@ -4,12 +4,11 @@ import ./anatomy { Bone, Maturity, Side }
 import ./crate { Crate }
 import ./findings { examine }
 import ./meaning {
-  are_allowed, are_connected, are_parts_of_a_bone, clash_through_sets, have_own_pairs, is_among,
-  is_counted_fairly, sizes_disagree, suit_the_links, could_be_from, share_a_zone,
+  are_allowed, are_connected, are_parts_of_a_bone, have_own_pairs, is_among, is_counted_fairly,
+  sizes_disagree, suit_the_links, could_be_from, share_a_zone,
 }
 import ./grouping { fit_one_skeleton }
 import ./link { Link, a_link_connects, carries_over, fits }
-import ./member { Member }
 import ./piece { Piece, are_incompatible, clash }
 import ./proportions { Allowance }
 import ./sets { Sets }
