@@ -44,7 +44,8 @@ that they take five skeletons, and doesn't advise cataloging the crate as one.
 
 A piece's sheet can link it to another, as **Fits at the break** (one bone) or **Lay articulated** (one
 animal). A pair has one link at most, which either sheet can remove. Pieces that links connect, directly
-or through others, are a *set*, and an unlinked piece is a set of one.
+or through others, are a *set*, and an unlinked piece is a set of one. The other piece is found by its
+whole number, or by any words of its description or note.
 
 - **Sides.** Pieces connected by fits share a side. If one's is known, the others count as that side,
   also for duplicates, though they're still described as entered. Articulation says nothing about sides.
@@ -73,28 +74,43 @@ meaning.stet and truth.stet give the claims their words, apart from the code tha
 
 - **No proposed animal has the same portion of the same bone twice,** or two pieces that clash. That
   includes pieces of unknown side, which are each given one. An animal takes every piece that it's
-  offered and that keeps this true, and its length suits all its measured pieces (animal.stet). Every
-  grouping holds each of the crate's pieces exactly once (findings.stet).
+  offered and that keeps this true, and its length suits all its pieces whose sizes count (animal.stet).
+  Every grouping holds each of the crate's pieces exactly once (findings.stet).
+- **In every grouping, linked pieces are in one animal, and pieces that fit are on one side**
+  (findings.stet).
 - **Fragments that could be two ends of one bone never prove a second animal.** A crate of just two
-  such ends is advised as one animal, unless their sizes or maturities clash. Truthfully described
-  pieces of one animal never clash, and are advised as one animal. The minimum is never more than the
-  number of animals that really went into the crate (truth.stet). That takes a real animal to be within
-  the chosen allowance of the table, with its bones at two neighboring stages at most.
-- **The minimum comes with that many bones, all mutually incompatible.** They're different pieces from
-  the crate, and there's at least one unless it's empty (witnesses.stet). Every clash gets a sentence,
-  whose words are only tested (advice.stet).
-- One animal is advised just when the crate has pieces and one skeleton can hold them all, with some
-  choice of the unknown sides (one_skeleton.stet, findings.stet).
+  such ends is advised as one animal, unless they're unlinked and their sizes or maturities clash.
+  Truthfully described and linked pieces of one animal never clash, and are advised as one animal.
+- **The minimum comes with that many bones, all mutually incompatible,** by themselves or through their
+  sets. They're different pieces from the crate, and there's at least one unless it's empty
+  (witnesses.stet). Every clash gets an explanation, and two pieces of those sets that really clash
+  (explanation.stet, sets.stet). Its words, and the links that it cites, are only tested.
+- **True descriptions and links never raise the minimum above the number of animals that really went
+  into the crate** (truth.stet). That takes a real animal to be within the chosen allowance of the table,
+  with its bones at two neighboring stages at most.
+- One animal is advised just when the crate has pieces and one skeleton can hold all the sets, with some
+  choice of the unknown sides (sides.stet, findings.stet). An animal has room for a set just when some
+  choice of its sides lets all of it in (animal.stet). Giving it the right set to try is only tested.
+- Every crate's links keep the rules under Refusals, name its own pieces, and are one to a pair. That
+  includes a crate that's read from a file. A link or a correction is refused just when it would break
+  one of those, and then changes nothing (crate.stet, obstacle.stet). So size and maturity never cause
+  a refusal (allowed.stet), and nor do true links between truthfully described pieces (truth.stet).
+- Two pieces are in one set just when links connect them, and two sets clash just when some of their
+  pieces do. A piece counts as the side of any that it's connected to by fits. A set's sizes, or its
+  maturities, are left out just when two of them disagree, and such a pair is then on record (sets.stet).
 - Duplicates and maturities clash exactly as described above. Sizes clash only between measured pieces,
   and always do when 0.25 m lies between the lengths that they suit, which leaves room for rounding.
-  Two pieces "could be one bone" just when they're the same bone with no third in common, could be from
-  the same side, and don't clash (piece.stet, truth.stet).
-- The interview asks only about two pieces that don't clash yet, and that some readings would make
-  clash. It ends only when no reading could make a new clash, and just then is no piece counted as
-  waiting. It never asks for the measurement of a missing third (doubts.stet, piece.stet). A third
-  that survives may still have lost a tip or an edge, which the page only warns about.
+  Two pieces "could be one bone" only if they're the same bone with no third in common, could be from
+  the same side, and don't clash by themselves. In a crate without links, that's enough (piece.stet,
+  sets.stet, truth.stet).
+- The interview asks only about two pieces of different sets that don't clash yet, whose sizes aren't
+  left out, and that some readings would make clash, if taken by themselves. It ends only when there's no
+  such pair, and just then is no piece counted as waiting. It never asks for the measurement of a missing
+  third (doubts.stet, piece.stet). A third that survives may still have lost a tip or an edge, which the
+  page only warns about.
 - The crate takes a piece unless it's full, or was edited by hand until it ran out of numbers. Adding,
-  correcting, measuring or removing a piece changes no other (crate.stet).
+  correcting, measuring or removing a piece changes no other, and no link, except that a removed piece's
+  own links go with it (crate.stet).
 
 ## What's only tested
 
@@ -102,7 +118,13 @@ meaning.stet and truth.stet give the claims their words, apart from the code tha
   searches aren't proved: they propose, and proved code accepts or refuses each piece. They match a
   brute-force search on random crates of up to 24 pieces for the minimum, and 10 for the groupings,
   and get the best answer on a few hard crates of 50 to 200. Random crates of 100 to 200 pieces from
-  two to seven real animals are drawn as no more than that many.
+  two to seven real animals are drawn as no more than that many. With links, both searches match a slow
+  model of the rules (model.tests) on crates of up to 8 pieces, and truly linked crates of up to 200 from
+  one to five animals are drawn as no more than that many.
+- That a crate without links gets the witnesses, groupings and next question that it got before there
+  were links, on 120 random crates, and that an older crate opens.
+- Which pieces a refusal names, which piece stands for its set in the evidence, and which pieces "could
+  be one bone" once there are links.
 - That "no two pieces clash" is true whenever the page says so, which it does for a minimum of 1. That
   rests on the same search. If it missed a clash, one animal still wouldn't be advised.
 - That the right figure is looked up in the table, and the figures and percentages themselves. The
@@ -116,20 +138,23 @@ meaning.stet and truth.stet give the claims their words, apart from the code tha
 Each search has a limit on its steps, so a hard crate may get a lower minimum or an extra skeleton,
 but never breaks a rule above. On simulated crates a lower minimum was very rare, at one in 20,000
 full ones from 40 animals. An extra skeleton was drawn for 2 of 14,000 crates of two to seven animals,
-most of them nearly complete. The worst case found is five animals in 200 pieces, at 6 in 6,000.
+most of them nearly complete. The worst case found is five animals in 200 pieces, at 6 in 6,000. With
+true links, none of 6,300 such crates had one, and 1 of 600 did that had no sizes or maturities.
 
 ## What's checked as it runs
 
 A saved or opened crate is refused if it has over 200 pieces, a number twice, a side that its bone
-can't have, or a measurement outside 1 to 3000 mm. The page isn't proved never to panic: an index or a
-sum that the compiler couldn't prove safe is checked when it's reached.
+can't have, a measurement outside 1 to 3000 mm, or links that break the rules. The page isn't proved
+never to panic: an index or a sum that the compiler couldn't prove safe is checked when it's reached.
 
 ## The code
 
 site/src/rules has no page in it, site/src/art has the outlines, and site/src/views draws them.
-bench.stet holds the crate, and words.stet, advice.stet, catalog.stet and report.stet spell it out.
+bench.stet holds the crate, and words.stet, advice.stet, explanation.stet, catalog.stet and report.stet
+spell it out. The rules work on a `Member`, which has a piece as it was entered, for naming it, and as it
+counts, for comparing it. Reading a saved crate runs obstacle.stet, so saved/ has a copy of that code, and
+changing it needs `stet accept`.
 
 The page uses Stet's look, data tables, zoomable, undo, uploads, icons, tabs, menus, dialogs, toasts,
-tooltips and shortcuts. It leaves out the combobox, since twelve bones are quicker to pick by their
-pictures, sortable, since the rules place the pieces and their order means nothing, and panes, since
-the interview needs only one width.
+tooltips and shortcuts, and the combobox to find a piece to link. It leaves out sortable, since the rules
+place the pieces and their order means nothing, and panes, since the interview needs only one width.
