@@ -45,7 +45,7 @@ that they take five skeletons, and doesn't advise cataloging the crate as one.
 A piece's sheet can link it to another, as **Fits at the break** (one bone) or **Lay articulated** (one
 animal). A pair has one link at most, which either sheet can remove. Pieces that links connect, directly
 or through others, are a *set*, and an unlinked piece is a set of one. The other piece is found by its
-whole number, or by any words of its description or note.
+number, typed in full, or by any words of its description or note.
 
 - **Sides.** Pieces connected by fits share a side. If one's is known, the others count as that side,
   also for duplicates, though they're still described as entered. Articulation says nothing about sides.
@@ -59,7 +59,7 @@ whole number, or by any words of its description or note.
 - **The count.** Pieces of one set never clash. Pieces of different sets clash if any piece of one clashes
   with any of the other. The explanation then names the two that really clash, and the links to them.
 - **Groupings** keep each set in one animal, and pieces that fit on one side. An animal has room for a
-  piece only if it has room for the whole set, with its own pieces staying on the sides where they're drawn.
+  piece only if it has room for the whole set, without moving any piece that's already drawn in it.
 - **The interview** skips pairs within a set, pairs whose sets clash, and sets whose sizes are left out.
 - **Showing them.** Skeletons shows which pieces form each set. The Inventory, its CSV and the report give
   each piece's links, and the report says which other animals have room for it.
