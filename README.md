@@ -9,6 +9,13 @@ the pieces might be shared among skeletons. It's written in Stet, whose pages ar
     stet prove          # proves the claims
     stet release        # writes the site to site/dist
 
+## Open question
+
+**Should two ends be glued when neither has the middle third?** Today the page refuses, and says why.
+A piece's thirds have no gap, and calling it whole would give it a third that nobody described. If that
+third then turned up as a piece of its own, three fragments of one bone would prove a second animal.
+Where the ends really do make up the middle, correct one of them to include it, and then glue.
+
 ## Using it
 
 The first visit opens on a practice crate, whose "Read the calipers" button supplies measurements.
@@ -19,8 +26,8 @@ Choose **New crate** for your own.
 3. Read the verdict. **Skeletons** draws possible groupings, **Evidence** explains each pair behind
    the minimum, **Sizes** shows the ranges and the table of proportions, and **Inventory** lists it all.
 
-Click any piece to see what it clashes with, or to link, correct or remove it. The browser keeps one
-crate, of up to 200 pieces, and the last 100 changes can be undone until the page is reloaded.
+Click any piece to see what it clashes with, or to link, glue, correct or remove it. The browser keeps
+one crate, of up to 200 pieces, and the last 100 changes can be undone until the page is reloaded.
 **Download** gives a written report, or a file to open later. The page asks before it replaces anything
 that you've entered, which includes a description, measurement, note or link of your own on a practice
 bone. A pair's readings are saved by **Compare**, and wait in their fields until then, or until the page
@@ -62,10 +69,28 @@ number, typed in full, or by any words of its description or note.
   piece only if it has room for the whole set, without moving any piece that's already drawn in it.
 - **The interview** skips pairs within a set, pairs whose sets clash, and sets whose sizes are left out.
 - **Showing them.** Skeletons shows which pieces form each set. The Inventory, its CSV and the report give
-  each piece's links, and the report says which other animals have room for it.
+  each piece's links, and the Inventory shows them in full at any width. The report says which other
+  animals have room for a piece, and nothing about room if none has.
 - **Keeping them.** Links are saved with the crate and in its file. Making or removing one is a step to
   undo, and removing a piece removes its links. An older crate opens with none. A file is refused if its
   links break these rules or name a missing piece.
+
+## Gluing
+
+**Glue into one,** beside each fit on a piece's sheet, makes one piece of the two and shows its sheet.
+That's one step to undo, and one's own work on a practice crate. No other piece's number or description
+changes, and pieces that were in one set stay in one.
+
+- **Number and portion.** It has the lower number, and the thirds of both. Two ends with no middle third
+  are refused, and nothing changes.
+- **Side and maturity.** It has the one that either was described with, or else unknown. Two different
+  stages give unknown, even neighboring ones.
+- **Measurement.** If it's measured in the same place as one of the fragments, it keeps that one's
+  measurement, or its "can't be measured". Otherwise it's not measured yet, so a whole bone never is.
+- **Note.** It has both notes in full, the lower number's first, with "; " between them. That may pass the
+  120 characters that can be typed. Such a note can still be corrected, but not made longer.
+- **Links.** It takes over both fragments' links to other pieces. If both had one to the same piece, they
+  become one link, which is a fit if either was.
 
 ## What's proved
 
