@@ -92,10 +92,13 @@ pub fn warning(it: Disagreement) -> Text {
 // Which animal a piece is drawn in, and which others could take its set as they stand.
 pub fn homes(member: Member, sets: Sets, grouping: Grouping) -> Text {
   home = grouping.animal_of(member.piece.number) else panic("every piece is in an animal")
-  "It's drawn in {words.animal_name(home)}. {room(member, sets, grouping)}"
+  elsewhere = room(member, sets, grouping)
+    else room_in("no other animal in this grouping", sets.set_of(member))
+  "It's drawn in {words.animal_name(home)}. {elsewhere}"
 }
 
-pub fn room(member: Member, sets: Sets, grouping: Grouping) -> Text {
+// Names the other animals that could take its set, or is none if there aren't any.
+pub fn room(member: Member, sets: Sets, grouping: Grouping) -> Text? {
   set = sets.set_of(member)
   var others = List<Text>()
   for index, animal in grouping.animals {
@@ -104,13 +107,11 @@ pub fn room(member: Member, sets: Sets, grouping: Grouping) -> Text {
     }
   }
 
-  elsewhere = if others.is_empty() {
-    "no other animal in this grouping"
-  } else {
-    words.listed(others)
-  }
+  if others.is_empty() { none } else { room_in(words.listed(others), set) }
+}
 
-  "There's room for {if set.size == 1 { "it" } else { "its whole set" }} in {elsewhere}."
+fn room_in(animals: Str, set: [Member]) -> Text {
+  "There's room for {if set.size == 1 { "it" } else { "its whole set" }} in {animals}."
 }
 
 // The first pairs that can be made of these pieces, up to a limit.

@@ -200,10 +200,10 @@ test "8: a link takes away a piece's room, and is kept, removed and brought back
   expect written_report(tab).contains("No. 3, left tibia. There's room for it in Animal B.")
   make_link(tab, 2, :articulated, 3)
   expect text_of(tab, "#which-grouping") == "A possible grouping"
-  expect written_report(tab).contains(
-    "No. 3, left tibia. Lay articulated with No. 2. There's room for its whole set in no other animal"
-  )
+  expect written_report(tab).contains("No. 3, left tibia. Lay articulated with No. 2.\n")
   open_piece(tab, 3)
+  expect text_of(tab, "#homes")
+    == "It's drawn in Animal B. There's room for its whole set in no other animal in this grouping."
   expect text_of(tab, "#rivals small").starts_with("No. 3 clashes with No. 1 through No. 2.")
 
   tab.reload()

@@ -38,7 +38,7 @@ fn entry(member: Member, sets: Sets, grouping: Grouping) -> Text {
   links = words.links_of(member.piece, sets.links)
   if not links.is_empty() { remarks.push(links) }
   if borrowed_side(member, sets) is some(why) { remarks.push(why) }
-  if grouping.animals.size > 1 { remarks.push(advice.room(member, sets, grouping)) }
+  if advice.room(member, sets, grouping) is some(room) { remarks.push(room) }
 
   name = words.piece_in_full(member.piece)
   if remarks.is_empty() { name } else { "{name}. {remarks.join(" ")}" }

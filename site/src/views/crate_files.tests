@@ -48,10 +48,10 @@ test "the report has the verdict, the evidence and the grouping" {
       No. 1 and No. 2: Both have the hip end of the left femur.
 
     Animal A, in one possible grouping: maturity unknown, 7.8–9.2 m long
-      No. 1, left femur (HC-1). There's room for it in no other animal in this grouping.
+      No. 1, left femur (HC-1)
 
     Animal B, in one possible grouping: juvenile, not measured
-      No. 2, left femur, hip end. There's room for it in no other animal in this grouping.
+      No. 2, left femur, hip end
 
     Sizes come from a sample table of proportions. Allows ±8% from a length, and ±14% from a width. Doubtful pieces still to measure: 0.
     """
@@ -72,17 +72,30 @@ test "the report gives each piece's links, and the other animals that have room 
   )
 
   answer(tab, ["Download", "The report, as text"])
-  lines = tab.downloads()[0].text().lines().filter(line => line.contains("room for"))
-  nowhere = "in no other animal in this grouping."
+  (_, some(animals)) =
+    tab.downloads()[0].text().cut_text("Animal A,") else panic("it has an animal")
+  lines = animals.lines().filter(line => line.starts_with("  No."))
   expect lines.map(line => Text(line.trim())) == [
-    "No. 1, sacrum. Lay articulated with No. 6. There's room for its whole set {nowhere}",
-    "No. 6, left ulna, wrist end. Lay articulated with No. 1. There's room for its whole set {nowhere}",
-    "No. 2, sacrum. There's room for it {nowhere}",
+    "No. 1, sacrum. Lay articulated with No. 6.",
+    "No. 6, left ulna, wrist end. Lay articulated with No. 1.",
+    "No. 2, sacrum",
     "No. 4, left ulna, elbow end. Fits No. 5. There's room for its whole set in Animal C.",
     "No. 5, ulna of unknown side, wrist end. Fits No. 4. No. 5 counts as left, since it fits No. 4. There's room for its whole set in Animal C.",
     "No. 7, left tibia. There's room for it in Animal A and Animal C.",
-    "No. 3, sacrum. There's room for it {nowhere}",
+    "No. 3, sacrum",
   ]
+}
+
+test "the report mentions room only where there is some" {
+  tab = open_with([
+    Piece { ..fossil(0, :femur, :left), measurement: :taken(850) },
+    Piece { ..fossil(0, :femur, :left), measurement: :taken(500) },
+    fossil(0, :tibia, :left),
+  ])
+
+  answer(tab, ["Download", "The report, as text"])
+  lines = tab.downloads()[0].text().lines().filter(line => line.contains("room"))
+  expect lines.join("\n") == "  No. 3, left tibia. There's room for it in Animal B."
 }
 
 test "a file is refused if its links break a rule or name a missing piece" {

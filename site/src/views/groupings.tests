@@ -57,8 +57,7 @@ test "a change to the groupings goes back to the first grouping" {
   expect tab.has_text(css("#which-grouping"), "grouping 1 of")
 }
 
-const ulna_with_second_femur =
-  "No. 2, left femur. There's room for it in no other animal in this grouping.\n  No. 3, right ulna"
+const ulna_with_second_femur = "No. 2, left femur\n  No. 3, right ulna"
 
 test "the colors, the inventory and the report follow the grouping that's drawn" {
   tab = open_with([fossil(0, :femur, :left), fossil(0, :femur, :left), fossil(0, :ulna, :right)])
