@@ -10,13 +10,13 @@ pub view Inventory() {
   live lines = catalog.lines(bench.crate, bench.grouping)
   live columns = [
     column("number", "No."),
-    column("bone", "Bone", also_shows: ["note"]),
+    column("bone", "Bone", cell_class: "wrap", also_shows: ["note"]),
     column("side", "Side"),
-    column("portion", "Portion"),
+    column("portion", "Portion", cell_class: "wrap"),
     column("maturity", "Maturity"),
-    column("millimeters", "Measured", also_shows: ["dimension"]),
+    column("millimeters", "Measured", cell_class: "wrap", also_shows: ["dimension"]),
     column("animal", "Animal"),
-    column("links", "Links"),
+    column("links", "Links", cell_class: "wrap"),
   ]
   live table = data_table.table(@lines, line => "{line.number}", @columns, default_sort: "number")
 
@@ -40,21 +40,36 @@ pub view Inventory() {
       view cell(line, field) {
         match field {
           "number" => <button
-            class="link"
+            class="link tag"
             aria-label="Open No. {line.number}"
             on.click={attention.open(line.number)}
           >
             "No. {line.number}"
           </button>
-          "bone" => <div>{line.bone} <small>{line.note}</small></div>
+          "bone" => <div>{line.bone} <small class="note">{line.note}</small></div>
           "millimeters" => <div>
             if line.millimeters is some(number) { "{number} mm " } <small>{line.dimension}</small>
           </div>
           "animal" => <strong class="letter {bench.color_of(line.number)}">{line.animal}</strong>
+          "links" => if not line.links.is_empty() { <LinkList text={line.links}/> }
           else => "{@table.cell_text(line, field)}"
         }
       }
     </data_table.Table>
     <data_table.Footer table={@table}/>
   </article>
+}
+
+// The text wraps anywhere but between "No." and its number.
+view LinkList(text: Str) {
+  <div>
+    for at, phrase in text.replace("No. ", "No.").words().list() key at {
+      if at > 0 { " " }
+      if phrase.strip_prefix("No.") is some(number) {
+        <span class="tag">"No. {number}"</span>
+      } else {
+        {phrase}
+      }
+    }
+  </div>
 }

@@ -2,6 +2,7 @@ import csv
 import test_tabs { BrowserTab, css }
 import ../helpers { answer, open_with, text_of }
 import ../rules/piece { Piece }
+import ../rules/anatomy { Bone }
 import ../rules/quarry { articulated, fit, fossil }
 
 with test_tabs
@@ -71,4 +72,51 @@ test "the inventory and the CSV's last column give each piece's links" {
   expect tab.texts(css("#inventory tbody td:last-child")) == links[..4]
   rows = csv.rows(tab.downloads()[0].text(), ',')[1..]
   expect rows.map(row => row[9]) == links and rows[1][2] == "unknown"
+}
+
+fn is_all_in_view(tab: BrowserTab) -> Bool {
+  not tab.overflows_horizontally(css("html, #inventory, #inventory div, #inventory td"))
+}
+
+test "a piece's links show in full, without scrolling sideways" {
+  tab = open_with(
+    [
+      fossil(0, :femur, :left),
+      fossil(0, :tibia, :left, :middle_and_tail),
+      fossil(0, :fibula, :left),
+    ],
+    [articulated(2, 1), articulated(2, 3)],
+  )
+
+  tab.click("Inventory")
+  for width in [390, 1366, 1920] {
+    tab.resize(width, 900)
+    expect text_of(tab, "#inventory tbody tr:nth-child(2) td:last-child")
+      == "Lay articulated with No. 1 and No. 3."
+    expect is_all_in_view(tab)
+  }
+}
+
+test "the longest cells fit at any width, and each number stays on one line" {
+  set_time_limit(2m)
+  scapula = Piece {
+    ..fossil(0, :scapula, :unknown, :head_and_middle),
+    maturity: :old_adult,
+    measurement: :taken(3000),
+    note: "W".repeat(364),
+  }
+
+  others = Bone.all.filter(bone => bone.is_paired).map(bone => fossil(0, bone, :left))
+  tab = open_with([scapula] + others, List.filled_by(10, at => articulated(1, at + 2)))
+  tab.click("Inventory")
+
+  // The table is at its narrowest at 853 and 1295 px. A pixel less, and its rows are cards.
+  for width in [320, 390, 852, 853, 960, 1294, 1295, 1366, 1920] {
+    tab.resize(width, 900)
+    expect is_all_in_view(tab)
+    for (selector, count) in [("button.tag", 11), ("span.tag", 20)] {
+      heights = tab.bounding_boxes(css("#inventory {selector}")).map(box => box.height)
+      expect heights.size == count and heights.all(height => height < 30.0)
+    }
+  }
 }
