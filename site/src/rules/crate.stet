@@ -1,6 +1,7 @@
 // Everything that has been said about one crate. This is what's saved, in the browser or in a file.
 import json { Json }
 import ./allowed
+import ./glue { Hindrance, glued, taken_over }
 import ./link { Link }
 import ./meaning { are_allowed }
 import ./obstacle { Obstacle }
@@ -161,4 +162,18 @@ pub fn Crate.unlink(edit self, link: Link) {
 
   @links.retain(other => other != link)
   proof allowed.with_fewer_links(@pieces, old @links, @links)
+}
+
+// Makes one piece of two that fit, under the lower of their numbers.
+pub fn Crate.glue(edit self, one: Int, other: Int) -> Hindrance? {
+  (kept, gone) = (min(one, other), max(one, other))
+  if not @links.any(link => link.bond == :fit and link.pair() == (kept, gone)) { return :no_fit }
+
+  lower = @pieces.find_where(it => it.number == kept) else panic("a link's pieces are here")
+  higher = @pieces.find_where(it => it.number == gone) else panic("a link's pieces are here")
+  piece = glued(@pieces[lower], @pieces[higher]) else return :gap(@pieces[lower], @pieces[higher])
+  @links = taken_over(@links, kept, gone)
+  @pieces[lower] = piece
+  _ = @pieces.remove(higher)
+  none
 }

@@ -1,8 +1,8 @@
-// The rules for links, written slowly and plainly from the ticket's words, to check the code
-// against.
-import ./anatomy { Side, Zone }
+// The rules for links and gluing, written slowly and plainly from the tickets' words, to check the
+// code against.
+import ./anatomy { Portion, Side, Zone }
 import ./crate { Crate }
-import ./link { Link }
+import ./link { Bond, Link }
 import ./piece { Piece, are_incompatible }
 
 // All the pieces that these links lead to from this one, which is among them.
@@ -114,4 +114,35 @@ pub fn is_asked(a: Piece, b: Piece, crate: Crate) -> Bool {
   if set_of(a, crate).has(b) or clash(a, b, crate) { return false }
   [a, b].all(it => it.measurement != :impossible and not sizes_disagree(set_of(it, crate), crate))
     and [a, b].any(it => it.measurement == :not_yet)
+}
+
+// What two fragments that fit become, or none if they're two ends with no middle.
+pub fn glued(a: Piece, b: Piece) -> Piece? {
+  both = [a, b].sorted_by(it => it.number)
+  portion: Portion = match Zone.all.filter(zone => both.any(it => it.portion.has(zone))) {
+    [:head, :middle, :tail] => :whole
+    [:head, :middle] => :head_and_middle
+    [:middle, :tail] => :middle_and_tail
+    else => return none
+  }
+
+  var result = Piece { number: both[0].number, bone: a.bone, side: a.side, portion }
+  for it in both {
+    if it.side != :unknown { result.side = it.side }
+    if it.maturity != :unknown { result.maturity = it.maturity }
+    if it.dimension() == result.dimension() { result.measurement = it.measurement }
+  }
+
+  if both.any(it => it.maturity != :unknown and it.maturity != result.maturity) {
+    result.maturity = :unknown
+  }
+
+  result.note = both.map(it => it.note).filter(note => note != "").join("; ")
+  result
+}
+
+// How any of these pieces is linked to any of those, where a fit outranks articulation.
+pub fn bond_between(these: [Int], those: [Int], links: [Link]) -> Bond? {
+  between = links.filter(link => these.any(a => those.any(b => link.has(a) and link.has(b))))
+  if between.any(link => link.bond == :fit) { :fit } else { between.first()?.bond }
 }
