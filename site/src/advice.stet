@@ -1,6 +1,7 @@
 // The findings in sentences, for the page and for the written report.
 import ./rules/anatomy { Zone }
 import ./rules/findings { Findings }
+import ./rules/glue { Hindrance }
 import ./rules/grouping { Grouping }
 import ./rules/member { Member }
 import ./rules/obstacle { Obstacle }
@@ -82,6 +83,13 @@ pub fn refusal(obstacle: Obstacle) -> Text {
 
 fn misfit(a: Piece, b: Piece, trouble: Str) -> Text {
   "Fits would make one bone of {tag(a)} and {tag(b)}, but {trouble}."
+}
+
+pub fn why_not_glued(hindrance: Hindrance) -> Text {
+  match hindrance {
+    :no_fit => "The two are no longer linked as a fit."
+    :gap(a, b) => "Neither {tag(a)} nor {tag(b)} has the {a.bone.middle}, so the piece would have a gap. Glue the {a.bone.middle} to one of them first. Or if the two ends meet, correct one to include the {a.bone.middle}."
+  }
 }
 
 // What a set's disagreement means for the count, and which pair to look at.

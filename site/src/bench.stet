@@ -4,6 +4,7 @@ import extra/undo { History }
 import ./rules/crate { Crate }
 import ./rules/doubts
 import ./rules/findings { examine }
+import ./rules/glue { Hindrance }
 import ./rules/grouping { Grouping }
 import ./rules/link { Link }
 import ./rules/obstacle { Obstacle }
@@ -90,6 +91,8 @@ pub fn remove(number: Int) { change(it => it.remove(number)) }
 pub fn link(made: Link) -> Obstacle? { change(it => it.link(made)) }
 
 pub fn unlink(made: Link) { change(it => it.unlink(made)) }
+
+pub fn glue(one: Int, other: Int) -> Hindrance? { change(it => it.glue(one, other)) }
 
 pub fn allow(allowance: Allowance) { change(it => it.allowance = allowance) }
 

@@ -1,8 +1,10 @@
-// The part of a piece's sheet where its links are made and removed.
+// The part of a piece's sheet where its links are made, removed and glued.
 import icons { Icon }
 import text_search
 import widgets/combobox
+import widgets/toasts
 import ../advice
+import ../attention
 import ../bench
 import ../explanation { borrowed_side }
 import ../rules/link { Bond, Link }
@@ -14,6 +16,7 @@ import ./chip { Chip }
 
 pub view Links(member: Member) {
   var making: Bond? = none
+  var unglued: (Link, Text)? = none
   number = member.piece.number
   links = bench.sets.links.filter(link => link.has(number))
 
@@ -27,6 +30,25 @@ pub view Links(member: Member) {
     Window.focus("links-heading")
   }
 
+  task forget_refusal {
+    restart on bench.crate
+
+    @unglued = none
+  }
+
+  fn glue(link: Link) {
+    shown = copy bench.crate
+    if bench.glue(link.first, link.second) is some(hindrance) {
+      text = "Not glued. {advice.why_not_glued(hindrance)}"
+
+      // If another tab's change has only now been noticed, this fit's row may be gone.
+      if bench.crate == shown { @unglued = (link, text) } else { toasts.show(text, kind: :error) }
+    } else {
+      attention.open(min(link.first, link.second))
+      Window.focus("piece-name")
+    }
+  }
+
   <h3 id="links-heading" tabindex="-1">"Known links"</h3>
   if links.is_empty() {
     <p class="muted">"None yet. Link it only to a piece that you know it belongs with."</p>
@@ -36,6 +58,15 @@ pub view Links(member: Member) {
         other = bench.sets.member(link.other_than(number)).piece
         <li>
           <div>"{capitalized(link.bond.verb)} "<Chip piece={other}/></div>
+          if link.bond == :fit {
+            <button
+              class="small"
+              aria-label="Glue into one with {tag(other)}"
+              on.click={glue(link)}
+            >
+              "Glue into one"
+            </button>
+          }
           <button
             class="ghost icon"
             aria-label="Remove the link to {tag(other)}"
@@ -44,6 +75,9 @@ pub view Links(member: Member) {
             <Icon name={icons.unlink}/>
           </button>
         </li>
+        if @unglued is some((refused, text)) and refused == link {
+          <li><p class="alert danger" id="not-glued" role="alert">{text}</p></li>
+        }
       }
     </ul>
   }

@@ -20,12 +20,12 @@ test "a link shows on both sheets, and either can remove it" {
   link_to(tab, :articulated, 2)
   expect saved_links(tab) == [fit(1, 3), articulated(1, 2)]
   expect text_of(tab, "#links li")
-    == "Fits 3 femur of unknown side, knee end | Lay articulated with 2 left tibia"
+    == "Fits 3 femur of unknown side, knee end Glue into one | Lay articulated with 2 left tibia"
   expect text_of(tab, "#joins li") == ""
 
   tab.click("Remove the link to No. 2")
   tab.click(css("#links .piece"))
-  expect text_of(tab, "#links li") == "Fits 1 left femur, hip end"
+  expect text_of(tab, "#links li") == "Fits 1 left femur, hip end Glue into one"
   expect text_of(tab, "#borrowed-side") == "No. 3 counts as left, since it fits No. 1."
   tab.click("Remove the link to No. 1")
   expect saved_links(tab) == [] and text_of(tab, "#borrowed-side") == ""

@@ -30,7 +30,7 @@ pub view PieceSheet() {
             <Icon name={icons.x}/>
           </button>
         </div>
-        <h2>{capitalized(words.piece_name(piece))}</h2>
+        <h2 id="piece-name" tabindex="-1">{capitalized(words.piece_name(piece))}</h2>
         if not piece.note.is_empty() { <p class="note">{piece.note}</p> }
       </div>
       <Details key={piece} piece={piece}/>

@@ -1,0 +1,195 @@
+// The ticket's six cases for gluing, and its refusals, each followed through the page.
+import json
+import test_tabs { BrowserTab, css, open_tab }
+import ./helpers { answer, link_to, open_piece, open_with, saved_links, saved_pieces, text_of }
+import ./rules/piece { Measurement, Piece }
+import ./rules/quarry { articulated, crate_of, fit, fossil }
+
+with test_tabs
+
+// Glues the piece whose sheet is open to another, or tries to.
+fn glue_to(tab: BrowserTab, number: Int) { tab.click("Glue into one with No. {number}") }
+
+fn sheet_heading(tab: BrowserTab) -> Text {
+  text_of(tab, ".piece-sheet :is(.eyebrow, h2, .note), #facts")
+}
+
+const hip = Piece {
+  ..fossil(1, :femur, :left, :head),
+  maturity: :adult,
+  measurement: :taken(200),
+  note: "HC-17",
+}
+
+const knee = Piece {
+  ..fossil(2, :femur, :unknown, :middle_and_tail),
+  measurement: :taken(185),
+  note: "HC-18",
+}
+
+test "1: two fragments become one whole bone, which outlasts a reload and a download" {
+  tab = open_with([hip, knee])
+  open_piece(tab, 2)
+  link_to(tab, :fit, 1)
+  glue_to(tab, 1)
+  expect sheet_heading(tab) == "No. 1 | Left femur | HC-17; HC-18 | Adult. Not measured yet."
+  expect tab.is_focused(css("#piece-name")) and tab.count(css("#links")) == 0
+
+  tab.reload()
+  expect text_of(tab, ".animal .piece") == "1 left femur"
+  answer(tab, ["Download", "The crate, to open later", "New crate", "Replace"])
+  tab.add_file("crate.json", "application/json", tab.downloads()[0].text().bytes)
+  tab.type(css("input[type=file]"), "crate.json")
+  whole = Piece { ..fossil(1, :femur, :left), maturity: :adult, note: "HC-17; HC-18" }
+  expect saved_pieces(tab) == [whole] and saved_links(tab) == []
+}
+
+test "2: a bone that's whole again is measured by its length" {
+  tibia = Piece { ..fossil(0, :tibia, :left), measurement: :taken(600) }
+  tab = open_with([hip, knee, tibia], [fit(1, 2)])
+  tab.click("2. Measure pairs")
+  expect text_of(tab, "#headline") == "It could be one animal"
+    and tab.is_visible("Nothing to measure")
+  expect text_of(tab, ".summary") == "3 pieces, adult, 7.3–7.7 m long"
+
+  open_piece(tab, 1)
+  glue_to(tab, 2)
+  tab.click("Close")
+  tab.type("Full length, No. 1", "850")
+  tab.click("Compare")
+  expect text_of(tab, "#headline") == "At least 2 animals"
+}
+
+test "3: a piece that's measured where a fragment was keeps that one's measurement" {
+  (measurement, facts) = each(
+    (Measurement.taken(180), "Width of the knee end: 180 mm. Suits an animal of 5.9–8.0 m."),
+    (Measurement.impossible, "It can't be measured."),
+  )
+
+  shaft = Piece { ..fossil(0, :tibia, :right, :middle), measurement: :taken(70) }
+  end = Piece { ..fossil(0, :tibia, :right, :head), measurement, note: "B4" }
+  tab = open_with([shaft, end], [fit(1, 2)])
+  open_piece(tab, 1)
+  glue_to(tab, 2)
+  expect sheet_heading(tab)
+    == "No. 1 | Right tibia, knee end and shaft | B4 | Maturity unknown. {facts}"
+}
+
+test "4: a glued piece takes over links, and each undo brings back its fragments" {
+  pieces = [
+    fossil(1, :ulna, :left, :head), fossil(2, :ulna, :left, :middle),
+    fossil(3, :ulna, :left, :tail), fossil(4, :humerus, :left),
+  ]
+
+  links = [fit(2, 1), fit(2, 3), articulated(4, 3)]
+  tab = open_with(pieces, links)
+  open_piece(tab, 3)
+  expect text_of(tab, "#links li")
+    == "Fits 2 left ulna, shaft Glue into one | Lay articulated with 4 left humerus"
+
+  glue_to(tab, 2)
+  expect sheet_heading(tab).starts_with("No. 2 | Left ulna, shaft and wrist end |")
+  expect text_of(tab, "#links li")
+    == "Fits 1 left ulna, elbow end Glue into one | Lay articulated with 4 left humerus"
+  halfway = (saved_pieces(tab), saved_links(tab))
+
+  glue_to(tab, 1)
+  expect sheet_heading(tab).starts_with("No. 1 | Left ulna |")
+  expect text_of(tab, "#links li") == "Lay articulated with 4 left humerus"
+
+  answer(tab, ["Close", "Undo"])
+  expect (saved_pieces(tab), saved_links(tab)) == halfway
+  tab.click("Undo")
+  expect saved_pieces(tab) == pieces and saved_links(tab) == links and tab.is_disabled("Undo")
+}
+
+test "5: two different stages give unknown, and the warning goes" {
+  tab = open_with(
+    [
+      Piece { ..fossil(0, :sacrum, :midline, :head_and_middle), maturity: :juvenile },
+      Piece { ..fossil(0, :sacrum, :midline, :tail), maturity: :adult },
+    ],
+    [fit(1, 2)],
+  )
+
+  expect text_of(tab, ".verdict .disagreement").starts_with("The maturities of No. 1 and No. 2")
+  open_piece(tab, 1)
+  glue_to(tab, 2)
+  expect sheet_heading(tab) == "No. 1 | Sacrum | Maturity unknown. Not measured yet."
+  expect tab.count(css(".disagreement")) == 0
+}
+
+test "6: a side that's only borrowed through a fit stays borrowed" {
+  tab = open_with(
+    [
+      fossil(0, :femur, :unknown, :head), fossil(0, :femur, :unknown, :middle),
+      fossil(0, :femur, :left, :tail), fossil(0, :femur, :left, :head),
+    ],
+    [fit(2, 1), fit(2, 3)],
+  )
+
+  expect text_of(tab, "#headline") == "At least 2 animals"
+  open_piece(tab, 1)
+  glue_to(tab, 2)
+  expect sheet_heading(tab).starts_with("No. 1 | Femur of unknown side, hip end and shaft |")
+  expect text_of(tab, "#borrowed-side") == "No. 1 counts as left, since it fits No. 3."
+  expect text_of(tab, "#headline") == "At least 2 animals"
+}
+
+test "one undo brings back all that gluing dropped, and redo glues again" {
+  pieces = [hip, Piece { ..knee, maturity: :subadult }, fossil(3, :tibia, :left)]
+  links = [articulated(3, 2), fit(2, 1), articulated(1, 3)]
+  tab = open_with(pieces, links)
+  open_piece(tab, 2)
+  glue_to(tab, 1)
+  tab.click("Close")
+  tab.press("ctrl+z")
+  expect saved_pieces(tab) == pieces and saved_links(tab) == links
+  tab.click("Redo")
+  expect saved_pieces(tab).size == 2 and saved_links(tab) == [articulated(3, 1)]
+}
+
+test "two ends with no shaft aren't glued, and the page says what to do" {
+  pieces = [hip, Piece { ..knee, portion: :tail }, fossil(3, :femur, :left, :middle)]
+  tab = open_with(pieces, [fit(1, 2)])
+  open_piece(tab, 2)
+  glue_to(tab, 1)
+  expect text_of(tab, "#not-glued")
+    == "Not glued. Neither No. 1 nor No. 2 has the shaft, so the piece would have a gap. Glue the shaft to one of them first. Or if the two ends meet, correct one to include the shaft."
+  expect sheet_heading(tab).starts_with("No. 2 |") and tab.is_disabled("Undo")
+  expect saved_pieces(tab) == pieces and saved_links(tab) == [fit(1, 2)]
+
+  link_to(tab, :fit, 3)
+  expect tab.count(css("#not-glued")) == 0
+  glue_to(tab, 3)
+  glue_to(tab, 1)
+  expect text_of(tab, ".animal .piece") == "1 left femur"
+}
+
+test "a fit that another tab has just removed isn't glued" {
+  tab = open_with([hip, knee], [fit(1, 2)])
+  open_piece(tab, 2)
+  tab.store(:local, "crate", json.encode(crate_of([hip, knee])), is_heard: false)
+  glue_to(tab, 1)
+  expect tab.is_visible("Not glued. The two are no longer linked as a fit.")
+  expect saved_pieces(tab) == [hip, knee] and tab.is_disabled("Undo")
+}
+
+test "another tab's sheet follows the glued piece, or closes if its number has gone" {
+  (number, heading) = each((1, "Left femur"), (2, ""))
+  tab = open_with([hip, knee], [fit(1, 2)])
+  other = open_tab("/")
+  open_piece(other, number)
+  open_piece(tab, 1)
+  glue_to(tab, 2)
+  expect text_of(other, "#piece-name") == heading
+}
+
+test "a practice crate with a glued bone isn't replaced without asking" {
+  tab = open_tab("/")
+  open_piece(tab, 3)
+  link_to(tab, :fit, 4)
+  glue_to(tab, 4)
+  answer(tab, ["Close", "New crate"])
+  expect tab.is_visible("Replace this crate?")
+}
