@@ -193,3 +193,19 @@ test "a practice crate with a glued bone isn't replaced without asking" {
   answer(tab, ["Close", "New crate"])
   expect tab.is_visible("Replace this crate?")
 }
+
+test "two of the longest notes are kept in full, and can still be corrected" {
+  (one, other) = ("a".repeat(120), "é".repeat(120))
+  tab = open_with([Piece { ..hip, note: one }, Piece { ..knee, note: other }], [fit(1, 2)])
+  open_piece(tab, 1)
+  glue_to(tab, 2)
+  expect saved_pieces(tab)[0].note == "{one}; {other}"
+  expect not tab.overflows_horizontally(css("dialog.piece-sheet"))
+
+  tab.click("Correct or measure")
+  tab.press_in("Field number or note", "end")
+  tab.press("backspace")
+  tab.press("x")
+  tab.click("Save")
+  expect saved_pieces(tab)[0].note == "{one}; {"é".repeat(119)}x"
+}

@@ -30,6 +30,9 @@ pub view Correction(piece: Piece, on.done) {
   var maturity = piece.maturity
   var note = piece.note
 
+  // A glued piece's note may be over the usual limit, and a browser would refuse any edit to it.
+  note_limit = max(120, piece.note.utf16_size())
+
   // A number means nothing once it's of another bone or another dimension. So the piece's own is
   // kept apart from one that's typed after such a change.
   var own_reading = Entry.of(piece.measurement)
@@ -111,7 +114,7 @@ pub view Correction(piece: Piece, on.done) {
       }
       <Calipers piece={@draft} reading={edit @new_reading}/>
     }
-    <label>"Field number or note" <input maxlength="120" value={edit @note}/></label>
+    <label>"Field number or note" <input maxlength={note_limit} value={edit @note}/></label>
     if @refusal is some(text) {
       <p class="alert danger" id="refusal" role="alert">{text}</p>
     }
