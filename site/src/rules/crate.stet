@@ -2,8 +2,10 @@
 import json { Json }
 import ./allowed
 import ./glue { Hindrance, glued, taken_over }
-import ./link { Link }
-import ./meaning { are_allowed }
+import ./link { Link, fits }
+import ./meaning {
+  are_allowed, are_taken_over, connect_alike, is_among, is_glued_from, joins, leave_a_gap,
+}
 import ./obstacle { Obstacle }
 import ./piece { Measurement, Piece }
 import ./proportions { Allowance }
@@ -166,13 +168,53 @@ pub fn Crate.unlink(edit self, link: Link) {
 
 // Makes one piece of two that fit, under the lower of their numbers.
 pub fn Crate.glue(edit self, one: Int, other: Int) -> Hindrance? {
+  spec low = min(one, other)
+  spec high = max(one, other)
+
+  // It's refused only for want of a fit, or for a gap.
+  claim (result == :no_fit)
+    == not any link in old @links { link.bond == :fit and joins(link, one, other) }
+  claim every a in old @pieces {
+    every b in old @pieces {
+      if a.number == low and b.number == high and result != :no_fit {
+        if leave_a_gap(a, b) {
+          result == :gap(a, b)
+        } else {
+          result is none and any piece in @pieces { is_glued_from(piece, a, b) }
+        }
+      }
+    }
+  }
+
+  claim if result is not none { identical(self, old self) }
+  claim if result is none {
+    not is_among(high, @pieces) and are_taken_over(@links, old @links, low, high)
+  }
+
+  // No other piece changes, and no set or mended bone is parted or grows.
+  claim every piece: Piece {
+    if piece.number != one and piece.number != other {
+      @pieces.has(piece) == old @pieces.has(piece)
+    }
+  }
+
+  claim if result is none {
+    connect_alike(@links, old @links, low, high)
+      and connect_alike(fits(@links), fits(old @links), low, high)
+  }
+
+  claim @has_settings_of(old self)
+
   (kept, gone) = (min(one, other), max(one, other))
   if not @links.any(link => link.bond == :fit and link.pair() == (kept, gone)) { return :no_fit }
 
   lower = @pieces.find_where(it => it.number == kept) else panic("a link's pieces are here")
   higher = @pieces.find_where(it => it.number == gone) else panic("a link's pieces are here")
+  proof allowed.a_fit_is_one_bone(@pieces, @links, lower, higher)
   piece = glued(@pieces[lower], @pieces[higher]) else return :gap(@pieces[lower], @pieces[higher])
-  @links = taken_over(@links, kept, gone)
+  links = taken_over(@links, kept, gone)
+  proof allowed.with_two_glued(@pieces, @links, lower, higher, piece, links)
+  @links = links
   @pieces[lower] = piece
   _ = @pieces.remove(higher)
   none

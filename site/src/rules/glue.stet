@@ -1,7 +1,8 @@
 // The one piece that two fragments become when they're glued, and the links that it takes over.
 import ./anatomy { Maturity, Portion, Zone }
 import ./link { Link }
-import ./piece { Measurement, Piece }
+import ./meaning { are_parts_of_a_bone, are_taken_over, have_own_pairs, is_glued_from, leave_a_gap }
+import ./piece { Piece }
 import ./proportions
 
 // Why two pieces can't be glued.
@@ -12,6 +13,10 @@ pub type Hindrance =
 
 // It's none if the two would leave a gap.
 pub fn glued(lower: Piece, higher: Piece) -> Piece? {
+  proved require are_parts_of_a_bone(lower, higher)
+  claim (result is none) == leave_a_gap(lower, higher)
+  claim if result is some(piece) { is_glued_from(piece, lower, higher) }
+
   portion = try put_together(lower.portion, higher.portion)
   alike = [lower, higher].first_where(it => it.dimension() == proportions.dimension_for(portion))
   Piece {
@@ -42,8 +47,13 @@ fn joined_notes(first: Str, second: Str) -> Text {
 
 // The links once No. `gone` has become part of No. `kept`.
 pub fn taken_over(links: [Link], kept: Int, gone: Int) -> List<Link> {
+  proved require have_own_pairs(links)
+  claim are_taken_over(result, links, kept, gone) and have_own_pairs(result)
+
   var found = List<Link>()
-  for link in links {
+  for done, link in links {
+    invariant are_taken_over(found, links[..done], kept, gone) and have_own_pairs(found)
+
     first = if link.first == gone { kept } else { link.first }
     second = if link.second == gone { kept } else { link.second }
     if first == second { continue }

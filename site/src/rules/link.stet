@@ -90,7 +90,7 @@ pub proof fn a_link_connects(links: [Link], link: Link) {
   claim are_connected(links, link.first, link.second)
 }
 
-proof fn connections_chain(links: [Link]) {
+pub proof fn connections_chain(links: [Link]) {
   claim every a: Int {
     every b: Int { are_connected(links, a, b) == are_connected(links, b, a) }
   }

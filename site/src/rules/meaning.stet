@@ -147,3 +147,77 @@ pub spec fn is_counted_fairly(it: Member, members: [Member], allowance: Allowanc
       }
     }
 }
+
+// Neither has the middle third, and they're from opposite ends.
+pub spec fn leave_a_gap(a: Piece, b: Piece) -> Bool {
+  (a.portion, b.portion) is (:head, :tail) | (:tail, :head)
+}
+
+// The piece is described as these two fragments are, once they're glued.
+pub spec fn is_glued_from(it: Piece, lower: Piece, higher: Piece) -> Bool {
+  has_their_thirds = every zone: Zone {
+    it.portion.has(zone) == (lower.portion.has(zone) or higher.portion.has(zone))
+  }
+
+  has_their_side = (it.side == lower.side or it.side == higher.side)
+    and every side in [lower.side, higher.side] { side == :unknown or it.side == side }
+
+  maturity = match (lower.maturity, higher.maturity) {
+    (:unknown, stage) | (stage, :unknown) => stage
+    (one, other) => if one == other { one } else { Maturity.unknown }
+  }
+
+  has_their_measurement = if it.dimension() == lower.dimension() {
+    it.measurement == lower.measurement
+  } else if it.dimension() == higher.dimension() {
+    it.measurement == higher.measurement
+  } else {
+    it.measurement == :not_yet
+  }
+
+  between = if lower.note != "" and higher.note != "" { "; " } else { "" }
+  it.number == lower.number
+    and it.bone == lower.bone
+    and has_their_thirds
+    and has_their_side
+    and it.maturity == maturity
+    and has_their_measurement
+    and it.note == "{lower.note}{between}{higher.note}"
+}
+
+// The number that a piece goes by once No. `gone` has become part of No. `kept`.
+pub spec fn renumbered(number: Int, kept: Int, gone: Int) -> Int {
+  if number == gone { kept } else { number }
+}
+
+pub spec fn joins(link: Link, a: Int, b: Int) -> Bool {
+  (link.first == a and link.second == b) or (link.first == b and link.second == a)
+}
+
+// Every link is still there under the new numbers, except the one between the two fragments, and
+// there are no others. A link is a fit just when one that it comes from was.
+pub spec fn are_taken_over(after: [Link], before: [Link], kept: Int, gone: Int) -> Bool {
+  none_is_lost = every was in before {
+    joins(was, kept, gone) or any it in after {
+      comes_from(it, was, kept, gone) and (it.bond == :fit or was.bond != :fit)
+    }
+  }
+
+  none_is_lost and every it in after {
+    any was in before { comes_from(it, was, kept, gone) and it.bond == was.bond }
+  }
+}
+
+spec fn comes_from(it: Link, was: Link, kept: Int, gone: Int) -> Bool {
+  joins(it, renumbered(was.first, kept, gone), renumbered(was.second, kept, gone))
+}
+
+// Two pieces are connected after the gluing just when they were before.
+pub spec fn connect_alike(after: [Link], before: [Link], kept: Int, gone: Int) -> Bool {
+  every a: Int {
+    every b: Int {
+      are_connected(after, renumbered(a, kept, gone), renumbered(b, kept, gone))
+        == are_connected(before, a, b)
+    }
+  }
+}
