@@ -68,7 +68,7 @@ pub proof fn with_the_same_shapes(pieces: [Piece], links: [Link], others: [Piece
   claim are_allowed(others, links)
 }
 
-proof fn links_connect(links: [Link]) {
+pub proof fn links_connect(links: [Link]) {
   claim every link in links {
     are_connected(links, link.first, link.second) and are_connected(links, link.second, link.first)
   } by {

@@ -1,11 +1,12 @@
 // A model of what really lay in the quarry, which the page never knows. It's here to prove that the
 // rules don't accuse an innocent pair of bones. The model mustn't call those rules.
+import ./allowed { links_connect }
 import ./anatomy { Bone, Maturity, Side }
 import ./crate { Crate }
 import ./findings { examine }
 import ./meaning {
   are_allowed, are_connected, are_parts_of_a_bone, have_own_pairs, is_among, is_counted_fairly,
-  sizes_disagree, suit_the_links, could_be_from, share_a_zone,
+  sizes_disagree, suit_the_links, could_be_from, share_a_zone, are_taken_over, is_glued_from,
 }
 import ./grouping { fit_one_skeleton }
 import ./link { Link, a_link_connects, carries_over, fits }
@@ -211,6 +212,51 @@ pub proof fn minimum_never_overcounts(
     kin_never_clash(crate, findings.witnesses.sets, carcasses, owner, side)
     fewer_animals_cannot_do(findings.witnesses, owner, carcasses.size)
   }
+}
+
+// Gluing invents nothing: a truthful crate stays truthful, so it still can't be overcounted.
+pub proof fn gluing_stays_true(
+  crate: Crate,
+  one: Int,
+  other: Int,
+  carcasses: [Carcass],
+  owner: fn(Int) -> Int,
+  side: fn(Int) -> Side,
+) {
+  require is_truthful(crate, carcasses, owner, side)
+  claim is_truthful(after_gluing(crate, one, other), carcasses, owner, side)
+
+  after = after_gluing(crate, one, other)
+  if after != crate {
+    (kept, gone) = (min(one, other), max(one, other))
+    prove owner(kept) == owner(gone) and side(kept) == side(gone)
+    prove are_taken_over(after.links, crate.links, kept, gone)
+    prove are_true(after.links, owner, side)
+    prove is_among(kept, crate.pieces) and is_among(gone, crate.pieces)
+    if crate.get(kept) is some(lower) and crate.get(gone) is some(higher) {
+      links_connect(fits(crate.links))
+      prove lower.bone == higher.bone
+      prove every it in after.pieces {
+        if it.number == kept {
+          is_glued_from(it, lower, higher)
+        } else {
+          it.number != gone and crate.pieces.has(it)
+        }
+      }
+
+      prove are_real(after.pieces, owner, side)
+      prove every it in after.pieces {
+        if it.number == kept {
+          came_from(it, carcasses[owner(kept)], side(kept), crate.allowance)
+        }
+      }
+    }
+  }
+}
+
+fn after_gluing(take crate: Crate, one: Int, other: Int) -> Crate {
+  _ = crate.glue(one, other)
+  crate
 }
 
 // If a crate really holds one animal, and was truthfully described and linked, then one animal is
