@@ -1,9 +1,7 @@
 // Proofs that the changes which are never refused can't break the rules for links.
 import ./anatomy { Side }
 import ./crate { max_pieces }
-import ./link {
-  Link, a_link_connects, carries_over, connections_chain, fewer_links_connect_less, fits,
-}
+import ./link { Link, carries_over, connections_chain, fewer_links_connect_less, fits }
 import ./meaning {
   are_allowed, are_connected, are_parts_of_a_bone, are_taken_over, connect_alike, have_own_pairs,
   is_among, is_glued_from, joins, renumbered, share_a_zone, suit_the_links,
@@ -71,9 +69,6 @@ pub proof fn with_the_same_shapes(pieces: [Piece], links: [Link], others: [Piece
 pub proof fn links_connect(links: [Link]) {
   claim every link in links {
     are_connected(links, link.first, link.second) and are_connected(links, link.second, link.first)
-  } by {
-    a_link_connects(links, link)
-    connections_chain(links)
   }
 }
 
@@ -178,18 +173,10 @@ pub proof fn with_two_glued(
         if i != j and i != higher and j != higher {
           prove renumbered(a.number, kept, gone) == a.number and a.number == pieces[i].number
           prove renumbered(b.number, kept, gone) == b.number and b.number == pieces[j].number
-          prove are_connected(after, a.number, b.number) == are_connected(links, a.number, b.number)
-          prove are_connected(fits(after), a.number, b.number)
-            == are_connected(fits(links), a.number, b.number)
-          prove suit_each_other(pieces[i], sides[i], pieces[j], sides[j], links)
-          prove suit_each_other(pieces[higher], sides[higher], pieces[j], sides[j], links)
-          prove suit_each_other(pieces[i], sides[i], pieces[higher], sides[higher], links)
+
+          // What shares a set with one fragment shares it with the other, so it repeats neither.
           prove if i == lower {
             are_connected(links, a.number, b.number) == are_connected(links, gone, b.number)
-          }
-
-          prove if j == lower {
-            are_connected(links, a.number, b.number) == are_connected(links, a.number, gone)
           }
         }
       }
