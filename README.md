@@ -86,7 +86,9 @@ changes, and pieces that were in one set stay in one.
 - **Side and maturity.** It has the one that either was described with, or else unknown. Two different
   stages give unknown, even neighboring ones.
 - **Measurement.** If it's measured in the same place as one of the fragments, it keeps that one's
-  measurement, or its "can't be measured". Otherwise it's not measured yet, so a whole bone never is.
+  measurement, or its "can't be measured". Otherwise, as with any bone that's whole again, it's not
+  measured yet. A reading that's typed but not yet compared may be dropped, and a practice crate's
+  calipers have none for a glued piece.
 - **Note.** It has both notes in full, the lower number's first, with "; " between them. That may pass the
   120 characters that can be typed. Such a note can still be corrected, but not made longer.
 - **Links.** It takes over both fragments' links to other pieces. If both had one to the same piece, they
@@ -136,6 +138,11 @@ meaning.stet and truth.stet give the claims their words, apart from the code tha
 - The crate takes a piece unless it's full, or was edited by hand until it ran out of numbers. Adding,
   correcting, measuring or removing a piece changes no other, and no link, except that a removed piece's
   own links go with it (crate.stet).
+- **Gluing changes no other piece's number or description, and pieces that were in one set stay in one.**
+  No two sets are joined either. The glued piece and its links are just as Gluing describes them. It's
+  refused just when the two aren't linked as a fit, or are two ends with no middle third, and then changes
+  nothing (crate.stet, glue.stet). A truthful crate is still truthful afterward, so gluing can't raise the
+  minimum above the real number of animals (truth.stet).
 
 ## What's only tested
 
@@ -158,7 +165,9 @@ meaning.stet and truth.stet give the claims their words, apart from the code tha
   With several animals that's only a preference: about one simulated crate of 30 pieces in five has a
   fragment drawn alone, though another animal has room for it and a piece that it could join.
 - All that the page shows and saves: its words, drawings, forms, files, undo and two tabs at once. That
-  includes passing the chosen preservation to the rules, and drawing each bone on its own side.
+  includes passing the chosen preservation to the rules, and drawing each bone on its own side. It also
+  includes that one undo brings back two glued fragments exactly, with their links, that gluing is one's
+  own work on a practice crate, and that the Inventory fits windows from 320 to 1920 px wide.
 
 Each search has a limit on its steps, so a hard crate may get a lower minimum or an extra skeleton,
 but never breaks a rule above. On simulated crates a lower minimum was very rare, at one in 20,000
