@@ -139,10 +139,10 @@ meaning.stet and truth.stet give the claims their words, apart from the code tha
   correcting, measuring or removing a piece changes no other, and no link, except that a removed piece's
   own links go with it (crate.stet).
 - **Gluing changes no other piece's number or description, and pieces that were in one set stay in one.**
-  No two sets are joined either. The glued piece and its links are just as Gluing describes them. It's
-  refused just when the two aren't linked as a fit, or are two ends with no middle third, and then changes
-  nothing (crate.stet, glue.stet). A truthful crate is still truthful afterward, so gluing can't raise the
-  minimum above the real number of animals (truth.stet).
+  No two sets are joined either. The glued piece gets the number, portion, side, maturity, measurement,
+  note and links that are given under Gluing. It's refused just when the two aren't linked as a fit, or
+  are two ends with no middle third, and then nothing changes (crate.stet, glue.stet). A truthful crate
+  stays truthful, so gluing can't raise the minimum above the real number of animals (truth.stet).
 
 ## What's only tested
 
