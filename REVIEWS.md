@@ -1,0 +1,82 @@
+# Reviews
+
+## 2027-01-09, at 721e42b (after gluing)
+
+**Tried,** on the built page in Chromium:
+
+- About 2,600 random steps (glue, link, unlink, remove, undo, redo) on 270 small crates, against a model
+  written apart from the code. The saved crate, verdict, witnesses and drawings agreed at every step.
+- The Inventory from 320 to 1920 px, double clicks, two tabs, Back after another tab's change, full
+  storage, a killed browser, odd or cut-short files, the report and the CSV.
+- Over 1,500 truthful crates of up to 200 pieces, against the number of animals that they came from.
+  On 22 other full crates, loading, removing a piece and writing the report each took under a second.
+
+No proved rule failed, and I found no bug in gluing itself. Nothing below has been mended.
+
+### Bugs, worst first
+
+**1. A large linked crate with unknown sides is drawn as two to five times too many skeletons.** Save
+what this prints as legs.json, and Open it. It's 40 legs of unknown side in 168 pieces, each leg a set.
+
+```python
+import json
+breaks = [["whole"], ["head", "middle"], ["middle", "tail"], ["head"], ["tail"]]
+pieces, links = [], []
+for at, bone in enumerate(["femur", "tibia", "fibula"] * 40):
+    for part, portion in enumerate(breaks[at % 5]):
+        n = len(pieces) + 1
+        pieces.append(dict(number=n, bone=bone, side="unknown", portion=portion))
+        if part or bone != "femur":
+            links.append(dict(first=n - 1, second=n, bond="fit" if part else "articulated"))
+print(json.dumps(dict(name="Legs", allowance="usual", is_practice=False, pieces=pieces, links=links)))
+```
+
+- *Right:* 20 skeletons at most, since any two of these legs can be one animal's left and right. README.md
+  allowed a hard crate just "an extra skeleton". With 36 legs the page draws 16, and with the 40 linked in
+  pairs it draws 20.
+- *Seen:* "The best grouping found takes 40 skeletons", on the page and in the report. Every leg is an
+  animal of its own, while No. 1's sheet says that there's room for its set in all 39 others.
+- *How often:* it happened to 8 of 12 random, truly linked crates of hips and legs from 12 animals, with
+  90% of sides unknown, and to 3 of 12 with 80%. With all unknown, one such crate was drawn as 63. None
+  had sizes or maturities. I didn't see it with ten animals or fewer, or without links.
+
+**2. Typing one piece's number and Enter can link another.** Nos. 1, 2 and 3 are a left femur's hip end,
+shaft and knee end. No. 3 is noted "HC-17", and 1 and 2 lay articulated. On No. 2's sheet choose "Fits at
+the break…", type `No. 1`, and press Enter.
+
+- *Right:* no link, since that pair has one already. README.md says that a number is found "typed in full".
+- *Seen:* No. 3 is the only piece offered, and Enter saves a fit between 2 and 3.
+- *Likewise:* No. 2 is noted "HC 3", and No. 3 "HC 4". From No. 1, typing `HC 3` offers No. 3 first, and
+  Enter links it.
+
+**3. A reading typed for one crate's bone turns up on another crate's.** Have a crate of a left femur and
+a left tibia. Open a file of a right femur and a left fibula, all four whole and unmeasured. In "Measure
+pairs", type 500 for No. 1, and press Undo.
+
+- *Right:* the first crate is back with empty fields, since nobody measured its femur.
+- *Seen:* its left femur's field holds 500, ready for Compare.
+
+**4. Two searches miss a piece that's there.** Both are on the first practice crate.
+
+- In the Inventory, search for `No. 10`. *Right:* the row that reads "No. 10". *Seen:* "No results". So
+  too for `860 mm`, which No. 1's row shows.
+- When choosing a piece to link, type `juvenile tibia`, or `No. 3, right femur` as the list spells it.
+  *Right:* No. 11, or No. 3, since README.md says "any words of its description". *Seen:* nothing is offered.
+
+**5. The interview asks "A left and a right?" of two pieces that can't be.** Nos. 1 and 2 are a left
+femur's hip end and knee end. No. 1 lay articulated with No. 3, a whole femur of unknown side, and No. 2
+with No. 4, a whole right femur. Nos. 3 and 4 can't be measured. Go to "Measure pairs".
+
+- *Right:* a heading that could be true of two left pieces.
+- *Seen:* "A left and a right?" over Nos. 1 and 2. With like links, it asks that of a sacrum's two ends.
+
+### For the owner to decide
+
+- **Gluing can turn "At least 2 animals" into "It could be one animal", with no warning.** An adult hip
+  end fits an old adult shaft and knee end, and there's a juvenile tibia that can't be measured. Glued,
+  the femur's maturity is unknown, as the ticket asks, though both fragments ruled the juvenile out.
+- **A glued-away number is given out again.** Glue the only two pieces, and the next bone is No. 2, while
+  the old "2" may still be written on the glued bone.
+- **Two ends with no middle third can't be glued,** as README.md's open question says. The page does say why.
+- **A killed browser loses the latest work.** Two pieces entered 20 and 28 s before the kill were gone
+  afterward, and nothing said so. README.md doesn't mention this limit of a browser's storage.
