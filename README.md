@@ -96,53 +96,58 @@ changes, and pieces that were in one set stay in one.
 
 ## What's proved
 
-The rules are in site/src/rules. These hold for every crate, whenever the code returns an answer.
-meaning.stet and truth.stet give the claims their words, apart from the code that they judge.
+These hold for every crate, whenever the code returns an answer. They're about the rules, in
+site/src/rules, and the page that shows the answers is only tested. meaning.stet and truth.stet define
+the words that the claims use.
+
+Some hold only for a *truthful* crate. Its descriptions and links are all true, each real animal is within
+the chosen allowance of the table, and an animal's bones are at two neighboring stages at most.
 
 - **No proposed animal has the same portion of the same bone twice,** or two pieces that clash. That
-  includes pieces of unknown side, which are each given one. An animal takes every piece that it's
-  offered and that keeps this true, and its length suits all its pieces whose sizes count (animal.stet).
-  Every grouping holds each of the crate's pieces exactly once (findings.stet).
-- **In every grouping, linked pieces are in one animal, and pieces that fit are on one side**
-  (findings.stet).
-- **Fragments that could be two ends of one bone never prove a second animal.** A crate of just two
-  such ends is advised as one animal, unless they're unlinked and their sizes or maturities clash.
-  Truthfully described and linked pieces of one animal never clash, and are advised as one animal.
+  includes pieces of unknown side, which are each given one. An animal's length suits all its pieces,
+  except those whose sizes are left out (animal.stet).
+- **Every grouping holds each piece exactly once, with linked pieces in one animal, and pieces that fit on
+  one side** (findings.stet). It isn't proved to use as few skeletons as it could.
+- **Fragments that could be two ends of one bone never prove a second animal** just by being two pieces.
+  Unless they're linked, they can still clash by size or maturity, or through their sets. A crate of just
+  those two is advised as one animal if they don't clash (truth.stet).
 - **The minimum comes with that many bones, all mutually incompatible,** by themselves or through their
   sets. They're different pieces from the crate, and there's at least one unless it's empty
-  (witnesses.stet). Every clash gets an explanation, and two pieces of those sets that really clash
+  (witnesses.stet). Every clash has an explanation, which rests on two pieces that really clash
   (explanation.stet, sets.stet). Its words, and the links that it cites, are only tested.
-- **True descriptions and links never raise the minimum above the number of animals that really went
-  into the crate** (truth.stet). That takes a real animal to be within the chosen allowance of the table,
-  with its bones at two neighboring stages at most.
-- One animal is advised just when the crate has pieces and one skeleton can hold all the sets, with some
-  choice of the unknown sides (sides.stet, findings.stet). An animal has room for a set just when some
-  choice of its sides lets all of it in (animal.stet). Giving it the right set to try is only tested.
-- Every crate's links keep the rules under Refusals, name its own pieces, and are one to a pair. That
-  includes a crate that's read from a file. A link or a correction is refused just when it would break
-  one of those, and then changes nothing (crate.stet, obstacle.stet). So size and maturity never cause
-  a refusal (allowed.stet), and nor do true links between truthfully described pieces (truth.stet).
+- **A truthful crate's minimum is never above the number of animals that really went into it.** Two
+  pieces of one animal never clash there, and if it holds just one animal, that's the advice (truth.stet).
+- One animal is advised just when the crate has pieces, and all of them go on one skeleton without a clash,
+  for some choice of the unknown sides (findings.stet). An animal has room for a set just when all of it
+  can go in, for some choice of the set's unknown sides (animal.stet).
+- Every crate's links keep the rules under Refusals, name its own pieces, and are one to a pair, even if
+  it's read from a file. A link or a correction is refused just when it would break one of those, and then
+  changes nothing (crate.stet, obstacle.stet). So size and maturity never cause a refusal (allowed.stet).
+  In a truthful crate, a true link is refused only if its pair already has one (truth.stet).
 - Two pieces are in one set just when links connect them, and two sets clash just when some of their
-  pieces do. A piece counts as the side of any that it's connected to by fits. A set's sizes, or its
-  maturities, are left out just when two of them disagree, and such a pair is then on record (sets.stet).
-- Duplicates and maturities clash exactly as described above. Sizes clash only between measured pieces,
-  and always do when 0.25 m lies between the lengths that they suit, which leaves room for rounding.
-  Two pieces "could be one bone" only if they're the same bone with no third in common, could be from
-  the same side, and don't clash by themselves. In a crate without links, that's enough (piece.stet,
-  sets.stet, truth.stet).
-- The interview asks only about two pieces of different sets that don't clash yet, whose sizes aren't
-  left out, and that some readings would make clash, if taken by themselves. It ends only when there's no
-  such pair, and just then is no piece counted as waiting. It never asks for the measurement of a missing
-  third (doubts.stet, piece.stet). A third that survives may still have lost a tip or an edge, which the
-  page only warns about.
+  pieces do. A piece of unknown side takes the side of any that fits connect it to. A set's sizes, or its
+  maturities, are left out just when two of them disagree, and there's then such a pair to warn of
+  (sets.stet).
+- Duplicates and maturities clash exactly as described above. Only measured pieces clash in size, and two
+  always clash if the body lengths that they suit are 0.25 m or more apart (piece.stet, truth.stet).
+- Two pieces "could be one bone" only if they're the same bone with no third in common, could be from the
+  same side, and don't clash by themselves. In a crate without links, every such pair is called so
+  (piece.stet, sets.stet).
+- The interview asks only about doubtful pairs, and ends only when there are none. A pair is doubtful if
+  its pieces are in different sets that don't clash yet, and a reading that's still to be taken could make
+  the two clash. Sets whose sizes are left out are skipped. The count of pieces to measure is zero just
+  when the interview has ended (doubts.stet).
+- The interview never asks for the measurement of a missing third (piece.stet). A third that survives may
+  still have lost a tip or an edge, which the page only warns about.
 - The crate takes a piece unless it's full, or was edited by hand until it ran out of numbers. Adding,
   correcting, measuring or removing a piece changes no other, and no link, except that a removed piece's
   own links go with it (crate.stet).
 - **Gluing changes no other piece's number or description, and pieces that were in one set stay in one.**
   No two sets are joined either. The glued piece gets the number, portion, side, maturity, measurement,
   note and links that are given under Gluing. It's refused just when the two aren't linked as a fit, or
-  are two ends with no middle third, and then nothing changes (crate.stet, glue.stet). A truthful crate
-  stays truthful, so gluing can't raise the minimum above the real number of animals (truth.stet).
+  are two ends with no middle third, and then nothing changes (crate.stet, glue.stet).
+- Gluing keeps a truthful crate truthful, so it can't raise the minimum above the real number of animals
+  (truth.stet). It can lower the minimum, since it may drop a measurement or a maturity.
 
 ## What's only tested
 
@@ -155,25 +160,29 @@ meaning.stet and truth.stet give the claims their words, apart from the code tha
   one to five animals are drawn as no more than that many.
 - That a crate without links gets the witnesses, groupings and next question that it got before there
   were links, on 120 random crates, and that an older crate opens.
-- Which pieces a refusal names, which piece stands for its set in the evidence, and which pieces "could
-  be one bone" once there are links.
+- Which pieces a refusal names, which piece stands for its set in the evidence, which pieces "could be
+  one bone" once there are links, and that the page asks about room for the right set.
 - That "no two pieces clash" is true whenever the page says so, which it does for a minimum of 1. That
   rests on the same search. If it missed a clash, one animal still wouldn't be advised.
 - That the right figure is looked up in the table, and the figures and percentages themselves. The
   proofs about size use the same lookup as the code.
-- Which doubtful pair comes first, and that a fragment is drawn with a bone that it could complete.
-  With several animals that's only a preference: about one simulated crate of 30 pieces in five has a
-  fragment drawn alone, though another animal has room for it and a piece that it could join.
+- Which doubtful pair comes first, its heading, and how many pieces are said to need measuring.
+- That a fragment is drawn with a bone that it could complete. With several animals that's only a
+  preference: about one simulated crate of 30 pieces in five has a fragment drawn alone, though another
+  animal has room for it and a piece that it could join.
 - All that the page shows and saves: its words, drawings, forms, files, undo and two tabs at once. That
   includes passing the chosen preservation to the rules, and drawing each bone on its own side. It also
   includes that one undo brings back two glued fragments exactly, with their links, that gluing is one's
   own work on a practice crate, and that the Inventory fits windows from 320 to 1920 px wide.
 
-Each search has a limit on its steps, so a hard crate may get a lower minimum or an extra skeleton,
+Each search has a limit on its steps, so a hard crate may get a lower minimum or extra skeletons,
 but never breaks a rule above. On simulated crates a lower minimum was very rare, at one in 20,000
 full ones from 40 animals. An extra skeleton was drawn for 2 of 14,000 crates of two to seven animals,
-most of them nearly complete. The worst case found is five animals in 200 pieces, at 6 in 6,000. With
+most of them nearly complete. The worst of those is five animals in 200 pieces, at 6 in 6,000. With
 true links, none of 6,300 such crates had one, and 1 of 600 did that had no sizes or maturities.
+
+**A known bug:** a large linked crate from a dozen animals or more, with most sides unknown, may be drawn
+with every set as an animal of its own. That can be several times too many skeletons (REVIEWS.md).
 
 ## What's checked as it runs
 
