@@ -80,3 +80,73 @@ with No. 4, a whole right femur. Nos. 3 and 4 can't be measured. Go to "Measure 
 - **Two ends with no middle third can't be glued,** as README.md's open question says. The page does say why.
 - **A killed browser loses the latest work.** Two pieces entered 20 and 28 s before the kill were gone
   afterward, and nothing said so. README.md doesn't mention this limit of a browser's storage.
+
+## 2027-01-09, at 8b37471 (a second look at the same code)
+
+**Tried,** on the built page in Chromium, where the review above didn't look:
+
+- 4,200 random corrections and comparisons on 600 small crates, at every preservation, against a model
+  written from README.md. The refusals, the minimum, the number of skeletons, the interview's pairs, and
+  each sheet's clashes, reasons, joins and room agreed at every step.
+- Over 9,000 truthful crates of up to 200 pieces, from one to six kinds of bone and up to 100 animals.
+  No minimum was too high, and none took over 2.5 s.
+- Short windows, touch, the keyboard, printing, high contrast, blocked storage, odd names and notes, the
+  Inventory's sorting, the limit of 100 undos, and all three practice crates to their reports.
+
+No proved rule failed. Nothing below has been mended, and the bugs are numbered on from those above.
+
+### Bugs, worst first
+
+**6. On a laptop's screen the interview's two tabs vanish, and a mouse can't get back to describing
+bones.** In a window whose page is 1366 × 768 px, start a new crate, add a whole left femur and a whole
+left tibia, and click "2. Measure pairs".
+
+- *Right:* "1. Describe bones" is still there, or can be scrolled to. It's the way to add the next bone.
+- *Seen:* both tabs are gone, and scrolling doesn't bring them back. The pair's form has no other way out,
+  short of answering it or reloading. The keyboard still reaches the tabs, unseen.
+- *Where:* at widths from 960 px. In this case they're whole at a height of 840 px, a sliver at 800, and
+  gone at 780. At 657 they also go after adding a bone, and at 600 a first visit has none.
+
+**7. Ctrl+Z in a measurement's field erases the crate's name.** Start a new crate, type the name
+"Quarry 7", and add the same two bones. In "Measure pairs", type 85 for No. 1, press Ctrl+Z twice, and
+type 850.
+
+- *Right:* the field holds 850, and the crate is still "Quarry 7".
+- *Seen:* the second press blanks the name and moves the cursor there, so the crate is saved as "850".
+  From an empty field, one press does it. The Undo button brings the name back, until a reload.
+
+**8. A typed reading is thrown away, and Undo doesn't bring it back.** README.md says that readings "wait
+in their fields" until Compare or a reload, and that the page "asks before it replaces anything that
+you've entered".
+
+- With those two bones, type 850 for No. 1 in "Measure pairs", remove No. 1, and press Undo. *Right:* 850
+  is in its field. *Seen:* the field is empty.
+- On a first visit, type 177 for No. 4 in "Measure pairs", and choose New crate. *Right:* the page asks
+  first. *Seen:* it doesn't, and after Undo the field is empty.
+
+**9. The verdict says "The count could rise" when it can't.** Nos. 1 and 2 are whole left femurs. No. 1
+can't be measured, and No. 2 is 850 mm. No. 3 is an unmeasured whole left tibia. No maturity is known.
+
+- *Right:* no such promise. No. 3 can go with No. 1 whatever it measures, so the count stays at 2.
+- *Seen:* "The count could rise. Measure 1 doubtful piece". Readings of 1, 100, 720 and 3000 mm all leave 2.
+
+**10. The chart of sizes has no bars on paper, or in high contrast.** On a first visit, choose Sizes and
+print with backgrounds off, as they are by default. Or turn on the system's forced colors.
+
+- *Right:* a bar for each measured piece, since the chart explains itself by whether "bars don't meet".
+- *Seen:* the names and ranges, with nothing between them.
+
+### For the owner to decide
+
+- **A printed page doesn't name its crate,** or say that it's a practice one. Nor does a practice crate's
+  report say that its bones and readings are made up.
+- **Centimeters aren't questioned for a large animal.** Beside an adult tibia of 800 mm, a femur typed as
+  85 gets "Is it in millimeters?". Typed as 95 it gets no warning, and proves a second adult, 0.8–1.1 m long.
+- **Correcting the bone can move a fragment to the other joint.** Change a femur's knee end to a tibia, and
+  the form's portion turns to "Ankle end" unasked. Beside another such end, saving that proves two animals.
+- **Ctrl+Z does nothing while a piece's sheet is open,** which is where gluing leaves you.
+- **Holding Enter on "Lay articulated…" links the first piece in the list,** with nothing typed or chosen.
+- **An extra skeleton is commoner than README.md's figures suggest,** once there are many animals. Of 6,342
+  truthful crates without links, 58 were drawn with one more than they came from, the smallest being 36
+  pieces from six animals. In 15 of them the minimum could be met, yet the page explains the gap by
+  "Pieces can fit two at a time and still not all fit together".
