@@ -9,13 +9,6 @@ the pieces might be shared among skeletons. It's written in Stet, whose pages ar
     stet prove          # proves the claims
     stet release        # writes the site to site/dist
 
-## Open question
-
-**Should two ends be glued when neither has the middle third?** Today the page refuses, and says why.
-A piece's thirds have no gap, and calling it whole would give it a third that nobody described. If that
-third then turned up as a piece of its own, three fragments of one bone would prove a second animal.
-Where the ends really do make up the middle, correct one of them to include it, and then glue.
-
 ## Using it
 
 The first visit opens on a practice crate, whose "Read the calipers" button supplies measurements.
@@ -82,7 +75,7 @@ That's one step to undo, and one's own work on a practice crate. No other piece'
 changes, and pieces that were in one set stay in one.
 
 - **Number and portion.** It has the lower number, and the thirds of both. Two ends with no middle third
-  are refused, and nothing changes.
+  are refused, and nothing changes. Where they really do meet, correct one to include the middle first.
 - **Side and maturity.** It has the one that either was described with, or else unknown. Two different
   stages give unknown, even neighboring ones.
 - **Measurement.** If it's measured in the same place as one of the fragments, it keeps that one's
