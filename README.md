@@ -167,6 +167,8 @@ the chosen allowance of the table, and an animal's bones are at two neighboring 
   includes passing the chosen preservation to the rules, and drawing each bone on its own side. It also
   includes that one undo brings back two glued fragments exactly, with their links, that gluing is one's
   own work on a practice crate, and that the Inventory fits windows from 320 to 1920 px wide.
+- That the interview's tabs and controls are whole and in a mouse's reach, by scrolling if need be, in
+  windows from 320 px wide and 500 px high.
 
 Each search has a limit on its steps, so a hard crate may get a lower minimum or extra skeletons,
 but never breaks a rule above. On simulated crates a lower minimum was very rare, at one in 20,000

@@ -67,6 +67,9 @@ dialog.piece-sheet { width: min(28rem, 100vw); }
 
 .interview { padding-top: 0.5rem; }
 
+/* In a short window the interview scrolls. Its parts would otherwise be squeezed, the tabs first. */
+.interview > * { flex-shrink: 0; }
+
 .method {
   max-width: 52rem;
   margin: 2rem auto 0;
