@@ -99,3 +99,75 @@ test "two tabs can link and remove pieces while each has a sheet open" {
   expect text_of(tab, "#links li") == "Lay articulated with 2 left tibia"
   expect saved_links(other) == [articulated(1, 2)]
 }
+
+fn open_broken_femur() -> BrowserTab {
+  knee = Piece { ..fossil(0, :femur, :left, :tail), note: "HC-17" }
+  tab = open_with(
+    [fossil(0, :femur, :left, :head), fossil(0, :femur, :left, :middle), knee],
+    [articulated(1, 2)],
+  )
+
+  open_piece(tab, 2)
+  tab.click("Fits at the break…")
+  tab
+}
+
+test "a number that isn't on offer finds no other piece" {
+  tab = open_broken_femur()
+  tab.type(css("#other-piece"), each("No. 1", "1", "HC-1", "No. 17"))
+  expect offered(tab) == []
+  tab.press("enter")
+  expect saved_links(tab) == [articulated(1, 2)]
+}
+
+test "a piece is found by its own number, or by a whole number in its note" {
+  tab = open_broken_femur()
+  tab.type(css("#other-piece"), each("3", "No. 3", "17", "hc-17", "knee"))
+  expect offered(tab) == ["No. 3, left femur, knee end (HC-17)"]
+  tab.press("enter")
+  expect saved_links(tab) == [articulated(1, 2), fit(2, 3)]
+}
+
+fn open_noted_leg() -> BrowserTab {
+  tab = open_with([
+    fossil(0, :femur, :left),
+    Piece { ..fossil(0, :tibia, :left), note: "HC 3" },
+    Piece { ..fossil(0, :fibula, :left), note: "HC 4" },
+  ])
+
+  open_piece(tab, 1)
+  tab
+}
+
+test "holding Enter opens the list and links nothing, and a note that's typed links its piece" {
+  tab = open_noted_leg()
+  tab.focus("Lay articulated…")
+  tab.key_down("enter")
+  for _ in 0..5 { tab.key_repeat("enter") }
+  tab.key_up("enter")
+  expect saved_links(tab) == []
+  expect offered(tab) == ["No. 2, left tibia (HC 3)", "No. 3, left fibula (HC 4)"]
+
+  tab.type(css("#other-piece"), "3")
+  expect offered(tab) == ["No. 3, left fibula (HC 4)"]
+  tab.type(css("#other-piece"), "hc 3")
+  tab.press("enter")
+  expect saved_links(tab) == [articulated(1, 2)]
+}
+
+test "with nothing typed, the arrow keys choose a piece for Enter" {
+  (keys, number) = each(("down", 2), ("down down", 3), ("up", 3))
+  tab = open_noted_leg()
+  tab.click("Lay articulated…")
+  for key in keys.words() { tab.press(key) }
+  tab.press("enter")
+  expect saved_links(tab) == [articulated(1, number)]
+}
+
+test "with nothing typed, a click links a piece" {
+  number = each(2, 3)
+  tab = open_noted_leg()
+  tab.click("Lay articulated…")
+  tab.click(css("[role=option]", showing: "No. {number},"))
+  expect saved_links(tab) == [articulated(1, number)]
+}
