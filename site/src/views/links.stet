@@ -1,12 +1,12 @@
 // The part of a piece's sheet where its links are made, removed and glued.
 import icons { Icon }
-import text_search
 import widgets/combobox
 import widgets/toasts
 import ../advice
 import ../attention
 import ../bench
 import ../explanation { borrowed_side }
+import ../lookup { candidates }
 import ../rules/link { Bond, Link }
 import ../rules/member { Member }
 import ../rules/piece { Piece }
@@ -148,24 +148,4 @@ view Finder(piece: Piece, bond: Bond, on.done) {
       view row(other) { {words.piece_in_full(other)} }
     </combobox.Combobox>
   </div>
-}
-
-// The pieces that have every word that's typed, and no link to this one yet. The one whose number
-// was typed comes first, and for a fit, the other parts of the same bone come next.
-fn candidates(piece: Piece, bond: Bond, query: Str, pieces: [Piece], links: [Link]) -> List<Piece> {
-  plain = query.lower_ascii().replace("no.", " ")
-  typed = plain.words().list()
-  own = links.filter(link => link.has(piece.number))
-  pieces
-    .filter(other => other != piece and not own.any(link => link.has(other.number)))
-    .filter(other => typed.all(word => answers_to(other, word)))
-    .sorted_by(other => {
-      could_fit = other.bone == piece.bone and not other.portion.overlaps(piece.portion)
-      (not typed.has("{other.number}"), bond == :fit and not could_fit)
-    })
-}
-
-// A number has to be typed in full, or Enter could link No. 10 when No. 1 was meant.
-fn answers_to(piece: Piece, word: Str) -> Bool {
-  word == "{piece.number}" or text_search.contains("{words.piece_name(piece)} {piece.note}", word)
 }

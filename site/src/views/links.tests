@@ -171,3 +171,14 @@ test "with nothing typed, a click links a piece" {
   tab.click(css("[role=option]", showing: "No. {number},"))
   expect saved_links(tab) == [articulated(1, number)]
 }
+
+test "Enter links nothing while there's nothing to look for and no piece is chosen" {
+  (bond, before) = (each(Bond.all), each("", "tibia"))
+  tab = open_noted_leg()
+  tab.click("{bond.label}…")
+  tab.type(css("#other-piece"), before)
+  tab.type(css("#other-piece"), each("", " ", "No.", "no. "))
+  tab.press("enter")
+  expect saved_links(tab) == [] and tab.count(css("#refusal")) == 0 and offered(tab).size == 2
+  expect tab.count(css("[role=option][aria-selected=true]")) == 0
+}
