@@ -44,9 +44,14 @@ that they take five skeletons, and doesn't advise cataloging the crate as one.
 
 A piece's sheet can link it to another, as **Fits at the break** (one bone) or **Lay articulated** (one
 animal). A pair has one link at most, which either sheet can remove. Pieces that links connect, directly
-or through others, are a *set*, and an unlinked piece is a set of one. The other piece is found by its
-number, typed in full, or by any words of its description or note.
+or through others, are a *set*, and an unlinked piece is a set of one.
 
+- **Finding the other piece.** Type its number, or words that are all in its description or note. A number
+  by itself means only the piece with that number, if the crate has one, and otherwise it's looked for in
+  the notes. After "No." it always means the piece's number. A number never matches part of a longer one,
+  so "HC-1" doesn't find "HC-17", and "007" isn't No. 7. Pieces whose note is just what's typed come first,
+  whatever its capitals, and Enter links the first. With nothing typed, or only "No.", Enter links nothing
+  until an arrow key has chosen a piece.
 - **Sides.** Pieces connected by fits share a side. If one's is known, the others count as that side,
   also for duplicates, though they're still described as entered. Articulation says nothing about sides.
 - **Refusals.** Fits connect only pieces of the same bone, with no third in common, and never a left to
@@ -90,7 +95,7 @@ changes, and pieces that were in one set stay in one.
 ## What's proved
 
 These hold for every crate, whenever the code returns an answer. They're about the rules, in
-site/src/rules, and the page that shows the answers is only tested. meaning.stet and truth.stet define
+site/src/rules and lookup.stet, and the page that shows the answers is only tested. meaning.stet and truth.stet define
 the words that the claims use.
 
 Some hold only for a *truthful* crate. Its descriptions and links are all true, each real animal is within
@@ -117,6 +122,8 @@ the chosen allowance of the table, and an animal's bones are at two neighboring 
   it's read from a file. A link or a correction is refused just when it would break one of those, and then
   changes nothing (crate.stet, obstacle.stet). So size and maturity never cause a refusal (allowed.stet).
   In a truthful crate, a true link is refused only if its pair already has one (truth.stet).
+- **Typing just a piece's number never offers another piece to link.** It offers that one, unless it's the
+  sheet's own piece or is already linked to it (lookup.stet).
 - Two pieces are in one set just when links connect them, and two sets clash just when some of their
   pieces do. A piece of unknown side takes the side of any that fits connect it to. A set's sizes, or its
   maturities, are left out just when two of them disagree, and there's then such a pair to warn of
@@ -155,6 +162,7 @@ the chosen allowance of the table, and an animal's bones are at two neighboring 
   were links, on 120 random crates, and that an older crate opens.
 - Which pieces a refusal names, which piece stands for its set in the evidence, which pieces "could be
   one bone" once there are links, and that the page asks about room for the right set.
+- The other ways to find a piece to link, including by "No." and its number, and what Enter then links.
 - That "no two pieces clash" is true whenever the page says so, which it does for a minimum of 1. That
   rests on the same search. If it missed a clash, one animal still wouldn't be advised.
 - That the right figure is looked up in the table, and the figures and percentages themselves. The
@@ -194,5 +202,7 @@ counts, for comparing it. Reading a saved crate runs obstacle.stet, so saved/ ha
 changing it needs `stet accept`.
 
 The page uses Stet's look, data tables, zoomable, undo, uploads, icons, tabs, menus, dialogs, toasts,
-tooltips and shortcuts, and the combobox to find a piece to link. It leaves out sortable, since the rules
-place the pieces and their order means nothing, and panes, since the interview needs only one width.
+tooltips and shortcuts, and the combobox's `choices` to pick a piece to link. It draws that field and list
+itself, since the combobox's own list only stays open under its field with a piece already chosen. It
+leaves out sortable, since the rules place the pieces and their order means nothing, and panes, since the
+interview needs only one width.

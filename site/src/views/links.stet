@@ -112,6 +112,10 @@ view Finder(piece: Piece, bond: Bond, on.done) {
   var refusal: Text? = none
   live options = candidates(piece, bond, @query, bench.crate.pieces, bench.crate.links)
 
+  // Until there's something to look for, only an arrow key chooses a piece for Enter.
+  live mode: combobox.Mode = if lookup.is_blank(@query) { :suggest } else { :always_open }
+  live list = combobox.choices(@options, mode: @mode, on.pick: pick(value))
+
   task forget_refusal {
     restart on @query, bench.crate
 
@@ -134,18 +138,44 @@ view Finder(piece: Piece, bond: Bond, on.done) {
     if @refusal is some(text) {
       <p class="alert danger" id="refusal" role="alert">{text}</p>
     }
-    <combobox.Combobox
+    // Escape is left to close the sheet.
+    <input
+      type="text"
       id="other-piece"
+      role="combobox"
       autofocus
+      autocomplete="off"
       placeholder="Its number, bone or note"
-      mode={:always_open}
-      popup_label="Pieces to link"
-      text={@query}
-      options={@options}
-      on.input={@query = value}
-      on.pick={pick(value)}
-    >
-      view row(other) { {words.piece_in_full(other)} }
-    </combobox.Combobox>
+      aria-autocomplete="list"
+      aria-expanded={not @options.is_empty()}
+      aria-controls={@list.id}
+      aria-activedescendant={@list.active_id}
+      value={edit @query}
+      on.input={@list.start_over()}
+      on.keydown={if event.key != "Escape" { _ = @list.press(event) }}
+    />
+    if not @options.is_empty() { <Offers list={@list} pieces={@options}/> }
+    <span role="status">
+      if @options.is_empty() and not @query.is_empty() { "No matches" }
+    </span>
+  </div>
+}
+
+// The widget's own list only stays under its field if it always has a piece chosen.
+view Offers(list: combobox.choices<Piece>, pieces: [Piece]) {
+  <div role="listbox" tabindex="-1" id={list.id} aria-label="Pieces to link">
+    for index, other in pieces {
+      <button
+        type="button"
+        role="option"
+        tabindex="-1"
+        id={list.option_id(index)}
+        aria-selected={list.active == index}
+        on.mousedown={event.prevent_default()}
+        on.click={list.pick(index)}
+      >
+        {words.piece_in_full(other)}
+      </button>
+    }
   </div>
 }
