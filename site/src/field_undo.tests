@@ -1,3 +1,4 @@
+import random
 import test_tabs { BrowserTab, css, open_tab }
 import ./helpers { answer, saved_pieces }
 
@@ -33,4 +34,78 @@ test "undo in an empty measurement changes neither the other one nor the name" {
   tab.type(femur, "850")
   tab.press_in(tibia, "ctrl+z")
   expect tab.value(femur) == "850" and tab.value(name) == "Quarry 7" and tab.is_focused(tibia)
+}
+
+type Sheet = closed | correcting | linking
+
+// Types in the page's own fields, then opens a sheet, and returns all the fields that can be used.
+fn open_fields(tab: BrowserTab, sheet: Sheet) -> List<Text> {
+  tab.type(tibia, "720")
+  tab.click("Inventory")
+  if sheet == :closed { return [name, femur, tibia, "Search the pieces"] }
+  tab.click("Open No. 1")
+  tab.click(if sheet == :correcting { "Correct or measure" } else { "Lay articulated…" })
+  if sheet == :linking { return [css("#other-piece")] }
+  [css("dialog .calipers input[inputmode]"), "Field number or note"]
+}
+
+const text_fields = "input:not([type=checkbox], [type=file])"
+
+// What's in these fields and in those behind the sheet, and what's saved apart from the name.
+fn all_but(used: Str, fields: [Text], tab: BrowserTab) -> List<Text> {
+  behind: List<Text> =
+    [name, femur, tibia].map(it => css(".page > :not(dialog) input[aria-label='{it}']"))
+  others = if fields.has(name) {
+    fields.filter(it => it != used)
+  } else {
+    fields.filter(it => it != used) + behind
+  }
+
+  saved = (tab.stored(:local, "crate") else panic("it's saved")).cut_text(`"allowance"`).1
+  others.map(it => tab.value(it)) + [saved else panic("a crate has an allowance")]
+}
+
+test "typing, undo and redo change only their own field, to what it has held" {
+  set_time_limit(3m)
+  sheet = each(Sheet.all)
+  tab = open_quarry()
+  fields = open_fields(tab, sheet)
+  expect tab.count(css(if sheet == :closed { text_fields } else { "dialog {text_fields}" }))
+    == fields.size
+
+  var rng = random.new(7), held = fields.map(it => Set.of(["", tab.value(it)]))
+  for _ in 0..12 * fields.size {
+    at = rng.below(fields.size)
+    key = ["{rng.below(10)}", "backspace", "ctrl+z", "ctrl+shift+z", "ctrl+y"][
+      [0, 0, 0, 1, 2, 2, 2, 3, 4][rng.below(9)]
+    ]
+    before = all_but(fields[at], fields, tab)
+    tab.press_in(fields[at], key)
+    expect tab.is_focused(fields[at]) and all_but(fields[at], fields, tab) == before
+    if not key.starts_with("ctrl") { held[at].add(tab.value(fields[at])) }
+    expect held[at].has(tab.value(fields[at]))
+  }
+}
+
+test "each field undoes and redoes all that was typed there, whatever was typed elsewhere since" {
+  set_time_limit(3m)
+  tab = open_quarry()
+  fields = open_fields(tab, each(Sheet.all))
+  for at, field in fields { tab.type(field, "{at + 1}5") }
+  for at, field in fields {
+    for _ in 0..4 { tab.press_in(field, "ctrl+z") }
+    expect tab.value(field) == ""
+    for _ in 0..4 { tab.press("ctrl+shift+z") }
+    expect tab.value(field) == "{at + 1}5"
+  }
+}
+
+test "undo on a sheet's button or list changes no field" {
+  tab = open_quarry()
+  fields = open_fields(tab, :correcting)
+  tab.type("Field number or note", "HC")
+  before = all_but("", fields, tab)
+  tab.focus(each("Cancel", "Maturity"))
+  for _ in 0..4 { tab.press("ctrl+z") }
+  expect all_but("", fields, tab) == before
 }
