@@ -27,6 +27,10 @@ bone. A pair's readings are saved by **Compare**, and wait in their fields until
 is reloaded. A half-made correction may be dropped: Escape, a click outside its sheet, or another tab's
 change to that piece does so without asking.
 
+In a text field, Ctrl+Z and Ctrl+Shift+Z undo and redo only what was typed there, and then do nothing. A
+field forgets those steps when its form goes away, or when something else changes its text. Outside the
+fields, the same keys undo and redo changes to the crate, unless a sheet is open.
+
 ## When two pieces clash
 
 - **Duplicate.** They have the same third of the same bone, from the same side. A third counts only
@@ -175,6 +179,7 @@ the chosen allowance of the table, and an animal's bones are at two neighboring 
   includes passing the chosen preservation to the rules, and drawing each bone on its own side. It also
   includes that one undo brings back two glued fragments exactly, with their links, that gluing is one's
   own work on a practice crate, and that the Inventory fits windows from 320 to 1920 px wide.
+- That typing, undo and redo in one field change no other field, and nothing else in the crate.
 - That the interview's tabs and controls are whole and in a mouse's reach, by scrolling if need be, in
   windows from 320 px wide and 500 px high.
 
@@ -203,6 +208,7 @@ changing it needs `stet accept`.
 
 The page uses Stet's look, data tables, zoomable, undo, uploads, icons, tabs, menus, dialogs, toasts,
 tooltips and shortcuts, and the combobox's `choices` to pick a piece to link. It draws that field and list
-itself, since the combobox's own list only stays open under its field with a piece already chosen. It
-leaves out sortable, since the rules place the pieces and their order means nothing, and panes, since the
-interview needs only one width.
+itself, since the combobox's own list only stays open under its field with a piece already chosen. Every
+text field is a `Field` (views/field.stet), for its own undo, so the data table's search box isn't used. The
+page leaves out sortable, since the rules place the pieces and their order means nothing, and panes, since
+the interview needs only one width.

@@ -3,6 +3,7 @@ import widgets/shortcuts { Command }
 import widgets/toasts
 import widgets/tooltips
 import ./bench
+import ./views/field
 import ./views/interview { Interview }
 import ./views/piece_sheet { PieceSheet }
 import ./views/results { Results }
@@ -27,7 +28,7 @@ view Page() {
     }
   }
 
-  <div class="page" on.keydown={hear(event)}>
+  <div class="page" on.keydown={hear(event)} on.beforeinput={field.refuse_shared_undo(event)}>
     <header class="masthead">
       <hgroup>
         <h1>"One Animal or Several"</h1>

@@ -5,6 +5,7 @@ import ../rules/piece { Piece }
 import ../rules/practice
 import ../rules/proportions { Dimension }
 import ../words { capitalized, tag }
+import ./field { Field }
 
 // A third counts as surviving with nearly half of it gone, and a short reading could prove an
 // animal.
@@ -24,14 +25,15 @@ pub view Calipers(piece: Piece, edit reading: Entry) {
       {name}
       <small class="muted">{instructions(piece.dimension())}</small>
       <span class="input">
-        <input
+        <Field
           inputmode="numeric"
           autocomplete="off"
           aria-label="{name}, {tag(piece)}"
           aria-description={instructions(piece.dimension())}
           aria-invalid={@measurement is none}
           disabled={@reading.is_impossible}
-          value={edit @reading.typed}
+          text={@reading.typed}
+          on.input={@reading.typed = value}
         />
         <span>"mm"</span>
       </span>

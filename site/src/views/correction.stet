@@ -6,6 +6,7 @@ import ../rules/anatomy { Bone, Maturity, Portion, Side }
 import ../rules/piece { Piece }
 import ../words { capitalized }
 import ./calipers { Calipers }
+import ./field { Field }
 
 // The sides that a paired bone can be given.
 type Flank = left | right | unknown
@@ -114,7 +115,9 @@ pub view Correction(piece: Piece, on.done) {
       }
       <Calipers piece={@draft} reading={edit @new_reading}/>
     }
-    <label>"Field number or note" <input maxlength={note_limit} value={edit @note}/></label>
+    <label>
+      "Field number or note" <Field maxlength={note_limit} text={@note} on.input={@note = value}/>
+    </label>
     if @refusal is some(text) {
       <p class="alert danger" id="refusal" role="alert">{text}</p>
     }

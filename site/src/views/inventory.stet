@@ -1,10 +1,11 @@
 // Every piece in the crate, in a table to search and sort.
 import browser
 import icons { Icon }
-import extra/data_table { column }
+import extra/data_table { Query, column }
 import ../attention
 import ../bench
 import ../catalog
+import ./field { Field }
 
 pub view Inventory() {
   live lines = catalog.lines(bench.crate, bench.grouping)
@@ -22,7 +23,13 @@ pub view Inventory() {
 
   <article class="card stack" id="inventory">
     <div class="row">
-      <data_table.Search table={@table} label="Search the pieces"/>
+      <Field
+        type="search"
+        aria-label="Search the pieces"
+        placeholder="Search the pieces"
+        text={@table.shown_query.search}
+        on.input={@table.show(Query { ..@table.shown_query, search: value, page: 1 })}
+      />
       <button
         class="small end"
         disabled={@lines.is_empty()}

@@ -13,6 +13,7 @@ import ../rules/piece { Piece }
 import ../rules/sets { Disagreement }
 import ../words { capitalized, tag }
 import ./chip { Chip }
+import ./field { Field }
 
 pub view Links(member: Member) {
   var making: Bond? = none
@@ -139,8 +140,7 @@ view Finder(piece: Piece, bond: Bond, on.done) {
       <p class="alert danger" id="refusal" role="alert">{text}</p>
     }
     // Escape is left to close the sheet.
-    <input
-      type="text"
+    <Field
       id="other-piece"
       role="combobox"
       autofocus
@@ -150,8 +150,11 @@ view Finder(piece: Piece, bond: Bond, on.done) {
       aria-expanded={not @options.is_empty()}
       aria-controls={@list.id}
       aria-activedescendant={@list.active_id}
-      value={edit @query}
-      on.input={@list.start_over()}
+      text={@query}
+      on.input={
+        @query = value
+        @list.start_over()
+      }
       on.keydown={if event.key != "Escape" { _ = @list.press(event) }}
     />
     if not @options.is_empty() { <Offers list={@list} pieces={@options}/> }

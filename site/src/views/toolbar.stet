@@ -6,17 +6,18 @@ import ../bench
 import ../rules/crate { Crate }
 import ../rules/practice { Practice }
 import ./crate_files
+import ./field { Field }
 
 pub view Toolbar() {
   <div class="row toolbar">
     if bench.crate.is_practice {
       <p id="crate-name"><span class="badge warning">"Practice"</span>" {bench.crate.name}"</p>
     } else {
-      <input
+      <Field
         aria-label="Crate name"
         placeholder="Name this crate"
         maxlength="80"
-        value={bench.crate.name}
+        text={bench.crate.name}
         on.input={bench.rename(value)}
         on.change={bench.rename(value.trim())}
       />

@@ -1,6 +1,6 @@
 import random
 import test_tabs { BrowserTab, css, open_tab }
-import ./helpers { answer, saved_pieces }
+import ../helpers { answer, saved_pieces }
 
 with test_tabs
 
@@ -103,9 +103,44 @@ test "each field undoes and redoes all that was typed there, whatever was typed 
 test "undo on a sheet's button or list changes no field" {
   tab = open_quarry()
   fields = open_fields(tab, :correcting)
-  tab.type("Field number or note", "HC")
+  if each(true, false) { tab.type("Field number or note", "HC") }
   before = all_but("", fields, tab)
   tab.focus(each("Cancel", "Maturity"))
   for _ in 0..4 { tab.press("ctrl+z") }
   expect all_but("", fields, tab) == before
+}
+
+test "a run of typing is one step, until the caret moves or the field is left" {
+  tab = open_quarry()
+  tab.type(femur, "85")
+  if each(true, false) { tab.press("left") } else { tab.focus(tibia) }
+  for key in ["0", "0"] { tab.press_in(femur, key) }
+  tab.press("ctrl+z")
+  expect tab.value(femur) == "85"
+  tab.press("ctrl+z")
+  expect tab.value(femur) == ""
+}
+
+test "a name that's undone is saved, but one that wasn't typed here can't be undone" {
+  tab = open_tab("/")
+  tab.click("New crate")
+  tab.type(name, "Quarry 7 ")
+  tab.press("tab")
+  tab.press_in(name, "ctrl+z")
+  other = open_tab("/")
+  expect other.value(name) == ""
+
+  tab.press("ctrl+shift+z")
+  other.type(name, "Jacket 12")
+  for _ in 0..3 { tab.press_in(name, "ctrl+z") }
+  expect tab.value(name) == "Jacket 12"
+}
+
+test "the Inventory follows a search that's undone, however long it was" {
+  tab = open_quarry()
+  tab.click("Inventory")
+  tab.paste("Search the pieces", "x".repeat(5000))
+  expect tab.count(css("#inventory .letter")) == 0
+  tab.press("ctrl+z")
+  expect tab.count(css("#inventory .letter")) == 2
 }
