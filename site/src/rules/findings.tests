@@ -7,7 +7,7 @@ import ./model
 import ./piece { Piece }
 import ./practice { Practice, reading }
 import ./proportions { Allowance }
-import ./quarry { articulated, crate_of, dig, fossil, jumble, linked_dig, linked_jumble }
+import ./quarry { articulated, crate_of, dig, fossil, jumble, legs, linked_dig, linked_jumble }
 
 fn measured(crate: Crate) -> Crate {
   var result = copy crate
@@ -95,6 +95,17 @@ test "true links are accepted and kept, and never make more animals than there w
     findings = examine(crate)
     expect findings.minimum() <= findings.animals_drawn() <= animals
     for grouping in findings.groupings { expect_links_kept(crate, grouping) }
+  }
+}
+
+test "legs of unknown side are drawn two or more to a skeleton" {
+  (count, most) = each((40, 20), (38, 19), (36, 16))
+  crate = legs(Size(count))
+  findings = examine(crate)
+  expect findings.minimum() == 1 and findings.animals_drawn() <= most
+  for grouping in findings.groupings {
+    expect grouping.animals.size == findings.animals_drawn()
+    expect_links_kept(crate, grouping)
   }
 }
 

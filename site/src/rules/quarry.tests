@@ -151,3 +151,23 @@ fn broken_skeleton(animal: Size, edit rng: random.Rng) -> List<Find> {
 
   finds
 }
+
+const leg_forms: List<List<Portion>> = [[:whole], [:head, :middle], [:middle, :tail], [:head], [:tail]]
+
+// Legs of unknown side, each a set, whose bones take five forms in turn.
+pub fn legs(count: Size) -> Crate {
+  var pieces = List<Piece>(), links = List<Link>()
+  for at in 0..count * 3 {
+    bone = [Bone.femur, :tibia, :fibula][at % 3]
+    for part, portion in leg_forms[at % 5] {
+      pieces.push(fossil(0, bone, :unknown, portion))
+      if part > 0 {
+        links.push(fit(pieces.size - 1, pieces.size))
+      } else if bone != :femur {
+        links.push(articulated(pieces.size - 1, pieces.size))
+      }
+    }
+  }
+
+  crate_of(pieces, links)
+}

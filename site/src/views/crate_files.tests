@@ -2,7 +2,7 @@ import json
 import test_tabs { BrowserTab, css }
 import ../helpers { answer, listed_under, open_with, text_of }
 import ../rules/piece { Piece }
-import ../rules/quarry { articulated, crate_of, fit, fossil }
+import ../rules/quarry { articulated, crate_of, fit, fossil, legs }
 
 with test_tabs
 
@@ -105,4 +105,18 @@ test "a file is refused if its links break a rule or name a missing piece" {
   choose_file(tab, json.encode(leg).replace(good, bad))
   expect tab.is_visible("That file isn't a crate from this page.")
   expect listed_under(tab, 1) == ["2 left femur, hip end"]
+}
+
+test "the page and the report agree on the skeletons for a file of forty legs" {
+  set_time_limit(2m)
+  tab = open_with([])
+  expect legs(40).pieces.size == 168
+  choose_file(tab, json.encode(legs(40)))
+  tab.click("Replace")
+  answer(tab, ["Download", "The report, as text"])
+  (drawn, report) = (tab.count(css(".animal")), tab.downloads()[0].text())
+  expect drawn <= 20 and report.lines().count(line => line.starts_with("Animal ")) == drawn
+  for text in [report, text_of(tab, "#shortfall")] {
+    expect text.contains("The best grouping found takes {drawn} skeletons.")
+  }
 }
