@@ -18,6 +18,8 @@ pub fn examine(crate: Crate) -> Findings {
     grouping.holds_just(result.witnesses.sets.members, crate.allowance) and grouping.keeps_sets()
   }
 
+  claim every grouping in result.groupings { grouping.is_tight(crate.allowance) }
+
   // One animal is advised whenever there's any way to fit all the pieces on one skeleton.
   claim every sides: List<Side> {
     if fit_one_skeleton(result.witnesses.sets.members, sides, crate.allowance)

@@ -1,7 +1,8 @@
 import codec
 import json
+import random
 import sha256
-import ./anatomy { Bone, Portion }
+import ./anatomy { Bone, Maturity, Portion }
 import ./doubts
 import ./model
 import ./piece { Piece }
@@ -106,6 +107,35 @@ test "legs of unknown side are drawn two or more to a skeleton" {
   for grouping in findings.groupings {
     expect grouping.animals.size == findings.animals_drawn()
     expect_links_kept(crate, grouping)
+  }
+}
+
+// Forty legs, of which a few pieces are given a side or a maturity, and a few are lost.
+fn worn_legs(seed: u64) -> Crate {
+  var crate = legs(40), rng = random.new(seed)
+  for piece in copy crate.pieces {
+    match rng.below(60) {
+      0 => crate.remove(piece.number)
+      1 => _ = crate.correct(Piece { ..piece, side: [Side.left, :right][rng.below(2)] })
+      2 => _ = crate.correct(Piece { ..piece, maturity: [Maturity.juvenile, :adult][rng.below(2)] })
+      else => continue
+    }
+  }
+
+  crate
+}
+
+test "no grouping has two animals that could be one, even where the search gives up" {
+  set_time_limit(2m)
+  crate = worn_legs(u64(each(0..12)))
+  findings = examine(crate)
+  for grouping in findings.groupings {
+    expect grouping.animals.size == findings.animals_drawn()
+    expect_links_kept(crate, grouping)
+    animals = grouping.animals.map(animal => animal.parts.map(part => part.member.piece))
+    for later, animal in animals {
+      expect not animals[..later].any(other => model.could_be_one_animal(other, animal, crate))
+    }
   }
 }
 

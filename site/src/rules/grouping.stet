@@ -69,6 +69,18 @@ pub spec fn fit_one_skeleton(members: [Member], sides: [Side], allowance: Allowa
   }
 }
 
+// No two of its animals could be put together as one, whichever way the unknown sides are chosen.
+pub spec fn Grouping.is_tight(self, allowance: Allowance) -> Bool {
+  every later, b in @animals {
+    every a in @animals[..later] { must_stay_apart(a, b, allowance) }
+  }
+}
+
+spec fn must_stay_apart(a: Animal, b: Animal, allowance: Allowance) -> Bool {
+  both = a.parts.map(part => part.member) + b.parts.map(part => part.member)
+  every sides: List<Side> { not fit_one_skeleton(both, sides, allowance) }
+}
+
 // A piece goes to the animal of the first piece in its set, and to the side of the first that it
 // fits, so no seats can part them. It's none if an animal refuses a piece.
 fn assemble(sets: Sets, seats: [Seat]) -> Grouping? {
@@ -139,6 +151,7 @@ pub fn groupings(sets: Sets, minimum: Size) -> List<Grouping> {
     grouping.holds_just(sets.members, sets.allowance) and grouping.keeps_sets()
   }
 
+  claim every grouping in result { grouping.is_tight(sets.allowance) }
   claim every sides: List<Side> {
     if fit_one_skeleton(sets.members, sides, sets.allowance) { result[0].animals.size <= 1 }
   }

@@ -1,6 +1,6 @@
 // The rules for links and gluing, written slowly and plainly from the tickets' words, to check the
 // code against.
-import ./anatomy { Portion, Side, Zone }
+import ./anatomy { Bone, Portion, Side, Zone }
 import ./crate { Crate }
 import ./link { Bond, Link }
 import ./piece { Piece, are_incompatible }
@@ -108,6 +108,15 @@ pub fn fewest_animals(left: [Piece], animals: [List<Piece>], crate: Crate) -> In
   }
 
   fewest
+}
+
+// Whether two animals' pieces could be one's. No bone's sides affect another's.
+pub fn could_be_one_animal(one: [Piece], other: [Piece], crate: Crate) -> Bool {
+  both = one + other
+  Bone.all.all(bone => {
+    pieces = both.filter(piece => piece.bone == bone)
+    go_on_one_skeleton(pieces, crate.links.filter(link => pieces.any(it => link.has(it.number))))
+  }) and not one.any(a => other.any(b => clash(a, b, crate)))
 }
 
 pub fn is_asked(a: Piece, b: Piece, crate: Crate) -> Bool {
