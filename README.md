@@ -109,7 +109,9 @@ the chosen allowance of the table, and an animal's bones are at two neighboring 
   includes pieces of unknown side, which are each given one. An animal's length suits all its pieces,
   except those whose sizes are left out (animal.stet).
 - **Every grouping holds each piece exactly once, with linked pieces in one animal, and pieces that fit on
-  one side** (findings.stet). It isn't proved to use as few skeletons as it could.
+  one side** (findings.stet).
+- **No grouping has two animals whose pieces could all go on one skeleton,** for any choice of the unknown
+  sides (findings.stet). It may still use more skeletons than it has to.
 - **Fragments that could be two ends of one bone never prove a second animal** just by being two pieces.
   Unless they're linked, they can still clash by size or maturity, or through their sets. A crate of just
   those two is advised as one animal if they don't clash (truth.stet).
@@ -189,8 +191,10 @@ full ones from 40 animals. An extra skeleton was drawn for 2 of 14,000 crates of
 most of them nearly complete. The worst of those is five animals in 200 pieces, at 6 in 6,000. With
 true links, none of 6,300 such crates had one, and 1 of 600 did that had no sizes or maturities.
 
-**A known bug:** a large linked crate from a dozen animals or more, with most sides unknown, may be drawn
-with every set as an animal of its own. That can be several times too many skeletons (REVIEWS.md).
+**A grouping needn't be the smallest possible.** No two of its animals could be one, but sharing one
+animal's pieces among several others might still save a skeleton. That's likeliest in a large linked crate
+from a dozen animals or more, with most sides unknown. One crate of 36 such legs is drawn as 16 skeletons,
+and with two legs more, as 19.
 
 ## What's checked as it runs
 

@@ -70,7 +70,7 @@ fn change<R: Owned>(make_change: pure fn(edit Crate) -> R, is_rename: Bool = fal
 }
 
 fn numbers_in(groupings: [Grouping]) -> List<List<List<Int>>> {
-  groupings.map(it => it.animals.map(animal => animal.parts.map(part => part.member.piece.number)))
+  groupings.map(it => it.numbers())
 }
 
 // Returns the piece's number, or none if the crate is full.

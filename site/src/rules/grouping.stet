@@ -58,6 +58,11 @@ pub fn Grouping.animal_of(self, number: Int) -> Size? {
   @animals.find_where(animal => animal.has(number))
 }
 
+// The numbers of each animal's pieces.
+pub fn Grouping.numbers(self) -> List<List<Int>> {
+  @animals.map(animal => animal.parts.map(part => part.member.piece.number))
+}
+
 // With the pieces on these sides, no place on the skeleton is filled twice, pieces that fit share a
 // side, and nothing clashes.
 pub spec fn fit_one_skeleton(members: [Member], sides: [Side], allowance: Allowance) -> Bool {
@@ -156,14 +161,95 @@ pub fn groupings(sets: Sets, minimum: Size) -> List<Grouping> {
     if fit_one_skeleton(sets.members, sides, sets.allowance) { result[0].animals.size <= 1 }
   }
 
-  var found = seatings(sets, minimum).filter_map(seats => assemble(sets, seats))
+  var found = seatings(sets, minimum).filter_map(seats => tightened(sets, seats))
   if found.is_empty() {
-    found.push(assemble(sets, apart(sets)) else panic("a set alone makes an animal"))
+    found.push(tightened(sets, apart(sets)) else panic("a set alone makes an animal"))
   }
+
+  found = smallest(found)
 
   // The search may give up, so it isn't trusted to say that one skeleton won't do.
   if found[0].animals.size > 1 and as_one_animal(sets) is some(one) { return [one] }
   found
+}
+
+// Assembles the seats, and puts animals together until no two can be. Each round takes at least one
+// animal away, so unlike the search, this never has to give up.
+fn tightened(sets: Sets, take seats: List<Seat>) -> Grouping? {
+  claim if result is some(grouping) {
+    grouping.holds_just(sets.members, sets.allowance)
+      and grouping.keeps_sets()
+      and grouping.is_tight(sets.allowance)
+  }
+
+  loop {
+    grouping = try assemble(sets, seats)
+    if not pair_off(grouping.animals, sets.allowance, edit seats) { return grouping }
+  }
+}
+
+// Seats as many pairs of animals together as it finds, and returns whether there were any.
+fn pair_off(animals: [Animal], allowance: Allowance, edit seats: List<Seat>) -> Bool {
+  claim if not result { Grouping { animals }.is_tight(allowance) }
+
+  var paired = Set<Size>()
+  for later, b in animals {
+    invariant if paired.is_empty() { Grouping { animals: animals[..later] }.is_tight(allowance) }
+
+    for earlier, a in animals[..later] {
+      invariant if paired.is_empty() {
+        Grouping { animals: animals[..later] }.is_tight(allowance)
+          and every other in animals[..earlier] { must_stay_apart(other, b, allowance) }
+      }
+
+      if paired.has(earlier) { continue }
+      parts = on_one_skeleton(a, b, allowance) else continue
+      home = seats[parts[0].member.set].animal
+      for part in parts {
+        seats[part.member.set].animal = home
+        seats[part.member.element].side = part.side
+      }
+
+      paired.add(earlier)
+      paired.add(later)
+      break
+    }
+  }
+
+  not paired.is_empty()
+}
+
+// The pieces of both animals, with their unknown sides chosen afresh so that one can hold them all.
+fn on_one_skeleton(a: Animal, b: Animal, allowance: Allowance) -> List<Placed>? {
+  claim if result is none { must_stay_apart(a, b, allowance) }
+
+  for one in a.parts {
+    for other in b.parts {
+      if are_incompatible(one.member.counted, other.member.counted, allowance) { return none }
+    }
+  }
+
+  both = a.parts.map(part => part.member) + b.parts.map(part => part.member)
+  sides = try find_sides(as_one_set(both))
+  List.filled_by(both.size, at => Placed(both[at], sides[at]))
+}
+
+// Those with the fewest animals, each once. Putting animals together can make two groupings alike.
+fn smallest(found: [Grouping]) -> List<Grouping> {
+  require found.size > 0
+  claim result.size > 0 and every grouping in result { found.has(grouping) }
+
+  var kept: List<Grouping> = [found[0]]
+  for grouping in found[1..] {
+    if grouping.animals.size < kept[0].animals.size {
+      kept = [grouping]
+    } else if grouping.animals.size == kept[0].animals.size
+        and not kept.any(other => other.numbers() == grouping.numbers()) {
+      kept.push(grouping)
+    }
+  }
+
+  kept
 }
 
 // Each set in an animal of its own, which takes no search.

@@ -1,5 +1,6 @@
 import ./anatomy { Bone, Portion }
 import ./link { Link }
+import ./model
 import ./piece { Piece }
 import ./quarry { alone, articulated, dig, fit, fossil, jumble, linked_jumble, sets_of }
 import ./witnesses { Witnesses }
@@ -151,4 +152,24 @@ test "a set that nearly fits each of many animals gets its own" {
 test "without the search, each set can still have an animal" (seed: u64, allowance: Allowance) {
   sets = Sets(linked_jumble(seed, Size(1 + seed % 30), allowance))
   expect assemble(sets, apart(sets))?.animals.size == Set.of(sets.members.map(it => it.set)).size
+}
+
+test "without the search, animals are put together until the model finds no two that can be" (
+  seed: u64,
+  allowance: Allowance,
+) {
+  crate = linked_jumble(seed, Size(1 + seed % 14), allowance)
+  sets = Sets(crate)
+  grouping = tightened(sets, apart(sets)) else panic("an animal refused a piece")
+  animals = grouping.animals.map(animal => animal.parts.map(part => part.member.piece))
+  for later, animal in animals {
+    expect not animals[..later].any(other => model.could_be_one_animal(other, animal, crate))
+  }
+}
+
+test "only the groupings with the fewest animals are offered, each once" {
+  sets = sets_of([fossil(1, :femur, :left), fossil(2, :femur, :left), fossil(3, :ulna, :left)])
+  [one, other] = groupings(sets, 2) else panic("the ulna suits either femur")
+  loose = assemble(sets, apart(sets)) else panic("a set alone makes an animal")
+  expect smallest([loose, one, loose, other, one]).map(numbers) == [[[1, 3], [2]], [[1], [2, 3]]]
 }
