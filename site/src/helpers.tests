@@ -49,3 +49,8 @@ pub fn link_to(tab: BrowserTab, bond: Bond, number: Int) {
   tab.type(css("#other-piece"), "{number}")
   tab.press("enter")
 }
+
+pub fn choose_file(tab: BrowserTab, text: Str) {
+  tab.add_file("crate.json", "application/json", text.bytes)
+  tab.type(css("input[type=file]"), "crate.json")
+}

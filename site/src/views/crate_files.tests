@@ -1,6 +1,6 @@
 import json
 import test_tabs { BrowserTab, css }
-import ../helpers { answer, listed_under, open_with, text_of }
+import ../helpers { answer, choose_file, listed_under, open_with, text_of }
 import ../rules/piece { Piece }
 import ../rules/quarry { articulated, crate_of, fit, fossil, legs }
 
@@ -11,11 +11,6 @@ fn open_two_animals() -> BrowserTab {
     Piece { ..fossil(0, :femur, :left), measurement: :taken(850), note: "HC-1" },
     Piece { ..fossil(0, :femur, :left, :head), maturity: :juvenile },
   ])
-}
-
-fn choose_file(tab: BrowserTab, text: Str) {
-  tab.add_file("crate.json", "application/json", text.bytes)
-  tab.type(css("input[type=file]"), "crate.json")
 }
 
 test "a downloaded crate opens again" {
