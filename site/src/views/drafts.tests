@@ -1,6 +1,7 @@
 import json
-import test_tabs { BrowserTab, css }
-import ../helpers { answer, choose_file, open_with, saved_pieces }
+import random
+import test_tabs { BrowserTab, css, open_tab }
+import ../helpers { answer, choose_file, open_piece, open_with, saved_pieces }
 import ../rules/quarry { crate_of, fossil }
 
 with test_tabs
@@ -35,4 +36,58 @@ test "a reading waits while a bone is added and undone, and the crate is renamed
   tab.type("Crate name", "Quarry 7")
   tab.click("2. Measure pairs")
   expect tab.value(femur) == "850"
+}
+
+type Step = type_a_reading | open_a_twin | undo | redo | rename | add_a_bone
+
+// The crates here differ only in their names, to which a renaming adds a mark.
+fn crate_in(tab: BrowserTab) -> Text { tab.value("Crate name").replace("!", "") }
+
+fn take_step(tab: BrowserTab, step: Step, turn: Int) {
+  match step {
+    :type_a_reading => tab.type(femur, "{500 + turn}")
+    :open_a_twin => open_file(tab, leg, "Twin {turn}")
+    :undo => if not tab.is_disabled("Undo") { tab.click("Undo") }
+    :redo => if not tab.is_disabled("Redo") { tab.click("Redo") }
+    :rename => tab.type("Crate name", "{tab.value("Crate name")}!")
+    :add_a_bone => answer(tab, ["1. Describe bones", "Ulna", "Left", "Whole", "Can't tell"])
+  }
+
+  tab.click("2. Measure pairs")
+}
+
+test "whatever two tabs do, a reading shows for just as long as its own crate is on the bench" {
+  set_time_limit(2m)
+  var rng = random.new(u64(each(0..10)))
+  tabs = [open_with(leg), open_tab("/")]
+  for tab in tabs { tab.click("2. Measure pairs") }
+
+  var waiting: List<Text> = ["", ""], user = 0
+  for turn in 0..30 {
+    if rng.below(4) == 0 { user = 1 - user }
+    step = if rng.below(4) == 0 { Step.type_a_reading } else { Step.all[rng.below(Step.all.size)] }
+    before = crate_in(tabs[user])
+    take_step(tabs[user], step, turn)
+    if step == :type_a_reading { waiting[user] = "{500 + turn}" }
+    if crate_in(tabs[user]) != before { waiting = ["", ""] }
+    expect tabs.map(tab => tab.value(femur)) == waiting
+  }
+}
+
+test "a half-made correction isn't carried over to the crate that another tab opens" {
+  tab = open_with(leg)
+  open_piece(tab, 1)
+  tab.click("Correct or measure")
+  tab.type(femur, "500")
+  open_file(open_tab("/"), leg, each("Other", "Test crate"))
+  if tab.count(css("dialog form")) == 0 { tab.click("Correct or measure") }
+  expect tab.value(femur) == ""
+}
+
+test "what was typed as one crate's name can't be undone in another's" {
+  tab = open_with(leg)
+  tab.type("Crate name", "Quarry 7")
+  open_file(tab, other_leg, "Quarry 7")
+  tab.press_in("Crate name", "ctrl+z")
+  expect tab.value("Crate name") == "Quarry 7"
 }
