@@ -21,11 +21,14 @@ Choose **New crate** for your own.
 
 Click any piece to see what it clashes with, or to link, glue, correct or remove it. The browser keeps
 one crate, of up to 200 pieces, and the last 100 changes can be undone until the page is reloaded.
-**Download** gives a written report, or a file to open later. The page asks before it replaces anything
-that you've entered, which includes a description, measurement, note or link of your own on a practice
-bone. A pair's readings are saved by **Compare**, and wait in their fields until then, or until the page
-is reloaded. A half-made correction may be dropped: Escape, a click outside its sheet, or another tab's
-change to that piece does so without asking.
+**Download** gives a written report, or a file to open later. The page asks before it replaces a crate
+that has your own work, which includes a description, measurement, note or link on a practice bone.
+
+A pair's readings are saved by **Compare**, and wait in their fields until then, or until the page is
+reloaded. A typed reading shows only for the piece that it was typed for, in its own crate. It may be
+dropped, without asking, when that piece is removed or the crate is replaced, even by Undo, Redo or another
+tab. A half-made correction may be dropped too: Escape, a click outside its sheet, or another tab's change
+to that piece or its opening of another crate does so without asking.
 
 In a text field, Ctrl+Z and Ctrl+Shift+Z undo and redo only what was typed there, and then do nothing. A
 field forgets those steps when its form goes away, or when something else changes its text. Outside the
@@ -182,6 +185,7 @@ the chosen allowance of the table, and an animal's bones are at two neighboring 
   includes that one undo brings back two glued fragments exactly, with their links, that gluing is one's
   own work on a practice crate, and that the Inventory fits windows from 320 to 1920 px wide.
 - That typing, undo and redo in one field change no other field, and nothing else in the crate.
+- That a typed reading shows only for its own piece and crate, with two tabs at work too.
 - That the interview's tabs and controls are whole and in a mouse's reach, by scrolling if need be, in
   windows from 320 px wide and 500 px high.
 

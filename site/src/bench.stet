@@ -1,4 +1,5 @@
 // The crate that's on the bench, and what it shows. It's saved in the browser at every change.
+import page
 import storage
 import extra/undo { History }
 import ./rules/crate { Crate }
@@ -12,10 +13,21 @@ import ./rules/piece { Piece }
 import ./rules/practice { Practice }
 import ./rules/proportions { Allowance }
 
-var history = History<Crate>.new(max_steps: 100)
+data Version { crate_id: Text, crate: Crate }
 
-// Undo would otherwise erase what another tab has done.
-live store = storage.slot("crate", Practice.bonebed.crate(), on.outside_change: @history.clear())
+var history = History<Version>.new(max_steps: 100)
+
+live store = storage.slot("crate", Practice.bonebed.crate(), on.outside_change: follow_other_tab())
+live id_store = storage.slot("crate-id", Text(""))
+
+fn follow_other_tab() {
+  // Undo would otherwise erase what that tab has done.
+  @history.clear()
+  @id_store.read_again()
+}
+
+// It's new for each crate that's opened, in any tab, since two crates can have the very same pieces.
+pub live crate_id = @id_store.value
 
 pub live crate = @store.value
 pub live is_unreadable = @store.is_unreadable
@@ -63,7 +75,10 @@ fn change<R: Owned>(make_change: pure fn(edit Crate) -> R, is_rename: Bool = fal
   })
 
   if before == @crate { return answer }
-  if not (is_rename and @is_naming and @history.can_undo()) { @history.record(before) }
+  if not (is_rename and @is_naming and @history.can_undo()) {
+    @history.record(Version { crate_id: @crate_id, crate: before })
+  }
+
   @is_naming = is_rename
   if numbers_in(@findings.groupings) != offered { @turns = 0 }
   answer
@@ -98,16 +113,24 @@ pub fn allow(allowance: Allowance) { change(it => it.allowance = allowance) }
 
 pub fn rename(name: Str) { change(it => it.name = name, is_rename: true) }
 
-pub fn open(other: Crate) { change(it => it = copy other) }
+pub fn open(other: Crate) {
+  change(it => it = copy other)
+  @id_store.set(page.uuid())
+}
 
 pub fn undo() {
   @is_naming = false
-  var current = copy @crate
-  if @history.undo(edit current) { @store.set(current) }
+  var current = Version { crate_id: @crate_id, crate: @crate }
+  if @history.undo(edit current) { restore(current) }
 }
 
 pub fn redo() {
   @is_naming = false
-  var current = copy @crate
-  if @history.redo(edit current) { @store.set(current) }
+  var current = Version { crate_id: @crate_id, crate: @crate }
+  if @history.redo(edit current) { restore(current) }
+}
+
+fn restore(version: Version) {
+  @store.set(version.crate)
+  if version.crate_id != @crate_id { @id_store.set(version.crate_id) }
 }

@@ -6,11 +6,16 @@ import ../rules/anatomy { Bone }
 import ../rules/piece { Piece }
 import ../rules/proportions { Dimension }
 
-// A reading means nothing once it's of another bone or another dimension.
-data Subject { number: Int, bone: Bone, dimension: Dimension }
+// A reading means nothing once it's of another crate, another bone or another dimension.
+data Subject { crate_id: Text, number: Int, bone: Bone, dimension: Dimension }
 
 fn subject_of(piece: Piece) -> Subject {
-  Subject { number: piece.number, bone: piece.bone, dimension: piece.dimension() }
+  Subject {
+    crate_id: bench.crate_id,
+    number: piece.number,
+    bone: piece.bone,
+    dimension: piece.dimension(),
+  }
 }
 
 var entries = Map<Subject, Entry>()
@@ -24,11 +29,9 @@ pub fn keep(piece: Piece, entered: Entry) {
   if piece.measurement == :not_yet { @entries[subject_of(piece)] = entered }
 }
 
-pub fn clear() { @entries.clear() }
-
 // Otherwise a removed piece's reading would turn up when its number is used again.
 task forget_what_needs_no_reading {
-  restart on bench.crate.pieces
+  restart on bench.crate.pieces, bench.crate_id
 
   unmeasured = bench.crate.pieces.filter(piece => piece.measurement == :not_yet).map(subject_of)
   @entries.retain((subject, _) => unmeasured.has(subject))

@@ -91,3 +91,14 @@ test "what was typed as one crate's name can't be undone in another's" {
   tab.press_in("Crate name", "ctrl+z")
   expect tab.value("Crate name") == "Quarry 7"
 }
+
+test "a reading stays with its own crate when the browser can save nothing more" {
+  tab = open_with(leg)
+  tab.set_storage_full(true)
+  open_file(tab, leg, "Other")
+  tab.click("2. Measure pairs")
+  tab.type(femur, "500")
+  expect tab.value("Crate name") == "Other"
+  tab.click("Undo")
+  expect tab.value("Crate name") == "Test crate" and tab.value(femur) == ""
+}

@@ -1,7 +1,6 @@
 // The preparator's side of the page.
 import widgets/tabs
 import ./describe { Describe }
-import ./drafts
 import ./measure { Measure }
 import ./outcome { Outcome }
 
@@ -17,7 +16,6 @@ pub fn go_to(next: Stage) {
 pub fn start_over() {
   @stage = :describe
   describe.start_over()
-  drafts.clear()
 }
 
 pub view Interview() {

@@ -19,7 +19,7 @@ table question(kinship: Kinship) -> Str {
 
 pub view Measure() {
   if bench.doubt is some(doubt) {
-    <PairForm key={doubt} doubt={doubt}/>
+    <PairForm key={(bench.crate_id, doubt)} doubt={doubt}/>
   } else {
     <div class="prompt">
       <h2 id="question" tabindex="-1">"Nothing to measure"</h2>

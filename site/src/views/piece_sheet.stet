@@ -33,7 +33,7 @@ pub view PieceSheet() {
         <h2 id="piece-name" tabindex="-1">{capitalized(words.piece_name(piece))}</h2>
         if not piece.note.is_empty() { <p class="note">{piece.note}</p> }
       </div>
-      <Details key={piece} piece={piece}/>
+      <Details key={(bench.crate_id, piece)} piece={piece}/>
     </div>
   </dialog.Sheet>
 }

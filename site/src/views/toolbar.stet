@@ -14,6 +14,7 @@ pub view Toolbar() {
       <p id="crate-name"><span class="badge warning">"Practice"</span>" {bench.crate.name}"</p>
     } else {
       <Field
+        key={bench.crate_id}
         aria-label="Crate name"
         placeholder="Name this crate"
         maxlength="80"
