@@ -1,6 +1,7 @@
 import test_tabs { BrowserTab, css, open_tab }
-import ../helpers { answer, saved_pieces }
+import ../helpers { answer, open_with, saved_pieces }
 import ../rules/anatomy { Bone, Portion }
+import ../rules/quarry { fossil }
 import ../words { capitalized }
 
 with test_tabs
@@ -101,4 +102,13 @@ test "every control of the interview is whole and in a mouse's reach, at every q
   reach_all(tab, portions + ["Back"], height)
   tab.click("Ankle end and shaft")
   reach_all(tab, ["Back", "Juvenile", "Subadult", "Adult", "Old adult", "Can't tell"], height)
+}
+
+test "a long name doesn't push a piece's field out of its box, in the narrowest window" {
+  tab = open_with([fossil(0, :metatarsal, :unknown, :head), fossil(0, :braincase, :midline, :head)])
+
+  // A scroll bar can take 15 of the window's 320 px.
+  tab.resize(305, 500)
+  tab.click("2. Measure pairs")
+  expect not tab.overflows_horizontally(css(".specimen"))
 }
