@@ -8,5 +8,5 @@ form { --gap: 0.75rem; }
   border-radius: var(--radius);
 }
 
-.heading { display: grid; grid-template-columns: 7.5rem 1fr; align-items: center; gap: 0.75rem; }
+.heading { display: grid; grid-template-columns: minmax(0, 7.5rem) 1fr; align-items: center; gap: 0.75rem; }
 .known { color: var(--muted-foreground); font-size: 0.85rem; }
