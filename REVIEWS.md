@@ -1,5 +1,9 @@
 # Reviews
 
+Each review describes the code as it was then. Since these two, bugs 1, 2, 3, 6 and 7 have been mended, as
+has holding Enter on "Lay articulated…". The owner has allowed what bug 8 describes, and kept the refusal
+to glue two ends. Of bug 4, `No. 3, right femur` now finds its piece. The rest of 4 is open, with 5, 9 and 10.
+
 ## 2027-01-09, at 721e42b (after gluing)
 
 **Tried,** on the built page in Chromium:
