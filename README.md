@@ -102,8 +102,8 @@ changes, and pieces that were in one set stay in one.
 ## What's proved
 
 These hold for every crate, whenever the code returns an answer. They're about the rules, in
-site/src/rules and lookup.stet, and the page that shows the answers is only tested. meaning.stet and truth.stet define
-the words that the claims use.
+site/src/rules and lookup.stet, and the page that shows the answers is only tested. meaning.stet and
+truth.stet define the words that the claims use.
 
 Some hold only for a *truthful* crate. Its descriptions and links are all true, each real animal is within
 the chosen allowance of the table, and an animal's bones are at two neighboring stages at most.

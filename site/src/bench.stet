@@ -26,7 +26,7 @@ fn follow_other_tab() {
   @id_store.read_again()
 }
 
-// It's new for each crate that's opened, in any tab, since two crates can have the very same pieces.
+// Two crates can have the very same pieces, so each that's opened, in any tab, gets a new id.
 pub live crate_id = @id_store.value
 
 pub live crate = @store.value
@@ -84,9 +84,7 @@ fn change<R: Owned>(make_change: pure fn(edit Crate) -> R, is_rename: Bool = fal
   answer
 }
 
-fn numbers_in(groupings: [Grouping]) -> List<List<List<Int>>> {
-  groupings.map(it => it.numbers())
-}
+fn numbers_in(groupings: [Grouping]) -> List<List<List<Int>>> { groupings.map(it => it.numbers()) }
 
 // Returns the piece's number, or none if the crate is full.
 pub fn add(piece: Piece) -> Int? {

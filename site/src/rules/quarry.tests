@@ -152,7 +152,13 @@ fn broken_skeleton(animal: Size, edit rng: random.Rng) -> List<Find> {
   finds
 }
 
-const leg_forms: List<List<Portion>> = [[:whole], [:head, :middle], [:middle, :tail], [:head], [:tail]]
+const leg_forms: List<List<Portion>> = [
+  [:whole],
+  [:head, :middle],
+  [:middle, :tail],
+  [:head],
+  [:tail],
+]
 
 // Legs of unknown side, each a set, whose bones take five forms in turn.
 pub fn legs(count: Size) -> Crate {

@@ -158,7 +158,7 @@ view Finder(piece: Piece, bond: Bond, on.done) {
       on.keydown={if event.key != "Escape" { _ = @list.press(event) }}
     />
     if not @options.is_empty() { <Offers list={@list} pieces={@options}/> }
-    <span role="status">
+    <span class="muted" role="status">
       if @options.is_empty() and not @query.is_empty() { "No matches" }
     </span>
   </div>
