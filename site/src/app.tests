@@ -1,5 +1,5 @@
 import test_tabs { css, open_tab }
-import ./helpers { answer, open_piece, open_with, text_of }
+import ./helpers { answer, open_sheet, open_with, text_of }
 import ./rules/anatomy { Bone }
 import ./rules/quarry { articulated, fit, jumble, linked_jumble }
 import ./rules/practice { Practice }
@@ -99,7 +99,7 @@ test "links, their warnings and the list of pieces to link fit a phone" {
     expect not tab.overflows_horizontally(css("html"))
   }
 
-  open_piece(tab, 3)
+  open_sheet(tab, 3)
   tab.click("Fits at the break…")
   expect not tab.overflows_horizontally(css("dialog.piece-sheet"))
 }

@@ -1,7 +1,10 @@
 // The ticket's six cases for gluing, and its refusals, each followed through the page.
 import json
 import test_tabs { BrowserTab, css, open_tab }
-import ./helpers { answer, link_to, open_piece, open_with, saved_links, saved_pieces, text_of }
+import ./helpers {
+  answer, choose_file, crate_file, link_to, open_sheet, open_with, saved_links, saved_pieces,
+  text_of,
+}
 import ./rules/piece { Measurement, Piece }
 import ./rules/quarry { articulated, crate_of, fit, fossil }
 
@@ -29,7 +32,7 @@ const knee = Piece {
 
 test "1: two fragments become one whole bone, which outlasts a reload and a download" {
   tab = open_with([hip, knee])
-  open_piece(tab, 2)
+  open_sheet(tab, 2)
   link_to(tab, :fit, 1)
   glue_to(tab, 1)
   expect sheet_heading(tab) == "No. 1 | Left femur | HC-17; HC-18 | Adult. Not measured yet."
@@ -37,9 +40,9 @@ test "1: two fragments become one whole bone, which outlasts a reload and a down
 
   tab.reload()
   expect text_of(tab, ".animal .piece") == "1 left femur"
-  answer(tab, ["Download", "The crate, to open later", "New crate", "Replace"])
-  tab.add_file("crate.json", "application/json", tab.downloads()[0].text().bytes)
-  tab.type(css("input[type=file]"), "crate.json")
+  file = crate_file(tab)
+  answer(tab, ["New crate", "Replace"])
+  choose_file(tab, file)
   whole = Piece { ..fossil(1, :femur, :left), maturity: :adult, note: "HC-17; HC-18" }
   expect saved_pieces(tab) == [whole] and saved_links(tab) == []
 }
@@ -52,7 +55,7 @@ test "2: a bone that's whole again is measured by its length" {
     and tab.is_visible("Nothing to measure")
   expect text_of(tab, ".summary") == "3 pieces, adult, 7.3–7.7 m long"
 
-  open_piece(tab, 1)
+  open_sheet(tab, 1)
   glue_to(tab, 2)
   tab.click("Close")
   tab.type("Full length, No. 1", "850")
@@ -69,7 +72,7 @@ test "3: a piece that's measured where a fragment was keeps that one's measureme
   shaft = Piece { ..fossil(0, :tibia, :right, :middle), measurement: :taken(70) }
   end = Piece { ..fossil(0, :tibia, :right, :head), measurement, note: "B4" }
   tab = open_with([shaft, end], [fit(1, 2)])
-  open_piece(tab, 1)
+  open_sheet(tab, 1)
   glue_to(tab, 2)
   expect sheet_heading(tab)
     == "No. 1 | Right tibia, knee end and shaft | B4 | Maturity unknown. {facts}"
@@ -83,7 +86,7 @@ test "4: a glued piece takes over links, and each undo brings back its fragments
 
   links = [fit(2, 1), fit(2, 3), articulated(4, 3)]
   tab = open_with(pieces, links)
-  open_piece(tab, 3)
+  open_sheet(tab, 3)
   expect text_of(tab, "#links li")
     == "Fits 2 left ulna, shaft Glue into one | Lay articulated with 4 left humerus"
 
@@ -113,7 +116,7 @@ test "5: two different stages give unknown, and the warning goes" {
   )
 
   expect text_of(tab, ".verdict .disagreement").starts_with("The maturities of No. 1 and No. 2")
-  open_piece(tab, 1)
+  open_sheet(tab, 1)
   glue_to(tab, 2)
   expect sheet_heading(tab) == "No. 1 | Sacrum | Maturity unknown. Not measured yet."
   expect tab.count(css(".disagreement")) == 0
@@ -129,7 +132,7 @@ test "6: a side that's only borrowed through a fit stays borrowed" {
   )
 
   expect text_of(tab, "#headline") == "At least 2 animals"
-  open_piece(tab, 1)
+  open_sheet(tab, 1)
   glue_to(tab, 2)
   expect sheet_heading(tab).starts_with("No. 1 | Femur of unknown side, hip end and shaft |")
   expect text_of(tab, "#borrowed-side") == "No. 1 counts as left, since it fits No. 3."
@@ -140,7 +143,7 @@ test "one undo brings back all that gluing dropped, and redo glues again" {
   pieces = [hip, Piece { ..knee, maturity: :subadult }, fossil(3, :tibia, :left)]
   links = [articulated(3, 2), fit(2, 1), articulated(1, 3)]
   tab = open_with(pieces, links)
-  open_piece(tab, 2)
+  open_sheet(tab, 2)
   glue_to(tab, 1)
   tab.click("Close")
   tab.press("ctrl+z")
@@ -152,7 +155,7 @@ test "one undo brings back all that gluing dropped, and redo glues again" {
 test "two ends with no shaft aren't glued, and the page says what to do" {
   pieces = [hip, Piece { ..knee, portion: :tail }, fossil(3, :femur, :left, :middle)]
   tab = open_with(pieces, [fit(1, 2)])
-  open_piece(tab, 2)
+  open_sheet(tab, 2)
   glue_to(tab, 1)
   expect text_of(tab, "#not-glued")
     == "Not glued. Neither No. 1 nor No. 2 has the shaft, so the piece would have a gap. Glue the shaft to one of them first. Or if the two ends meet, correct one to include the shaft."
@@ -168,7 +171,7 @@ test "two ends with no shaft aren't glued, and the page says what to do" {
 
 test "a fit that another tab has just removed isn't glued" {
   tab = open_with([hip, knee], [fit(1, 2)])
-  open_piece(tab, 2)
+  open_sheet(tab, 2)
   tab.store(:local, "crate", json.encode(crate_of([hip, knee])), is_heard: false)
   glue_to(tab, 1)
   expect tab.is_visible("Not glued. The two are no longer linked as a fit.")
@@ -179,15 +182,15 @@ test "another tab's sheet follows the glued piece, or closes if its number has g
   (number, heading) = each((1, "Left femur"), (2, ""))
   tab = open_with([hip, knee], [fit(1, 2)])
   other = open_tab("/")
-  open_piece(other, number)
-  open_piece(tab, 1)
+  open_sheet(other, number)
+  open_sheet(tab, 1)
   glue_to(tab, 2)
   expect text_of(other, "#piece-name") == heading
 }
 
 test "a practice crate with a glued bone isn't replaced without asking" {
   tab = open_tab("/")
-  open_piece(tab, 3)
+  open_sheet(tab, 3)
   link_to(tab, :fit, 4)
   glue_to(tab, 4)
   answer(tab, ["Close", "New crate"])
@@ -197,7 +200,7 @@ test "a practice crate with a glued bone isn't replaced without asking" {
 test "two of the longest notes are kept in full, and can still be corrected" {
   (one, other) = ("a".repeat(120), "é".repeat(120))
   tab = open_with([Piece { ..hip, note: one }, Piece { ..knee, note: other }], [fit(1, 2)])
-  open_piece(tab, 1)
+  open_sheet(tab, 1)
   glue_to(tab, 2)
   expect saved_pieces(tab)[0].note == "{one}; {other}"
   expect not tab.overflows_horizontally(css("dialog.piece-sheet"))

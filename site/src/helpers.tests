@@ -14,7 +14,7 @@ pub fn open_with(pieces: [Piece], links: [Link] = []) -> BrowserTab {
   tab
 }
 
-fn saved_crate(tab: BrowserTab) -> Crate {
+pub fn saved_crate(tab: BrowserTab) -> Crate {
   json.try_decode<Crate>(tab.stored(:local, "crate") else "") else panic("no crate is saved")
 }
 
@@ -35,12 +35,20 @@ pub fn answer(tab: BrowserTab, answers: [Str]) {
 pub fn text_of(tab: BrowserTab, selector: Str) -> Text { tab.texts(css(selector)).join(" | ") }
 
 // Opens a piece's sheet from the list under its skeleton.
-pub fn open_sheet(tab: BrowserTab, chip: Str) { tab.click(css(".animal button", text: chip)) }
-
-// The same, by the piece's number.
-pub fn open_piece(tab: BrowserTab, number: Int) {
+pub fn open_sheet(tab: BrowserTab, number: Int) {
   chip = tab.texts(css(".animal button.piece")).first_where(it => it.starts_with("{number} "))
-  open_sheet(tab, chip else panic("no skeleton has that piece"))
+  tab.click(css(".animal button", text: chip else panic("no skeleton has that piece")))
+}
+
+// Changes one field of a piece, or tries to. Returns the refusal, which is empty if it was saved.
+pub fn correct(tab: BrowserTab, number: Int, field: Str, value: Str) -> ignorable Text {
+  open_sheet(tab, number)
+  tab.click("Correct or measure")
+  tab.type(field, value)
+  tab.click("Save")
+  refusal = text_of(tab, "#refusal")
+  tab.click("Close")
+  refusal
 }
 
 // Links the piece whose sheet is open to another, or tries to.
@@ -50,7 +58,17 @@ pub fn link_to(tab: BrowserTab, bond: Bond, number: Int) {
   tab.press("enter")
 }
 
+// Gives the Open button a file that holds this text.
 pub fn choose_file(tab: BrowserTab, text: Str) {
   tab.add_file("crate.json", "application/json", text.bytes)
   tab.type(css("input[type=file]"), "crate.json")
+}
+
+pub fn written_report(tab: BrowserTab) -> Text { download(tab, "The report, as text") }
+
+pub fn crate_file(tab: BrowserTab) -> Text { download(tab, "The crate, to open later") }
+
+fn download(tab: BrowserTab, label: Str) -> Text {
+  answer(tab, ["Download", label])
+  tab.downloads().last()?.text() else panic("nothing was downloaded")
 }

@@ -1,7 +1,8 @@
 // The ticket's eight cases for links, each followed through the page.
 import test_tabs { BrowserTab, css }
 import ./helpers {
-  answer, link_to, listed_under, open_piece, open_with, saved_links, saved_pieces, text_of,
+  answer, choose_file, correct, crate_file, link_to, listed_under, open_sheet, open_with,
+  saved_links, saved_pieces, text_of, written_report,
 }
 import ./rules/anatomy { Bone }
 import ./rules/link { Bond }
@@ -12,7 +13,7 @@ with test_tabs
 
 // Returns the refusal, which is empty if the link was made.
 fn try_link(tab: BrowserTab, first: Int, bond: Bond, second: Int) -> Text {
-  open_piece(tab, first)
+  open_sheet(tab, first)
   link_to(tab, bond, second)
   refusal = text_of(tab, "#refusal")
   tab.click("Close")
@@ -23,23 +24,7 @@ fn make_link(tab: BrowserTab, first: Int, bond: Bond, second: Int) {
   expect try_link(tab, first, bond, second) == ""
 }
 
-// The same for a correction.
-fn try_correction(tab: BrowserTab, number: Int, field: Str, value: Str) -> Text {
-  open_piece(tab, number)
-  tab.click("Correct or measure")
-  tab.type(field, value)
-  tab.click("Save")
-  refusal = text_of(tab, "#refusal")
-  tab.click("Close")
-  refusal
-}
-
 fn headline(tab: BrowserTab) -> Text { text_of(tab, "#headline") }
-
-fn written_report(tab: BrowserTab) -> Text {
-  answer(tab, ["Download", "The report, as text"])
-  tab.downloads().last()?.text() else panic("nothing was downloaded")
-}
 
 // The animal and the side that a piece is drawn on.
 fn place_of(tab: BrowserTab, number: Int) -> (Int, Text) {
@@ -93,7 +78,7 @@ test "2: a fit passes on a side, and articulation doesn't" {
     == "Both have the ankle end of the left tibia. No. 2 counts as left, since it fits No. 1."
 
   tab.click("Skeletons")
-  open_piece(tab, 2)
+  open_sheet(tab, 2)
   answer(tab, ["Remove the link to No. 1", "Close"])
   make_link(tab, 1, :articulated, 2)
   expect headline(tab) == one_animal and place_of(tab, 2) == (0, "right")
@@ -131,9 +116,9 @@ test "4: no link or correction can put two left femurs in one set" {
   why = "Links would put No. 1 and No. 2 in one animal, which would then have the same part of one femur twice."
   make_link(tab, 1, :articulated, 3)
   expect try_link(tab, 2, :articulated, 3) == "Not linked. {why}"
-  expect try_correction(tab, 2, "Side", "Right") == ""
+  expect correct(tab, 2, "Side", "Right") == ""
   make_link(tab, 2, :articulated, 3)
-  expect try_correction(tab, 2, "Side", "Left").starts_with("Not saved. {why}")
+  expect correct(tab, 2, "Side", "Left").starts_with("Not saved. {why}")
   expect saved_pieces(tab)[1].side == :right
   expect saved_links(tab) == [articulated(1, 3), articulated(2, 3)]
 }
@@ -186,7 +171,7 @@ test "7: a set whose maturities are left out still has its size" {
   expect headline(tab) == one_animal
   expect text_of(tab, ".summary") == "3 pieces, old adult, 7.8–9.2 m long"
   expect text_of(tab, ".disagreement").starts_with("The maturities of No. 1 and No. 2 disagree")
-  expect try_correction(tab, 3, "Full length, No. 3", "400") == ""
+  expect correct(tab, 3, "Full length, No. 3", "400") == ""
   expect headline(tab) == "At least 2 animals"
 }
 
@@ -201,20 +186,19 @@ test "8: a link takes away a piece's room, and is kept, removed and brought back
   make_link(tab, 2, :articulated, 3)
   expect text_of(tab, "#which-grouping") == "A possible grouping"
   expect written_report(tab).contains("No. 3, left tibia. Lay articulated with No. 2.\n")
-  open_piece(tab, 3)
+  open_sheet(tab, 3)
   expect text_of(tab, "#homes")
     == "It's drawn in Animal B. There's room for its whole set in no other animal in this grouping."
   expect text_of(tab, "#rivals small").starts_with("No. 3 clashes with No. 1 through No. 2.")
 
   tab.reload()
   expect text_of(tab, ".animal-1 .set li") == "2 left femur | 3 left tibia"
-  answer(tab, ["Download", "The crate, to open later", "New crate", "Replace"])
-  file = tab.downloads().last()?.text() else panic("nothing was downloaded")
-  tab.add_file("crate.json", "application/json", file.bytes)
-  tab.type(css("input[type=file]"), "crate.json")
+  file = crate_file(tab)
+  answer(tab, ["New crate", "Replace"])
+  choose_file(tab, file)
   expect text_of(tab, ".animal-1 .set li") == "2 left femur | 3 left tibia"
 
-  open_piece(tab, 3)
+  open_sheet(tab, 3)
   answer(tab, ["Remove", "Humerus", "Left", "Whole", "Can't tell"])
   expect saved_pieces(tab)[2] == fossil(3, :humerus, :left) and saved_links(tab) == []
   answer(tab, ["Undo", "Undo"])

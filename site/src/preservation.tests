@@ -1,7 +1,7 @@
 // Follows the chosen preservation through every part of the page. Each crate here gets a different
 // answer under Ordinary, so a part that ignored the choice would be noticed.
 import test_tabs { BrowserTab }
-import ./helpers { answer, listed_under, open_sheet, open_with, text_of }
+import ./helpers { answer, listed_under, open_sheet, open_with, text_of, written_report }
 import ./rules/anatomy { Bone, Portion }
 import ./rules/piece { Piece }
 import ./rules/proportions { Millimeters }
@@ -54,8 +54,7 @@ test "a pair that clashes only when pristine has its reason in the evidence and 
   expect text_of(tab, "#headline") == "At least 2 animals"
   expect text_of(tab, "#pairs .badge") == "Size" and text_of(tab, "#pairs small") == pristine_reason
 
-  answer(tab, ["Download", "The report, as text"])
-  report = tab.downloads()[0].text()
+  report = written_report(tab)
   expect report.contains("No. 1 and No. 2: {pristine_reason}")
   expect report.contains("Allows ±4% from a length, and ±8% from a width.")
 
@@ -68,7 +67,7 @@ test "ends that are too different for pristine bone clash on a piece's sheet, an
   tab.click("Skeletons")
   expect text_of(tab, ".summary")
     == "1 piece, maturity unknown, 7.8–9.2 m long | 1 piece, maturity unknown, 6.3–7.5 m long"
-  open_sheet(tab, "1 left femur, hip end")
+  open_sheet(tab, 1)
   expect text_of(tab, "#facts")
     == "Maturity unknown. Width of the hip end: 200 mm. Suits an animal of 7.8–9.2 m."
   expect text_of(tab, "#joins li") == "" and tab.is_visible("It clashes with 1 piece")
@@ -81,7 +80,7 @@ test "ends that are close enough for crushed bone join on a piece's sheet, and d
   tab = open_crushed_ends()
   tab.click("Skeletons")
   expect text_of(tab, ".summary") == "2 pieces, maturity unknown, 6.3–6.9 m long"
-  open_sheet(tab, "1 left femur, hip end")
+  open_sheet(tab, 1)
   expect text_of(tab, "#joins li") == "2 left femur, knee end"
   expect tab.is_visible("It clashes with nothing")
 }

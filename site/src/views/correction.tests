@@ -12,7 +12,7 @@ fn open_correction() -> BrowserTab {
     Piece { ..fossil(0, :femur, :left, :head), measurement: :taken(200) },
   ])
 
-  open_sheet(tab, "2 left femur, hip end")
+  open_sheet(tab, 2)
   tab.click("Correct or measure")
   tab
 }
@@ -46,7 +46,8 @@ test "a correction that touches nothing saves the piece as it was" {
   }
 
   tab = open_with([piece])
-  open_sheet(tab, chip)
+  expect listed_under(tab, 0) == [chip]
+  open_sheet(tab, 1)
   tab.click("Correct or measure")
   tab.click("Save")
   expect saved_pieces(tab) == [piece]
@@ -97,15 +98,20 @@ test "a correction that's abandoned changes nothing" {
 
 test "a bone of one's own isn't offered a practice bone's made-up reading" {
   tab = open_tab("/")
-  for chip in ["18 fibula of unknown side, knee end and shaft", "17 right metatarsal III"] {
-    open_sheet(tab, chip)
+  for (number, name) in [
+    (18, "Fibula of unknown side, knee end and shaft"),
+    (17, "Right metatarsal III"),
+  ] {
+    open_sheet(tab, number)
+    expect text_of(tab, "#piece-name") == name
     tab.click("Correct or measure")
-    expect tab.is_visible("Read the calipers") == chip.starts_with("17")
+    expect tab.is_visible("Read the calipers") == (number == 17)
     answer(tab, ["Cancel", "Remove"])
   }
 
   answer(tab, ["Metatarsal III", "Left", "Whole", "Adult"])
-  open_sheet(tab, "17 left metatarsal III")
+  open_sheet(tab, 17)
+  expect text_of(tab, "#piece-name") == "Left metatarsal III"
   tab.click("Correct or measure")
   expect not tab.is_visible("Read the calipers")
 }
@@ -119,7 +125,7 @@ test "a correction that would break a link is refused whole, and can be mended" 
 
   pieces = [fossil(1, :femur, :left, :head), fossil(2, :femur, :unknown, :tail)]
   tab = open_with(pieces, [fit(1, 2)])
-  open_sheet(tab, "2 femur of unknown side, knee end")
+  open_sheet(tab, 2)
   tab.click("Correct or measure")
   tab.type("Field number or note", "HC-2")
   tab.type(field, value)

@@ -1,6 +1,8 @@
 import json
 import test_tabs { BrowserTab, css }
-import ../helpers { answer, choose_file, listed_under, open_with, text_of }
+import ../helpers {
+  answer, choose_file, crate_file, listed_under, open_with, text_of, written_report,
+}
 import ../rules/piece { Piece }
 import ../rules/quarry { articulated, crate_of, fit, fossil, legs }
 
@@ -15,9 +17,10 @@ fn open_two_animals() -> BrowserTab {
 
 test "a downloaded crate opens again" {
   tab = open_two_animals()
-  answer(tab, ["Download", "The crate, to open later", "New crate", "Replace"])
+  file = crate_file(tab)
+  answer(tab, ["New crate", "Replace"])
   expect tab.downloads()[0].name == "Test crate.json" and tab.is_disabled("Download")
-  choose_file(tab, tab.downloads()[0].text())
+  choose_file(tab, file)
   expect text_of(tab, "#headline") == "At least 2 animals"
   expect tab.value("Crate name") == "Test crate"
 }
@@ -31,8 +34,7 @@ test "another kind of file is refused, and the crate stays" {
 
 test "the report has the verdict, the evidence and the grouping" {
   tab = open_two_animals()
-  answer(tab, ["Download", "The report, as text"])
-  expect tab.downloads()[0].text().trim() == """
+  expect written_report(tab).trim() == """
     Test crate
 
     At least 2 animals. Don't catalog this crate as one animal.
@@ -66,9 +68,7 @@ test "the report gives each piece's links, and the other animals that have room 
     [fit(4, 5), articulated(1, 6)],
   )
 
-  answer(tab, ["Download", "The report, as text"])
-  (_, some(animals)) =
-    tab.downloads()[0].text().cut_text("Animal A,") else panic("it has an animal")
+  (_, some(animals)) = written_report(tab).cut_text("Animal A,") else panic("it has an animal")
   lines = animals.lines().filter(line => line.starts_with("  No."))
   expect lines.map(line => Text(line.trim())) == [
     "No. 1, sacrum. Lay articulated with No. 6.",
@@ -88,8 +88,7 @@ test "the report mentions room only where there is some" {
     fossil(0, :tibia, :left),
   ])
 
-  answer(tab, ["Download", "The report, as text"])
-  lines = tab.downloads()[0].text().lines().filter(line => line.contains("room"))
+  lines = written_report(tab).lines().filter(line => line.contains("room"))
   expect lines.join("\n") == "  No. 3, left tibia. There's room for it in Animal B."
 }
 
@@ -108,8 +107,7 @@ test "the page and the report agree on the skeletons for a file of forty legs" {
   expect legs(40).pieces.size == 168
   choose_file(tab, json.encode(legs(40)))
   tab.click("Replace")
-  answer(tab, ["Download", "The report, as text"])
-  (drawn, report) = (tab.count(css(".animal")), tab.downloads()[0].text())
+  (drawn, report) = (tab.count(css(".animal")), written_report(tab))
   expect drawn <= 20 and report.lines().count(line => line.starts_with("Animal ")) == drawn
   for text in [report, text_of(tab, "#shortfall")] {
     expect text.contains("The best grouping found takes {drawn} skeletons.")

@@ -1,7 +1,7 @@
 import json
 import random
 import test_tabs { BrowserTab, css, open_tab }
-import ../helpers { answer, choose_file, open_piece, open_with, saved_pieces }
+import ../helpers { answer, choose_file, open_sheet, open_with, saved_pieces }
 import ../rules/quarry { crate_of, fossil }
 
 with test_tabs
@@ -76,7 +76,7 @@ test "whatever two tabs do, a reading shows for just as long as its own crate is
 
 test "a half-made correction isn't carried over to the crate that another tab opens" {
   tab = open_with(leg)
-  open_piece(tab, 1)
+  open_sheet(tab, 1)
   tab.click("Correct or measure")
   tab.type(femur, "500")
   open_file(open_tab("/"), leg, each("Other", "Test crate"))

@@ -1,6 +1,7 @@
 import random
 import test_tabs { BrowserTab, css, open_tab }
-import ../helpers { answer, saved_pieces }
+import ../helpers { answer, saved_crate, saved_pieces }
+import ../rules/crate { Crate }
 
 with test_tabs
 
@@ -51,8 +52,16 @@ fn open_fields(tab: BrowserTab, sheet: Sheet) -> List<Text> {
 
 const text_fields = "input:not([type=checkbox], [type=file])"
 
-// What's in these fields and in those behind the sheet, and what's saved apart from the name.
-fn all_but(used: Str, fields: [Text], tab: BrowserTab) -> List<Text> {
+// Typing in the name's field is saved at once, so the name is checked by its field alone.
+fn saved_but_for_name(tab: BrowserTab) -> Crate {
+  var crate = saved_crate(tab)
+  crate.name = ""
+  crate
+}
+
+// All that a key in the field `used` must leave alone: the other fields, including any behind the
+// sheet, and the saved crate.
+fn all_but(used: Str, fields: [Text], tab: BrowserTab) -> (List<Text>, Crate) {
   behind: List<Text> =
     [name, femur, tibia].map(it => css(".page > :not(dialog) input[aria-label='{it}']"))
   others = if fields.has(name) {
@@ -61,8 +70,7 @@ fn all_but(used: Str, fields: [Text], tab: BrowserTab) -> List<Text> {
     fields.filter(it => it != used) + behind
   }
 
-  saved = (tab.stored(:local, "crate") else panic("it's saved")).cut_text(`"allowance"`).1
-  others.map(it => tab.value(it)) + [saved else panic("a crate has an allowance")]
+  (others.map(it => tab.value(it)), saved_but_for_name(tab))
 }
 
 test "typing, undo and redo change only their own field, to what it has held" {

@@ -1,5 +1,5 @@
 import test_tabs { BrowserTab, css }
-import ../helpers { answer, listed_under, open_sheet, open_with, text_of }
+import ../helpers { answer, correct, listed_under, open_with, text_of, written_report }
 import ../rules/piece { Piece }
 import ../rules/quarry { articulated, fit, fossil }
 
@@ -63,17 +63,16 @@ test "the colors, the inventory and the report follow the grouping that's drawn"
   tab = open_with([fossil(0, :femur, :left), fossil(0, :femur, :left), fossil(0, :ulna, :right)])
   tab.click("Another grouping")
   expect text_of(tab, ".animal .piece.animal-1") == "2 left femur | 3 right ulna"
-  answer(tab, ["Inventory", "Download", "The report, as text"])
+  tab.click("Inventory")
   expect text_of(tab, "#inventory .letter") == "A | B | B"
-  expect tab.downloads()[0].text().contains(ulna_with_second_femur)
+  expect written_report(tab).contains(ulna_with_second_femur)
 }
 
 test "naming the crate on the way to its report keeps the chosen grouping" {
   tab = open_with([fossil(0, :femur, :left), fossil(0, :femur, :left), fossil(0, :ulna, :right)])
   tab.click("Another grouping")
   tab.type("Crate name", "Jacket 12")
-  answer(tab, ["Download", "The report, as text"])
-  expect tab.downloads()[0].text().contains(ulna_with_second_femur)
+  expect written_report(tab).contains(ulna_with_second_femur)
 }
 
 // None of these changes which pieces could go together, in the crate below.
@@ -91,21 +90,14 @@ test "the chosen grouping stays through any changes that leave the same ones to 
   for aside in [each(Aside.all), each(Aside.all)] {
     match aside {
       :rename => tab.type("Crate name", "J")
-      :write_note => correct_the_ulna(tab, "Field number or note", "HC")
-      :give_maturity => correct_the_ulna(tab, "Maturity", "Adult")
-      :measure => correct_the_ulna(tab, "Full length, No. 3", "270")
+      :write_note => correct(tab, 3, "Field number or note", "HC")
+      :give_maturity => correct(tab, 3, "Maturity", "Adult")
+      :measure => correct(tab, 3, "Full length, No. 3", "270")
       :allow_crushing => answer(tab, ["Sizes", "Crushed", "Skeletons"])
     }
 
     expect listed_under(tab, 0) == chosen
   }
-}
-
-fn correct_the_ulna(tab: BrowserTab, field: Str, text: Str) {
-  open_sheet(tab, "3 right ulna")
-  tab.click("Correct or measure")
-  tab.type(field, text)
-  answer(tab, ["Save", "Close"])
 }
 
 test "each set is boxed under its skeleton, and a side that a fit gives isn't drawn as a guess" {

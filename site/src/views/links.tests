@@ -1,5 +1,5 @@
 import test_tabs { BrowserTab, css, open_tab }
-import ../helpers { answer, link_to, open_piece, open_with, saved_links, text_of }
+import ../helpers { answer, link_to, open_sheet, open_with, saved_links, text_of }
 import ../rules/piece { Piece }
 import ../rules/quarry { articulated, fit, fossil }
 
@@ -15,7 +15,7 @@ fn offered(tab: BrowserTab) -> List<Text> { tab.texts(css("[role=option]")) }
 
 test "a link shows on both sheets, and either can remove it" {
   tab = open_with(broken_leg)
-  open_piece(tab, 1)
+  open_sheet(tab, 1)
   link_to(tab, :fit, 3)
   link_to(tab, :articulated, 2)
   expect saved_links(tab) == [fit(1, 3), articulated(1, 2)]
@@ -33,7 +33,7 @@ test "a link shows on both sheets, and either can remove it" {
 
 test "making a link and removing it are each a step to undo, and a refusal isn't" {
   tab = open_with(broken_leg)
-  open_piece(tab, 1)
+  open_sheet(tab, 1)
   link_to(tab, :fit, 3)
   tab.click("Remove the link to No. 3")
   link_to(tab, :fit, 2)
@@ -47,7 +47,7 @@ test "making a link and removing it are each a step to undo, and a refusal isn't
 
 test "the other piece is found by its number, bone or note, unless it's already linked" {
   tab = open_with(broken_leg)
-  open_piece(tab, 1)
+  open_sheet(tab, 1)
   tab.click("Fits at the break…")
   tibia = "No. 2, left tibia (HC-17)"
   expect offered(tab) == ["No. 3, femur of unknown side, knee end", tibia]
@@ -64,7 +64,7 @@ test "in a full crate, a piece's number and Enter link it" {
   set_time_limit(2m)
   sacrum = Piece { ..fossil(0, :sacrum, :midline), note: "Box 17" }
   tab = open_with([sacrum] + List.filled(198, fossil(0, :femur, :left)) + [fossil(0, :ulna, :left)])
-  open_piece(tab, 200)
+  open_sheet(tab, 200)
   tab.click("Lay articulated…")
   expect tab.is_focused(css("#other-piece"))
   tab.type(css("#other-piece"), "17")
@@ -78,7 +78,7 @@ test "in a full crate, a piece's number and Enter link it" {
 
 test "a link on a practice crate isn't replaced without asking" {
   tab = open_tab("/")
-  open_piece(tab, 1)
+  open_sheet(tab, 1)
   link_to(tab, :articulated, 2)
   answer(tab, ["Close", "New crate"])
   expect tab.is_visible("Replace this crate?")
@@ -87,9 +87,9 @@ test "a link on a practice crate isn't replaced without asking" {
 test "two tabs can link and remove pieces while each has a sheet open" {
   tab = open_with(broken_leg)
   other = open_tab("/")
-  open_piece(tab, 1)
+  open_sheet(tab, 1)
   tab.click("Fits at the break…")
-  open_piece(other, 3)
+  open_sheet(other, 3)
   link_to(other, :fit, 1)
   expect offered(tab) == ["No. 2, left tibia (HC-17)"]
 
@@ -107,7 +107,7 @@ fn open_broken_femur() -> BrowserTab {
     [articulated(1, 2)],
   )
 
-  open_piece(tab, 2)
+  open_sheet(tab, 2)
   tab.click("Fits at the break…")
   tab
 }
@@ -135,7 +135,7 @@ fn open_noted_leg() -> BrowserTab {
     Piece { ..fossil(0, :fibula, :left), note: "HC 4" },
   ])
 
-  open_piece(tab, 1)
+  open_sheet(tab, 1)
   tab
 }
 

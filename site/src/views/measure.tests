@@ -1,5 +1,7 @@
 import test_tabs { BrowserTab, css, open_tab }
-import ../helpers { answer, listed_under, open_sheet, open_with, saved_pieces, text_of }
+import ../helpers {
+  answer, choose_file, correct, listed_under, open_sheet, open_with, saved_pieces, text_of,
+}
 import ../rules/anatomy { Bone, Portion }
 import ../rules/piece { Piece }
 import ../rules/quarry { articulated, fossil }
@@ -105,15 +107,8 @@ test "the practice crate's calipers find a third animal" {
 test "a reading that's typed stays while the other piece is corrected" {
   tab = open_two_ends()
   tab.type(hip, "200")
-  correct(tab, "2 left femur, knee end", "Maturity", "Adult")
+  correct(tab, 2, "Maturity", "Adult")
   expect tab.value(hip) == "200"
-}
-
-fn correct(tab: BrowserTab, chip: Str, field: Str, text: Str) {
-  open_sheet(tab, chip)
-  tab.click("Correct or measure")
-  tab.type(field, text)
-  answer(tab, ["Save", "Close"])
 }
 
 type Detour =
@@ -128,10 +123,10 @@ fn take_detour(tab: BrowserTab, detour: Detour) {
     :look_at_the_questions => answer(tab, ["1. Describe bones", "2. Measure pairs"])
     :describe_a_bone =>
       answer(tab, ["1. Describe bones", "Ulna", "Left", "Whole", "Adult", "2. Measure pairs"])
-    :write_a_note => correct(tab, "1 left femur, hip end", "Field number or note", "HC")
+    :write_a_note => correct(tab, 1, "Field number or note", "HC")
     :change_a_side => {
       // The two are still asked about, but no longer as parts of one bone.
-      correct(tab, "2 left femur, knee end", "Side", "Right")
+      correct(tab, 2, "Side", "Right")
       tab.press("ctrl+z")
     }
     :allow_crushing => answer(tab, ["Sizes", "Crushed", "Skeletons"])
@@ -157,16 +152,15 @@ test "a typed reading never turns up for something else that has the same number
   tab = open_two_ends()
   tab.type(knee, "170")
   match each(Swap.all) {
-    :other_bone => correct(tab, "2 left femur, knee end", "Bone", "Tibia")
-    :other_portion => correct(tab, "2 left femur, knee end", "Portion", "Shaft")
+    :other_bone => correct(tab, 2, "Bone", "Tibia")
+    :other_portion => correct(tab, 2, "Portion", "Shaft")
     :other_piece => {
-      open_sheet(tab, "2 left femur, knee end")
+      open_sheet(tab, 2)
       answer(tab, ["Remove", "1. Describe bones", "Femur", "Left", "Knee end", "Can't tell"])
     }
     :other_crate => {
       twin = (tab.stored(:local, "crate") else panic("it's saved")).replace("Test crate", "Twin")
-      tab.add_file("twin.json", "application/json", twin.bytes)
-      tab.type(css("input[type=file]"), "twin.json")
+      choose_file(tab, twin)
       tab.click("Replace")
     }
   }

@@ -16,7 +16,7 @@ fn open_femurs() -> BrowserTab {
 
 test "a piece's sheet says what it could join, and what it clashes with" {
   tab = open_femurs()
-  open_sheet(tab, "1 left femur, hip end")
+  open_sheet(tab, 1)
   expect text_of(tab, "#facts")
     == "Adult. Width of the hip end: 200 mm. Suits an animal of 7.3–9.7 m."
   expect text_of(tab, "#joins li") == "2 left femur, knee end"
@@ -25,7 +25,7 @@ test "a piece's sheet says what it could join, and what it clashes with" {
     == "It's drawn in Animal A. There's room for it in no other animal in this grouping."
 
   tab.click("Close")
-  open_sheet(tab, "4 right ulna")
+  open_sheet(tab, 4)
   expect text_of(tab, "#homes") == "It's drawn in Animal A. There's room for it in Animal B."
   expect tab.is_visible("It clashes with nothing")
 }
@@ -38,7 +38,7 @@ test "the end of another bone, or of the other side's, isn't offered as a join" 
     fossil(0, :femur, :unknown, :middle),
   ])
 
-  open_sheet(tab, "1 left femur, hip end")
+  open_sheet(tab, 1)
   expect text_of(tab, "#joins li") == "4 femur of unknown side, shaft"
 }
 
@@ -50,7 +50,7 @@ test "pointing at a chip lights up its bone" {
 
 test "removing a piece lowers the minimum, and undo restores it without opening its sheet" {
   tab = open_femurs()
-  open_sheet(tab, "3 left femur")
+  open_sheet(tab, 3)
   tab.click("Remove")
   expect text_of(tab, "#headline") == "It could be one animal"
   tab.click("Undo")

@@ -1,5 +1,5 @@
 import test_tabs { css }
-import ../helpers { answer, open_piece, open_with, text_of }
+import ../helpers { answer, open_sheet, open_with, text_of, written_report }
 import ../rules/piece { Piece }
 import ../rules/quarry { articulated, fossil }
 
@@ -70,10 +70,10 @@ test "the stated minimum is the number of its bones, even when more skeletons ar
   expect text_of(tab, ".proof small") == "No two of these can share an animal:"
   expect text_of(tab, "#witnesses li") == "1 sacrum, front end | 2 sacrum"
 
-  answer(tab, ["Evidence", "Download", "The report, as text"])
+  tab.click("Evidence")
   expect tab.is_visible("2 bones that can't share an animal")
   expect text_of(tab, "#pairs small") == "Both have the front end of the sacrum."
-  report = tab.downloads()[0].text()
+  report = written_report(tab)
   expect report.contains("At least 2 animals.") and report.contains("The minimum of 2 rests on:")
   expect report.contains(shortfall) and report.contains("Doubtful pieces still to measure: 7.")
 }
@@ -84,8 +84,7 @@ test "every pair of a long list can be reached" {
   expect tab.count(css("#pairs li")) == 15
   tab.click("Show more of the 21 pairs")
   expect tab.texts(css("#pairs small")) == List.filled(21, "Both are a whole sacrum.")
-  answer(tab, ["Download", "The report, as text"])
-  expect tab.downloads()[0].text().lines().count(line => line.ends_with("a whole sacrum.")) == 21
+  expect written_report(tab).lines().count(line => line.ends_with("a whole sacrum.")) == 21
 }
 
 test "the lineup has the measured animals, to scale" {
@@ -117,15 +116,15 @@ test "a set that disagrees with the table is warned of wherever its sizes and ma
   )
   expect tab.texts(css(".verdict .disagreement")) == warnings
   expect text_of(tab, ".summary") == "4 pieces, old adult, 5.2–6.2 m long"
-  open_piece(tab, 2)
+  open_sheet(tab, 2)
   expect tab.texts(css("dialog .disagreement")) == warnings
   tab.click("Close")
-  open_piece(tab, 4)
+  open_sheet(tab, 4)
   expect text_of(tab, "dialog .disagreement") == ""
 
-  answer(tab, ["Close", "Sizes", "Download", "The report, as text"])
+  answer(tab, ["Close", "Sizes"])
   expect text_of(tab, ".range")
     == "7.8–9.2 m left out | 7.8–9.2 m left out | 5.2–6.2 m | 3.9–4.6 m left out"
   expect tab.count(css(".left-out .bar")) == 3 and tab.count(css("#left-out")) == 1
-  expect tab.downloads()[0].text().contains(warnings.join("\n\n"))
+  expect written_report(tab).contains(warnings.join("\n\n"))
 }

@@ -65,7 +65,7 @@ test "a damaged save is reported" {
 
 test "a bone of one's own that takes a removed practice bone's number isn't replaced unasked" {
   tab = open_tab("/")
-  open_sheet(tab, "18 fibula of unknown side, knee end and shaft")
+  open_sheet(tab, 18)
   answer(tab, ["Remove", "Ulna", "Left", "Whole", "Adult"])
   expect text_of(tab, "#outcome") == "Added No. 18: left ulna."
   tab.click("New crate")
@@ -74,7 +74,7 @@ test "a bone of one's own that takes a removed practice bone's number isn't repl
 
 test "a note on a practice bone isn't replaced unasked" {
   tab = open_tab("/")
-  open_sheet(tab, "1 left femur")
+  open_sheet(tab, 1)
   tab.click("Correct or measure")
   tab.type("Field number or note", "HC-1")
   answer(tab, ["Save", "Close", "New crate"])
