@@ -1,18 +1,18 @@
 import ./rules/anatomy { Bone }
 import ./rules/piece { Piece }
 import ./rules/proportions { Allowance }
-import ./rules/quarry { articulated, fit, fossil, linked_jumble, sets_of }
+import ./rules/quarry { articulated, fit, fossil, linked_jumble, numbered, sets_of }
 
 fn text(a: Int, b: Int, sets: Sets) -> Text? { explain(sets.member(a), sets.member(b), sets)?.text }
 
 test "a clash through links names the two that really clash, and the way to each" {
   sets = sets_of(
     [
-      fossil(1, :ulna, :left),
-      fossil(2, :femur, :left, :head),
-      fossil(3, :femur, :unknown, :tail),
-      fossil(4, :femur, :left, :tail),
-      fossil(5, :sacrum, :midline),
+      numbered(1, :ulna, :left),
+      numbered(2, :femur, :left, :head),
+      numbered(3, :femur, :unknown, :tail),
+      numbered(4, :femur, :left, :tail),
+      numbered(5, :sacrum, :midline),
     ],
     [articulated(2, 1), fit(2, 3), articulated(4, 5)],
   )
@@ -27,10 +27,10 @@ test "a clash through links names the two that really clash, and the way to each
 test "two that clash by themselves are explained as if they had no links" {
   sets = sets_of(
     [
-      fossil(1, :femur, :left),
-      Piece { ..fossil(2, :ulna, :left), maturity: :juvenile },
-      fossil(3, :femur, :left),
-      Piece { ..fossil(4, :tibia, :left), maturity: :adult },
+      numbered(1, :femur, :left),
+      Piece { ..numbered(2, :ulna, :left), maturity: :juvenile },
+      numbered(3, :femur, :left),
+      Piece { ..numbered(4, :tibia, :left), maturity: :adult },
     ],
     [articulated(1, 2), articulated(3, 4)],
   )
@@ -41,7 +41,7 @@ test "two that clash by themselves are explained as if they had no links" {
 }
 
 test "the way round a ring of links is the short one" {
-  pieces = [Bone.ulna, :tibia, :fibula, :femur, :femur].map(bone => fossil(0, bone, :left))
+  pieces = [Bone.ulna, :tibia, :fibula, :femur, :femur].map(bone => fossil(bone, :left))
   sets =
     sets_of(pieces, [articulated(1, 2), articulated(2, 3), articulated(3, 4), articulated(4, 1)])
   expect (text(1, 5, sets) else "").ends_with("femur. No. 1 lay articulated with No. 4.")

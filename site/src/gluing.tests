@@ -6,7 +6,7 @@ import ./helpers {
   text_of,
 }
 import ./rules/piece { Measurement, Piece }
-import ./rules/quarry { articulated, crate_of, fit, fossil }
+import ./rules/quarry { articulated, crate_of, fit, fossil, numbered }
 
 with test_tabs
 
@@ -18,14 +18,14 @@ fn sheet_heading(tab: BrowserTab) -> Text {
 }
 
 const hip = Piece {
-  ..fossil(1, :femur, :left, :head),
+  ..numbered(1, :femur, :left, :head),
   maturity: :adult,
   measurement: :taken(200),
   note: "HC-17",
 }
 
 const knee = Piece {
-  ..fossil(2, :femur, :unknown, :middle_and_tail),
+  ..numbered(2, :femur, :unknown, :middle_and_tail),
   measurement: :taken(185),
   note: "HC-18",
 }
@@ -43,12 +43,12 @@ test "1: two fragments become one whole bone, which outlasts a reload and a down
   file = crate_file(tab)
   answer(tab, ["New crate", "Replace"])
   choose_file(tab, file)
-  whole = Piece { ..fossil(1, :femur, :left), maturity: :adult, note: "HC-17; HC-18" }
+  whole = Piece { ..numbered(1, :femur, :left), maturity: :adult, note: "HC-17; HC-18" }
   expect saved_pieces(tab) == [whole] and saved_links(tab) == []
 }
 
 test "2: a bone that's whole again is measured by its length" {
-  tibia = Piece { ..fossil(0, :tibia, :left), measurement: :taken(600) }
+  tibia = Piece { ..fossil(:tibia, :left), measurement: :taken(600) }
   tab = open_with([hip, knee, tibia], [fit(1, 2)])
   tab.click("2. Measure pairs")
   expect text_of(tab, "#headline") == "It could be one animal"
@@ -69,8 +69,8 @@ test "3: a piece that's measured where a fragment was keeps that one's measureme
     (Measurement.impossible, "It can't be measured."),
   )
 
-  shaft = Piece { ..fossil(0, :tibia, :right, :middle), measurement: :taken(70) }
-  end = Piece { ..fossil(0, :tibia, :right, :head), measurement, note: "B4" }
+  shaft = Piece { ..fossil(:tibia, :right, :middle), measurement: :taken(70) }
+  end = Piece { ..fossil(:tibia, :right, :head), measurement, note: "B4" }
   tab = open_with([shaft, end], [fit(1, 2)])
   open_sheet(tab, 1)
   glue_to(tab, 2)
@@ -80,8 +80,8 @@ test "3: a piece that's measured where a fragment was keeps that one's measureme
 
 test "4: a glued piece takes over links, and each undo brings back its fragments" {
   pieces = [
-    fossil(1, :ulna, :left, :head), fossil(2, :ulna, :left, :middle),
-    fossil(3, :ulna, :left, :tail), fossil(4, :humerus, :left),
+    numbered(1, :ulna, :left, :head), numbered(2, :ulna, :left, :middle),
+    numbered(3, :ulna, :left, :tail), numbered(4, :humerus, :left),
   ]
 
   links = [fit(2, 1), fit(2, 3), articulated(4, 3)]
@@ -109,8 +109,8 @@ test "4: a glued piece takes over links, and each undo brings back its fragments
 test "5: two different stages give unknown, and the warning goes" {
   tab = open_with(
     [
-      Piece { ..fossil(0, :sacrum, :midline, :head_and_middle), maturity: :juvenile },
-      Piece { ..fossil(0, :sacrum, :midline, :tail), maturity: :adult },
+      Piece { ..fossil(:sacrum, :midline, :head_and_middle), maturity: :juvenile },
+      Piece { ..fossil(:sacrum, :midline, :tail), maturity: :adult },
     ],
     [fit(1, 2)],
   )
@@ -125,8 +125,8 @@ test "5: two different stages give unknown, and the warning goes" {
 test "6: a side that's only borrowed through a fit stays borrowed" {
   tab = open_with(
     [
-      fossil(0, :femur, :unknown, :head), fossil(0, :femur, :unknown, :middle),
-      fossil(0, :femur, :left, :tail), fossil(0, :femur, :left, :head),
+      fossil(:femur, :unknown, :head), fossil(:femur, :unknown, :middle),
+      fossil(:femur, :left, :tail), fossil(:femur, :left, :head),
     ],
     [fit(2, 1), fit(2, 3)],
   )
@@ -140,7 +140,7 @@ test "6: a side that's only borrowed through a fit stays borrowed" {
 }
 
 test "one undo brings back all that gluing dropped, and redo glues again" {
-  pieces = [hip, Piece { ..knee, maturity: :subadult }, fossil(3, :tibia, :left)]
+  pieces = [hip, Piece { ..knee, maturity: :subadult }, numbered(3, :tibia, :left)]
   links = [articulated(3, 2), fit(2, 1), articulated(1, 3)]
   tab = open_with(pieces, links)
   open_sheet(tab, 2)
@@ -153,7 +153,7 @@ test "one undo brings back all that gluing dropped, and redo glues again" {
 }
 
 test "two ends with no shaft aren't glued, and the page says what to do" {
-  pieces = [hip, Piece { ..knee, portion: :tail }, fossil(3, :femur, :left, :middle)]
+  pieces = [hip, Piece { ..knee, portion: :tail }, numbered(3, :femur, :left, :middle)]
   tab = open_with(pieces, [fit(1, 2)])
   open_sheet(tab, 2)
   glue_to(tab, 1)

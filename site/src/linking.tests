@@ -7,7 +7,7 @@ import ./helpers {
 import ./rules/anatomy { Bone }
 import ./rules/link { Bond }
 import ./rules/piece { Piece }
-import ./rules/quarry { articulated, fit, fossil }
+import ./rules/quarry { articulated, fit, fossil, numbered }
 
 with test_tabs
 
@@ -43,8 +43,8 @@ const one_animal = "It could be one animal"
 
 test "1: a fit outranks the sizes of two ends, with a warning while they disagree" {
   tab = open_with([
-    Piece { ..fossil(0, :femur, :left, :head), measurement: :taken(200) },
-    Piece { ..fossil(0, :femur, :left, :tail), measurement: :taken(135) },
+    Piece { ..fossil(:femur, :left, :head), measurement: :taken(200) },
+    Piece { ..fossil(:femur, :left, :tail), measurement: :taken(135) },
   ])
 
   expect headline(tab) == "At least 2 animals"
@@ -62,9 +62,9 @@ test "1: a fit outranks the sizes of two ends, with a warning while they disagre
 
 test "2: a fit passes on a side, and articulation doesn't" {
   tab = open_with([
-    fossil(0, :tibia, :left, :head),
-    fossil(0, :tibia, :unknown, :middle_and_tail),
-    fossil(0, :tibia, :left, :tail),
+    fossil(:tibia, :left, :head),
+    fossil(:tibia, :unknown, :middle_and_tail),
+    fossil(:tibia, :left, :tail),
   ])
 
   expect headline(tab) == one_animal
@@ -86,7 +86,7 @@ test "2: a fit passes on a side, and articulation doesn't" {
 
 test "3: three articulated pairs that each repeat a bone of the others are three animals" {
   bones = [Bone.femur, :femur, :tibia, :tibia, :fibula, :fibula]
-  tab = open_with(bones.map(bone => fossil(0, bone, :left)))
+  tab = open_with(bones.map(bone => fossil(bone, :left)))
   expect headline(tab) == "At least 2 animals" and tab.is_visible("Measure 6 doubtful pieces")
   for (first, second) in [(1, 3), (2, 5), (4, 6)] { make_link(tab, first, :articulated, second) }
   expect headline(tab) == "At least 3 animals"
@@ -109,9 +109,7 @@ test "3: three articulated pairs that each repeat a bone of the others are three
 }
 
 test "4: no link or correction can put two left femurs in one set" {
-  tab = open_with([
-    fossil(0, :femur, :left), fossil(0, :femur, :left), fossil(0, :sacrum, :midline),
-  ])
+  tab = open_with([fossil(:femur, :left), fossil(:femur, :left), fossil(:sacrum, :midline)])
 
   why = "Links would put No. 1 and No. 2 in one animal, which would then have the same part of one femur twice."
   make_link(tab, 1, :articulated, 3)
@@ -124,7 +122,7 @@ test "4: no link or correction can put two left femurs in one set" {
 }
 
 test "5: a set can have two tibias of unknown side, but not three" {
-  tab = open_with(List.filled(3, fossil(0, :tibia, :unknown)))
+  tab = open_with(List.filled(3, fossil(:tibia, :unknown)))
   make_link(tab, 1, :articulated, 2)
   expect place_of(tab, 1) == (0, "left") and place_of(tab, 2) == (0, "right")
   expect try_link(tab, 2, :articulated, 3).contains("put No. 1, No. 2 and No. 3 in one animal")
@@ -133,9 +131,9 @@ test "5: a set can have two tibias of unknown side, but not three" {
 
 test "5: fits can't lead from a left to a right" {
   tab = open_with([
-    fossil(0, :ulna, :left, :head),
-    fossil(0, :ulna, :unknown, :middle),
-    fossil(0, :ulna, :right, :tail),
+    fossil(:ulna, :left, :head),
+    fossil(:ulna, :unknown, :middle),
+    fossil(:ulna, :right, :tail),
   ])
 
   make_link(tab, 1, :fit, 2)
@@ -146,10 +144,10 @@ test "5: fits can't lead from a left to a right" {
 
 test "6: a mended bone of unknown side may fit neither side, and still prove nothing" {
   tab = open_with([
-    fossil(0, :femur, :unknown, :head),
-    fossil(0, :femur, :unknown, :middle_and_tail),
-    fossil(0, :femur, :left, :head),
-    fossil(0, :femur, :right, :tail),
+    fossil(:femur, :unknown, :head),
+    fossil(:femur, :unknown, :middle_and_tail),
+    fossil(:femur, :left, :head),
+    fossil(:femur, :right, :tail),
   ])
 
   expect headline(tab) == one_animal
@@ -161,9 +159,9 @@ test "6: a mended bone of unknown side may fit neither side, and still prove not
 
 test "7: a set whose maturities are left out still has its size" {
   tab = open_with([
-    Piece { ..fossil(0, :femur, :left), maturity: :juvenile, measurement: :taken(850) },
-    Piece { ..fossil(0, :tibia, :left), maturity: :adult },
-    Piece { ..fossil(0, :sacrum, :midline), maturity: :old_adult },
+    Piece { ..fossil(:femur, :left), maturity: :juvenile, measurement: :taken(850) },
+    Piece { ..fossil(:tibia, :left), maturity: :adult },
+    Piece { ..fossil(:sacrum, :midline), maturity: :old_adult },
   ])
 
   expect headline(tab) == "At least 2 animals"
@@ -177,9 +175,9 @@ test "7: a set whose maturities are left out still has its size" {
 
 test "8: a link takes away a piece's room, and is kept, removed and brought back with it" {
   tab = open_with([
-    Piece { ..fossil(0, :femur, :left), measurement: :taken(850) },
-    Piece { ..fossil(0, :femur, :left), measurement: :taken(500) },
-    fossil(0, :tibia, :left),
+    Piece { ..fossil(:femur, :left), measurement: :taken(850) },
+    Piece { ..fossil(:femur, :left), measurement: :taken(500) },
+    fossil(:tibia, :left),
   ])
 
   expect written_report(tab).contains("No. 3, left tibia. There's room for it in Animal B.")
@@ -200,7 +198,7 @@ test "8: a link takes away a piece's room, and is kept, removed and brought back
 
   open_sheet(tab, 3)
   answer(tab, ["Remove", "Humerus", "Left", "Whole", "Can't tell"])
-  expect saved_pieces(tab)[2] == fossil(3, :humerus, :left) and saved_links(tab) == []
+  expect saved_pieces(tab)[2] == numbered(3, :humerus, :left) and saved_links(tab) == []
   answer(tab, ["Undo", "Undo"])
   expect text_of(tab, ".animal-1 .set li") == "2 left femur | 3 left tibia"
 }

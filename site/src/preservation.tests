@@ -10,7 +10,7 @@ import ./rules/quarry { fossil }
 with test_tabs
 
 fn left(bone: Bone, portion: Portion, millimeters: Millimeters) -> Piece {
-  Piece { ..fossil(0, bone, :left, portion), measurement: :taken(millimeters) }
+  Piece { ..fossil(bone, :left, portion), measurement: :taken(millimeters) }
 }
 
 fn open_as(preservation: Str, pieces: [Piece]) -> BrowserTab {
@@ -103,7 +103,7 @@ test "the calipers and the comparison use the chosen preservation" {
     ),
   )
 
-  tab = open_as(preservation, [left(:femur, :head, 200), fossil(0, :femur, :left, :tail)])
+  tab = open_as(preservation, [left(:femur, :head, 200), fossil(:femur, :left, :tail)])
   tab.click("Measure 1 doubtful piece")
   tab.type("Width of the knee end, No. 2", "{millimeters}")
   expect text_of(tab, ".known") == "Width of the hip end: 200 mm. Suits an animal of {hip}."
@@ -114,7 +114,7 @@ test "the calipers and the comparison use the chosen preservation" {
 
 test "the pair that's asked about next follows the skeletons of the chosen preservation" {
   // The femur and the left tibia are from animals of 8.5 and 7.56 m.
-  tab = open_with([left(:femur, :whole, 850), left(:tibia, :whole, 640), fossil(0, :tibia, :right)])
+  tab = open_with([left(:femur, :whole, 850), left(:tibia, :whole, 640), fossil(:tibia, :right)])
   tab.click("Measure 1 doubtful piece")
   expect text_of(tab, ".specimen .piece") == "2 left tibia | 3 right tibia"
 

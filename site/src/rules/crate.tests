@@ -1,15 +1,15 @@
-import ./quarry { articulated, crate_of, fit, fossil }
+import ./quarry { articulated, crate_of, fit, fossil, numbered }
 
 fn two_femurs() -> Crate {
   var crate = Crate("Test")
-  for _ in 0..2 { _ = crate.add(fossil(0, :femur, :left)) }
+  for _ in 0..2 { _ = crate.add(fossil(:femur, :left)) }
   crate
 }
 
 test "a piece keeps its number when an earlier one is removed" {
   var crate = two_femurs()
   crate.remove(1)
-  expect crate.add(fossil(0, :ulna, :left)) == 3
+  expect crate.add(fossil(:ulna, :left)) == 3
   crate.measure(2, :taken(800))
   crate.measure(1, :taken(500))
   expect crate.pieces.map(it => (it.number, it.measurement)) == [(2, :taken(800)), (3, :not_yet)]
@@ -17,13 +17,13 @@ test "a piece keeps its number when an earlier one is removed" {
 
 test "a full crate takes no more" {
   var crate = Crate()
-  for number in 1..=200 { expect crate.add(fossil(0, :femur, :left)) == number }
-  expect crate.add(fossil(0, :femur, :left)) is none
+  for number in 1..=200 { expect crate.add(fossil(:femur, :left)) == number }
+  expect crate.add(fossil(:femur, :left)) is none
 }
 
 test "a saved crate with too many pieces is refused" {
   var crate = Crate()
-  for _ in 0..200 { _ = crate.add(fossil(0, :femur, :left)) }
+  for _ in 0..200 { _ = crate.add(fossil(:femur, :left)) }
   saved = json.encode(crate)
   extra = `"pieces":[{"number":999,"bone":"ulna","side":"left","portion":"whole"},`
   expect json.try_decode<Crate>(saved) == crate
@@ -45,7 +45,7 @@ test "a saved crate reads back, unless it breaks a rule" {
 
 fn linked_leg() -> Crate {
   crate_of(
-    [fossil(0, :femur, :left, :head), fossil(0, :femur, :unknown, :tail), fossil(0, :tibia, :left)],
+    [fossil(:femur, :left, :head), fossil(:femur, :unknown, :tail), fossil(:tibia, :left)],
     [fit(1, 2), articulated(2, 3)],
   )
 }
@@ -53,8 +53,8 @@ fn linked_leg() -> Crate {
 test "a link or a correction that's refused changes nothing" {
   var crate = linked_leg()
   expect crate.link(each(fit(1, 3), articulated(2, 1), articulated(1, 4))) is not none
-  expect crate.correct(fossil(2, :femur, :right, :tail)) is some(:opposite_sides(_, _))
-  expect crate.correct(fossil(3, :femur, :left)) is some(:crowded(_))
+  expect crate.correct(numbered(2, :femur, :right, :tail)) is some(:opposite_sides(_, _))
+  expect crate.correct(numbered(3, :femur, :left)) is some(:crowded(_))
   expect crate == linked_leg()
 }
 
@@ -71,7 +71,7 @@ test "size and maturity never cause a refusal" {
 test "removing a piece removes its links, and the next piece with its number has none" {
   var crate = linked_leg()
   crate.remove(3)
-  expect crate.add(fossil(0, :humerus, :left)) == 3
+  expect crate.add(fossil(:humerus, :left)) == 3
   expect crate.links == [fit(1, 2)]
 }
 

@@ -1,7 +1,7 @@
 import ./grouping { groupings }
 import ./link { Link }
 import ./model
-import ./quarry { articulated, fit, fossil, jumble, linked_jumble, sets_of }
+import ./quarry { articulated, fit, jumble, linked_jumble, numbered, sets_of }
 
 fn asked(pieces: [Piece], links: [Link] = []) -> (Int, Int, Kinship)? {
   sets = sets_of(pieces, links)
@@ -11,10 +11,10 @@ fn asked(pieces: [Piece], links: [Link] = []) -> (Int, Int, Kinship)? {
 
 test "ends of one bone are asked about first, and then a left and a right" {
   pieces = [
-    fossil(1, :ulna, :left),
-    fossil(2, :femur, :left, :head),
-    fossil(3, :femur, :right),
-    fossil(4, :femur, :left, :tail),
+    numbered(1, :ulna, :left),
+    numbered(2, :femur, :left, :head),
+    numbered(3, :femur, :right),
+    numbered(4, :femur, :left, :tail),
   ]
 
   expect asked(pieces) == (2, 4, :one_bone)
@@ -24,15 +24,16 @@ test "ends of one bone are asked about first, and then a left and a right" {
 }
 
 test "nobody is asked to measure a pair that's settled, or that can't be" {
-  femur = fossil(1, :femur, :left)
-  expect asked([femur, fossil(2, :femur, :left)]) is none
-  expect asked([femur, Piece { ..fossil(2, :ulna, :left), measurement: :impossible }]) is none
+  femur = numbered(1, :femur, :left)
+  expect asked([femur, numbered(2, :femur, :left)]) is none
+  expect asked([femur, Piece { ..numbered(2, :ulna, :left), measurement: :impossible }]) is none
 }
 
 test "of pairs that are alike, one that needs a single length is asked about first" {
-  femur = Piece { ..fossil(3, :femur, :left), measurement: :taken(850) }
-  expect asked([fossil(1, :ulna, :left), fossil(2, :tibia, :left), femur]) == (1, 3, :one_skeleton)
-  expect asked([fossil(1, :ulna, :left, :head), fossil(2, :tibia, :left), femur])
+  femur = Piece { ..numbered(3, :femur, :left), measurement: :taken(850) }
+  expect asked([numbered(1, :ulna, :left), numbered(2, :tibia, :left), femur])
+    == (1, 3, :one_skeleton)
+  expect asked([numbered(1, :ulna, :left, :head), numbered(2, :tibia, :left), femur])
     == (2, 3, :one_skeleton)
 }
 
@@ -42,17 +43,17 @@ test "there's a question whenever a piece is counted as waiting" (seed: u64) {
 }
 
 test "nobody is asked about a pair in one set, or a pair whose sets clash" {
-  pieces = [fossil(1, :femur, :left), fossil(2, :tibia, :left), fossil(3, :femur, :left)]
+  pieces = [numbered(1, :femur, :left), numbered(2, :tibia, :left), numbered(3, :femur, :left)]
   expect asked(pieces) == (1, 2, :one_skeleton)
   expect asked(pieces, [articulated(1, 2)]) is none
 }
 
 test "nobody is asked about a set whose sizes are left out" {
   pieces = [
-    Piece { ..fossil(1, :femur, :left), measurement: :taken(850) },
-    Piece { ..fossil(2, :tibia, :left), measurement: :taken(300) },
-    fossil(3, :fibula, :left),
-    fossil(4, :ulna, :left),
+    Piece { ..numbered(1, :femur, :left), measurement: :taken(850) },
+    Piece { ..numbered(2, :tibia, :left), measurement: :taken(300) },
+    numbered(3, :fibula, :left),
+    numbered(4, :ulna, :left),
   ]
 
   expect asked(pieces, [articulated(1, 3)]) == (1, 4, :one_skeleton)
@@ -61,8 +62,8 @@ test "nobody is asked about a set whose sizes are left out" {
 
 test "an end isn't offered as part of a bone that already has that end" {
   pieces = [
-    fossil(1, :femur, :left, :head), fossil(2, :femur, :left, :tail),
-    fossil(3, :femur, :unknown, :tail),
+    numbered(1, :femur, :left, :head), numbered(2, :femur, :left, :tail),
+    numbered(3, :femur, :unknown, :tail),
   ]
   expect asked(pieces, [each(fit(1, 2), articulated(1, 2))]) == (1, 3, :left_and_right)
 }

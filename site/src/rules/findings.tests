@@ -8,7 +8,7 @@ import ./model
 import ./piece { Piece }
 import ./practice { Practice, reading }
 import ./proportions { Allowance }
-import ./quarry { articulated, crate_of, dig, fossil, jumble, legs, linked_dig, linked_jumble }
+import ./quarry { articulated, crate_of, dig, jumble, legs, linked_dig, linked_jumble, numbered }
 
 fn measured(crate: Crate) -> Crate {
   var result = copy crate
@@ -147,7 +147,7 @@ test "a file with nearly the most links that a crate can have is read and groupe
       for portion in [Portion.head, :middle, :tail] {
         for side in if bone.is_paired { [Side.unknown, :unknown][..] } else { [Side.midline][..] } {
           number = pieces.size + 1
-          pieces.push(fossil(number, bone, side, portion))
+          pieces.push(numbered(number, bone, side, portion))
           for earlier in first..number { links.push(articulated(earlier, number)) }
         }
       }

@@ -4,11 +4,11 @@ import ./findings { examine }
 import ./link { fits }
 import ./model
 import ./practice { Practice, has_own_work }
-import ./quarry { articulated, crate_of, fit, fossil, linked_dig, random_links }
+import ./quarry { articulated, crate_of, fit, fossil, linked_dig, numbered, random_links }
 
 const broken_ulna = [
-  fossil(0, :ulna, :left, :head), fossil(0, :ulna, :unknown, :middle),
-  fossil(0, :ulna, :unknown, :tail), fossil(0, :humerus, :left),
+  fossil(:ulna, :left, :head), fossil(:ulna, :unknown, :middle),
+  fossil(:ulna, :unknown, :tail), fossil(:humerus, :left),
 ]
 
 test "only a fit can be glued" {
@@ -23,7 +23,7 @@ test "two ends aren't glued until one of them has the middle" {
   var crate = copy before
   expect crate.glue(3, 1) == :gap(before.pieces[0], before.pieces[2]) and crate == before
   expect crate.glue(2, 3) is none and crate.glue(1, 2) is none
-  expect crate.pieces == [fossil(1, :ulna, :left), fossil(4, :humerus, :left)]
+  expect crate.pieces == [numbered(1, :ulna, :left), numbered(4, :humerus, :left)]
 }
 
 test "two links to one piece become one, which is a fit if either was" {
@@ -43,7 +43,7 @@ test "the lower number is kept even if a file lists it second" {
   saved = json.encode(crate_of(broken_ulna[..2], [fit(1, 2)]))
   var crate =
     json.decode<Crate>(saved.replace(`"number":1`, `"number":7`).replace(`"first":1`, `"first":7`))
-  expect crate.glue(7, 2) is none and crate.pieces == [fossil(2, :ulna, :left, :head_and_middle)]
+  expect crate.glue(7, 2) is none and crate.pieces == [numbered(2, :ulna, :left, :head_and_middle)]
 }
 
 test "gluing practice bones is one's own work, though it leaves no link" {
@@ -74,7 +74,7 @@ test "any two fragments are glued as the slow model glues them" (a: Piece, b: Pi
 test "a glued piece takes over the links that the slow model gives it, and nothing else changes" (
   seed: u64,
 ) {
-  var before = crate_of(broken_ulna + broken_ulna[1..3] + [fossil(0, :sacrum, :midline)])
+  var before = crate_of(broken_ulna + broken_ulna[1..3] + [fossil(:sacrum, :midline)])
   for link in random_links(seed, before.pieces, 30) { _ = before.link(link) }
   for link in fits(before.links) {
     var crate = copy before

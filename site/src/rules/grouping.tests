@@ -2,7 +2,7 @@ import ./anatomy { Bone, Portion }
 import ./link { Link }
 import ./model
 import ./piece { Piece }
-import ./quarry { alone, articulated, dig, fit, fossil, jumble, linked_jumble, sets_of }
+import ./quarry { alone, articulated, dig, fit, fossil, jumble, linked_jumble, numbered, sets_of }
 import ./witnesses { Witnesses }
 
 fn found(pieces: [Piece], allowance: Allowance = :usual, links: [Link] = []) -> List<Grouping> {
@@ -18,10 +18,10 @@ expect found([]).map(numbers) == [[]]
 
 test "the parts of one bone go in one animal" {
   pieces = [
-    fossil(1, :femur, :unknown, :head),
-    fossil(2, :femur, :right, :tail),
-    fossil(3, :femur, :unknown, :middle),
-    fossil(4, :femur, :left),
+    numbered(1, :femur, :unknown, :head),
+    numbered(2, :femur, :right, :tail),
+    numbered(3, :femur, :unknown, :middle),
+    numbered(4, :femur, :left),
   ]
 
   expect found(pieces).map(numbers) == [[[1, 2, 3, 4]]]
@@ -30,9 +30,9 @@ test "the parts of one bone go in one animal" {
 
 test "a loose end goes with the bone that it could complete" {
   pieces = [
-    Piece { ..fossil(1, :ulna, :left), maturity: :juvenile },
-    Piece { ..fossil(2, :femur, :right, :head), maturity: :adult },
-    fossil(3, :femur, :unknown, :tail),
+    Piece { ..numbered(1, :ulna, :left), maturity: :juvenile },
+    Piece { ..numbered(2, :femur, :right, :head), maturity: :adult },
+    numbered(3, :femur, :unknown, :tail),
   ]
 
   expect numbers(found(pieces)[0]) == [[1], [2, 3]]
@@ -40,12 +40,12 @@ test "a loose end goes with the bone that it could complete" {
 }
 
 test "a piece that suits either animal is shown in each" {
-  pieces = [fossil(1, :femur, :left), fossil(2, :femur, :left), fossil(3, :ulna, :left)]
+  pieces = [numbered(1, :femur, :left), numbered(2, :femur, :left), numbered(3, :ulna, :left)]
   expect found(pieces).map(numbers) == [[[1, 3], [2]], [[1], [2, 3]]]
 }
 
 test "three femurs of unknown side take two animals, though no two of them clash" {
-  pieces = List.filled_by(3, number => fossil(number, :femur, :unknown))
+  pieces = List.filled(3, fossil(:femur, :unknown))
   expect Witnesses.find(sets_of(pieces)).minimum() == 1
   expect found(pieces).all(grouping => grouping.animals.size == 2)
 }
@@ -106,8 +106,8 @@ test "when the first search gives up and a variation doesn't, only tight groupin
 }
 
 test "six groupings are offered when there are plenty" {
-  pieces = List.filled_by(3, number => fossil(number, :sacrum, :midline))
-    + List.filled_by(4, index => fossil(3 + index, Bone.all[3 + index], :left))
+  pieces = List.filled(3, fossil(:sacrum, :midline))
+    + List.filled_by(4, index => fossil(Bone.all[3 + index], :left))
   expect found(pieces).size == 6
 }
 
@@ -118,16 +118,16 @@ test "a large crate is grouped with no piece lost" {
 }
 
 test "a full crate of unknown sides is grouped in time" {
-  pieces = List.filled_by(200, number => fossil(number, :femur, :unknown, :head))
+  pieces = List.filled(200, fossil(:femur, :unknown, :head))
   expect found(pieces)[0].animals.size == 100
 }
 
 test "pieces that fit need one side for both, which can take another animal" {
   pieces = [
-    fossil(1, :femur, :unknown, :head),
-    fossil(2, :femur, :unknown, :middle_and_tail),
-    fossil(3, :femur, :left, :head),
-    fossil(4, :femur, :right, :tail),
+    numbered(1, :femur, :unknown, :head),
+    numbered(2, :femur, :unknown, :middle_and_tail),
+    numbered(3, :femur, :left, :head),
+    numbered(4, :femur, :right, :tail),
   ]
 
   expect found(pieces).map(numbers) == [[[1, 2, 3, 4]]]
@@ -137,14 +137,12 @@ test "pieces that fit need one side for both, which can take another animal" {
 test "a set that nearly fits each of many animals gets its own" {
   var pieces = List<Piece>(), links = List<Link>()
   for _ in 0..40 {
-    pieces.extend([fossil(0, :femur, :left, :head), fossil(0, :femur, :left, :tail)])
+    pieces.extend([fossil(:femur, :left, :head), fossil(:femur, :left, :tail)])
     links.push(fit(pieces.size - 1, pieces.size))
   }
 
   // Each of these two has room on the right of any of those, but they need a side each.
-  pieces.append(
-    [Portion.head_and_middle, :middle_and_tail].map(it => fossil(0, :femur, :unknown, it))
-  )
+  pieces.append([Portion.head_and_middle, :middle_and_tail].map(it => fossil(:femur, :unknown, it)))
   links.push(articulated(81, 82))
   expect found(pieces, links: links).all(grouping => grouping.animals.size == 41)
 }
@@ -168,7 +166,8 @@ test "without the search, animals are put together until the model finds no two 
 }
 
 test "only the groupings with the fewest animals are offered, each once" {
-  sets = sets_of([fossil(1, :femur, :left), fossil(2, :femur, :left), fossil(3, :ulna, :left)])
+  sets =
+    sets_of([numbered(1, :femur, :left), numbered(2, :femur, :left), numbered(3, :ulna, :left)])
   [one, other] = groupings(sets, 2) else panic("the ulna suits either femur")
   loose = assemble(sets, apart(sets)) else panic("a set alone makes an animal")
   expect smallest([loose, one, loose, other, one]).map(numbers) == [[[1, 3], [2]], [[1], [2, 3]]]

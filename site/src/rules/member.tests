@@ -1,6 +1,6 @@
-import ./quarry { articulated, fit, fossil }
+import ./quarry { articulated, fit, numbered }
 
-const femurs = List.filled_by(5, at => fossil(10 + at, :femur, :unknown))
+const femurs = List.filled_by(5, at => numbered(10 + at, :femur, :unknown))
 
 test "a set is all that's connected, and an element is what's connected by fits" {
   members = as_entered(femurs, [fit(14, 13), articulated(11, 13), fit(12, 11)])

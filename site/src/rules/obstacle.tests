@@ -1,10 +1,10 @@
 import ./model
-import ./quarry { articulated, fit, fossil, jumble, random_links }
+import ./quarry { articulated, fit, jumble, numbered, random_links }
 
-const hip = fossil(1, :femur, :left, :head)
+const hip = numbered(1, :femur, :left, :head)
 
 test "a fit needs the same bone, no third in common, and sides that could be the same" {
-  knee = fossil(2, :femur, :unknown, :tail)
+  knee = numbered(2, :femur, :unknown, :tail)
   expect find([hip, knee], [fit(2, 1)]) is none
   shin = Piece { ..knee, bone: :tibia }
   expect find([hip, shin], [fit(1, 2)]) == :different_bones(hip, shin)
@@ -16,22 +16,22 @@ test "a fit needs the same bone, no third in common, and sides that could be the
 }
 
 test "that holds through a piece in between" {
-  shaft = fossil(2, :femur, :unknown, :middle)
+  shaft = numbered(2, :femur, :unknown, :middle)
   links = [fit(1, 2), fit(2, 3)]
-  knee = fossil(3, :femur, :right, :tail)
+  knee = numbered(3, :femur, :right, :tail)
   expect find([hip, shaft, knee], links) == :opposite_sides(hip, knee)
-  twin = fossil(3, :femur, :unknown, :head)
+  twin = numbered(3, :femur, :unknown, :head)
   expect find([hip, shaft, twin], links) == :shared_third(hip, twin)
 }
 
 test "a crowded set names just the pieces that are in the way" {
   pieces = [
     hip,
-    fossil(2, :sacrum, :midline),
-    fossil(3, :femur, :unknown, :tail),
-    fossil(4, :femur, :right, :head),
-    fossil(5, :femur, :left, :tail),
-    fossil(6, :femur, :left, :tail),
+    numbered(2, :sacrum, :midline),
+    numbered(3, :femur, :unknown, :tail),
+    numbered(4, :femur, :right, :head),
+    numbered(5, :femur, :left, :tail),
+    numbered(6, :femur, :left, :tail),
   ]
 
   links = [articulated(1, 2), articulated(2, 4), articulated(2, 6)]
@@ -40,7 +40,7 @@ test "a crowded set names just the pieces that are in the way" {
 }
 
 test "a link needs both its pieces, and a pair has only one" {
-  pieces = [hip, fossil(2, :femur, :left, :tail)]
+  pieces = [hip, numbered(2, :femur, :left, :tail)]
   expect find(pieces, [each(fit(1, 3), articulated(3, 1))]) == :missing_piece
   expect find(pieces, [fit(1, 2), each(fit(1, 2), articulated(2, 1))]) == :linked_twice
 }

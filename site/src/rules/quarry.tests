@@ -8,7 +8,13 @@ import ./piece { Piece }
 import ./proportions { Allowance, Millimeters }
 import ./sets { Sets }
 
-pub fn fossil(number: Int, bone: Bone, side: Side, portion: Portion = :whole) -> Piece {
+// A piece that has no number yet. A crate gives it one.
+pub fn fossil(bone: Bone, side: Side, portion: Portion = :whole) -> Piece {
+  Piece { number: 0, bone, side, portion }
+}
+
+// The same, for a test that goes by the piece's number.
+pub fn numbered(number: Int, bone: Bone, side: Side, portion: Portion = :whole) -> Piece {
   Piece { number, bone, side, portion }
 }
 
@@ -48,7 +54,7 @@ pub fn jumble(
   for number in 1..=count {
     bone = bones[rng.below(bones.size)]
     side = if bone.is_paired { [Side.left, :right, :unknown][rng.below(3)] } else { Side.midline }
-    var made = fossil(number, bone, side, Portion.all[rng.below(Portion.all.size)])
+    var made = numbered(number, bone, side, Portion.all[rng.below(Portion.all.size)])
     if rng.below(2) == 0 { made.maturity = Maturity.all[rng.below(Maturity.all.size)] }
     if rng.below(2) == 0 {
       usual = proportions.reference(bone, made.dimension())
@@ -136,7 +142,7 @@ fn broken_skeleton(animal: Size, edit rng: random.Rng) -> List<Find> {
   for bone in Bone.all {
     for side in [Side.left, :right, :midline].filter(it => bone.can_be(it)) {
       for portion in ways_to_break[rng.below(ways_to_break.size)] {
-        var made = fossil(0, bone, side, portion)
+        var made = fossil(bone, side, portion)
         if bone.is_paired and rng.below(4) == 0 { made.side = :unknown }
         if rng.below(3) > 0 { made.maturity = Maturity.all[stage + rng.below(2)] }
         if rng.below(3) > 0 {
@@ -166,7 +172,7 @@ pub fn legs(count: Size) -> Crate {
   for at in 0..count * 3 {
     bone = [Bone.femur, :tibia, :fibula][at % 3]
     for part, portion in leg_forms[at % 5] {
-      pieces.push(fossil(0, bone, :unknown, portion))
+      pieces.push(fossil(bone, :unknown, portion))
       if part > 0 {
         links.push(fit(pieces.size - 1, pieces.size))
       } else if bone != :femur {

@@ -1,13 +1,13 @@
 import ./model
-import ./quarry { articulated, fit, fossil, linked_jumble, sets_of }
+import ./quarry { articulated, fit, linked_jumble, numbered, sets_of }
 
 test "a fit passes a side on, through any pieces between, and articulation doesn't" {
   pieces = [
-    fossil(1, :femur, :unknown, :head),
-    fossil(2, :femur, :unknown, :middle),
-    fossil(3, :femur, :right, :tail),
-    fossil(4, :femur, :unknown),
-    fossil(5, :femur, :right, :head),
+    numbered(1, :femur, :unknown, :head),
+    numbered(2, :femur, :unknown, :middle),
+    numbered(3, :femur, :right, :tail),
+    numbered(4, :femur, :unknown),
+    numbered(5, :femur, :right, :head),
   ]
 
   sets = sets_of(pieces, [fit(1, 2), fit(2, 3), articulated(3, 4)])
@@ -17,9 +17,9 @@ test "a fit passes a side on, through any pieces between, and articulation doesn
 }
 
 test "a set's sizes and its maturities are left out separately" {
-  femur = Piece { ..fossil(1, :femur, :left), maturity: :juvenile, measurement: :taken(850) }
-  tibia = Piece { ..fossil(2, :tibia, :left), maturity: :adult }
-  sacrum = Piece { ..fossil(3, :sacrum, :midline), maturity: :old_adult }
+  femur = Piece { ..numbered(1, :femur, :left), maturity: :juvenile, measurement: :taken(850) }
+  tibia = Piece { ..numbered(2, :tibia, :left), maturity: :adult }
+  sacrum = Piece { ..numbered(3, :sacrum, :midline), maturity: :old_adult }
   aged = sets_of([femur, tibia, sacrum], [articulated(1, 2)])
   expect aged.disagreements
     == [Disagreement { set: 0, aspect: :maturity, first: femur, second: tibia }]

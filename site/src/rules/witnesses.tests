@@ -3,28 +3,29 @@ import ./grouping
 import ./link { Link }
 import ./piece { Piece }
 import ./proportions { Allowance }
-import ./quarry { articulated, dig, fit, fossil, jumble, sets_of }
+import ./quarry { articulated, dig, fit, fossil, jumble, numbered, sets_of }
 
 fn numbers(pieces: [Piece], links: [Link] = []) -> List<Int> {
   Witnesses.find(sets_of(pieces, links)).members.map(witness => witness.piece.number)
 }
 
 expect numbers([]) == []
-expect numbers([fossil(1, :femur, :left, :head), fossil(2, :femur, :left, :tail)]).size == 1
+expect numbers([numbered(1, :femur, :left, :head), numbered(2, :femur, :left, :tail)]).size == 1
 
 test "a whole femur and two ends are two animals, and not three" {
   pieces = [
-    fossil(1, :femur, :left, :head), fossil(2, :femur, :left), fossil(3, :femur, :left, :tail),
+    numbered(1, :femur, :left, :head), numbered(2, :femur, :left),
+    numbered(3, :femur, :left, :tail),
   ]
   expect numbers(pieces).size == 2 and numbers(pieces).has(2)
 }
 
 test "different kinds of evidence add up" {
   pieces = [
-    Piece { ..fossil(1, :femur, :left), maturity: :adult },
-    fossil(2, :tibia, :left),
-    Piece { ..fossil(3, :femur, :left), maturity: :adult },
-    Piece { ..fossil(4, :ulna, :right), maturity: :juvenile },
+    Piece { ..numbered(1, :femur, :left), maturity: :adult },
+    numbered(2, :tibia, :left),
+    Piece { ..numbered(3, :femur, :left), maturity: :adult },
+    Piece { ..numbered(4, :ulna, :right), maturity: :juvenile },
   ]
 
   expect numbers(pieces) == [1, 3, 4]
@@ -60,17 +61,17 @@ test "a hard full crate gets its highest minimum" {
 }
 
 test "forty-six left femurs in a full crate are found" {
-  femurs = List.filled_by(46, index => fossil(1000 + index, :femur, :left))
+  femurs = List.filled(46, fossil(:femur, :left))
   others = jumble(7, 150, Bone.all.filter(bone => bone != :femur))
   expect numbers(others + femurs).size == 46
 }
 
 test "a set is stood for by the piece that really clashes" {
   pieces = [
-    fossil(1, :tibia, :left, :head),
-    fossil(2, :tibia, :unknown, :middle_and_tail),
-    fossil(3, :sacrum, :midline),
-    fossil(4, :tibia, :left, :tail),
+    numbered(1, :tibia, :left, :head),
+    numbered(2, :tibia, :unknown, :middle_and_tail),
+    numbered(3, :sacrum, :midline),
+    numbered(4, :tibia, :left, :tail),
   ]
 
   expect numbers(pieces, [fit(1, 2), articulated(3, 4)]) == [2, 4]

@@ -2,14 +2,14 @@ import test_tabs { BrowserTab, css, open_tab }
 import ../helpers { answer, listed_under, open_sheet, open_with, saved_pieces, text_of }
 import ../rules/anatomy { Side }
 import ../rules/piece { Piece }
-import ../rules/quarry { fit, fossil }
+import ../rules/quarry { fit, fossil, numbered }
 
 with test_tabs
 
 fn open_correction() -> BrowserTab {
   tab = open_with([
-    fossil(0, :femur, :left),
-    Piece { ..fossil(0, :femur, :left, :head), measurement: :taken(200) },
+    fossil(:femur, :left),
+    Piece { ..fossil(:femur, :left, :head), measurement: :taken(200) },
   ])
 
   open_sheet(tab, 2)
@@ -39,7 +39,7 @@ test "a correction that touches nothing saves the piece as it was" {
   )
 
   piece = Piece {
-    ..fossil(1, :ulna, side, :middle),
+    ..numbered(1, :ulna, side, :middle),
     maturity: :subadult,
     measurement: :taken(30),
     note: "HC-7",
@@ -62,8 +62,8 @@ test "a measurement that's typed for another bone is saved for that bone alone" 
   tab.type("Width of the hip end, No. 2", "190")
   tab.click("Save")
   expect saved_pieces(tab) == [
-    fossil(1, :femur, :left),
-    Piece { ..fossil(2, :ischium, :left, :head), measurement: :taken(190) },
+    numbered(1, :femur, :left),
+    Piece { ..numbered(2, :ischium, :left, :head), measurement: :taken(190) },
   ]
 }
 
@@ -123,7 +123,7 @@ test "a correction that would break a link is refused whole, and can be mended" 
     ("Bone", "Femur", "Ulna", "they're from the femur and the ulna"),
   )
 
-  pieces = [fossil(1, :femur, :left, :head), fossil(2, :femur, :unknown, :tail)]
+  pieces = [numbered(1, :femur, :left, :head), numbered(2, :femur, :unknown, :tail)]
   tab = open_with(pieces, [fit(1, 2)])
   open_sheet(tab, 2)
   tab.click("Correct or measure")

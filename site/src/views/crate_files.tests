@@ -10,8 +10,8 @@ with test_tabs
 
 fn open_two_animals() -> BrowserTab {
   open_with([
-    Piece { ..fossil(0, :femur, :left), measurement: :taken(850), note: "HC-1" },
-    Piece { ..fossil(0, :femur, :left, :head), maturity: :juvenile },
+    Piece { ..fossil(:femur, :left), measurement: :taken(850), note: "HC-1" },
+    Piece { ..fossil(:femur, :left, :head), maturity: :juvenile },
   ])
 }
 
@@ -57,13 +57,13 @@ test "the report has the verdict, the evidence and the grouping" {
 test "the report gives each piece's links, and the other animals that have room for its set" {
   tab = open_with(
     [
-      fossil(0, :sacrum, :midline),
-      fossil(0, :sacrum, :midline),
-      fossil(0, :sacrum, :midline),
-      fossil(0, :ulna, :left, :head),
-      fossil(0, :ulna, :unknown, :tail),
-      fossil(0, :ulna, :left, :tail),
-      fossil(0, :tibia, :left),
+      fossil(:sacrum, :midline),
+      fossil(:sacrum, :midline),
+      fossil(:sacrum, :midline),
+      fossil(:ulna, :left, :head),
+      fossil(:ulna, :unknown, :tail),
+      fossil(:ulna, :left, :tail),
+      fossil(:tibia, :left),
     ],
     [fit(4, 5), articulated(1, 6)],
   )
@@ -83,9 +83,9 @@ test "the report gives each piece's links, and the other animals that have room 
 
 test "the report mentions room only where there is some" {
   tab = open_with([
-    Piece { ..fossil(0, :femur, :left), measurement: :taken(850) },
-    Piece { ..fossil(0, :femur, :left), measurement: :taken(500) },
-    fossil(0, :tibia, :left),
+    Piece { ..fossil(:femur, :left), measurement: :taken(850) },
+    Piece { ..fossil(:femur, :left), measurement: :taken(500) },
+    fossil(:tibia, :left),
   ])
 
   lines = written_report(tab).lines().filter(line => line.contains("room"))
@@ -94,7 +94,7 @@ test "the report mentions room only where there is some" {
 
 test "a file is refused if its links break a rule or name a missing piece" {
   tab = open_two_animals()
-  leg = crate_of([fossil(0, :femur, :left), fossil(0, :tibia, :left)], [articulated(1, 2)])
+  leg = crate_of([fossil(:femur, :left), fossil(:tibia, :left)], [articulated(1, 2)])
   (good, bad) = each(("tibia", "femur"), ("articulated", "fit"), (`"second":2`, `"second":3`))
   choose_file(tab, json.encode(leg).replace(good, bad))
   expect tab.is_visible("That file isn't a crate from this page.")

@@ -2,7 +2,7 @@ import test_tabs { css }
 import ../helpers { answer, listed_under, open_with, saved_pieces, text_of }
 import ../rules/anatomy { Maturity, Portion, Side }
 import ../rules/piece { Piece }
-import ../rules/quarry { fossil }
+import ../rules/quarry { fossil, numbered }
 
 with test_tabs
 
@@ -36,7 +36,7 @@ test "every side, portion and maturity is saved as it was answered" {
   tab = open_with([])
   tab.click("Femur")
   for label in answers { tab.click(label) }
-  expect saved_pieces(tab) == [Piece { ..fossil(1, :femur, side, portion), maturity }]
+  expect saved_pieces(tab) == [Piece { ..numbered(1, :femur, side, portion), maturity }]
 }
 
 test "the hints for a side and a maturity are beside their own answers" {
@@ -98,13 +98,13 @@ test "a double click answers one question" {
 }
 
 test "a full crate says so" {
-  tab = open_with(List.filled(199, fossil(0, :femur, :unknown, :head)))
+  tab = open_with(List.filled(199, fossil(:femur, :unknown, :head)))
   answer(tab, ["Ulna", "Left", "Whole", "Adult"])
   expect tab.is_visible("The crate is full, at 200 pieces. Remove one to add another.")
 }
 
 test "a hand-edited crate that has run out of numbers says that the piece wasn't added" {
-  tab = open_with([fossil(0, :femur, :left)])
+  tab = open_with([fossil(:femur, :left)])
   saved = tab.stored(:local, "crate") else panic("the crate was saved")
   tab.store(:local, "crate", saved.replace(`"number":1`, `"number":9223372036854775807`))
   answer(tab, ["Ulna", "Left", "Whole", "Adult"])

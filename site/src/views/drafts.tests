@@ -2,12 +2,12 @@ import json
 import random
 import test_tabs { BrowserTab, css, open_tab }
 import ../helpers { answer, choose_file, open_sheet, open_with, saved_pieces }
-import ../rules/quarry { crate_of, fossil }
+import ../rules/quarry { crate_of, numbered }
 
 with test_tabs
 
-const leg = [fossil(1, :femur, :left), fossil(2, :tibia, :left)]
-const other_leg = [fossil(1, :femur, :right), fossil(2, :fibula, :left)]
+const leg = [numbered(1, :femur, :left), numbered(2, :tibia, :left)]
+const other_leg = [numbered(1, :femur, :right), numbered(2, :fibula, :left)]
 const femur = "Full length, No. 1"
 
 fn open_file(tab: BrowserTab, pieces: [Piece], name: Str) {

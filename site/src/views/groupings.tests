@@ -13,10 +13,10 @@ fn drawn(tab: BrowserTab, animal: Int, bone: Str, side: Str, number: Int) -> Tex
 
 test "each piece is drawn once, in its place, and cut to its portion" {
   tab = open_with([
-    fossil(0, :femur, :left),
-    fossil(0, :femur, :left, :tail),
-    fossil(0, :femur, :unknown, :head_and_middle),
-    fossil(0, :sacrum, :midline, :middle),
+    fossil(:femur, :left),
+    fossil(:femur, :left, :tail),
+    fossil(:femur, :unknown, :head_and_middle),
+    fossil(:sacrum, :midline, :middle),
   ])
 
   expect tab.count(css(".animal .found")) == 4
@@ -31,9 +31,9 @@ test "each piece is drawn once, in its place, and cut to its portion" {
 
 test "an animal's heading gives its pieces, maturity and length" {
   tab = open_with([
-    Piece { ..fossil(0, :femur, :left), maturity: :adult, measurement: :taken(850) },
-    Piece { ..fossil(0, :tibia, :left), maturity: :subadult, measurement: :taken(660) },
-    Piece { ..fossil(0, :ulna, :left), maturity: :old_adult, measurement: :taken(100) },
+    Piece { ..fossil(:femur, :left), maturity: :adult, measurement: :taken(850) },
+    Piece { ..fossil(:tibia, :left), maturity: :subadult, measurement: :taken(660) },
+    Piece { ..fossil(:ulna, :left), maturity: :old_adult, measurement: :taken(100) },
   ])
 
   expect tab.texts(css(".summary"))
@@ -42,7 +42,7 @@ test "an animal's heading gives its pieces, maturity and length" {
 }
 
 test "the other groupings come round in turn" {
-  tab = open_with([fossil(0, :femur, :left), fossil(0, :femur, :left), fossil(0, :ulna, :right)])
+  tab = open_with([fossil(:femur, :left), fossil(:femur, :left), fossil(:ulna, :right)])
   expect listed_under(tab, 1) == ["2 left femur"]
   tab.click("Another grouping")
   expect listed_under(tab, 1) == ["2 left femur", "3 right ulna"]
@@ -52,7 +52,7 @@ test "the other groupings come round in turn" {
 }
 
 test "a change to the groupings goes back to the first grouping" {
-  tab = open_with([fossil(0, :femur, :left), fossil(0, :femur, :left), fossil(0, :ulna, :right)])
+  tab = open_with([fossil(:femur, :left), fossil(:femur, :left), fossil(:ulna, :right)])
   answer(tab, ["Another grouping", "Tibia", "Left", "Whole", "Adult"])
   expect tab.has_text(css("#which-grouping"), "grouping 1 of")
 }
@@ -60,7 +60,7 @@ test "a change to the groupings goes back to the first grouping" {
 const ulna_with_second_femur = "No. 2, left femur\n  No. 3, right ulna"
 
 test "the colors, the inventory and the report follow the grouping that's drawn" {
-  tab = open_with([fossil(0, :femur, :left), fossil(0, :femur, :left), fossil(0, :ulna, :right)])
+  tab = open_with([fossil(:femur, :left), fossil(:femur, :left), fossil(:ulna, :right)])
   tab.click("Another grouping")
   expect text_of(tab, ".animal .piece.animal-1") == "2 left femur | 3 right ulna"
   tab.click("Inventory")
@@ -69,7 +69,7 @@ test "the colors, the inventory and the report follow the grouping that's drawn"
 }
 
 test "naming the crate on the way to its report keeps the chosen grouping" {
-  tab = open_with([fossil(0, :femur, :left), fossil(0, :femur, :left), fossil(0, :ulna, :right)])
+  tab = open_with([fossil(:femur, :left), fossil(:femur, :left), fossil(:ulna, :right)])
   tab.click("Another grouping")
   tab.type("Crate name", "Jacket 12")
   expect written_report(tab).contains(ulna_with_second_femur)
@@ -81,8 +81,8 @@ type Aside = rename | write_note | give_maturity | measure | allow_crushing
 test "the chosen grouping stays through any changes that leave the same ones to choose from" {
   set_time_limit(2m)
   tab = open_with([
-    fossil(0, :femur, :left), fossil(0, :femur, :left), fossil(0, :ulna, :right),
-    fossil(0, :tibia, :left),
+    fossil(:femur, :left), fossil(:femur, :left), fossil(:ulna, :right),
+    fossil(:tibia, :left),
   ])
 
   for _ in 0..each(1..=3) { tab.click("Another grouping") }
@@ -103,11 +103,11 @@ test "the chosen grouping stays through any changes that leave the same ones to 
 test "each set is boxed under its skeleton, and a side that a fit gives isn't drawn as a guess" {
   tab = open_with(
     [
-      fossil(0, :femur, :right, :head),
-      fossil(0, :ulna, :left),
-      fossil(0, :sacrum, :midline),
-      fossil(0, :femur, :unknown, :tail),
-      fossil(0, :humerus, :unknown),
+      fossil(:femur, :right, :head),
+      fossil(:ulna, :left),
+      fossil(:sacrum, :midline),
+      fossil(:femur, :unknown, :tail),
+      fossil(:humerus, :unknown),
     ],
     [fit(1, 4), articulated(5, 2)],
   )

@@ -105,7 +105,7 @@ test "every control of the interview is whole and in a mouse's reach, at every q
 }
 
 test "a long name doesn't push a piece's field out of its box, in the narrowest window" {
-  tab = open_with([fossil(0, :metatarsal, :unknown, :head), fossil(0, :braincase, :midline, :head)])
+  tab = open_with([fossil(:metatarsal, :unknown, :head), fossil(:braincase, :midline, :head)])
 
   // A scroll bar can take 15 of the window's 320 px.
   tab.resize(305, 500)

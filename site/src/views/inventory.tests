@@ -9,8 +9,8 @@ with test_tabs
 
 fn open_inventory() -> BrowserTab {
   tab = open_with([
-    Piece { ..fossil(0, :femur, :left, :tail), maturity: :adult, measurement: :taken(185) },
-    Piece { ..fossil(0, :femur, :left), measurement: :impossible, note: "=HC, 7" },
+    Piece { ..fossil(:femur, :left, :tail), maturity: :adult, measurement: :taken(185) },
+    Piece { ..fossil(:femur, :left), measurement: :impossible, note: "=HC, 7" },
   ])
 
   tab.click("Inventory")
@@ -37,9 +37,7 @@ test "the CSV has every piece, and a note can't run as a formula" {
 }
 
 test "the CSV's columns are named, and each side is given as it was described" {
-  tab = open_with([
-    fossil(0, :ulna, :right), fossil(0, :ulna, :unknown), fossil(0, :sacrum, :midline),
-  ])
+  tab = open_with([fossil(:ulna, :right), fossil(:ulna, :unknown), fossil(:sacrum, :midline)])
   answer(tab, ["Inventory", "Download as CSV"])
   text = tab.downloads()[0].text()
   expect text.contains("No.,Bone,Side,Portion,Maturity,Measured,mm,Proposed animal,Note,Links")
@@ -49,11 +47,11 @@ test "the CSV's columns are named, and each side is given as it was described" {
 test "the inventory and the CSV's last column give each piece's links" {
   tab = open_with(
     [
-      fossil(0, :femur, :left, :head),
-      fossil(0, :femur, :unknown, :middle),
-      fossil(0, :femur, :unknown, :tail),
-      fossil(0, :sacrum, :midline),
-      fossil(0, :ulna, :left),
+      fossil(:femur, :left, :head),
+      fossil(:femur, :unknown, :middle),
+      fossil(:femur, :unknown, :tail),
+      fossil(:sacrum, :midline),
+      fossil(:ulna, :left),
     ],
     [articulated(4, 2), fit(2, 3), fit(1, 2)],
   )
@@ -81,9 +79,9 @@ fn is_all_in_view(tab: BrowserTab) -> Bool {
 test "a piece's links show in full, without scrolling sideways" {
   tab = open_with(
     [
-      fossil(0, :femur, :left),
-      fossil(0, :tibia, :left, :middle_and_tail),
-      fossil(0, :fibula, :left),
+      fossil(:femur, :left),
+      fossil(:tibia, :left, :middle_and_tail),
+      fossil(:fibula, :left),
     ],
     [articulated(2, 1), articulated(2, 3)],
   )
@@ -100,13 +98,13 @@ test "a piece's links show in full, without scrolling sideways" {
 test "the longest cells fit at any width, and each number stays on one line" {
   set_time_limit(2m)
   scapula = Piece {
-    ..fossil(0, :scapula, :unknown, :head_and_middle),
+    ..fossil(:scapula, :unknown, :head_and_middle),
     maturity: :old_adult,
     measurement: :taken(3000),
     note: "W".repeat(364),
   }
 
-  others = Bone.all.filter(bone => bone.is_paired).map(bone => fossil(0, bone, :left))
+  others = Bone.all.filter(bone => bone.is_paired).map(bone => fossil(bone, :left))
   tab = open_with([scapula] + others, List.filled_by(10, at => articulated(1, at + 2)))
   tab.click("Inventory")
 

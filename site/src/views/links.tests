@@ -6,9 +6,9 @@ import ../rules/quarry { articulated, fit, fossil }
 with test_tabs
 
 const broken_leg = [
-  fossil(0, :femur, :left, :head),
-  Piece { ..fossil(0, :tibia, :left), note: "HC-17" },
-  fossil(0, :femur, :unknown, :tail),
+  fossil(:femur, :left, :head),
+  Piece { ..fossil(:tibia, :left), note: "HC-17" },
+  fossil(:femur, :unknown, :tail),
 ]
 
 fn offered(tab: BrowserTab) -> List<Text> { tab.texts(css("[role=option]")) }
@@ -62,8 +62,8 @@ test "the other piece is found by its number, bone or note, unless it's already 
 
 test "in a full crate, a piece's number and Enter link it" {
   set_time_limit(2m)
-  sacrum = Piece { ..fossil(0, :sacrum, :midline), note: "Box 17" }
-  tab = open_with([sacrum] + List.filled(198, fossil(0, :femur, :left)) + [fossil(0, :ulna, :left)])
+  sacrum = Piece { ..fossil(:sacrum, :midline), note: "Box 17" }
+  tab = open_with([sacrum] + List.filled(198, fossil(:femur, :left)) + [fossil(:ulna, :left)])
   open_sheet(tab, 200)
   tab.click("Lay articulated…")
   expect tab.is_focused(css("#other-piece"))
@@ -101,9 +101,9 @@ test "two tabs can link and remove pieces while each has a sheet open" {
 }
 
 fn open_broken_femur() -> BrowserTab {
-  knee = Piece { ..fossil(0, :femur, :left, :tail), note: "HC-17" }
+  knee = Piece { ..fossil(:femur, :left, :tail), note: "HC-17" }
   tab = open_with(
-    [fossil(0, :femur, :left, :head), fossil(0, :femur, :left, :middle), knee],
+    [fossil(:femur, :left, :head), fossil(:femur, :left, :middle), knee],
     [articulated(1, 2)],
   )
 
@@ -130,9 +130,9 @@ test "a piece is found by its own number, or by a whole number in its note" {
 
 fn open_noted_leg() -> BrowserTab {
   tab = open_with([
-    fossil(0, :femur, :left),
-    Piece { ..fossil(0, :tibia, :left), note: "HC 3" },
-    Piece { ..fossil(0, :fibula, :left), note: "HC 4" },
+    fossil(:femur, :left),
+    Piece { ..fossil(:tibia, :left), note: "HC 3" },
+    Piece { ..fossil(:fibula, :left), note: "HC 4" },
   ])
 
   open_sheet(tab, 1)

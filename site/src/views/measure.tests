@@ -12,7 +12,7 @@ const hip = "Width of the hip end, No. 1"
 const knee = "Width of the knee end, No. 2"
 
 fn open_two_ends() -> BrowserTab {
-  tab = open_with([fossil(0, :femur, :left, :head), fossil(0, :femur, :left, :tail)])
+  tab = open_with([fossil(:femur, :left, :head), fossil(:femur, :left, :tail)])
   tab.click("Measure 2 doubtful pieces")
   tab
 }
@@ -31,13 +31,13 @@ test "ends that agree stay one animal" {
 
 test "the question says how the two might be related" {
   (bone, question) = each((Bone.femur, "A left and a right?"), (:tibia, "From one skeleton?"))
-  tab = open_with([fossil(0, :femur, :left, :head), fossil(0, bone, :right, :tail)])
+  tab = open_with([fossil(:femur, :left, :head), fossil(bone, :right, :tail)])
   tab.click("Measure 2 doubtful pieces")
   expect text_of(tab, "#question") == question
 }
 
 test "a shaft is measured across its middle, and a whole bone along its length" {
-  tab = open_with([fossil(0, :femur, :left, :middle), fossil(0, :tibia, :left)])
+  tab = open_with([fossil(:femur, :left, :middle), fossil(:tibia, :left)])
   tab.click("Measure 2 doubtful pieces")
   expect (tab.attribute(css(".specimen:nth-of-type(2) .marks"), "d") else "").contains(
     "M50,-26 V26"
@@ -170,8 +170,8 @@ test "a typed reading never turns up for something else that has the same number
 }
 
 test "a whole bone's length is asked for only if its tips are there" {
-  femur = Piece { ..fossil(0, :femur, :right), measurement: :taken(850) }
-  tab = open_with([femur, fossil(0, :femur, :left)])
+  femur = Piece { ..fossil(:femur, :right), measurement: :taken(850) }
+  tab = open_with([femur, fossil(:femur, :left)])
   tab.click("Measure 1 doubtful piece")
   asked = text_of(tab, ".calipers")
 
@@ -185,7 +185,7 @@ test "a whole bone's length is asked for only if its tips are there" {
 test "wherever a reading is asked for, the page says what has to be intact" {
   portion = each(Portion.all)
   warning = if portion == :whole { "If a tip is missing" } else { "If an edge is missing" }
-  tab = open_with([fossil(0, :femur, :left, portion), fossil(0, :femur, :right, portion)])
+  tab = open_with([fossil(:femur, :left, portion), fossil(:femur, :right, portion)])
   tab.click("Measure 2 doubtful pieces")
   expect tab.count(css(".calipers"), showing: warning) == 2
   tab.click(css(".specimen:nth-of-type(2) .piece"))
@@ -204,9 +204,9 @@ test "a reading is judged with the rest of its piece's set" {
 
   tab = open_with(
     [
-      Piece { ..fossil(0, :femur, :left), measurement: :taken(850) },
-      Piece { ..fossil(0, :ulna, :left), measurement: :taken(270) },
-      fossil(0, :tibia, :left),
+      Piece { ..fossil(:femur, :left), measurement: :taken(850) },
+      Piece { ..fossil(:ulna, :left), measurement: :taken(270) },
+      fossil(:tibia, :left),
     ],
     [articulated(2, 3)],
   )
@@ -220,9 +220,9 @@ test "a reading is judged with the rest of its piece's set" {
 test "a pair whose own sizes agree doesn't match if one clashes with the other's set" {
   tab = open_with(
     [
-      Piece { ..fossil(0, :femur, :left), measurement: :taken(850) },
-      Piece { ..fossil(0, :ulna, :left), measurement: :taken(300) },
-      fossil(0, :tibia, :left),
+      Piece { ..fossil(:femur, :left), measurement: :taken(850) },
+      Piece { ..fossil(:ulna, :left), measurement: :taken(300) },
+      fossil(:tibia, :left),
     ],
     [articulated(1, 2)],
   )

@@ -7,10 +7,10 @@ with test_tabs
 
 fn open_femurs() -> BrowserTab {
   open_with([
-    Piece { ..fossil(0, :femur, :left, :head), maturity: :adult, measurement: :taken(200) },
-    fossil(0, :femur, :left, :tail),
-    fossil(0, :femur, :left),
-    fossil(0, :ulna, :right),
+    Piece { ..fossil(:femur, :left, :head), maturity: :adult, measurement: :taken(200) },
+    fossil(:femur, :left, :tail),
+    fossil(:femur, :left),
+    fossil(:ulna, :right),
   ])
 }
 
@@ -32,10 +32,10 @@ test "a piece's sheet says what it could join, and what it clashes with" {
 
 test "the end of another bone, or of the other side's, isn't offered as a join" {
   tab = open_with([
-    fossil(0, :femur, :left, :head),
-    fossil(0, :tibia, :left, :tail),
-    fossil(0, :femur, :right, :tail),
-    fossil(0, :femur, :unknown, :middle),
+    fossil(:femur, :left, :head),
+    fossil(:tibia, :left, :tail),
+    fossil(:femur, :right, :tail),
+    fossil(:femur, :unknown, :middle),
   ])
 
   open_sheet(tab, 1)

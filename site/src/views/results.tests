@@ -7,10 +7,10 @@ with test_tabs
 
 test "the minimum comes with that many bones, and a reason for every pair" {
   tab = open_with([
-    Piece { ..fossil(0, :femur, :left), maturity: :adult, measurement: :taken(850) },
-    fossil(0, :ulna, :left),
-    Piece { ..fossil(0, :femur, :left, :middle_and_tail), maturity: :juvenile },
-    Piece { ..fossil(0, :tibia, :right), maturity: :adult, measurement: :taken(540) },
+    Piece { ..fossil(:femur, :left), maturity: :adult, measurement: :taken(850) },
+    fossil(:ulna, :left),
+    Piece { ..fossil(:femur, :left, :middle_and_tail), maturity: :juvenile },
+    Piece { ..fossil(:tibia, :right), maturity: :adult, measurement: :taken(540) },
   ])
 
   expect tab.texts(css("#headline")) == ["At least 3 animals"]
@@ -29,7 +29,7 @@ test "the minimum comes with that many bones, and a reason for every pair" {
 }
 
 test "two ends of one bone are one animal" {
-  tab = open_with([fossil(0, :femur, :left, :head), fossil(0, :femur, :left, :middle_and_tail)])
+  tab = open_with([fossil(:femur, :left, :head), fossil(:femur, :left, :middle_and_tail)])
   expect tab.texts(css("#headline")) == ["It could be one animal"]
   expect tab.count(css("#witnesses li")) == 1 and tab.count(css(".animal")) == 1
   tab.click("Evidence")
@@ -37,7 +37,7 @@ test "two ends of one bone are one animal" {
 }
 
 test "pieces that only fit in pairs aren't called one animal" {
-  tab = open_with(List.filled(3, fossil(0, :tibia, :unknown)))
+  tab = open_with(List.filled(3, fossil(:tibia, :unknown)))
   expect tab.texts(css("#headline")) == ["It won't go together as one"]
   expect tab.has_text(css("#shortfall"), "takes 2 skeletons") and tab.count(css(".animal")) == 2
 }
@@ -55,14 +55,14 @@ test "each verdict comes with its own advice" {
     ),
   )
 
-  tab = open_with(List.filled(Size(shins), fossil(0, :tibia, :unknown)))
+  tab = open_with(List.filled(Size(shins), fossil(:tibia, :unknown)))
   expect text_of(tab, "#recommendation") == advice
   expect text_of(tab, ".proof small") == if shins == 0 { "" } else { "Any one bone proves one:" }
 }
 
 test "the stated minimum is the number of its bones, even when more skeletons are drawn" {
-  sacra = [fossil(0, :sacrum, :midline, :head), fossil(0, :sacrum, :midline)]
-  tab = open_with(sacra + List.filled(5, fossil(0, :tibia, :unknown)))
+  sacra = [fossil(:sacrum, :midline, :head), fossil(:sacrum, :midline)]
+  tab = open_with(sacra + List.filled(5, fossil(:tibia, :unknown)))
   shortfall = "The best grouping found takes 3 skeletons. Pieces can fit two at a time and still not all fit together. Telling the unknown sides apart may close the gap."
   expect text_of(tab, "#headline") == "At least 2 animals" and tab.count(css(".animal")) == 3
   expect text_of(tab, "#recommendation") == "Don't catalog this crate as one animal."
@@ -79,7 +79,7 @@ test "the stated minimum is the number of its bones, even when more skeletons ar
 }
 
 test "every pair of a long list can be reached" {
-  tab = open_with(List.filled(7, fossil(0, :sacrum, :midline)))
+  tab = open_with(List.filled(7, fossil(:sacrum, :midline)))
   tab.click("Evidence")
   expect tab.count(css("#pairs li")) == 15
   tab.click("Show more of the 21 pairs")
@@ -89,9 +89,9 @@ test "every pair of a long list can be reached" {
 
 test "the lineup has the measured animals, to scale" {
   tab = open_with([
-    Piece { ..fossil(0, :femur, :left), measurement: :taken(425) },
-    fossil(0, :femur, :left),
-    Piece { ..fossil(0, :femur, :left), measurement: :taken(850) },
+    Piece { ..fossil(:femur, :left), measurement: :taken(425) },
+    fossil(:femur, :left),
+    Piece { ..fossil(:femur, :left), measurement: :taken(850) },
   ])
 
   // The silhouette is 874 units long, and the animals are 425 and 850 cm.
@@ -103,10 +103,10 @@ test "the lineup has the measured animals, to scale" {
 test "a set that disagrees with the table is warned of wherever its sizes and maturities show" {
   tab = open_with(
     [
-      Piece { ..fossil(0, :femur, :left), maturity: :juvenile, measurement: :taken(850) },
-      Piece { ..fossil(0, :ulna, :left), maturity: :subadult, measurement: :taken(270) },
-      Piece { ..fossil(0, :tibia, :left), maturity: :adult, measurement: :taken(360) },
-      Piece { ..fossil(0, :sacrum, :midline), maturity: :old_adult, measurement: :taken(400) },
+      Piece { ..fossil(:femur, :left), maturity: :juvenile, measurement: :taken(850) },
+      Piece { ..fossil(:ulna, :left), maturity: :subadult, measurement: :taken(270) },
+      Piece { ..fossil(:tibia, :left), maturity: :adult, measurement: :taken(360) },
+      Piece { ..fossil(:sacrum, :midline), maturity: :old_adult, measurement: :taken(400) },
     ],
     [articulated(1, 2), articulated(2, 3)],
   )

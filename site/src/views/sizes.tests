@@ -7,9 +7,9 @@ with test_tabs
 
 fn open_sizes() -> BrowserTab {
   tab = open_with([
-    Piece { ..fossil(0, :tibia, :left), measurement: :taken(576) },
-    fossil(0, :ulna, :left),
-    Piece { ..fossil(0, :femur, :left), measurement: :taken(850) },
+    Piece { ..fossil(:tibia, :left), measurement: :taken(576) },
+    fossil(:ulna, :left),
+    Piece { ..fossil(:femur, :left), measurement: :taken(850) },
   ])
 
   tab.click("Sizes")

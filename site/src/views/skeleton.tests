@@ -23,7 +23,7 @@ test "each portion covers its own thirds of a bone" {
 }
 
 test "the left femur runs from the hip to the knee of the forward leg" {
-  tab = open_with([fossil(0, :femur, :left), fossil(0, :femur, :right), fossil(0, :tibia, :left)])
+  tab = open_with([fossil(:femur, :left), fossil(:femur, :right), fossil(:tibia, :left)])
   left = tab.bounding_box(css(".animal [data-number='1']"))
   right = tab.bounding_box(css(".animal [data-number='2']"))
   shin = tab.bounding_box(css(".animal [data-number='3']"))
@@ -35,7 +35,7 @@ test "the left femur runs from the hip to the knee of the forward leg" {
 }
 
 test "every bone of a whole skeleton is drawn in the place for its own side" {
-  tab = open_with(pose.slots.map(slot => fossil(0, slot.bone, slot.side)))
+  tab = open_with(pose.slots.map(slot => fossil(slot.bone, slot.side)))
   for index, slot in pose.slots {
     piece = "[data-number='{index + 1}']"
     expect tab.count(css(".animal {piece}")) == 1
@@ -45,7 +45,7 @@ test "every bone of a whole skeleton is drawn in the place for its own side" {
 }
 
 test "the words left and right stand under the feet of those sides" {
-  tab = open_with([fossil(0, :metatarsal, :left), fossil(0, :metatarsal, :right)])
+  tab = open_with([fossil(:metatarsal, :left), fossil(:metatarsal, :right)])
   for (word, number) in [("left", 1), ("right", 2)] {
     label = tab.bounding_box(css(".animal text", text: word))
     foot = tab.bounding_box(css(".animal [data-number='{number}']"))
@@ -54,7 +54,7 @@ test "the words left and right stand under the feet of those sides" {
 }
 
 test "a click on a drawn bone opens its sheet" {
-  tab = open_with([fossil(0, :ulna, :left), fossil(0, :sacrum, :midline)])
+  tab = open_with([fossil(:ulna, :left), fossil(:sacrum, :midline)])
   tab.click(css(".animal [data-number='2']"))
   expect text_of(tab, "dialog h2") == "Sacrum"
 }

@@ -16,7 +16,7 @@ test "a new crate is empty, can be named, and drops a half-described bone" {
 }
 
 test "one's own crate isn't replaced without asking, and can be brought back" {
-  tab = open_with([fossil(0, :ulna, :left)])
+  tab = open_with([fossil(:ulna, :left)])
   answer(tab, ["New crate", "Cancel"])
   expect listed_under(tab, 0) == ["1 left ulna"]
   answer(tab, ["Practice crates", "Three worn shins", "Replace"])
@@ -32,7 +32,7 @@ test "bones of one's own in a practice crate aren't replaced without asking eith
 }
 
 test "undo takes back an answer and its news, and redo restores it" {
-  tab = open_with([fossil(0, :ulna, :left)])
+  tab = open_with([fossil(:ulna, :left)])
   answer(tab, ["Ulna", "Left", "Whole", "Adult"])
   expect tab.has_text(css("#outcome"), "rises to 2")
   tab.press("ctrl+z")
