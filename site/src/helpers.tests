@@ -27,6 +27,19 @@ pub fn listed_under(tab: BrowserTab, animal: Int) -> List<Text> {
   tab.texts(css(".animal-{animal} .pieces li"))
 }
 
+// The animal and the side that a piece is drawn on.
+pub fn place_of(tab: BrowserTab, number: Int) -> (Int, Text) {
+  for animal in 0..tab.count(css(".animal")) {
+    for side in ["left", "right"] {
+      if tab.count(css(".animal-{animal} [data-side={side}] [data-number='{number}']")) == 1 {
+        return (animal, side)
+      }
+    }
+  }
+
+  panic("the piece isn't drawn on either side")
+}
+
 // Gives these answers in the interview, one after another.
 pub fn answer(tab: BrowserTab, answers: [Str]) {
   for label in answers { tab.click(label) }
@@ -56,6 +69,19 @@ pub fn link_to(tab: BrowserTab, bond: Bond, number: Int) {
   tab.click("{bond.label}…")
   tab.type(css("#other-piece"), "{number}")
   tab.press("enter")
+}
+
+// The same from a closed sheet. Returns the refusal, which is empty if the link was made.
+pub fn try_link(tab: BrowserTab, first: Int, bond: Bond, second: Int) -> Text {
+  open_sheet(tab, first)
+  link_to(tab, bond, second)
+  refusal = text_of(tab, "#refusal")
+  tab.click("Close")
+  refusal
+}
+
+pub fn make_link(tab: BrowserTab, first: Int, bond: Bond, second: Int) {
+  expect try_link(tab, first, bond, second) == ""
 }
 
 // Gives the Open button a file that holds this text.

@@ -1,4 +1,4 @@
-// The rules for links and gluing, written slowly and plainly from the tickets' words, to check the
+// The rules for links and gluing, written slowly and plainly from the README's words, to check the
 // code against.
 import ./anatomy { Bone, Portion, Side, Zone }
 import ./crate { Crate }

@@ -1,7 +1,10 @@
 import test_tabs { BrowserTab, css, open_tab }
-import ../helpers { answer, link_to, open_sheet, open_with, saved_links, text_of }
+import ../helpers {
+  answer, choose_file, correct, crate_file, link_to, make_link, open_sheet, open_with, place_of,
+  saved_links, saved_pieces, text_of, try_link, written_report,
+}
 import ../rules/piece { Piece }
-import ../rules/quarry { articulated, fit, fossil }
+import ../rules/quarry { articulated, fit, fossil, numbered }
 
 with test_tabs
 
@@ -43,6 +46,70 @@ test "making a link and removing it are each a step to undo, and a refusal isn't
   expect saved_links(tab) == [fit(1, 3)]
   tab.click("Undo")
   expect saved_links(tab) == [] and tab.is_disabled("Undo")
+}
+
+test "no link or correction can put two left femurs in one set" {
+  tab = open_with([fossil(:femur, :left), fossil(:femur, :left), fossil(:sacrum, :midline)])
+
+  why = "Links would put No. 1 and No. 2 in one animal, which would then have the same part of one femur twice."
+  make_link(tab, 1, :articulated, 3)
+  expect try_link(tab, 2, :articulated, 3) == "Not linked. {why}"
+  expect correct(tab, 2, "Side", "Right") == ""
+  make_link(tab, 2, :articulated, 3)
+  expect correct(tab, 2, "Side", "Left").starts_with("Not saved. {why}")
+  expect saved_pieces(tab)[1].side == :right
+  expect saved_links(tab) == [articulated(1, 3), articulated(2, 3)]
+}
+
+test "a set can have two tibias of unknown side, but not three" {
+  tab = open_with(List.filled(3, fossil(:tibia, :unknown)))
+  make_link(tab, 1, :articulated, 2)
+  expect place_of(tab, 1) == (0, "left") and place_of(tab, 2) == (0, "right")
+  expect try_link(tab, 2, :articulated, 3).contains("put No. 1, No. 2 and No. 3 in one animal")
+  expect saved_links(tab) == [articulated(1, 2)]
+}
+
+test "fits can't lead from a left to a right" {
+  tab = open_with([
+    fossil(:ulna, :left, :head),
+    fossil(:ulna, :unknown, :middle),
+    fossil(:ulna, :right, :tail),
+  ])
+
+  make_link(tab, 1, :fit, 2)
+  expect try_link(tab, 2, :fit, 3)
+    == "Not linked. Fits would make one bone of No. 1 and No. 3, but No. 1 is left and No. 3 is right."
+  expect saved_links(tab) == [fit(1, 2)]
+}
+
+test "a link takes away a piece's room, and is kept, removed and brought back with it" {
+  tab = open_with([
+    Piece { ..fossil(:femur, :left), measurement: :taken(850) },
+    Piece { ..fossil(:femur, :left), measurement: :taken(500) },
+    fossil(:tibia, :left),
+  ])
+
+  expect written_report(tab).contains("No. 3, left tibia. There's room for it in Animal B.")
+  make_link(tab, 2, :articulated, 3)
+  expect text_of(tab, "#which-grouping") == "A possible grouping"
+  expect written_report(tab).contains("No. 3, left tibia. Lay articulated with No. 2.\n")
+  open_sheet(tab, 3)
+  expect text_of(tab, "#homes")
+    == "It's drawn in Animal B. There's room for its whole set in no other animal in this grouping."
+  expect text_of(tab, "#rivals small").starts_with("No. 3 clashes with No. 1 through No. 2.")
+
+  tab.reload()
+  expect text_of(tab, ".animal-1 .set li") == "2 left femur | 3 left tibia"
+  file = crate_file(tab)
+  answer(tab, ["New crate", "Replace"])
+  choose_file(tab, file)
+  expect text_of(tab, ".animal-1 .set li") == "2 left femur | 3 left tibia"
+
+  open_sheet(tab, 3)
+  answer(tab, ["Remove", "Humerus", "Left", "Whole", "Can't tell"])
+  expect saved_pieces(tab)[2] == numbered(3, :humerus, :left) and saved_links(tab) == []
+  answer(tab, ["Undo", "Undo"])
+  expect text_of(tab, ".animal-1 .set li") == "2 left femur | 3 left tibia"
 }
 
 test "the other piece is found by its number, bone or note, unless it's already linked" {

@@ -1,7 +1,11 @@
 import test_tabs { css }
-import ../helpers { answer, open_sheet, open_with, text_of, written_report }
+import ../helpers {
+  answer, listed_under, make_link, open_sheet, open_with, place_of, saved_pieces, text_of,
+  written_report,
+}
+import ../rules/anatomy { Bone }
 import ../rules/piece { Piece }
-import ../rules/quarry { articulated, fossil }
+import ../rules/quarry { fossil }
 
 with test_tabs
 
@@ -100,31 +104,67 @@ test "the lineup has the measured animals, to scale" {
   expect (tab.attribute(css(".figure.animal-2"), "transform") else "").contains("scale(0.973)")
 }
 
-test "a set that disagrees with the table is warned of wherever its sizes and maturities show" {
-  tab = open_with(
-    [
-      Piece { ..fossil(:femur, :left), maturity: :juvenile, measurement: :taken(850) },
-      Piece { ..fossil(:ulna, :left), maturity: :subadult, measurement: :taken(270) },
-      Piece { ..fossil(:tibia, :left), maturity: :adult, measurement: :taken(360) },
-      Piece { ..fossil(:sacrum, :midline), maturity: :old_adult, measurement: :taken(400) },
-    ],
-    [articulated(1, 2), articulated(2, 3)],
-  )
+test "a fit passes on a side, and articulation doesn't" {
+  tab = open_with([
+    fossil(:tibia, :left, :head),
+    fossil(:tibia, :unknown, :middle_and_tail),
+    fossil(:tibia, :left, :tail),
+  ])
 
-  warnings = ["sizes", "maturities"].map(
-    it => "The {it} of No. 1 and No. 3 disagree, though links put them in one animal. Check them again. Meanwhile all the {it} in their set are left out."
-  )
-  expect tab.texts(css(".verdict .disagreement")) == warnings
-  expect text_of(tab, ".summary") == "4 pieces, old adult, 5.2–6.2 m long"
+  expect text_of(tab, "#headline") == "It could be one animal"
+  make_link(tab, 1, :fit, 2)
+  expect text_of(tab, "#headline") == "At least 2 animals"
+  expect place_of(tab, 1) == (0, "left") and place_of(tab, 2) == (0, "left")
+  expect saved_pieces(tab)[1].side == :unknown
+  tab.click("Evidence")
+  expect text_of(tab, "#pairs strong") == "No. 2 and No. 3"
+  expect text_of(tab, "#pairs small")
+    == "Both have the ankle end of the left tibia. No. 2 counts as left, since it fits No. 1."
+
+  tab.click("Skeletons")
   open_sheet(tab, 2)
-  expect tab.texts(css("dialog .disagreement")) == warnings
-  tab.click("Close")
-  open_sheet(tab, 4)
-  expect text_of(tab, "dialog .disagreement") == ""
+  answer(tab, ["Remove the link to No. 1", "Close"])
+  make_link(tab, 1, :articulated, 2)
+  expect text_of(tab, "#headline") == "It could be one animal" and place_of(tab, 2) == (0, "right")
+}
 
-  answer(tab, ["Close", "Sizes"])
-  expect text_of(tab, ".range")
-    == "7.8–9.2 m left out | 7.8–9.2 m left out | 5.2–6.2 m | 3.9–4.6 m left out"
-  expect tab.count(css(".left-out .bar")) == 3 and tab.count(css("#left-out")) == 1
-  expect written_report(tab).contains(warnings.join("\n\n"))
+test "three articulated pairs that each repeat a bone of the others are three animals" {
+  bones = [Bone.femur, :femur, :tibia, :tibia, :fibula, :fibula]
+  tab = open_with(bones.map(bone => fossil(bone, :left)))
+  expect text_of(tab, "#headline") == "At least 2 animals"
+    and tab.is_visible("Measure 6 doubtful pieces")
+  for (first, second) in [(1, 3), (2, 5), (4, 6)] { make_link(tab, first, :articulated, second) }
+  expect text_of(tab, "#headline") == "At least 3 animals"
+  expect text_of(tab, "#which-grouping") == "A possible grouping"
+  expect [0, 1, 2].map(animal => listed_under(tab, animal).join(", "))
+    == ["1 left femur, 3 left tibia", "2 left femur, 5 left fibula", "4 left tibia, 6 left fibula"]
+
+  answer(tab, ["2. Measure pairs", "Evidence"])
+  expect tab.is_visible("Nothing to measure") and tab.count(css("#waiting")) == 0
+  reasons: List<Text> = [
+    "Both are a whole left femur.",
+    "No. 1 clashes with No. 4 through No. 3. No. 3 and No. 4 are both a whole left tibia. No. 1 lay articulated with No. 3.",
+    "No. 2 clashes with No. 4 through No. 5 and No. 6. No. 5 and No. 6 are both a whole left fibula. No. 2 lay articulated with No. 5. No. 4 lay articulated with No. 6.",
+  ]
+
+  expect text_of(tab, "#pairs strong") == "No. 1 and No. 2 | No. 1 and No. 4 | No. 2 and No. 4"
+  expect tab.texts(css("#pairs small")) == reasons
+  written = written_report(tab)
+  expect reasons.all(reason => written.contains(reason))
+}
+
+test "a mended bone of unknown side may fit neither side, and still prove nothing" {
+  tab = open_with([
+    fossil(:femur, :unknown, :head),
+    fossil(:femur, :unknown, :middle_and_tail),
+    fossil(:femur, :left, :head),
+    fossil(:femur, :right, :tail),
+  ])
+
+  expect text_of(tab, "#headline") == "It could be one animal"
+  make_link(tab, 1, :fit, 2)
+  expect text_of(tab, "#headline") == "It won't go together as one"
+    and tab.count(css("#witnesses li")) == 1
+  expect text_of(tab, "#which-grouping") == "A possible grouping"
+  expect tab.count(css(".animal")) == 2 and place_of(tab, 1) == place_of(tab, 2)
 }

@@ -1,12 +1,11 @@
-// The ticket's six cases for gluing, and its refusals, each followed through the page.
 import json
 import test_tabs { BrowserTab, css, open_tab }
-import ./helpers {
+import ../helpers {
   answer, choose_file, crate_file, link_to, open_sheet, open_with, saved_links, saved_pieces,
   text_of,
 }
-import ./rules/piece { Measurement, Piece }
-import ./rules/quarry { articulated, crate_of, fit, fossil, numbered }
+import ../rules/piece { Measurement, Piece }
+import ../rules/quarry { articulated, crate_of, fit, fossil, numbered }
 
 with test_tabs
 
@@ -30,7 +29,7 @@ const knee = Piece {
   note: "HC-18",
 }
 
-test "1: two fragments become one whole bone, which outlasts a reload and a download" {
+test "two fragments become one whole bone, which outlasts a reload and a download" {
   tab = open_with([hip, knee])
   open_sheet(tab, 2)
   link_to(tab, :fit, 1)
@@ -47,7 +46,7 @@ test "1: two fragments become one whole bone, which outlasts a reload and a down
   expect saved_pieces(tab) == [whole] and saved_links(tab) == []
 }
 
-test "2: a bone that's whole again is measured by its length" {
+test "a bone that's whole again is measured by its length" {
   tibia = Piece { ..fossil(:tibia, :left), measurement: :taken(600) }
   tab = open_with([hip, knee, tibia], [fit(1, 2)])
   tab.click("2. Measure pairs")
@@ -63,7 +62,7 @@ test "2: a bone that's whole again is measured by its length" {
   expect text_of(tab, "#headline") == "At least 2 animals"
 }
 
-test "3: a piece that's measured where a fragment was keeps that one's measurement" {
+test "a piece that's measured where a fragment was keeps that one's measurement" {
   (measurement, facts) = each(
     (Measurement.taken(180), "Width of the knee end: 180 mm. Suits an animal of 5.9–8.0 m."),
     (Measurement.impossible, "It can't be measured."),
@@ -78,7 +77,7 @@ test "3: a piece that's measured where a fragment was keeps that one's measureme
     == "No. 1 | Right tibia, knee end and shaft | B4 | Maturity unknown. {facts}"
 }
 
-test "4: a glued piece takes over links, and each undo brings back its fragments" {
+test "a glued piece takes over links, and each undo brings back its fragments" {
   pieces = [
     numbered(1, :ulna, :left, :head), numbered(2, :ulna, :left, :middle),
     numbered(3, :ulna, :left, :tail), numbered(4, :humerus, :left),
@@ -106,7 +105,7 @@ test "4: a glued piece takes over links, and each undo brings back its fragments
   expect saved_pieces(tab) == pieces and saved_links(tab) == links and tab.is_disabled("Undo")
 }
 
-test "5: two different stages give unknown, and the warning goes" {
+test "two different stages give unknown, and the warning goes" {
   tab = open_with(
     [
       Piece { ..fossil(:sacrum, :midline, :head_and_middle), maturity: :juvenile },
@@ -122,7 +121,7 @@ test "5: two different stages give unknown, and the warning goes" {
   expect tab.count(css(".disagreement")) == 0
 }
 
-test "6: a side that's only borrowed through a fit stays borrowed" {
+test "a side that's only borrowed through a fit stays borrowed" {
   tab = open_with(
     [
       fossil(:femur, :unknown, :head), fossil(:femur, :unknown, :middle),
