@@ -4,7 +4,7 @@ import test_tabs { BrowserTab, css, open_blank_tab }
 import ./rules/crate { Crate }
 import ./rules/link { Bond, Link }
 import ./rules/piece { Piece }
-import ./rules/quarry { crate_of }
+import ./rules/quarry { crate_of, fossil }
 
 // Opens the page with these pieces saved, numbered from 1.
 pub fn open_with(pieces: [Piece], links: [Link] = []) -> BrowserTab {
@@ -13,6 +13,16 @@ pub fn open_with(pieces: [Piece], links: [Link] = []) -> BrowserTab {
   tab.visit("/")
   tab
 }
+
+// Opens the interview at a doubtful pair, which has the two fields below.
+pub fn open_two_ends() -> BrowserTab {
+  tab = open_with([fossil(:femur, :left, :head), fossil(:femur, :left, :tail)])
+  tab.click("Measure 2 doubtful pieces")
+  tab
+}
+
+pub const hip_width = "Width of the hip end, No. 1"
+pub const knee_width = "Width of the knee end, No. 2"
 
 pub fn saved_crate(tab: BrowserTab) -> Crate {
   json.try_decode<Crate>(tab.stored(:local, "crate") else "") else panic("no crate is saved")
@@ -88,6 +98,14 @@ pub fn make_link(tab: BrowserTab, first: Int, bond: Bond, second: Int) {
 pub fn choose_file(tab: BrowserTab, text: Str) {
   tab.add_file("crate.json", "application/json", text.bytes)
   tab.type(css("input[type=file]"), "crate.json")
+}
+
+// Replaces a crate of one's own with a file that has these pieces and this name.
+pub fn open_file(tab: BrowserTab, pieces: [Piece], name: Str) {
+  var crate = crate_of(pieces)
+  crate.name = name
+  choose_file(tab, json.encode(crate))
+  tab.click("Replace")
 }
 
 pub fn written_report(tab: BrowserTab) -> Text { download(tab, "The report, as text") }

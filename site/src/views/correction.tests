@@ -1,5 +1,5 @@
 import test_tabs { BrowserTab, css, open_tab }
-import ../helpers { answer, listed_under, open_sheet, open_with, saved_pieces, text_of }
+import ../helpers { answer, listed_under, open_file, open_sheet, open_with, saved_pieces, text_of }
 import ../rules/anatomy { Side }
 import ../rules/piece { Piece }
 import ../rules/quarry { fit, fossil, numbered }
@@ -138,4 +138,15 @@ test "a correction that would break a link is refused whole, and can be mended" 
   expect text_of(tab, "#refusal") == ""
   tab.click("Save")
   expect saved_pieces(tab) == [pieces[0], Piece { ..pieces[1], note: "HC-2" }]
+}
+
+test "a half-made correction isn't carried over to the crate that another tab opens" {
+  leg = [fossil(:femur, :left), fossil(:tibia, :left)]
+  tab = open_with(leg)
+  open_sheet(tab, 1)
+  tab.click("Correct or measure")
+  tab.type("Full length, No. 1", "500")
+  open_file(open_tab("/"), leg, each("Other", "Test crate"))
+  if tab.count(css("dialog form")) == 0 { tab.click("Correct or measure") }
+  expect tab.value("Full length, No. 1") == ""
 }

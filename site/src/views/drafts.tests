@@ -1,8 +1,10 @@
-import json
 import random
 import test_tabs { BrowserTab, css, open_tab }
-import ../helpers { answer, choose_file, open_sheet, open_with, saved_pieces }
-import ../rules/quarry { crate_of, numbered }
+import ../helpers {
+  answer, choose_file, correct, hip_width, knee_width, open_file, open_sheet, open_two_ends,
+  open_with, saved_pieces,
+}
+import ../rules/quarry { numbered }
 
 with test_tabs
 
@@ -10,11 +12,69 @@ const leg = [numbered(1, :femur, :left), numbered(2, :tibia, :left)]
 const other_leg = [numbered(1, :femur, :right), numbered(2, :fibula, :left)]
 const femur = "Full length, No. 1"
 
-fn open_file(tab: BrowserTab, pieces: [Piece], name: Str) {
-  var crate = crate_of(pieces)
-  crate.name = name
-  choose_file(tab, json.encode(crate))
-  tab.click("Replace")
+test "a reading that's typed stays while the other piece is corrected" {
+  tab = open_two_ends()
+  tab.type(hip_width, "200")
+  correct(tab, 2, "Maturity", "Adult")
+  expect tab.value(hip_width) == "200"
+}
+
+type Detour =
+  | look_at_the_questions
+  | describe_a_bone
+  | write_a_note
+  | change_a_side
+  | allow_crushing
+
+fn take_detour(tab: BrowserTab, detour: Detour) {
+  match detour {
+    :look_at_the_questions => answer(tab, ["1. Describe bones", "2. Measure pairs"])
+    :describe_a_bone =>
+      answer(tab, ["1. Describe bones", "Ulna", "Left", "Whole", "Adult", "2. Measure pairs"])
+    :write_a_note => correct(tab, 1, "Field number or note", "HC")
+    :change_a_side => {
+      // The two are still asked about, but no longer as parts of one bone.
+      correct(tab, 2, "Side", "Right")
+      tab.press("ctrl+z")
+    }
+    :allow_crushing => answer(tab, ["Sizes", "Crushed", "Skeletons"])
+  }
+}
+
+test "what's been entered for a pair is there after any detours, and is what gets saved" {
+  set_time_limit(2m)
+  (one, other) = (each(Detour.all), each(Detour.all))
+  tab = open_two_ends()
+  tab.type(hip_width, "200")
+  take_detour(tab, one)
+  tab.click("No. 2 can't be measured")
+  take_detour(tab, other)
+  expect tab.value(hip_width) == "200" and tab.is_checked("No. 2 can't be measured")
+  tab.click("Compare")
+  expect saved_pieces(tab)[..2].map(piece => piece.measurement) == [:taken(200), :impossible]
+}
+
+type Swap = other_bone | other_portion | other_piece | other_crate
+
+test "a typed reading never turns up for something else that has the same number" {
+  tab = open_two_ends()
+  tab.type(knee_width, "170")
+  match each(Swap.all) {
+    :other_bone => correct(tab, 2, "Bone", "Tibia")
+    :other_portion => correct(tab, 2, "Portion", "Shaft")
+    :other_piece => {
+      open_sheet(tab, 2)
+      answer(tab, ["Remove", "1. Describe bones", "Femur", "Left", "Knee end", "Can't tell"])
+    }
+    :other_crate => {
+      twin = (tab.stored(:local, "crate") else panic("it's saved")).replace("Test crate", "Twin")
+      choose_file(tab, twin)
+      tab.click("Replace")
+    }
+  }
+
+  tab.click("2. Measure pairs")
+  expect tab.value(css("input[aria-label$='No. 2']")) == "" and tab.is_disabled("Compare")
 }
 
 test "a reading for a file's femur isn't on the first crate's after Undo" {
@@ -72,24 +132,6 @@ test "whatever two tabs do, a reading shows for just as long as its own crate is
     if crate_in(tabs[user]) != before { waiting = ["", ""] }
     expect tabs.map(tab => tab.value(femur)) == waiting
   }
-}
-
-test "a half-made correction isn't carried over to the crate that another tab opens" {
-  tab = open_with(leg)
-  open_sheet(tab, 1)
-  tab.click("Correct or measure")
-  tab.type(femur, "500")
-  open_file(open_tab("/"), leg, each("Other", "Test crate"))
-  if tab.count(css("dialog form")) == 0 { tab.click("Correct or measure") }
-  expect tab.value(femur) == ""
-}
-
-test "what was typed as one crate's name can't be undone in another's" {
-  tab = open_with(leg)
-  tab.type("Crate name", "Quarry 7")
-  open_file(tab, other_leg, "Quarry 7")
-  tab.press_in("Crate name", "ctrl+z")
-  expect tab.value("Crate name") == "Quarry 7"
 }
 
 test "a reading stays with its own crate when the browser can save nothing more" {

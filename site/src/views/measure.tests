@@ -1,27 +1,16 @@
 import test_tabs { BrowserTab, css, open_tab }
-import ../helpers {
-  answer, choose_file, correct, listed_under, open_sheet, open_with, saved_pieces, text_of,
-}
+import ../helpers { hip_width, knee_width, listed_under, open_two_ends, open_with, text_of }
 import ../rules/anatomy { Bone, Portion }
 import ../rules/piece { Piece }
 import ../rules/quarry { articulated, fossil }
 
 with test_tabs
 
-const hip = "Width of the hip end, No. 1"
-const knee = "Width of the knee end, No. 2"
-
-fn open_two_ends() -> BrowserTab {
-  tab = open_with([fossil(:femur, :left, :head), fossil(:femur, :left, :tail)])
-  tab.click("Measure 2 doubtful pieces")
-  tab
-}
-
 test "ends that agree stay one animal" {
   tab = open_two_ends()
   expect text_of(tab, "#question") == "Parts of one bone?" and tab.is_disabled("Compare")
-  tab.type(hip, "200")
-  tab.type(knee, "170")
+  tab.type(hip_width, "200")
+  tab.type(knee_width, "170")
   expect text_of(tab, ".implied") == "Suits an animal of 7.3–9.7 m. | Suits an animal of 6.7–9.0 m."
   tab.click("Compare")
   expect text_of(tab, "#outcome") == "No. 1 and No. 2 agree. Both suit an animal of 7.3–9.0 m."
@@ -59,16 +48,16 @@ test "the calipers are drawn across the end that survives" {
 
 test "ends that are too different to be one bone make two animals" {
   tab = open_two_ends()
-  tab.type(hip, "200")
-  tab.type(knee, "100")
-  tab.press_in(knee, "enter")
+  tab.type(hip_width, "200")
+  tab.type(knee_width, "100")
+  tab.press_in(knee_width, "enter")
   expect text_of(tab, "#outcome")
     == "They don't match. No. 1 suits an animal of 7.3–9.7 m, and No. 2 one of 3.9–5.3 m. The minimum rises to 2."
 }
 
 test "a half-filled form keeps its one measurement, and asks for the other" {
   tab = open_two_ends()
-  tab.type(hip, "200")
+  tab.type(hip_width, "200")
   tab.click("Compare")
   expect text_of(tab, "#outcome")
     == "No. 1 and No. 2 can't be compared without both sizes, so they may still go together."
@@ -81,12 +70,12 @@ test "a half-filled form keeps its one measurement, and asks for the other" {
 
 test "a bad number is refused, and an unlikely one is questioned" {
   tab = open_two_ends()
-  tab.type(hip, "200")
-  tab.type(knee, "17 cm")
+  tab.type(hip_width, "200")
+  tab.type(knee_width, "17 cm")
   expect tab.is_visible("Enter whole millimeters, from 1 to 3000.") and tab.is_disabled("Compare")
-  tab.type(knee, "17")
+  tab.type(knee_width, "17")
   expect tab.is_visible("That's unlikely. Is it in millimeters?") and not tab.is_disabled("Compare")
-  tab.type(knee, "1700")
+  tab.type(knee_width, "1700")
   expect tab.is_visible("That's unlikely. Is it in millimeters?")
 }
 
@@ -102,71 +91,6 @@ test "the practice crate's calipers find a third animal" {
   expect text_of(tab, "#question") == "Nothing to measure"
   expect text_of(tab, "#headline") == "At least 3 animals"
   expect listed_under(tab, 2) == ["15 right tibia", "16 right ulna", "17 right metatarsal III"]
-}
-
-test "a reading that's typed stays while the other piece is corrected" {
-  tab = open_two_ends()
-  tab.type(hip, "200")
-  correct(tab, 2, "Maturity", "Adult")
-  expect tab.value(hip) == "200"
-}
-
-type Detour =
-  | look_at_the_questions
-  | describe_a_bone
-  | write_a_note
-  | change_a_side
-  | allow_crushing
-
-fn take_detour(tab: BrowserTab, detour: Detour) {
-  match detour {
-    :look_at_the_questions => answer(tab, ["1. Describe bones", "2. Measure pairs"])
-    :describe_a_bone =>
-      answer(tab, ["1. Describe bones", "Ulna", "Left", "Whole", "Adult", "2. Measure pairs"])
-    :write_a_note => correct(tab, 1, "Field number or note", "HC")
-    :change_a_side => {
-      // The two are still asked about, but no longer as parts of one bone.
-      correct(tab, 2, "Side", "Right")
-      tab.press("ctrl+z")
-    }
-    :allow_crushing => answer(tab, ["Sizes", "Crushed", "Skeletons"])
-  }
-}
-
-test "what's been entered for a pair is there after any detours, and is what gets saved" {
-  set_time_limit(2m)
-  (one, other) = (each(Detour.all), each(Detour.all))
-  tab = open_two_ends()
-  tab.type(hip, "200")
-  take_detour(tab, one)
-  tab.click("No. 2 can't be measured")
-  take_detour(tab, other)
-  expect tab.value(hip) == "200" and tab.is_checked("No. 2 can't be measured")
-  tab.click("Compare")
-  expect saved_pieces(tab)[..2].map(piece => piece.measurement) == [:taken(200), :impossible]
-}
-
-type Swap = other_bone | other_portion | other_piece | other_crate
-
-test "a typed reading never turns up for something else that has the same number" {
-  tab = open_two_ends()
-  tab.type(knee, "170")
-  match each(Swap.all) {
-    :other_bone => correct(tab, 2, "Bone", "Tibia")
-    :other_portion => correct(tab, 2, "Portion", "Shaft")
-    :other_piece => {
-      open_sheet(tab, 2)
-      answer(tab, ["Remove", "1. Describe bones", "Femur", "Left", "Knee end", "Can't tell"])
-    }
-    :other_crate => {
-      twin = (tab.stored(:local, "crate") else panic("it's saved")).replace("Test crate", "Twin")
-      choose_file(tab, twin)
-      tab.click("Replace")
-    }
-  }
-
-  tab.click("2. Measure pairs")
-  expect tab.value(css("input[aria-label$='No. 2']")) == "" and tab.is_disabled("Compare")
 }
 
 test "a whole bone's length is asked for only if its tips are there" {

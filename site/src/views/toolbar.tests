@@ -1,5 +1,5 @@
 import test_tabs { css, open_blank_tab, open_tab, role }
-import ../helpers { answer, listed_under, open_sheet, open_with, text_of }
+import ../helpers { answer, listed_under, open_file, open_sheet, open_with, text_of }
 import ../rules/quarry { fossil }
 
 with test_tabs
@@ -119,4 +119,12 @@ test "a name that's typed after an undo is a step of its own" {
   expect tab.is_disabled("Redo")
   tab.click("Undo")
   expect tab.value("Crate name") == "Test crate" and listed_under(tab, 0) == ["1 left ulna"]
+}
+
+test "what was typed as one crate's name can't be undone in another's" {
+  tab = open_with([fossil(:femur, :left), fossil(:tibia, :left)])
+  tab.type("Crate name", "Quarry 7")
+  open_file(tab, [fossil(:femur, :right), fossil(:fibula, :left)], "Quarry 7")
+  tab.press_in("Crate name", "ctrl+z")
+  expect tab.value("Crate name") == "Quarry 7"
 }
