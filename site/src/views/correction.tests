@@ -76,6 +76,20 @@ test "a width is never taken for a length, or for another bone's" {
   expect text_of(tab, "#facts") == "Maturity unknown. Not measured yet."
 }
 
+test "a side outlasts a change to a midline bone and back, but a measurement doesn't" {
+  tab = open_with([Piece { ..fossil(:femur, :right), measurement: :taken(850) }])
+  open_sheet(tab, 1)
+  tab.click("Correct or measure")
+  expect tab.is_visible("Side")
+  tab.type("Bone", "Sacrum")
+  expect not tab.is_visible("Side")
+  tab.type("Bone", "Tibia")
+  expect tab.value("Side") == "right"
+  tab.click("Save")
+  expect saved_pieces(tab) == [numbered(1, :tibia, :right)]
+  expect text_of(tab, "#facts") == "Maturity unknown. Not measured yet."
+}
+
 test "changing the portion and back loses nothing" {
   tab = open_correction()
   tab.type("Portion", "Whole")

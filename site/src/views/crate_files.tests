@@ -1,5 +1,5 @@
 import json
-import test_tabs { BrowserTab, css }
+import test_tabs { BrowserTab, css, open_tab }
 import ../helpers {
   answer, choose_file, crate_file, listed_under, open_with, text_of, written_report,
 }
@@ -23,6 +23,14 @@ test "a downloaded crate opens again" {
   choose_file(tab, file)
   expect text_of(tab, "#headline") == "At least 2 animals"
   expect tab.value("Crate name") == "Test crate"
+}
+
+test "a crate without a name is called Unnamed crate in its downloads" {
+  tab = open_tab("/")
+  answer(tab, ["New crate", "Femur", "Left", "Whole", "Can't tell"])
+  expect written_report(tab).starts_with("Unnamed crate\n")
+  expect crate_file(tab).contains(`"name":""`)
+  expect tab.downloads().map(file => file.name) == ["Unnamed crate.txt", "Unnamed crate.json"]
 }
 
 test "another kind of file is refused, and the crate stays" {

@@ -211,3 +211,20 @@ test "two of the longest notes are kept in full, and can still be corrected" {
   tab.click("Save")
   expect saved_pieces(tab)[0].note == "{one}; {"é".repeat(119)}x"
 }
+
+test "a refusal to glue shows once, under its own fit, until the crate changes" {
+  tab = open_with(
+    [fossil(:femur, :left, :head), fossil(:femur, :left, :tail), fossil(:femur, :left, :middle)],
+    [fit(1, 2), fit(1, 3)],
+  )
+
+  open_sheet(tab, 1)
+  glue_to(tab, 2)
+  [above, refusal, below] = tab.texts(css("#links li")) else panic("there are three rows")
+  expect above == "Fits 2 left femur, knee end Glue into one"
+  expect refusal.starts_with("Not glued.") and tab.count(css("#not-glued")) == 1
+  expect below == "Fits 3 left femur, shaft Glue into one"
+
+  tab.click("Remove the link to No. 3")
+  expect tab.texts(css("#links li")) == [above]
+}

@@ -72,6 +72,24 @@ test "the inventory and the CSV's last column give each piece's links" {
   expect rows.map(row => row[9]) == links and rows[1][2] == "unknown"
 }
 
+test "a long inventory has pages, a search looks through them all, and the CSV has every piece" {
+  var sacra = List.filled(28, fossil(:sacrum, :midline))
+  sacra[1].note = "HC-9"
+  tab = open_with(sacra)
+  expect text_of(tab, "#headline") == "At least 28 animals"
+  expect tab.texts(css(".animal h3"))[25..] == ["Animal Z", "Animal AA", "Animal AB"]
+
+  tab.click("Inventory")
+  expect tab.count(css("#inventory tbody tr")) == 25
+  tab.click("Next page")
+  expect text_of(tab, "#inventory .letter") == "Z | AA | AB"
+  tab.type("Search the pieces", "HC")
+  expect text_of(tab, "#inventory tbody td:first-child") == "No. 2"
+  tab.click("Download as CSV")
+  expect csv.rows(tab.downloads()[0].text(), ',')[1..].map(row => row[0])
+    == List.filled_by(28, at => "{at + 1}")
+}
+
 fn is_all_in_view(tab: BrowserTab) -> Bool {
   not tab.overflows_horizontally(css("html, #inventory, #inventory div, #inventory td"))
 }

@@ -143,6 +143,23 @@ test "in a full crate, a piece's number and Enter link it" {
   expect offered(tab) == ["No. 18, left femur"]
 }
 
+test "a borrowed side is explained by fits alone, though articulation is a shorter way" {
+  tab = open_with(
+    [
+      fossil(:femur, :unknown, :head), fossil(:femur, :unknown, :middle),
+      fossil(:femur, :left, :tail),
+    ],
+    [fit(1, 2), fit(2, 3), articulated(1, 3)],
+  )
+
+  why = "No. 1 counts as left, since it fits No. 2, which fits No. 3."
+  expect written_report(tab).contains(
+    "\n  No. 1, femur of unknown side, hip end. Fits No. 2. Lay articulated with No. 3. {why}\n"
+  )
+  open_sheet(tab, 1)
+  expect text_of(tab, "#borrowed-side") == why
+}
+
 test "a link on a practice crate isn't replaced without asking" {
   tab = open_tab("/")
   open_sheet(tab, 1)
@@ -248,4 +265,33 @@ test "Enter links nothing while there's nothing to look for and no piece is chos
   tab.press("enter")
   expect saved_links(tab) == [] and tab.count(css("#refusal")) == 0 and offered(tab).size == 2
   expect tab.count(css("[role=option][aria-selected=true]")) == 0
+}
+
+test "a refusal leaves what was typed, and goes when that's changed" {
+  tab = open_with([
+    fossil(:femur, :left, :head), fossil(:tibia, :left), fossil(:femur, :left, :tail),
+  ])
+  open_sheet(tab, 1)
+  link_to(tab, :fit, 2)
+  expect text_of(tab, "#refusal").starts_with("Not linked.")
+    and tab.value(css("#other-piece")) == "2"
+  tab.press("backspace")
+  expect tab.count(css("#refusal")) == 0
+  for key in ["3", "enter"] { tab.press(key) }
+  expect saved_links(tab) == [fit(1, 3)]
+}
+
+test "a number with zeros before it is a note's, and not a piece's" {
+  tab = open_with([
+    fossil(:femur, :left),
+    Piece { ..fossil(:tibia, :left), note: "HC-003" },
+    fossil(:fibula, :left),
+  ])
+
+  open_sheet(tab, 1)
+  tab.click("Lay articulated…")
+  tab.type(css("#other-piece"), "003")
+  expect offered(tab) == ["No. 2, left tibia (HC-003)"]
+  tab.type(css("#other-piece"), "3")
+  expect offered(tab) == ["No. 3, left fibula"]
 }

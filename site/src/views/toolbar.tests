@@ -45,6 +45,22 @@ test "undo takes back an answer and its news, and redo restores it" {
   expect text_of(tab, "#headline") == "At least 2 animals"
 }
 
+test "only the last hundred changes can be undone" {
+  set_time_limit(2m)
+  tab = open_tab("/")
+  tab.click("Sizes")
+  for turn in 0..101 {
+    tab.click(if turn % 2 == 0 { "Crushed" } else { "Pristine" })
+  }
+
+  for _ in 0..100 {
+    expect tab.is_enabled("Undo")
+    tab.click("Undo")
+  }
+
+  expect tab.is_disabled("Undo") and text_of(tab, ".segmented [aria-pressed=true]") == "Crushed"
+}
+
 test "two tabs describe bones at once, and neither can undo the other's" {
   one = open_with([])
   other = open_tab("/")
