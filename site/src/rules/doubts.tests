@@ -1,4 +1,4 @@
-import ./grouping { groupings }
+import ./assembly { groupings }
 import ./link { Link }
 import ./model
 import ./quarry { articulated, fit, jumble, linked_jumble, numbered, sets_of }

@@ -1,7 +1,8 @@
 // What a crate's pieces show. Every figure and skeleton on the page is drawn from this.
 import ./anatomy { Side }
+import ./assembly { groupings }
 import ./crate { Crate }
-import ./grouping { Grouping, fit_one_skeleton, groupings }
+import ./grouping { Grouping, fit_one_skeleton }
 import ./link { Link, a_link_connects, fits }
 import ./meaning { clash_through_sets }
 import ./piece { are_incompatible, clashes_go_both_ways }
@@ -18,7 +19,7 @@ pub fn examine(crate: Crate) -> Findings {
     grouping.holds_just(result.witnesses.sets.members, crate.allowance) and grouping.keeps_sets()
   }
 
-  claim every grouping in result.groupings { grouping.is_tight(crate.allowance) }
+  claim every grouping in result.groupings { grouping.is_fully_merged(crate.allowance) }
 
   // One animal is advised whenever there's any way to fit all the pieces on one skeleton.
   claim every sides: List<Side> {

@@ -1,9 +1,14 @@
-// Looks for ways to share pieces among a given number of animals, by backtracking. Nothing here is
-// proved, since grouping.stet checks each piece as it goes into its animal.
+// Looks for ways to share pieces among as few animals as it can, by backtracking. Nothing here is
+// proved, since assembly.stet checks each piece as it goes into its animal.
 import random
 import ./anatomy { Bone, Side }
 import ./clashes { Clashes }
 import ./member { Member }
+import ./sets { Sets }
+import ./sides { find_sides }
+
+const max_proposals = 6
+const variations_tried = 16
 
 // An early mistake may not show until many other bones are seated, and backing up through them all
 // takes too long. So after this many wrong turns, the search starts again with what it has learned.
@@ -14,6 +19,47 @@ const max_starts = 100
 
 // Where one piece goes.
 pub data Seat { animal: Size, side: Side }
+
+// A few different ways to seat the pieces, all with the fewest animals that the search could
+// manage. `minimum` only tells it when to stop.
+pub fn proposals(sets: Sets, minimum: Size) -> List<List<Seat>> {
+  clashes = Clashes(sets)
+  first = with_fewest_animals(sets, clashes, minimum)
+  animals = count_animals(first)
+  var found: List<List<Seat>> = [first]
+  for variation in 1..=variations_tried {
+    if found.size == max_proposals { break }
+    seats = seat_all(sets.members, clashes, animals, u64(variation)) else break
+
+    // A variation can get by with fewer animals, where the first search had given up on that.
+    if count_animals(seats) < count_animals(found[0]) { found.clear() }
+    is_as_small = found.all(other => count_animals(other) == count_animals(seats))
+    if is_as_small and not found.any(other => owners(other) == owners(seats)) { found.push(seats) }
+  }
+
+  found
+}
+
+// Starts with room for everything, and takes an animal away until the pieces no longer fit.
+fn with_fewest_animals(sets: Sets, clashes: Clashes, minimum: Size) -> List<Seat> {
+  members = sets.members
+  var best = seat_all(members, clashes, members.size) else renumbered(apart(sets))
+  while count_animals(best) > minimum {
+    best = seat_all(members, clashes, count_animals(best) - 1) else break
+  }
+
+  best
+}
+
+// Each set in an animal of its own, which takes no search.
+pub fn apart(sets: Sets) -> List<Seat> {
+  sides = find_sides(sets.members) else panic("the crate refuses a set that no skeleton can hold")
+  List.filled_by(sides.size, at => Seat { animal: sets.members[at].set, side: sides[at] })
+}
+
+fn owners(seats: [Seat]) -> List<Size> { seats.map(seat => seat.animal) }
+
+fn count_animals(seats: [Seat]) -> Size { Set.of(owners(seats)).size }
 
 type Search {
   members: [Member],
@@ -34,12 +80,7 @@ type Search {
 
 // Gives each piece a seat, or returns none if no way was found. With variation 0 the fullest
 // animals are tried first, and each other number tries them in a different order.
-pub fn seat_all(
-  members: [Member],
-  clashes: Clashes,
-  animals: Size,
-  variation: u64 = 0,
-) -> List<Seat>? {
+fn seat_all(members: [Member], clashes: Clashes, animals: Size, variation: u64 = 0) -> List<Seat>? {
   var search = Search {
     members,
     clashes,
@@ -177,7 +218,7 @@ fn Search.object(edit self, position: Size, seat: Seat, change: Int) {
 }
 
 // Numbers the animals in the order of their first pieces, so that one grouping has one spelling.
-pub fn renumbered(seats: [Seat]) -> List<Seat> {
+fn renumbered(seats: [Seat]) -> List<Seat> {
   var numbers = Map<Size, Size>(), result = List<Seat>()
   for seat in seats {
     next = numbers.size

@@ -1,5 +1,5 @@
 import ./anatomy { Bone }
-import ./grouping
+import ./assembly
 import ./link { Link }
 import ./piece { Piece }
 import ./proportions { Allowance }
@@ -57,7 +57,7 @@ test "a hard full crate gets its highest minimum" {
   expect Witnesses.find(sets_of(pieces, [], :tight)).minimum() == 12
 
   // There's no higher one, since twelve animals can hold it all.
-  expect grouping.groupings(sets_of(pieces, [], :tight), 12)[0].animals.size == 12
+  expect assembly.groupings(sets_of(pieces, [], :tight), 12)[0].animals.size == 12
 }
 
 test "forty-six left femurs in a full crate are found" {

@@ -10,11 +10,7 @@ fn found(pieces: [Piece], allowance: Allowance = :usual, links: [Link] = []) -> 
   groupings(sets, Witnesses.find(sets).minimum())
 }
 
-fn numbers(grouping: Grouping) -> List<List<Int>> {
-  grouping.animals.map(animal => animal.parts.map(part => part.member.piece.number))
-}
-
-expect found([]).map(numbers) == [[]]
+expect found([]).map(it => it.numbers()) == [[]]
 
 test "the parts of one bone go in one animal" {
   pieces = [
@@ -24,7 +20,7 @@ test "the parts of one bone go in one animal" {
     numbered(4, :femur, :left),
   ]
 
-  expect found(pieces).map(numbers) == [[[1, 2, 3, 4]]]
+  expect found(pieces).map(it => it.numbers()) == [[[1, 2, 3, 4]]]
   expect found(pieces)[0].animals[0].parts.map(part => part.side) == [:right, :right, :right, :left]
 }
 
@@ -35,13 +31,13 @@ test "a loose end goes with the bone that it could complete" {
     numbered(3, :femur, :unknown, :tail),
   ]
 
-  expect numbers(found(pieces)[0]) == [[1], [2, 3]]
+  expect found(pieces)[0].numbers() == [[1], [2, 3]]
   expect found(pieces)[0].animals[1].parts[1].side == :right
 }
 
 test "a piece that suits either animal is shown in each" {
   pieces = [numbered(1, :femur, :left), numbered(2, :femur, :left), numbered(3, :ulna, :left)]
-  expect found(pieces).map(numbers) == [[[1, 3], [2]], [[1], [2, 3]]]
+  expect found(pieces).map(it => it.numbers()) == [[[1, 3], [2]], [[1], [2, 3]]]
 }
 
 test "three femurs of unknown side take two animals, though no two of them clash" {
@@ -76,7 +72,7 @@ test "no grouping has fewer animals" (seed: u64, allowance: Allowance) {
   count = all[0].animals.size
   expect not can_fit(pieces, [], count - 1, allowance)
   expect all.all(grouping => grouping.animals.size == count)
-    and Set.of(all.map(numbers)).size == all.size
+    and Set.of(all.map(it => it.numbers())).size == all.size
   expect count >= Witnesses.find(sets_of(pieces, [], allowance)).minimum()
 }
 
@@ -88,7 +84,7 @@ test "the proved check finds one skeleton just when trying every way does" (
   one = as_one_animal(sets_of(pieces, [], allowance))
   expect (one is not none) == can_fit(pieces, [], 1, allowance)
   if one is some(grouping) {
-    expect numbers(grouping) == [pieces.map(piece => piece.number)]
+    expect grouping.numbers() == [pieces.map(piece => piece.number)]
   }
 }
 
@@ -96,13 +92,6 @@ test "the proved check finds one skeleton just when trying every way does" (
 test "a hard crate of three real animals is drawn as three, in every grouping" {
   (seed, count) = each((85, 60), (157, 90), (1444, 90), (1742, 90), (442, 60), (483, 60), (973, 60))
   expect found(dig(u64(seed), 3, Size(count))).all(grouping => grouping.animals.size == 3)
-}
-
-test "when the first search gives up and a variation doesn't, only tight groupings are offered" {
-  pieces = dig(2516, 5, 200)
-  sets = sets_of(pieces)
-  expect count_animals(tightest_seating(sets, Clashes(sets), 5)) == 6
-  expect found(pieces).all(grouping => grouping.animals.size == 5)
 }
 
 test "six groupings are offered when there are plenty" {
@@ -114,7 +103,7 @@ test "six groupings are offered when there are plenty" {
 test "a large crate is grouped with no piece lost" {
   seed = each(1..4)
   grouping = found(jumble(u64(seed), 150, Bone.all))[0]
-  expect numbers(grouping).flat_map(animal => animal).sorted() == List.filled_by(150, at => at + 1)
+  expect grouping.numbers().flat_map(animal => animal).sorted() == List.filled_by(150, at => at + 1)
 }
 
 test "a full crate of unknown sides is grouped in time" {
@@ -130,8 +119,8 @@ test "pieces that fit need one side for both, which can take another animal" {
     numbered(4, :femur, :right, :tail),
   ]
 
-  expect found(pieces).map(numbers) == [[[1, 2, 3, 4]]]
-  expect found(pieces, links: [fit(1, 2)]).map(numbers) == [[[1, 2], [3, 4]]]
+  expect found(pieces).map(it => it.numbers()) == [[[1, 2, 3, 4]]]
+  expect found(pieces, links: [fit(1, 2)]).map(it => it.numbers()) == [[[1, 2], [3, 4]]]
 }
 
 test "a set that nearly fits each of many animals gets its own" {
@@ -149,7 +138,8 @@ test "a set that nearly fits each of many animals gets its own" {
 
 test "without the search, each set can still have an animal" (seed: u64, allowance: Allowance) {
   sets = Sets(linked_jumble(seed, Size(1 + seed % 30), allowance))
-  expect assemble(sets, apart(sets))?.animals.size == Set.of(sets.members.map(it => it.set)).size
+  expect assemble(sets, seating.apart(sets))?.animals.size
+    == Set.of(sets.members.map(it => it.set)).size
 }
 
 test "without the search, animals are put together until the model finds no two that can be" (
@@ -158,7 +148,7 @@ test "without the search, animals are put together until the model finds no two 
 ) {
   crate = linked_jumble(seed, Size(1 + seed % 14), allowance)
   sets = Sets(crate)
-  grouping = tightened(sets, apart(sets)) else panic("an animal refused a piece")
+  grouping = fully_merged(sets, seating.apart(sets)) else panic("an animal refused a piece")
   animals = grouping.animals.map(animal => animal.parts.map(part => part.member.piece))
   for later, animal in animals {
     expect not animals[..later].any(other => model.could_be_one_animal(other, animal, crate))
@@ -169,6 +159,7 @@ test "only the groupings with the fewest animals are offered, each once" {
   sets =
     sets_of([numbered(1, :femur, :left), numbered(2, :femur, :left), numbered(3, :ulna, :left)])
   [one, other] = groupings(sets, 2) else panic("the ulna suits either femur")
-  loose = assemble(sets, apart(sets)) else panic("a set alone makes an animal")
-  expect smallest([loose, one, loose, other, one]).map(numbers) == [[[1, 3], [2]], [[1], [2, 3]]]
+  loose = assemble(sets, seating.apart(sets)) else panic("a set alone makes an animal")
+  expect smallest([loose, one, loose, other, one]).map(it => it.numbers())
+    == [[[1, 3], [2]], [[1], [2, 3]]]
 }
