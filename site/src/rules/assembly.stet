@@ -2,7 +2,7 @@
 // it proposes, so a slip in that search can cost a skeleton, but can't break a rule.
 import ./anatomy { Side }
 import ./animal { Animal, Placed }
-import ./grouping { Grouping, fit_one_skeleton, must_stay_apart }
+import ./grouping { Grouping, fit_one_skeleton, keep_if_smallest, must_stay_apart }
 import ./piece { are_incompatible }
 import ./proportions { Allowance }
 import ./seating { Seat }
@@ -22,12 +22,18 @@ pub fn groupings(sets: Sets, minimum: Size) -> List<Grouping> {
     if fit_one_skeleton(sets.members, sides, sets.allowance) { result[0].animals.size <= 1 }
   }
 
-  var found = seating.proposals(sets, minimum).filter_map(seats => fully_merged(sets, seats))
+  // Merging can make one proposal smaller than the rest, or two of them alike.
+  var found = List<Grouping>()
+  for seats in seating.proposals(sets, minimum) {
+    grouping = fully_merged(sets, seats) else continue
+    keep_if_smallest(edit found, grouping, it => it.numbers())
+  }
+
+  // The search isn't proved, so all that it proposes may be refused. Sets kept apart need no
+  // search.
   if found.is_empty() {
     found.push(fully_merged(sets, seating.apart(sets)) else panic("a set alone makes an animal"))
   }
-
-  found = smallest(found)
 
   // The search may give up, so it isn't trusted to say that one skeleton won't do.
   if found[0].animals.size > 1 and as_one_animal(sets) is some(one) { return [one] }
@@ -157,22 +163,4 @@ fn on_one_skeleton(a: Animal, b: Animal, allowance: Allowance) -> List<Placed>? 
   both = a.parts.map(part => part.member) + b.parts.map(part => part.member)
   sides = try find_sides(as_one_set(both))
   List.filled_by(both.size, at => Placed(both[at], sides[at]))
-}
-
-// Those with the fewest animals, each once. Putting animals together can make two groupings alike.
-fn smallest(found: [Grouping]) -> List<Grouping> {
-  require found.size > 0
-  claim result.size > 0 and every grouping in result { found.has(grouping) }
-
-  var kept: List<Grouping> = [found[0]]
-  for grouping in found[1..] {
-    if grouping.animals.size < kept[0].animals.size {
-      kept = [grouping]
-    } else if grouping.animals.size == kept[0].animals.size
-        and not kept.any(other => other.numbers() == grouping.numbers()) {
-      kept.push(grouping)
-    }
-  }
-
-  kept
 }

@@ -160,6 +160,10 @@ test "only the groupings with the fewest animals are offered, each once" {
     sets_of([numbered(1, :femur, :left), numbered(2, :femur, :left), numbered(3, :ulna, :left)])
   [one, other] = groupings(sets, 2) else panic("the ulna suits either femur")
   loose = assemble(sets, seating.apart(sets)) else panic("a set alone makes an animal")
-  expect smallest([loose, one, loose, other, one]).map(it => it.numbers())
-    == [[[1, 3], [2]], [[1], [2, 3]]]
+  var kept = List<Grouping>()
+  for grouping in [loose, one, loose, other, one] {
+    keep_if_smallest(edit kept, grouping, it => it.numbers())
+  }
+
+  expect kept.map(it => it.numbers()) == [[[1, 3], [2]], [[1], [2, 3]]]
 }

@@ -78,3 +78,21 @@ pub spec fn must_stay_apart(a: Animal, b: Animal, allowance: Allowance) -> Bool 
   both = a.parts.map(part => part.member) + b.parts.map(part => part.member)
   every sides: List<Side> { not fit_one_skeleton(both, sides, allowance) }
 }
+
+// Keeps a list to the ways of sharing that have the fewest animals, each once. `animals_of` gives
+// each animal's pieces.
+pub fn keep_if_smallest<T: Equal + Copy + Owned>(
+  edit kept: List<T>,
+  take way: T,
+  animals_of: fn(T) -> List<List<Int>>,
+) {
+  claim kept.size > 0 and every it in kept { it == way or (old kept).has(it) }
+
+  animals = animals_of(way)
+  rivals = kept.map(it => animals_of(it))
+  if rivals.all(rival => rival.size > animals.size) {
+    kept = [way]
+  } else if rivals.all(rival => rival.size == animals.size and rival != animals) {
+    kept.push(way)
+  }
+}

@@ -3,6 +3,7 @@
 import random
 import ./anatomy { Bone, Side }
 import ./clashes { Clashes }
+import ./grouping { keep_if_smallest }
 import ./member { Member }
 import ./sets { Sets }
 import ./sides { find_sides }
@@ -32,9 +33,7 @@ pub fn proposals(sets: Sets, minimum: Size) -> List<List<Seat>> {
     seats = seat_all(sets.members, clashes, animals, u64(variation)) else break
 
     // A variation can get by with fewer animals, where the first search had given up on that.
-    if count_animals(seats) < count_animals(found[0]) { found.clear() }
-    is_as_small = found.all(other => count_animals(other) == count_animals(seats))
-    if is_as_small and not found.any(other => owners(other) == owners(seats)) { found.push(seats) }
+    keep_if_smallest(edit found, seats, by_animal)
   }
 
   found
@@ -57,9 +56,14 @@ pub fn apart(sets: Sets) -> List<Seat> {
   List.filled_by(sides.size, at => Seat { animal: sets.members[at].set, side: sides[at] })
 }
 
-fn owners(seats: [Seat]) -> List<Size> { seats.map(seat => seat.animal) }
+// The positions of each animal's pieces.
+fn by_animal(seats: [Seat]) -> List<List<Int>> {
+  var animals = Map<Size, List<Int>>()
+  for at, seat in seats { animals.get_or_insert(seat.animal, []).push(at) }
+  animals.values()
+}
 
-fn count_animals(seats: [Seat]) -> Size { Set.of(owners(seats)).size }
+fn count_animals(seats: [Seat]) -> Size { by_animal(seats).size }
 
 type Search {
   members: [Member],
