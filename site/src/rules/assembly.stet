@@ -2,7 +2,10 @@
 // it proposes, so a slip in that search can cost a skeleton, but can't break a rule.
 import ./anatomy { Side }
 import ./animal { Animal, Placed }
-import ./grouping { Grouping, fit_one_skeleton, keep_if_smallest, must_stay_apart }
+import ./grouping {
+  Grouping, fit_in_either_order, fit_one_skeleton, holds_only_members, keep_if_smallest,
+  must_stay_apart,
+}
 import ./piece { are_incompatible }
 import ./proportions { Allowance }
 import ./seating { Seat }
@@ -29,14 +32,17 @@ pub fn groupings(sets: Sets, minimum: Size) -> List<Grouping> {
     keep_if_smallest(edit found, grouping, it => it.numbers())
   }
 
-  // The search isn't proved, so all that it proposes may be refused. Sets kept apart need no
-  // search.
+  // The search isn't proved, so if all of its proposals are refused, start from the sets alone.
   if found.is_empty() {
     found.push(fully_merged(sets, seating.apart(sets)) else panic("a set alone makes an animal"))
   }
 
-  // The search may give up, so it isn't trusted to say that one skeleton won't do.
-  if found[0].animals.size > 1 and as_one_animal(sets) is some(one) { return [one] }
+  prove every sides: List<Side> {
+    if fit_one_skeleton(sets.members, sides, sets.allowance) { found[0].animals.size <= 1 }
+  } by {
+    one_skeleton_merges_into_one(found[0], sets, sides)
+  }
+
   found
 }
 
@@ -44,19 +50,8 @@ pub fn groupings(sets: Sets, minimum: Size) -> List<Grouping> {
 // fits, so no seats can part them. It's none if an animal refuses a piece.
 fn assemble(sets: Sets, seats: [Seat]) -> Grouping? {
   require seats.size == sets.members.size
-  spec is_one_animal = every seat in seats { seat.animal == 0 }
-  spec is_one_skeleton =
-    is_one_animal and fit_one_skeleton(sets.members, seats.map(seat => seat.side), sets.allowance)
   claim if result is some(grouping) {
     grouping.holds_just(sets.members, sets.allowance) and grouping.keeps_sets()
-  }
-
-  claim if is_one_animal and result is some(grouping) { grouping.animals.size <= 1 }
-  claim if is_one_skeleton { result is not none }
-
-  // With the pieces that fit on one side, the first one's side is each one's own.
-  prove every at, member in sets.members {
-    if is_one_skeleton { seats[member.element].side == seats[at].side }
   }
 
   var animals = Map<Size, Animal>()
@@ -70,13 +65,6 @@ fn assemble(sets: Sets, seats: [Seat]) -> Grouping? {
       }
     }
 
-    invariant if is_one_animal { animals.size == min(at, 1) and animals.has(0) == (at > 0) }
-    invariant if is_one_skeleton and animals.get(0) is some(animal) {
-      animal.parts.size == at and every index, part in animal.parts {
-        part.member == sets.members[index] and part.side == seats[index].side
-      }
-    }
-
     home = seats[member.set].animal
     placed = Placed(member, seats[member.element].side)
     if edit animals.get(home) is some(animal) {
@@ -87,19 +75,6 @@ fn assemble(sets: Sets, seats: [Seat]) -> Grouping? {
   }
 
   Grouping { animals: animals.values() }
-}
-
-// All the pieces in one animal, or none if that can't be done.
-fn as_one_animal(sets: Sets) -> Grouping? {
-  claim match result {
-    some(grouping) => grouping.holds_just(sets.members, sets.allowance)
-      and grouping.keeps_sets()
-      and grouping.animals.size <= 1
-    none => every sides: List<Side> { not fit_one_skeleton(sets.members, sides, sets.allowance) }
-  }
-
-  sides = try find_sides(as_one_set(sets.members))
-  assemble(sets, sides.map(side => Seat { animal: 0, side }))
 }
 
 // Assembles the seats, and puts animals together until no two can be. Each round takes at least one
@@ -163,4 +138,28 @@ fn on_one_skeleton(a: Animal, b: Animal, allowance: Allowance) -> List<Placed>? 
   both = a.parts.map(part => part.member) + b.parts.map(part => part.member)
   sides = try find_sides(as_one_set(both))
   List.filled_by(both.size, at => Placed(both[at], sides[at]))
+}
+
+// If all the pieces can go on one skeleton, so can those of any two animals. So however early the
+// search gives up, merging leaves just one.
+proof fn one_skeleton_merges_into_one(grouping: Grouping, sets: Sets, sides: [Side]) {
+  spec members = sets.members
+
+  require grouping.holds_just(members, sets.allowance) and grouping.keeps_sets()
+  require grouping.is_fully_merged(sets.allowance)
+  require fit_one_skeleton(members, sides, sets.allowance)
+
+  claim grouping.animals.size <= 1
+
+  if grouping.animals.size > 1 {
+    (a, b) = (grouping.animals[0], grouping.animals[1])
+    both = a.parts.map(part => part.member) + b.parts.map(part => part.member)
+    holds_only_members(grouping, members, sets.allowance)
+    fit_in_either_order(members, sides, sets.allowance)
+    prove every it in both { members.has(it) }
+    prove both.all_distinct(it => it)
+    pigeonhole_in_range(both, it => members.find(it) else 0, 0, members.size)
+    prove fit_one_skeleton(both, both.map(it => sides[members.find(it) else 0]), sets.allowance)
+    prove not must_stay_apart(a, b, sets.allowance)
+  }
 }

@@ -76,16 +76,15 @@ test "no grouping has fewer animals" (seed: u64, allowance: Allowance) {
   expect count >= Witnesses.find(sets_of(pieces, [], allowance)).minimum()
 }
 
-test "the proved check finds one skeleton just when trying every way does" (
+test "without the search, merging finds one skeleton just when trying every way does" (
   seed: u64,
   allowance: Allowance,
 ) {
   pieces = jumble(seed, Size(1 + seed % 6))
-  one = as_one_animal(sets_of(pieces, [], allowance))
-  expect (one is not none) == can_fit(pieces, [], 1, allowance)
-  if one is some(grouping) {
-    expect grouping.numbers() == [pieces.map(piece => piece.number)]
-  }
+  sets = sets_of(pieces, [], allowance)
+  grouping = fully_merged(sets, seating.apart(sets)) else panic("an animal refused a piece")
+  expect (grouping.numbers() == [pieces.map(piece => piece.number)])
+    == can_fit(pieces, [], 1, allowance)
 }
 
 // On each of these the search goes wrong early, and only meets the dead end much later.

@@ -2,10 +2,9 @@
 import ./anatomy { Side }
 import ./assembly { groupings }
 import ./crate { Crate }
-import ./grouping { Grouping, fit_one_skeleton }
+import ./grouping { Grouping, fit_in_either_order, fit_one_skeleton, holds_only_members }
 import ./link { Link, a_link_connects, fits }
 import ./meaning { clash_through_sets }
-import ./piece { are_incompatible, clashes_go_both_ways }
 import ./sets { Sets }
 import ./witnesses { Witnesses }
 
@@ -54,14 +53,7 @@ proof fn one_skeleton_has_one_witness(witnesses: Witnesses, sides: [Side]) {
 
   claim witnesses.minimum() <= 1
 
-  prove every i, a in sets.members {
-    every j, b in sets.members {
-      i == j or not are_incompatible(a.counted, b.counted, sets.allowance)
-    }
-  } by {
-    clashes_go_both_ways(a.counted, b.counted, sets.allowance)
-  }
-
+  fit_in_either_order(sets.members, sides, sets.allowance)
   if witnesses.members.size > 1 {
     prove clash_through_sets(
       witnesses.members[0],
@@ -110,8 +102,7 @@ pub proof fn links_are_kept(crate: Crate, link: Link) {
         every part in animal.parts { findings.witnesses.sets.members.has(part.member) }
       }
     } by {
-      prove animal.parts.count(it => it.member == part.member) > 0
-      prove grouping.animals.sum(other => other.parts.count(it => it.member == part.member)) > 0
+      holds_only_members(grouping, findings.witnesses.sets.members, crate.allowance)
     }
   }
 

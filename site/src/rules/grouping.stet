@@ -5,7 +5,7 @@ import ./animal { Animal, Placed }
 import ./link { Link }
 import ./meaning { can_share_a_skeleton, could_be_from }
 import ./member { Member }
-import ./piece { are_incompatible }
+import ./piece { are_incompatible, clashes_go_both_ways }
 import ./proportions { Allowance }
 
 pub data Grouping { animals: List<Animal> }
@@ -15,6 +15,16 @@ pub spec fn Grouping.holds_just(self, members: [Member], allowance: Allowance) -
   (every animal in @animals { animal.allowance == allowance }) and every member: Member {
     @animals.sum(animal => animal.parts.count(part => part.member == member))
       == members.count(other => other == member)
+  }
+}
+
+pub proof fn holds_only_members(grouping: Grouping, members: [Member], allowance: Allowance) {
+  require grouping.holds_just(members, allowance)
+  claim every animal in grouping.animals {
+    every part in animal.parts { members.has(part.member) }
+  } by {
+    prove animal.parts.count(it => it.member == part.member) > 0
+    prove grouping.animals.sum(other => other.parts.count(it => it.member == part.member)) > 0
   }
 }
 
@@ -64,6 +74,20 @@ pub spec fn fit_one_skeleton(members: [Member], sides: [Side], allowance: Allowa
       can_share_a_skeleton(members[earlier], sides[earlier], b, sides[later])
         and not are_incompatible(members[earlier].counted, b.counted, allowance)
     }
+  }
+}
+
+// What `fit_one_skeleton` asks of each pair holds whichever of the two comes first.
+pub proof fn fit_in_either_order(members: [Member], sides: [Side], allowance: Allowance) {
+  require fit_one_skeleton(members, sides, allowance)
+  claim every i, a in members {
+    every j, b in members {
+      i == j
+        or (can_share_a_skeleton(a, sides[i], b, sides[j])
+          and not are_incompatible(a.counted, b.counted, allowance))
+    }
+  } by {
+    clashes_go_both_ways(a.counted, b.counted, allowance)
   }
 }
 
