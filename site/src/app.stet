@@ -2,7 +2,9 @@ import widgets/dialog
 import widgets/shortcuts { Command }
 import widgets/toasts
 import widgets/tooltips
-import ./bench
+import ./changes
+import ./history { Direction }
+import ./saving
 import ./views/field
 import ./views/interview { Interview }
 import ./views/piece_sheet { PieceSheet }
@@ -10,9 +12,7 @@ import ./views/results { Results }
 import ./views/skeleton { PortionClips }
 import ./views/toolbar { Toolbar }
 
-type Shortcut = undo | redo
-
-const commands: List<Command<Shortcut>> = [
+const commands: List<Command<Direction>> = [
   Command { id: :undo, label: "Undo", keys: "mod+z" },
   Command { id: :redo, label: "Redo", keys: "mod+shift+z" },
 ]
@@ -21,11 +21,7 @@ view Page() {
   var listener = shortcuts.Listener()
 
   fn hear(key: KeyEvent) {
-    shortcut = @listener.press(key, commands) else return
-    match shortcut {
-      :undo => bench.undo()
-      :redo => bench.redo()
-    }
+    if @listener.press(key, commands) is some(direction) { changes.step(direction) }
   }
 
   <div class="page" on.keydown={hear(event)} on.beforeinput={field.refuse_shared_undo(event)}>
@@ -36,7 +32,7 @@ view Page() {
       </hgroup>
       <Toolbar/>
     </header>
-    if bench.is_unreadable {
+    if saving.is_unreadable {
       <p class="alert danger" role="alert">
         "The saved crate couldn't be read, so this is the practice one."
       </p>

@@ -1,9 +1,9 @@
 // A piece's number and name, in the color of the animal that it's drawn in. It opens the piece's
 // sheet.
 import ../attention
-import ../bench
 import ../rules/piece { Piece }
 import ../words
+import ./colors
 
 pub view Chips(pieces: [Piece], ...ul) {
   <ul class="pieces" ...>
@@ -14,7 +14,7 @@ pub view Chips(pieces: [Piece], ...ul) {
 pub view Chip(piece: Piece) {
   <button
     type="button"
-    class="plain piece {bench.color_of(piece.number)}"
+    class="plain piece {colors.of_piece(piece.number)}"
     class.pointed={attention.pointed == piece.number}
     on.click={attention.open(piece.number)}
     on.pointerenter={attention.point_at(piece.number)}

@@ -1,6 +1,7 @@
 // The form for changing what was said about a piece.
 import ../advice
 import ../bench
+import ../changes
 import ../entry { Entry }
 import ../rules/anatomy { Bone, Maturity, Portion, Side }
 import ../rules/piece { Piece }
@@ -65,7 +66,7 @@ pub view Correction(piece: Piece, on.done) {
 
   fn save() {
     corrected = Piece { ..@draft, measurement: @measurement else return }
-    if bench.correct(corrected) is some(obstacle) {
+    if changes.correct(corrected) is some(obstacle) {
       @refusal = "Not saved. {advice.refusal(obstacle)} If this is right, remove a link first."
     } else {
       on.done()

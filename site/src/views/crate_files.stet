@@ -4,6 +4,8 @@ import json
 import widgets/dialog
 import widgets/toasts
 import ../bench
+import ../changes
+import ../chosen
 import ../report
 import ../rules/crate { Crate }
 import ../rules/practice
@@ -23,7 +25,7 @@ pub action switch_to(other: Crate) {
     if not is_sure { return }
   }
 
-  bench.open(other)
+  changes.open(other)
   interview.start_over()
 }
 
@@ -43,6 +45,6 @@ pub fn download_crate() {
 }
 
 pub fn download_report() {
-  text = report.write(bench.crate, bench.findings, bench.grouping)
+  text = report.write(bench.crate, bench.findings, chosen.grouping)
   Files.download(File([text], "{report.title(bench.crate)}.txt"))
 }

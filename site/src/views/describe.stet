@@ -1,6 +1,7 @@
 // The first half of the interview: four questions about one piece.
 import icons { Icon }
 import ../bench
+import ../changes
 import ../rules/anatomy { Bone, Maturity, Portion, Side }
 import ../rules/crate { max_pieces }
 import ../rules/piece { Piece }
@@ -39,7 +40,7 @@ fn go_back() {
 
 fn finish(piece: Piece) {
   minimum = bench.findings.minimum()
-  if bench.add(piece) is some(number) {
+  if changes.add(piece) is some(number) {
     outcome.tell("Added No. {number}: {words.piece_name(piece)}.", minimum)
   } else {
     outcome.tell("That piece wasn't added, since the crate has no room for it.", minimum)

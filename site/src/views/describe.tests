@@ -1,8 +1,9 @@
+import json
 import test_tabs { css }
 import ../helpers { answer, listed_under, open_with, saved_pieces, text_of }
 import ../rules/anatomy { Maturity, Portion, Side }
 import ../rules/piece { Piece }
-import ../rules/quarry { fossil, numbered }
+import ../rules/quarry { crate_of, fossil, numbered }
 
 with test_tabs
 
@@ -109,6 +110,13 @@ test "a hand-edited crate that has run out of numbers says that the piece wasn't
   tab.store(:local, "crate", saved.replace(`"number":1`, `"number":9223372036854775807`))
   answer(tab, ["Ulna", "Left", "Whole", "Adult"])
   expect text_of(tab, "#outcome") == "That piece wasn't added, since the crate has no room for it."
+}
+
+test "a piece is announced by the number that it got, after a change that this tab hadn't heard of" {
+  tab = open_with([fossil(:femur, :left), fossil(:tibia, :left)])
+  tab.store(:local, "crate", json.encode(crate_of([fossil(:femur, :left)])), is_heard: false)
+  answer(tab, ["Ulna", "Left", "Whole", "Adult"])
+  expect saved_pieces(tab).size == 2 and text_of(tab, "#outcome") == "Added No. 2: left ulna."
 }
 
 // Two scraps of one end would otherwise both be called that end, and count as duplicates.

@@ -5,6 +5,7 @@ import ../explanation { explain }
 import ../rules/member { Member }
 import ../words { tag }
 import ./chip { Chip }
+import ./colors
 import ./skeleton { BonePicture }
 
 const pairs_at_a_time = 15
@@ -22,7 +23,7 @@ pub view Evidence() {
       <h3>"{@witnesses.size} bones that can't share an animal"</h3>
       <ul class="witnesses">
         for piece in @witnesses.map(it => it.piece) {
-          <li class={bench.color_of(piece.number)}>
+          <li class={colors.of_piece(piece.number)}>
             <BonePicture bone={piece.bone} portion={piece.portion}/>
             <Chip piece={piece}/>
           </li>

@@ -2,11 +2,13 @@
 import icons { Icon }
 import extra/zoomable { Zoomable }
 import ../bench
+import ../chosen
 import ../rules/animal { Animal }
 import ../rules/member { Member }
 import ../rules/piece { Piece }
 import ../words
 import ./chip { Chips }
+import ./colors
 import ./skeleton { Skeleton }
 
 pub view Groupings() {
@@ -28,23 +30,23 @@ pub view Groupings() {
         if @count == 1 {
           "A possible grouping"
         } else {
-          "Possible grouping {bench.grouping_index + 1} of the {@count} found"
+          "Possible grouping {chosen.index + 1} of the {@count} found"
         }
       </p>
       if @count > 1 {
-        <button class="small end" on.click={bench.show_next_grouping()}>
+        <button class="small end" on.click={chosen.show_next()}>
           <Icon name={icons.shuffle}/>"Another grouping"
         </button>
       }
     </div>
-    for index, animal in bench.grouping.animals key index {
+    for index, animal in chosen.grouping.animals key index {
       <AnimalCard index={index} animal={animal}/>
     }
   </div>
 }
 
 view AnimalCard(index: Size, animal: Animal) {
-  <article class="card animal {bench.color(index)}">
+  <article class="card animal {colors.of_animal(index)}">
     <header>
       <h3>{words.animal_name(index)}</h3>
       <p class="summary">

@@ -5,10 +5,12 @@ import extra/data_table { Query, column }
 import ../attention
 import ../bench
 import ../catalog
+import ../chosen
+import ./colors
 import ./field { Field }
 
 pub view Inventory() {
-  live lines = catalog.lines(bench.crate, bench.grouping)
+  live lines = catalog.lines(bench.crate, chosen.grouping)
   live columns = [
     column("number", "No."),
     column("bone", "Bone", cell_class: "wrap", also_shows: ["note"]),
@@ -57,7 +59,7 @@ pub view Inventory() {
           "millimeters" => <div>
             if line.millimeters is some(number) { "{number} mm " } <small>{line.dimension}</small>
           </div>
-          "animal" => <strong class="letter {bench.color_of(line.number)}">{line.animal}</strong>
+          "animal" => <strong class="letter {colors.of_piece(line.number)}">{line.animal}</strong>
           "links" => if not line.links.is_empty() { <LinkList text={line.links}/> }
           else => "{@table.cell_text(line, field)}"
         }

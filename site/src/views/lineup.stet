@@ -1,7 +1,8 @@
 // The measured animals to scale, beside a person.
 import ../art/body
-import ../bench
+import ../chosen
 import ../rules/animal { Animal }
+import ./colors
 
 // The drawing's units are centimeters.
 const person_width = 90.0
@@ -10,7 +11,7 @@ const person_height = 175.0
 data Figure { index: Size, length: F64 }
 
 // The longest comes first, so that the others stand in front of it.
-live figures = figures_of(bench.grouping.animals)
+live figures = figures_of(chosen.grouping.animals)
 
 fn figures_of(animals: [Animal]) -> List<Figure> {
   var found = List<Figure>()
@@ -40,7 +41,7 @@ pub view Lineup() {
       for rank, figure in @figures key figure.index {
         left = person_width + stride * F64(@figures.size - 1 - rank)
         <path
-          class="figure {bench.color(figure.index)}"
+          class="figure {colors.of_animal(figure.index)}"
           d={body.silhouette}
           transform="translate({left} 0) scale({(figure.length / body.full_length).to_fixed(3)}) {body.to_origin}"
         />

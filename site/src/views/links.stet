@@ -5,6 +5,7 @@ import widgets/toasts
 import ../advice
 import ../attention
 import ../bench
+import ../changes
 import ../explanation { borrowed_side }
 import ../lookup { candidates }
 import ../rules/link { Bond, Link }
@@ -27,7 +28,7 @@ pub view Links(member: Member) {
   }
 
   fn remove(link: Link) {
-    bench.unlink(link)
+    changes.unlink(link)
     Window.focus("links-heading")
   }
 
@@ -39,7 +40,7 @@ pub view Links(member: Member) {
 
   fn glue(link: Link) {
     shown = copy bench.crate
-    if bench.glue(link.first, link.second) is some(hindrance) {
+    if changes.glue(link.first, link.second) is some(hindrance) {
       text = "Not glued. {advice.why_not_glued(hindrance)}"
 
       // If another tab's change has only now been noticed, this fit's row may be gone.
@@ -124,7 +125,7 @@ view Finder(piece: Piece, bond: Bond, on.done) {
   }
 
   fn pick(other: Piece) {
-    if bench.link(Link { first: piece.number, second: other.number, bond }) is some(obstacle) {
+    if changes.link(Link { first: piece.number, second: other.number, bond }) is some(obstacle) {
       @refusal = "Not linked. {advice.refusal(obstacle)}"
     } else {
       on.done()

@@ -1,5 +1,6 @@
 // The second half of the interview: measurements for one doubtful pair at a time.
 import ../bench
+import ../changes
 import ../entry { Entry }
 import ../explanation { comparison }
 import ../rules/doubts { Doubt, Kinship }
@@ -7,6 +8,7 @@ import ../rules/piece { Piece }
 import ../words
 import ./calipers { Calipers }
 import ./chip { Chip }
+import ./colors
 import ./drafts
 import ./outcome
 import ./skeleton { BonePicture }
@@ -19,6 +21,7 @@ table question(kinship: Kinship) -> Str {
 
 pub view Measure() {
   if bench.doubt is some(doubt) {
+    // Another crate can have the very same pair. The key keeps a typed reading from carrying over.
     <PairForm key={(bench.crate_id, doubt)} doubt={doubt}/>
   } else {
     <div class="prompt">
@@ -50,7 +53,7 @@ view PairForm(doubt: Doubt) {
     a = Piece { ..doubt.first, measurement: one }
     b = Piece { ..doubt.second, measurement: other }
     minimum = bench.findings.minimum()
-    bench.record_measurements([a, b])
+    changes.record_measurements([a, b])
     outcome.tell(
       comparison(bench.sets.member(a.number), bench.sets.member(b.number), bench.sets),
       minimum,
@@ -71,7 +74,7 @@ view PairForm(doubt: Doubt) {
 }
 
 view Specimen(piece: Piece, edit reading: Entry) {
-  <div class="specimen {bench.color_of(piece.number)}">
+  <div class="specimen {colors.of_piece(piece.number)}">
     <div class="heading">
       <BonePicture bone={piece.bone} portion={piece.portion} calipers={piece.dimension()}/>
       <div><Chip piece={piece}/></div>

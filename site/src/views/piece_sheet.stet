@@ -2,16 +2,19 @@
 import icons { Icon }
 import widgets/dialog
 import widgets/toasts
+import ../advice
 import ../attention
 import ../bench
+import ../changes
+import ../chosen
 import ../rules/piece { Piece }
 import ../words { capitalized, tag }
 import ./chip { Chips }
+import ./colors
 import ./correction { Correction }
 import ./evidence { Reason }
 import ./links { Links }
 import ./skeleton { BonePicture }
-import ../advice
 
 pub view PieceSheet() {
   piece = attention.opened else return
@@ -22,7 +25,7 @@ pub view PieceSheet() {
     aria-label={tag(piece)}
     on.close={attention.close()}
   >
-    <div class="stack {bench.color_of(piece.number)}">
+    <div class="stack {colors.of_piece(piece.number)}">
       <div class="prompt">
         <div class="row">
           <span class="eyebrow">{tag(piece)}</span>
@@ -33,6 +36,8 @@ pub view PieceSheet() {
         <h2 id="piece-name" tabindex="-1">{capitalized(words.piece_name(piece))}</h2>
         if not piece.note.is_empty() { <p class="note">{piece.note}</p> }
       </div>
+      // Another crate can have the very same piece. The key keeps a half-made correction from
+      // carrying over.
       <Details key={(bench.crate_id, piece)} piece={piece}/>
     </div>
   </dialog.Sheet>
@@ -43,7 +48,7 @@ view Details(piece: Piece) {
 
   fn remove() {
     toasts.show("Removed {tag(piece)}. Undo brings it back.")
-    bench.remove(piece.number)
+    changes.remove(piece.number)
   }
 
   if @is_correcting {
@@ -73,7 +78,7 @@ view Relations(piece: Piece) {
 
   <Links member={member}/>
   <h3>"Where it could go"</h3>
-  <p id="homes">{advice.homes(member, bench.sets, bench.grouping)}</p>
+  <p id="homes">{advice.homes(member, bench.sets, chosen.grouping)}</p>
   if not joins.is_empty() {
     <h3>"It could be one bone with"</h3>
     <Chips id="joins" pieces={joins.map(it => it.piece)}/>

@@ -1,9 +1,11 @@
 // How each measured piece compares in size, and how much difference is allowed.
 import ../bench
+import ../changes
 import ../rules/piece { Piece }
 import ../rules/proportions { Allowance, Lengths }
 import ../words
 import ./chip { Chip }
+import ./colors
 import ./reference { ReferenceTable }
 
 pub view Sizes() {
@@ -38,7 +40,7 @@ view Chart() {
   <ul class="chart">
     for (piece, lengths) in @rows key piece.number {
       is_left_out = bench.sets.leaves_out(:size, bench.sets.member(piece.number))
-      <li class={bench.color_of(piece.number)} class.left-out={is_left_out}>
+      <li class={colors.of_piece(piece.number)} class.left-out={is_left_out}>
         <div><Chip piece={piece}/></div>
         <div class="track">
           <div
@@ -74,7 +76,7 @@ view AllowanceChoice() {
     <strong id="preservation">"Preservation"</strong>
     <div class="segmented" role="group" aria-labelledby="preservation">
       for choice in Allowance.all {
-        <button aria-pressed={choice == allowance} on.click={bench.allow(choice)}>
+        <button aria-pressed={choice == allowance} on.click={changes.allow(choice)}>
           {choice.label}
         </button>
       }

@@ -3,6 +3,8 @@ import icons { Icon }
 import uploads
 import widgets/menus { Menu, MenuItem }
 import ../bench
+import ../changes
+import ../history
 import ../rules/crate { Crate }
 import ../rules/practice { Practice }
 import ./crate_files
@@ -13,22 +15,23 @@ pub view Toolbar() {
     if bench.crate.is_practice {
       <p id="crate-name"><span class="badge warning">"Practice"</span>" {bench.crate.name}"</p>
     } else {
+      // The key keeps Ctrl+Z from undoing what was typed for another crate of the same name.
       <Field
         key={bench.crate_id}
         aria-label="Crate name"
         placeholder="Name this crate"
         maxlength="80"
         text={bench.crate.name}
-        on.input={bench.rename(value)}
-        on.change={bench.rename(value.trim())}
+        on.input={changes.rename(value)}
+        on.change={changes.rename(value.trim())}
       />
     }
     <button
       class="ghost icon"
       aria-label="Undo"
       data-tip="Undo"
-      disabled={not bench.can_undo}
-      on.click={bench.undo()}
+      disabled={not history.can_undo}
+      on.click={changes.step(:undo)}
     >
       <Icon name={icons.undo_2}/>
     </button>
@@ -36,8 +39,8 @@ pub view Toolbar() {
       class="ghost icon"
       aria-label="Redo"
       data-tip="Redo"
-      disabled={not bench.can_redo}
-      on.click={bench.redo()}
+      disabled={not history.can_redo}
+      on.click={changes.step(:redo)}
     >
       <Icon name={icons.redo_2}/>
     </button>
