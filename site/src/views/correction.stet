@@ -1,6 +1,5 @@
 // The form for changing what was said about a piece.
 import ../advice
-import ../bench
 import ../changes
 import ../entry { Entry }
 import ../rules/anatomy { Bone, Maturity, Portion, Side }
@@ -8,6 +7,7 @@ import ../rules/piece { Piece }
 import ../words { capitalized }
 import ./calipers { Calipers }
 import ./field { Field }
+import ./refusal { Refusal, latest_refusal }
 
 // The sides that a paired bone can be given.
 type Flank = left | right | unknown
@@ -56,18 +56,12 @@ pub view Correction(piece: Piece, on.done) {
     @new_reading.measurement()
   }
 
-  var refusal: Text? = none
-
-  task forget_refusal {
-    restart on @draft, bench.crate
-
-    @refusal = none
-  }
+  live refusal = latest_refusal(@draft)
 
   fn save() {
     corrected = Piece { ..@draft, measurement: @measurement else return }
     if changes.correct(corrected) is some(obstacle) {
-      @refusal = "Not saved. {advice.refusal(obstacle)} If this is right, remove a link first."
+      @refusal.show("Not saved. {advice.refusal(obstacle)} If this is right, remove a link first.")
     } else {
       on.done()
     }
@@ -119,9 +113,7 @@ pub view Correction(piece: Piece, on.done) {
     <label>
       "Field number or note" <Field maxlength={note_limit} text={@note} on.input={@note = value}/>
     </label>
-    if @refusal is some(text) {
-      <p class="alert danger" id="refusal" role="alert">{text}</p>
-    }
+    if @refusal.text is some(text) { <Refusal text={text}/> }
     <footer>
       <button class="primary" disabled={@measurement is none}>"Save"</button>
       <button type="button" on.click={on.done()}>"Cancel"</button>

@@ -1,24 +1,20 @@
-// The part of a piece's sheet where its links are made, removed and glued.
+// The part of a piece's sheet that lists its links, with the buttons to make, glue and remove them.
 import icons { Icon }
-import widgets/combobox
-import widgets/toasts
-import ../advice
-import ../attention
 import ../bench
 import ../changes
 import ../explanation { borrowed_side }
-import ../lookup { candidates }
 import ../rules/link { Bond, Link }
 import ../rules/member { Member }
-import ../rules/piece { Piece }
-import ../rules/sets { Disagreement }
 import ../words { capitalized, tag }
 import ./chip { Chip }
-import ./field { Field }
+import ./finder { Finder }
+import ./gluing { gluing_of }
+import ./refusal { Refusal }
+import ./warnings { Warnings }
 
 pub view Links(member: Member) {
   var making: Bond? = none
-  var unglued: (Link, Text)? = none
+  live gluing = gluing_of(member.piece)
   number = member.piece.number
   links = bench.sets.links.filter(link => link.has(number))
 
@@ -30,25 +26,6 @@ pub view Links(member: Member) {
   fn remove(link: Link) {
     changes.unlink(link)
     Window.focus("links-heading")
-  }
-
-  task forget_refusal {
-    restart on bench.crate
-
-    @unglued = none
-  }
-
-  fn glue(link: Link) {
-    shown = copy bench.crate
-    if changes.glue(link.first, link.second) is some(hindrance) {
-      text = "Not glued. {advice.why_not_glued(hindrance)}"
-
-      // If another tab's change has only now been noticed, this fit's row may be gone.
-      if bench.crate == shown { @unglued = (link, text) } else { toasts.show(text, kind: :error) }
-    } else {
-      attention.open(min(link.first, link.second))
-      Window.focus("piece-name")
-    }
   }
 
   <h3 id="links-heading" tabindex="-1">"Known links"</h3>
@@ -64,7 +41,7 @@ pub view Links(member: Member) {
             <button
               class="small"
               aria-label="Glue into one with {tag(other)}"
-              on.click={glue(link)}
+              on.click={@gluing.glue(link)}
             >
               "Glue into one"
             </button>
@@ -77,8 +54,8 @@ pub view Links(member: Member) {
             <Icon name={icons.unlink}/>
           </button>
         </li>
-        if @unglued is some((refused, text)) and refused == link {
-          <li><p class="alert danger" id="not-glued" role="alert">{text}</p></li>
+        if @gluing.refusal_of(link) is some(text) {
+          <li><Refusal id="not-glued" text={text}/></li>
         }
       }
     </ul>
@@ -96,90 +73,4 @@ pub view Links(member: Member) {
       }
     </div>
   }
-}
-
-pub view Warnings(disagreements: [Disagreement]) {
-  for it in disagreements key (it.set, it.aspect) {
-    <p class="alert warning disagreement">{advice.warning(it)}</p>
-  }
-}
-
-table prompt(bond: Bond) -> Str {
-  :fit         => "Which piece does it fit at the break?"
-  :articulated => "Which piece did it lie articulated with?"
-}
-
-view Finder(piece: Piece, bond: Bond, on.done) {
-  var query = ""
-  var refusal: Text? = none
-  live options = candidates(piece, bond, @query, bench.crate.pieces, bench.crate.links)
-
-  // Until there's something to look for, only an arrow key chooses a piece for Enter.
-  live mode: combobox.Mode = if lookup.is_blank(@query) { :suggest } else { :always_open }
-  live list = combobox.choices(@options, mode: @mode, on.pick: pick(value))
-
-  task forget_refusal {
-    restart on @query, bench.crate
-
-    @refusal = none
-  }
-
-  fn pick(other: Piece) {
-    if changes.link(Link { first: piece.number, second: other.number, bond }) is some(obstacle) {
-      @refusal = "Not linked. {advice.refusal(obstacle)}"
-    } else {
-      on.done()
-    }
-  }
-
-  <div class="stack finder">
-    <div class="row">
-      <label for="other-piece">{prompt(bond)}</label>
-      <button class="ghost small end" on.click={on.done()}>"Cancel"</button>
-    </div>
-    if @refusal is some(text) {
-      <p class="alert danger" id="refusal" role="alert">{text}</p>
-    }
-    // Escape is left to close the sheet.
-    <Field
-      id="other-piece"
-      role="combobox"
-      autofocus
-      autocomplete="off"
-      placeholder="Its number, bone or note"
-      aria-autocomplete="list"
-      aria-expanded={not @options.is_empty()}
-      aria-controls={@list.id}
-      aria-activedescendant={@list.active_id}
-      text={@query}
-      on.input={
-        @query = value
-        @list.start_over()
-      }
-      on.keydown={if event.key != "Escape" { _ = @list.press(event) }}
-    />
-    if not @options.is_empty() { <Offers list={@list} pieces={@options}/> }
-    <span class="muted" role="status">
-      if @options.is_empty() and not @query.is_empty() { "No matches" }
-    </span>
-  </div>
-}
-
-// The widget's own list only stays under its field if it always has a piece chosen.
-view Offers(list: combobox.choices<Piece>, pieces: [Piece]) {
-  <div role="listbox" tabindex="-1" id={list.id} aria-label="Pieces to link">
-    for index, other in pieces {
-      <button
-        type="button"
-        role="option"
-        tabindex="-1"
-        id={list.option_id(index)}
-        aria-selected={list.active == index}
-        on.mousedown={event.prevent_default()}
-        on.click={list.pick(index)}
-      >
-        {words.piece_in_full(other)}
-      </button>
-    }
-  </div>
 }

@@ -4,7 +4,7 @@ import ../bench
 import ./chip { Chips }
 import ./interview
 import ./lineup { Lineup }
-import ./links { Warnings }
+import ./warnings { Warnings }
 
 pub view Verdict() {
   live findings = bench.findings
