@@ -1,9 +1,9 @@
 import test_tabs { css, open_tab }
 import ./helpers { answer, open_sheet, open_with, text_of }
 import ./rules/anatomy { Bone }
-import ./rules/quarry { articulated, fit, jumble, linked_jumble }
 import ./rules/practice { Practice }
-import ./words
+import ./rules/quarry { articulated, fit, jumble, linked_jumble }
+import ./wording/words
 
 with test_tabs
 

@@ -2,7 +2,7 @@
 import text_search
 import ./rules/link { Bond, Link }
 import ./rules/piece { Piece }
-import ./words
+import ./wording/words
 
 // The pieces that answer to what's typed, and have no link to this one yet. First come those whose
 // note it is, then one whose number is in it, and for a fit, the other parts of the same bone.

@@ -4,12 +4,12 @@ import ./allowed { links_connect }
 import ./anatomy { Bone, Maturity, Side }
 import ./crate { Crate }
 import ./findings { examine }
+import ./grouping { fit_one_skeleton }
+import ./link { Link, a_link_connects, carries_over, fits }
 import ./meaning {
   are_allowed, are_connected, are_parts_of_a_bone, have_own_pairs, is_among, is_counted_fairly,
   sizes_disagree, suit_the_links, could_be_from, share_a_zone, are_taken_over, is_glued_from,
 }
-import ./grouping { fit_one_skeleton }
-import ./link { Link, a_link_connects, carries_over, fits }
 import ./piece { Piece, are_incompatible, clash }
 import ./proportions { Allowance }
 import ./sets { Sets }

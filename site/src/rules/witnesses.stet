@@ -18,6 +18,19 @@ pub type Witnesses { pub readonly members: List<Member>, pub readonly sets: Sets
 
 pub fn Witnesses.minimum(self) -> Size { @members.size }
 
+// The first pairs of witnesses, up to a limit. Each pair clashes.
+pub fn Witnesses.pairs(self, limit: Int = Int.max_value()) -> List<(Member, Member)> {
+  var found = List<(Member, Member)>()
+  for index, one in @members {
+    for other in @members[index + 1..] {
+      if found.size == limit { return found }
+      found.push((one, other))
+    }
+  }
+
+  found
+}
+
 pub fn Witnesses.find(sets: Sets) -> Witnesses {
   claim identical(result.sets, sets)
   claim (result.minimum() == 0) == sets.members.is_empty()

@@ -4,7 +4,7 @@ import ../entry { Entry }
 import ../rules/piece { Piece }
 import ../rules/practice
 import ../rules/proportions { Dimension }
-import ../words { capitalized, tag }
+import ../wording/words { capitalized, tag }
 import ./field { Field }
 
 // A third counts as surviving with nearly half of it gone, and a short reading could prove an

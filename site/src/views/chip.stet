@@ -2,7 +2,7 @@
 // sheet.
 import ../attention
 import ../rules/piece { Piece }
-import ../words
+import ../wording/words
 import ./colors
 
 pub view Chips(pieces: [Piece], ...ul) {

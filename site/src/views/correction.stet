@@ -1,10 +1,10 @@
 // The form for changing what was said about a piece.
-import ../advice
 import ../changes
 import ../entry { Entry }
 import ../rules/anatomy { Bone, Maturity, Portion, Side }
 import ../rules/piece { Piece }
-import ../words { capitalized }
+import ../wording/refusals
+import ../wording/words { capitalized }
 import ./calipers { Calipers }
 import ./field { Field }
 import ./refusal { Refusal, latest_refusal }
@@ -61,7 +61,9 @@ pub view Correction(piece: Piece, on.done) {
   fn save() {
     corrected = Piece { ..@draft, measurement: @measurement else return }
     if changes.correct(corrected) is some(obstacle) {
-      @refusal.show("Not saved. {advice.refusal(obstacle)} If this is right, remove a link first.")
+      @refusal.show(
+        "Not saved. {refusals.for_obstacle(obstacle)} If this is right, remove a link first."
+      )
     } else {
       on.done()
     }

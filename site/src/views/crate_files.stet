@@ -6,9 +6,9 @@ import widgets/toasts
 import ../bench
 import ../changes
 import ../chosen
-import ../report
 import ../rules/crate { Crate }
 import ../rules/practice
+import ../wording/report
 import ./interview
 
 // Undo doesn't outlast a reload, so someone's own work isn't put aside without asking.

@@ -5,7 +5,7 @@ import ../changes
 import ../rules/anatomy { Bone, Maturity, Portion, Side }
 import ../rules/crate { max_pieces }
 import ../rules/piece { Piece }
-import ../words { capitalized }
+import ../wording/words { capitalized }
 import ./outcome
 import ./skeleton { BonePicture }
 

@@ -1,9 +1,8 @@
 // The case for the minimum, pair by pair, so that it can be checked at the bench.
-import ../advice
 import ../bench
-import ../explanation { explain }
 import ../rules/member { Member }
-import ../words { tag }
+import ../wording/explanation { explain }
+import ../wording/words { tag }
 import ./chip { Chip }
 import ./colors
 import ./skeleton { BonePicture }
@@ -13,6 +12,7 @@ const pairs_at_a_time = 15
 pub view Evidence() {
   var limit = pairs_at_a_time
   live witnesses = bench.findings.witnesses.members
+  live pairs = bench.findings.witnesses.pairs(@limit)
   live pair_count = @witnesses.size * (@witnesses.size - 1) / 2
 
   <article class="card stack">
@@ -30,7 +30,7 @@ pub view Evidence() {
         }
       </ul>
       <ul class="list" id="pairs">
-        for (a, b) in advice.pairs(@witnesses, @limit) key (a.piece.number, b.piece.number) {
+        for (a, b) in @pairs key (a.piece.number, b.piece.number) {
           <Reason a={a} b={b}/>
         }
       </ul>

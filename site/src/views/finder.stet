@@ -1,12 +1,12 @@
 // The field and the list for choosing which piece to link to.
 import widgets/combobox
-import ../advice
 import ../bench
 import ../changes
 import ../lookup { candidates }
 import ../rules/link { Bond, Link }
 import ../rules/piece { Piece }
-import ../words
+import ../wording/refusals
+import ../wording/words
 import ./field { Field }
 import ./refusal { Refusal, latest_refusal }
 
@@ -26,7 +26,7 @@ pub view Finder(piece: Piece, bond: Bond, on.done) {
 
   fn pick(other: Piece) {
     if changes.link(Link { first: piece.number, second: other.number, bond }) is some(obstacle) {
-      @refusal.show("Not linked. {advice.refusal(obstacle)}")
+      @refusal.show("Not linked. {refusals.for_obstacle(obstacle)}")
     } else {
       on.done()
     }

@@ -1,11 +1,11 @@
 // Gluing a piece to one that it fits, from its sheet.
 import widgets/toasts
-import ../advice
 import ../attention
 import ../bench
 import ../changes
 import ../rules/link { Link }
 import ../rules/piece { Piece }
+import ../wording/refusals
 import ./refusal { latest_refusal }
 
 pub helper gluing_of(piece: Piece) {
@@ -20,7 +20,7 @@ pub helper gluing_of(piece: Piece) {
       return
     }
 
-    text = "Not glued. {advice.why_not_glued(hindrance)}"
+    text = "Not glued. {refusals.for_hindrance(hindrance)}"
 
     // If another tab's change has only now been noticed, this fit's row may be gone.
     if bench.crate == shown {

@@ -6,7 +6,7 @@ import ../chosen
 import ../rules/animal { Animal }
 import ../rules/member { Member }
 import ../rules/piece { Piece }
-import ../words
+import ../wording/words
 import ./chip { Chips }
 import ./colors
 import ./skeleton { Skeleton }

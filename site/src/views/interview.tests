@@ -2,7 +2,7 @@ import test_tabs { BrowserTab, css, open_tab }
 import ../helpers { answer, open_with, saved_pieces }
 import ../rules/anatomy { Bone, Portion }
 import ../rules/quarry { fossil }
-import ../words { capitalized }
+import ../wording/words { capitalized }
 
 with test_tabs
 

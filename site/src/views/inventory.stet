@@ -4,8 +4,8 @@ import icons { Icon }
 import extra/data_table { Query, column }
 import ../attention
 import ../bench
-import ../catalog
 import ../chosen
+import ../wording/catalog
 import ./colors
 import ./field { Field }
 

@@ -1,8 +1,8 @@
 import csv
 import test_tabs { BrowserTab, css }
 import ../helpers { answer, open_with, text_of }
-import ../rules/piece { Piece }
 import ../rules/anatomy { Bone }
+import ../rules/piece { Piece }
 import ../rules/quarry { articulated, fit, fossil }
 
 with test_tabs

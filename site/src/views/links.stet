@@ -2,10 +2,10 @@
 import icons { Icon }
 import ../bench
 import ../changes
-import ../explanation { borrowed_side }
 import ../rules/link { Bond, Link }
 import ../rules/member { Member }
-import ../words { capitalized, tag }
+import ../wording/explanation { borrowed_side }
+import ../wording/words { capitalized, tag }
 import ./chip { Chip }
 import ./finder { Finder }
 import ./gluing { gluing_of }

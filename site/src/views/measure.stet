@@ -2,10 +2,10 @@
 import ../bench
 import ../changes
 import ../entry { Entry }
-import ../explanation { comparison }
 import ../rules/doubts { Doubt, Kinship }
 import ../rules/piece { Piece }
-import ../words
+import ../wording/explanation { comparison }
+import ../wording/words
 import ./calipers { Calipers }
 import ./chip { Chip }
 import ./colors

@@ -2,13 +2,13 @@
 import icons { Icon }
 import widgets/dialog
 import widgets/toasts
-import ../advice
 import ../attention
 import ../bench
 import ../changes
 import ../chosen
 import ../rules/piece { Piece }
-import ../words { capitalized, tag }
+import ../wording/advice
+import ../wording/words { capitalized, tag }
 import ./chip { Chips }
 import ./colors
 import ./correction { Correction }

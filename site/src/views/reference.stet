@@ -3,7 +3,7 @@ import fields
 import extra/data_table { column }
 import ../rules/anatomy { Bone }
 import ../rules/proportions { proportions, reference_decimeters }
-import ../words
+import ../wording/words
 
 data Row { bone: Text, length: Int, head: Int, middle: Int, tail: Int }
 Row is fields.Fields

@@ -3,7 +3,7 @@ import ../bench
 import ../changes
 import ../rules/piece { Piece }
 import ../rules/proportions { Allowance, Lengths }
-import ../words
+import ../wording/words
 import ./chip { Chip }
 import ./colors
 import ./reference { ReferenceTable }

@@ -6,7 +6,7 @@ import ../attention
 import ../rules/anatomy { Bone, Portion }
 import ../rules/animal { Placed }
 import ../rules/proportions { Dimension }
-import ../words
+import ../wording/words
 
 // The page draws this once, and every fragment is cut to shape by it.
 pub view PortionClips() {

@@ -1,6 +1,6 @@
 // The advice, with the bones that prove it.
-import ../advice
 import ../bench
+import ../wording/advice
 import ./chip { Chips }
 import ./interview
 import ./lineup { Lineup }

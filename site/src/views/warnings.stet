@@ -1,6 +1,6 @@
 // The sets whose sizes or maturities disagree, for the verdict and for a piece's sheet.
-import ../advice
 import ../rules/sets { Disagreement }
+import ../wording/advice
 
 pub view Warnings(disagreements: [Disagreement]) {
   for it in disagreements key (it.set, it.aspect) {

@@ -1,10 +1,10 @@
 // Why two pieces can't be from one animal, in words that can be checked at the bench.
+import ../rules/link { Link, fits, route }
+import ../rules/member { Member }
+import ../rules/piece { Clash, Piece, clash }
+import ../rules/proportions { Allowance, Lengths }
+import ../rules/sets { Sets }
 import ./advice
-import ./rules/link { Link, fits, route }
-import ./rules/member { Member }
-import ./rules/piece { Clash, clash }
-import ./rules/proportions { Lengths }
-import ./rules/sets { Sets }
 import ./words { tag }
 
 pub data Explanation { kind: Clash, text: Text }
@@ -17,12 +17,12 @@ pub fn explain(a: Member, b: Member, sets: Sets) -> Explanation? {
   kind = try clash(x.counted, y.counted, sets.allowance)
   var sentences = List<Text>()
   if x == a and y == b {
-    sentences.push(try advice.reason(x.counted, y.counted, sets.allowance))
+    sentences.push(try reason(x.counted, y.counted, sets.allowance))
   } else {
     others = [x, y].filter(it => it != a and it != b).map(it => tag(it.piece))
     sentences.push("{tag(a.piece)} clashes with {tag(b.piece)} through {words.listed(others)}.")
     both = "{tag(x.piece)} and {tag(y.piece)}"
-    sentences.push(try advice.reason(x.counted, y.counted, sets.allowance, both))
+    sentences.push(try reason(x.counted, y.counted, sets.allowance, both))
   }
 
   for (from, to) in [(a, x), (b, y)] {
@@ -34,6 +34,32 @@ pub fn explain(a: Member, b: Member, sets: Sets) -> Explanation? {
   }
 
   Explanation { kind, text: sentences.join(" ") }
+}
+
+// Why two pieces can't be from one animal on their own evidence, or none if they can. `names` is
+// for where "both" wouldn't say which two are meant.
+fn reason(a: Piece, b: Piece, allowance: Allowance, names: Str? = none) -> Text? {
+  claim (result is none) == (clash(a, b, allowance) is none)
+
+  match try clash(a, b, allowance) {
+    :duplicate => "{what_is_shared(a, b, names)}."
+    :maturity => "{tag(a)} is {a.maturity.label}, and {tag(b)} is {b.maturity.label}."
+    :size => {
+      one = words.range(try a.body_lengths(allowance))
+      other = words.range(try b.body_lengths(allowance))
+      "{tag(a)} suits an animal of {one}, and {tag(b)} one of {other}."
+    }
+  }
+}
+
+fn what_is_shared(a: Piece, b: Piece, names: Str?) -> Text {
+  if a.portion == :whole and b.portion == :whole {
+    both_are = names.map(it => "{it} are both") else "Both are"
+    return "{both_are} a whole {words.bone_name(a)}"
+  }
+
+  both = names.map(it => "{it} both") else "Both"
+  "{both} have the {words.shared_thirds(a, b)} of the {words.bone_name(a)}"
 }
 
 // What came of measuring a doubtful pair.

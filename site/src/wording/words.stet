@@ -1,9 +1,10 @@
-// How the page names pieces and animals, and explains the evidence.
-import ./rules/anatomy { Bone, Maturity, Portion, Zone }
-import ./rules/animal { Animal }
-import ./rules/link { Bond, Link }
-import ./rules/piece { Clash, Piece }
-import ./rules/proportions { Allowance, Dimension, Lengths }
+// The names and short phrases for pieces, links, sizes and animals, which the other files here put
+// into sentences.
+import ../rules/anatomy { Bone, Maturity, Portion, Zone }
+import ../rules/animal { Animal }
+import ../rules/link { Bond, Link }
+import ../rules/piece { Clash, Piece }
+import ../rules/proportions { Allowance, Dimension, Lengths }
 
 pub fn capitalized(text: Str) -> Text { text[..1].upper_ascii() + text[1..] }
 
@@ -38,6 +39,12 @@ pub fn portion_name(bone: Bone, portion: Portion) -> Text {
     :head_and_middle => "{bone.head} and {bone.middle}"
     :middle_and_tail => "{bone.middle} and {bone.tail}"
   }
+}
+
+// The thirds that both pieces have, such as "shaft and knee end".
+pub fn shared_thirds(a: Piece, b: Piece) -> Text {
+  zones = Zone.all.filter(zone => a.portion.has(zone) and b.portion.has(zone))
+  listed(zones.map(zone => Text(a.bone.zone_name(zone))))
 }
 
 pub fn piece_name(piece: Piece) -> Text {

@@ -1,10 +1,10 @@
 // The crate as a list, with a line for each piece.
 import csv
 import fields
-import ./rules/crate { Crate }
-import ./rules/grouping { Grouping }
-import ./rules/link { Link }
-import ./rules/piece { Piece }
+import ../rules/crate { Crate }
+import ../rules/grouping { Grouping }
+import ../rules/link { Link }
+import ../rules/piece { Piece }
 import ./words { capitalized }
 
 pub data Line {

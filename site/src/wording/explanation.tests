@@ -1,7 +1,7 @@
-import ./rules/anatomy { Bone }
-import ./rules/piece { Piece }
-import ./rules/proportions { Allowance }
-import ./rules/quarry { articulated, fit, fossil, linked_jumble, numbered, sets_of }
+import ../rules/anatomy { Bone }
+import ../rules/piece { Piece }
+import ../rules/proportions { Allowance }
+import ../rules/quarry { articulated, fit, fossil, linked_jumble, numbered, sets_of }
 
 fn text(a: Int, b: Int, sets: Sets) -> Text? { explain(sets.member(a), sets.member(b), sets)?.text }
 

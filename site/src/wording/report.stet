@@ -1,12 +1,12 @@
 // The advice as plain text, to file with the crate.
+import ../rules/crate { Crate }
+import ../rules/doubts
+import ../rules/findings { Findings }
+import ../rules/grouping { Grouping }
+import ../rules/member { Member }
+import ../rules/sets { Sets }
 import ./advice
 import ./explanation { borrowed_side, explain }
-import ./rules/crate { Crate }
-import ./rules/doubts
-import ./rules/findings { Findings }
-import ./rules/grouping { Grouping }
-import ./rules/member { Member }
-import ./rules/sets { Sets }
 import ./words { tag }
 
 pub fn title(crate: Crate) -> Str {
@@ -45,9 +45,8 @@ fn entry(member: Member, sets: Sets, grouping: Grouping) -> Text {
 }
 
 fn evidence(findings: Findings) -> Text {
-  witnesses = findings.witnesses.members
-  var lines = witnesses.map(it => words.piece_in_full(it.piece))
-  for (a, b) in advice.pairs(witnesses, Int.max_value()) {
+  var lines = findings.witnesses.members.map(it => words.piece_in_full(it.piece))
+  for (a, b) in findings.witnesses.pairs() {
     why = explain(a, b, findings.sets()) else panic("witnesses clash")
     lines.push("{tag(a.piece)} and {tag(b.piece)}: {why.text}")
   }
