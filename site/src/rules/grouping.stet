@@ -57,8 +57,8 @@ pub spec fn Grouping.keeps(self, link: Link) -> Bool {
   }
 }
 
-pub fn Grouping.animal_of(self, number: Int) -> Size? {
-  @animals.find_where(animal => animal.has(number))
+pub fn Grouping.animal_of(self, number: Int) -> Size {
+  @animals.find_where(animal => animal.has(number)) else panic("every piece is in an animal")
 }
 
 // The numbers of each animal's pieces.

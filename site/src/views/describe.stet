@@ -5,7 +5,7 @@ import ../changes
 import ../rules/anatomy { Bone, Maturity, Portion, Side }
 import ../rules/crate { max_pieces }
 import ../rules/piece { Piece }
-import ../wording/words { capitalized }
+import ../wording/words { capitalized, number_tag }
 import ./outcome
 import ./skeleton { BonePicture }
 
@@ -41,7 +41,7 @@ fn go_back() {
 fn finish(piece: Piece) {
   minimum = bench.findings.minimum()
   if changes.add(piece) is some(number) {
-    outcome.tell("Added No. {number}: {words.piece_name(piece)}.", minimum)
+    outcome.tell("Added {number_tag(number)}: {words.piece_name(piece)}.", minimum)
   } else {
     outcome.tell("That piece wasn't added, since the crate has no room for it.", minimum)
   }
@@ -68,7 +68,7 @@ pub view Describe() {
 }
 
 view WhichBone() {
-  <Prompt title="What bone is it?" about="Piece No. {bench.crate.next_number() else 0}">
+  <Prompt title="What bone is it?" about="Piece {number_tag(bench.crate.next_number() else 0)}">
     "Leave out ribs, teeth and loose vertebrae, since one animal has many."
   </Prompt>
   <div class="tiles bones">

@@ -6,6 +6,7 @@ import ../attention
 import ../bench
 import ../chosen
 import ../wording/catalog
+import ../wording/words { number_tag }
 import ./colors
 import ./field { Field }
 
@@ -50,17 +51,17 @@ pub view Inventory() {
         match field {
           "number" => <button
             class="link tag"
-            aria-label="Open No. {line.number}"
+            aria-label="Open {number_tag(line.number)}"
             on.click={attention.open(line.number)}
           >
-            "No. {line.number}"
+            {number_tag(line.number)}
           </button>
           "bone" => <div>{line.bone} <small class="note">{line.note}</small></div>
           "millimeters" => <div>
             if line.millimeters is some(number) { "{number} mm " } <small>{line.dimension}</small>
           </div>
           "animal" => <strong class="letter {colors.of_piece(line.number)}">{line.animal}</strong>
-          "links" => if not line.links.is_empty() { <LinkList text={line.links}/> }
+          "links" => if not line.links.is_empty() { <LinkList number={line.number}/> }
           else => "{@table.cell_text(line, field)}"
         }
       }
@@ -69,16 +70,11 @@ pub view Inventory() {
   </article>
 }
 
-// The text wraps anywhere but between "No." and its number.
-view LinkList(text: Str) {
+view LinkList(number: Int) {
   <div>
-    for at, phrase in text.replace("No. ", "No.").words().list() key at {
+    for at, phrase in words.link_phrases(number, bench.crate.links) key at {
       if at > 0 { " " }
-      if phrase.strip_prefix("No.") is some(number) {
-        <span class="tag">"No. {number}"</span>
-      } else {
-        {phrase}
-      }
+      if phrase.is_tag { <span class="tag">{phrase.text}</span> } else { {phrase.text} }
     }
   </div>
 }

@@ -63,7 +63,7 @@ view PlacedFragment(part: Placed) {
     portion={part.member.piece.portion}
     role="presentation"
     data-number={number}
-    data-tip="No. {number}: {words.piece_name(part.member.piece)}"
+    data-tip="{words.number_tag(number)}: {words.piece_name(part.member.piece)}"
     class.guess={part.is_guess()}
     class.pointed={attention.pointed == number}
     on.click={attention.open(number)}

@@ -40,7 +40,7 @@ pub fn warning(it: Disagreement) -> Text {
 
 // Which animal a piece is drawn in, and which others could take its set as they stand.
 pub fn homes(member: Member, sets: Sets, grouping: Grouping) -> Text {
-  home = grouping.animal_of(member.piece.number) else panic("every piece is in an animal")
+  home = grouping.animal_of(member.piece.number)
   elsewhere = room(member, sets, grouping)
     else room_in("no other animal in this grouping", sets.set_of(member))
   "It's drawn in {words.animal_name(home)}. {elsewhere}"

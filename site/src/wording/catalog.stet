@@ -39,9 +39,7 @@ fn line(piece: Piece, links: [Link], grouping: Grouping) -> Line {
       :impossible => "not possible"
     },
     millimeters: if piece.measurement is :taken(millimeters) { millimeters } else { none },
-    animal: words.animal_letter(
-      grouping.animal_of(piece.number) else panic("every piece is in an animal")
-    ),
+    animal: words.animal_letter(grouping.animal_of(piece.number)),
     note: piece.note,
     links: words.links_of(piece, links),
   }

@@ -94,6 +94,6 @@ pub fn borrowed_side(member: Member, sets: Sets) -> Text? {
 // Such as "fits No. 2, which lay articulated with No. 5".
 fn way(from: Member, to: Member, links: [Link]) -> Text {
   route(from.piece.number, to.piece.number, links)
-    .map(step => "{step.bond.verb} No. {step.second}")
+    .map(step => "{step.bond.verb} {words.number_tag(step.second)}")
     .join(", which ")
 }

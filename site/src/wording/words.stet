@@ -22,7 +22,9 @@ pub fn animal_letter(index: Int) -> Text {
 
 pub fn animal_name(index: Int) -> Text { "Animal {animal_letter(index)}" }
 
-pub fn tag(piece: Piece) -> Text { "No. {piece.number}" }
+pub fn tag(piece: Piece) -> Text { number_tag(piece.number) }
+
+pub fn number_tag(number: Int) -> Text { "No. {number}" }
 
 pub fn bone_name(piece: Piece) -> Text {
   match piece.side {
@@ -60,14 +62,32 @@ pub fn piece_in_full(piece: Piece) -> Text {
 
 // Such as "Fits No. 2 and No. 5. Lay articulated with No. 3.", or nothing if it has no links.
 pub fn links_of(piece: Piece, links: [Link]) -> Text {
-  var sentences = List<Text>()
+  link_phrases(piece.number, links).map(phrase => phrase.text).join(" ")
+}
+
+// Words that have a space on each side. A tag, such as "No. 2,", shouldn't be split between lines.
+pub data Phrase { text: Text, is_tag: Bool = false }
+
+pub fn link_phrases(number: Int, links: [Link]) -> List<Phrase> {
+  own = links.filter(link => link.has(number))
+  var phrases = List<Phrase>()
   for bond in Bond.all {
-    own = links.filter(link => link.bond == bond and link.has(piece.number))
-    others = own.map(link => link.other_than(piece.number)).sorted().map(number => "No. {number}")
-    if not others.is_empty() { sentences.push("{capitalized(bond.verb)} {listed(others)}.") }
+    others = own.filter(link => link.bond == bond).map(link => link.other_than(number)).sorted()
+    if not others.is_empty() { phrases.push(Phrase { text: capitalized(bond.verb) }) }
+    for at, other in others {
+      remaining = others.size - 1 - at
+      mark = match remaining {
+        0 => "."
+        1 => ""
+        else => ","
+      }
+
+      phrases.push(Phrase { text: number_tag(other) + mark, is_tag: true })
+      if remaining == 1 { phrases.push(Phrase { text: "and" }) }
+    }
   }
 
-  sentences.join(" ")
+  phrases
 }
 
 pub fn dimension_name(piece: Piece) -> Text {
