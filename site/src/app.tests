@@ -71,7 +71,7 @@ test "the page draws linked pieces on one skeleton, and those that fit on one si
   }
 }
 
-test "every sheet follows when another tab takes its pieces away, and brings them back" {
+test "every view of the findings follows when another tab takes its pieces away, and brings them back" {
   tab = open_tab("/")
   answer(tab, [each("Skeletons", "Evidence", "Sizes", "Inventory"), "2. Measure pairs"])
   tab.click(css("#witnesses button", text: "1 left femur"))
@@ -82,7 +82,7 @@ test "every sheet follows when another tab takes its pieces away, and brings the
   expect text_of(tab, "#headline") == "At least 2 animals" and tab.count(css("dialog")) == 0
 }
 
-test "every sheet fits a phone" {
+test "every view of the findings fits a phone" {
   tab = open_tab("/")
   tab.resize(360, 740)
   for label in ["Skeletons", "Evidence", "Sizes", "Inventory", "2. Measure pairs"] {

@@ -4,7 +4,7 @@ import ./crate { max_pieces }
 import ./link { Link, carries_over, connections_chain, fewer_links_connect_less, fits }
 import ./meaning {
   are_allowed, are_connected, are_parts_of_a_bone, are_taken_over, connect_alike, have_own_pairs,
-  is_among, is_glued_from, joins, renumbered, share_a_zone, suit_the_links,
+  is_among, is_glued_from, joins, number_after_gluing, share_a_zone, suit_the_links,
 }
 import ./piece { Piece }
 
@@ -95,14 +95,14 @@ proof fn taking_over_keeps_connections(after: [Link], before: [Link], kept: Int,
   connections_chain(before)
   prove every a: Int {
     every b: Int {
-      are_connected(after, renumbered(a, kept, gone), renumbered(b, kept, gone))
+      are_connected(after, number_after_gluing(a, kept, gone), number_after_gluing(b, kept, gone))
         == are_connected(before, a, b)
     }
   } by {
-    (new_a, new_b) = (renumbered(a, kept, gone), renumbered(b, kept, gone))
+    (new_a, new_b) = (number_after_gluing(a, kept, gone), number_after_gluing(b, kept, gone))
     carries_over(
       before,
-      number => are_connected(after, new_a, renumbered(number, kept, gone)),
+      number => are_connected(after, new_a, number_after_gluing(number, kept, gone)),
       a,
       b,
     )
@@ -171,8 +171,10 @@ pub proof fn with_two_glued(
         }
       } by {
         if i != j and i != higher and j != higher {
-          prove renumbered(a.number, kept, gone) == a.number and a.number == pieces[i].number
-          prove renumbered(b.number, kept, gone) == b.number and b.number == pieces[j].number
+          prove number_after_gluing(a.number, kept, gone) == a.number
+            and a.number == pieces[i].number
+          prove number_after_gluing(b.number, kept, gone) == b.number
+            and b.number == pieces[j].number
 
           // What shares a set with one fragment shares it with the other, so it repeats neither.
           prove if i == lower {

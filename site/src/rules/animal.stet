@@ -99,7 +99,7 @@ pub fn Animal.has_room_for(self, set: [Member]) -> Bool {
 spec fn Animal.is_narrowed(self, it: Member, member: Member) -> Bool {
   it.piece == member.piece
     and it.set == member.set
-    and it.element == member.element
+    and it.mended_bone == member.mended_bone
     and every side: Side {
       could_be_from(it.counted, side)
         == (could_be_from(member.counted, side) and @would_fit(Placed(member, side)))

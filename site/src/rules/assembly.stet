@@ -61,12 +61,12 @@ fn assemble(sets: Sets, seats: [Seat]) -> Grouping? {
       every part in animal.parts {
         sets.members[..at].has(part.member)
           and home == seats[part.member.set].animal
-          and part == Placed(part.member, seats[part.member.element].side)
+          and part == Placed(part.member, seats[part.member.mended_bone].side)
       }
     }
 
     home = seats[member.set].animal
-    placed = Placed(member, seats[member.element].side)
+    placed = Placed(member, seats[member.mended_bone].side)
     if edit animals.get(home) is some(animal) {
       if not animal.add(placed) { return none }
     } else {
@@ -113,7 +113,7 @@ fn pair_off(animals: [Animal], allowance: Allowance, edit seats: List<Seat>) -> 
       home = seats[parts[0].member.set].animal
       for part in parts {
         seats[part.member.set].animal = home
-        seats[part.member.element].side = part.side
+        seats[part.member.mended_bone].side = part.side
       }
 
       paired.add(earlier)

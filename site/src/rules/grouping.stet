@@ -28,14 +28,14 @@ pub proof fn holds_only_members(grouping: Grouping, members: [Member], allowance
   }
 }
 
-// Each set is in one animal, and each bone that fits have mended is on one side.
+// Each set is in one animal, and each mended bone is on one side.
 pub spec fn Grouping.keeps_sets(self) -> Bool {
   every i, one in @animals {
     every j, other in @animals {
       every a in one.parts {
         every b in other.parts {
           (a.member.set != b.member.set or i == j)
-            and (a.member.element != b.member.element or a.side == b.side)
+            and (a.member.mended_bone != b.member.mended_bone or a.side == b.side)
         }
       }
     }

@@ -52,7 +52,11 @@ pub spec fn are_connected(links: [Link], a: Int, b: Int) -> Bool {
 // On these sides of one skeleton, the two repeat no third, and aren't parted if they're one bone.
 pub spec fn can_share_a_skeleton(a: Member, a_side: Side, b: Member, b_side: Side) -> Bool {
   a.piece.bone != b.piece.bone
-    or if a_side == b_side { not share_a_zone(a.piece, b.piece) } else { a.element != b.element }
+    or if a_side == b_side {
+      not share_a_zone(a.piece, b.piece)
+    } else {
+      a.mended_bone != b.mended_bone
+    }
 }
 
 // The two are in different sets, and some piece of one set clashes with some piece of the other.
@@ -69,12 +73,13 @@ pub spec fn clash_through_sets(
   }
 }
 
-// Pieces share a set just when links connect them, and an element just when fits do.
+// Pieces share a set just when links connect them, and a mended bone just when fits do.
 pub spec fn follow_their_links(members: [Member], links: [Link]) -> Bool {
   every a in members {
     every b in members {
       (a.set == b.set) == are_connected(links, a.piece.number, b.piece.number)
-        and (a.element == b.element) == are_connected(fits(links), a.piece.number, b.piece.number)
+        and (a.mended_bone == b.mended_bone)
+          == are_connected(fits(links), a.piece.number, b.piece.number)
     }
   }
 }
@@ -139,10 +144,10 @@ pub spec fn is_counted_fairly(it: Member, members: [Member], allowance: Allowanc
   it.counted.measurement == (if drops_size { :impossible } else { it.piece.measurement })
     and it.counted.maturity == (if drops_maturity { :unknown } else { it.piece.maturity })
     and (any other in members {
-      other.element == it.element and other.piece.side == it.counted.side
+      other.mended_bone == it.mended_bone and other.piece.side == it.counted.side
     })
     and every other in members {
-      if other.element == it.element and other.piece.side != :unknown {
+      if other.mended_bone == it.mended_bone and other.piece.side != :unknown {
         it.counted.side == other.piece.side
       }
     }
@@ -186,7 +191,7 @@ pub spec fn is_glued_from(it: Piece, lower: Piece, higher: Piece) -> Bool {
 }
 
 // The number that a piece goes by once No. `gone` has become part of No. `kept`.
-pub spec fn renumbered(number: Int, kept: Int, gone: Int) -> Int {
+pub spec fn number_after_gluing(number: Int, kept: Int, gone: Int) -> Int {
   if number == gone { kept } else { number }
 }
 
@@ -209,14 +214,14 @@ pub spec fn are_taken_over(after: [Link], before: [Link], kept: Int, gone: Int) 
 }
 
 spec fn comes_from(it: Link, was: Link, kept: Int, gone: Int) -> Bool {
-  joins(it, renumbered(was.first, kept, gone), renumbered(was.second, kept, gone))
+  joins(it, number_after_gluing(was.first, kept, gone), number_after_gluing(was.second, kept, gone))
 }
 
 // Two pieces are connected after the gluing just when they were before.
 pub spec fn connect_alike(after: [Link], before: [Link], kept: Int, gone: Int) -> Bool {
   every a: Int {
     every b: Int {
-      are_connected(after, renumbered(a, kept, gone), renumbered(b, kept, gone))
+      are_connected(after, number_after_gluing(a, kept, gone), number_after_gluing(b, kept, gone))
         == are_connected(before, a, b)
     }
   }

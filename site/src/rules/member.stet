@@ -10,20 +10,20 @@ pub data Member {
   counted: Piece,
   // The position of the first piece in its set.
   set: Size,
-  // The same for the pieces that it's connected to by fits, which are all one bone.
-  element: Size,
+  // The same for its mended bone, which is the piece and all that fits connect it to, glued or not.
+  mended_bone: Size,
 }
   where counted.number == piece.number
     and counted.bone == piece.bone
     and counted.portion == piece.portion
 
-// The positions that name a piece's set and element are of pieces in them.
+// The positions that name a piece's set and mended bone are of pieces in them.
 pub spec fn have_leaders(members: [Member]) -> Bool {
   every it in members {
     it.set < members.size
-      and it.element < members.size
+      and it.mended_bone < members.size
       and members[it.set].set == it.set
-      and members[it.element].element == it.element
+      and members[it.mended_bone].mended_bone == it.mended_bone
   }
 }
 
@@ -38,18 +38,18 @@ pub fn as_entered(pieces: [Piece], links: [Link]) -> List<Member> {
   claim if pieces.all_distinct(piece => piece.number) {
     every a in result {
       every b in result {
-        if a.element == b.element { a.set == b.set }
+        if a.mended_bone == b.mended_bone { a.set == b.set }
       }
     }
   }
 
   proof fewer_links_connect_less(fits(links), links)
   sets = leaders(pieces, links)
-  elements = leaders(pieces, fits(links))
+  mended_bones = leaders(pieces, fits(links))
   List.filled_by(pieces.size, at => Member {
     piece: pieces[at],
     counted: pieces[at],
     set: sets[at],
-    element: elements[at],
+    mended_bone: mended_bones[at],
   })
 }

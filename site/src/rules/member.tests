@@ -2,10 +2,10 @@ import ./quarry { articulated, fit, numbered }
 
 const femurs = List.filled_by(5, at => numbered(10 + at, :femur, :unknown))
 
-test "a set is all that's connected, and an element is what's connected by fits" {
+test "a set is all that's connected, and a mended bone is what's connected by fits" {
   members = as_entered(femurs, [fit(14, 13), articulated(11, 13), fit(12, 11)])
   expect members.map(member => member.set) == [0, 1, 1, 1, 1]
-  expect members.map(member => member.element) == [0, 1, 1, 3, 3]
+  expect members.map(member => member.mended_bone) == [0, 1, 1, 3, 3]
 }
 
 test "links may make a ring" {

@@ -59,13 +59,14 @@ fn has_a_pair_twice(links: [Link]) -> Bool {
 fn first_misfit(members: [Member]) -> Obstacle? {
   claim (result is none) == every later, b in members {
     every earlier in 0..later {
-      members[earlier].element != b.element or misfit(members[earlier].piece, b.piece) is none
+      members[earlier].mended_bone != b.mended_bone
+        or misfit(members[earlier].piece, b.piece) is none
     }
   }
 
   for later, b in members {
     for a in members[..later] {
-      if a.element == b.element and misfit(a.piece, b.piece) is some(found) { return found }
+      if a.mended_bone == b.mended_bone and misfit(a.piece, b.piece) is some(found) { return found }
     }
   }
 

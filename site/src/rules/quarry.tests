@@ -20,7 +20,7 @@ pub fn numbered(number: Int, bone: Bone, side: Side, portion: Portion = :whole) 
 
 // A piece with no links.
 pub fn alone(piece: Piece) -> Member {
-  Member { piece, counted: piece, set: Size(piece.number), element: Size(piece.number) }
+  Member { piece, counted: piece, set: Size(piece.number), mended_bone: Size(piece.number) }
 }
 
 pub fn fit(first: Int, second: Int) -> Link { Link { first, second, bond: :fit } }

@@ -42,7 +42,7 @@ pub fn proposals(sets: Sets, minimum: Size) -> List<List<Seat>> {
 // Starts with room for everything, and takes an animal away until the pieces no longer fit.
 fn with_fewest_animals(sets: Sets, clashes: Clashes, minimum: Size) -> List<Seat> {
   members = sets.members
-  var best = seat_all(members, clashes, members.size) else renumbered(apart(sets))
+  var best = seat_all(members, clashes, members.size) else in_order_of_first_pieces(apart(sets))
   while count_animals(best) > minimum {
     best = seat_all(members, clashes, count_animals(best) - 1) else break
   }
@@ -99,7 +99,9 @@ fn seat_all(members: [Member], clashes: Clashes, animals: Size, variation: u64 =
 
   for _ in 0..max_starts {
     search.wrong_turns = 0
-    if search.seat_the_rest(0) { return renumbered(search.seats.filter_map(seat => seat)) }
+    if search.seat_the_rest(0) {
+      return in_order_of_first_pieces(search.seats.filter_map(seat => seat))
+    }
 
     // A start that ends within its limit has tried every way.
     if search.wrong_turns <= max_wrong_turns { break }
@@ -201,7 +203,12 @@ fn Search.count_objections(edit self, position: Size, taken: Seat, change: Int) 
     overlaps =
       rival.piece.bone == member.piece.bone and rival.piece.portion.overlaps(member.piece.portion)
     for side in possible_sides(rival) {
-      is_in_the_way = if side == taken.side { overlaps } else { rival.element == member.element }
+      is_in_the_way = if side == taken.side {
+        overlaps
+      } else {
+        rival.mended_bone == member.mended_bone
+      }
+
       if is_in_the_way or @clashes.between(position, other) {
         @object(other, Seat { ..taken, side }, change)
       }
@@ -222,7 +229,7 @@ fn Search.object(edit self, position: Size, seat: Seat, change: Int) {
 }
 
 // Numbers the animals in the order of their first pieces, so that one grouping has one spelling.
-fn renumbered(seats: [Seat]) -> List<Seat> {
+fn in_order_of_first_pieces(seats: [Seat]) -> List<Seat> {
   var numbers = Map<Size, Size>(), result = List<Seat>()
   for seat in seats {
     next = numbers.size

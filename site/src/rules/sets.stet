@@ -35,7 +35,7 @@ pub type Sets {
   claim follow_their_links(@members, @links)
   claim every a in @members {
     every b in @members {
-      if a.element == b.element {
+      if a.mended_bone == b.mended_bone {
         a.set == b.set and a.piece.bone == b.piece.bone and a.counted.side == b.counted.side
       }
     }
@@ -92,7 +92,7 @@ pub fn Sets.new(crate: Crate) -> Sets {
   entered = as_entered(crate.pieces, crate.links)
   prove every a in entered {
     every b in entered {
-      if a.element == b.element {
+      if a.mended_bone == b.mended_bone {
         a.piece.bone == b.piece.bone
           and (a.piece.side == b.piece.side or a.piece.side == :unknown or b.piece.side == :unknown)
       }
@@ -179,7 +179,8 @@ fn as_counted(member: Member, members: [Member], disagreements: [Disagreement]) 
 
 fn shared_side(member: Member, members: [Member]) -> Side {
   if member.piece.side != :unknown { return member.piece.side }
-  known = members.first_where(it => it.element == member.element and it.piece.side != :unknown)
+  known =
+    members.first_where(it => it.mended_bone == member.mended_bone and it.piece.side != :unknown)
   known?.piece.side else :unknown
 }
 
@@ -284,12 +285,12 @@ pub fn Sets.could_join(self, a: Member, b: Member) -> Bool {
 
   if not could_join(a.counted, b.counted, @allowance) { return false }
   if @links.is_empty() { return true }
-  if a.element == b.element or @clash(a, b) { return false }
+  if a.mended_bone == b.mended_bone or @clash(a, b) { return false }
 
   // Their sets must still go on one skeleton, once the two are joined.
   var joined = @members.filter(it => it.set == a.set or it.set == b.set)
   for edit it in joined {
-    if it.element == b.element { it.element = a.element }
+    if it.mended_bone == b.mended_bone { it.mended_bone = a.mended_bone }
   }
 
   find_sides(as_one_set(joined)) is not none

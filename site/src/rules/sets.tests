@@ -55,7 +55,7 @@ test "two pieces could join just when they don't clash, and the model would take
       link = fit(a.piece.number, b.piece.number)
       links = crate.links.filter(other => other.pair() != link.pair()) + [link]
       is_possible = model.allows(crate.pieces, links) and not sets.clash(a, b)
-      expect sets.could_join(a, b) == (is_possible and a.element != b.element)
+      expect sets.could_join(a, b) == (is_possible and a.mended_bone != b.mended_bone)
     }
   }
 }

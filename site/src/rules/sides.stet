@@ -92,7 +92,7 @@ fn is_ruled_out(members: [Member], sides: [Side], at: Size, side: Side) -> Bool 
   for earlier, rival in members[..at] {
     if lot_of(rival) != lot_of(member) { continue }
     if sides[earlier] == side and rival.piece.portion.overlaps(member.piece.portion) { return true }
-    if sides[earlier] != side and rival.element == member.element { return true }
+    if sides[earlier] != side and rival.mended_bone == member.mended_bone { return true }
   }
 
   false

@@ -157,7 +157,7 @@ proof fn counting_stays_true(
   claim every a in sets.members {
     every b in sets.members {
       (if a.set == b.set { owner(a.piece.number) == owner(b.piece.number) })
-        and if a.element == b.element { side(a.piece.number) == side(b.piece.number) }
+        and if a.mended_bone == b.mended_bone { side(a.piece.number) == side(b.piece.number) }
     }
   }
 

@@ -1,13 +1,13 @@
-// Looks for the largest set of pieces that all clash with each other, by branch and bound. Nothing
-// here is proved, since witnesses.stet checks the answer.
+// Looks for the largest clique, meaning pieces that all clash with each other, by branch and bound.
+// Nothing here is proved, since witnesses.stet checks the answer.
 import ./clashes { Clashes }
 
-// The search stops after this many steps, with the best set so far, so that the page can't hang.
+// The search stops after this many steps, with the best clique so far, so that the page can't hang.
 const max_steps = 5000
 
 type Search { chosen: List<Size> = [], best: List<Size> = [], steps: Int = 0 }
 
-pub fn largest_clashing_set(clashes: Clashes, take candidates: List<Size>) -> List<Size> {
+pub fn largest_clique(clashes: Clashes, take candidates: List<Size>) -> List<Size> {
   candidates.sort_by(position => -clashes.count_for(position))
   var search = Search {}
   search.extend(clashes, candidates)
@@ -19,7 +19,7 @@ fn Search.extend(edit self, clashes: Clashes, candidates: [Size]) {
   if @chosen.size > @best.size { @best = copy @chosen }
   @steps += 1
 
-  // A set can take only one piece from each heap, which limits how far it can still grow.
+  // A clique can take only one piece from each heap, which limits how far it can still grow.
   var heaps = compatible_heaps(clashes, candidates)
   while @chosen.size + heaps.size > @best.size and @steps < max_steps {
     heap = heaps.pop() else return

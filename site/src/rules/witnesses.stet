@@ -37,7 +37,7 @@ pub fn Witnesses.find(sets: Sets) -> Witnesses {
 
   // The pieces of a set all clash with the same others, so the search needs just one of them.
   leaders = Set.of(sets.members.map(member => member.set)).keys()
-  chosen = witness_search.largest_clashing_set(Clashes(sets), leaders)
+  chosen = witness_search.largest_clique(Clashes(sets), leaders)
 
   var witnesses = Witnesses { members: [], sets }
   for member in plainest(chosen, sets) { witnesses.offer(member) }

@@ -31,20 +31,20 @@ test "different kinds of evidence add up" {
   expect numbers(pieces) == [1, 3, 4]
 }
 
-// Tries every subset.
+// Tries every choice of pieces.
 fn plain_minimum(pieces: [Piece], allowance: Allowance) -> Int {
   [first, ..] = pieces else return 0
   clashing = pieces[1..].filter(other => are_incompatible(first, other, allowance))
   max(1 + plain_minimum(clashing, allowance), plain_minimum(pieces[1..], allowance))
 }
 
-test "no larger set of incompatible pieces exists" (seed: u64, allowance: Allowance) {
+test "no larger clique of incompatible pieces exists" (seed: u64, allowance: Allowance) {
   pieces = jumble(seed, Size(seed % 25))
   expect Witnesses.find(sets_of(pieces, [], allowance)).minimum()
     == plain_minimum(pieces, allowance)
 }
 
-// These were picked from many thousands, because the search meets their best sets late: at steps
+// These were picked from many thousands, because the search meets their best cliques late: at steps
 // 91, 185 and 3602. So they fail if its limit is cut, or if it gets worse at pruning.
 test "a hard crate of ordinary size gets its highest minimum" {
   pieces = each(jumble(18819, 50, Bone.all), jumble(333, 60, Bone.all))

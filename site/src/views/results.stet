@@ -6,7 +6,7 @@ import ./inventory { Inventory }
 import ./sizes { Sizes }
 import ./verdict { Verdict }
 
-table Sheet | label: Str {
+table Tab   | label: Str {
   skeletons | "Skeletons"
   evidence  | "Evidence"
   sizes     | "Sizes"
@@ -14,21 +14,21 @@ table Sheet | label: Str {
 }
 
 pub view Results() {
-  var sheet = Sheet.skeletons
+  var selected = Tab.skeletons
 
   <div class="stack results">
     <Verdict/>
     <tabs.Tabs
-      id="sheets"
+      id="findings"
       aria-label="Findings"
-      items={Sheet.all}
-      selected={@sheet}
-      on.select={@sheet = value}
+      items={Tab.all}
+      selected={@selected}
+      on.select={@selected = value}
     >
       view label(tab) { {tab.label} }
     </tabs.Tabs>
-    <tabs.Panel id="sheets">
-      match @sheet {
+    <tabs.Panel id="findings">
+      match @selected {
         :skeletons => <Groupings/>
         :evidence => <Evidence/>
         :sizes => <Sizes/>

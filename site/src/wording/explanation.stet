@@ -85,7 +85,7 @@ pub fn comparison(a: Member, b: Member, sets: Sets) -> Text {
 pub fn borrowed_side(member: Member, sets: Sets) -> Text? {
   if member.counted.side == member.piece.side { return none }
   lender = sets.members.first_where(
-    it => it.element == member.element and it.piece.side != :unknown
+    it => it.mended_bone == member.mended_bone and it.piece.side != :unknown
   ) else panic("a side comes from a piece that fits")
   how = way(member, lender, fits(sets.links_in(member)))
   "{tag(member.piece)} counts as {member.counted.side.name}, since it {how}."
