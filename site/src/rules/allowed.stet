@@ -1,7 +1,9 @@
 // Proofs that the changes which are never refused can't break the rules for links.
 import ./anatomy { Side }
 import ./crate { max_pieces }
-import ./link { Link, carries_over, connections_chain, fewer_links_connect_less, fits }
+import ./link {
+  Link, carries_over, connections_chain, fewer_links_connect_less, fits, links_connect,
+}
 import ./meaning {
   are_allowed, are_connected, are_parts_of_a_bone, are_taken_over, connect_alike, have_own_pairs,
   is_among, is_glued_from, joins, number_after_gluing, share_a_zone, suit_the_links,
@@ -64,12 +66,6 @@ pub proof fn with_the_same_shapes(pieces: [Piece], links: [Link], others: [Piece
   }
 
   claim are_allowed(others, links)
-}
-
-pub proof fn links_connect(links: [Link]) {
-  claim every link in links {
-    are_connected(links, link.first, link.second) and are_connected(links, link.second, link.first)
-  }
 }
 
 pub proof fn a_fit_is_one_bone(pieces: [Piece], links: [Link], one: Size, other: Size) {

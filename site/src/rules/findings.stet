@@ -3,7 +3,7 @@ import ./anatomy { Side }
 import ./assembly { groupings }
 import ./crate { Crate }
 import ./grouping { Grouping, fit_in_either_order, fit_one_skeleton, holds_only_members }
-import ./link { Link, a_link_connects, fits }
+import ./link { Link, fits, links_connect }
 import ./meaning { clash_through_sets }
 import ./sets { Sets }
 import ./witnesses { Witnesses }
@@ -40,6 +40,7 @@ pub fn examine(crate: Crate) -> Findings {
   found = groupings(sets, witnesses.minimum())
   prove if sets.members.size > 0 { found[0].animals.size > 0 } by {
     prove sets.members.count(other => other == sets.members[0]) > 0
+    prove found[0].holds_just(sets.members, crate.allowance)
   }
 
   Findings { witnesses, groupings: found }
@@ -95,7 +96,8 @@ pub proof fn links_are_kept(crate: Crate, link: Link) {
     every grouping in findings.groupings { grouping.keeps(link) }
   }
 
-  a_link_connects(crate.links, link)
+  links_connect(crate.links)
+  links_connect(fits(crate.links))
   if examine(crate) returns findings {
     prove every grouping in findings.groupings {
       every animal in grouping.animals {
@@ -105,6 +107,4 @@ pub proof fn links_are_kept(crate: Crate, link: Link) {
       holds_only_members(grouping, findings.witnesses.sets.members, crate.allowance)
     }
   }
-
-  if link.bond == :fit { a_link_connects(fits(crate.links), link) }
 }

@@ -85,9 +85,10 @@ pub proof fn carries_over<T: Exact>(links: [Link], fact: fn(Int) -> T, a: Int, b
   claim if are_connected(links, a, b) { fact(a) == fact(b) }
 }
 
-pub proof fn a_link_connects(links: [Link], link: Link) {
-  require links.has(link)
-  claim are_connected(links, link.first, link.second)
+pub proof fn links_connect(links: [Link]) {
+  claim every link in links {
+    are_connected(links, link.first, link.second) and are_connected(links, link.second, link.first)
+  }
 }
 
 pub proof fn connections_chain(links: [Link]) {
@@ -114,10 +115,7 @@ pub proof fn fewer_links_connect_less(fewer: [Link], links: [Link]) {
     }
   } by {
     connections_chain(links)
-    prove every link in links { are_connected(links, link.first, link.second) } by {
-      a_link_connects(links, link)
-    }
-
+    links_connect(links)
     carries_over(fewer, number => are_connected(links, a, number), a, b)
   }
 }

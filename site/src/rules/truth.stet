@@ -1,11 +1,10 @@
 // A model of what really lay in the quarry, which the page never knows. It's here to prove that the
 // rules don't accuse an innocent pair of bones. The model mustn't call those rules.
-import ./allowed { links_connect }
 import ./anatomy { Bone, Maturity, Side }
 import ./crate { Crate }
 import ./findings { examine }
 import ./grouping { fit_one_skeleton }
-import ./link { Link, a_link_connects, carries_over, fits }
+import ./link { Link, carries_over, fits, links_connect }
 import ./meaning {
   are_allowed, are_connected, are_parts_of_a_bone, have_own_pairs, is_among, is_counted_fairly,
   sizes_disagree, suit_the_links, could_be_from, share_a_zone, are_taken_over, is_glued_from,
@@ -56,12 +55,6 @@ pub proof fn one_animal_never_clashes(
   require came_from(a, carcass, a_side, allowance) and came_from(b, carcass, b_side, allowance)
   require a.bone != b.bone or a_side != b_side or not share_a_zone(a, b)
   claim not are_incompatible(a, b, allowance)
-}
-
-// Two pieces that have the same zone of the same bone, from the same known side, always clash.
-pub proof fn duplicates_always_clash(a: Piece, b: Piece, allowance: Allowance) {
-  require a.bone == b.bone and a.side == b.side and a.side != :unknown and share_a_zone(a, b)
-  claim are_incompatible(a, b, allowance)
 }
 
 // A mismatch in size is noticed whenever some length is too long for one piece and too short for
@@ -323,7 +316,7 @@ pub proof fn two_ends_are_one_animal(crate: Crate, a: Piece, b: Piece) {
   require clash(a, b, crate.allowance) is not some(:size | :maturity) or not crate.links.is_empty()
   claim if examine(crate) returns findings { findings.verdict() == :one_animal }
 
-  if crate.links.first() is some(link) { a_link_connects(crate.links, link) }
+  links_connect(crate.links)
   if examine(crate) returns findings {
     members = findings.witnesses.sets.members
     prove a.number != b.number and members[0].piece == a and members[1].piece == b
