@@ -12,9 +12,15 @@ import ./saving
 
 fn change<R: Owned>(make_change: pure fn(edit Crate) -> R, is_rename: Bool = false) -> R {
   offered = offered_groupings()
-  (before, answer) = saving.change(make_change)
-  if before.crate == bench.crate { return answer }
-  history.record(before, is_rename)
+
+  // The store has the newest crate, which another tab may have changed unheard.
+  (before, answer) = saving.store.change(it => {
+    was = copy it
+    (was, make_change(edit it))
+  })
+
+  if before == bench.crate { return answer }
+  history.record(saving.version_of(before), is_rename)
 
   // The chosen grouping stays for as long as there are the same ones to choose from.
   if offered_groupings() != offered { chosen.show_first() }
@@ -50,5 +56,6 @@ pub fn open(other: Crate) {
 }
 
 pub fn step(direction: Direction) {
-  if history.step(direction, saving.current()) is some(version) { saving.restore(version) }
+  current = saving.version_of(bench.crate)
+  if history.step(direction, current) is some(version) { saving.restore(version) }
 }

@@ -5,7 +5,9 @@ import ./history { Version }
 import ./rules/crate { Crate }
 import ./rules/practice { Practice }
 
-live store = storage.slot("crate", Practice.bonebed.crate(), on.outside_change: follow_other_tab())
+pub live store =
+  storage.slot("crate", Practice.bonebed.crate(), on.outside_change: follow_other_tab())
+
 live id_store = storage.slot("crate-id", Text(""))
 
 fn follow_other_tab() {
@@ -22,20 +24,10 @@ pub live crate_id = @id_store.value
 
 pub fn renew_id() { @id_store.set(page.uuid()) }
 
-// Changes the newest saved crate, which another tab may have changed unheard. Returns the version
-// from before the change, and what `make_change` answered.
-pub fn change<R: Owned>(make_change: pure fn(edit Crate) -> R) -> (Version, R) {
-  (before, answer) = @store.change(it => {
-    was = copy it
-    (was, make_change(edit it))
-  })
-
-  (version_of(before), answer)
+// These contents, as a version of the crate that's open.
+pub fn version_of(take contents: Crate) -> Version {
+  Version { crate_id: @crate_id, crate: contents }
 }
-
-pub fn current() -> Version { version_of(@crate) }
-
-fn version_of(take contents: Crate) -> Version { Version { crate_id: @crate_id, crate: contents } }
 
 pub fn restore(version: Version) {
   @store.set(version.crate)
