@@ -2,7 +2,9 @@
 import ./anatomy { Side }
 import ./assembly { groupings }
 import ./crate { Crate }
-import ./grouping { Grouping, fit_in_either_order, fit_one_skeleton, holds_only_members }
+import ./grouping {
+  Grouping, fit_in_either_order, fit_one_skeleton, holds_only_members, pieces_need_an_animal,
+}
 import ./link { Link, fits, links_connect }
 import ./meaning { clash_through_sets }
 import ./sets { Sets }
@@ -38,11 +40,7 @@ pub fn examine(crate: Crate) -> Findings {
   }
 
   found = groupings(sets, witnesses.minimum())
-  prove if sets.members.size > 0 { found[0].animals.size > 0 } by {
-    prove sets.members.count(other => other == sets.members[0]) > 0
-    prove found[0].holds_just(sets.members, crate.allowance)
-  }
-
+  proof pieces_need_an_animal(found[0], sets.members, crate.allowance)
   Findings { witnesses, groupings: found }
 }
 

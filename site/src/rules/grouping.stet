@@ -22,10 +22,14 @@ pub proof fn holds_only_members(grouping: Grouping, members: [Member], allowance
   require grouping.holds_just(members, allowance)
   claim every animal in grouping.animals {
     every part in animal.parts { members.has(part.member) }
-  } by {
-    prove animal.parts.count(it => it.member == part.member) > 0
-    prove grouping.animals.sum(other => other.parts.count(it => it.member == part.member)) > 0
   }
+}
+
+pub proof fn pieces_need_an_animal(grouping: Grouping, members: [Member], allowance: Allowance) {
+  require grouping.holds_just(members, allowance)
+  claim if members.size > 0 { grouping.animals.size > 0 }
+
+  prove if members.size > 0 { members.count(other => other == members[0]) > 0 }
 }
 
 // Each set is in one animal, and each mended bone is on one side.
@@ -86,8 +90,6 @@ pub proof fn fit_in_either_order(members: [Member], sides: [Side], allowance: Al
         or (can_share_a_skeleton(a, sides[i], b, sides[j])
           and not are_incompatible(a.counted, b.counted, allowance))
     }
-  } by {
-    clashes_go_both_ways(a.counted, b.counted, allowance)
   }
 }
 
