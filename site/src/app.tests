@@ -1,5 +1,5 @@
 import test_tabs { css, open_tab }
-import ./helpers { answer, open_sheet, open_with, text_of }
+import ./helpers { answer, listed_under, make_link, open_sheet, open_with, text_of, written_report }
 import ./rules/anatomy { Bone }
 import ./rules/practice { Practice }
 import ./rules/quarry { articulated, fit, jumble, linked_jumble }
@@ -10,6 +10,44 @@ with test_tabs
 test "a first visit opens on the practice crate" {
   tab = open_tab("/")
   expect tab.texts(css(".animal h3")) == ["Animal A", "Animal B"]
+}
+
+test "the README's first crate goes from its first bone to its report as shown" {
+  tab = open_tab("/")
+  tab.click("New crate")
+  tab.type("Crate name", "Quarry 7")
+  answer(tab, ["Femur", "Left", "Hip end", "Adult"])
+  answer(tab, ["Femur", "Left", "Shaft and knee end", "Can't tell"])
+  answer(tab, ["Tibia", "Left", "Whole", "Adult"])
+  expect text_of(tab, "#headline") == "It could be one animal"
+  expect listed_under(tab, 0)[0] == "1 left femur, hip end"
+
+  make_link(tab, 1, :fit, 2)
+  tab.click("2. Measure pairs")
+  tab.type("Width of the hip end, No. 1", "200")
+  tab.type("Full length, No. 3", "540")
+  tab.click("Compare")
+  expect text_of(tab, "#headline") == "At least 2 animals"
+  expect written_report(tab).trim() == """
+    Quarry 7
+
+    At least 2 animals. Don't catalog this crate as one animal.
+
+    The minimum of 2 rests on:
+      No. 1, left femur, hip end
+      No. 3, left tibia
+      No. 1 and No. 3: No. 1 suits an animal of 7.3–9.7 m, and No. 3 one of 5.8–6.9 m.
+
+    Animal A, in one possible grouping: adult, 7.3–9.7 m long
+      No. 1, left femur, hip end. Fits No. 2.
+      No. 2, left femur, shaft and knee end. Fits No. 1.
+
+    Animal B, in one possible grouping: adult, 5.8–6.9 m long
+      No. 3, left tibia
+
+    Sizes come from a sample table of proportions. Allows ±8% from a length, and ±14% from a width. Doubtful pieces still to measure: 0.
+    """
+  expect tab.downloads()[0].name == "Quarry 7.txt"
 }
 
 // The thirds of a bone that each clip shows.
